@@ -1,0 +1,26 @@
+test "amounts are written with commas, and with cents where they're needed" {
+  expect [0, 5, 750, 120_000].map(dollars) == ["$0", "$0.05", "$7.50", "$1,200"]
+  expect [0, 123_456_789].map(exact_dollars) == ["$0.00", "$1,234,567.89"]
+}
+
+test "amounts are read as people type them" {
+  expect read_dollars("1200") == 120_000
+  expect read_dollars(" $ 1,200.5 ") == 120_050
+  expect read_dollars(".75") == 75
+  expect read_dollars("19.") == 1900
+  expect read_dollars("0") == 0
+}
+
+test "an amount that would need a guess is refused" {
+  for typed in ["", "$", ".", "12,50", ",100", "1.005", "1.2.3", "-5", "1e3", "ten", "1 000"] {
+    expect read_dollars(typed) is none
+  }
+
+  expect read_dollars("1,000,000,000.01") is none
+  expect read_dollars("9".repeat(40)) is none
+}
+
+test "every amount reads back as it's written" (cents: Cents) {
+  expect read_dollars(dollars(cents)) == cents
+  expect read_dollars(exact_dollars(cents)) == cents
+}
