@@ -1,0 +1,6 @@
+// The reasons that the rules give for turning a change down.
+pub table Refusal  | message: Str {
+  gone             | "That has changed since it was shown, so nothing was done."
+  objection_stands | "An objection has to be resolved first."
+  not_cheaper      | "A cheaper version has to cost less than the full one."
+}

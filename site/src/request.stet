@@ -1,0 +1,142 @@
+// A request to buy something, and where each member stands on it.
+import json { Json }
+import ./money { Price }
+import ./refusal { Refusal }
+import ./split { MemberId }
+
+pub type RequestId = Int
+
+pub type Stance = supports | stands_aside | objects
+pub data Position { stance: Stance, reason: Text = "" }
+
+pub data Version { title: Text, cost: Price }
+
+// What was asked for. `fallback` is a cheaper version that the proposer would settle for.
+pub data Wish { full: Version, fallback: Version? = none, proposer: Text = "", note: Text = "" }
+
+pub type Stage = queued | held | set_aside
+
+// `cheaper` is the version that the meeting has taken up in place of the full one. A member who
+// hasn't spoken has no position.
+pub type Request {
+  pub readonly key id: RequestId,
+  pub readonly wish: Wish,
+  pub readonly cheaper: Version? = none,
+  pub readonly positions: Map<MemberId, Position> = Map(),
+  pub stage: Stage = :queued,
+}
+
+pub Request is Json
+
+pub fn Request.new(id: RequestId, wish: Wish) -> Request { Request { id, wish } }
+
+pub fn Request.title(self) -> Text { (@cheaper else @wish.full).title }
+pub fn Request.cost(self) -> Price { @cheaper?.cost else @wish.full.cost }
+
+pub fn Request.stance_of(self, member: MemberId) -> Stance? { @positions.get(member)?.stance }
+pub fn Request.reason_of(self, member: MemberId) -> Text { @positions.get(member)?.reason else "" }
+
+pub fn Request.has_objection(self) -> Bool {
+  claim result == any member: MemberId { @stance_of(member) == :objects }
+
+  @positions.any((_, position) => position.stance == :objects)
+}
+
+// Every change to a request claims this, apart from `resolve`.
+pub spec fn keeps_objections(before: Request, after: Request) -> Bool {
+  every member: MemberId {
+    if before.stance_of(member) == :objects { after.stance_of(member) == :objects }
+  }
+}
+
+// Nobody is left supporting a higher price than the one that they agreed to.
+spec fn keeps_consent(before: Request, after: Request) -> Bool {
+  every member: MemberId {
+    if after.stance_of(member) == :supports {
+      before.stance_of(member) == :supports and after.cost() <= before.cost()
+    }
+  }
+}
+
+// Records where a member stands, or with none, that they haven't said. A stray tap can't lift an
+// objection, which takes `resolve`.
+pub fn Request.mark(edit self, member: MemberId, position: Position?) {
+  claim keeps_objections(old self, self)
+  claim fails == (old @stance_of(member) == :objects and position?.stance != :objects)
+  claim if fails { identical(self, old self) } else { @positions.get(member) == position }
+  claim every other: MemberId {
+    other == member or @stance_of(other) == old @stance_of(other)
+  }
+
+  if @stance_of(member) == :objects and position?.stance != :objects {
+    fail Refusal.objection_stands
+  }
+
+  @put(member, position)
+}
+
+// Lifts one member's objection. They then support the request, or else stand aside.
+pub fn Request.resolve(edit self, member: MemberId, now_supports: Bool) {
+  claim succeeds == (old @stance_of(member) == :objects)
+  claim if succeeds { (@stance_of(member) == :supports) == now_supports }
+  claim every other: MemberId {
+    other == member or @stance_of(other) == old @stance_of(other)
+  }
+
+  if @stance_of(member) != :objects { fail Refusal.gone }
+  @put(member, Position { stance: if now_supports { :supports } else { :stands_aside } })
+}
+
+fn Request.put(edit self, member: MemberId, position: Position?) {
+  if position is some(taken) {
+    @positions[member] = taken
+  } else {
+    @positions.retain((other, _) => other != member)
+  }
+}
+
+// Marks those who haven't spoken as supporters.
+pub fn Request.support_from_rest(edit self, members: [MemberId]) {
+  claim every member, position in old @positions { @positions.get(member) == position }
+
+  for member in members {
+    if not @positions.has(member) { @positions[member] = Position { stance: :supports } }
+  }
+}
+
+pub fn Request.clear_all_but_objections(edit self) {
+  claim keeps_objections(old self, self)
+  claim every _, position in @positions { position.stance == :objects }
+
+  @positions.retain((_, position) => position.stance == :objects)
+}
+
+// Takes up a cheaper version, or with none, goes back to the full one.
+pub fn Request.choose(edit self, cheaper: Version?) {
+  claim keeps_objections(old self, self) and keeps_consent(old self, self)
+
+  require_cheaper(cheaper, @wish.full)
+  agreed = @cost()
+  @cheaper = cheaper
+  @ask_again_if_above(agreed)
+}
+
+pub fn Request.revise(edit self, wish: Wish) {
+  claim keeps_objections(old self, self) and keeps_consent(old self, self)
+
+  require_cheaper(wish.fallback, wish.full)
+  agreed = @cost()
+  if wish.full != @wish.full { @cheaper = none }
+  @wish = wish
+  @ask_again_if_above(agreed)
+}
+
+pub fn require_cheaper(version: Version?, full: Version) {
+  if version is some(other) and other.cost >= full.cost { fail Refusal.not_cheaper }
+}
+
+fn Request.ask_again_if_above(edit self, agreed: Price) {
+  if @cost() > agreed {
+    @positions.retain((_, position) => position.stance != :supports)
+  }
+}
