@@ -3,4 +3,7 @@ pub table Refusal  | message: Str {
   gone             | "That has changed since it was shown, so nothing was done."
   objection_stands | "An objection has to be resolved first."
   not_cheaper      | "A cheaper version has to cost less than the full one."
+  name_is_blank    | "A member needs a name."
+  name_is_taken    | "Two members can't have the same name. Add an initial to tell them apart."
+  no_members       | "A meeting needs at least one member."
 }

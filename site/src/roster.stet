@@ -1,0 +1,83 @@
+// Who the members are.
+import json { Json }
+import unicode
+import ./refusal { Refusal }
+import ./split { MemberId }
+
+// Those who've left are kept in `former`, since the minutes may still name them. An id is never
+// used twice, so a newcomer can't inherit someone else's support or payments.
+pub type Roster {
+  pub readonly members: Map<MemberId, Text> = Map(),
+  former: Map<MemberId, Text> = Map(),
+  next_id: MemberId = 0,
+}
+  claim every member, _ in @members { member < @next_id }
+
+pub Roster is Json
+
+pub fn Roster.new(names: [Text]) -> Roster {
+  var roster = Roster {}
+  for name in names { roster.add(name) }
+  roster
+}
+
+pub fn Roster.name_of(self, member: MemberId) -> Text {
+  @members.get(member) else @former.get(member) else "A former member"
+}
+
+pub fn Roster.add(edit self, name: Str) {
+  claim if fails { identical(self, old self) } else { @members.size == old @members.size + 1 }
+  claim every member, _ in old @members { @members.has(member) }
+
+  @members[@next_id] = @free_name(name, @next_id)
+  @next_id += 1
+}
+
+pub fn Roster.rename(edit self, member: MemberId, name: Str) {
+  claim @members.size == old @members.size
+  claim every other: MemberId { @members.has(other) == old @members.has(other) }
+
+  if not @members.has(member) { fail Refusal.gone }
+  @members[member] = @free_name(name, member)
+}
+
+pub fn Roster.remove(edit self, member: MemberId) {
+  claim if fails { identical(self, old self) } else { 1 <= @members.size <= old @members.size }
+  claim every other, _ in old @members { other == member or @members.has(other) }
+
+  name = copy (@members.get(member) else fail Refusal.gone)
+  staying = @members.filter((other, _) => other != member)
+  if staying.is_empty() { fail Refusal.no_members }
+  @members = staying
+  @former[member] = name
+}
+
+// Tidies a name, and refuses one that the facilitator couldn't tell from another member's.
+fn Roster.free_name(self, typed: Str, owner: MemberId) -> Text {
+  name = unicode.trim(typed)
+  if name.is_empty() { fail Refusal.name_is_blank }
+  wanted = unicode.name_key(name)
+  if @members.any((member, other) => member != owner and unicode.name_key(other) == wanted) {
+    fail Refusal.name_is_taken
+  }
+
+  name
+}
+
+test "names are tidied, and have to differ by more than their case" {
+  var roster = Roster([" Ash ", "Émile"])
+  expect roster.add("éMILE") fails :name_is_taken
+  expect roster.add("  ") fails :name_is_blank
+  expect roster.rename(0, "émile") fails :name_is_taken
+  roster.rename(1, "émile")
+  expect roster.members.values() == ["Ash", "émile"]
+}
+
+test "someone who leaves can still be named, and their id isn't used again" {
+  var roster = Roster(["Ash", "Bo"])
+  roster.remove(1)
+  expect roster.remove(0) fails :no_members
+  roster.add("Bo")
+  expect roster.members.keys() == [0, 2]
+  expect roster.name_of(1) == "Bo"
+}
