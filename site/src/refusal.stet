@@ -6,4 +6,7 @@ pub table Refusal  | message: Str {
   name_is_blank    | "A member needs a name."
   name_is_taken    | "Two members can't have the same name. Add an initial to tell them apart."
   no_members       | "A meeting needs at least one member."
+  falls_short      | "The supporters don't have enough left to pay for that."
+  share_too_small  | "That would make each share smaller than someone has already paid. Withdraw a purchase first."
+  has_paid         | "They've helped pay for a purchase, so they keep their share until the next meeting."
 }
