@@ -9,4 +9,5 @@ pub table Refusal  | message: Str {
   falls_short      | "The supporters don't have enough left to pay for that."
   share_too_small  | "That would make each share smaller than someone has already paid. Withdraw a purchase first."
   has_paid         | "They've helped pay for a purchase, so they keep their share until the next meeting."
+  has_objection    | "They have an objection that isn't resolved yet."
 }

@@ -23,8 +23,10 @@ pub type Request {
   pub readonly wish: Wish,
   pub readonly cheaper: Version? = none,
   pub readonly positions: Map<MemberId, Position> = Map(),
-  pub stage: Stage = :queued,
+  pub readonly stage: Stage = :queued,
 }
+  // Nothing lifts an objection but resolving it.
+  claim every pub method except [resolve] { keeps_objections(old self, self) }
 
 pub Request is Json
 
@@ -42,7 +44,6 @@ pub fn Request.has_objection(self) -> Bool {
   @positions.any((_, position) => position.stance == :objects)
 }
 
-// Every change to a request claims this, apart from `resolve`.
 pub spec fn keeps_objections(before: Request, after: Request) -> Bool {
   every member: MemberId {
     if before.stance_of(member) == :objects { after.stance_of(member) == :objects }
@@ -61,7 +62,6 @@ spec fn keeps_consent(before: Request, after: Request) -> Bool {
 // Records where a member stands, or with none, that they haven't said. A stray tap can't lift an
 // objection, which takes `resolve`.
 pub fn Request.mark(edit self, member: MemberId, position: Position?) {
-  claim keeps_objections(old self, self)
   claim fails == (old @stance_of(member) == :objects and position?.stance != :objects)
   claim if fails { identical(self, old self) } else { @positions.get(member) == position }
   claim every other: MemberId {
@@ -95,6 +95,8 @@ fn Request.put(edit self, member: MemberId, position: Position?) {
   }
 }
 
+pub fn Request.move_to(edit self, stage: Stage) { @stage = stage }
+
 // Marks those who haven't spoken as supporters.
 pub fn Request.support_from_rest(edit self, members: [MemberId]) {
   claim every member, position in old @positions { @positions.get(member) == position }
@@ -105,7 +107,6 @@ pub fn Request.support_from_rest(edit self, members: [MemberId]) {
 }
 
 pub fn Request.clear_all_but_objections(edit self) {
-  claim keeps_objections(old self, self)
   claim every _, position in @positions { position.stance == :objects }
 
   @positions.retain((_, position) => position.stance == :objects)
@@ -113,7 +114,7 @@ pub fn Request.clear_all_but_objections(edit self) {
 
 // Takes up a cheaper version, or with none, goes back to the full one.
 pub fn Request.choose(edit self, cheaper: Version?) {
-  claim keeps_objections(old self, self) and keeps_consent(old self, self)
+  claim keeps_consent(old self, self)
 
   require_cheaper(cheaper, @wish.full)
   agreed = @cost()
@@ -122,7 +123,7 @@ pub fn Request.choose(edit self, cheaper: Version?) {
 }
 
 pub fn Request.revise(edit self, wish: Wish) {
-  claim keeps_objections(old self, self) and keeps_consent(old self, self)
+  claim keeps_consent(old self, self)
 
   require_cheaper(wish.fallback, wish.full)
   agreed = @cost()

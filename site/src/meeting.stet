@@ -1,0 +1,171 @@
+// A whole meeting: its money, its requests, and the record of what it decided.
+import json { Json }
+import time { Date }
+import ./ledger { Ledger, backing, balance }
+import ./money { Cents }
+import ./purchase { Purchase }
+import ./refusal { Refusal }
+import ./request { Position, Request, RequestId, Stage, Version, Wish, require_cheaper }
+import ./roster { Roster }
+import ./split { MemberId }
+
+// `concern` is what the member objected to, and `outcome` is how the meeting answered it.
+pub data Resolution {
+  title: Text,
+  member: MemberId,
+  concern: Text,
+  outcome: Text,
+  now_supports: Bool,
+}
+
+// Each event keeps the request as it was then, so a later change can't rewrite the minutes.
+pub type Event =
+  | funded(Purchase)
+  | withdrawn(Purchase)
+  | held(Request)
+  | set_aside(Request)
+  | dropped(Request)
+  | resolved(Resolution)
+
+// `requests` has those that aren't funded, in the order of the queue. The ledger has the others.
+pub type Meeting {
+  pub readonly commune: Text,
+  pub readonly date: Date,
+  pub readonly ledger: Ledger,
+  pub readonly requests: List<Request> = [],
+  pub readonly events: List<Event> = [],
+  next_id: RequestId = 1,
+}
+  // Only funding and withdrawing move any money, until the next meeting begins.
+  claim every pub method except [fund, withdraw] {
+    identical(@ledger.purchases, old @ledger.purchases)
+  }
+
+pub Meeting is Json
+
+pub fn Meeting.new(commune: Str, date: Date, surplus: Cents, names: [Text]) -> Meeting {
+  Meeting { commune, date, ledger: Ledger(surplus, Roster(names)) }
+}
+
+pub fn Meeting.name_of(self, member: MemberId) -> Text { @ledger.roster.name_of(member) }
+
+pub fn Meeting.at_stage(self, stage: Stage) -> List<Request> {
+  @requests.filter(request => request.stage == stage)
+}
+
+// The request that the meeting is considering is the first in the queue.
+pub fn Meeting.on_the_floor(self) -> Request? {
+  @requests.first_where(request => request.stage == :queued)
+}
+
+fn Meeting.place_of(self, id: RequestId) -> Size {
+  @requests.find_where(request => request.id == id) else fail Refusal.gone
+}
+
+pub fn Meeting.propose(edit self, wish: Wish) {
+  require_cheaper(wish.fallback, wish.full)
+  @requests.push(Request(@next_id, wish))
+  @next_id += 1
+}
+
+pub fn Meeting.revise(edit self, id: RequestId, wish: Wish) {
+  @requests[@place_of(id)].revise(wish)
+}
+
+pub fn Meeting.choose(edit self, id: RequestId, cheaper: Version?) {
+  @requests[@place_of(id)].choose(cheaper)
+}
+
+pub fn Meeting.mark(edit self, id: RequestId, member: MemberId, position: Position?) {
+  if not @ledger.roster.members.has(member) { fail Refusal.gone }
+  @requests[@place_of(id)].mark(member, position)
+}
+
+pub fn Meeting.support_from_rest(edit self, id: RequestId) {
+  @requests[@place_of(id)].support_from_rest(@ledger.roster.members.keys())
+}
+
+pub fn Meeting.clear_all_but_objections(edit self, id: RequestId) {
+  @requests[@place_of(id)].clear_all_but_objections()
+}
+
+// A held request rejoins the end of the queue once its last objection is resolved.
+pub fn Meeting.resolve(
+  edit self,
+  id: RequestId,
+  member: MemberId,
+  outcome: Str,
+  now_supports: Bool,
+) {
+  edit request = @requests[@place_of(id)]
+  (title, concern) = (request.title(), request.reason_of(member))
+  request.resolve(member, now_supports)
+  is_released = request.stage == :held and not request.has_objection()
+  @events.push(:resolved(Resolution { title, member, concern, outcome, now_supports }))
+  if is_released { @queue_before(id, none) }
+}
+
+pub fn Meeting.fund(edit self, id: RequestId) {
+  spec found = old @requests.first_where(request => request.id == id)
+  claim succeeds
+    == (found is some(request)
+      and not request.has_objection()
+      and backing(old @ledger, request) >= request.cost())
+  claim if fails { identical(self, old self) }
+  claim if succeeds and found is some(request) {
+    every member: MemberId {
+      request.stance_of(member) == :supports
+        or balance(@ledger, member) == balance(old @ledger, member)
+    }
+  }
+
+  place = @place_of(id)
+  @events.push(:funded(@ledger.fund(@requests[place])))
+  _ = @requests.remove(place)
+}
+
+// The request is set aside, and its supporters have to be asked again if it comes back.
+pub fn Meeting.withdraw(edit self, id: RequestId) {
+  spec found = old @ledger.purchases.first_where(purchase => purchase.request.id == id)
+  claim succeeds == (found is not none)
+  claim if found is some(purchase) {
+    every member: MemberId {
+      balance(@ledger, member) == balance(old @ledger, member) + purchase.paid_by(member)
+    }
+  }
+
+  purchase = @ledger.withdraw(id)
+  var request = copy purchase.request
+  request.clear_all_but_objections()
+  request.move_to(:set_aside)
+  @requests.push(request)
+  @events.push(:withdrawn(purchase))
+}
+
+// Takes a request out of the queue unfunded. It's held if anyone objects, and otherwise set aside.
+pub fn Meeting.put_off(edit self, id: RequestId) {
+  edit request = @requests[@place_of(id)]
+  if request.stage != :queued { fail Refusal.gone }
+  is_held = request.has_objection()
+  request.move_to(if is_held { :held } else { :set_aside })
+  @events.push(if is_held { :held(request) } else { :set_aside(request) })
+}
+
+// Forgets a request. If anyone objected, the minutes say what became of it.
+pub fn Meeting.drop(edit self, id: RequestId) {
+  request = @requests.remove(@place_of(id))
+  if request.has_objection() { @events.push(:dropped(request)) }
+}
+
+// Puts a request in the queue just ahead of another, or with none, at the end.
+pub fn Meeting.queue_before(edit self, id: RequestId, next: RequestId?) {
+  var request = @requests.remove(@place_of(id))
+  request.move_to(:queued)
+  @requests.insert(@requests.find_where(other => other.id == next) else @requests.size, request)
+}
+
+pub fn Meeting.bring_to_floor(edit self, id: RequestId) {
+  var request = @requests.remove(@place_of(id))
+  request.move_to(:queued)
+  @requests.insert(0, request)
+}

@@ -1,0 +1,66 @@
+import ./fixtures { ash, balances, bo, canoe, cy, kiln, object, sauna, small_meeting, support }
+
+fn titles(meeting: Meeting, stage: Stage) -> List<Text> {
+  meeting.at_stage(stage).map(request => request.title())
+}
+
+test "a funded request leaves the queue, and can't be funded twice" {
+  var meeting = small_meeting()
+  support(edit meeting, canoe, [ash, bo])
+  meeting.fund(canoe)
+  expect meeting.fund(canoe) fails :gone
+  expect balances(meeting) == [2499, 2500, 10_000]
+  expect meeting.on_the_floor()?.id == kiln
+}
+
+test "a held request spends nothing, and rejoins the queue after its last objection" {
+  var meeting = small_meeting()
+  support(edit meeting, canoe, [ash])
+  object(edit meeting, canoe, bo, "No rack")
+  object(edit meeting, canoe, cy, "No river")
+  expect meeting.fund(canoe) fails :objection_stands
+  meeting.put_off(canoe)
+  expect meeting.put_off(canoe) fails :gone
+
+  meeting.resolve(canoe, bo, "We'll build one", true)
+  expect titles(meeting, :held) == ["Canoe"]
+  meeting.resolve(canoe, cy, "", false)
+  expect titles(meeting, :queued) == ["Kiln", "Sauna", "Canoe"]
+  expect balances(meeting) == [10_000, 10_000, 10_000]
+}
+
+test "bringing a held request back to the floor doesn't lift the objection" {
+  var meeting = small_meeting()
+  object(edit meeting, kiln, cy, "Fire")
+  meeting.put_off(kiln)
+  meeting.bring_to_floor(kiln)
+  meeting.support_from_rest(kiln)
+  expect meeting.on_the_floor()?.id == kiln
+  expect meeting.fund(kiln) fails :objection_stands
+}
+
+test "a withdrawn purchase is set aside, and needs new support" {
+  var meeting = small_meeting()
+  support(edit meeting, canoe, [ash, bo])
+  meeting.fund(canoe)
+  meeting.withdraw(canoe)
+  expect balances(meeting) == [10_000, 10_000, 10_000]
+  expect titles(meeting, :set_aside) == ["Canoe"]
+  expect meeting.fund(canoe) fails :falls_short
+}
+
+test "the queue can be put in any order" {
+  var meeting = small_meeting()
+  meeting.queue_before(sauna, kiln)
+  expect titles(meeting, :queued) == ["Canoe", "Sauna", "Kiln"]
+  meeting.queue_before(canoe, none)
+  expect titles(meeting, :queued) == ["Sauna", "Kiln", "Canoe"]
+}
+
+test "a dropped request is in the record only if someone objected to it" {
+  var meeting = small_meeting()
+  object(edit meeting, kiln, cy, "Fire")
+  meeting.drop(canoe)
+  meeting.drop(kiln)
+  expect meeting.events is [:dropped(request)] and request.id == kiln
+}
