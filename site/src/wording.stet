@@ -1,0 +1,60 @@
+// Phrases that both the screen and the minutes use.
+import ./money { dollars }
+import ./purchase { Purchase }
+import ./request { Request, Stance }
+import ./roster { Roster }
+
+// Joins words as in "Ash, Bo and Cy".
+pub fn listed(words: [Text]) -> Text {
+  if words.size < 2 { return words.join("") }
+  "{words[..words.size - 1].join(", ")} and {words[words.size - 1]}"
+}
+
+// Picks the form of a verb, or another word, that agrees with a count.
+pub fn agreeing(count: Int, singular: Str, plural: Str) -> Text {
+  if count == 1 { singular } else { plural }
+}
+
+// The names of those who take a stance, in the roster's order.
+pub fn names_with(stance: Stance, request: Request, roster: Roster) -> List<Text> {
+  var members = request.positions.keys().filter(member => request.stance_of(member) == stance)
+  members.sort()
+  members.map(member => roster.name_of(member))
+}
+
+// Says who would pay what, in a few sentences that the facilitator can read out.
+pub fn describe_split(purchase: Purchase, roster: Roster) -> Text {
+  level = common_level(purchase)
+  even = purchase.payments.filter((_, payment) => payment.amount >= level)
+  capped = purchase.payments.filter((_, payment) => 0 < payment.amount < level)
+  empty = purchase.payments.filter((_, payment) => payment.amount == 0 < level)
+
+  has_odd_cent = even.any((_, payment) => payment.amount > level)
+  amount = if has_odd_cent { "{dollars(level)} or {dollars(level + 1)}" } else { dollars(level) }
+  var text = if even.keys() is [only] {
+    "{roster.name_of(only)} pays {amount}."
+  } else {
+    "{even.size} supporters pay {amount} each."
+  }
+
+  if not capped.is_empty() {
+    names = capped.map((member, payment) => "{roster.name_of(member)} ({dollars(payment.amount)})")
+    text.add(" {listed(names)} {agreeing(names.size, "pays", "pay")} all they have left.")
+  }
+
+  if not empty.is_empty() {
+    names = empty.map((member, _) => roster.name_of(member))
+    text.add(" {listed(names)} {agreeing(names.size, "has", "have")} nothing left to pay with.")
+  }
+
+  text
+}
+
+// What a supporter pays if they can afford to, before any odd cent.
+fn common_level(purchase: Purchase) -> Int {
+  payments = purchase.payments.values()
+  unstrained = payments.filter(payment => not payment.takes_everything())
+  unstrained.map(payment => payment.amount).min()
+    else payments.map(payment => payment.amount).max()
+    else panic("someone pays for every purchase")
+}
