@@ -1,0 +1,55 @@
+/* It stays in sight however many members there are to scroll through. */
+.decision {
+  --tone: var(--honey-text);
+  position: sticky;
+  bottom: 0.5rem;
+  display: flex;
+  flex-wrap: wrap;
+  gap: 0.6rem 1.5rem;
+  align-items: center;
+  padding: 0.85rem 1.1rem;
+  border: 1px solid color-mix(in oklab, var(--tone) 55%, var(--card));
+  border-radius: 0.9rem;
+  background: color-mix(in oklab, var(--tone) 9%, var(--card));
+  box-shadow: 0 4px 18px rgb(50 35 10 / 0.13);
+}
+
+.ready { --tone: var(--supports); }
+.held { --tone: var(--objects); }
+
+.verdict {
+  flex: 1 1 18rem;
+  overflow-wrap: anywhere;
+}
+
+h3 {
+  color: var(--tone);
+  font-size: 1.2rem;
+}
+
+.buttons {
+  display: flex;
+  flex-wrap: wrap;
+  gap: 0.5rem;
+}
+
+.buttons button {
+  min-height: 2.75rem;
+  padding-inline: 1.1rem;
+}
+
+@media (width < 40rem) {
+  .decision {
+    padding: 0.6rem 0.75rem;
+    font-size: 0.85rem;
+  }
+
+  h3 {
+    font-size: 1.05rem;
+  }
+
+  .buttons,
+  .buttons button {
+    flex: 1 1 auto;
+  }
+}

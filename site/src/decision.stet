@@ -1,0 +1,53 @@
+// The bar under the floor, which says what deciding now would do, and has the buttons that do it.
+import widgets/toasts
+import ./ledger { Verdict }
+import ./money { dollars }
+import ./request { Request }
+import ./session
+import ./wording { agreeing, describe_split, listed, names_with }
+
+pub view Decision(request: Request, verdict: Verdict) {
+  live supporters = names_with(:supports, request, session.roster)
+  live objectors = names_with(:objects, request, session.roster)
+
+  fn fund() {
+    (id, news) = (request.id, "Funded “{request.title()}” for {dollars(request.cost())}.")
+    if session.change(it => it.fund(id)) { toasts.show(news, kind: :success) }
+  }
+
+  fn put_off() {
+    id = request.id
+    session.change(it => it.put_off(id))
+  }
+
+  <div class="decision" class.ready={verdict is :ready(_)} class.held={verdict is :held}>
+    <div class="verdict" role="status">
+      match verdict {
+        :ready(purchase) => {
+          <h3>"The supporters can cover it"</h3>
+          <p>{describe_split(purchase, session.roster)}</p>
+        }
+        :held => {
+          <h3>"{listed(@objectors)} {agreeing(@objectors.size, "objects", "object")}"</h3>
+          <p>"Nothing is spent on this until every objection is resolved."</p>
+        }
+        :short(_) if @supporters.is_empty() => {
+          <h3>"Who supports this?"</h3>
+          <p>"Tap where each member stands. Only supporters pay."</p>
+        }
+        :short(available) => {
+          <h3>"{dollars(request.cost() - available)} short"</h3>
+          <p>"Its supporters have {dollars(available)} left in all."</p>
+        }
+      }
+    </div>
+    <div class="buttons">
+      <button on.click={put_off()}>
+        if verdict is :held { "Hold for discussion" } else { "Set aside" }
+      </button>
+      <button class="primary" disabled={verdict is not :ready(_)} on.click={fund()}>
+        "Fund for {dollars(request.cost())}"
+      </button>
+    </div>
+  </div>
+}

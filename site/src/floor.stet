@@ -1,0 +1,75 @@
+// The request that the meeting is considering, with a card for each member.
+import ./decision { Decision }
+import ./money { dollars }
+import ./request { Request }
+import ./seat { Seat }
+import ./session
+import ./split { MemberId }
+
+pub view Floor(request: Request) {
+  live verdict = session.ledger.verdict(request)
+
+  fn paying(member: MemberId) -> Int? {
+    if @verdict is :ready(purchase) { purchase.payments.get(member)?.amount } else { none }
+  }
+
+  <section class="floor" aria-label="On the floor">
+    <Heading request={request}/>
+    <Tally request={request}/>
+    <ul class="seats">
+      for member in session.roster.members.keys() {
+        <Seat request={request} member={member} paying={paying(member)}/>
+      }
+    </ul>
+    <Decision request={request} verdict={@verdict}/>
+  </section>
+}
+
+view Heading(request: Request) {
+  <header>
+    <div>
+      <p class="eyebrow">
+        "On the floor"
+        if not request.wish.proposer.is_empty() { " · from {request.wish.proposer}" }
+      </p>
+      <h2>{request.title()}</h2>
+      if not request.wish.note.is_empty() { <p class="note">{request.wish.note}</p> }
+    </div>
+    <p class="price">{dollars(request.cost())}</p>
+  </header>
+}
+
+view Tally(request: Request) {
+  live stances = session.roster.members.map((member, _) => request.stance_of(member))
+  live silent = @stances.count(stance => stance is none)
+  live aside = @stances.count(stance => stance == :stands_aside)
+  live supporting = @stances.count(stance => stance == :supports)
+  live objecting = @stances.count(stance => stance == :objects)
+
+  fn mark_the_rest() {
+    id = request.id
+    session.change(it => it.support_from_rest(id))
+  }
+
+  fn clear() {
+    id = request.id
+    session.change(it => it.clear_all_but_objections(id))
+  }
+
+  <div class="tally">
+    <ul aria-label="Tally">
+      <li class="supports">"{@supporting} in support"</li>
+      <li class="aside">"{@aside} standing aside"</li>
+      <li class="objects">"{@objecting} objecting"</li>
+      <li>"{@silent} yet to speak"</li>
+    </ul>
+    <div>
+      <button class="ghost small" disabled={@silent == 0} on.click={mark_the_rest()}>
+        "The rest support"
+      </button>
+      <button class="ghost small" disabled={@supporting + @aside == 0} on.click={clear()}>
+        "Clear"
+      </button>
+    </div>
+  </div>
+}

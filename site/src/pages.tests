@@ -1,0 +1,20 @@
+// What the page tests share.
+import json
+import test_tabs { BrowserTab, css, open_tab }
+import ./meeting { Meeting }
+import ./session { Saved }
+
+pub fn open_meeting(meeting: Meeting) -> BrowserTab {
+  tab = open_tab("/")
+  tab.store(:local, "common-surplus", json.encode(Saved { meeting }))
+  tab.reload()
+  tab
+}
+
+pub fn click_each(tab: BrowserTab, labels: [Str]) {
+  for label in labels { tab.click(label) }
+}
+
+pub fn on_the_floor(tab: BrowserTab) -> List<Text> { tab.texts(css(".floor h2, .floor .price")) }
+pub fn verdict(tab: BrowserTab) -> List<Text> { tab.texts(css(".verdict > *")) }
+pub fn seats(tab: BrowserTab) -> List<Text> { tab.texts(css(".seat .who")) }
