@@ -24,6 +24,19 @@
   --stripes: repeating-linear-gradient(135deg, #4d8a57 0 4px, #86b98a 4px 8px);
 }
 
+h1,
+h2,
+h3,
+p {
+  margin: 0;
+}
+
+h1,
+h2,
+h3 {
+  font-family: var(--font-heading);
+}
+
 ul,
 ol {
   margin: 0;

@@ -1,6 +1,7 @@
 // Spending the Common Surplus: a meeting queue in which supporters pay from equal shares.
 import site
 import widgets/toasts
+import ./concern_forms { ConcernForms }
 import ./floor { Floor }
 import ./session
 
@@ -16,6 +17,7 @@ view Page() {
         <Floor key={request.id} request={request}/>
       }
     </main>
+    <ConcernForms/>
     <toasts.ToastList/>
   </div>
 }

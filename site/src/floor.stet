@@ -1,4 +1,6 @@
 // The request that the meeting is considering, with a card for each member.
+import ./concern_row { ConcernRow }
+import ./concerns { concerns_about }
 import ./decision { Decision }
 import ./money { dollars }
 import ./request { Request }
@@ -8,6 +10,7 @@ import ./split { MemberId }
 
 pub view Floor(request: Request) {
   live verdict = session.ledger.verdict(request)
+  live concerns = concerns_about(request, :objects) + concerns_about(request, :stands_aside)
 
   fn paying(member: MemberId) -> Int? {
     if @verdict is :ready(purchase) { purchase.payments.get(member)?.amount } else { none }
@@ -21,6 +24,11 @@ pub view Floor(request: Request) {
         <Seat request={request} member={member} paying={paying(member)}/>
       }
     </ul>
+    if not @concerns.is_empty() {
+      <ul aria-label="Concerns about this request">
+        for concern in @concerns key concern.member { <ConcernRow concern={concern}/> }
+      </ul>
+    }
     <Decision request={request} verdict={@verdict}/>
   </section>
 }

@@ -58,6 +58,10 @@ pub fn Meeting.on_the_floor(self) -> Request? {
   @requests.first_where(request => request.stage == :queued)
 }
 
+pub fn Meeting.is_held(self, id: RequestId) -> Bool {
+  @requests.any(request => request.id == id and request.stage == :held)
+}
+
 fn Meeting.place_of(self, id: RequestId) -> Size {
   @requests.find_where(request => request.id == id) else fail Refusal.gone
 }

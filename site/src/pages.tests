@@ -18,3 +18,9 @@ pub fn click_each(tab: BrowserTab, labels: [Str]) {
 pub fn on_the_floor(tab: BrowserTab) -> List<Text> { tab.texts(css(".floor h2, .floor .price")) }
 pub fn verdict(tab: BrowserTab) -> List<Text> { tab.texts(css(".verdict > *")) }
 pub fn seats(tab: BrowserTab) -> List<Text> { tab.texts(css(".seat .who")) }
+
+pub fn raise_objection(tab: BrowserTab, name: Str, reason: Str) {
+  tab.click("{name} objects")
+  tab.type("Their concern", reason)
+  tab.click("Record the objection")
+}

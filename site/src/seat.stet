@@ -1,5 +1,7 @@
 // One member's card on the floor: their jar, and the buttons that record where they stand.
 import icons { Icon }
+import ./concern_forms { ask_for_reason, ask_to_resolve }
+import ./concerns { concern_of }
 import ./jar { Jar }
 import ./money { dollars }
 import ./request { Position, Request, Stance }
@@ -12,7 +14,7 @@ table button_label(stance: Stance) -> Str {
   :objects      => "Object"
 }
 
-table stance_phrase(stance: Stance) -> Str {
+pub table stance_phrase(stance: Stance) -> Str {
   :supports     => "supports"
   :stands_aside => "stands aside"
   :objects      => "objects"
@@ -24,8 +26,17 @@ pub view Seat(request: Request, member: MemberId, paying: Int?) {
   live left = session.ledger.left(member)
   live current = request.stance_of(member)
 
-  // Tapping the button that's already down lets it up.
+  // Raising or lifting an objection takes a dialog, so that a stray tap can't do either. Otherwise,
+  // tapping the button that's already down lets it up.
   fn tap(stance: Stance) {
+    if @current == :objects {
+      return ask_to_resolve(
+        concern_of(request, member, :objects),
+        now_supports: stance == :supports,
+      )
+    }
+
+    if stance == :objects { return ask_for_reason(concern_of(request, member, :objects)) }
     (id, who) = (request.id, member)
     position = if @current == stance { none } else { some(Position { stance }) }
     session.change(it => it.mark(id, who, position))

@@ -22,17 +22,16 @@ pub live roster = @ledger.roster
 
 pub fn today() -> time.Date { locale.local_date(Clock.now()) else time.date(Clock.now()) }
 
-// Makes a change and saves it. If the rules refuse any part of it, nothing changes.
-pub fn try_change(make: pure fn(edit Meeting) fails Refusal) fails Refusal {
-  @store.change(saved => make(edit saved.meeting))
+// Makes a change and saves it. If the rules refuse any part of it, nothing changes, and the result
+// says why.
+pub fn attempt(make: pure fn(edit Meeting) fails Refusal) -> Text? {
+  @store.change(saved => make(edit saved.meeting)) catch refusal { return refusal.message }
+  none
 }
 
 // The same, for a control that has nowhere to show a refusal.
 pub fn change(make: pure fn(edit Meeting) fails Refusal) -> ignorable Bool {
-  try_change(make) catch refusal {
-    toasts.show(refusal.message, kind: :error)
-    return false
-  }
-
-  true
+  problem = attempt(make) else return true
+  toasts.show(problem, kind: :error)
+  false
 }
