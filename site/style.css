@@ -9,6 +9,9 @@
 
   --background: light-dark(#faf5ea, #1a1713);
   --card: light-dark(#fffdf8, #25211b);
+  --popover: var(--card);
+  --secondary: light-dark(#ece1ca, #3a3328);
+  --muted: light-dark(#f2ead8, #2f2a22);
   --border: light-dark(#e4d9c3, #3e372c);
 
   --supports: light-dark(#37693f, #8cc793);
@@ -55,4 +58,16 @@ main {
   max-width: 84rem;
   margin: 0 auto;
   padding: 1.1rem clamp(0.75rem, 2vw, 1.75rem) 2rem;
+}
+
+.name-and-price {
+  display: grid;
+  grid-template-columns: minmax(0, 1fr) 8rem;
+  gap: 0.75rem;
+  align-items: end;
+}
+
+.field {
+  display: grid;
+  gap: 0.4rem;
 }

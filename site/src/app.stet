@@ -1,8 +1,9 @@
 // Spending the Common Surplus: a meeting queue in which supporters pay from equal shares.
 import site
 import widgets/toasts
+import ./agenda { Agenda }
 import ./concern_forms { ConcernForms }
-import ./floor { Floor }
+import ./request_form { RequestForms }
 import ./session
 
 const config = site.Config { base: "./" }
@@ -12,11 +13,8 @@ view Page() {
     <header class="top">
       <h1>{session.meeting.commune}</h1>
     </header>
-    <main>
-      if session.meeting.on_the_floor() is some(request) {
-        <Floor key={request.id} request={request}/>
-      }
-    </main>
+    <main><Agenda/></main>
+    <RequestForms/>
     <ConcernForms/>
     <toasts.ToastList/>
   </div>

@@ -13,7 +13,7 @@ header {
   overflow-wrap: anywhere;
 }
 
-header > div {
+header > div:first-child {
   flex: 1 1 20rem;
 }
 

@@ -3,6 +3,7 @@ import ./concern_row { ConcernRow }
 import ./concerns { concerns_about }
 import ./decision { Decision }
 import ./money { dollars }
+import ./queue { RequestMenu }
 import ./request { Request }
 import ./seat { Seat }
 import ./session
@@ -43,7 +44,10 @@ view Heading(request: Request) {
       <h2>{request.title()}</h2>
       if not request.wish.note.is_empty() { <p class="note">{request.wish.note}</p> }
     </div>
-    <p class="price">{dollars(request.cost())}</p>
+    <div class="row">
+      <p class="price">{dollars(request.cost())}</p>
+      <RequestMenu request={request}/>
+    </div>
   </header>
 }
 

@@ -21,3 +21,13 @@ pub view FormDialog(
     </form>
   </dialog.AlertDialog>
 }
+
+pub view MoneyField(label: Str, edit typed: Text) {
+  <label>
+    {label}
+    <span class="input">
+      <span aria-hidden="true">"$"</span>
+      <input aria-label={label} inputmode="decimal" autocomplete="off" value={edit @typed}/>
+    </span>
+  </label>
+}

@@ -24,3 +24,9 @@ pub fn raise_objection(tab: BrowserTab, name: Str, reason: Str) {
   tab.type("Their concern", reason)
   tab.click("Record the objection")
 }
+
+pub fn listed_under(tab: BrowserTab, heading: Str) -> List<Text> {
+  tab.texts(css(`[aria-label="` + heading + `"] .request > span`))
+}
+
+pub fn problem(tab: BrowserTab) -> List<Text> { tab.texts(css("dialog .alert")) }

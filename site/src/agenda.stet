@@ -1,0 +1,58 @@
+// The screen that the meeting is run from: the floor, with the surplus and the queue beside it.
+import ./floor { Floor }
+import ./jar { percent }
+import ./money { dollars }
+import ./queue { Queue }
+import ./request_form { ask_for_request }
+import ./session
+
+pub view Agenda() {
+  <div class="agenda">
+    if session.meeting.on_the_floor() is some(request) {
+      <Floor key={request.id} request={request}/>
+    } else {
+      <EmptyFloor/>
+    }
+    <aside>
+      <Surplus/>
+      <Queue/>
+    </aside>
+  </div>
+}
+
+view Surplus() {
+  live surplus = session.ledger.surplus
+  live unspent = @surplus - session.ledger.total_spent()
+
+  <section class="surplus" aria-label="The surplus">
+    <p><strong>{dollars(@unspent)}</strong> " unspent of {dollars(@surplus)}"</p>
+    <div class="meter" aria-hidden="true">
+      <div style.width="{percent(@unspent, @surplus)}%"></div>
+    </div>
+    <p class="muted">
+      "{session.roster.members.size.with_noun("share", "equal shares")} of {dollars(session.ledger.share())}"
+    </p>
+  </section>
+}
+
+view EmptyFloor() {
+  live has_begun = not session.meeting.events.is_empty()
+
+  <section class="empty-floor" aria-label="On the floor">
+    <h2>
+      if @has_begun { "That's the whole queue" } else { "What do people wish for?" }
+    </h2>
+    <p class="muted">
+      if @has_begun {
+        "Anything that's held or set aside can still be taken up again."
+      } else {
+        "Add each request with its cost, and they'll come up one at a time."
+      }
+    </p>
+    <div class="row">
+      <button class="primary" on.click={ask_for_request()}>
+        if @has_begun { "Add another request" } else { "Add the first request" }
+      </button>
+    </div>
+  </section>
+}

@@ -1,0 +1,51 @@
+// Turns what's typed in a form into values, or says what's wrong with it.
+import ./money { Cents, Price, dollars, max_cents, read_dollars }
+import ./request { Version, Wish }
+
+pub data Mistake { message: Text }
+
+// `what` names the field in a mistake, as in "the cost".
+pub fn read_amount(typed: Str, what: Str) -> Cents {
+  read_dollars(typed) else fail Mistake {
+    message: "Write {what} in dollars, such as 250 or 1,199.99, up to {dollars(max_cents)}.",
+  }
+}
+
+pub data VersionEntry { title: Text = "", cost: Text = "" }
+
+pub fn VersionEntry.showing(version: Version) -> VersionEntry {
+  VersionEntry { title: version.title, cost: dollars(version.cost).replace("$", "") }
+}
+
+pub fn VersionEntry.read(self, what: Str) -> Version {
+  if @title.is_blank() { fail Mistake { message: "Say what {what} is." } }
+  cost = Price.of(read_amount(@cost, "the cost of {what}"))
+    else fail Mistake { message: "The cost of {what} has to be more than nothing." }
+  Version { title: @title.trim(), cost }
+}
+
+pub data WishEntry {
+  full: VersionEntry = VersionEntry {},
+  fallback: VersionEntry = VersionEntry {},
+  proposer: Text = "",
+  note: Text = "",
+}
+
+pub fn WishEntry.showing(wish: Wish) -> WishEntry {
+  WishEntry {
+    full: VersionEntry.showing(wish.full),
+    fallback: wish.fallback.map(VersionEntry.showing) else VersionEntry {},
+    proposer: wish.proposer,
+    note: wish.note,
+  }
+}
+
+pub fn WishEntry.read(self) -> Wish {
+  has_fallback = not (@fallback.title.is_blank() and @fallback.cost.is_blank())
+  Wish {
+    full: @full.read("the request"),
+    fallback: if has_fallback { some(@fallback.read("the cheaper version")) } else { none },
+    proposer: @proposer.trim(),
+    note: @note.trim(),
+  }
+}
