@@ -2,6 +2,7 @@
 import site
 import widgets/toasts
 import ./agenda { Agenda }
+import ./cheaper { ScalingForms }
 import ./concern_forms { ConcernForms }
 import ./request_form { RequestForms }
 import ./session
@@ -15,6 +16,7 @@ view Page() {
     </header>
     <main><Agenda/></main>
     <RequestForms/>
+    <ScalingForms/>
     <ConcernForms/>
     <toasts.ToastList/>
   </div>

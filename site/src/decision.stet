@@ -1,7 +1,9 @@
 // The bar under the floor, which says what deciding now would do, and has the buttons that do it.
 import widgets/toasts
+import ./cheaper { CheaperOffers }
 import ./ledger { Verdict }
 import ./money { dollars }
+import ./offers { offers_for }
 import ./request { Request }
 import ./session
 import ./wording { agreeing, describe_split, listed, names_with }
@@ -35,10 +37,7 @@ pub view Decision(request: Request, verdict: Verdict) {
           <h3>"Who supports this?"</h3>
           <p>"Tap where each member stands. Only supporters pay."</p>
         }
-        :short(available) => {
-          <h3>"{dollars(request.cost() - available)} short"</h3>
-          <p>"Its supporters have {dollars(available)} left in all."</p>
-        }
+        :short(available) => <Shortfall request={request} available={available}/>
       }
     </div>
     <div class="buttons">
@@ -50,4 +49,17 @@ pub view Decision(request: Request, verdict: Verdict) {
       </button>
     </div>
   </div>
+}
+
+view Shortfall(request: Request, available: Int) {
+  <h3>"{dollars(request.cost() - available)} short"</h3>
+  <p>
+    "Its supporters have {dollars(available)} left in all."
+    if request.wish.fallback is some(fallback) and available < fallback.cost < request.cost() {
+      " “{fallback.title}” would need {dollars(fallback.cost - available)} more."
+    }
+  </p>
+  if offers_for(request, available) is some(offers) {
+    <CheaperOffers request={request} offers={offers}/>
+  }
 }

@@ -1,4 +1,5 @@
 // The request that the meeting is considering, with a card for each member.
+import ./cheaper { choose }
 import ./concern_row { ConcernRow }
 import ./concerns { concerns_about }
 import ./decision { Decision }
@@ -42,7 +43,18 @@ view Heading(request: Request) {
         if not request.wish.proposer.is_empty() { " · from {request.wish.proposer}" }
       </p>
       <h2>{request.title()}</h2>
-      if not request.wish.note.is_empty() { <p class="note">{request.wish.note}</p> }
+      if request.cheaper is not none {
+        <p class="note instead">
+          <span>
+            "In place of “{request.wish.full.title}” at {dollars(request.wish.full.cost)}. "
+          </span>
+          <button class="link" on.click={choose(request.id, none)}>
+            "Go back to that, and ask again"
+          </button>
+        </p>
+      } else if not request.wish.note.is_empty() {
+        <p class="note">{request.wish.note}</p>
+      }
     </div>
     <div class="row">
       <p class="price">{dollars(request.cost())}</p>

@@ -16,7 +16,7 @@ pub fn click_each(tab: BrowserTab, labels: [Str]) {
 }
 
 pub fn on_the_floor(tab: BrowserTab) -> List<Text> { tab.texts(css(".floor h2, .floor .price")) }
-pub fn verdict(tab: BrowserTab) -> List<Text> { tab.texts(css(".verdict > *")) }
+pub fn verdict(tab: BrowserTab) -> List<Text> { tab.texts(css(".verdict h3, .verdict p")) }
 pub fn seats(tab: BrowserTab) -> List<Text> { tab.texts(css(".seat .who")) }
 
 pub fn raise_objection(tab: BrowserTab, name: Str, reason: Str) {

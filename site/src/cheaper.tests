@@ -1,0 +1,52 @@
+import test_tabs { BrowserTab, css }
+import ./fixtures { sauna, small_meeting }
+import ./pages { click_each, on_the_floor, open_meeting, problem, seats, verdict }
+
+with test_tabs
+
+fn open_sauna() -> BrowserTab {
+  var meeting = small_meeting()
+  meeting.bring_to_floor(sauna)
+  open_meeting(meeting)
+}
+
+fn offered(tab: BrowserTab) -> List<Text> { tab.texts(css(".offers button")) }
+
+test "the proposer's cheaper version is offered once the supporters can afford it" {
+  tab = open_sauna()
+  expect offered(tab) == []
+  tab.click("Ash supports")
+  expect offered(tab) == ["Scale it down to $100 or less"]
+  expect verdict(tab)[1]
+    == "Its supporters have $100 left in all. “Steam tent” would need $20 more."
+
+  tab.click("Cy supports")
+  expect verdict(tab) == ["$200 short", "Its supporters have $200 left in all."]
+  tab.click("Switch to “Steam tent” for $120")
+  expect on_the_floor(tab) == ["Steam tent", "$120"] and offered(tab) == []
+  expect seats(tab) == ["Ash $100 left pays $60", "Bo $100 left", "Cy $100 left pays $60"]
+}
+
+test "a request can be scaled down to what its supporters have, or less" {
+  tab = open_sauna()
+  click_each(tab, ["Ash supports", "Scale it down to $100 or less"])
+  expect tab.value("Cost") == "100"
+  tab.type("Cost", "100.01")
+  tab.click("Put it on the floor")
+  expect problem(tab) == ["The supporters can't pay more than $100."]
+
+  tab.type("Cost", "100")
+  tab.type("What it would buy", "Foot bath")
+  tab.click("Put it on the floor")
+  expect on_the_floor(tab) == ["Foot bath", "$100"]
+  tab.click("Fund for $100")
+  expect seats(tab) == ["Ash $0 left", "Bo $100 left", "Cy $100 left"]
+}
+
+test "going back to the full version asks the supporters again" {
+  tab = open_sauna()
+  click_each(tab, ["The rest support", "Switch to “Steam tent” for $120"])
+  expect tab.texts(css(".instead span")) == ["In place of “Sauna” at $400."]
+  tab.click("Go back to that, and ask again")
+  expect on_the_floor(tab) == ["Sauna", "$400"] and verdict(tab)[0] == "Who supports this?"
+}
