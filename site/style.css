@@ -6,6 +6,7 @@
   --font-heading: "Iowan Old Style", "Palatino Linotype", Palatino, Charter, Georgia, "Liberation Serif", serif;
   --radius: 0.6rem;
   --font-size: 15px;
+  --gutter: max(clamp(0.75rem, 2vw, 1.75rem), 50vw - 42rem);
 
   --background: light-dark(#faf5ea, #1a1713);
   --card: light-dark(#fffdf8, #25211b);
@@ -55,9 +56,23 @@ ol {
 }
 
 main {
-  max-width: 84rem;
-  margin: 0 auto;
-  padding: 1.1rem clamp(0.75rem, 2vw, 1.75rem) 2rem;
+  padding: 1.1rem var(--gutter) 2rem;
+}
+
+.screen {
+  padding: 0;
+}
+
+.screen-heading {
+  margin: 0.4rem 0 1.1rem;
+}
+
+.screen-heading h2 {
+  font-size: 1.9rem;
+}
+
+.screen-heading p {
+  color: var(--muted-foreground);
 }
 
 .name-and-price {

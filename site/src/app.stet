@@ -1,23 +1,33 @@
 // Spending the Common Surplus: a meeting queue in which supporters pay from equal shares.
 import site
+import widgets/dialog
+import widgets/tabs
 import widgets/toasts
 import ./agenda { Agenda }
 import ./cheaper { ScalingForms }
 import ./concern_forms { ConcernForms }
+import ./funded { Funded }
 import ./request_form { RequestForms }
-import ./session
+import ./screens
+import ./top_bar { TopBar }
 
 const config = site.Config { base: "./" }
 
 view Page() {
   <div class="app">
-    <header class="top">
-      <h1>{session.meeting.commune}</h1>
-    </header>
-    <main><Agenda/></main>
+    <TopBar/>
+    <main>
+      <tabs.Panel id="screens" class="screen">
+        match screens.showing {
+          :meeting => <Agenda/>
+          :funded => <Funded/>
+        }
+      </tabs.Panel>
+    </main>
     <RequestForms/>
     <ScalingForms/>
     <ConcernForms/>
+    <dialog.ConfirmDialog/>
     <toasts.ToastList/>
   </div>
 }

@@ -30,3 +30,9 @@ pub fn listed_under(tab: BrowserTab, heading: Str) -> List<Text> {
 }
 
 pub fn problem(tab: BrowserTab) -> List<Text> { tab.texts(css("dialog .alert")) }
+
+pub fn go_to(tab: BrowserTab, screen: Str) {
+  place = tab.texts(css("[role=tab]")).find_where(label => label.starts_with(screen))
+    else panic("there's no such tab")
+  tab.click(css("[role=tab]:nth-of-type({place + 1})"))
+}

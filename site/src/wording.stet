@@ -22,6 +22,12 @@ pub fn names_with(stance: Stance, request: Request, roster: Roster) -> List<Text
   members.map(member => roster.name_of(member))
 }
 
+// What each member put in, as in "Ash $75.01 and Bo $75".
+pub fn contributions(purchase: Purchase, roster: Roster) -> Text {
+  paid = purchase.payments.filter((_, payment) => payment.amount > 0)
+  listed(paid.map((member, payment) => "{roster.name_of(member)} {dollars(payment.amount)}"))
+}
+
 // Says who would pay what, in a few sentences that the facilitator can read out.
 pub fn describe_split(purchase: Purchase, roster: Roster) -> Text {
   level = common_level(purchase)

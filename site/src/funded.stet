@@ -1,0 +1,74 @@
+// The funded requests, with what each member put in.
+import widgets/dialog
+import widgets/toasts
+import ./jar { percent }
+import ./money { dollars, exact_dollars }
+import ./purchase { Purchase }
+import ./session
+import ./wording { contributions }
+
+pub view Funded() {
+  live purchases = session.ledger.purchases
+
+  <header class="screen-heading">
+    <h2>"Funded requests"</h2>
+    if not @purchases.is_empty() {
+      <p>
+        "{@purchases.size.with_noun("purchase", "purchases")}, for {dollars(session.ledger.total_spent())} in all."
+      </p>
+    }
+  </header>
+  if @purchases.is_empty() {
+    <p class="empty">"Nothing has been funded yet, so every share is whole."</p>
+  }
+  <ul class="receipts" tabindex="-1">
+    for purchase in @purchases key purchase.request.id { <Receipt purchase={purchase}/> }
+  </ul>
+}
+
+view Receipt(purchase: Purchase) {
+  live request = purchase.request
+
+  <li class="receipt">
+    <header>
+      <h3>{@request.title()}</h3>
+      <strong>{exact_dollars(@request.cost())}</strong>
+    </header>
+    if @request.cheaper is not none {
+      <p class="muted">
+        "In place of “{@request.wish.full.title}” at {dollars(@request.wish.full.cost)}."
+      </p>
+    }
+    <ul aria-label="Who paid">
+      for member, payment in purchase.payments {
+        <li>
+          <span>{session.roster.name_of(member)}</span>
+          <div class="bar" aria-hidden="true">
+            <div style.width="{percent(payment.amount, session.ledger.share())}%"></div>
+          </div>
+          <span>{exact_dollars(payment.amount)}</span>
+        </li>
+      }
+    </ul>
+    <footer>
+      <small class="muted">"A full bar is a whole share."</small>
+      <button class="small" aria-label="Withdraw {@request.title()}" on.click={withdraw(purchase)}>
+        "Withdraw"
+      </button>
+    </footer>
+  </li>
+}
+
+action withdraw(purchase: Purchase) {
+  skip if running
+
+  (id, title, cost) = (purchase.request.id, purchase.request.title(), purchase.request.cost())
+  is_sure = await dialog.confirm(
+    "Withdraw “{title}”?",
+    detail: "Each gets back just what they put in: {contributions(purchase, session.roster)}.",
+    accept: "Withdraw it",
+  )
+  if is_sure and session.change(it => it.withdraw(id)) {
+    toasts.show("Returned {dollars(cost)}, and set “{title}” aside.")
+  }
+}

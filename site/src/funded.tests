@@ -1,0 +1,49 @@
+import test_tabs { BrowserTab, css }
+import ./fixtures { ash, bo, canoe, cy, kiln, small_meeting, support }
+import ./pages { click_each, go_to, listed_under, open_meeting, seats }
+
+with test_tabs
+
+// The canoe leaves Ash and Bo unable to pay a full third of the kiln.
+fn open_two_purchases() -> BrowserTab {
+  var meeting = small_meeting()
+  support(edit meeting, canoe, [ash, bo])
+  meeting.fund(canoe)
+  support(edit meeting, kiln, [ash, bo, cy])
+  meeting.fund(kiln)
+  tab = open_meeting(meeting)
+  go_to(tab, "Funded")
+  tab
+}
+
+fn receipts(tab: BrowserTab) -> List<Text> { tab.texts(css(".receipt header, .receipt li")) }
+
+test "each purchase shows who paid what" {
+  tab = open_two_purchases()
+  expect tab.is_visible("2 purchases, for $240.01 in all.")
+  expect receipts(tab) == [
+    "Canoe $150.01", "Ash $75.01", "Bo $75.00", "Kiln $90.00", "Ash $24.99", "Bo $25.00",
+    "Cy $40.01",
+  ]
+  expect tab.attribute(css(".receipt:last-child li:last-child .bar div"), "style") == "width: 40%;"
+}
+
+test "withdrawing asks first, and then returns exactly what each put in" {
+  tab = open_two_purchases()
+  tab.click("Withdraw Canoe")
+  expect tab.is_visible("Each gets back just what they put in: Ash $75.01 and Bo $75.")
+  tab.click("Cancel")
+  expect tab.count(css(".receipt")) == 2
+
+  click_each(tab, ["Withdraw Canoe", "Withdraw it"])
+  expect receipts(tab) == ["Kiln $90.00", "Ash $24.99", "Bo $25.00", "Cy $40.01"]
+  go_to(tab, "Meeting")
+  expect seats(tab) == ["Ash $75.01 left", "Bo $75 left", "Cy $59.99 left"]
+  expect listed_under(tab, "Set aside") == ["Canoe", "$150.01"]
+}
+
+test "with no purchases, the screen says so" {
+  tab = open_meeting(small_meeting())
+  go_to(tab, "Funded")
+  expect tab.is_visible("Nothing has been funded yet, so every share is whole.")
+}

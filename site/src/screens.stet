@@ -1,0 +1,9 @@
+// Which of the page's screens is showing.
+pub table Screen | label: Str {
+  meeting        | "Meeting"
+  funded         | "Funded"
+}
+
+pub var showing = Screen.meeting
+
+pub fn show(screen: Screen) { @showing = screen }

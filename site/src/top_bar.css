@@ -1,0 +1,80 @@
+header {
+  display: flex;
+  flex-wrap: wrap;
+  gap: 0.25rem 2rem;
+  align-items: center;
+  padding: 0 var(--gutter);
+  border-bottom: 1px solid var(--border);
+  background: var(--card);
+}
+
+.name {
+  --jar-width: 1.55rem;
+  display: flex;
+  flex: 1 1 0;
+  gap: 0.7rem;
+  align-items: center;
+  min-width: 0;
+  padding-block: 0.55rem;
+}
+
+hgroup {
+  min-width: 0;
+}
+
+h1,
+hgroup p {
+  overflow: hidden;
+  text-overflow: ellipsis;
+  white-space: nowrap;
+}
+
+h1 {
+  font-size: 1.3rem;
+  line-height: 1.2;
+}
+
+hgroup p {
+  font-size: 0.8rem;
+}
+
+.screens {
+  align-self: stretch;
+  margin: 0;
+  border: 0;
+  box-shadow: none;
+}
+
+.screens :global([role="tab"]) {
+  height: auto;
+  min-height: 2.75rem;
+}
+
+.count {
+  min-width: 1.3em;
+  padding: 0 0.35em;
+  border-radius: 1em;
+  background: var(--secondary);
+  color: var(--foreground);
+  font-size: 0.75rem;
+  line-height: 1.5;
+}
+
+@media (width < 60rem) {
+  header {
+    gap: 0 0.5rem;
+  }
+
+  .screens {
+    flex-basis: 100%;
+    justify-content: space-between;
+    order: 1;
+    gap: 0;
+  }
+}
+
+@media print {
+  header {
+    display: none;
+  }
+}
