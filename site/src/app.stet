@@ -6,6 +6,7 @@ import widgets/toasts
 import ./agenda { Agenda }
 import ./cheaper { ScalingForms }
 import ./concern_forms { ConcernForms }
+import ./discussion { Discussion }
 import ./funded { Funded }
 import ./request_form { RequestForms }
 import ./screens
@@ -21,6 +22,7 @@ view Page() {
         match screens.showing {
           :meeting => <Agenda/>
           :funded => <Funded/>
+          :concerns => <Discussion/>
         }
       </tabs.Panel>
     </main>

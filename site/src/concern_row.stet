@@ -4,7 +4,8 @@ import ./concerns { Concern }
 import ./seat { StanceIcon, stance_phrase }
 import ./session
 
-pub view ConcernRow(concern: Concern) {
+// A funded request can't be changed, and so nor can its concerns.
+pub view ConcernRow(concern: Concern, is_funded: Bool = false) {
   live name = session.roster.name_of(concern.member)
   live about = "{@name}'s concern about {concern.title}"
 
@@ -14,9 +15,11 @@ pub view ConcernRow(concern: Concern) {
       <strong>"{@name} {stance_phrase(concern.stance)}"</strong>
       if not concern.reason.is_empty() { ": {concern.reason}" }
     </p>
-    <button class="ghost small" aria-label="Edit {@about}" on.click={ask_for_reason(concern)}>
-      if concern.reason.is_empty() { "Add a reason" } else { "Edit" }
-    </button>
+    if not is_funded {
+      <button class="ghost small" aria-label="Edit {@about}" on.click={ask_for_reason(concern)}>
+        if concern.reason.is_empty() { "Add a reason" } else { "Edit" }
+      </button>
+    }
     if concern.stance == :objects {
       <button class="small" aria-label="Resolve {@about}" on.click={ask_to_resolve(concern)}>
         "Resolve"

@@ -62,6 +62,10 @@ pub fn Meeting.is_held(self, id: RequestId) -> Bool {
   @requests.any(request => request.id == id and request.stage == :held)
 }
 
+pub fn Meeting.is_funded(self, id: RequestId) -> Bool {
+  @ledger.purchases.any(purchase => purchase.request.id == id)
+}
+
 fn Meeting.place_of(self, id: RequestId) -> Size {
   @requests.find_where(request => request.id == id) else fail Refusal.gone
 }

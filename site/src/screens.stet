@@ -2,6 +2,7 @@
 pub table Screen | label: Str {
   meeting        | "Meeting"
   funded         | "Funded"
+  concerns       | "Concerns"
 }
 
 pub var showing = Screen.meeting

@@ -1,6 +1,7 @@
 // The bar along the top, with the meeting's name and a tab for each screen.
 import locale
 import widgets/tabs
+import ./concerns { count_concerns }
 import ./jar { Jar }
 import ./screens { Screen }
 import ./session
@@ -33,6 +34,7 @@ pub view TopBar() {
 fn count_on(screen: Screen) -> Int {
   match screen {
     :funded => session.ledger.purchases.size
+    :concerns => count_concerns(session.meeting)
     :meeting => 0
   }
 }

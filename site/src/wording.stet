@@ -1,4 +1,5 @@
 // Phrases that both the screen and the minutes use.
+import ./meeting { Resolution }
 import ./money { dollars }
 import ./purchase { Purchase }
 import ./request { Request, Stance }
@@ -13,6 +14,22 @@ pub fn listed(words: [Text]) -> Text {
 // Picks the form of a verb, or another word, that agrees with a count.
 pub fn agreeing(count: Int, singular: Str, plural: Str) -> Text {
   if count == 1 { singular } else { plural }
+}
+
+// Ends what someone typed with a period, unless it has an ending already.
+pub fn sentence(typed: Str) -> Text {
+  if [".", "!", "?", "…"].any(ending => typed.ends_with(ending)) { typed } else { "{typed}." }
+}
+
+pub fn describe_resolution(resolution: Resolution, roster: Roster) -> Text {
+  choice = if resolution.now_supports { "gave their support" } else { "stood aside" }
+  var text = "{roster.name_of(resolution.member)} lifted their objection, and {choice}."
+  if not resolution.concern.is_empty() { text.add(" The concern: {sentence(resolution.concern)}") }
+  if not resolution.outcome.is_empty() {
+    text.add(" What settled it: {sentence(resolution.outcome)}")
+  }
+
+  text
 }
 
 // The names of those who take a stance, in the roster's order.
