@@ -4,6 +4,7 @@ import ./jar { percent }
 import ./money { dollars }
 import ./queue { Queue }
 import ./request_form { ask_for_request }
+import ./screens
 import ./session
 
 pub view Agenda() {
@@ -53,6 +54,9 @@ view EmptyFloor() {
       <button class="primary" on.click={ask_for_request()}>
         if @has_begun { "Add another request" } else { "Add the first request" }
       </button>
+      if @has_begun {
+        <button on.click={screens.show(:minutes)}>"Read the minutes"</button>
+      }
     </div>
   </section>
 }

@@ -8,6 +8,7 @@ import ./cheaper { ScalingForms }
 import ./concern_forms { ConcernForms }
 import ./discussion { Discussion }
 import ./funded { Funded }
+import ./minutes_sheet { MinutesSheet }
 import ./request_form { RequestForms }
 import ./screens
 import ./top_bar { TopBar }
@@ -23,6 +24,7 @@ view Page() {
           :meeting => <Agenda/>
           :funded => <Funded/>
           :concerns => <Discussion/>
+          :minutes => <MinutesSheet/>
         }
       </tabs.Panel>
     </main>

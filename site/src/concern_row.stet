@@ -1,8 +1,9 @@
 // One concern in a list, with the buttons that reword it or resolve it.
 import ./concern_forms { ask_for_reason, ask_to_resolve }
 import ./concerns { Concern }
-import ./seat { StanceIcon, stance_phrase }
+import ./seat { StanceIcon }
 import ./session
+import ./wording { stance_phrase }
 
 // A funded request can't be changed, and so nor can its concerns.
 pub view ConcernRow(concern: Concern, is_funded: Bool = false) {

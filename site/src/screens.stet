@@ -3,6 +3,7 @@ pub table Screen | label: Str {
   meeting        | "Meeting"
   funded         | "Funded"
   concerns       | "Concerns"
+  minutes        | "Minutes"
 }
 
 pub var showing = Screen.meeting

@@ -7,17 +7,12 @@ import ./money { dollars }
 import ./request { Position, Request, Stance }
 import ./session
 import ./split { MemberId }
+import ./wording { stance_phrase }
 
 table button_label(stance: Stance) -> Str {
   :supports     => "Support"
   :stands_aside => "Aside"
   :objects      => "Object"
-}
-
-pub table stance_phrase(stance: Stance) -> Str {
-  :supports     => "supports"
-  :stands_aside => "stands aside"
-  :objects      => "objects"
 }
 
 // `paying` is none unless they're a supporter and the request could be funded now.

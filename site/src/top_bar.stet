@@ -35,6 +35,6 @@ fn count_on(screen: Screen) -> Int {
   match screen {
     :funded => session.ledger.purchases.size
     :concerns => count_concerns(session.meeting)
-    :meeting => 0
+    :meeting | :minutes => 0
   }
 }

@@ -1,9 +1,16 @@
 // Phrases that both the screen and the minutes use.
+import ./ledger { Ledger }
 import ./meeting { Resolution }
 import ./money { dollars }
 import ./purchase { Purchase }
 import ./request { Request, Stance }
 import ./roster { Roster }
+
+pub table stance_phrase(stance: Stance) -> Str {
+  :supports     => "supports"
+  :stands_aside => "stands aside"
+  :objects      => "objects"
+}
 
 // Joins words as in "Ash, Bo and Cy".
 pub fn listed(words: [Text]) -> Text {
@@ -19,6 +26,17 @@ pub fn agreeing(count: Int, singular: Str, plural: Str) -> Text {
 // Ends what someone typed with a period, unless it has an ending already.
 pub fn sentence(typed: Str) -> Text {
   if [".", "!", "?", "…"].any(ending => typed.ends_with(ending)) { typed } else { "{typed}." }
+}
+
+pub fn describe_shares(ledger: Ledger) -> Text {
+  shares = ledger.roster.members.size.with_noun("share", "equal shares")
+  odd = if ledger.odd_cents() == 0 {
+    ""
+  } else {
+    ", with {dollars(ledger.odd_cents())} that won't divide"
+  }
+
+  "{dollars(ledger.surplus)} makes {shares} of {dollars(ledger.share())}{odd}."
 }
 
 pub fn describe_resolution(resolution: Resolution, roster: Roster) -> Text {

@@ -1,0 +1,123 @@
+// Writes up a meeting. The screen, the printout and the text file all show this one document.
+import ./concerns { objections, reservations }
+import ./ledger { Ledger }
+import ./meeting { Event, Meeting }
+import ./money { dollars }
+import ./request { Request }
+import ./roster { Roster }
+import ./wording {
+  contributions, describe_resolution, describe_shares, listed, names_with, sentence, stance_phrase,
+}
+
+pub data Entry { headline: Text, details: List<Text> = [] }
+pub data Section { heading: Text, entries: List<Entry>, is_numbered: Bool = false }
+pub data Minutes { title: Text, date: Text, opening: Text, sections: List<Section> }
+
+// `date` is the meeting's date as the reader would write it.
+pub fn write_minutes(meeting: Meeting, date: Str) -> Minutes {
+  ledger = meeting.ledger
+  sections: List<Section> = [
+    Section {
+      heading: "What was decided",
+      entries: meeting.events.map(event => describe_event(event, ledger.roster)),
+      is_numbered: true,
+    },
+    Section { heading: "Funded requests", entries: funded_entries(ledger) },
+    Section { heading: "Concerns to discuss", entries: concern_entries(meeting) },
+    Section {
+      heading: "Still in the queue",
+      entries: meeting.at_stage(:queued).map(request => Entry { headline: priced(request) }),
+    },
+    Section { heading: "What each member has left", entries: balance_entries(ledger) },
+  ]
+
+  spent = ledger.total_spent()
+  Minutes {
+    title: "{meeting.commune}: minutes of the surplus meeting",
+    date,
+    opening: "{describe_shares(ledger)} Of the surplus, {dollars(spent)} is spent and {dollars(ledger.surplus - spent)} is left.",
+    sections: sections.filter(section => not section.entries.is_empty()),
+  }
+}
+
+pub fn Minutes.as_text(self) -> Text {
+  var text = "{@title}\n{@date}\n\n{@opening}\n"
+  for section in @sections {
+    text.add("\n{section.heading}\n")
+    for at, entry in section.entries {
+      bullet = if section.is_numbered { "{at + 1}. " } else { "- " }
+      text.add("{bullet}{entry.headline}\n")
+      for detail in entry.details { text.add("{" ".repeat(bullet.size)}{detail}\n") }
+    }
+  }
+
+  text
+}
+
+fn describe_event(event: Event, roster: Roster) -> Entry {
+  match event {
+    :funded(purchase) => Entry {
+      headline: "Funded: {priced(purchase.request)}",
+      details: debate(purchase.request, roster) + ["Paid: {contributions(purchase, roster)}."],
+    }
+    :withdrawn(purchase) => Entry {
+      headline: "Withdrawn: {priced(purchase.request)}",
+      details: ["Returned: {contributions(purchase, roster)}."],
+    }
+    :held(request) => unfunded("Held", request, roster)
+    :set_aside(request) => unfunded("Set aside", request, roster)
+    :dropped(request) => unfunded("Dropped", request, roster)
+    :resolved(resolution) => Entry {
+      headline: "Objection resolved: {resolution.title}",
+      details: [describe_resolution(resolution, roster)],
+    }
+  }
+}
+
+fn unfunded(outcome: Str, request: Request, roster: Roster) -> Entry {
+  Entry { headline: "{outcome}: {priced(request)}", details: debate(request, roster) }
+}
+
+fn priced(request: Request) -> Text { "{request.title()}, {dollars(request.cost())}" }
+
+// Who asked for a request, and where each member stood.
+fn debate(request: Request, roster: Roster) -> List<Text> {
+  var lines = List<Text>()
+  wish = request.wish
+  if not wish.proposer.is_empty() { lines.push(sentence("Asked for by {wish.proposer}")) }
+  if request.cheaper is not none {
+    lines.push("In place of “{wish.full.title}” at {dollars(wish.full.cost)}.")
+  }
+
+  supporters = names_with(:supports, request, roster)
+  if not supporters.is_empty() { lines.push(sentence("Supported by {listed(supporters)}")) }
+  for member, position in request.positions {
+    if position.stance == :supports { continue }
+    lines.push(voiced(roster.name_of(member), stance_phrase(position.stance), position.reason))
+  }
+
+  lines
+}
+
+fn voiced(name: Str, phrase: Str, reason: Str) -> Text {
+  if reason.is_empty() { "{name} {phrase}." } else { "{name} {phrase}: {sentence(reason)}" }
+}
+
+fn funded_entries(ledger: Ledger) -> List<Entry> {
+  ledger.purchases.map(purchase => Entry { headline: priced(purchase.request) })
+}
+
+fn concern_entries(meeting: Meeting) -> List<Entry> {
+  (objections(meeting) + reservations(meeting)).map(topic => Entry {
+    headline: priced(topic.request),
+    details: topic.concerns.map(concern => {
+      voiced(meeting.name_of(concern.member), stance_phrase(concern.stance), concern.reason)
+    }),
+  })
+}
+
+fn balance_entries(ledger: Ledger) -> List<Entry> {
+  ledger.roster.members.map((member, name) => Entry {
+    headline: "{name}: {dollars(ledger.left(member))}",
+  })
+}
