@@ -26,6 +26,7 @@ pub type Event =
   | set_aside(Request)
   | dropped(Request)
   | resolved(Resolution)
+  | shares_changed(before: Cents, after: Cents)
 
 // `requests` has those that aren't funded, in the order of the queue. The ledger has the others.
 pub type Meeting {
@@ -37,7 +38,7 @@ pub type Meeting {
   next_id: RequestId = 1,
 }
   // Only funding and withdrawing move any money, until the next meeting begins.
-  claim every pub method except [fund, withdraw] {
+  claim every pub method except [fund, withdraw, begin_next] {
     identical(@ledger.purchases, old @ledger.purchases)
   }
 
@@ -176,4 +177,53 @@ pub fn Meeting.bring_to_floor(edit self, id: RequestId) {
   var request = @requests.remove(@place_of(id))
   request.move_to(:queued)
   @requests.insert(0, request)
+}
+
+pub fn Meeting.set_details(edit self, commune: Str, date: Date, surplus: Cents) {
+  share = @ledger.share()
+  @ledger.set_surplus(surplus)
+  (@commune, @date) = (commune, date)
+  @record_change_from(share)
+}
+
+pub fn Meeting.add_member(edit self, name: Str) {
+  share = @ledger.share()
+  @ledger.add_member(name)
+  @record_change_from(share)
+}
+
+pub fn Meeting.rename_member(edit self, member: MemberId, name: Str) {
+  @ledger.rename_member(member, name)
+}
+
+// Removing a member is no way round their objection.
+pub fn Meeting.remove_member(edit self, member: MemberId) {
+  claim if old @requests.any(request => request.stance_of(member) == :objects) { fails }
+
+  if @requests.any(request => request.stance_of(member) == :objects) { fail Refusal.has_objection }
+  share = @ledger.share()
+  @ledger.remove_member(member)
+  for edit request in @requests { request.mark(member, none) }
+  @record_change_from(share)
+}
+
+// Until something has been decided, a change to the shares is only part of setting up.
+fn Meeting.record_change_from(edit self, before: Cents) {
+  after = @ledger.share()
+  if after != before and not @events.is_empty() { @events.push(:shares_changed(before, after)) }
+}
+
+// Everyone starts again with an equal share. Requests that weren't funded carry over at their full
+// price, with their objections and no other positions, and those set aside rejoin the queue.
+pub fn Meeting.begin_next(edit self, date: Date, surplus: Cents) {
+  claim if succeeds { @ledger.purchases.is_empty() and @ledger.surplus == surplus }
+
+  @ledger = Ledger(surplus, @ledger.roster)
+  (@date, @events) = (date, [])
+  @requests.sort_by(request => request.stage == :set_aside)
+  for edit request in @requests {
+    request.clear_all_but_objections()
+    request.choose(none)
+    if request.stage == :set_aside { request.move_to(:queued) }
+  }
 }

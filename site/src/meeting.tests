@@ -1,4 +1,6 @@
-import ./fixtures { ash, balances, bo, canoe, cy, kiln, object, sauna, small_meeting, support }
+import ./fixtures {
+  ash, balances, bo, canoe, cy, january, kiln, object, sauna, small_meeting, support,
+}
 
 fn titles(meeting: Meeting, stage: Stage) -> List<Text> {
   meeting.at_stage(stage).map(request => request.title())
@@ -63,4 +65,32 @@ test "a dropped request is in the record only if someone objected to it" {
   meeting.drop(canoe)
   meeting.drop(kiln)
   expect meeting.events is [:dropped(request)] and request.id == kiln
+}
+
+test "a member can't be removed while they object, and takes their support with them" {
+  var meeting = small_meeting()
+  object(edit meeting, kiln, cy, "Fire")
+  support(edit meeting, canoe, [ash, bo])
+  expect meeting.remove_member(cy) fails :has_objection
+  meeting.remove_member(bo)
+  expect meeting.requests[0].positions.keys() == [ash]
+  expect balances(meeting) == [15_001, 15_001]
+  expect meeting.mark(canoe, bo, none) fails :gone
+}
+
+test "the next meeting has fresh shares, and keeps what wasn't funded and every objection" {
+  var meeting = small_meeting()
+  meeting.propose(Wish { full: Version { title: "Banjo", cost: 500 } })
+  support(edit meeting, 4, [ash])
+  meeting.fund(4)
+  meeting.put_off(canoe)
+  object(edit meeting, kiln, cy, "Fire")
+  meeting.put_off(kiln)
+  support(edit meeting, sauna, [ash, bo])
+  meeting.choose(sauna, Version { title: "Steam tent", cost: 12_000 })
+
+  meeting.begin_next(january(29), 60_000)
+  expect balances(meeting) == [20_000, 20_000, 20_000] and meeting.events.is_empty()
+  expect titles(meeting, :queued) == ["Sauna", "Canoe"] and titles(meeting, :held) == ["Kiln"]
+  expect meeting.requests.map(request => request.positions.keys()) == [[cy], [], []]
 }

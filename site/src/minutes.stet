@@ -71,6 +71,9 @@ fn describe_event(event: Event, roster: Roster) -> Entry {
       headline: "Objection resolved: {resolution.title}",
       details: [describe_resolution(resolution, roster)],
     }
+    :shares_changed(before, after) => Entry {
+      headline: "Each share changed from {dollars(before)} to {dollars(after)}",
+    }
   }
 }
 

@@ -67,3 +67,12 @@ test "the minutes give every kind of decision, and then how things stand" {
 
     """
 }
+
+test "a change to the shares is in the minutes once anything has been decided" {
+  var meeting = small_meeting()
+  meeting.add_member("Di")
+  meeting.put_off(canoe)
+  meeting.add_member("Ed")
+  expect write_minutes(meeting, "").sections[0].entries.map(entry => entry.headline)
+    == ["Set aside: Canoe, $150.01", "Each share changed from $75 to $60"]
+}
