@@ -11,7 +11,7 @@
   --background: light-dark(#faf5ea, #1a1713);
   --card: light-dark(#fffdf8, #25211b);
   --popover: var(--card);
-  --secondary: light-dark(#ece1ca, #3a3328);
+  --secondary: light-dark(#f1e7d3, #342e24);
   --muted: light-dark(#f2ead8, #2f2a22);
   --border: light-dark(#e4d9c3, #3e372c);
 

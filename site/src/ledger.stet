@@ -46,7 +46,7 @@ pub spec fn backing(ledger: Ledger, request: Request) -> Int {
   })
 }
 
-pub fn Ledger.new(surplus: Cents, roster: Roster) -> Ledger {
+pub fn Ledger.new(surplus: Cents, take roster: Roster) -> Ledger {
   if roster.members.is_empty() { fail Refusal.no_members }
   Ledger { surplus, roster }
 }

@@ -218,7 +218,7 @@ fn Meeting.record_change_from(edit self, before: Cents) {
 pub fn Meeting.begin_next(edit self, date: Date, surplus: Cents) {
   claim if succeeds { @ledger.purchases.is_empty() and @ledger.surplus == surplus }
 
-  @ledger = Ledger(surplus, @ledger.roster)
+  @ledger = Ledger(surplus, copy @ledger.roster)
   (@date, @events) = (date, [])
   @requests.sort_by(request => request.stage == :set_aside)
   for edit request in @requests {

@@ -1,6 +1,7 @@
 import ./fixtures {
-  ash, balances, bo, canoe, cy, january, kiln, object, sauna, small_meeting, support,
+  ash, balances, bo, canoe, cy, january, kiln, object, sauna, small_meeting, support, wish,
 }
+import ./request { Stance }
 
 fn titles(meeting: Meeting, stage: Stage) -> List<Text> {
   meeting.at_stage(stage).map(request => request.title())
@@ -93,4 +94,86 @@ test "the next meeting has fresh shares, and keeps what wasn't funded and every 
   expect balances(meeting) == [20_000, 20_000, 20_000] and meeting.events.is_empty()
   expect titles(meeting, :queued) == ["Sauna", "Canoe"] and titles(meeting, :held) == ["Kiln"]
   expect meeting.requests.map(request => request.positions.keys()) == [[cy], [], []]
+}
+
+type Seat = Int where 0 <= it <= 3
+type Place = Int where 0 <= it <= 2
+
+type Move =
+  | propose(u8)
+  | mark(Place, Seat, Stance?)
+  | everyone(Place)
+  | resolve(Place, Seat, Bool)
+  | scale(Place, u8)
+  | fund(Place)
+  | withdraw(Place)
+  | put_off(Place)
+  | take_up(Place)
+  | add_member
+  | remove_member(Seat)
+  | set_surplus(u8)
+
+fn play(edit meeting: Meeting, move: Move) {
+  ids = meeting.requests.map(request => request.id)
+  bought = meeting.ledger.purchases.map(purchase => purchase.request.id)
+  match move {
+    :propose(dollars) => meeting.propose(wish("Wish", Int(dollars) * 67 + 1))
+    :mark(at, member, stance) => {
+      meeting.mark(ids.get(at) else return, member, stance.map(taken => Position { stance: taken }))
+    }
+    :everyone(at) => meeting.support_from_rest(ids.get(at) else return)
+    :resolve(at, member, supports) => meeting.resolve(ids.get(at) else return, member, "", supports)
+    :scale(at, cents) =>
+      meeting.choose(ids.get(at) else return, Version { title: "Less", cost: Int(cents) + 1 })
+    :fund(at) => meeting.fund(ids.get(at) else return)
+    :withdraw(at) => meeting.withdraw(bought.get(at) else return)
+    :put_off(at) => meeting.put_off(ids.get(at) else return)
+    :take_up(at) => meeting.bring_to_floor(ids.get(at) else return)
+    :add_member => meeting.add_member("Di")
+    :remove_member(member) => meeting.remove_member(member)
+    :set_surplus(dollars) => meeting.set_details("Elm Farm", january(8), Int(dollars) * 201)
+  }
+}
+
+// What a treasurer would get by going through the minutes.
+fn paid_in_minutes(meeting: Meeting, member: MemberId) -> Int {
+  meeting.events.sum(event => match event {
+    :funded(purchase) => purchase.paid_by(member)
+    :withdrawn(purchase) => -purchase.paid_by(member)
+    else => 0
+  })
+}
+
+fn objectors(meeting: Meeting) -> List<(RequestId, MemberId)> {
+  meeting.requests.flat_map(request => {
+    request.positions.filter_map((member, position) => {
+      if position.stance == :objects { some((request.id, member)) } else { none }
+    })
+  })
+}
+
+test "however a meeting goes, the books balance and no request or objection is lost" (
+  moves: List<Move>,
+) {
+  var meeting = small_meeting(), proposed = 3
+  meeting.support_from_rest(canoe)
+  meeting.support_from_rest(kiln)
+  for move in moves {
+    before = copy meeting
+    play(edit meeting, move) catch _ { expect meeting == before }
+    if move is :propose(_) { proposed += 1 }
+    ledger = meeting.ledger
+
+    expect balances(meeting).sum() + ledger.total_spent() + ledger.odd_cents() == ledger.surplus
+    for member, _ in ledger.roster.members {
+      expect ledger.left(member) == ledger.share() - paid_in_minutes(meeting, member)
+    }
+
+    requests = meeting.requests + ledger.purchases.map(purchase => purchase.request)
+    expect requests.map(request => request.id).sorted() == List.filled_by(proposed, at => at + 1)
+    expect meeting.at_stage(:held).all(request => request.has_objection())
+    expect move is :resolve(..) or objectors(before).all(raised => objectors(meeting).has(raised))
+  }
+
+  expect json.try_decode<Meeting>(json.encode(meeting)) == meeting
 }
