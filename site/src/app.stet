@@ -8,9 +8,11 @@ import ./cheaper { ScalingForms }
 import ./concern_forms { ConcernForms }
 import ./discussion { Discussion }
 import ./funded { Funded }
+import ./member_form { MemberForms }
 import ./minutes_sheet { MinutesSheet }
 import ./request_form { RequestForms }
 import ./screens
+import ./shares { Shares }
 import ./top_bar { TopBar }
 
 const config = site.Config { base: "./" }
@@ -24,6 +26,7 @@ view Page() {
           :meeting => <Agenda/>
           :funded => <Funded/>
           :concerns => <Discussion/>
+          :shares => <Shares/>
           :minutes => <MinutesSheet/>
         }
       </tabs.Panel>
@@ -31,6 +34,7 @@ view Page() {
     <RequestForms/>
     <ScalingForms/>
     <ConcernForms/>
+    <MemberForms/>
     <dialog.ConfirmDialog/>
     <toasts.ToastList/>
   </div>

@@ -3,6 +3,7 @@ pub table Screen | label: Str {
   meeting        | "Meeting"
   funded         | "Funded"
   concerns       | "Concerns"
+  shares         | "Shares"
   minutes        | "Minutes"
 }
 

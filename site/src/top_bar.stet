@@ -35,6 +35,6 @@ fn count_on(screen: Screen) -> Int {
   match screen {
     :funded => session.ledger.purchases.size
     :concerns => count_concerns(session.meeting)
-    :meeting | :minutes => 0
+    :meeting | :shares | :minutes => 0
   }
 }

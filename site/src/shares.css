@@ -1,0 +1,24 @@
+.shares {
+  max-width: 60rem;
+  margin-inline: auto;
+}
+
+header {
+  display: flex;
+  flex-wrap: wrap;
+  gap: 0.5rem 2rem;
+  align-items: end;
+  justify-content: space-between;
+}
+
+.member {
+  --jar-width: 1.4rem;
+  display: flex;
+  gap: 0.7rem;
+  align-items: center;
+  font: 600 1.1rem var(--font-heading);
+}
+
+.bought {
+  white-space: normal;
+}

@@ -1,0 +1,81 @@
+// Each member's share: what they've paid for, and what they have left.
+import fields
+import icons { Icon }
+import extra/data_table
+import widgets/menus
+import ./jar { Jar }
+import ./ledger { Ledger }
+import ./member_form { ask_for_member, ask_to_rename }
+import ./money { dollars, exact_dollars }
+import ./session
+import ./split { MemberId }
+import ./wording { describe_shares, listed }
+
+data Account { member: MemberId, name: Text, bought: Text, paid: Int, left: Int }
+Account is fields.Fields
+
+fn accounts(ledger: Ledger) -> List<Account> {
+  ledger.roster.members.map((member, name) => Account {
+    member,
+    name,
+    bought: listed(
+      ledger.purchases
+        .filter(purchase => purchase.paid_by(member) > 0)
+        .map(purchase => "{purchase.request.title()} ({dollars(purchase.paid_by(member))})")
+    ),
+    paid: ledger.paid_by(member),
+    left: ledger.left(member),
+  })
+}
+
+pub view Shares() {
+  live columns = [
+    data_table.column("name", "Member"),
+    data_table.column("bought", "Helped to buy", sortable: false),
+    data_table.column("paid", "Paid", numeric: true),
+    data_table.column("left", "Left", numeric: true),
+    data_table.actions_column("Options"),
+  ]
+  live table = data_table.table(
+    accounts(session.ledger),
+    account => "{account.member}",
+    @columns,
+    is_paged: false,
+  )
+
+  <div class="shares">
+    <header class="screen-heading">
+      <div>
+        <h2>"Members and their shares"</h2>
+        <p>{describe_shares(session.ledger)}</p>
+      </div>
+      <button on.click={ask_for_member()}><Icon name={icons.user_plus}/>"Add a member"</button>
+    </header>
+    <data_table.Table table={@table} label="Shares">
+      view cell(account, field) { <Cell account={account} field={field}/> }
+    </data_table.Table>
+  </div>
+}
+
+view Cell(account: Account, field: Str) {
+  match field {
+    "name" => <span class="member">
+      <Jar share={session.ledger.share()} left={account.left}/>{account.name}
+    </span>
+    "bought" if account.bought.is_empty() => <span class="muted">"Nothing yet"</span>
+    "bought" => <span class="bought">{account.bought}</span>
+    "paid" => "{exact_dollars(account.paid)}"
+    "left" => <strong>{exact_dollars(account.left)}</strong>
+    else => <MemberMenu member={account.member} name={account.name}/>
+  }
+}
+
+fn remove(member: MemberId) { session.change(it => it.remove_member(member)) }
+
+view MemberMenu(member: MemberId, name: Str) {
+  <menus.Menu class="ghost icon small" aria-label="Options for {name}">
+    view label() { <Icon name={icons.ellipsis}/> }
+    <menus.MenuItem on.click={ask_to_rename(member)}>"Rename"</menus.MenuItem>
+    <menus.MenuItem on.click={remove(member)}>"Remove"</menus.MenuItem>
+  </menus.Menu>
+}

@@ -1,0 +1,62 @@
+import test_tabs { BrowserTab, css }
+import ./fixtures { ash, bo, canoe, kiln, small_meeting, support, wish }
+import ./pages { click_each, go_to, open_meeting, problem }
+
+with test_tabs
+
+fn open_shares() -> BrowserTab {
+  var meeting = small_meeting()
+  meeting.revise(canoe, wish("Canoe", 6001))
+  support(edit meeting, canoe, [ash, bo])
+  meeting.fund(canoe)
+  meeting.revise(kiln, wish("Kiln", 4000))
+  support(edit meeting, kiln, [bo])
+  meeting.fund(kiln)
+  tab = open_meeting(meeting)
+  go_to(tab, "Shares")
+  tab
+}
+
+fn column(tab: BrowserTab, selector: Str) -> List<Text> { tab.texts(css("tbody {selector}")) }
+
+fn add_member(tab: BrowserTab, name: Str) {
+  tab.click("Add a member")
+  tab.type("Name", name)
+  tab.click("Save")
+}
+
+test "the table shows what each member paid for and has left, and sorts by amount" {
+  tab = open_shares()
+  expect tab.is_visible("$300.02 makes 3 equal shares of $100, with $0.02 that won't divide.")
+  expect column(tab, ":is(.bought, .muted)")
+    == ["Canoe ($30.01)", "Canoe ($30) and Kiln ($40)", "Nothing yet"]
+  expect column(tab, "td:nth-child(3)") == ["$30.01", "$70.00", "$0.00"]
+  expect column(tab, "strong") == ["$69.99", "$30.00", "$100.00"]
+  tab.click(css("th button", text: "Left"))
+  expect column(tab, ".member") == ["Bo", "Ash", "Cy"]
+}
+
+test "a new member gets an equal share, unless someone has spent more than that" {
+  tab = open_shares()
+  tab.click("Add a member")
+  expect tab.is_visible("Every share would go from $100 to $75.")
+  tab.click("Cancel")
+  add_member(tab, "Di")
+  expect column(tab, "strong") == ["$44.99", "$5.00", "$75.00", "$75.00"]
+  add_member(tab, "Ed")
+  expect problem(tab) == [
+    "That would make each share smaller than someone has already paid. Withdraw a purchase first.",
+  ]
+}
+
+test "a member can be renamed, and removed if they've paid nothing" {
+  tab = open_shares()
+  click_each(tab, ["Options for Bo", "Rename"])
+  tab.type("Name", "Bodhi")
+  click_each(tab, ["Save", "Options for Bodhi", "Remove"])
+  expect tab.is_visible(
+    "They've helped pay for a purchase, so they keep their share until the next meeting."
+  )
+  click_each(tab, ["Options for Cy", "Remove"])
+  expect column(tab, ":is(.member, strong)") == ["Ash", "$120.00", "Bodhi", "$80.01"]
+}
