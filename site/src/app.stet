@@ -3,6 +3,7 @@ import site
 import widgets/dialog
 import widgets/tabs
 import widgets/toasts
+import widgets/tooltips
 import ./agenda { Agenda }
 import ./cheaper { ScalingForms }
 import ./concern_forms { ConcernForms }
@@ -37,5 +38,6 @@ view Page() {
     <MemberForms/>
     <dialog.ConfirmDialog/>
     <toasts.ToastList/>
+    <tooltips.Tooltips/>
   </div>
 }

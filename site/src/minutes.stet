@@ -54,6 +54,15 @@ pub fn Minutes.as_text(self) -> Text {
   text
 }
 
+// Names the step from one meeting to the other, by the line that it added to the minutes.
+pub fn describe_change(before: Meeting, after: Meeting) -> Text {
+  if after.events.last() is some(event) and after.events == before.events + [event] {
+    "“{describe_event(event, after.ledger.roster).headline}”"
+  } else {
+    "the last change"
+  }
+}
+
 fn describe_event(event: Event, roster: Roster) -> Entry {
   match event {
     :funded(purchase) => Entry {

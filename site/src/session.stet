@@ -3,19 +3,28 @@ import json { Json }
 import locale
 import storage
 import time
+import extra/undo
 import widgets/toasts
 import ./example { example_meeting }
 import ./meeting { Meeting }
+import ./minutes { describe_change }
 import ./refusal { Refusal }
 
 pub data Saved { meeting: Meeting, is_example: Bool = false }
 pub Saved is Json
 
 var opened_on = today()
+var history = undo.History<Saved>.new(max_steps: 200)
 
-live store =
-  storage.slot("common-surplus", Saved { meeting: example_meeting(@opened_on), is_example: true })
+// The history is cleared when another tab makes a change, since Undo would erase that too.
+live store = storage.slot(
+  "common-surplus",
+  Saved { meeting: example_meeting(@opened_on), is_example: true },
+  on.outside_change: @history.clear(),
+)
 
+pub live can_undo = @history.can_undo()
+pub live can_redo = @history.can_redo()
 pub live meeting = @store.value.meeting
 pub live ledger = @meeting.ledger
 pub live roster = @ledger.roster
@@ -25,7 +34,15 @@ pub fn today() -> time.Date { locale.local_date(Clock.now()) else time.date(Cloc
 // Makes a change and saves it. If the rules refuse any part of it, nothing changes, and the result
 // says why.
 pub fn attempt(make: pure fn(edit Meeting) fails Refusal) -> Text? {
-  @store.change(saved => make(edit saved.meeting)) catch refusal { return refusal.message }
+  before = @store.change(saved => {
+    unchanged = copy saved
+    make(edit saved.meeting)
+    unchanged
+  }) catch refusal {
+    return refusal.message
+  }
+
+  if before != @store.value { @history.record(before) }
   none
 }
 
@@ -34,4 +51,18 @@ pub fn change(make: pure fn(edit Meeting) fails Refusal) -> ignorable Bool {
   problem = attempt(make) else return true
   toasts.show(problem, kind: :error)
   false
+}
+
+pub fn step_back() {
+  var saved = copy @store.value
+  if not @history.undo(edit saved) { return }
+  toasts.show("Undid {describe_change(saved.meeting, @meeting)}.", duration: 3s)
+  @store.set(saved)
+}
+
+pub fn step_forward() {
+  var saved = copy @store.value
+  if not @history.redo(edit saved) { return }
+  toasts.show("Redid {describe_change(@meeting, saved.meeting)}.", duration: 3s)
+  @store.set(saved)
 }

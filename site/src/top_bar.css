@@ -50,6 +50,12 @@ hgroup p {
   min-height: 2.75rem;
 }
 
+.tools {
+  display: flex;
+  flex: 1 1 0;
+  justify-content: end;
+}
+
 .count {
   min-width: 1.3em;
   padding: 0 0.35em;
@@ -63,6 +69,10 @@ hgroup p {
 @media (width < 60rem) {
   header {
     gap: 0 0.5rem;
+  }
+
+  .tools {
+    flex: none;
   }
 
   .screens {

@@ -1,4 +1,5 @@
 // The bar along the top, with the meeting's name and a tab for each screen.
+import icons { Icon }
 import locale
 import widgets/tabs
 import ./concerns { count_concerns }
@@ -28,6 +29,26 @@ pub view TopBar() {
         if count_on(screen) > 0 { <span class="count">"{count_on(screen)}"</span> }
       }
     </tabs.Tabs>
+    <div class="tools">
+      <button
+        class="ghost icon"
+        aria-label="Undo"
+        data-tip="Undo"
+        disabled={not session.can_undo}
+        on.click={session.step_back()}
+      >
+        <Icon name={icons.undo_2}/>
+      </button>
+      <button
+        class="ghost icon"
+        aria-label="Redo"
+        data-tip="Redo"
+        disabled={not session.can_redo}
+        on.click={session.step_forward()}
+      >
+        <Icon name={icons.redo_2}/>
+      </button>
+    </div>
   </header>
 }
 
