@@ -13,14 +13,18 @@ import ./member_form { MemberForms }
 import ./minutes_sheet { MinutesSheet }
 import ./request_form { RequestForms }
 import ./screens
+import ./session
+import ./setup { SetupForms }
 import ./shares { Shares }
 import ./top_bar { TopBar }
+import ./welcome { Welcome }
 
 const config = site.Config { base: "./" }
 
 view Page() {
   <div class="app">
     <TopBar/>
+    if session.is_example { <Welcome/> }
     <main>
       <tabs.Panel id="screens" class="screen">
         match screens.showing {
@@ -36,6 +40,7 @@ view Page() {
     <ScalingForms/>
     <ConcernForms/>
     <MemberForms/>
+    <SetupForms/>
     <dialog.ConfirmDialog/>
     <toasts.ToastList/>
     <tooltips.Tooltips/>

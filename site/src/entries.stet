@@ -1,20 +1,24 @@
 // Turns what's typed in a form into values, or says what's wrong with it.
+import time { Date }
+import ./meeting { Meeting }
 import ./money { Cents, Price, dollars, max_cents, read_dollars }
 import ./request { Version, Wish }
 
 pub data Mistake { message: Text }
 
 // `what` names the field in a mistake, as in "the cost".
-pub fn read_amount(typed: Str, what: Str) -> Cents {
+fn read_amount(typed: Str, what: Str) -> Cents {
   read_dollars(typed) else fail Mistake {
     message: "Write {what} in dollars, such as 250 or 1,199.99, up to {dollars(max_cents)}.",
   }
 }
 
+fn as_typed(amount: Cents) -> Text { dollars(amount).replace("$", "") }
+
 pub data VersionEntry { title: Text = "", cost: Text = "" }
 
 pub fn VersionEntry.showing(version: Version) -> VersionEntry {
-  VersionEntry { title: version.title, cost: dollars(version.cost).replace("$", "") }
+  VersionEntry { title: version.title, cost: as_typed(version.cost) }
 }
 
 pub fn VersionEntry.read(self, what: Str) -> Version {
@@ -48,4 +52,20 @@ pub fn WishEntry.read(self) -> Wish {
     proposer: @proposer.trim(),
     note: @note.trim(),
   }
+}
+
+pub data DetailsEntry { commune: Text = "", date: Date?, surplus: Text = "" }
+
+pub fn DetailsEntry.showing(meeting: Meeting) -> DetailsEntry {
+  DetailsEntry {
+    commune: meeting.commune,
+    date: meeting.date,
+    surplus: as_typed(meeting.ledger.surplus),
+  }
+}
+
+pub fn DetailsEntry.read(self) -> (Text, Date, Cents) {
+  if @commune.is_blank() { fail Mistake { message: "Give the commune's name." } }
+  date = @date else fail Mistake { message: "Give the meeting's date." }
+  (@commune.trim(), date, read_amount(@surplus, "the surplus"))
 }

@@ -29,7 +29,7 @@ pub fn listed_under(tab: BrowserTab, heading: Str) -> List<Text> {
   tab.texts(css(`[aria-label="` + heading + `"] .request > span`))
 }
 
-pub fn problem(tab: BrowserTab) -> List<Text> { tab.texts(css("dialog .alert")) }
+pub fn problem(tab: BrowserTab) -> List<Text> { tab.texts(css("dialog .alert.danger")) }
 
 pub fn go_to(tab: BrowserTab, screen: Str) {
   place = tab.texts(css("[role=tab]")).find_where(label => label.starts_with(screen))

@@ -25,6 +25,7 @@ live store = storage.slot(
 
 pub live can_undo = @history.can_undo()
 pub live can_redo = @history.can_redo()
+pub live is_example = @store.value.is_example
 pub live meeting = @store.value.meeting
 pub live ledger = @meeting.ledger
 pub live roster = @ledger.roster
@@ -51,6 +52,11 @@ pub fn change(make: pure fn(edit Meeting) fails Refusal) -> ignorable Bool {
   problem = attempt(make) else return true
   toasts.show(problem, kind: :error)
   false
+}
+
+pub fn replace(other: Meeting) {
+  @history.record(@store.value)
+  @store.set(Saved { meeting: other })
 }
 
 pub fn step_back() {

@@ -1,11 +1,13 @@
 // The bar along the top, with the meeting's name and a tab for each screen.
 import icons { Icon }
 import locale
+import widgets/menus
 import widgets/tabs
 import ./concerns { count_concerns }
 import ./jar { Jar }
 import ./screens { Screen }
 import ./session
+import ./setup { Purpose, ask_to_set_up }
 
 pub view TopBar() {
   <header>
@@ -48,8 +50,18 @@ pub view TopBar() {
       >
         <Icon name={icons.redo_2}/>
       </button>
+      <MainMenu/>
     </div>
   </header>
+}
+
+view MainMenu() {
+  <menus.Menu class="ghost icon" aria-label="Menu">
+    view label() { <Icon name={icons.menu}/> }
+    for purpose in [Purpose.details, :next, :first] {
+      <menus.MenuItem on.click={ask_to_set_up(purpose)}>{purpose.title}</menus.MenuItem>
+    }
+  </menus.Menu>
 }
 
 fn count_on(screen: Screen) -> Int {

@@ -29,14 +29,13 @@ pub fn sentence(typed: Str) -> Text {
 }
 
 pub fn describe_shares(ledger: Ledger) -> Text {
-  shares = ledger.roster.members.size.with_noun("share", "equal shares")
-  odd = if ledger.odd_cents() == 0 {
-    ""
-  } else {
-    ", with {dollars(ledger.odd_cents())} that won't divide"
-  }
+  describe_division(ledger.surplus, ledger.roster.members.size)
+}
 
-  "{dollars(ledger.surplus)} makes {shares} of {dollars(ledger.share())}{odd}."
+pub fn describe_division(surplus: Int, members: Int) -> Text {
+  (share, odd_cents) = (surplus / members, surplus % members)
+  remainder = if odd_cents == 0 { "" } else { ", with {dollars(odd_cents)} that won't divide" }
+  "{dollars(surplus)} makes {members.with_noun("share", "equal shares")} of {dollars(share)}{remainder}."
 }
 
 pub fn describe_resolution(resolution: Resolution, roster: Roster) -> Text {

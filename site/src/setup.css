@@ -1,0 +1,10 @@
+.pair {
+  display: grid;
+  grid-template-columns: repeat(2, minmax(0, 1fr));
+  gap: 0.75rem;
+}
+
+.division {
+  color: var(--honey-text);
+  font: 600 1.1rem / 1.3 var(--font-heading);
+}

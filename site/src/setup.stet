@@ -1,0 +1,119 @@
+// The dialogs that set a meeting up: a first one, the next one, or a change to this one.
+import widgets/combobox
+import ./entries { DetailsEntry }
+import ./form_dialog { FormDialog, MoneyField }
+import ./ledger { Ledger }
+import ./meeting { Meeting }
+import ./minutes_sheet { download_minutes }
+import ./money { dollars, read_dollars }
+import ./screens
+import ./session
+import ./wording { describe_division }
+
+pub table Purpose | title: Str               | submit: Str {
+  first           | "Start from scratch"     | "Begin"
+  next            | "Begin the next meeting" | "Begin"
+  details         | "Meeting details"        | "Save"
+}
+
+var open: Purpose? = none
+
+pub fn ask_to_set_up(purpose: Purpose) { @open = purpose }
+
+pub view SetupForms() {
+  if @open is some(purpose) { <SetupForm key={purpose} purpose={purpose}/> }
+}
+
+fn first_entry(purpose: Purpose) -> DetailsEntry {
+  match purpose {
+    :first => DetailsEntry { date: session.today() }
+    :next => DetailsEntry { commune: session.meeting.commune, date: session.today() }
+    :details => DetailsEntry.showing(session.meeting)
+  }
+}
+
+fn carry_out(purpose: Purpose, entry: DetailsEntry, names: [Text]) -> Text? {
+  (commune, date, surplus) = entry.read() catch mistake { return mistake.message }
+  match purpose {
+    :first => {
+      session.replace(Meeting(commune, date, surplus, names) catch refusal {
+        return refusal.message
+      })
+
+      none
+    }
+    :next => session.attempt(it => {
+      it.begin_next(date, surplus)
+      it.set_details(commune, date, surplus)
+    })
+    :details => session.attempt(it => it.set_details(commune, date, surplus))
+  }
+}
+
+view SetupForm(purpose: Purpose) {
+  var entry = first_entry(purpose)
+  var members: List<combobox.Option> = []
+  var problem: Text? = none
+  live member_count = if purpose == :first { @members.size } else { session.roster.members.size }
+
+  fn save() {
+    @problem = carry_out(purpose, @entry, @members.map(member => member.value))
+    if @problem is not none { return }
+    if purpose != :details { screens.show(:meeting) }
+    @open = none
+  }
+
+  <FormDialog
+    title={purpose.title}
+    submit={purpose.submit}
+    problem={@problem}
+    on.submit={save()}
+    on.close={@open = none}
+  >
+    <label>"Commune" <input autofocus autocomplete="off" value={edit @entry.commune}/></label>
+    <div class="pair">
+      <label>"Date" <input type="date" value={edit @entry.date}/></label>
+      <MoneyField label="Surplus" typed={edit @entry.surplus}/>
+    </div>
+    if purpose == :first {
+      <div class="field">
+        <label for="members">"Members"</label>
+        <combobox.MultiSelect
+          id="members"
+          placeholder="Names, with commas between"
+          allows_custom={true}
+          options={[]}
+          chosen={@members}
+          on.change={@members = value}
+        />
+      </div>
+    }
+    <p class="division" role="status">
+      if read_dollars(@entry.surplus) is some(surplus) and @member_count > 0 {
+        {describe_division(surplus, @member_count)}
+      } else {
+        "Each member starts with an equal share."
+      }
+    </p>
+    if purpose == :next { <CarryOver ledger={session.ledger}/> }
+    if purpose != :details and not session.is_example { <Farewell/> }
+  </FormDialog>
+}
+
+view CarryOver(ledger: Ledger) {
+  <p class="muted">
+    "The members, the unfunded requests and their objections carry over. "
+    "{dollars(ledger.surplus - ledger.total_spent())} is unspent, so count that in if you want to share it out again."
+  </p>
+}
+
+view Farewell() {
+  <p class="alert warning">
+    <span>
+      "This replaces the current meeting, with its purchases and minutes. "
+      <button type="button" class="link" on.click={download_minutes()}>
+        "Download its minutes first"
+      </button>
+    </span>
+  </p>
+}

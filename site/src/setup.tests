@@ -1,0 +1,75 @@
+import test_tabs { BrowserTab, css, open_tab }
+import ./fixtures { small_meeting }
+import ./pages {
+  click_each, go_to, listed_under, on_the_floor, open_meeting, problem, raise_objection, seats,
+}
+
+with test_tabs
+
+fn enter_members(tab: BrowserTab, names: Str) {
+  tab.paste("Members", names)
+  tab.focus("Commune")
+}
+
+test "a first visit shows the example, and leads to a meeting of one's own" {
+  tab = open_tab("/")
+  expect on_the_floor(tab) == ["Two canoes for the South Anna", "$1,100"]
+  tab.click("Start your own")
+  tab.type("Commune", "Acre")
+  tab.type("Surplus", "1,000")
+  enter_members(tab, "Mo, Nell\nOz")
+  expect tab.is_visible("$1,000 makes 3 equal shares of $333.33, with $0.01 that won't divide.")
+  tab.click("Begin")
+  expect tab.texts(css("h1")) == ["Acre"] and not tab.is_visible("Start your own")
+
+  tab.click("Add the first request")
+  tab.type("What's wanted", "Hammock")
+  tab.type("Cost", "80")
+  tab.press("enter")
+  expect seats(tab) == ["Mo $333.33 left", "Nell $333.33 left", "Oz $333.33 left"]
+  click_each(tab, ["Undo", "Undo"])
+  expect tab.is_visible("Start your own")
+}
+
+test "a half-filled setup says what's missing" {
+  tab = open_tab("/")
+  click_each(tab, ["Start your own", "Begin"])
+  expect problem(tab) == ["Give the commune's name."]
+  tab.type("Commune", "Acre")
+  tab.type("Date", "")
+  tab.click("Begin")
+  expect problem(tab) == ["Give the meeting's date."]
+  tab.type("Date", "2027-02-01")
+  tab.type("Surplus", "50")
+  tab.click("Begin")
+  expect problem(tab) == ["A meeting needs at least one member."]
+  enter_members(tab, "Mo, mo")
+  tab.click("Begin")
+  expect problem(tab)
+    == ["Two members can't have the same name. Add an initial to tell them apart."]
+}
+
+test "the surplus can be corrected, but not to less than has been paid" {
+  tab = open_meeting(small_meeting())
+  click_each(tab, ["Ash supports", "Bo supports", "Fund for $150.01", "Menu", "Meeting details"])
+  tab.type("Surplus", "225.02")
+  tab.click("Save")
+  expect problem(tab).size == 1
+  tab.type("Surplus", "225.03")
+  tab.click("Save")
+  expect seats(tab) == ["Ash $0 left", "Bo $0.01 left", "Cy $75.01 left"]
+}
+
+test "the next meeting shares out a new surplus, and an objection still holds" {
+  tab = open_meeting(small_meeting())
+  click_each(tab, ["The rest support", "Fund for $150.01"])
+  raise_objection(tab, "Cy", "Smoke")
+  tab.click("Hold for discussion")
+  go_to(tab, "Funded")
+  click_each(tab, ["Menu", "Begin the next meeting", "Download its minutes first"])
+  expect tab.downloads().size == 1 and tab.has_text(css("dialog"), " $150.01 is unspent")
+  tab.type("Surplus", "600")
+  tab.click("Begin")
+  expect seats(tab) == ["Ash $200 left", "Bo $200 left", "Cy $200 left"]
+  expect listed_under(tab, "Held by an objection") == ["Kiln", "$90"]
+}
