@@ -5,6 +5,7 @@ import widgets/tabs
 import widgets/toasts
 import widgets/tooltips
 import ./agenda { Agenda }
+import ./backup { BackupDialog }
 import ./cheaper { ScalingForms }
 import ./concern_forms { ConcernForms }
 import ./discussion { Discussion }
@@ -26,6 +27,11 @@ view Page() {
     <TopBar/>
     if session.is_example { <Welcome/> }
     <main>
+      if session.is_unreadable {
+        <p class="alert warning unreadable" role="alert">
+          "The meeting that this browser kept can't be read, so this is the example. If you saved a file, open it from the menu."
+        </p>
+      }
       <tabs.Panel id="screens" class="screen">
         match screens.showing {
           :meeting => <Agenda/>
@@ -41,6 +47,7 @@ view Page() {
     <ConcernForms/>
     <MemberForms/>
     <SetupForms/>
+    <BackupDialog/>
     <dialog.ConfirmDialog/>
     <toasts.ToastList/>
     <tooltips.Tooltips/>

@@ -37,12 +37,33 @@ pub type Meeting {
   pub readonly events: List<Event> = [],
   next_id: RequestId = 1,
 }
+  // Each request is in one place, so none can be funded twice.
+  // allow(slow-guard): a meeting has at most a few hundred requests.
+  claim every request in @requests {
+    is_listed_once(request.id, @requests, @ledger.purchases, @next_id)
+  }
+  // allow(slow-guard): a meeting has at most a few hundred purchases.
+  claim every purchase in @ledger.purchases {
+    is_listed_once(purchase.request.id, @requests, @ledger.purchases, @next_id)
+  }
   // Only funding and withdrawing move any money, until the next meeting begins.
   claim every pub method except [fund, withdraw, begin_next] {
     identical(@ledger.purchases, old @ledger.purchases)
   }
 
 pub Meeting is Json
+
+spec fn is_listed_once(
+  id: RequestId,
+  requests: [Request],
+  purchases: [Purchase],
+  next_id: RequestId,
+) -> Bool {
+  id < next_id
+    and requests.count(request => request.id == id)
+        + purchases.count(purchase => purchase.request.id == id)
+      == 1
+}
 
 pub fn Meeting.new(commune: Str, date: Date, surplus: Cents, names: [Text]) -> Meeting {
   Meeting { commune, date, ledger: Ledger(surplus, Roster(names)) }

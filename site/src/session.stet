@@ -25,6 +25,7 @@ live store = storage.slot(
 
 pub live can_undo = @history.can_undo()
 pub live can_redo = @history.can_redo()
+pub live is_unreadable = @store.is_unreadable
 pub live is_example = @store.value.is_example
 pub live meeting = @store.value.meeting
 pub live ledger = @meeting.ledger

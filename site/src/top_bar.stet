@@ -3,6 +3,7 @@ import icons { Icon }
 import locale
 import widgets/menus
 import widgets/tabs
+import ./backup { ask_for_backup }
 import ./concerns { count_concerns }
 import ./jar { Jar }
 import ./screens { Screen }
@@ -61,6 +62,7 @@ view MainMenu() {
     for purpose in [Purpose.details, :next, :first] {
       <menus.MenuItem on.click={ask_to_set_up(purpose)}>{purpose.title}</menus.MenuItem>
     }
+    <menus.MenuItem on.click={ask_for_backup()}>"Save or open a file"</menus.MenuItem>
   </menus.Menu>
 }
 
