@@ -1,15 +1,18 @@
 // Spending the Common Surplus: a meeting queue in which supporters pay from equal shares.
 import site
 import widgets/dialog
+import widgets/shortcuts
 import widgets/tabs
 import widgets/toasts
 import widgets/tooltips
 import ./agenda { Agenda }
 import ./backup { BackupDialog }
 import ./cheaper { ScalingForms }
+import ./commands { commands, run }
 import ./concern_forms { ConcernForms }
 import ./discussion { Discussion }
 import ./funded { Funded }
+import ./help { HelpDialog }
 import ./member_form { MemberForms }
 import ./minutes_sheet { MinutesSheet }
 import ./request_form { RequestForms }
@@ -23,7 +26,9 @@ import ./welcome { Welcome }
 const config = site.Config { base: "./" }
 
 view Page() {
-  <div class="app">
+  var keys = shortcuts.Listener()
+
+  <div on.keydown={if @keys.press(event, commands) is some(shortcut) { run(shortcut) }}>
     <TopBar/>
     if session.is_example { <Welcome/> }
     <main>
@@ -48,6 +53,7 @@ view Page() {
     <MemberForms/>
     <SetupForms/>
     <BackupDialog/>
+    <HelpDialog/>
     <dialog.ConfirmDialog/>
     <toasts.ToastList/>
     <tooltips.Tooltips/>

@@ -8,6 +8,12 @@
   border: 1px solid var(--border);
   border-radius: 0.8rem;
   background: var(--card);
+  scroll-margin-block: 1rem 9rem;
+}
+
+.seat:focus-visible {
+  outline: 3px solid var(--honey-deep);
+  outline-offset: 1px;
 }
 
 .seat[data-stance] {

@@ -15,6 +15,15 @@ table button_label(stance: Stance) -> Str {
   :objects      => "Object"
 }
 
+table stance_for_key(pressed: Str) -> Stance? {
+  "s" or "S" => :supports
+  "a" or "A" => :stands_aside
+  "o" or "O" => :objects
+  else       => none
+}
+
+pub fn focus_seat(member: MemberId) { Window.focus("seat-{member}") }
+
 // `paying` is none unless they're a supporter and the request could be funded now.
 pub view Seat(request: Request, member: MemberId, paying: Int?) {
   live name = session.roster.name_of(member)
@@ -37,7 +46,29 @@ pub view Seat(request: Request, member: MemberId, paying: Int?) {
     session.change(it => it.mark(id, who, position))
   }
 
-  <li class="seat" data-stance={@current}>
+  // A key never lets a button up, and moves on to the next member unless it opened a dialog.
+  fn press(pressed: KeyEvent) {
+    if pressed.ctrl or pressed.meta or pressed.alt or pressed.repeat { return }
+    stance = stance_for_key(pressed.key) else return
+    pressed.prevent_default()
+    if @current != stance {
+      opens_dialog = @current == :objects or stance == :objects
+      tap(stance)
+      if opens_dialog { return }
+    }
+
+    if session.roster.members.keys().first_where(other => other > member) is some(next) {
+      focus_seat(next)
+    }
+  }
+
+  <li
+    class="seat"
+    id="seat-{member}"
+    tabindex="-1"
+    data-stance={@current}
+    on.keydown={press(event)}
+  >
     <Jar share={session.ledger.share()} left={@left} paying={paying else 0}/>
     <div class="who">
       <h3>{@name}</h3>

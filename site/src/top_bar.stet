@@ -5,6 +5,7 @@ import widgets/menus
 import widgets/tabs
 import ./backup { ask_for_backup }
 import ./concerns { count_concerns }
+import ./help { show_help }
 import ./jar { Jar }
 import ./screens { Screen }
 import ./session
@@ -63,6 +64,7 @@ view MainMenu() {
       <menus.MenuItem on.click={ask_to_set_up(purpose)}>{purpose.title}</menus.MenuItem>
     }
     <menus.MenuItem on.click={ask_for_backup()}>"Save or open a file"</menus.MenuItem>
+    <menus.MenuItem on.click={show_help()}>"How it works"</menus.MenuItem>
   </menus.Menu>
 }
 

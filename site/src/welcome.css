@@ -1,6 +1,7 @@
 section {
   display: flex;
-  gap: 1rem;
+  flex-wrap: wrap;
+  gap: 0.3rem 1rem;
   align-items: center;
   justify-content: space-between;
   padding: 0.5rem var(--gutter);
@@ -8,8 +9,15 @@ section {
   font-size: 0.93rem;
 }
 
-button {
-  flex: none;
+p {
+  flex: 1 1 24rem;
+}
+
+.row {
+  --gap: 0.4rem;
+}
+
+.start {
   border: 1px solid var(--honey-deep);
   background: var(--card);
 }
