@@ -50,3 +50,13 @@ test "going back to the full version asks the supporters again" {
   tab.click("Go back to that, and ask again")
   expect on_the_floor(tab) == ["Sauna", "$400"] and verdict(tab)[0] == "Who supports this?"
 }
+
+test "a scaled-down version can be corrected without losing its support" {
+  tab = open_sauna()
+  click_each(tab, ["Ash supports", "Scale it down to $100 or less", "Put it on the floor"])
+  click_each(tab, ["Options for Sauna, scaled down", "Edit the request"])
+  expect tab.value("Its cost") == "100"
+  tab.type("Its cost", "95")
+  tab.click("Save")
+  expect seats(tab)[0] == "Ash $100 left pays $95"
+}

@@ -2,7 +2,7 @@
 import time { Date }
 import ./meeting { Meeting }
 import ./money { Cents, Price, dollars, max_cents, read_dollars }
-import ./request { Version, Wish }
+import ./request { Request, Version, Wish }
 
 pub data Mistake { message: Text }
 
@@ -35,10 +35,13 @@ pub data WishEntry {
   note: Text = "",
 }
 
-pub fn WishEntry.showing(wish: Wish) -> WishEntry {
+// The cheaper version that's shown is the one that has been taken up, if any has.
+pub fn WishEntry.showing(request: Request) -> WishEntry {
+  wish = request.wish
+  cheaper = if request.cheaper is none { wish.fallback } else { request.cheaper }
   WishEntry {
     full: VersionEntry.showing(wish.full),
-    fallback: wish.fallback.map(VersionEntry.showing) else VersionEntry {},
+    fallback: cheaper.map(VersionEntry.showing) else VersionEntry {},
     proposer: wish.proposer,
     note: wish.note,
   }

@@ -122,12 +122,13 @@ pub fn Request.choose(edit self, cheaper: Version?) {
   @ask_again_if_above(agreed)
 }
 
+// If a cheaper version has been taken up, the new wish's fallback takes its place.
 pub fn Request.revise(edit self, wish: Wish) {
   claim keeps_consent(old self, self)
 
   require_cheaper(wish.fallback, wish.full)
   agreed = @cost()
-  if wish.full != @wish.full { @cheaper = none }
+  if @cheaper is not none { @cheaper = wish.fallback }
   @wish = wish
   @ask_again_if_above(agreed)
 }

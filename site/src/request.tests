@@ -42,11 +42,11 @@ test "support carries over to a lower price, but not to a higher one" {
   expect stances(request) == [none, :stands_aside, :objects, none]
 }
 
-test "a cheaper version outlasts a new note, but not a new price" {
+test "a cheaper version that's been taken up can be corrected, or taken away" {
   var request = debated()
   request.choose(used_canoe)
-  request.revise(Wish { ..canoe, note: "For the river" })
-  expect request.cost() == 400 and request.stance_of(0) == :supports
+  request.revise(Wish { ..canoe, fallback: Version { ..used_canoe, cost: 350 } })
+  expect request.cost() == 350 and request.stance_of(0) == :supports
 
   request.revise(Wish { full: Version { title: "Canoe", cost: 800 } })
   expect request.cost() == 800 and request.stance_of(0) is none

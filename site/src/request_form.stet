@@ -23,7 +23,7 @@ pub view RequestForms() {
 }
 
 view RequestForm(existing: Request?) {
-  var entry = existing.map(request => WishEntry.showing(request.wish)) else WishEntry {}
+  var entry = existing.map(WishEntry.showing) else WishEntry {}
   var problem: Text? = none
 
   fn save() {
