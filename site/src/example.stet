@@ -3,6 +3,8 @@ import time { Date }
 import ./meeting { Meeting }
 import ./request { Position, RequestId, Version, Wish }
 
+pub const example_commune = "Persimmon Hollow"
+
 const names: List<Text> = [
   "Ash", "Birdie", "Cal", "Delia", "Ezra", "Fern", "Gus", "Hana", "Imani", "Juniper",
 ]
@@ -32,7 +34,7 @@ pub fn example_meeting(date: Date) -> Meeting {
 }
 
 fn play_out(date: Date) -> Meeting {
-  var meeting = Meeting("Persimmon Hollow", date, 4800_00, names)
+  var meeting = Meeting(example_commune, date, 4800_00, names)
   for wish in wishes { meeting.propose(wish) }
   (wheel, press, projector, canoes) = (1, 2, 3, 4)
   support = Position { stance: :supports }

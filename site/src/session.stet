@@ -5,7 +5,7 @@ import storage
 import time
 import extra/undo
 import widgets/toasts
-import ./example { example_meeting }
+import ./example { example_commune, example_meeting }
 import ./meeting { Meeting }
 import ./minutes { describe_change }
 import ./refusal { Refusal }
@@ -26,10 +26,12 @@ live store = storage.slot(
 pub live can_undo = @history.can_undo()
 pub live can_redo = @history.can_redo()
 pub live is_unreadable = @store.is_unreadable
-pub live is_example = @store.value.is_example
 pub live meeting = @store.value.meeting
 pub live ledger = @meeting.ledger
 pub live roster = @ledger.roster
+
+// Someone who renames the example has made it their own.
+pub live is_example = @store.value.is_example and @meeting.commune == example_commune
 
 pub fn today() -> time.Date { locale.local_date(Clock.now()) else time.date(Clock.now()) }
 

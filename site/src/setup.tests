@@ -73,3 +73,11 @@ test "the next meeting shares out a new surplus, and an objection still holds" {
   expect seats(tab) == ["Ash $200 left", "Bo $200 left", "Cy $200 left"]
   expect listed_under(tab, "Held by an objection") == ["Kiln", "$90"]
 }
+
+test "an example that's been renamed is treated as one's own meeting" {
+  tab = open_tab("/")
+  click_each(tab, ["Menu", "Meeting details"])
+  tab.type("Commune", "Acre")
+  click_each(tab, ["Save", "Menu", "Start from scratch"])
+  expect tab.is_visible("Download its minutes first") and tab.count(css(".start")) == 0
+}
