@@ -48,6 +48,11 @@ ol {
   list-style: none;
 }
 
+dialog h2 {
+  font-size: 1.45rem;
+  overflow-wrap: anywhere;
+}
+
 .eyebrow {
   color: var(--muted-foreground);
   font: 600 0.75rem / 1.8 var(--font-sans);
@@ -85,4 +90,20 @@ main {
 .field {
   display: grid;
   gap: 0.4rem;
+}
+
+.unreadable {
+  margin-bottom: 1rem;
+}
+
+/* On a narrow screen, a toast at the bottom would cover the buttons that decide a request. */
+@media (width < 60rem) {
+  .toasts {
+    --toasts-inset: 3.5rem 0.75rem auto auto;
+  }
+}
+
+/* When the shares table turns into cards, its longest cell gets a line to itself. */
+.shares td:has(.bought) {
+  grid-column: 1 / -1;
 }

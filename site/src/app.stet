@@ -30,7 +30,7 @@ view Page() {
 
   <div on.keydown={if @keys.press(event, commands) is some(shortcut) { run(shortcut) }}>
     <TopBar/>
-    if session.is_example { <Welcome/> }
+    if session.is_example and screens.showing == :meeting { <Welcome/> }
     <main>
       if session.is_unreadable {
         <p class="alert warning unreadable" role="alert">

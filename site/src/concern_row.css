@@ -1,7 +1,9 @@
 .concern {
   --tone: var(--aside);
   display: flex;
-  gap: 0.5rem;
+  flex-wrap: wrap;
+  gap: 0.2rem 0.5rem;
+  justify-content: end;
   align-items: center;
   min-height: 2.1rem;
 }
@@ -17,7 +19,7 @@ strong {
 }
 
 p {
-  flex: 1;
+  flex: 1 1 14rem;
   overflow-wrap: anywhere;
 }
 

@@ -2,7 +2,7 @@
 .decision {
   --tone: var(--honey-text);
   position: sticky;
-  bottom: 0.5rem;
+  bottom: 0;
   display: flex;
   flex-wrap: wrap;
   gap: 0.6rem 1.5rem;
@@ -36,6 +36,11 @@ h3 {
 .buttons button {
   min-height: 2.75rem;
   padding-inline: 1.1rem;
+}
+
+.buttons button:not(.primary) {
+  border: 1px solid var(--glass-edge);
+  background: var(--card);
 }
 
 @media (width < 40rem) {

@@ -5,6 +5,7 @@ import ./ledger { Verdict }
 import ./money { dollars }
 import ./offers { offers_for }
 import ./request { Request }
+import ./screens
 import ./session
 import ./wording { agreeing, describe_split, listed, names_with }
 
@@ -15,11 +16,13 @@ pub view Decision(request: Request, verdict: Verdict) {
   fn fund() {
     (id, news) = (request.id, "Funded “{request.title()}” for {dollars(request.cost())}.")
     if session.change(it => it.fund(id)) { toasts.show(news, kind: :success) }
+    screens.reveal_floor()
   }
 
   fn put_off() {
     id = request.id
     session.change(it => it.put_off(id))
+    screens.reveal_floor()
   }
 
   <div class="decision" class.ready={verdict is :ready(_)} class.held={verdict is :held}>
@@ -48,6 +51,9 @@ pub view Decision(request: Request, verdict: Verdict) {
         "Fund for {dollars(request.cost())}"
       </button>
     </div>
+    if verdict is :short(available) and offers_for(request, available) is some(offers) {
+      <CheaperOffers request={request} offers={offers}/>
+    }
   </div>
 }
 
@@ -59,7 +65,4 @@ view Shortfall(request: Request, available: Int) {
       " “{fallback.title}” would need {dollars(fallback.cost - available)} more."
     }
   </p>
-  if offers_for(request, available) is some(offers) {
-    <CheaperOffers request={request} offers={offers}/>
-  }
 }

@@ -22,7 +22,6 @@ article {
 
 article header {
   display: flex;
-  flex-wrap: wrap;
   gap: 0.2rem 0.7rem;
   align-items: baseline;
 }
@@ -30,6 +29,10 @@ article header {
 h4 {
   margin: 0;
   font: 600 1.2rem / 1.3 var(--font-heading);
+}
+
+article header span {
+  flex: none;
 }
 
 .badge {

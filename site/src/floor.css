@@ -11,6 +11,7 @@ header {
   align-items: end;
   justify-content: space-between;
   overflow-wrap: anywhere;
+  scroll-margin-top: 1rem;
 }
 
 header > div:first-child {

@@ -36,7 +36,7 @@ pub view Floor(request: Request) {
 }
 
 view Heading(request: Request) {
-  <header>
+  <header id="floor-heading">
     <div>
       <p class="eyebrow">
         "On the floor"

@@ -8,6 +8,7 @@
 
 .receipt {
   display: grid;
+  grid-template-columns: minmax(0, 1fr);
   gap: 0.6rem;
   padding: 1rem 1.1rem 0.8rem;
   border: 1px solid var(--border);
@@ -34,7 +35,9 @@ strong {
   font: 600 1.25rem / 1.25 var(--font-heading);
 }
 
-h3 {
+h3,
+small,
+p {
   overflow-wrap: anywhere;
 }
 

@@ -14,7 +14,7 @@ pub view Funded() {
     <h2>"Funded requests"</h2>
     if not @purchases.is_empty() {
       <p>
-        "{@purchases.size.with_noun("purchase", "purchases")}, for {dollars(session.ledger.total_spent())} in all."
+        "{@purchases.size.with_noun("purchase", "purchases")}, for {dollars(session.ledger.total_spent())} in all. A full bar is a whole share."
       </p>
     }
   </header>
@@ -51,7 +51,9 @@ view Receipt(purchase: Purchase) {
       }
     </ul>
     <footer>
-      <small class="muted">"A full bar is a whole share."</small>
+      <small class="muted">
+        if not @request.wish.proposer.is_empty() { "Asked for by {@request.wish.proposer}" }
+      </small>
       <button class="small" aria-label="Withdraw {@request.title()}" on.click={withdraw(purchase)}>
         "Withdraw"
       </button>

@@ -20,7 +20,7 @@ fn receipts(tab: BrowserTab) -> List<Text> { tab.texts(css(".receipt header, .re
 
 test "each purchase shows who paid what" {
   tab = open_two_purchases()
-  expect tab.is_visible("2 purchases, for $240.01 in all.")
+  expect tab.is_visible("2 purchases, for $240.01 in all. A full bar is a whole share.")
   expect receipts(tab) == [
     "Canoe $150.01", "Ash $75.01", "Bo $75.00", "Kiln $90.00", "Ash $24.99", "Bo $25.00",
     "Cy $40.01",

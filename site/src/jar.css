@@ -8,7 +8,7 @@
   content: "";
   display: block;
   width: 74%;
-  height: 0.5rem;
+  aspect-ratio: 9 / 2;
   margin: 0 auto 1px;
   border-radius: 3px 3px 1px 1px;
   background: repeating-linear-gradient(90deg, var(--lid) 0 3px, var(--glass-edge) 3px 4px);

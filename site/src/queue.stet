@@ -5,6 +5,7 @@ import widgets/menus
 import ./money { dollars }
 import ./request { Request, RequestId }
 import ./request_form { ask_for_request, ask_to_revise }
+import ./screens
 import ./session
 
 pub view Queue() {
@@ -38,8 +39,12 @@ pub view Queue() {
 }
 
 fn reorder(id: RequestId, next: RequestId?) { session.change(it => it.queue_before(id, next)) }
-fn take_up(id: RequestId) { session.change(it => it.bring_to_floor(id)) }
 fn remove(id: RequestId) { session.change(it => it.drop(id)) }
+
+fn take_up(id: RequestId) {
+  session.change(it => it.bring_to_floor(id))
+  screens.reveal_floor()
+}
 
 view Shelf(title: Str, requests: List<Request>) {
   if not requests.is_empty() {

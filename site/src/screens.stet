@@ -10,3 +10,6 @@ pub table Screen | label: Str {
 pub var showing = Screen.meeting
 
 pub fn show(screen: Screen) { @showing = screen }
+
+// On a small screen, a request that has just taken the floor may have its name out of sight.
+pub fn reveal_floor() { Window.scroll_into_view("floor-heading") }

@@ -80,7 +80,7 @@ view SetupForm(purpose: Purpose) {
         <label for="members">"Members"</label>
         <combobox.MultiSelect
           id="members"
-          placeholder="Names, with commas between"
+          placeholder={if @members.is_empty() { "Names, with commas between" } else { "" }}
           allows_custom={true}
           options={[]}
           chosen={@members}

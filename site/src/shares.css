@@ -17,8 +17,11 @@ header {
   gap: 0.7rem;
   align-items: center;
   font: 600 1.1rem var(--font-heading);
+  overflow-wrap: anywhere;
+  white-space: normal;
 }
 
 .bought {
+  overflow-wrap: anywhere;
   white-space: normal;
 }

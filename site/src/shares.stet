@@ -30,10 +30,10 @@ fn accounts(ledger: Ledger) -> List<Account> {
 
 pub view Shares() {
   live columns = [
-    data_table.column("name", "Member"),
+    data_table.column("name", "Member", width: 180),
     data_table.column("bought", "Helped to buy", sortable: false),
-    data_table.column("paid", "Paid", numeric: true),
-    data_table.column("left", "Left", numeric: true),
+    data_table.column("paid", "Paid", width: 120, numeric: true),
+    data_table.column("left", "Left", width: 120, numeric: true),
     data_table.actions_column("Options"),
   ]
   live table = data_table.table(

@@ -83,6 +83,13 @@ hgroup p {
   }
 }
 
+@media (width < 24rem) {
+  .screens :global([role="tab"]) {
+    gap: 0.2rem;
+    font-size: 0.82rem;
+  }
+}
+
 @media print {
   header {
     display: none;

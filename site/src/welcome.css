@@ -15,6 +15,7 @@ p {
 
 .row {
   --gap: 0.4rem;
+  margin-inline-start: auto;
 }
 
 .start {

@@ -1,0 +1,56 @@
+import test_tabs { css, open_tab }
+import ./fixtures { january, object, wish }
+import ./meeting { Meeting }
+import ./pages { go_to, open_meeting, verdict }
+import ./request { Version, Wish }
+import ./screens { Screen }
+
+with test_tabs
+
+test "every screen fits a phone, even with long names and large amounts" {
+  set_time_limit(120s)
+  long = "Supercalifragilistic".repeat(3)
+  var meeting = Meeting(long, january(8), 2_345_678_91, [long, "Bo"])
+  for id in 1..=4 {
+    meeting.propose(Wish {
+      full: Version { title: long, cost: 1_234_567_89 * id },
+      fallback: Version { title: long, cost: 5000 },
+      proposer: long,
+      note: long,
+    })
+
+    meeting.support_from_rest(id)
+  }
+
+  meeting.fund(1)
+  object(edit meeting, 3, 0, long)
+  meeting.put_off(3)
+
+  tab = open_meeting(meeting)
+  tab.resize(360, 740)
+  for screen in Screen.all {
+    go_to(tab, screen.label)
+    expect not tab.overflows_horizontally(css("html"))
+  }
+}
+
+test "a large commune can get through a long meeting" {
+  set_time_limit(120s)
+  var meeting = Meeting("Big Oak", january(8), 90_000_00, List.filled_by(90, at => "Member {at}"))
+  for id in 1..=31 {
+    meeting.propose(wish("Wish {id}", 900_00))
+    meeting.support_from_rest(id)
+    if id <= 30 { meeting.fund(id) }
+  }
+
+  tab = open_meeting(meeting)
+  tab.click("Member 7 stands aside")
+  expect verdict(tab)[1] == "89 supporters pay $10.11 or $10.12 each."
+  tab.click("Fund for $900")
+  expect tab.texts(css(".surplus strong")) == ["$62,100"]
+}
+
+test "nothing panics, whatever is clicked or typed" {
+  set_time_limit(120s)
+  open_tab("/").run_random_steps(150)
+}
