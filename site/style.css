@@ -107,3 +107,10 @@ main {
 .shares td:has(.bought) {
   grid-column: 1 / -1;
 }
+
+@media print {
+  :root {
+    --background: white;
+    color-scheme: light;
+  }
+}

@@ -1,7 +1,7 @@
 .agenda {
   display: grid;
-  grid-template-columns: minmax(0, 1fr) 20rem;
-  gap: 2rem;
+  grid-template-columns: minmax(0, 1fr) 19rem;
+  gap: 1.5rem;
   align-items: start;
 }
 

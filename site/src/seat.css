@@ -38,8 +38,8 @@ h3 {
 
 .left,
 .part {
-  font-size: 0.85rem;
-  line-height: 1.45;
+  font-size: 0.83rem;
+  line-height: 1.35;
 }
 
 .left {

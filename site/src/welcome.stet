@@ -6,7 +6,7 @@ pub view Welcome() {
   <section aria-label="Welcome">
     <p>
       <strong>"Every member has an equal jar of the surplus, and only supporters pay, "</strong>
-      "so a majority can't spend everyone's portion. This meeting is an example, so tap away."
+      "so a majority can't spend everyone's portion. Try it on this example."
     </p>
     <div class="row">
       <button class="ghost small" on.click={show_help()}>"See how"</button>
