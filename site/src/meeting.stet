@@ -1,11 +1,13 @@
 // A whole meeting: its money, its requests, and the record of what it decided.
 import json { Json }
 import time { Date }
-import ./ledger { Ledger, backing, balance }
+import ./ledger { Ledger, backing, balance, draws_on_supporters }
 import ./money { Cents }
 import ./purchase { Purchase }
 import ./refusal { Refusal }
-import ./request { Position, Request, RequestId, Stage, Version, Wish, require_cheaper }
+import ./request {
+  Position, Request, RequestId, Stage, Version, Wish, keeps_objections, require_cheaper,
+}
 import ./roster { Roster }
 import ./split { MemberId }
 
@@ -50,6 +52,8 @@ pub type Meeting {
   claim every pub method except [fund, withdraw, begin_next] {
     identical(@ledger.purchases, old @ledger.purchases)
   }
+  // An objection stands until it's resolved, unless its request is dropped altogether.
+  claim every pub method except [resolve, drop] { objections_stand(old @requests, @requests) }
 
 pub Meeting is Json
 
@@ -63,6 +67,13 @@ spec fn is_listed_once(
     and requests.count(request => request.id == id)
         + purchases.count(purchase => purchase.request.id == id)
       == 1
+}
+
+spec fn objections_stand(before: [Request], after: [Request]) -> Bool {
+  every request in before {
+    not request.has_objection()
+      or after.any(later => later.id == request.id and keeps_objections(request, later))
+  }
 }
 
 pub fn Meeting.new(commune: Str, date: Date, surplus: Cents, names: [Text]) -> Meeting {
@@ -142,6 +153,13 @@ pub fn Meeting.fund(edit self, id: RequestId) {
       and not request.has_objection()
       and backing(old @ledger, request) >= request.cost())
   claim if fails { identical(self, old self) }
+  claim if succeeds and found is some(request) {
+    @ledger.purchases.last() is some(purchase)
+      and identical(@ledger.purchases, old @ledger.purchases + [purchase])
+      and identical(purchase.request, request)
+      and draws_on_supporters(purchase, old @ledger)
+  }
+
   claim if succeeds and found is some(request) {
     every member: MemberId {
       request.stance_of(member) == :supports
