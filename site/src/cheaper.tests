@@ -1,6 +1,6 @@
 import test_tabs { BrowserTab, css }
 import ./fixtures { sauna, small_meeting }
-import ./pages { click_each, on_the_floor, open_meeting, problem, seats, verdict }
+import ./pages { click_each, go_to, on_the_floor, open_meeting, problem, seats, verdict }
 
 with test_tabs
 
@@ -25,6 +25,11 @@ test "the proposer's cheaper version is offered once the supporters can afford i
   tab.click("Switch to “Steam tent” for $120")
   expect on_the_floor(tab) == ["Steam tent", "$120"] and offered(tab) == []
   expect seats(tab) == ["Ash $100 left pays $60", "Bo $100 left", "Cy $100 left pays $60"]
+
+  tab.click("Fund for $120")
+  go_to(tab, "Funded")
+  expect tab.texts(css(".receipt > :is(header, p)"))
+    == ["Steam tent $120.00", "In place of “Sauna” at $400."]
 }
 
 test "a request can be scaled down to what its supporters have, or less" {
@@ -59,4 +64,14 @@ test "a scaled-down version can be corrected without losing its support" {
   tab.type("Its cost", "95")
   tab.click("Save")
   expect seats(tab)[0] == "Ash $100 left pays $95"
+}
+
+test "a cheaper version that takes exactly what's left is offered" {
+  var meeting = small_meeting()
+  meeting.set_details("Elm Farm", meeting.date, 36_000)
+  meeting.bring_to_floor(sauna)
+  tab = open_meeting(meeting)
+  tab.click("Ash supports")
+  expect offered(tab) == ["Switch to “Steam tent” for $120", "Scale it down to $120 or less"]
+  expect verdict(tab) == ["$280 short", "Its supporters have $120 left in all."]
 }

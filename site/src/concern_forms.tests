@@ -12,6 +12,8 @@ test "an objection stops a request that's covered, until it's resolved" {
   raise_objection(tab, "Cy", "We have no rack")
   expect verdict(tab)[0] == "Cy objects" and tab.is_disabled("Fund for $150.01")
   expect concerns(tab) == ["Cy objects: We have no rack"]
+  expect tab.texts(css(".tally li"))
+    == ["2 in support", "0 standing aside", "1 objecting", "0 yet to speak"]
 
   click_each(tab, ["Resolve Cy's concern about Canoe", "Lift the objection"])
   expect seats(tab)

@@ -18,6 +18,8 @@ test "each request is listed where it stands, and the surplus follows the purcha
   expect tab.is_visible("That's the whole queue") and tab.is_visible("Nothing else is waiting.")
   expect tab.texts(css(".surplus p")) == ["$150.01 unspent of $300.02", "3 equal shares of $100"]
   expect tab.attribute(css(".meter div"), "style") == "width: 50%;"
+  tab.click("Read the minutes")
+  expect tab.is_visible("Set aside: Sauna, $400")
 }
 
 test "a request can jump the queue, and the one that it displaces keeps its taps" {

@@ -32,6 +32,7 @@ test "the table shows what each member paid for and has left, and sorts by amoun
     == ["Canoe ($30.01)", "Canoe ($30) and Kiln ($40)", "Nothing yet"]
   expect column(tab, "td:nth-child(3)") == ["$30.01", "$70.00", "$0.00"]
   expect column(tab, "strong") == ["$69.99", "$30.00", "$100.00"]
+  expect tab.attribute(css("[aria-rowindex='3'] .keeping"), "style") == "height: 30%;"
   tab.click(css("th button", text: "Left"))
   expect column(tab, ".member") == ["Bo", "Ash", "Cy"]
 }
