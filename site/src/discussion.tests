@@ -60,6 +60,16 @@ test "a held request goes back in the queue when its last objection is resolved"
   expect listed_under(tab, "Up next") == ["Canoe", "$150.01"]
 }
 
+test "each concern says where its request stands" {
+  var meeting = small_meeting()
+  meeting.mark(canoe, cy, Position { stance: :stands_aside, reason: "No river" })
+  meeting.put_off(canoe)
+  object(edit meeting, sauna, ash, "")
+  tab = open_meeting(meeting)
+  go_to(tab, "Concerns")
+  expect tab.texts(css("article header")) == ["Sauna $400 In the queue", "Canoe $150.01 Set aside"]
+}
+
 test "with no concerns, the screen says so" {
   tab = open_meeting(small_meeting())
   go_to(tab, "Concerns")

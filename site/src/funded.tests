@@ -26,6 +26,8 @@ test "each purchase shows who paid what" {
     "Cy $40.01",
   ]
   expect tab.attribute(css(".receipt:last-child li:last-child .bar div"), "style") == "width: 40%;"
+  expect tab.attribute(css(".receipt:last-child li:first-child .bar div"), "style")
+    == "width: 24.9%;"
 }
 
 test "withdrawing asks first, and then returns exactly what each put in" {

@@ -9,6 +9,7 @@ with test_tabs
 test "each request is listed where it stands, and the surplus follows the purchases" {
   tab = open_meeting(small_meeting())
   expect listed_under(tab, "Up next") == ["Kiln", "$90", "Sauna", "$400"]
+  expect tab.attribute(css(".meter div"), "style") == "width: 100%;"
   click_each(tab, ["The rest support", "Fund for $150.01"])
   raise_objection(tab, "Bo", "")
   click_each(tab, ["Hold for discussion", "Set aside"])
