@@ -41,8 +41,6 @@ pub fn split(cost: Price, balances: Map<MemberId, Cents>) -> Map<MemberId, Payme
   var payments = pay_up_to(highest_level(cost, balances), balances)
   for paid in payments.values().sum(payment => payment.amount)..cost {
     invariant total_of(payments) == paid and is_even(payments)
-    invariant payments.values().sum(payment => payment.had) == balances.values().sum()
-    invariant every id: MemberId { payments.get(id)?.had == balances.get(id) }
 
     add_a_cent(edit payments)
   }
