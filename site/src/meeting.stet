@@ -138,6 +138,14 @@ pub fn Meeting.resolve(
   outcome: Str,
   now_supports: Bool,
 ) {
+  claim every request in old @requests {
+    @requests.any(
+      later => later.id == request.id and every other: MemberId {
+        (request.id == id and other == member) or later.stance_of(other) == request.stance_of(other)
+      }
+    )
+  }
+
   edit request = @requests[@place_of(id)]
   (title, concern) = (request.title(), request.reason_of(member))
   request.resolve(member, now_supports)
@@ -201,6 +209,8 @@ pub fn Meeting.put_off(edit self, id: RequestId) {
 
 // Forgets a request. If anyone objected, the minutes say what became of it.
 pub fn Meeting.drop(edit self, id: RequestId) {
+  claim objections_stand(old @requests.filter(other => other.id != id), @requests)
+
   request = @requests.remove(@place_of(id))
   if request.has_objection() { @events.push(:dropped(request)) }
 }
