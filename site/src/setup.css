@@ -4,7 +4,9 @@
   gap: 0.75rem;
 }
 
+/* It keeps its height, so that the buttons don't move as the last name is entered by a click. */
 .division {
+  min-height: 2lh;
   color: var(--honey-text);
   font: 600 1.1rem / 1.3 var(--font-heading);
 }

@@ -81,3 +81,14 @@ test "an example that's been renamed is treated as one's own meeting" {
   click_each(tab, ["Save", "Menu", "Start from scratch"])
   expect tab.is_visible("Download its minutes first") and tab.count(css(".start")) == 0
 }
+
+test "a name that's still being typed when Begin is clicked gets a share" {
+  tab = open_tab("/")
+  tab.click("Start your own")
+  tab.type("Commune", "Acre")
+  tab.type("Surplus", "1,000")
+  enter_members(tab, "Mo, Nell")
+  tab.type("Members", "Oz")
+  tab.click("Begin")
+  expect tab.is_visible("3 equal shares of $333.33")
+}
