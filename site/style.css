@@ -105,7 +105,7 @@ main {
 
 /* When the shares table turns into cards, its longest cell gets a line to itself. */
 .shares td:has(.bought) {
-  grid-column: 1 / -1;
+  flex-basis: 100%;
 }
 
 @media print {

@@ -19,7 +19,7 @@ strong {
 }
 
 p {
-  flex: 1 1 14rem;
+  flex: 1 1 17rem;
   overflow-wrap: anywhere;
 }
 
