@@ -18,8 +18,8 @@ The page opens on an example. **Start your own** asks for the surplus and the me
 4. **Funded** shows who paid, and can withdraw a purchase. **Concerns** lists what's left to discuss.
    **Shares** has each member's account, and **Minutes** can be copied, downloaded or printed.
 
-Any change can be undone until the page is reloaded, or is changed in another tab. The meeting is kept
-in the browser, and the menu saves it as a file or begins the next one.
+The last 200 changes can be undone, until the page is reloaded or another tab makes one. The meeting is
+kept in the browser, and the menu saves it as a file or begins the next one.
 
 ## The rules
 
@@ -41,8 +41,8 @@ These are proved, for any members, amounts and order of events:
 - **Changing a request's price or version never leaves anyone supporting a higher price.**
 
 The proofs are about the rules, and not the screen. These are only tested: that each button acts on
-the right request and member, that a request's cost is that of the version that's shown, every
-figure, jar and list on the page, the minutes, reading the amounts that people type, the order of the
+the right request and member, that a request's cost is that of the version that's shown, the
+figures, jars and lists on the page, the minutes, reading the amounts that people type, the order of the
 queue, and saving. So are Undo, opening a file and starting from scratch, which replace the whole
 meeting, objections and all. A saved meeting is checked as it's read, and is refused if its payments
 break the rules. The printout was only looked at.
