@@ -1,7 +1,7 @@
 import ./fixtures {
   ash, balances, bo, canoe, cy, january, kiln, object, sauna, small_meeting, support, wish,
 }
-import ./request { Stance }
+import ./moves { Move, id_at, likely_moves, play }
 
 fn titles(meeting: Meeting, stage: Stage) -> List<Text> {
   meeting.at_stage(stage).map(request => request.title())
@@ -96,45 +96,6 @@ test "the next meeting has fresh shares, and keeps what wasn't funded and every 
   expect meeting.requests.map(request => request.positions.keys()) == [[cy], [], []]
 }
 
-type Seat = Int where 0 <= it <= 3
-type Place = Int where 0 <= it <= 2
-
-type Move =
-  | propose(u8)
-  | mark(Place, Seat, Stance?)
-  | everyone(Place)
-  | resolve(Place, Seat, Bool)
-  | scale(Place, u8)
-  | fund(Place)
-  | withdraw(Place)
-  | put_off(Place)
-  | take_up(Place)
-  | add_member
-  | remove_member(Seat)
-  | set_surplus(u8)
-
-fn play(edit meeting: Meeting, move: Move) {
-  ids = meeting.requests.map(request => request.id)
-  bought = meeting.ledger.purchases.map(purchase => purchase.request.id)
-  match move {
-    :propose(dollars) => meeting.propose(wish("Wish", Int(dollars) * 67 + 1))
-    :mark(at, member, stance) => {
-      meeting.mark(ids.get(at) else return, member, stance.map(taken => Position { stance: taken }))
-    }
-    :everyone(at) => meeting.support_from_rest(ids.get(at) else return)
-    :resolve(at, member, supports) => meeting.resolve(ids.get(at) else return, member, "", supports)
-    :scale(at, cents) =>
-      meeting.choose(ids.get(at) else return, Version { title: "Less", cost: Int(cents) + 1 })
-    :fund(at) => meeting.fund(ids.get(at) else return)
-    :withdraw(at) => meeting.withdraw(bought.get(at) else return)
-    :put_off(at) => meeting.put_off(ids.get(at) else return)
-    :take_up(at) => meeting.bring_to_floor(ids.get(at) else return)
-    :add_member => meeting.add_member("Di")
-    :remove_member(member) => meeting.remove_member(member)
-    :set_surplus(dollars) => meeting.set_details("Elm Farm", january(8), Int(dollars) * 201)
-  }
-}
-
 // What a treasurer would get by going through the minutes.
 fn paid_in_minutes(meeting: Meeting, member: MemberId) -> Int {
   meeting.events.sum(event => match event {
@@ -144,36 +105,80 @@ fn paid_in_minutes(meeting: Meeting, member: MemberId) -> Int {
   })
 }
 
-fn objectors(meeting: Meeting) -> List<(RequestId, MemberId)> {
+fn objections(meeting: Meeting) -> List<(RequestId, MemberId, Text)> {
   meeting.requests.flat_map(request => {
     request.positions.filter_map((member, position) => {
-      if position.stance == :objects { some((request.id, member)) } else { none }
+      if position.stance == :objects { some((request.id, member, position.reason)) } else { none }
     })
   })
 }
 
-test "however a meeting goes, the books balance and no request or objection is lost" (
-  moves: List<Move>,
-) {
-  var meeting = small_meeting(), proposed = 3
+fn expect_nothing_lost(moves: [Move]) {
+  var meeting = small_meeting(), ids: List<RequestId> = [canoe, kiln, sauna], proposed = 3
   meeting.support_from_rest(canoe)
   meeting.support_from_rest(kiln)
   for move in moves {
     before = copy meeting
-    play(edit meeting, move) catch _ { expect meeting == before }
-    if move is :propose(_) { proposed += 1 }
-    ledger = meeting.ledger
+    play(edit meeting, move) catch _ {
+      expect meeting == before
+      continue
+    }
 
+    var standing = objections(before)
+    match move {
+      :propose(_) => {
+        proposed += 1
+        ids.push(proposed)
+      }
+      :drop(at) => {
+        ids.retain(id => id != id_at(before, at))
+        standing.retain(((id, _, _)) => id != id_at(before, at))
+      }
+      :begin_next(_) => ids.retain(id => not before.is_funded(id))
+      :resolve(at, member, _) | :mark(at, member, _) => {
+        standing.retain(((id, objector, _)) => (id, objector) != (id_at(before, at), member))
+      }
+      else => {}
+    }
+
+    ledger = meeting.ledger
     expect balances(meeting).sum() + ledger.total_spent() + ledger.odd_cents() == ledger.surplus
     for member, _ in ledger.roster.members {
       expect ledger.left(member) == ledger.share() - paid_in_minutes(meeting, member)
     }
 
     requests = meeting.requests + ledger.purchases.map(purchase => purchase.request)
-    expect requests.map(request => request.id).sorted() == List.filled_by(proposed, at => at + 1)
+    expect requests.map(request => request.id).sorted() == ids
     expect meeting.at_stage(:held).all(request => request.has_objection())
-    expect move is :resolve(..) or objectors(before).all(raised => objectors(meeting).has(raised))
+    expect standing.all(raised => objections(meeting).has(raised))
+
+    // An objector may reword their objection, but that never lifts it.
+    expect move is not :mark(..) or objections(before).all(((id, member, _)) => {
+      objections(meeting).any(later => (later.0, later.1) == (id, member))
+    })
   }
 
   expect json.try_decode<Meeting>(json.encode(meeting)) == meeting
+}
+
+test "however a meeting goes, the books balance and no request or objection is lost" (
+  moves: List<Move>,
+) {
+  expect_nothing_lost(moves)
+}
+
+test "the same holds of a long meeting" (seed: u32) { expect_nothing_lost(likely_moves(seed, 150)) }
+
+test "long meetings carry out every kind of move" {
+  var carried_out = Map<Text, Int>()
+  for seed in 0..10 {
+    var meeting = small_meeting()
+    for move in likely_moves(seed, 150) {
+      before = copy meeting
+      play(edit meeting, move) catch _ { continue }
+      if meeting != before { carried_out.get_or_insert(move.name, 0) += 1 }
+    }
+  }
+
+  expect carried_out.size == 18 and carried_out.all((_, times) => times >= 5)
 }
