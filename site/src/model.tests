@@ -1,0 +1,235 @@
+// A slow, plain meeting, written from the brief and the README, which the real one has to agree
+// with. It keeps a purse for each member and passes a hat. It must not call the real rules, since a
+// slip there would then be in both.
+import ./fixtures { small_meeting }
+import ./meeting { Meeting }
+import ./moves { Move, id_at, likely_moves, play, position, purchase_at, surplus, version }
+import ./request { Position, Request, RequestId, Stage, Stance, Version, Wish }
+import ./split { MemberId }
+
+data Item {
+  id: RequestId,
+  wish: Wish,
+  cheaper: Version? = none,
+  said: Map<MemberId, Position> = Map(),
+  stage: Stage = :queued,
+}
+
+data Receipt { item: Item, paid: Map<MemberId, Int> }
+data Purse { name: Text, left: Int }
+
+// `items` is in the order of the queue.
+data Model {
+  surplus: Int,
+  purses: Map<MemberId, Purse>,
+  items: List<Item>,
+  receipts: List<Receipt>,
+  last_item: RequestId = 0,
+  last_member: MemberId = 0,
+}
+
+type Refused {}
+
+fn insist(is_allowed: Bool) {
+  if not is_allowed { fail Refused {} }
+}
+
+fn Item.price(self) -> Int { (@cheaper else @wish.full).cost }
+fn Item.is_blocked(self) -> Bool { @said.any((_, said) => said.stance == :objects) }
+fn Item.says(self, member: MemberId, stance: Stance) -> Bool { @said.get(member)?.stance == stance }
+fn Item.forget_taps(edit self) { @said.retain((_, said) => said.stance == :objects) }
+
+fn Item.reprice(edit self, wish: Wish, cheaper: Version?) {
+  for lesser in [wish.fallback, cheaper] { insist((lesser?.cost else 0) < wish.full.cost) }
+  agreed = @price()
+  (@wish, @cheaper) = (wish, cheaper)
+  if @price() > agreed { @said.retain((_, said) => said.stance != :supports) }
+}
+
+fn Model.share(self) -> Int { @surplus / @purses.size }
+
+fn Model.place(self, id: RequestId) -> Size {
+  @items.find_where(item => item.id == id) else fail Refused {}
+}
+
+fn Model.requeue(edit self, id: RequestId, next: RequestId?) {
+  item = Item { ..@items.remove(@place(id)), stage: :queued }
+  @items.insert(@items.find_where(other => other.id == next) else @items.size, item)
+}
+
+// The hat goes round the supporters, richest first, and each who can puts in a cent.
+fn Model.fund(edit self, id: RequestId) {
+  item = @items.remove(@place(id))
+  var circle = @purses.keys().filter(member => item.says(member, :supports))
+  insist(not item.is_blocked() and circle.sum(member => @purses[member].left) >= item.price())
+  circle.sort_by(member => -@purses[member].left)
+  var paid = Map.of(circle, member => (member, 0)), in_hat = 0
+  while in_hat < item.price() {
+    for member in circle {
+      if in_hat == item.price() or @purses[member].left == 0 { continue }
+      @purses[member].left -= 1
+      paid[member] += 1
+      in_hat += 1
+    }
+  }
+
+  @receipts.push(Receipt { item, paid })
+}
+
+fn Model.withdraw(edit self, id: RequestId) {
+  receipt = @receipts.remove(@receipts.find_where(it => it.item.id == id) else fail Refused {})
+  for member, edit purse in @purses { purse.left += receipt.paid.get(member) else 0 }
+  @items.push(Item { ..receipt.item, said: Map(), stage: :set_aside })
+}
+
+fn Model.has_other_named(self, name: Str, owner: MemberId) -> Bool {
+  @purses.any((member, purse) => member != owner and purse.name.lower_ascii() == name)
+}
+
+fn Model.begin_next(edit self, fresh: Int) {
+  (@surplus, @receipts) = (fresh, [])
+  for _, edit purse in @purses { purse.left = fresh / @purses.size }
+  @items = @items.filter(item => item.stage != :set_aside)
+    + @items.filter(item => item.stage == :set_aside).map(item => Item { ..item, stage: :queued })
+  for edit item in @items {
+    item.forget_taps()
+    item.cheaper = none
+  }
+}
+
+// `real` only says which request a move names.
+fn Model.play(edit self, move: Move, real: Meeting) {
+  share = @share()
+  match move {
+    :propose(terms) => {
+      @last_item += 1
+      var item = Item { id: @last_item, wish: terms.wish() }
+      item.reprice(terms.wish(), none)
+      @items.push(item)
+    }
+    :revise(at, terms) => {
+      edit item = @items[@place(id_at(real, at))]
+      item.reprice(terms.wish(), if item.cheaper is none { none } else { terms.wish().fallback })
+    }
+    :choose(at, steps) => {
+      edit item = @items[@place(id_at(real, at))]
+      item.reprice(copy item.wish, steps.map(version))
+    }
+    :mark(at, member, said) => {
+      insist(@purses.has(member))
+      edit item = @items[@place(id_at(real, at))]
+      insist(not item.says(member, :objects) or said is some((:objects, _)))
+      if said is some(words) {
+        item.said[member] = position(words)
+      } else {
+        _ = item.said.swap_remove(member)
+      }
+    }
+    :everyone(at) => {
+      edit item = @items[@place(id_at(real, at))]
+      for member, _ in @purses {
+        _ = item.said.get_or_insert(member, Position { stance: :supports })
+      }
+    }
+    :clear(at) => @items[@place(id_at(real, at))].forget_taps()
+    :resolve(at, member, supports) => {
+      edit item = @items[@place(id_at(real, at))]
+      insist(item.says(member, :objects))
+      item.said[member] = Position { stance: if supports { :supports } else { :stands_aside } }
+      if item.stage == :held and not item.is_blocked() { @requeue(id_at(real, at), none) }
+    }
+    :fund(at) => @fund(id_at(real, at))
+    :withdraw(at) => @withdraw(purchase_at(real, at))
+    :put_off(at) => {
+      edit item = @items[@place(id_at(real, at))]
+      insist(item.stage == :queued)
+      item.stage = if item.is_blocked() { :held } else { :set_aside }
+    }
+    :drop(at) => _ = @items.remove(@place(id_at(real, at)))
+    :take_up(at) => {
+      id = id_at(real, at)
+      @requeue(id, @items.first_where(item => item.id != id)?.id)
+    }
+    :reorder(at, next) => @requeue(id_at(real, at), @items.get(next)?.id)
+    :add_member(name) => {
+      @last_member += 1
+      insist(not @has_other_named(name.name, @last_member))
+      @purses[@last_member] = Purse { name: name.name, left: share }
+    }
+    :rename_member(member, name) => {
+      insist(@purses.has(member) and not @has_other_named(name.name, member))
+      @purses[member].name = name.name
+    }
+    :remove_member(member) => {
+      insist(@purses.get(member)?.left == share and @purses.size > 1)
+      insist(not @items.any(item => item.says(member, :objects)))
+      @purses.retain((other, _) => other != member)
+      for edit item in @items { _ = item.said.swap_remove(member) }
+    }
+    :set_surplus(steps) => @surplus = surplus(steps)
+    :begin_next(steps) => return @begin_next(surplus(steps))
+  }
+
+  // If the shares have been recut, every purse gains or loses the difference.
+  gain = @share() - share
+  for _, edit purse in @purses { purse.left += gain }
+  insist(@purses.all((_, purse) => purse.left >= 0))
+}
+
+fn as_item(request: Request) -> Item {
+  Item {
+    id: request.id,
+    wish: request.wish,
+    cheaper: request.cheaper,
+    said: request.positions,
+    stage: request.stage,
+  }
+}
+
+// The real meeting, in the model's terms. It takes the two counters from `model`.
+fn as_model(meeting: Meeting, model: Model) -> Model {
+  ledger = meeting.ledger
+  Model {
+    ..model,
+    surplus: ledger.surplus,
+    purses: Map.of(ledger.roster.members.keys(), member => {
+      (member, Purse { name: meeting.name_of(member), left: ledger.left(member) })
+    }),
+    items: meeting.requests.map(as_item),
+    receipts: ledger.purchases.map(purchase => Receipt {
+      item: as_item(purchase.request),
+      paid: Map.of(purchase.payments.keys(), member => (member, Int(purchase.paid_by(member)))),
+    }),
+  }
+}
+
+fn expect_agreement(moves: [Move]) {
+  var meeting = small_meeting()
+  var model = as_model(meeting, Model {
+    surplus: 0,
+    purses: Map(),
+    items: [],
+    receipts: [],
+    last_item: 3,
+    last_member: 2,
+  })
+
+  for move in moves {
+    var changed = copy model, is_allowed = true, is_accepted = true
+    changed.play(move, meeting) catch _ { is_allowed = false }
+    if is_allowed { model = changed }
+    play(edit meeting, move) catch _ { is_accepted = false }
+
+    expect (move, is_accepted) == (move, is_allowed)
+    expect as_model(meeting, model) == model
+    expect meeting.on_the_floor()?.id == model.items.first_where(item => item.stage == :queued)?.id
+  }
+}
+
+test "a meeting agrees with a plain model, in what it refuses too" (moves: List<Move>) {
+  expect_agreement(moves)
+}
+
+test "a long meeting agrees with the model" (seed: u32) {
+  expect_agreement(likely_moves(seed, 150))
+}
