@@ -1,6 +1,10 @@
 // A whole meeting: its money, its requests, and the record of what it decided.
 import json { Json }
 import time { Date }
+import ./changes {
+  adds_no_support, changes_one_position, find, inserting_hides_nothing, keeps_terms,
+  keeps_what_is_said, said,
+}
 import ./ledger { Ledger, backing, balance, draws_on_supporters }
 import ./money { Cents }
 import ./purchase { Purchase }
@@ -48,12 +52,25 @@ pub type Meeting {
   claim every purchase in @ledger.purchases {
     is_listed_once(purchase.request.id, @requests, @ledger.purchases, @next_id)
   }
+  // A change that's refused changes nothing.
+  claim every pub method {
+    if fails { identical(self, old self) }
+  }
   // Only funding and withdrawing move any money, until the next meeting begins.
   claim every pub method except [fund, withdraw, begin_next] {
     identical(@ledger.purchases, old @ledger.purchases)
   }
   // An objection stands until it's resolved, unless its request is dropped altogether.
   claim every pub method except [resolve, drop] { objections_stand(old @requests, @requests) }
+  // No other change loses a request or touches its price, so a tap is for the price that stood.
+  claim every pub method except [revise, choose, fund, drop, begin_next] {
+    keeps_terms(old @requests, @requests)
+  }
+  // Support comes only from a tap, "The rest support" or a resolved objection, and no other change
+  // leaves anyone supporting a higher price. Those three say just whose support they record.
+  claim every pub method except [mark, support_from_rest, resolve] {
+    adds_no_support(old @requests, @requests)
+  }
 
 pub Meeting is Json
 
@@ -118,11 +135,35 @@ pub fn Meeting.choose(edit self, id: RequestId, cheaper: Version?) {
 }
 
 pub fn Meeting.mark(edit self, id: RequestId, member: MemberId, position: Position?) {
+  claim succeeds
+    == (old @ledger.roster.members.has(member)
+      and find(old @requests, id) is some(request)
+      and (request.stance_of(member) != :objects or position?.stance == :objects))
+  claim if succeeds { said(@requests, id, member) == position }
+  claim changes_one_position(old @requests, @requests, id, member)
+
   if not @ledger.roster.members.has(member) { fail Refusal.gone }
   @requests[@place_of(id)].mark(member, position)
 }
 
 pub fn Meeting.support_from_rest(edit self, id: RequestId) {
+  claim succeeds == (find(old @requests, id) is not none)
+
+  // Members who hadn't spoken on this request now support it, and nothing else that's said changes.
+  claim if succeeds {
+    every other_id: RequestId {
+      every member: MemberId {
+        if other_id == id
+            and @ledger.roster.members.has(member)
+            and said(old @requests, id, member) is none {
+          said(@requests, id, member)?.stance == :supports
+        } else {
+          said(@requests, other_id, member) == said(old @requests, other_id, member)
+        }
+      }
+    }
+  }
+
   @requests[@place_of(id)].support_from_rest(@ledger.roster.members.keys())
 }
 
@@ -138,13 +179,12 @@ pub fn Meeting.resolve(
   outcome: Str,
   now_supports: Bool,
 ) {
-  claim every request in old @requests {
-    @requests.any(
-      later => later.id == request.id and every other: MemberId {
-        (request.id == id and other == member) or later.stance_of(other) == request.stance_of(other)
-      }
-    )
+  claim succeeds == (said(old @requests, id, member)?.stance == :objects)
+  claim if succeeds {
+    said(@requests, id, member)?.stance == if now_supports { :supports } else { :stands_aside }
   }
+
+  claim changes_one_position(old @requests, @requests, id, member)
 
   edit request = @requests[@place_of(id)]
   (title, concern) = (request.title(), request.reason_of(member))
@@ -217,12 +257,20 @@ pub fn Meeting.drop(edit self, id: RequestId) {
 
 // Puts a request in the queue just ahead of another, or with none, at the end.
 pub fn Meeting.queue_before(edit self, id: RequestId, next: RequestId?) {
+  claim succeeds == (find(old @requests, id) is not none)
+  claim keeps_what_is_said(old @requests, @requests)
+
   var request = @requests.remove(@place_of(id))
   request.move_to(:queued)
-  @requests.insert(@requests.find_where(other => other.id == next) else @requests.size, request)
+  place = @requests.find_where(other => other.id == next) else @requests.size
+  proof inserting_hides_nothing(@requests, place, request)
+  @requests.insert(place, request)
 }
 
 pub fn Meeting.bring_to_floor(edit self, id: RequestId) {
+  claim succeeds == (find(old @requests, id) is not none)
+  claim keeps_what_is_said(old @requests, @requests)
+
   var request = @requests.remove(@place_of(id))
   request.move_to(:queued)
   @requests.insert(0, request)

@@ -34,10 +34,15 @@ pub type Move =
   | set_surplus(u8)
   | begin_next(u8)
 
-pub fn version(steps: u8) -> Version { Version { title: "Wish {steps}", cost: Int(steps) * 67 + 1 } }
+pub fn version(steps: u8) -> Version {
+  Version { title: "Wish {steps}", cost: Int(steps) * 67 + 1 }
+}
+
 pub fn surplus(steps: u8) -> Cents { Int(steps) * 201 }
 
-pub fn Terms.wish(self) -> Wish { Wish { full: version(@full), fallback: @fallback.map(version) } }
+pub fn Terms.wish(self) -> Wish {
+  Wish { full: version(@full), fallback: @fallback.map(version) }
+}
 
 pub fn position(said: (Stance, Reason)) -> Position {
   Position { stance: said.0, reason: if said.1 == :unsaid { "" } else { said.1.name } }

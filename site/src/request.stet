@@ -100,6 +100,10 @@ pub fn Request.move_to(edit self, stage: Stage) { @stage = stage }
 // Marks those who haven't spoken as supporters.
 pub fn Request.support_from_rest(edit self, members: [MemberId]) {
   claim every member, position in old @positions { @positions.get(member) == position }
+  claim every member: MemberId {
+    old @positions.has(member)
+      or @stance_of(member) == if members.has(member) { some(Stance.supports) } else { none }
+  }
 
   for member in members {
     if not @positions.has(member) { @positions[member] = Position { stance: :supports } }

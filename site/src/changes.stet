@@ -1,0 +1,71 @@
+// The words in which a meeting's claims compare its requests before and after a change. None of
+// this is ever run.
+import ./request { Position, Request, RequestId }
+import ./split { MemberId }
+
+pub spec fn find(requests: [Request], id: RequestId) -> Request? {
+  requests.first_where(request => request.id == id)
+}
+
+// Where a member stands on a request, with their reason.
+pub spec fn said(requests: [Request], id: RequestId, member: MemberId) -> Position? {
+  (try find(requests, id)).positions.get(member)
+}
+
+// Every request is still there, with the same versions and prices.
+pub spec fn keeps_terms(before: [Request], after: [Request]) -> Bool {
+  every id: RequestId {
+    if find(before, id) is some(earlier) {
+      find(after, id) is some(later)
+        and later.wish == earlier.wish
+        and later.cheaper == earlier.cheaper
+    }
+  }
+}
+
+// Whoever supports a request now did so before, at this price or a higher one.
+pub spec fn adds_no_support(before: [Request], after: [Request]) -> Bool {
+  every later in after {
+    every member: MemberId {
+      if later.stance_of(member) == :supports {
+        before.any(earlier => {
+          earlier.id == later.id
+            and earlier.stance_of(member) == :supports
+            and later.cost() <= earlier.cost()
+        })
+      }
+    }
+  }
+}
+
+pub spec fn keeps_what_is_said(before: [Request], after: [Request]) -> Bool {
+  every id: RequestId {
+    every member: MemberId { said(after, id, member) == said(before, id, member) }
+  }
+}
+
+// Nothing that anyone has said changes, apart from one member's position on one request.
+pub spec fn changes_one_position(
+  before: [Request],
+  after: [Request],
+  id: RequestId,
+  member: MemberId,
+) -> Bool {
+  every other_id: RequestId {
+    every other: MemberId {
+      (other_id == id and other == member)
+        or said(after, other_id, other) == said(before, other_id, other)
+    }
+  }
+}
+
+// A request whose id is new to a list can go anywhere in it, and the others are found as before.
+pub proof fn inserting_hides_nothing(requests: [Request], place: Size, request: Request) {
+  require place <= requests.size and find(requests, request.id) is none
+  claim every id: RequestId {
+    identical(
+      find(requests[..place] + [request] + requests[place..], id),
+      if id == request.id { some(request) } else { find(requests, id) },
+    )
+  }
+}
