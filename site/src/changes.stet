@@ -1,6 +1,6 @@
 // The words in which a meeting's claims compare its requests before and after a change. None of
 // this is ever run.
-import ./request { Position, Request, RequestId }
+import ./request { Position, Request, RequestId, Version }
 import ./split { MemberId }
 
 pub spec fn find(requests: [Request], id: RequestId) -> Request? {
@@ -10,6 +10,17 @@ pub spec fn find(requests: [Request], id: RequestId) -> Request? {
 // Where a member stands on a request, with their reason.
 pub spec fn said(requests: [Request], id: RequestId, member: MemberId) -> Position? {
   (try find(requests, id)).positions.get(member)
+}
+
+pub spec fn is_cheaper(version: Version?, full: Version) -> Bool {
+  if version is some(lesser) { lesser.cost < full.cost }
+}
+
+// Every request but one is just as it was.
+pub spec fn leaves_the_others(before: [Request], after: [Request], id: RequestId) -> Bool {
+  every other: RequestId {
+    other == id or identical(find(after, other), find(before, other))
+  }
 }
 
 // Every request is still there, with the same versions and prices.
@@ -34,6 +45,17 @@ pub spec fn adds_no_support(before: [Request], after: [Request]) -> Bool {
             and later.cost() <= earlier.cost()
         })
       }
+    }
+  }
+}
+
+// If the price rose, its supporters have to be asked again. All else that was said carries over.
+pub spec fn asks_again_only_if_dearer(earlier: Request, later: Request) -> Bool {
+  every member: MemberId {
+    if later.cost() > earlier.cost() and earlier.stance_of(member) == :supports {
+      not later.positions.has(member)
+    } else {
+      later.positions.get(member) == earlier.positions.get(member)
     }
   }
 }

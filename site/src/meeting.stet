@@ -2,8 +2,8 @@
 import json { Json }
 import time { Date }
 import ./changes {
-  adds_no_support, changes_one_position, find, inserting_hides_nothing, keeps_terms,
-  keeps_what_is_said, said,
+  adds_no_support, asks_again_only_if_dearer, changes_one_position, find, inserting_hides_nothing,
+  is_cheaper, keeps_terms, keeps_what_is_said, leaves_the_others, said,
 }
 import ./ledger { Ledger, backing, balance, draws_on_supporters }
 import ./money { Cents }
@@ -121,16 +121,44 @@ fn Meeting.place_of(self, id: RequestId) -> Size {
 }
 
 pub fn Meeting.propose(edit self, wish: Wish) {
+  claim succeeds == is_cheaper(wish.fallback, wish.full)
+  claim if succeeds {
+    @requests.last() is some(request) and request.wish == wish and request.cost() == wish.full.cost
+  }
+
+  claim keeps_what_is_said(old @requests, @requests)
+
   require_cheaper(wish.fallback, wish.full)
   @requests.push(Request(@next_id, wish))
   @next_id += 1
 }
 
 pub fn Meeting.revise(edit self, id: RequestId, wish: Wish) {
+  claim succeeds == (find(old @requests, id) is not none and is_cheaper(wish.fallback, wish.full))
+  claim if succeeds and find(old @requests, id) is some(earlier) {
+    find(@requests, id) is some(later)
+      and later.wish == wish
+      and later.cheaper == if earlier.cheaper is none { none } else { wish.fallback }
+      and asks_again_only_if_dearer(earlier, later)
+  }
+
+  claim leaves_the_others(old @requests, @requests, id)
+
   @requests[@place_of(id)].revise(wish)
 }
 
 pub fn Meeting.choose(edit self, id: RequestId, cheaper: Version?) {
+  spec found = find(old @requests, id)
+  claim succeeds == (found is some(earlier) and is_cheaper(cheaper, earlier.wish.full))
+  claim if succeeds and found is some(earlier) {
+    find(@requests, id) is some(later)
+      and later.wish == earlier.wish
+      and later.cheaper == cheaper
+      and asks_again_only_if_dearer(earlier, later)
+  }
+
+  claim leaves_the_others(old @requests, @requests, id)
+
   @requests[@place_of(id)].choose(cheaper)
 }
 

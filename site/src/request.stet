@@ -32,8 +32,18 @@ pub Request is Json
 
 pub fn Request.new(id: RequestId, wish: Wish) -> Request { Request { id, wish } }
 
-pub fn Request.title(self) -> Text { (@cheaper else @wish.full).title }
-pub fn Request.cost(self) -> Price { @cheaper?.cost else @wish.full.cost }
+// The title and the cost are both those of the version that's been taken up.
+pub fn Request.title(self) -> Text {
+  claim result == if @cheaper is some(version) { version.title } else { @wish.full.title }
+
+  (@cheaper else @wish.full).title
+}
+
+pub fn Request.cost(self) -> Price {
+  claim result == if @cheaper is some(version) { version.cost } else { @wish.full.cost }
+
+  @cheaper?.cost else @wish.full.cost
+}
 
 pub fn Request.stance_of(self, member: MemberId) -> Stance? { @positions.get(member)?.stance }
 pub fn Request.reason_of(self, member: MemberId) -> Text { @positions.get(member)?.reason else "" }
