@@ -56,9 +56,25 @@ pub type Meeting {
   claim every pub method {
     if fails { identical(self, old self) }
   }
-  // Only funding and withdrawing move any money, until the next meeting begins.
+  // Only funding and withdrawing move any money, until the next meeting begins. A balance depends
+  // on the purchases, the surplus and the members, so each of those has a claim.
   claim every pub method except [fund, withdraw, begin_next] {
     identical(@ledger.purchases, old @ledger.purchases)
+  }
+  claim every pub method except [set_details, begin_next] { @ledger.surplus == old @ledger.surplus }
+  claim every pub method except [add_member, rename_member, remove_member] {
+    identical(@ledger.roster, old @ledger.roster)
+  }
+  // So talking about a request, holding it or moving it never costs anyone a cent.
+  claim every pub method except [
+    fund,
+    withdraw,
+    begin_next,
+    set_details,
+    add_member,
+    remove_member,
+  ] {
+    every member: MemberId { balance(@ledger, member) == balance(old @ledger, member) }
   }
   // An objection stands until it's resolved, unless its request is dropped altogether.
   claim every pub method except [resolve, drop] { objections_stand(old @requests, @requests) }
@@ -234,7 +250,12 @@ pub fn Meeting.fund(edit self, id: RequestId) {
       and identical(@ledger.purchases, old @ledger.purchases + [purchase])
       and identical(purchase.request, request)
       and draws_on_supporters(purchase, old @ledger)
+      and every member: MemberId {
+        balance(@ledger, member) == balance(old @ledger, member) - purchase.paid_by(member)
+      }
   }
+
+  claim leaves_the_others(old @requests, @requests, id)
 
   claim if succeeds and found is some(request) {
     every member: MemberId {
@@ -341,7 +362,7 @@ fn Meeting.record_change_from(edit self, before: Cents) {
 // Everyone starts again with an equal share. Requests that weren't funded carry over at their full
 // price, with their objections and no other positions, and those set aside rejoin the queue.
 pub fn Meeting.begin_next(edit self, date: Date, surplus: Cents) {
-  claim if succeeds { @ledger.purchases.is_empty() and @ledger.surplus == surplus }
+  claim succeeds and @ledger.purchases.is_empty() and @ledger.surplus == surplus
 
   @ledger = Ledger(surplus, copy @ledger.roster)
   (@date, @events) = (date, [])

@@ -28,4 +28,9 @@ pub fn Purchase.new(request: Request, balances: Map<MemberId, Cents>) -> Purchas
   Purchase { request, payments: split(request.cost(), balances) }
 }
 
-pub fn Purchase.paid_by(self, member: MemberId) -> Cents { @payments.get(member)?.amount else 0 }
+pub fn Purchase.paid_by(self, member: MemberId) -> Cents {
+  claim result == if @payments.has(member) { @payments[member].amount } else { 0 }
+  claim result == 0 or @request.stance_of(member) == :supports
+
+  @payments.get(member)?.amount else 0
+}
