@@ -28,7 +28,7 @@ pub type Ledger {
 
 pub Ledger is Json
 
-spec fn spent(purchases: [Purchase], member: MemberId) -> Int {
+pub spec fn spent(purchases: [Purchase], member: MemberId) -> Int {
   claim result >= 0
 
   purchases.sum(purchase => purchase.paid_by(member))
@@ -37,6 +37,11 @@ spec fn spent(purchases: [Purchase], member: MemberId) -> Int {
 // What a member has left, in the words of the rule.
 pub spec fn balance(ledger: Ledger, member: MemberId) -> Int {
   ledger.surplus / ledger.roster.members.size - spent(ledger.purchases, member)
+}
+
+// A share of this size would cover what each member has already paid.
+pub spec fn has_room(ledger: Ledger, share: Int) -> Bool {
+  every member, _ in ledger.roster.members { spent(ledger.purchases, member) <= share }
 }
 
 // What a request's supporters have left between them.
@@ -198,9 +203,7 @@ pub fn Ledger.remove_member(edit self, member: MemberId) {
 }
 
 fn Ledger.require_room(self, share: Int) {
-  claim if succeeds {
-    every member, _ in @roster.members { spent(@purchases, member) <= share }
-  }
+  claim succeeds == has_room(self, share)
 
   if @roster.members.any((member, _) => @paid_by(member) > share) { fail Refusal.share_too_small }
 }

@@ -1,18 +1,19 @@
 // A whole meeting: its money, its requests, and the record of what it decided.
 import json { Json }
 import time { Date }
+import unicode
 import ./changes {
   adds_no_support, asks_again_only_if_dearer, changes_one_position, find, inserting_hides_nothing,
   is_cheaper, keeps_terms, keeps_what_is_said, leaves_the_others, said,
 }
-import ./ledger { Ledger, backing, balance, draws_on_supporters }
+import ./ledger { Ledger, backing, balance, draws_on_supporters, has_room, spent }
 import ./money { Cents }
 import ./purchase { Purchase }
 import ./refusal { Refusal }
 import ./request {
   Position, Request, RequestId, Stage, Version, Wish, keeps_objections, require_cheaper,
 }
-import ./roster { Roster }
+import ./roster { Roster, is_free }
 import ./split { MemberId }
 
 // `concern` is what the member objected to, and `outcome` is how the meeting answered it.
@@ -326,6 +327,13 @@ pub fn Meeting.bring_to_floor(edit self, id: RequestId) {
 }
 
 pub fn Meeting.set_details(edit self, commune: Str, date: Date, surplus: Cents) {
+  claim succeeds == has_room(old @ledger, surplus / old @ledger.roster.members.size)
+  claim if succeeds {
+    @ledger.surplus == surplus and @commune == commune and @date == date
+  }
+
+  claim identical(@requests, old @requests)
+
   share = @ledger.share()
   @ledger.set_surplus(surplus)
   (@commune, @date) = (commune, date)
@@ -333,18 +341,50 @@ pub fn Meeting.set_details(edit self, commune: Str, date: Date, surplus: Cents) 
 }
 
 pub fn Meeting.add_member(edit self, name: Str) {
+  spec before = old @ledger.roster.members
+  claim succeeds
+    == (is_free(name, old @ledger.roster, none)
+      and has_room(old @ledger, @ledger.surplus / (before.size + 1)))
+  claim if succeeds {
+    @ledger.roster.members.size == before.size + 1
+      and every member, known_as in before { @ledger.roster.members.get(member) == known_as }
+      and @ledger.roster.members.any(
+        (member, known_as) => not before.has(member) and known_as == unicode.trim(name)
+      )
+  }
+
+  claim identical(@requests, old @requests)
+
   share = @ledger.share()
   @ledger.add_member(name)
   @record_change_from(share)
 }
 
 pub fn Meeting.rename_member(edit self, member: MemberId, name: Str) {
+  spec before = old @ledger.roster.members
+  claim succeeds == (before.has(member) and is_free(name, old @ledger.roster, member))
+  claim if succeeds { @ledger.roster.members.get(member) == unicode.trim(name) }
+  claim every other: MemberId {
+    other == member or @ledger.roster.members.get(other) == before.get(other)
+  }
+
+  claim identical(@requests, old @requests)
+
   @ledger.rename_member(member, name)
 }
 
 // Removing a member is no way round their objection.
 pub fn Meeting.remove_member(edit self, member: MemberId) {
-  claim if old @requests.any(request => request.stance_of(member) == :objects) { fails }
+  spec before = old @ledger.roster.members
+  claim succeeds
+    == (before.has(member)
+      and before.size > 1
+      and spent(old @ledger.purchases, member) == 0
+      and not old @requests.any(request => request.stance_of(member) == :objects))
+  claim if succeeds { not @ledger.roster.members.has(member) }
+  claim every other: MemberId {
+    other == member or @ledger.roster.members.get(other) == before.get(other)
+  }
 
   if @requests.any(request => request.stance_of(member) == :objects) { fail Refusal.has_objection }
   share = @ledger.share()

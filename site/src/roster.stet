@@ -25,7 +25,15 @@ pub fn Roster.name_of(self, member: MemberId) -> Text {
   @members.get(member) else @former.get(member) else "A former member"
 }
 
+// A name has to be more than spaces, and differ from the other members' by more than its case.
+pub spec fn is_free(name: Str, roster: Roster, owner: MemberId?) -> Bool {
+  not unicode.trim(name).is_empty() and every member, other in roster.members {
+    member == owner or unicode.name_key(other) != unicode.name_key(unicode.trim(name))
+  }
+}
+
 pub fn Roster.add(edit self, name: Str) {
+  claim succeeds == is_free(name, old self, none)
   claim if fails { identical(self, old self) } else { @members.size == old @members.size + 1 }
   claim every member, _ in old @members { @members.has(member) }
 
@@ -34,6 +42,7 @@ pub fn Roster.add(edit self, name: Str) {
 }
 
 pub fn Roster.rename(edit self, member: MemberId, name: Str) {
+  claim succeeds == (old @members.has(member) and is_free(name, old self, member))
   claim @members.size == old @members.size
   claim every other: MemberId { @members.has(other) == old @members.has(other) }
 
@@ -42,7 +51,8 @@ pub fn Roster.rename(edit self, member: MemberId, name: Str) {
 }
 
 pub fn Roster.remove(edit self, member: MemberId) {
-  claim if fails { identical(self, old self) } else { 1 <= @members.size <= old @members.size }
+  claim succeeds == (old @members.has(member) and old @members.size > 1)
+  claim if fails { identical(self, old self) } else { 1 <= @members.size == old @members.size - 1 }
   claim every other, _ in old @members { other == member or @members.has(other) }
 
   name = copy (@members.get(member) else fail Refusal.gone)
