@@ -53,6 +53,11 @@ pub type Meeting {
   claim every purchase in @ledger.purchases {
     is_listed_once(purchase.request.id, @requests, @ledger.purchases, @next_id)
   }
+  // Only members have a say, so a newcomer can't inherit anyone's support.
+  // allow(slow-guard): a meeting has at most a few hundred members and requests.
+  claim every request in @requests {
+    every member, _ in request.positions { @ledger.roster.members.has(member) }
+  }
   // A change that's refused changes nothing.
   claim every pub method {
     if fails { identical(self, old self) }
@@ -353,6 +358,13 @@ pub fn Meeting.add_member(edit self, name: Str) {
       )
   }
 
+  // The newcomer has paid for nothing, and supports nothing.
+  claim every member, _ in @ledger.roster.members {
+    before.has(member)
+      or (spent(@ledger.purchases, member) == 0
+        and @requests.all(request => request.stance_of(member) is none))
+  }
+
   claim identical(@requests, old @requests)
 
   share = @ledger.share()
@@ -408,6 +420,10 @@ pub fn Meeting.begin_next(edit self, date: Date, surplus: Cents) {
   (@date, @events) = (date, [])
   @requests.sort_by(request => request.stage == :set_aside)
   for edit request in @requests {
+    invariant every other in @requests {
+      every member, _ in other.positions { @ledger.roster.members.has(member) }
+    }
+
     request.clear_all_but_objections()
     request.choose(none)
     if request.stage == :set_aside { request.move_to(:queued) }

@@ -96,6 +96,14 @@ test "the next meeting has fresh shares, and keeps what wasn't funded and every 
   expect meeting.requests.map(request => request.positions.keys()) == [[cy], [], []]
 }
 
+test "a saved meeting isn't read if a newcomer would inherit support from it" {
+  var meeting = small_meeting()
+  support(edit meeting, canoe, [bo])
+  saved = json.encode(meeting)
+  expect json.try_decode<Meeting>(saved.replace(`[1,{"stance"`, `[2,{"stance"`)) is not none
+  expect json.try_decode<Meeting>(saved.replace(`[1,{"stance"`, `[3,{"stance"`)) is none
+}
+
 // What a treasurer would get by going through the minutes.
 fn paid_in_minutes(meeting: Meeting, member: MemberId) -> Int {
   meeting.events.sum(event => match event {
