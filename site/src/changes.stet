@@ -34,6 +34,17 @@ pub spec fn keeps_terms(before: [Request], after: [Request]) -> Bool {
   }
 }
 
+// Every objection is still there, word for word.
+pub spec fn words_stand(before: [Request], after: [Request]) -> Bool {
+  every earlier in before {
+    every member, position in earlier.positions {
+      if position.stance == :objects {
+        after.any(later => later.id == earlier.id and later.positions.get(member) == position)
+      }
+    }
+  }
+}
+
 // Whoever supports a request now did so before, at this price or a higher one.
 pub spec fn adds_no_support(before: [Request], after: [Request]) -> Bool {
   every later in after {

@@ -4,7 +4,7 @@ import time { Date }
 import unicode
 import ./changes {
   adds_no_support, asks_again_only_if_dearer, changes_one_position, find, inserting_hides_nothing,
-  is_cheaper, keeps_terms, keeps_what_is_said, leaves_the_others, said,
+  is_cheaper, keeps_terms, keeps_what_is_said, leaves_the_others, said, words_stand,
 }
 import ./ledger { Ledger, backing, balance, draws_on_supporters, has_room, spent }
 import ./money { Cents }
@@ -84,6 +84,12 @@ pub type Meeting {
   }
   // An objection stands until it's resolved, unless its request is dropped altogether.
   claim every pub method except [resolve, drop] { objections_stand(old @requests, @requests) }
+  // Its words stand too. A tap may reword the one objection that it's about.
+  claim every pub method except [mark, resolve, drop] { words_stand(old @requests, @requests) }
+  // The record is only ever added to, until the next meeting begins.
+  claim every pub method except [begin_next] {
+    @events.size >= old @events.size and identical(@events[..old @events.size], old @events)
+  }
   // No other change loses a request or touches its price, so a tap is for the price that stood.
   claim every pub method except [revise, choose, fund, drop, begin_next] {
     keeps_terms(old @requests, @requests)
@@ -236,6 +242,15 @@ pub fn Meeting.resolve(
 
   claim changes_one_position(old @requests, @requests, id, member)
 
+  // The objection's words go into the record.
+  claim if succeeds {
+    @events.last() is some(:resolved(resolution))
+      and resolution.member == member
+      and resolution.concern == said(old @requests, id, member)?.reason
+      and resolution.outcome == outcome
+      and resolution.now_supports == now_supports
+  }
+
   edit request = @requests[@place_of(id)]
   (title, concern) = (request.title(), request.reason_of(member))
   request.resolve(member, now_supports)
@@ -255,6 +270,7 @@ pub fn Meeting.fund(edit self, id: RequestId) {
     @ledger.purchases.last() is some(purchase)
       and identical(@ledger.purchases, old @ledger.purchases + [purchase])
       and identical(purchase.request, request)
+      and identical(@events, old @events + [:funded(purchase)])
       and draws_on_supporters(purchase, old @ledger)
       and every member: MemberId {
         balance(@ledger, member) == balance(old @ledger, member) - purchase.paid_by(member)
@@ -279,6 +295,7 @@ pub fn Meeting.fund(edit self, id: RequestId) {
 pub fn Meeting.withdraw(edit self, id: RequestId) {
   spec found = old @ledger.purchases.first_where(purchase => purchase.request.id == id)
   claim succeeds == (found is not none)
+  claim if found is some(purchase) { identical(@events, old @events + [:withdrawn(purchase)]) }
   claim if found is some(purchase) {
     every member: MemberId {
       balance(@ledger, member) == balance(old @ledger, member) + purchase.paid_by(member)
@@ -295,6 +312,14 @@ pub fn Meeting.withdraw(edit self, id: RequestId) {
 
 // Takes a request out of the queue unfunded. It's held if anyone objects, and otherwise set aside.
 pub fn Meeting.put_off(edit self, id: RequestId) {
+  spec found = find(old @requests, id)
+  claim succeeds == (found?.stage == :queued)
+  claim if succeeds and found is some(request) {
+    find(@requests, id)?.stage == if request.has_objection() { :held } else { :set_aside }
+  }
+
+  claim keeps_what_is_said(old @requests, @requests)
+
   edit request = @requests[@place_of(id)]
   if request.stage != :queued { fail Refusal.gone }
   is_held = request.has_objection()
@@ -305,6 +330,11 @@ pub fn Meeting.put_off(edit self, id: RequestId) {
 // Forgets a request. If anyone objected, the minutes say what became of it.
 pub fn Meeting.drop(edit self, id: RequestId) {
   claim objections_stand(old @requests.filter(other => other.id != id), @requests)
+  claim succeeds == (find(old @requests, id) is not none)
+  claim find(@requests, id) is none and leaves_the_others(old @requests, @requests, id)
+  claim if find(old @requests, id) is some(request) and request.has_objection() {
+    @events.last() is some(:dropped(recorded)) and identical(recorded, request)
+  }
 
   request = @requests.remove(@place_of(id))
   if request.has_objection() { @events.push(:dropped(request)) }
@@ -314,6 +344,7 @@ pub fn Meeting.drop(edit self, id: RequestId) {
 pub fn Meeting.queue_before(edit self, id: RequestId, next: RequestId?) {
   claim succeeds == (find(old @requests, id) is not none)
   claim keeps_what_is_said(old @requests, @requests)
+  claim identical(@events, old @events)
 
   var request = @requests.remove(@place_of(id))
   request.move_to(:queued)
