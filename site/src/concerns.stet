@@ -1,10 +1,18 @@
 // What members have said against requests.
 import ./meeting { Meeting, Resolution }
-import ./request { Request, RequestId, Stance }
+import ./request { Position, Request, RequestId, Stance }
 import ./split { MemberId }
 
 // An objection, or a member's standing aside.
 pub data Concern { request: RequestId, title: Text, member: MemberId, stance: Stance, reason: Text }
+
+// The member did say this about this request, in these words.
+spec fn is_voiced(concern: Concern, request: Request) -> Bool {
+  concern.request == request.id
+    and concern.title == request.title()
+    and request.positions.get(concern.member)
+      == Position { stance: concern.stance, reason: concern.reason }
+}
 
 pub fn concern_of(request: Request, member: MemberId, stance: Stance) -> Concern {
   Concern {
@@ -22,6 +30,8 @@ pub fn concerns_about(request: Request, stance: Stance) -> List<Concern> {
     result.any(concern => concern.member == member) == (position.stance == stance)
   }
 
+  claim every concern in result { concern.stance == stance and is_voiced(concern, request) }
+
   request.positions.keys()
     .filter(member => request.stance_of(member) == stance)
     .map(member => concern_of(request, member, stance))
@@ -30,16 +40,47 @@ pub fn concerns_about(request: Request, stance: Stance) -> List<Concern> {
 // A request, and the concerns about it that want discussing.
 pub data Topic { request: Request, concerns: List<Concern> }
 
+spec fn lists(topics: [Topic], request: Request, member: MemberId) -> Bool {
+  topics.any(topic => {
+    identical(topic.request, request)
+      and topic.concerns.any(concern => concern.member == member and is_voiced(concern, request))
+  })
+}
+
 pub fn objections(meeting: Meeting) -> List<Topic> {
+  // Every unresolved objection is listed in its own words, wherever its request stands.
+  claim every request in meeting.requests {
+    every member, position in request.positions {
+      if position.stance == :objects { lists(result, request, member) }
+    }
+  }
+
+  // Nothing else is.
+  claim every topic in result {
+    meeting.requests.any(request => identical(request, topic.request))
+      and every concern in topic.concerns {
+        concern.stance == :objects and is_voiced(concern, topic.request)
+      }
+  }
+
   topics(meeting.requests, request => concerns_about(request, :objects))
 }
 
 // Standing aside is only a concern if the member gave a reason. It's still one after a purchase.
 pub fn reservations(meeting: Meeting) -> List<Topic> {
+  claim every request in meeting.requests { lists_reservations(result, request) }
+  claim every purchase in meeting.ledger.purchases { lists_reservations(result, purchase.request) }
+
   requests = meeting.ledger.purchases.map(purchase => purchase.request) + meeting.requests
   topics(requests, request => {
     concerns_about(request, :stands_aside).filter(concern => not concern.reason.is_empty())
   })
+}
+
+spec fn lists_reservations(topics: [Topic], request: Request) -> Bool {
+  every member, position in request.positions {
+    if position.stance == :stands_aside and position.reason != "" { lists(topics, request, member) }
+  }
 }
 
 fn topics(requests: [Request], concerns_of: fn(Request) -> List<Concern>) -> List<Topic> {
