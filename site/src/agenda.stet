@@ -23,7 +23,7 @@ pub view Agenda() {
 
 view Surplus() {
   live surplus = session.ledger.surplus
-  live unspent = @surplus - session.ledger.total_spent()
+  live unspent = session.ledger.unspent()
 
   <section class="surplus" aria-label="The surplus">
     <p><strong>{dollars(@unspent)}</strong> " unspent of {dollars(@surplus)}"</p>

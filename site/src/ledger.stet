@@ -1,6 +1,7 @@
 // The surplus, the members' equal shares of it, and what's been bought. No balance is stored. Each
 // is worked out from the purchases, so the two can't disagree.
 import json { Json }
+import ./books { books_balance }
 import ./money { Cents }
 import ./purchase { Purchase }
 import ./refusal { Refusal }
@@ -57,8 +58,17 @@ pub fn Ledger.new(surplus: Cents, take roster: Roster) -> Ledger {
 }
 
 // Shares are exactly equal, so the cents that won't divide belong to nobody, and aren't spent.
-pub fn Ledger.share(self) -> Cents { @surplus / @roster.members.size }
-pub fn Ledger.odd_cents(self) -> Int { @surplus % @roster.members.size }
+pub fn Ledger.share(self) -> Cents {
+  claim 0 <= @surplus - result * @roster.members.size < @roster.members.size
+
+  @surplus / @roster.members.size
+}
+
+pub fn Ledger.odd_cents(self) -> Int {
+  claim @share() * @roster.members.size + result == @surplus
+
+  @surplus % @roster.members.size
+}
 
 pub fn Ledger.paid_by(self, member: MemberId) -> Int {
   claim result == spent(@purchases, member)
@@ -72,7 +82,22 @@ pub fn Ledger.left(self, member: MemberId) -> Cents {
   @share() - @paid_by(member)
 }
 
-pub fn Ledger.total_spent(self) -> Int { @purchases.sum(purchase => purchase.request.cost()) }
+// What the purchases cost, which is just what the members have paid between them.
+pub fn Ledger.total_spent(self) -> Int {
+  claim result == @roster.members.keys().sum(member => spent(@purchases, member))
+
+  proof books_balance(self)
+  @purchases.sum(purchase => purchase.request.cost())
+}
+
+// What the members have left between them, and the odd cents.
+pub fn Ledger.unspent(self) -> Cents {
+  claim result == @surplus - @roster.members.keys().sum(member => spent(@purchases, member))
+  claim result == @roster.members.keys().sum(member => balance(self, member)) + @odd_cents()
+
+  proof books_balance(self)
+  @surplus - @total_spent()
+}
 
 // What would happen to a request if the meeting decided it now.
 pub type Verdict = held | short(available: Int) | ready(Purchase)

@@ -151,6 +151,7 @@ fn expect_nothing_lost(moves: [Move]) {
 
     ledger = meeting.ledger
     expect balances(meeting).sum() + ledger.total_spent() + ledger.odd_cents() == ledger.surplus
+    expect ledger.unspent() == balances(meeting).sum() + ledger.odd_cents()
     for member, _ in ledger.roster.members {
       expect ledger.left(member) == ledger.share() - paid_in_minutes(meeting, member)
     }

@@ -31,11 +31,10 @@ pub fn write_minutes(meeting: Meeting, date: Str) -> Minutes {
     Section { heading: "What each member has left", entries: balance_entries(ledger) },
   ]
 
-  spent = ledger.total_spent()
   Minutes {
     title: "{meeting.commune}: minutes of the surplus meeting",
     date,
-    opening: "{describe_shares(ledger)} Of the surplus, {dollars(spent)} is spent and {dollars(ledger.surplus - spent)} is left.",
+    opening: "{describe_shares(ledger)} Of the surplus, {dollars(ledger.total_spent())} is spent and {dollars(ledger.unspent())} is left.",
     sections: sections.filter(section => not section.entries.is_empty()),
   }
 }

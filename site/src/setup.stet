@@ -103,7 +103,7 @@ view SetupForm(purpose: Purpose) {
 view CarryOver(ledger: Ledger) {
   <p class="muted">
     "The members, the unfunded requests and their objections carry over. "
-    "{dollars(ledger.surplus - ledger.total_spent())} is unspent, so count that in if you want to share it out again."
+    "{dollars(ledger.unspent())} is unspent, so count that in if you want to share it out again."
   </p>
 }
 
