@@ -185,6 +185,14 @@ pub fn Meeting.choose(edit self, id: RequestId, cheaper: Version?) {
       and asks_again_only_if_dearer(earlier, later)
   }
 
+  // A version that's offered to supporters who fall short is always accepted, and they can cover
+  // it.
+  claim if found is some(earlier)
+      and cheaper is some(version)
+      and version.cost <= backing(old @ledger, earlier) < earlier.cost() {
+    succeeds and find(@requests, id) is some(later) and backing(@ledger, later) >= later.cost()
+  }
+
   claim leaves_the_others(old @requests, @requests, id)
 
   @requests[@place_of(id)].choose(cheaper)

@@ -25,6 +25,7 @@ pub type Request {
   pub readonly positions: Map<MemberId, Position> = Map(),
   pub readonly stage: Stage = :queued,
 }
+  claim if @cheaper is some(version) { version.cost < @wish.full.cost }
   // Nothing lifts an objection but resolving it.
   claim every pub method except [resolve] { keeps_objections(old self, self) }
 

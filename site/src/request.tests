@@ -57,3 +57,11 @@ test "a cheaper version has to be cheaper" {
   expect request.choose(canoe.full) fails :not_cheaper
   expect request.revise(Wish { ..canoe, fallback: canoe.full }) fails :not_cheaper
 }
+
+test "a saved request isn't read if its cheaper version isn't cheaper" {
+  var request = debated()
+  request.choose(used_canoe)
+  saved = json.encode(request)
+  expect json.try_decode<Request>(saved.replace("400", "899")) is not none
+  expect json.try_decode<Request>(saved.replace("400", "900")) is none
+}
