@@ -10,13 +10,19 @@ import ./backup { BackupDialog }
 import ./cheaper { ScalingForms }
 import ./commands { commands, run }
 import ./concern_forms { ConcernForms }
+import ./decision
 import ./discussion { Discussion }
+import ./example { example_meeting }
+import ./floor
 import ./funded { Funded }
 import ./help { HelpDialog }
+import ./meeting { Meeting }
 import ./member_form { MemberForms }
 import ./minutes_sheet { MinutesSheet }
+import ./queue
 import ./request_form { RequestForms }
 import ./screens
+import ./seat
 import ./session
 import ./setup { SetupForms }
 import ./shares { Shares }
@@ -24,6 +30,17 @@ import ./top_bar { TopBar }
 import ./welcome { Welcome }
 
 const config = site.Config { base: "./" }
+
+// A meeting's own claims say what each change does. These say which parts of the page can make one,
+// so that no other can record support, end an objection or move money on the side.
+claim never uses Meeting.mark except [seat.Seat, concern_forms.ReasonForm, example_meeting]
+claim never uses Meeting.support_from_rest except [floor.Tally]
+claim never uses Meeting.resolve except [concern_forms.ResolutionForm]
+claim never uses Meeting.drop except [queue.remove]
+claim never uses Meeting.fund except [decision.Decision, example_meeting]
+claim before Meeting.withdraw(_, _) { dialog.confirm returned true }
+claim never uses Meeting.begin_next except [setup.carry_out]
+claim never uses session.replace except [backup.open_file, setup.carry_out]
 
 view Page() {
   var keys = shortcuts.Listener()
