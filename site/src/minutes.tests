@@ -1,4 +1,6 @@
 import ./fixtures { ash, bo, canoe, cy, kiln, object, sauna, small_meeting, support, wish }
+import ./money { read_dollars }
+import ./moves { likely_moves, play }
 import ./request { Position, Version, Wish }
 
 test "the minutes give every kind of decision, and then how things stand" {
@@ -75,4 +77,78 @@ test "a change to the shares is in the minutes once anything has been decided" {
   meeting.add_member("Ed")
   expect write_minutes(meeting, "").sections[0].entries.map(entry => entry.headline)
     == ["Set aside: Canoe, $150.01", "Each share changed from $75 to $60"]
+}
+
+fn lines_under(text: Str, heading: Str) -> List<Text> {
+  section = text.cut_text("\n{heading}\n").1 else return []
+  section.cut_text("\n\n").0.lines().map(line => Text(line.trim()))
+}
+
+fn amount_in(phrase: Str) -> Int {
+  read_dollars(phrase.cut_last(' ').1 else phrase) else panic("that doesn't end with an amount")
+}
+
+// Reads a line such as "Ash $75.01 and Bo $75."
+fn parts_in(line: Str) -> List<(Text, Int)> {
+  line[..line.size - 1].replace(" and ", ", ")
+    .split_text(", ")
+    .list()
+    .map(part => { (Text(part.cut(' ').0), amount_in(part)) })
+}
+
+// A treasurer who has only the written minutes can arrive at every balance.
+fn expect_minutes_add_up(meeting: Meeting) {
+  text = write_minutes(meeting, "").as_text()
+  var paid = Map<Text, Int>(), cost = 0
+  for line in lines_under(text, "What was decided") {
+    if line.contains(". Funded: ") or line.contains(". Withdrawn: ") { cost = amount_in(line) }
+    for (label, sign) in [("Paid: ", 1), ("Returned: ", -1)] {
+      parts = parts_in(line.strip_prefix(label) else continue)
+      expect parts.sum(part => part.1) == cost
+      for (name, amount) in parts { paid.get_or_insert(name, 0) += sign * amount }
+    }
+  }
+
+  share = meeting.ledger.surplus / meeting.ledger.roster.members.size
+  expect lines_under(text, "What each member has left")
+    == meeting.ledger.roster.members.map((_, name) => {
+      "- {name}: {dollars(share - (paid.get(name) else 0))}"
+    })
+
+  expect lines_under(text, "Funded requests").sum(amount_in) == paid.values().sum()
+}
+
+fn expect_minutes_list_objections(meeting: Meeting) {
+  listed = lines_under(write_minutes(meeting, "").as_text(), "Concerns to discuss")
+  expect listed.filter(line => line.contains(" objects")) == meeting.requests.flat_map(request => {
+    request.positions.filter((_, said) => said.stance == :objects).map((member, said) => {
+      "{meeting.name_of(member)} objects{if said.reason == "" { "" } else { ": {said.reason}" }}."
+    })
+  })
+}
+
+test "the minutes of any meeting add up, and list every objection" (seed: u32) {
+  var meeting = small_meeting()
+  for at, move in likely_moves(seed, 100) {
+    play(edit meeting, move) catch _ { continue }
+    if at % 10 == 0 {
+      expect_minutes_add_up(meeting)
+      expect_minutes_list_objections(meeting)
+    }
+  }
+}
+
+test "the minutes give every objector to a held request, and a payment of one cent" {
+  var meeting = small_meeting()
+  meeting.revise(canoe, wish("Canoe", 2))
+  meeting.support_from_rest(canoe)
+  meeting.fund(canoe)
+  object(edit meeting, kiln, cy, "Smoke")
+  object(edit meeting, kiln, ash, "")
+  meeting.put_off(kiln)
+
+  text = write_minutes(meeting, "").as_text()
+  expect lines_under(text, "What was decided").has("Paid: Ash $0.01 and Bo $0.01.")
+  expect lines_under(text, "Concerns to discuss")
+    == ["- Kiln, $90", "Cy objects: Smoke.", "Ash objects."]
 }
