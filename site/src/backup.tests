@@ -58,3 +58,12 @@ test "if what the browser kept can't be read, the page says so" {
   tab.reload()
   expect tab.is_visible(css(".unreadable")) and tab.is_visible("Start your own")
 }
+
+test "a file can be chosen as well as dropped" {
+  saved = saved_after_canoe()
+  tab = open_tab("/", browser: "phone")
+  click_each(tab, ["Menu", "Save or open a file"])
+  tab.add_file("meeting.json", "application/json", saved.bytes)
+  tab.type(css("input[type=file]"), "meeting.json")
+  expect seats(tab) == ["Ash $24.99 left", "Bo $25 left", "Cy $100 left"]
+}

@@ -20,6 +20,8 @@ test "the circle can be gone round by keys, from the first who hasn't spoken" {
   tab.press("escape")
   tab.press("ctrl+z")
   expect seats(tab)[2] == "Cy $100 left pays $75"
+  tab.press("ctrl+shift+z")
+  expect seats(tab)[2] == "Cy $100 left objects"
 }
 
 test "a key that opens a dialog isn't typed into it, and keys there aren't shortcuts" {

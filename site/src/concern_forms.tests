@@ -53,3 +53,12 @@ test "someone who stands aside can give a reason" {
   tab.press("enter")
   expect concerns(tab) == ["Bo stands aside: I can't swim"]
 }
+
+test "standing aside never turns into support, by lifting an objection or by giving no reason" {
+  tab = open_meeting(small_meeting())
+  raise_objection(tab, "Cy", "")
+  click_each(tab, ["Cy stands aside", "Lift the objection"])
+  expect seats(tab)[2] == "Cy $100 left stands aside"
+  click_each(tab, ["Edit Cy's concern about Canoe", "Record the reason"])
+  expect seats(tab)[2] == "Cy $100 left stands aside"
+}

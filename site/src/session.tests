@@ -1,6 +1,6 @@
 import test_tabs { css, open_tab }
 import ./fixtures { small_meeting }
-import ./pages { click_each, go_to, on_the_floor, open_meeting, seats }
+import ./pages { click_each, go_to, on_the_floor, open_meeting, problem, raise_objection, seats }
 
 with test_tabs
 
@@ -42,4 +42,52 @@ test "an objection to a request that another tab has just funded is refused, and
   projector.click("Fund for $150.01")
   laptop.click("Record the objection")
   expect laptop.is_visible("That has changed since it was shown, so nothing was done.")
+}
+
+test "an objection that two tabs resolve at once is resolved once, and the second is told" {
+  laptop = open_meeting(small_meeting())
+  projector = open_tab("/")
+  raise_objection(laptop, "Cy", "No rack")
+  laptop.click("Cy supports")
+  click_each(projector, ["Cy stands aside", "Lift the objection"])
+  laptop.click("Lift the objection")
+  expect problem(laptop) == ["That has changed since it was shown, so nothing was done."]
+  expect seats(projector)[2] == "Cy $100 left stands aside"
+}
+
+test "a purchase that two tabs withdraw at once is returned once" {
+  laptop = open_meeting(small_meeting())
+  projector = open_tab("/")
+  click_each(laptop, ["The rest support", "Fund for $150.01"])
+  for tab in [laptop, projector] {
+    go_to(tab, "Funded")
+    tab.click("Withdraw Canoe")
+  }
+
+  projector.click("Withdraw it")
+  laptop.click("Withdraw it")
+  expect laptop.is_visible("That has changed since it was shown, so nothing was done.")
+  go_to(laptop, "Meeting")
+  expect seats(laptop) == ["Ash $100 left", "Bo $100 left", "Cy $100 left"]
+}
+
+test "a version that's scaled down while another tab lowers the price asks its supporters again" {
+  laptop = open_meeting(small_meeting())
+  projector = open_tab("/")
+  click_each(laptop, ["Ash supports", "Scale it down to $100 or less"])
+  projector.click("Scale it down to $100 or less")
+  projector.type("Cost", "40")
+  projector.click("Put it on the floor")
+  expect seats(projector)[0] == "Ash $100 left pays $40"
+  laptop.click("Put it on the floor")
+  expect on_the_floor(laptop)[1] == "$100" and seats(laptop)[0] == "Ash $100 left"
+}
+
+test "if the browser has no room to save a change, the page says so" {
+  tab = open_meeting(small_meeting())
+  tab.click("Ash supports")
+  expect not tab.screen().contains("Your changes couldn't be saved")
+  tab.set_storage_full(true)
+  tab.click("Bo supports")
+  expect tab.screen().contains("Your changes couldn't be saved")
 }

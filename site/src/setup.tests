@@ -92,3 +92,22 @@ test "a name that's still being typed when Begin is clicked gets a share" {
   tab.click("Begin")
   expect tab.is_visible("3 equal shares of $333.33")
 }
+
+test "saving the details as they're shown changes nothing, down to the odd cents" {
+  tab = open_meeting(small_meeting())
+  click_each(tab, ["Menu", "Meeting details"])
+  expect tab.value("Surplus") == "300.02"
+  tab.click("Save")
+  expect tab.is_disabled("Undo")
+}
+
+test "the next meeting can have another name, and a surplus of nothing" {
+  tab = open_meeting(small_meeting())
+  click_each(tab, ["Menu", "Begin the next meeting"])
+  tab.type("Commune", "Oak Farm")
+  tab.type("Surplus", "0")
+  click_each(tab, ["Begin", "The rest support"])
+  expect tab.texts(css("h1")) == ["Oak Farm"] and tab.is_disabled("Fund for $150.01")
+  expect seats(tab) == ["Ash $0 left supports", "Bo $0 left supports", "Cy $0 left supports"]
+  expect tab.attribute(css(".meter div"), "style") == "width: 0%;"
+}

@@ -61,3 +61,16 @@ test "a member can be renamed, and removed if they've paid nothing" {
   click_each(tab, ["Options for Cy", "Remove"])
   expect column(tab, ":is(.member, strong)") == ["Ash", "$120.00", "Bodhi", "$80.01"]
 }
+
+test "a row's menu acts on its own member, after someone has left and the table is sorted" {
+  var meeting = small_meeting()
+  meeting.add_member("Abe")
+  meeting.remove_member(ash)
+  tab = open_meeting(meeting)
+  go_to(tab, "Shares")
+  tab.click(css("th button", text: "Member"))
+  click_each(tab, ["Options for Abe", "Rename"])
+  tab.type("Name", "Al")
+  click_each(tab, ["Save", "Options for Cy", "Remove"])
+  expect column(tab, ":is(.member, strong)") == ["Al", "$150.01", "Bo", "$150.01"]
+}
