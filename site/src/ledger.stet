@@ -95,7 +95,6 @@ pub fn Ledger.unspent(self) -> Cents {
   claim result == @surplus - @roster.members.keys().sum(member => spent(@purchases, member))
   claim result == @roster.members.keys().sum(member => balance(self, member)) + @odd_cents()
 
-  proof books_balance(self)
   @surplus - @total_spent()
 }
 

@@ -459,6 +459,8 @@ pub fn Meeting.begin_next(edit self, date: Date, surplus: Cents) {
   (@date, @events) = (date, [])
   @requests.sort_by(request => request.stage == :set_aside)
   for edit request in @requests {
+    // Without this, the proof takes a long search.
+    invariant words_stand(old @requests, @requests)
     invariant every other in @requests {
       every member, _ in other.positions { @ledger.roster.members.has(member) }
     }
