@@ -23,29 +23,65 @@ kept in the browser, and the menu saves it as a file or begins the next one.
 
 ## The rules
 
-These are proved, for any members, amounts and order of events:
+### What's proved
+
+These hold for any members, amounts and order of events:
 
 - **Only supporters pay.** Funding a request leaves everyone else's share as it was.
+- **Support comes only from a tap, "The rest support" or a resolved objection.** Each records just
+  the support that it names. Putting a request off, moving it, withdrawing it, changing the members
+  or beginning the next meeting adds none, and a new member starts with none.
+- **Nobody is left supporting a higher price.** If editing a request or changing its version raises
+  the price, its supporters are asked again, and otherwise all that was said carries over. The price
+  is that of the version that's been taken up.
 - **Nobody pays more than they have left,** even if the surplus or the members change later.
-- **Contributions equal the cost to the cent.** Every cent of the surplus is in a share, was spent on
-  a purchase, or is one of the few that wouldn't divide.
+- **Contributions equal the cost to the cent.** The total spent is what the members have paid. The
+  total unspent is what they have left, and the few cents that wouldn't divide. The two make up the
+  surplus.
 - **A cost is spread as evenly as it can be.** A supporter pays less than another only because they've
   run out, or by one odd cent, which falls on those with the most left.
 - **A request can be funded exactly when nobody objects and its supporters can cover it,** and can't
-  be paid for twice. A refusal to fund changes nothing.
+  be paid for twice.
+- **Only funding spends anything.** A balance changes only by funding, withdrawing, changing the
+  surplus, adding or removing a member, or beginning the next meeting.
 - **An unresolved objection holds a request.** It outlasts every change to the meeting, and carries
-  into the next one, until it's resolved or the request is dropped. Only funding spends anything.
+  into the next one, until it's resolved or the request is dropped. So do its words, unless that
+  objection is itself reworded. When it ends, they go into the record that the minutes are made from.
+- **Every unresolved objection is in the list of concerns,** in its own words, and the list has no
+  other objection. Every reason for standing aside is listed too.
 - **Withdrawing a purchase returns exactly what each member put in,** and leaves the others alone.
-- **When supporters fall short but have something left, a cheaper version is offered** that they can
-  afford.
-- **Changing a request's price or version never leaves anyone supporting a higher price.**
+- **When supporters fall short but have something left, a cheaper version is offered.** Taking it up
+  is never refused, and they can then cover it.
+- **A change to the surplus or the members is refused only for a reason given below,** under "Where
+  the brief is silent". Otherwise it's made as asked.
+- **A change that's refused changes nothing,** and until the next meeting, the record is only added
+  to. Each funding and withdrawal goes into it.
 
-The proofs are about the rules, and not the screen. These are only tested: that each button acts on
-the right request and member, that a request's cost is that of the version that's shown, the
-figures, jars and lists on the page, the minutes, reading the amounts that people type, the order of the
-queue, and saving. So are Undo, opening a file and starting from scratch, which replace the whole
-meeting, objections and all. A saved meeting is checked as it's read, and is refused if its payments
-break the rules. The printout was only looked at.
+It's also proved that the page withdraws a purchase only after a yes to its question, which relies on
+Stet's experimental model of pages. And the compiler checks which parts of the page can record a
+stance, resolve an objection, drop or fund a request, or begin or replace a meeting (app.stet).
+
+### Where the proofs stop
+
+The proofs are about a meeting's values, and not the screen. They don't rule out a panic, which would
+undo that one action. These are only tested:
+
+- that each control acts on the right request and member, and records the stance that it names;
+- that the page draws the figures, jars and lists that it's given, and counts the concerns rightly;
+- the written minutes, and reading the amounts that people type;
+- the order of the queue, that "Clear" clears, that a withdrawn purchase is set aside, and that the
+  next meeting keeps the unfunded requests that nobody objects to;
+- saving, and two tabs that share a meeting;
+- Undo, opening a file and starting from scratch, which replace the whole meeting, objections and all.
+
+Random meetings, with every kind of change, are compared with a plain model, and their written minutes
+are added up. One is played through the page's controls. The printout was only looked at.
+
+A saved meeting is checked each time that it's read. It's refused if someone paid without supporting,
+or paid more than their share, or if a purchase doesn't add up, was made over an objection or is there
+twice, or if someone who isn't a member has a say. That doesn't catch every edit by hand. Nothing
+compares the record with the purchases, and a split is only checked to be even among the payers that
+it lists, by what it says they had.
 
 ## Where the brief is silent
 
@@ -57,7 +93,8 @@ break the rules. The printout was only looked at.
 - A reason for standing aside is listed as a concern, but holds nothing.
 - A withdrawn purchase is set aside. Later purchases aren't split again.
 - The surplus and the members can change during a meeting, unless a share would fall below what
-  someone has paid. A member can't be removed while they object, or if they've paid for a purchase.
+  someone has paid. A member can't be removed while they object, if they've paid for a purchase, or if
+  they're the last. A name can't be blank, or differ from another only by its case.
 - The next meeting shares out a new surplus equally. Unfunded requests and objections carry over, but
   balances, reservations and the minutes don't, and earlier purchases can no longer be withdrawn.
 - Amounts are in dollars, up to a billion.
@@ -75,9 +112,11 @@ Everything is in site/src.
 |-|-|
 | split, purchase, ledger, books | The money: one split, one purchase, all the shares, and the proof that they add up |
 | request, offers, roster, meeting, concerns, refusal | The meeting's other rules |
+| changes | The words in which the meeting's claims compare before and after |
 | money, entries, wording, minutes | What's typed, and what's written out |
 | session, screens, example | The page's state, with saving and Undo, and what a first visit shows |
 | app and the rest | The views, with their style sheets and tests beside them |
+| moves, model, walk | Tests alone: random meetings, the plain model, and playing one through the page |
 
 The page uses Stet's look, dialogs, menus, tabs, toasts, tooltips, shortcuts, combobox, icons, file
 button and drop zone, data table, sortable list and undo. It leaves out `avatar`, since a member's jar
