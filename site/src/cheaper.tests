@@ -75,3 +75,12 @@ test "a cheaper version that takes exactly what's left is offered" {
   expect offered(tab) == ["Switch to “Steam tent” for $120", "Scale it down to $120 or less"]
   expect verdict(tab) == ["$280 short", "Its supporters have $120 left in all."]
 }
+
+test "editing a request that's been scaled down keeps the proposer's own cheaper version" {
+  tab = open_sauna()
+  click_each(tab, ["Ash supports", "Scale it down to $100 or less", "Put it on the floor"])
+  click_each(tab, ["Options for Sauna, scaled down", "Edit the request"])
+  tab.type("Details (optional)", "By the pond")
+  click_each(tab, ["Save", "Go back to that, and ask again", "The rest support"])
+  expect offered(tab) == ["Switch to “Steam tent” for $120", "Scale it down to $300 or less"]
+}
