@@ -1,0 +1,14 @@
+import ./fixtures { small_meeting }
+import ./moves { likely_moves, play }
+
+test "saving any form as it's shown changes nothing" (seed: u32) {
+  var meeting = small_meeting()
+  for move in likely_moves(seed, 60) {
+    play(edit meeting, move) catch _ { continue }
+    var saved = copy meeting
+    (commune, date, surplus) = DetailsEntry.showing(meeting).read()
+    saved.set_details(commune, date, surplus)
+    for request in meeting.requests { saved.revise(request.id, WishEntry.showing(request).read()) }
+    expect saved == meeting
+  }
+}
