@@ -60,10 +60,24 @@ test "a scaled-down version can be corrected without losing its support" {
   tab = open_sauna()
   click_each(tab, ["Ash supports", "Scale it down to $100 or less", "Put it on the floor"])
   click_each(tab, ["Options for Sauna, scaled down", "Edit the request"])
-  expect tab.value("Its cost") == "100"
-  tab.type("Its cost", "95")
+  expect (tab.value("Its cost"), tab.value("Cost now")) == ("120", "100")
+  tab.type("Cost now", "95")
   tab.click("Save")
   expect seats(tab)[0] == "Ash $100 left pays $95"
+}
+
+test "the proposer's version can be corrected once it's taken up, or taken away" {
+  tab = open_sauna()
+  click_each(tab, ["The rest support", "Switch to “Steam tent” for $120"])
+  click_each(tab, ["Options for Steam tent", "Edit the request"])
+  tab.type("Its cost", "90")
+  tab.click("Save")
+  expect seats(tab)[0] == "Ash $100 left pays $30"
+
+  click_each(tab, ["Options for Steam tent", "Edit the request"])
+  for field in ["A cheaper version (optional)", "Its cost"] { tab.type(field, "") }
+  tab.click("Save")
+  expect on_the_floor(tab) == ["Sauna", "$400"] and verdict(tab)[0] == "Who supports this?"
 }
 
 test "a cheaper version that takes exactly what's left is offered" {

@@ -28,33 +28,57 @@ pub fn VersionEntry.read(self, what: Str) -> Version {
   Version { title: @title.trim(), cost }
 }
 
+fn VersionEntry.read_if_given(self, what: Str) -> Version? {
+  if @title.is_blank() and @cost.is_blank() { none } else { some(@read(what)) }
+}
+
+// Which of a request's versions the meeting has taken up.
+pub type TakenUp = full | fallback | scaled_down
+
 pub data WishEntry {
   full: VersionEntry = VersionEntry {},
   fallback: VersionEntry = VersionEntry {},
+  scaled_down: VersionEntry = VersionEntry {},
+  taken_up: TakenUp = :full,
   proposer: Text = "",
   note: Text = "",
 }
 
-// The cheaper version that's shown is the one that has been taken up, if any has.
 pub fn WishEntry.showing(request: Request) -> WishEntry {
   wish = request.wish
-  cheaper = if request.cheaper is none { wish.fallback } else { request.cheaper }
-  WishEntry {
+  entry = WishEntry {
     full: VersionEntry.showing(wish.full),
-    fallback: cheaper.map(VersionEntry.showing) else VersionEntry {},
+    fallback: wish.fallback.map(VersionEntry.showing) else VersionEntry {},
     proposer: wish.proposer,
     note: wish.note,
   }
+
+  match request.cheaper {
+    none => entry
+    some(version) if version == wish.fallback => WishEntry { ..entry, taken_up: :fallback }
+    some(version) => {
+      WishEntry { ..entry, taken_up: :scaled_down, scaled_down: VersionEntry.showing(version) }
+    }
+  }
 }
 
-pub fn WishEntry.read(self) -> Wish {
-  has_fallback = not (@fallback.title.is_blank() and @fallback.cost.is_blank())
-  Wish {
+// Gives the wish, and the cheaper version that's taken up. If that one has been blanked out, the
+// request goes back to its full version.
+pub fn WishEntry.read(self) -> (Wish, Version?) {
+  wish = Wish {
     full: @full.read("the request"),
-    fallback: if has_fallback { some(@fallback.read("the cheaper version")) } else { none },
+    fallback: @fallback.read_if_given("the cheaper version"),
     proposer: @proposer.trim(),
     note: @note.trim(),
   }
+
+  cheaper = match @taken_up {
+    :full => none
+    :fallback => wish.fallback
+    :scaled_down => @scaled_down.read_if_given("the scaled-down version")
+  }
+
+  (wish, cheaper)
 }
 
 pub data DetailsEntry { commune: Text = "", date: Date?, surplus: Text = "" }

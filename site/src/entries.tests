@@ -8,7 +8,11 @@ test "saving any form as it's shown changes nothing" (seed: u32) {
     var saved = copy meeting
     (commune, date, surplus) = DetailsEntry.showing(meeting).read()
     saved.set_details(commune, date, surplus)
-    for request in meeting.requests { saved.revise(request.id, WishEntry.showing(request).read()) }
+    for request in meeting.requests {
+      (wish, cheaper) = WishEntry.showing(request).read()
+      saved.revise(request.id, wish, cheaper)
+    }
+
     expect saved == meeting
   }
 }

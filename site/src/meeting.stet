@@ -161,18 +161,21 @@ pub fn Meeting.propose(edit self, wish: Wish) {
   @next_id += 1
 }
 
-pub fn Meeting.revise(edit self, id: RequestId, wish: Wish) {
-  claim succeeds == (find(old @requests, id) is not none and is_cheaper(wish.fallback, wish.full))
+pub fn Meeting.revise(edit self, id: RequestId, wish: Wish, cheaper: Version?) {
+  claim succeeds
+    == (find(old @requests, id) is not none
+      and is_cheaper(wish.fallback, wish.full)
+      and is_cheaper(cheaper, wish.full))
   claim if succeeds and find(old @requests, id) is some(earlier) {
     find(@requests, id) is some(later)
       and later.wish == wish
-      and later.cheaper == if earlier.cheaper is none { none } else { wish.fallback }
+      and later.cheaper == cheaper
       and asks_again_only_if_dearer(earlier, later)
   }
 
   claim leaves_the_others(old @requests, @requests, id)
 
-  @requests[@place_of(id)].revise(wish)
+  @requests[@place_of(id)].revise(wish, cheaper)
 }
 
 pub fn Meeting.choose(edit self, id: RequestId, cheaper: Version?) {

@@ -140,7 +140,7 @@ test "the minutes of any meeting add up, and list every objection" (seed: u32) {
 
 test "the minutes give every objector to a held request, and a payment of one cent" {
   var meeting = small_meeting()
-  meeting.revise(canoe, wish("Canoe", 2))
+  meeting.revise(canoe, wish("Canoe", 2), none)
   meeting.support_from_rest(canoe)
   meeting.fund(canoe)
   object(edit meeting, kiln, cy, "Smoke")

@@ -107,9 +107,9 @@ fn Model.play(edit self, move: Move, real: Meeting) {
       item.reprice(terms.wish(), none)
       @items.push(item)
     }
-    :revise(at, terms) => {
+    :revise(at, terms, steps) => {
       edit item = @items[@place(id_at(real, at))]
-      item.reprice(terms.wish(), if item.cheaper is none { none } else { terms.wish().fallback })
+      item.reprice(terms.wish(), steps.map(version))
     }
     :choose(at, steps) => {
       edit item = @items[@place(id_at(real, at))]

@@ -16,7 +16,7 @@ pub data Terms { full: u8, fallback: u8? }
 
 pub type Move =
   | propose(Terms)
-  | revise(Place, Terms)
+  | revise(Place, Terms, u8?)
   | choose(Place, u8?)
   | mark(Place, Seat, (Stance, Reason)?)
   | everyone(Place)
@@ -62,7 +62,8 @@ pub fn purchase_at(meeting: Meeting, at: Place) -> RequestId {
 pub fn play(edit meeting: Meeting, move: Move) {
   match move {
     :propose(terms) => meeting.propose(terms.wish())
-    :revise(at, terms) => meeting.revise(id_at(meeting, at), terms.wish())
+    :revise(at, terms, steps) =>
+      meeting.revise(id_at(meeting, at), terms.wish(), steps.map(version))
     :choose(at, steps) => meeting.choose(id_at(meeting, at), steps.map(version))
     :mark(at, member, said) => meeting.mark(id_at(meeting, at), member, said.map(position))
     :everyone(at) => meeting.support_from_rest(id_at(meeting, at))
@@ -102,7 +103,8 @@ fn likely_turn(edit rng: Rng) -> List<Move> {
   resolution = Move.resolve(at, member, rng.chance(0.5))
   match rng.below(50) {
     0..=7 => [:propose(Terms { full: steps, fallback: lower })]
-    8..=9 => [:revise(at, Terms { full: steps, fallback: lower })]
+    8 => [:revise(at, Terms { full: steps, fallback: lower }, lower)]
+    9 => [:revise(at, Terms { full: steps, fallback: lower }, lower.map(it => it / 2))]
     10..=12 => [:choose(at, lower)]
     13..=16 => [:mark(at, member, (:supports, :unsaid))]
     17..=18 => [:mark(at, member, (:stands_aside, reason))]

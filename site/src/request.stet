@@ -137,14 +137,14 @@ pub fn Request.choose(edit self, cheaper: Version?) {
   @ask_again_if_above(agreed)
 }
 
-// If a cheaper version has been taken up, the new wish's fallback takes its place.
-pub fn Request.revise(edit self, wish: Wish) {
+// Changes what was asked for, and the cheaper version that's been taken up in its place.
+pub fn Request.revise(edit self, wish: Wish, cheaper: Version?) {
   claim keeps_consent(old self, self)
 
   require_cheaper(wish.fallback, wish.full)
+  require_cheaper(cheaper, wish.full)
   agreed = @cost()
-  if @cheaper is not none { @cheaper = wish.fallback }
-  @wish = wish
+  (@wish, @cheaper) = (wish, cheaper)
   @ask_again_if_above(agreed)
 }
 

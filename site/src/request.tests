@@ -45,17 +45,18 @@ test "support carries over to a lower price, but not to a higher one" {
 test "a cheaper version that's been taken up can be corrected, or taken away" {
   var request = debated()
   request.choose(used_canoe)
-  request.revise(Wish { ..canoe, fallback: Version { ..used_canoe, cost: 350 } })
+  request.revise(canoe, Version { ..used_canoe, cost: 350 })
   expect request.cost() == 350 and request.stance_of(0) == :supports
 
-  request.revise(Wish { full: Version { title: "Canoe", cost: 800 } })
+  request.revise(Wish { full: Version { title: "Canoe", cost: 800 } }, none)
   expect request.cost() == 800 and request.stance_of(0) is none
 }
 
 test "a cheaper version has to be cheaper" {
   var request = debated()
   expect request.choose(canoe.full) fails :not_cheaper
-  expect request.revise(Wish { ..canoe, fallback: canoe.full }) fails :not_cheaper
+  expect request.revise(Wish { ..canoe, fallback: canoe.full }, none) fails :not_cheaper
+  expect request.revise(canoe, canoe.full) fails :not_cheaper
 }
 
 test "a saved request isn't read if its cheaper version isn't cheaper" {

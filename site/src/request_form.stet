@@ -27,13 +27,13 @@ view RequestForm(existing: Request?) {
   var problem: Text? = none
 
   fn save() {
-    wish = @entry.read() catch mistake {
+    (wish, cheaper) = @entry.read() catch mistake {
       @problem = mistake.message
       return
     }
 
     if existing?.id is some(id) {
-      @problem = session.attempt(it => it.revise(id, wish))
+      @problem = session.attempt(it => it.revise(id, wish, cheaper))
     } else {
       @problem = session.attempt(it => it.propose(wish))
       if @problem is none { toasts.show("“{wish.full.title}” has joined the queue.") }
@@ -65,6 +65,14 @@ view RequestForm(existing: Request?) {
       </label>
       <MoneyField label="Its cost" typed={edit @entry.fallback.cost}/>
     </div>
+    if @entry.taken_up == :scaled_down {
+      <div class="name-and-price">
+        <label>
+          "Scaled down to" <input autocomplete="off" value={edit @entry.scaled_down.title}/>
+        </label>
+        <MoneyField label="Cost now" typed={edit @entry.scaled_down.cost}/>
+      </div>
+    }
     <ProposerField name={edit @entry.proposer}/>
     <label>"Details (optional)" <textarea value={edit @entry.note}></textarea></label>
   </FormDialog>

@@ -6,10 +6,10 @@ with test_tabs
 
 fn open_shares() -> BrowserTab {
   var meeting = small_meeting()
-  meeting.revise(canoe, wish("Canoe", 6001))
+  meeting.revise(canoe, wish("Canoe", 6001), none)
   support(edit meeting, canoe, [ash, bo])
   meeting.fund(canoe)
-  meeting.revise(kiln, wish("Kiln", 4000))
+  meeting.revise(kiln, wish("Kiln", 4000), none)
   support(edit meeting, kiln, [bo])
   meeting.fund(kiln)
   tab = open_meeting(meeting)

@@ -5,7 +5,7 @@ import test_tabs { BrowserTab, css, wait }
 import ./fixtures { small_meeting }
 import ./meeting { Meeting }
 import ./money { dollars, exact_dollars }
-import ./moves { Move, Place, likely_moves, play, position }
+import ./moves { Move, Place, likely_moves, play, position, version }
 import ./pages { click_each, go_to, listed_under, on_the_floor, open_meeting, seats }
 import ./request { Request, Stance, Wish }
 import ./session { Saved }
@@ -17,6 +17,10 @@ with test_tabs
 fn has_distinct_titles(meeting: Meeting) -> Bool {
   requests = meeting.requests + meeting.ledger.purchases.map(purchase => purchase.request)
   Set.of(requests.map(request => request.title())).size == requests.size
+}
+
+fn is_scaled_down(request: Request) -> Bool {
+  request.cheaper is not none and request.cheaper != request.wish.fallback
 }
 
 fn fill_in(tab: BrowserTab, wish: Wish) {
@@ -39,6 +43,12 @@ fn aim(move: Move, meeting: Meeting) -> Move? {
     :clear(_) => :clear(try Place.of(try floor))
     :fund(_) => :fund(try Place.of(try floor))
     :put_off(_) => :put_off(try Place.of(try floor))
+    // The form can correct the version that's been taken up, but can't take up another.
+    :revise(at, terms, steps) => {
+      request = try meeting.requests.get(at)
+      if request.cheaper is none { return :revise(at, terms, none) }
+      :revise(at, terms, if is_scaled_down(request) { steps } else { terms.fallback })
+    }
     :resolve(_, member, supports) => {
       at = try meeting.requests.find_where(request => request.stance_of(member) == :objects)
       :resolve(try Place.of(at), member, supports)
@@ -56,9 +66,14 @@ fn click_through(tab: BrowserTab, meeting: Meeting, move: Move) -> Bool {
       fill_in(tab, terms.wish())
       tab.click("Add to the queue")
     }
-    :revise(at, terms) => {
+    :revise(at, terms, steps) => {
       pick(tab, requests[at], "Edit the request")
       fill_in(tab, terms.wish())
+      if is_scaled_down(requests[at]) {
+        tab.type("Scaled down to", steps.map(it => version(it).title) else "")
+        tab.type("Cost now", steps.map(it => dollars(version(it).cost)) else "")
+      }
+
       tab.click("Save")
     }
     :mark(at, member, said) => {
