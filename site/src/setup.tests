@@ -111,3 +111,14 @@ test "the next meeting can have another name, and a surplus of nothing" {
   expect seats(tab) == ["Ash $0 left supports", "Bo $0 left supports", "Cy $0 left supports"]
   expect tab.attribute(css(".meter div"), "style") == "width: 0%;"
 }
+
+test "two members with the very same name aren't given one share between them" {
+  tab = open_tab("/")
+  tab.click("Start your own")
+  tab.type("Commune", "Acre")
+  tab.type("Surplus", "900")
+  enter_members(tab, "Sam, Mo, Sam")
+  tab.click("Begin")
+  expect problem(tab)
+    == ["Two members can't have the same name. Add an initial to tell them apart."]
+}
