@@ -1,5 +1,6 @@
 import test_tabs { BrowserTab, css, open_tab }
 import ./fixtures { small_meeting }
+import ./moves { Name }
 import ./pages {
   click_each, go_to, listed_under, on_the_floor, open_meeting, problem, raise_objection, seats,
 }
@@ -121,4 +122,22 @@ test "two members with the very same name aren't given one share between them" {
   tab.click("Begin")
   expect problem(tab)
     == ["Two members can't have the same name. Add an initial to tell them apart."]
+}
+
+test "everyone who's listed gets a share, or else the meeting doesn't begin" {
+  names =
+    [each(Name.all), each(Name.ash, Name.bo), each(Name.ash, Name.di)].map(it => Text(it.name))
+  tab = open_tab("/")
+  tab.click("Start your own")
+  tab.type("Commune", "Acre")
+  tab.type("Surplus", "900")
+  enter_members(tab, names.join(each(", ", "\n")))
+  tab.click("Begin")
+  if Set.of(names).size == 3 {
+    expect tab.is_visible("3 equal shares of $300")
+    go_to(tab, "Shares")
+    expect tab.texts(css("tbody .member")) == names
+  } else {
+    expect problem(tab).size == 1 and tab.texts(css("h1")) == ["Persimmon Hollow"]
+  }
 }
