@@ -121,4 +121,5 @@ Everything is in site/src.
 The page uses Stet's look, dialogs, menus, tabs, toasts, tooltips, shortcuts, combobox, icons, file
 button and drop zone, data table, sortable list and undo. It leaves out `avatar`, since a member's jar
 stands in that place. A purchase's payers are a small bar chart and not a data table, since there's
-nothing in it to sort or filter.
+nothing in it to sort or filter. The members are typed in a plain text box and not a `MultiSelect`, which
+drops a repeated name without a word, and would leave one of two Sams with no share.

@@ -1,5 +1,6 @@
 // Turns what's typed in a form into values, or says what's wrong with it.
 import time { Date }
+import unicode
 import ./meeting { Meeting }
 import ./money { Cents, Price, dollars, max_cents, read_dollars }
 import ./request { Request, Version, Wish }
@@ -95,4 +96,11 @@ pub fn DetailsEntry.read(self) -> (Text, Date, Cents) {
   if @commune.is_blank() { fail Mistake { message: "Give the commune's name." } }
   date = @date else fail Mistake { message: "Give the meeting's date." }
   (@commune.trim(), date, read_amount(@surplus, "the surplus"))
+}
+
+// Reads a list as it's typed, or pasted from a spreadsheet. A name that's repeated is kept, since
+// it may be two people, and the roster then asks for them to be told apart.
+pub fn read_names(typed: Str) -> List<Text> {
+  lines = typed.replace(",", "\n").replace(";", "\n").replace("\t", "\n")
+  lines.lines().map(line => Text(unicode.trim(line))).filter(name => not name.is_empty())
 }

@@ -4,7 +4,7 @@
   gap: 0.75rem;
 }
 
-/* It keeps its height, so that the buttons don't move as the last name is entered by a click. */
+/* It keeps its height, so that the buttons don't move as the names are typed. */
 .division {
   min-height: 2lh;
   color: var(--honey-text);

@@ -1,6 +1,5 @@
 // The dialogs that set a meeting up: a first one, the next one, or a change to this one.
-import widgets/combobox
-import ./entries { DetailsEntry }
+import ./entries { DetailsEntry, read_names }
 import ./form_dialog { FormDialog, MoneyField }
 import ./ledger { Ledger }
 import ./meeting { Meeting }
@@ -52,12 +51,13 @@ fn carry_out(purpose: Purpose, entry: DetailsEntry, names: [Text]) -> Text? {
 
 view SetupForm(purpose: Purpose) {
   var entry = first_entry(purpose)
-  var members: List<combobox.Option> = []
+  var members = ""
   var problem: Text? = none
-  live member_count = if purpose == :first { @members.size } else { session.roster.members.size }
+  live names = read_names(@members)
+  live member_count = if purpose == :first { @names.size } else { session.roster.members.size }
 
   fn save() {
-    @problem = carry_out(purpose, @entry, @members.map(member => member.value))
+    @problem = carry_out(purpose, @entry, @names)
     if @problem is not none { return }
     if purpose != :details { screens.show(:meeting) }
     @open = none
@@ -76,17 +76,13 @@ view SetupForm(purpose: Purpose) {
       <MoneyField label="Surplus" typed={edit @entry.surplus}/>
     </div>
     if purpose == :first {
-      <div class="field">
-        <label for="members">"Members"</label>
-        <combobox.MultiSelect
-          id="members"
-          placeholder={if @members.is_empty() { "Names, with commas between" } else { "" }}
-          allows_custom={true}
-          options={[]}
-          chosen={@members}
-          on.change={@members = value}
-        />
-      </div>
+      <label>
+        "Members"
+        <textarea
+          placeholder="Names, with commas or lines between"
+          value={edit @members}
+        ></textarea>
+      </label>
     }
     <p class="division" role="status">
       if read_dollars(@entry.surplus) is some(surplus) and @member_count > 0 {

@@ -88,8 +88,7 @@ test "a name that's still being typed when Begin is clicked gets a share" {
   tab.click("Start your own")
   tab.type("Commune", "Acre")
   tab.type("Surplus", "1,000")
-  enter_members(tab, "Mo, Nell")
-  tab.type("Members", "Oz")
+  tab.type("Members", "Mo, Nell, Oz")
   tab.click("Begin")
   expect tab.is_visible("3 equal shares of $333.33")
 }
@@ -134,9 +133,11 @@ test "everyone who's listed gets a share, or else the meeting doesn't begin" {
   enter_members(tab, names.join(each(", ", "\n")))
   tab.click("Begin")
   if Set.of(names).size == 3 {
-    expect tab.is_visible("3 equal shares of $300")
-    go_to(tab, "Shares")
-    expect tab.texts(css("tbody .member")) == names
+    tab.click("Add the first request")
+    tab.type("What's wanted", "Hammock")
+    tab.type("Cost", "80")
+    tab.press("enter")
+    expect seats(tab) == names.map(name => "{name} $300 left")
   } else {
     expect problem(tab).size == 1 and tab.texts(css("h1")) == ["Persimmon Hollow"]
   }
