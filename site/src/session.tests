@@ -91,3 +91,39 @@ test "if the browser has no room to save a change, the page says so" {
   tab.click("Bo supports")
   expect tab.screen().contains("Your changes couldn't be saved")
 }
+
+test "a dialog that was left open doesn't lift an objection that was raised since" {
+  laptop = open_meeting(small_meeting())
+  projector = open_tab("/")
+  raise_objection(laptop, "Cy", "No rack")
+  laptop.click("Cy supports")
+  click_each(projector, ["Cy stands aside", "Lift the objection"])
+  raise_objection(projector, "Cy", "It leaks")
+  laptop.click("Lift the objection")
+  expect projector.texts(css(".concern p")) == ["Cy objects: It leaks"]
+}
+
+test "a dialog that was left open doesn't give the next meeting the last one's surplus" {
+  laptop = open_meeting(small_meeting())
+  projector = open_tab("/")
+  click_each(laptop, ["Menu", "Meeting details"])
+  click_each(projector, ["Menu", "Begin the next meeting"])
+  projector.type("Surplus", "30")
+  projector.click("Begin")
+  laptop.click("Save")
+  expect seats(projector) == ["Ash $10 left", "Bo $10 left", "Cy $10 left"]
+}
+
+test "a yes to withdrawing one purchase doesn't withdraw another" {
+  laptop = open_meeting(small_meeting())
+  projector = open_tab("/")
+  click_each(projector, ["The rest support", "Fund for $150.01"])
+  go_to(laptop, "Funded")
+  laptop.click("Withdraw Canoe")
+  click_each(projector, ["Undo", "Options for Canoe", "Edit the request"])
+  projector.type("What's wanted", "Raft")
+  projector.type("Cost", "30")
+  click_each(projector, ["Save", "Fund for $30"])
+  laptop.click("Withdraw it")
+  expect seats(projector) == ["Ash $90 left", "Bo $90 left", "Cy $90 left"]
+}
