@@ -6,9 +6,18 @@ import ./session { Saved }
 
 pub fn open_meeting(meeting: Meeting) -> BrowserTab {
   tab = open_tab("/")
-  tab.store(:local, "common-surplus", json.encode(Saved { meeting }))
+  keep(tab, meeting)
   tab.reload()
   tab
+}
+
+// The page hears of this as it would of another tab's change.
+pub fn keep(tab: BrowserTab, meeting: Meeting) {
+  tab.store(:local, "common-surplus", json.encode(Saved { meeting }))
+}
+
+pub fn kept(tab: BrowserTab) -> Meeting? {
+  json.try_decode<Saved>(try tab.stored(:local, "common-surplus"))?.meeting
 }
 
 pub fn click_each(tab: BrowserTab, labels: [Str]) {

@@ -1,14 +1,12 @@
 // Plays random meetings through the page's controls, beside the rules, and reads the page back. The
 // proofs can't see whether a button acts on the right request and member, or what a figure shows.
-import json
 import test_tabs { BrowserTab, css, wait }
 import ./fixtures { small_meeting }
 import ./meeting { Meeting }
 import ./money { dollars, exact_dollars }
 import ./moves { Move, Place, likely_moves, play, position, version }
-import ./pages { click_each, go_to, listed_under, on_the_floor, open_meeting, seats }
+import ./pages { click_each, go_to, keep, kept, listed_under, on_the_floor, open_meeting, seats }
 import ./request { Request, Stance, Wish }
-import ./session { Saved }
 import ./split { MemberId }
 
 with test_tabs
@@ -127,10 +125,6 @@ fn click_through(tab: BrowserTab, meeting: Meeting, move: Move) -> Bool {
   true
 }
 
-fn kept(tab: BrowserTab) -> Meeting? {
-  json.try_decode<Saved>(try tab.stored(:local, "common-surplus"))?.meeting
-}
-
 fn rows(requests: [Request]) -> List<Text> {
   requests.flat_map(request => [request.title(), dollars(request.cost())])
 }
@@ -213,7 +207,7 @@ test "each control makes just its own change, and the page shows the result" {
       }
     } else {
       // Another tab makes it.
-      tab.store(:local, "common-surplus", json.encode(Saved { meeting: after }))
+      keep(tab, after)
     }
 
     // A notice can cover a request's menu until it fades.
