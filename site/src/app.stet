@@ -42,6 +42,18 @@ claim before Meeting.withdraw(_, _) { dialog.confirm returned true }
 claim never uses Meeting.begin_next except [setup.carry_out]
 claim never uses session.replace except [backup.open_file, setup.carry_out]
 
+// Only these controls act at once. A dialog has to use `session.attempt`, and say what it showed.
+claim never uses session.change except [
+  seat.Seat,
+  floor.Tally,
+  decision.Decision,
+  cheaper.choose,
+  queue.reorder,
+  queue.remove,
+  queue.take_up,
+  shares.remove,
+]
+
 view Page() {
   var keys = shortcuts.Listener()
 

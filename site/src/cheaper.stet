@@ -37,6 +37,7 @@ view ScalingForm(request: Request, ceiling: Price) {
   var entry =
     VersionEntry.showing(Version { title: "{request.wish.full.title}, scaled down", cost: ceiling })
   var problem: Text? = none
+  var shown = session.snapshot(:terms(request.id))
 
   fn save() {
     version = @entry.read("the cheaper version") catch mistake {
@@ -50,7 +51,7 @@ view ScalingForm(request: Request, ceiling: Price) {
     }
 
     id = request.id
-    @problem = session.attempt(it => it.choose(id, version))
+    @problem = session.attempt(@shown, it => it.choose(id, version))
     if @problem is none { @scaling = none }
   }
 

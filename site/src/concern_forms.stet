@@ -29,13 +29,14 @@ pub view ConcernForms() {
 view ReasonForm(concern: Concern) {
   var reason = concern.reason
   var problem: Text? = none
+  var shown = session.snapshot(:position(concern.request, concern.member))
   live name = session.roster.name_of(concern.member)
   live is_objection = concern.stance == :objects
 
   fn save() {
     (id, member) = (concern.request, concern.member)
     position = Position { stance: concern.stance, reason: @reason.trim() }
-    @problem = session.attempt(it => it.mark(id, member, position))
+    @problem = session.attempt(@shown, it => it.mark(id, member, position))
     if @problem is none { @open = none }
   }
 
@@ -61,12 +62,13 @@ view ResolutionForm(concern: Concern, starts_supporting: Bool) {
   var outcome = ""
   var now_supports = starts_supporting
   var problem: Text? = none
+  var shown = session.snapshot(:position(concern.request, concern.member))
   live name = session.roster.name_of(concern.member)
 
   fn save() {
     (id, member, how, supports) = (concern.request, concern.member, @outcome.trim(), @now_supports)
     was_held = session.meeting.is_held(id)
-    @problem = session.attempt(it => it.resolve(id, member, how, supports))
+    @problem = session.attempt(@shown, it => it.resolve(id, member, how, supports))
     if @problem is not none { return }
     if was_held and not session.meeting.is_held(id) {
       toasts.show("“{concern.title}” is back in the queue.")

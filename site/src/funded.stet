@@ -65,12 +65,16 @@ action withdraw(purchase: Purchase) {
   skip if running
 
   (id, title, cost) = (purchase.request.id, purchase.request.title(), purchase.request.cost())
+  shown = session.snapshot(:purchase(id))
   is_sure = await dialog.confirm(
     "Withdraw “{title}”?",
     detail: "Each gets back just what they put in: {contributions(purchase, session.roster)}.",
     accept: "Withdraw it",
   )
-  if is_sure and session.change(it => it.withdraw(id)) {
+  if not is_sure { return }
+  if session.attempt(shown, it => it.withdraw(id)) is some(problem) {
+    toasts.show(problem, kind: :error)
+  } else {
     toasts.show("Returned {dollars(cost)}, and set “{title}” aside.")
   }
 }

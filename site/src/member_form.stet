@@ -22,11 +22,12 @@ pub view MemberForms() {
 view MemberForm(existing: MemberId?) {
   var name = existing.map(member => session.roster.name_of(member)) else ""
   var problem: Text? = none
+  var shown = session.snapshot(if existing is some(member) { :name(member) } else { :nothing })
   live smaller_share = session.ledger.surplus / (session.roster.members.size + 1)
 
   fn save() {
     (typed, renamed) = (@name, existing)
-    @problem = session.attempt(it => {
+    @problem = session.attempt(@shown, it => {
       if renamed is some(member) { it.rename_member(member, typed) } else { it.add_member(typed) }
     })
 

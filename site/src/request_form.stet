@@ -25,6 +25,8 @@ pub view RequestForms() {
 view RequestForm(existing: Request?) {
   var entry = existing.map(WishEntry.showing) else WishEntry {}
   var problem: Text? = none
+  var shown =
+    session.snapshot(if existing is some(request) { :terms(request.id) } else { :nothing })
 
   fn save() {
     (wish, cheaper) = @entry.read() catch mistake {
@@ -33,9 +35,9 @@ view RequestForm(existing: Request?) {
     }
 
     if existing?.id is some(id) {
-      @problem = session.attempt(it => it.revise(id, wish, cheaper))
+      @problem = session.attempt(@shown, it => it.revise(id, wish, cheaper))
     } else {
-      @problem = session.attempt(it => it.propose(wish))
+      @problem = session.attempt(@shown, it => it.propose(wish))
       if @problem is none { toasts.show("“{wish.full.title}” has joined the queue.") }
     }
 

@@ -9,6 +9,7 @@ import ./example { example_commune, example_meeting }
 import ./meeting { Meeting }
 import ./minutes { describe_change }
 import ./refusal { Refusal }
+import ./snapshot { Snapshot, Subject }
 
 pub data Saved { meeting: Meeting, is_example: Bool = false }
 pub Saved is Json
@@ -35,10 +36,14 @@ pub live is_example = @store.value.is_example and @meeting.commune == example_co
 
 pub fn today() -> time.Date { locale.local_date(Clock.now()) else time.date(Clock.now()) }
 
-// Makes a change and saves it. If the rules refuse any part of it, nothing changes, and the result
-// says why.
-pub fn attempt(make: pure fn(edit Meeting) fails Refusal) -> Text? {
+// A dialog takes one of these as it opens.
+pub fn snapshot(subject: Subject) -> Snapshot { Snapshot { subject, meeting: @meeting } }
+
+// Makes a change and saves it. If the rules refuse any part of it, or what was shown is no longer
+// so, nothing changes, and the result says why.
+pub fn attempt(shown: Snapshot, make: pure fn(edit Meeting) fails Refusal) -> Text? {
   before = @store.change(saved => {
+    if not shown.is_still_so(saved.meeting) { fail Refusal.gone }
     unchanged = copy saved
     make(edit saved.meeting)
     unchanged
@@ -50,9 +55,9 @@ pub fn attempt(make: pure fn(edit Meeting) fails Refusal) -> Text? {
   none
 }
 
-// The same, for a control that has nowhere to show a refusal.
+// The same, for a control that acts at once on what's drawn, and has nowhere to show a refusal.
 pub fn change(make: pure fn(edit Meeting) fails Refusal) -> ignorable Bool {
-  problem = attempt(make) else return true
+  problem = attempt(snapshot(:nothing), make) else return true
   toasts.show(problem, kind: :error)
   false
 }

@@ -71,7 +71,7 @@ test "a purchase that two tabs withdraw at once is returned once" {
   expect seats(laptop) == ["Ash $100 left", "Bo $100 left", "Cy $100 left"]
 }
 
-test "a version that's scaled down while another tab lowers the price asks its supporters again" {
+test "a version that's scaled down while another tab lowers the price is refused" {
   laptop = open_meeting(small_meeting())
   projector = open_tab("/")
   click_each(laptop, ["Ash supports", "Scale it down to $100 or less"])
@@ -80,7 +80,8 @@ test "a version that's scaled down while another tab lowers the price asks its s
   projector.click("Put it on the floor")
   expect seats(projector)[0] == "Ash $100 left pays $40"
   laptop.click("Put it on the floor")
-  expect on_the_floor(laptop)[1] == "$100" and seats(laptop)[0] == "Ash $100 left"
+  expect problem(laptop) == ["That has changed since it was shown, so nothing was done."]
+  expect on_the_floor(projector)[1] == "$40" and seats(projector)[0] == "Ash $100 left pays $40"
 }
 
 test "if the browser has no room to save a change, the page says so" {

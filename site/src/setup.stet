@@ -7,6 +7,7 @@ import ./minutes_sheet { download_minutes }
 import ./money { dollars, read_dollars }
 import ./screens
 import ./session
+import ./snapshot { Snapshot }
 import ./wording { describe_division }
 
 pub table Purpose | title: Str               | submit: Str {
@@ -31,7 +32,7 @@ fn first_entry(purpose: Purpose) -> DetailsEntry {
   }
 }
 
-fn carry_out(purpose: Purpose, entry: DetailsEntry, names: [Text]) -> Text? {
+fn carry_out(purpose: Purpose, entry: DetailsEntry, names: [Text], shown: Snapshot) -> Text? {
   (commune, date, surplus) = entry.read() catch mistake { return mistake.message }
   match purpose {
     :first => {
@@ -41,11 +42,11 @@ fn carry_out(purpose: Purpose, entry: DetailsEntry, names: [Text]) -> Text? {
 
       none
     }
-    :next => session.attempt(it => {
+    :next => session.attempt(shown, it => {
       it.begin_next(date, surplus)
       it.set_details(commune, date, surplus)
     })
-    :details => session.attempt(it => it.set_details(commune, date, surplus))
+    :details => session.attempt(shown, it => it.set_details(commune, date, surplus))
   }
 }
 
@@ -53,11 +54,12 @@ view SetupForm(purpose: Purpose) {
   var entry = first_entry(purpose)
   var members = ""
   var problem: Text? = none
+  var shown = session.snapshot(if purpose == :details { :details } else { :everything })
   live names = read_names(@members)
   live member_count = if purpose == :first { @names.size } else { session.roster.members.size }
 
   fn save() {
-    @problem = carry_out(purpose, @entry, @names)
+    @problem = carry_out(purpose, @entry, @names, @shown)
     if @problem is not none { return }
     if purpose != :details { screens.show(:meeting) }
     @open = none

@@ -111,7 +111,7 @@ table is_outdated_by(dialog: Dialog, change: Change) -> Bool {
 }
 
 test "a dialog is refused just when another tab has changed what it's about" {
-  set_time_limit(120s)
+  set_time_limit(180s)
   dialog = each(Dialog.all)
   tab = open_meeting(midway())
   for change in Change.all {

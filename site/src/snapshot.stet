@@ -1,0 +1,50 @@
+// What a dialog was opened on. Another tab can change the meeting while it's open, and an id alone
+// may then stand for something that the facilitator never saw.
+import ./meeting { Meeting }
+import ./purchase { Purchase }
+import ./request { Request, RequestId }
+import ./split { MemberId }
+
+// `terms` is a request's versions and prices. `position` is those, and what one member has said.
+pub type Subject =
+  | nothing
+  | terms(RequestId)
+  | position(RequestId, MemberId)
+  | purchase(RequestId)
+  | name(MemberId)
+  | details
+  | everything
+
+pub data Snapshot { subject: Subject, meeting: Meeting }
+
+// Other things may have changed, such as someone else's tap.
+pub fn Snapshot.is_still_so(self, now: Meeting) -> Bool {
+  match @subject {
+    :nothing => true
+    :terms(id) => has_same_terms(request_in(@meeting, id), request_in(now, id))
+    :position(id, member) => {
+      (earlier, later) = (request_in(@meeting, id), request_in(now, id))
+      has_same_terms(earlier, later)
+        and earlier?.positions.get(member) == later?.positions.get(member)
+    }
+    :purchase(id) => purchase_in(@meeting, id) == purchase_in(now, id)
+    :name(member) => @meeting.name_of(member) == now.name_of(member)
+    :details => {
+      (@meeting.commune, @meeting.date, @meeting.ledger.surplus)
+        == (now.commune, now.date, now.ledger.surplus)
+    }
+    :everything => @meeting == now
+  }
+}
+
+fn has_same_terms(earlier: Request?, later: Request?) -> Bool {
+  earlier?.wish == later?.wish and earlier?.cheaper == later?.cheaper
+}
+
+fn request_in(meeting: Meeting, id: RequestId) -> Request? {
+  meeting.requests.first_where(request => request.id == id)
+}
+
+fn purchase_in(meeting: Meeting, id: RequestId) -> Purchase? {
+  meeting.ledger.purchases.first_where(purchase => purchase.request.id == id)
+}
