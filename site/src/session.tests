@@ -128,3 +128,11 @@ test "a yes to withdrawing one purchase doesn't withdraw another" {
   laptop.click("Withdraw it")
   expect seats(projector) == ["Ash $90 left", "Bo $90 left", "Cy $90 left"]
 }
+
+// A test can't kill the browser, so this looks in the one area that Stet puts back after a crash.
+test "a decision is kept where it outlasts a browser that's killed" {
+  tab = open_tab("/")
+  tab.click("Fund for $1,100")
+  saved = tab.stored(:unsent, "common-surplus") else ""
+  expect json.try_decode<Saved>(saved)?.meeting.ledger.purchases.size == 3
+}
