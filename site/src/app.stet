@@ -63,7 +63,7 @@ view Page() {
     <main>
       if session.is_unreadable {
         <p class="alert warning unreadable" role="alert">
-          "The meeting that this browser kept can't be read, so this is the example. If you saved a file, open it from the menu."
+          "The meeting that this browser kept can't be read, so this is an earlier one, or the example. If you saved a file, open it from the menu."
         </p>
       }
       <tabs.Panel id="screens" class="screen">

@@ -1,4 +1,4 @@
-import test_tabs { BrowserTab, css, open_tab }
+import test_tabs { BrowserTab, TabStorageArea, css, open_tab }
 import ./fixtures { small_meeting }
 import ./pages { click_each, on_the_floor, open_meeting, problem, seats }
 
@@ -54,7 +54,7 @@ test "a file that's damaged, or that breaks a rule, changes nothing" {
 test "if what the browser kept can't be read, the page says so" {
   tab = open_tab("/")
   expect not tab.is_visible(css(".unreadable"))
-  tab.store(:local, "common-surplus", "nonsense")
+  tab.store(each(TabStorageArea.unsent, TabStorageArea.local), "common-surplus", "nonsense")
   tab.reload()
   expect tab.is_visible(css(".unreadable")) and tab.is_visible("Start your own")
 }

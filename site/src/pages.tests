@@ -13,11 +13,11 @@ pub fn open_meeting(meeting: Meeting) -> BrowserTab {
 
 // The page hears of this as it would of another tab's change.
 pub fn keep(tab: BrowserTab, meeting: Meeting) {
-  tab.store(:local, "common-surplus", json.encode(Saved { meeting }))
+  tab.store(:unsent, "common-surplus", json.encode(Saved { meeting }))
 }
 
 pub fn kept(tab: BrowserTab) -> Meeting? {
-  json.try_decode<Saved>(try tab.stored(:local, "common-surplus"))?.meeting
+  json.try_decode<Saved>(try tab.stored(:unsent, "common-surplus"))?.meeting
 }
 
 pub fn click_each(tab: BrowserTab, labels: [Str]) {

@@ -17,16 +17,18 @@ pub Saved is Json
 var opened_on = today()
 var history = undo.History<Saved>.new(max_steps: 200)
 
-// The history is cleared when another tab makes a change, since Undo would erase that too.
-live store = storage.slot(
-  "common-surplus",
-  Saved { meeting: example_meeting(@opened_on), is_example: true },
-  on.outside_change: @history.clear(),
-)
+// Earlier releases kept the meeting here. It's only read, and stands in until something is saved.
+live earlier =
+  storage.slot("common-surplus", Saved { meeting: example_meeting(@opened_on), is_example: true })
+
+// `:unsent` is the area that outlasts a crash. The history is cleared when another tab makes a
+// change, since Undo would erase that too.
+live store =
+  storage.slot("common-surplus", @earlier.value, area: :unsent, on.outside_change: @history.clear())
 
 pub live can_undo = @history.can_undo()
 pub live can_redo = @history.can_redo()
-pub live is_unreadable = @store.is_unreadable
+pub live is_unreadable = @store.is_unreadable or (@store.found is none and @earlier.is_unreadable)
 pub live meeting = @store.value.meeting
 pub live ledger = @meeting.ledger
 pub live roster = @ledger.roster

@@ -136,3 +136,12 @@ test "a decision is kept where it outlasts a browser that's killed" {
   saved = tab.stored(:unsent, "common-surplus") else ""
   expect json.try_decode<Saved>(saved)?.meeting.ledger.purchases.size == 3
 }
+
+test "a meeting that an earlier release kept is carried on" {
+  tab = open_tab("/")
+  tab.store(:local, "common-surplus", json.encode(Saved { meeting: small_meeting() }))
+  tab.reload()
+  click_each(tab, ["Ash supports", "Bo supports", "Undo"])
+  tab.reload()
+  expect seats(tab) == ["Ash $100 left supports", "Bo $100 left", "Cy $100 left"]
+}
