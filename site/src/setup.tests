@@ -142,3 +142,12 @@ test "everyone who's listed gets a share, or else the meeting doesn't begin" {
     expect problem(tab).size == 1 and tab.texts(css("h1")) == ["Persimmon Hollow"]
   }
 }
+
+test "requests that were added to the example aren't replaced without a warning" {
+  tab = open_tab("/")
+  tab.click("Add a request")
+  tab.type("What's wanted", "Hammock")
+  tab.type("Cost", "80")
+  click_each(tab, ["Add to the queue", "Start your own"])
+  expect tab.is_visible("Download its minutes first")
+}
