@@ -1,9 +1,12 @@
+import json
 import test_tabs { BrowserTab, css, open_tab }
-import ./fixtures { small_meeting }
-import ./moves { Name }
+import ./example { example_meeting }
+import ./fixtures { january, small_meeting }
+import ./moves { Name, likely_moves, play }
 import ./pages {
   click_each, go_to, listed_under, on_the_floor, open_meeting, problem, raise_objection, seats,
 }
+import ./session { Saved }
 
 with test_tabs
 
@@ -150,4 +153,24 @@ test "requests that were added to the example aren't replaced without a warning"
   tab.type("Cost", "80")
   click_each(tab, ["Add to the queue", "Start your own"])
   expect tab.is_visible("Download its minutes first")
+}
+
+test "only the untouched example is replaced without a warning" {
+  set_time_limit(120s)
+  (tab, untouched) = (open_tab("/"), example_meeting(january(8)))
+  var tried = Set<Text>()
+  for move in likely_moves(1, 400) {
+    var meeting = copy untouched
+    play(edit meeting, move) catch _ { continue }
+    if not tried.add(if meeting == untouched { "nothing" } else { move.name }) { continue }
+
+    tab.store(:unsent, "common-surplus", json.encode(Saved { meeting, is_example: true }))
+    for purpose in ["Start from scratch", "Begin the next meeting"] {
+      click_each(tab, ["Menu", purpose])
+      expect (move, tab.is_visible("Download its minutes first")) == (move, meeting != untouched)
+      tab.click("Cancel")
+    }
+  }
+
+  expect tried.has("nothing") and tried.size >= 15
 }
