@@ -35,6 +35,7 @@ pub live roster = @ledger.roster
 
 // Someone who renames the example has made it their own.
 pub live is_example = @store.value.is_example and @meeting.commune == example_commune
+pub live has_own_work = @meeting != example_meeting(@meeting.date)
 
 pub fn today() -> time.Date { locale.local_date(Clock.now()) else time.date(Clock.now()) }
 

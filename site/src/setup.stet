@@ -94,7 +94,7 @@ view SetupForm(purpose: Purpose) {
       }
     </p>
     if purpose == :next { <CarryOver ledger={session.ledger}/> }
-    if purpose != :details and not session.is_example { <Farewell/> }
+    if purpose != :details and session.has_own_work { <Farewell/> }
   </FormDialog>
 }
 
