@@ -1,8 +1,9 @@
 // The bar that decides a request stays in sight, so it must never hide what's being worked on.
 import test_tabs { BrowserTab, css }
-import ./fixtures { january, support, wish }
+import ./fixtures { january, object, support, wish }
 import ./meeting { Meeting }
 import ./pages { open_meeting }
+import ./request { Position }
 
 with test_tabs
 
@@ -35,4 +36,32 @@ test "a split that takes long to describe doesn't cover a phone's screen" {
   tab.resize(390, 740)
   tab.click("Member 40 stands aside")
   expect tab.bounding_box(css(".decision")).height < 370.0
+}
+
+type Outlook = covered | short | held
+
+test "whatever the bar says, it leaves the focus in sight, and its buttons can be pressed" {
+  set_time_limit(180s)
+  outlook = each(Outlook.all)
+  var meeting = late_in_a_meeting(60, if outlook == :short { 5000_00 } else { 800_00 })
+  for member in 52..60 { meeting.mark(2, member, Position { stance: :stands_aside }) }
+  if outlook == :held {
+    for member in 12..52 { object(edit meeting, 2, member, "Too tall") }
+  }
+
+  tab = open_meeting(meeting)
+  (width, height) = each((1280, 720), (360, 640))
+  tab.resize(width, height)
+  for (start, key) in [
+    ("Member 0 supports", "s"), ("Member 8 objects", "tab"), ("Member 59 objects", "tab"),
+  ] {
+    tab.focus(start)
+    for _ in 0..7 {
+      tab.press(key)
+      expect not is_under_the_bar(tab, css(".floor :focus"))
+    }
+  }
+
+  tab.click(css(".decision .buttons button:first-child"))
+  expect tab.is_visible("That's the whole queue")
 }
