@@ -7,6 +7,8 @@
   flex-wrap: wrap;
   gap: 0.6rem 1.5rem;
   align-items: center;
+  max-height: var(--decision-room);
+  overflow-y: auto;
   padding: 0.85rem 1.1rem;
   border: 1px solid color-mix(in oklab, var(--tone) 55%, var(--card));
   border-radius: 0.9rem;
@@ -17,8 +19,11 @@
 .ready { --tone: var(--supports); }
 .held { --tone: var(--objects); }
 
+/* It may name most of the members, and then it scrolls, so that the buttons stay in sight. */
 .verdict {
   flex: 1 1 18rem;
+  max-height: calc(var(--decision-room) / 2);
+  overflow-y: auto;
   overflow-wrap: anywhere;
 }
 

@@ -1,7 +1,13 @@
 .floor {
+  --decision-room: 45dvh;
   display: grid;
   grid-template-columns: minmax(0, 1fr);
   gap: 0.75rem;
+}
+
+/* Whatever takes the focus is scrolled clear of the bar that decides the request. */
+.floor :global(:is(.tally button, .seat, .seat button, .concern button)) {
+  scroll-margin-block: 1rem calc(var(--decision-room) + 0.5rem);
 }
 
 header {

@@ -8,7 +8,6 @@
   border: 1px solid var(--border);
   border-radius: 0.8rem;
   background: var(--card);
-  scroll-margin-block: 1rem 9rem;
 }
 
 .seat:focus-visible {
