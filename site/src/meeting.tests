@@ -191,3 +191,20 @@ test "long meetings carry out every kind of move" {
 
   expect carried_out.size == 18 and carried_out.all((_, times) => times >= 5)
 }
+
+test "a saved meeting isn't read if its minutes name other payers than its purchase does" {
+  var meeting = small_meeting()
+  support(edit meeting, canoe, [ash, bo])
+  meeting.fund(canoe)
+  (ledger, some(record)) = json.encode(meeting).cut_text(`"events"`) else panic("there's a record")
+  expect json.try_decode<Meeting>("{ledger}\"events\"{record}") == meeting
+  expect json.try_decode<Meeting>("{ledger}\"events\"{record.replace("[1,", "[2,")}") is none
+}
+
+test "a saved meeting isn't read if a supporter was left out of a split" {
+  var meeting = small_meeting()
+  support(edit meeting, canoe, [ash, bo])
+  meeting.mark(canoe, cy, Position { stance: :stands_aside })
+  meeting.fund(canoe)
+  expect json.try_decode<Meeting>(json.encode(meeting).replace("stands_aside", "supports")) is none
+}
