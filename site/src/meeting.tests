@@ -208,3 +208,40 @@ test "a saved meeting isn't read if a supporter was left out of a split" {
   meeting.fund(canoe)
   expect json.try_decode<Meeting>(json.encode(meeting).replace("stands_aside", "supports")) is none
 }
+
+data Record { events: List<Event> }
+Record is Json
+
+// The part of a saved meeting that holds these events.
+fn as_saved(events: List<Event>) -> Text {
+  saved = json.encode(Record { events })
+  saved[1..saved.size - 1]
+}
+
+fn is_read_after(meeting: Meeting, honest: Str, forged: Str) -> Bool {
+  json.try_decode<Meeting>(json.encode(meeting).replace(honest, forged)) is not none
+}
+
+test "no saved meeting is read once its record or a split's supporters disagree with its money" (
+  seed: u32,
+) {
+  var meeting = small_meeting()
+  for move in likely_moves(seed, 50) {
+    play(edit meeting, move) catch _ { continue }
+  }
+
+  record = as_saved(meeting.events)
+  for at, event in meeting.events {
+    moves_money = event is :funded(_) | :withdrawn(_)
+    for events in [meeting.events[..at] + meeting.events[at + 1..], meeting.events + [event]] {
+      expect is_read_after(meeting, record, as_saved(events)) == not moves_money
+    }
+  }
+
+  for purchase in meeting.ledger.purchases {
+    var request = copy purchase.request
+    request.support_from_rest(meeting.ledger.roster.members.keys())
+    expect is_read_after(meeting, json.encode(purchase.request), json.encode(request))
+      == (request == purchase.request)
+  }
+}
