@@ -9,6 +9,7 @@ import ./changes {
 import ./ledger { Ledger, backing, balance, draws_on_supporters, has_room, spent }
 import ./money { Cents }
 import ./purchase { Purchase }
+import ./record { adds_up, any_purchase_adds_up, has_every_funding, withdrawing_adds_up }
 import ./refusal { Refusal }
 import ./request {
   Position, Request, RequestId, Stage, Version, Wish, keeps_objections, require_cheaper,
@@ -58,6 +59,18 @@ pub type Meeting {
   claim every request in @requests {
     every member, _ in request.positions { @ledger.roster.members.has(member) }
   }
+  // No supporter is left out of a split.
+  // allow(slow-guard): a meeting has at most a few hundred members and purchases.
+  claim every purchase in @ledger.purchases {
+    every member, position in purchase.request.positions {
+      position.stance != :supports or purchase.payments.has(member)
+    }
+  }
+  // The purchases are just those that the record says were funded and not withdrawn.
+  // allow(slow-guard): a meeting has at most a few hundred purchases and events.
+  claim has_every_funding(@events, @ledger.purchases)
+  // allow(slow-guard): a meeting has at most a few hundred purchases and events.
+  claim adds_up(@events, @ledger.purchases)
   // A change that's refused changes nothing.
   claim every pub method {
     if fails { identical(self, old self) }
@@ -298,7 +311,9 @@ pub fn Meeting.fund(edit self, id: RequestId) {
   }
 
   place = @place_of(id)
-  @events.push(:funded(@ledger.fund(@requests[place])))
+  purchase = @ledger.fund(@requests[place])
+  proof any_purchase_adds_up(purchase, @events, old @ledger.purchases)
+  @events.push(:funded(purchase))
   _ = @requests.remove(place)
 }
 
@@ -314,8 +329,11 @@ pub fn Meeting.withdraw(edit self, id: RequestId) {
   }
 
   purchase = @ledger.withdraw(id)
+  proof withdrawing_adds_up(purchase, @events, old @ledger.purchases, @ledger.purchases)
   var request = copy purchase.request
+  prove every member: MemberId { request.stance_of(member) != :objects }
   request.clear_all_but_objections()
+  prove every member: MemberId { not request.positions.has(member) }
   request.move_to(:set_aside)
   @requests.push(request)
   @events.push(:withdrawn(purchase))

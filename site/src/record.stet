@@ -1,0 +1,67 @@
+// What it means for a meeting's record to agree with its purchases.
+import ./meeting { Event }
+import ./purchase { Purchase }
+
+// They're for the same thing, and the same members paid the same amounts.
+spec fn is_same(one: Purchase, other: Purchase) -> Bool {
+  one.request.id == other.request.id
+    and one.request.title() == other.request.title()
+    and one.payments.keys() == other.payments.keys()
+    and one.payments.values() == other.payments.values()
+}
+
+spec fn funds(event: Event, purchase: Purchase) -> Bool {
+  event is :funded(other) and is_same(other, purchase)
+}
+
+spec fn withdraws(event: Event, purchase: Purchase) -> Bool {
+  event is :withdrawn(other) and is_same(other, purchase)
+}
+
+// Each time that it was funded, it has either been withdrawn or still stands.
+pub spec fn is_accounted_for(purchase: Purchase, events: [Event], purchases: [Purchase]) -> Bool {
+  events.count(event => funds(event, purchase))
+    == events.count(event => withdraws(event, purchase))
+      + purchases.count(other => is_same(other, purchase))
+}
+
+pub spec fn has_every_funding(events: [Event], purchases: [Purchase]) -> Bool {
+  every purchase in purchases { events.any(event => funds(event, purchase)) }
+}
+
+pub spec fn adds_up(events: [Event], purchases: [Purchase]) -> Bool {
+  every event in events {
+    if event is :funded(purchase) | :withdrawn(purchase) {
+      is_accounted_for(purchase, events, purchases)
+    }
+  }
+}
+
+// A purchase is either the same as one in the record, and counts as that does, or is nowhere.
+pub proof fn any_purchase_adds_up(purchase: Purchase, events: [Event], purchases: [Purchase]) {
+  require has_every_funding(events, purchases) and adds_up(events, purchases)
+  claim is_accounted_for(purchase, events, purchases)
+
+  spec found = events.first_where(event => funds(event, purchase) or withdraws(event, purchase))
+  if found is some(:funded(twin) | :withdrawn(twin)) {
+    count_same(events, event => funds(event, purchase), event => funds(event, twin))
+    count_same(events, event => withdraws(event, purchase), event => withdraws(event, twin))
+    count_same(purchases, other => is_same(other, purchase), other => is_same(other, twin))
+  }
+}
+
+pub proof fn withdrawing_adds_up(
+  purchase: Purchase,
+  events: [Event],
+  before: [Purchase],
+  after: [Purchase],
+) {
+  require has_every_funding(events, before) and adds_up(events, before)
+  require any at in 0..before.size {
+    identical(purchase, before[at]) and identical(after, before.without(at))
+  }
+
+  claim adds_up(events + [:withdrawn(purchase)], after)
+
+  any_purchase_adds_up(purchase, events, before)
+}
