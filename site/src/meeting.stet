@@ -135,6 +135,13 @@ spec fn objections_stand(before: [Request], after: [Request]) -> Bool {
 }
 
 pub fn Meeting.new(commune: Str, date: Date, surplus: Cents, names: [Text]) -> Meeting {
+  // Everyone who's named is a member, and starts with an equal share of the whole surplus.
+  claim if succeeds {
+    result.ledger.roster.members.values() == names.map(name => Text(unicode.trim(name)))
+      and result.ledger.surplus == surplus
+      and every member: MemberId { balance(result.ledger, member) == surplus / names.size }
+  }
+
   Meeting { commune, date, ledger: Ledger(surplus, Roster(names)) }
 }
 

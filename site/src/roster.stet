@@ -16,8 +16,17 @@ pub type Roster {
 pub Roster is Json
 
 pub fn Roster.new(names: [Text]) -> Roster {
+  claim if succeeds {
+    result.members.values() == names.map(name => Text(unicode.trim(name)))
+  }
+
   var roster = Roster {}
-  for name in names { roster.add(name) }
+  for at, name in names {
+    invariant roster.members.values() == names[..at].map(other => Text(unicode.trim(other)))
+
+    roster.add(name)
+  }
+
   roster
 }
 
