@@ -2,9 +2,30 @@
 
 A meeting queue for a commune's spending requests. Each member has an equal share of the surplus,
 drawn as a jar, and only a request's supporters pay for it. So a majority can't spend everyone's
-portion. It runs in the browser, and nothing leaves the device.
+portion, unless the shares are recut as in the first two questions below. It runs in the browser, and
+nothing leaves the device.
 
 It's written in Stet, whose pages are experimental. This one has been tried only in Chromium.
+
+## Questions for the owner
+
+The brief doesn't settle these, and each allows a harm that the proofs permit.
+
+1. **Should an unspent share carry into the next meeting?** Today it doesn't, and the page suggests
+   sharing what's unspent out again. If Ash and Bo spend all they have each time and Cy saves, Cy's $100
+   becomes $33.33 and then $11.11. The alternative is that each member keeps what they have left.
+2. **Should a member who has paid nothing be removable during a meeting?** Today the others then
+   share that member's portion, and can spend it. The minutes never name who left, and say nothing at
+   all before the first decision. The alternative is to record it by name, or to wait for the next meeting.
+3. **Should support outlast a change in what's being bought?** Today it does unless the price rises, so
+   those who supported a canoe pay for it after it's edited into a television. The alternative is to
+   ask again after any change of title, even one that mends a typo.
+4. **May an objection end without the objector?** Today its request can be dropped, which the minutes
+   record, and proposed afresh. Undo takes an objection back and leaves no trace. The alternative is to
+   refuse both until it's resolved.
+5. **Should a reason for standing aside be kept as an objection is?** Today it leaves the list of
+   concerns on "Clear", on another tap for that member, or when the member is removed, the request is
+   dropped or the purchase is withdrawn. The minutes keep it only if a decision was recorded while it stood.
 
 ## Using it
 
@@ -19,7 +40,8 @@ The page opens on an example. **Start your own** asks for the surplus and the me
    **Shares** has each member's account, and **Minutes** can be copied, downloaded or printed.
 
 The last 200 changes can be undone, until the page is reloaded or another tab makes one. The meeting is
-kept in the browser, and the menu saves it as a file or begins the next one.
+kept in the browser, where it outlasts a crash, and the menu saves it as a file or begins the next one.
+If another tab changes what an open dialog is about, the dialog is refused, and has to be opened again.
 
 ## The rules
 
@@ -27,7 +49,9 @@ kept in the browser, and the menu saves it as a file or begins the next one.
 
 These hold for any members, amounts and order of events:
 
-- **Only supporters pay.** Funding a request leaves everyone else's share as it was.
+- **Everyone who's named starts with an equal share** of the whole surplus.
+- **Only supporters pay.** Funding a request leaves everyone else's share as it was, and no supporter
+  is left out of the split.
 - **Support comes only from a tap, "The rest support" or a resolved objection.** Each records just
   the support that it names. Putting a request off, moving it, withdrawing it, changing the members
   or beginning the next meeting adds none, and a new member starts with none.
@@ -50,16 +74,18 @@ These hold for any members, amounts and order of events:
 - **Every unresolved objection is in the list of concerns,** in its own words, and the list has no
   other objection. Every reason for standing aside is listed too.
 - **Withdrawing a purchase returns exactly what each member put in,** and leaves the others alone.
-- **When supporters fall short but have something left, a cheaper version is offered.** Taking it up
-  is never refused, and they can then cover it.
+- **When supporters fall short but have something left, there's a cheaper version to offer.** The rules
+  never refuse it, and they can then cover it. The page shows the offer only while nobody objects.
 - **A change to the surplus or the members is refused only for a reason given below,** under "Where
   the brief is silent". Otherwise it's made as asked.
 - **A change that's refused changes nothing,** and until the next meeting, the record is only added
-  to. Each funding and withdrawal goes into it.
+  to. The purchases are just those that it says were funded and not withdrawn, with the same payments.
 
 It's also proved that the page withdraws a purchase only after a yes to its question, which relies on
 Stet's experimental model of pages. And the compiler checks which parts of the page can record a
-stance, resolve an objection, drop or fund a request, or begin or replace a meeting (app.stet).
+stance, resolve an objection, drop or fund a request, or begin a meeting, and which can make a change
+without saying what they showed (app.stet). It doesn't stop a control from putting back an earlier copy
+of the meeting, as Undo does.
 
 ### Where the proofs stop
 
@@ -68,20 +94,25 @@ undo that one action. These are only tested:
 
 - that each control acts on the right request and member, and records the stance that it names;
 - that the page draws the figures, jars and lists that it's given, and counts the concerns rightly;
-- the written minutes, and reading the amounts that people type;
+- the written minutes, reading the amounts and names that people type, and that a form changes only
+  what was edited;
 - the order of the queue, that "Clear" clears, that a withdrawn purchase is set aside, and that the
   next meeting keeps the unfunded requests that nobody objects to;
-- saving, and two tabs that share a meeting;
+- saving, and two tabs that share a meeting, with a dialog left open in one;
 - Undo, opening a file and starting from scratch, which replace the whole meeting, objections and all.
 
 Random meetings, with every kind of change, are compared with a plain model, and their written minutes
-are added up. One is played through the page's controls. The printout was only looked at.
+are added up. One is played through the page's controls. The printout was only looked at, and a crash was
+only tried by hand.
 
 A saved meeting is checked each time that it's read. It's refused if someone paid without supporting,
-or paid more than their share, or if a purchase doesn't add up, was made over an objection or is there
-twice, or if someone who isn't a member has a say. That doesn't catch every edit by hand. Nothing
-compares the record with the purchases, and a split is only checked to be even among the payers that
-it lists, by what it says they had.
+or paid more than their share, or if a purchase doesn't add up, leaves a supporter out, was made over an
+objection or is there twice, or if the record disagrees with the purchases, or if someone who isn't a
+member has a say. That doesn't catch every edit by hand. A file can be rewritten so that it agrees with
+itself, and a split is only checked to be even by what it says its payers had.
+
+If what the browser kept can't be read, the page says so until the next change. That text is then kept
+under the key "common-surplus.unread", which the page has no way to open.
 
 ## Where the brief is silent
 
@@ -95,8 +126,10 @@ it lists, by what it says they had.
 - The surplus and the members can change during a meeting, unless a share would fall below what
   someone has paid. A member can't be removed while they object, if they've paid for a purchase, or if
   they're the last. A name can't be blank, or differ from another only by its case.
-- The next meeting shares out a new surplus equally. Unfunded requests and objections carry over, but
-  balances, reservations and the minutes don't, and earlier purchases can no longer be withdrawn.
+- A member who's renamed has the new name throughout the minutes.
+- The next meeting shares out a new surplus equally. Unfunded requests carry over at their full price,
+  with their objections, but balances, reservations and the minutes don't, and earlier purchases can no
+  longer be withdrawn.
 - Amounts are in dollars, up to a billion.
 
 ## The code
@@ -112,9 +145,9 @@ Everything is in site/src.
 |-|-|
 | split, purchase, ledger, books | The money: one split, one purchase, all the shares, and the proof that they add up |
 | request, offers, roster, meeting, concerns, refusal | The meeting's other rules |
-| changes | The words in which the meeting's claims compare before and after |
+| changes, record | The words in which the meeting's claims compare before and after, and the record with the purchases |
 | money, entries, wording, minutes | What's typed, and what's written out |
-| session, screens, example | The page's state, with saving and Undo, and what a first visit shows |
+| session, snapshot, screens, example | The page's state, with saving and Undo, what a dialog was opened on, and what a first visit shows |
 | app and the rest | The views, with their style sheets and tests beside them |
 | moves, model, walk | Tests alone: random meetings, the plain model, and playing one through the page |
 

@@ -26,7 +26,8 @@ pub data Resolution {
   now_supports: Bool,
 }
 
-// Each event keeps the request as it was then, so a later change can't rewrite the minutes.
+// Each event keeps the request as it was then, so editing that later can't rewrite the minutes.
+// Members are kept by id, so the minutes use the names that they have now.
 pub type Event =
   | funded(Purchase)
   | withdrawn(Purchase)
