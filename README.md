@@ -1,31 +1,42 @@
 # Spending the Common Surplus
 
 A meeting queue for a commune's spending requests. Each member has an equal share of the surplus,
-drawn as a jar, and only a request's supporters pay for it. So a majority can't spend everyone's
-portion, unless the shares are recut as in the first two questions below. It runs in the browser, and
-nothing leaves the device.
+drawn as a jar, and only a request's supporters pay for it. What a member doesn't spend stays theirs at
+the next meeting. So a majority can't spend everyone's portion, and anyone can save up. It runs in the
+browser, and nothing leaves the device.
 
 It's written in Stet, whose pages are experimental. This one has been tried only in Chromium.
 
-## Questions for the owner
+## What the owner has decided
 
-The brief doesn't settle these, and each allows a harm that the proofs permit.
+1. **An unspent share stays with its member.**
+   - At the next meeting, each member starts with exactly what they had left (their savings), and an
+     equal share of the new surplus. The surplus that's typed in is new money alone, and may be $0.
+   - The cents that wouldn't divide are added to the next surplus before it's shared out.
+   - Savings are spent like the rest of what a member has left.
+   - Changing the surplus or the members recuts only this meeting's shares, and never the savings of
+     anyone who stays. It's refused if someone would then have paid more than their savings and share
+     together. A new member has no savings.
+   - Shares and the minutes give each member's savings, share, payments and what's left. The total
+     unspent includes everything carried over.
+   - A surplus is refused if it and everything carried over would pass a billion dollars.
+   - Starting from scratch carries nothing. A meeting that was saved before there were savings opens
+     with the same figures, and none.
+2. **Removing a member is done in the open.** The page asks first, and says what happens to their money.
+   This meeting's shares are recut. The leaver's savings can't be spent in this meeting: they wait, and
+   are added to the next surplus with the odd cents. Shares and the minutes show what's waiting. The
+   minutes always name who was removed, with their savings, even before the first decision.
+3. **Support is for the thing that was named.** If an edit changes the title of the version that's been
+   taken up, even to mend a typo, its supporters are asked again, as when the price rises. Objections and
+   standing aside stay. Switching to a cheaper version, or scaling down, keeps support.
+4. **A request can be dropped, and a change undone, even over an objection.** A proposer may give up, and
+   a facilitator may take back a slip.
+5. **Withdrawing a purchase doesn't forget who stood aside.** They still stand aside, their reasons stay
+   in the list of concerns, and supporters are asked again. A reason ends on "Clear", on another tap for
+   that member, when the member is removed or the request is dropped, and at the next meeting.
 
-1. **Should an unspent share carry into the next meeting?** Today it doesn't, and the page suggests
-   sharing what's unspent out again. If Ash and Bo spend all they have each time and Cy saves, Cy's $100
-   becomes $33.33 and then $11.11. The alternative is that each member keeps what they have left.
-2. **Should a member who has paid nothing be removable during a meeting?** Today the others then
-   share that member's portion, and can spend it. The minutes never name who left, and say nothing at
-   all before the first decision. The alternative is to record it by name, or to wait for the next meeting.
-3. **Should support outlast a change in what's being bought?** Today it does unless the price rises, so
-   those who supported a canoe pay for it after it's edited into a television. The alternative is to
-   ask again after any change of title, even one that mends a typo.
-4. **May an objection end without the objector?** Today its request can be dropped, which the minutes
-   record, and proposed afresh. Undo takes an objection back and leaves no trace. The alternative is to
-   refuse both until it's resolved.
-5. **Should a reason for standing aside be kept as an objection is?** Today it leaves the list of
-   concerns on "Clear", on another tap for that member, or when the member is removed, the request is
-   dropped or the purchase is withdrawn. The minutes keep it only if a decision was recorded while it stood.
+Shares are exactly equal, and there's no quorum. The next meeting starts new minutes, and earlier
+purchases can no longer be withdrawn.
 
 ## Using it
 
@@ -116,20 +127,15 @@ under the key "common-surplus.unread", which the page has no way to open.
 
 ## Where the brief is silent
 
-- Shares are exactly equal. Cents that won't divide belong to nobody, and aren't spent.
-- A member who hasn't spoken pays nothing and doesn't stop a request. There's no quorum.
-- Support carries over to a cheaper version. If a price goes up, supporters are asked again.
+- A member who hasn't spoken pays nothing and doesn't stop a request.
 - To resolve an objection, the objector supports the request or stands aside, and the minutes say so.
   A held request then rejoins the end of the queue.
 - A reason for standing aside is listed as a concern, but holds nothing.
 - A withdrawn purchase is set aside. Later purchases aren't split again.
-- The surplus and the members can change during a meeting, unless a share would fall below what
-  someone has paid. A member can't be removed while they object, if they've paid for a purchase, or if
+- A member can't be removed while they object, if they've paid for a purchase in this meeting, or if
   they're the last. A name can't be blank, or differ from another only by its case.
 - A member who's renamed has the new name throughout the minutes.
-- The next meeting shares out a new surplus equally. Unfunded requests carry over at their full price,
-  with their objections, but balances, reservations and the minutes don't, and earlier purchases can no
-  longer be withdrawn.
+- Unfunded requests carry over to the next meeting at their full price, with their objections.
 - Amounts are in dollars, up to a billion.
 
 ## The code
