@@ -60,10 +60,25 @@ pub spec fn adds_no_support(before: [Request], after: [Request]) -> Bool {
   }
 }
 
-// If the price rose, its supporters have to be asked again. All else that was said carries over.
-pub spec fn asks_again_only_if_dearer(earlier: Request, later: Request) -> Bool {
+// Whoever supports a request now did so before, under this very title.
+pub spec fn supports_same_titles(before: [Request], after: [Request]) -> Bool {
+  every later in after {
+    every member: MemberId {
+      if later.stance_of(member) == :supports {
+        before.any(earlier => {
+          earlier.id == later.id
+            and earlier.stance_of(member) == :supports
+            and later.title() == earlier.title()
+        })
+      }
+    }
+  }
+}
+
+// Its supporters have to be asked again just if `is_due`. All else that was said carries over.
+pub spec fn asks_again_if(is_due: Bool, earlier: Request, later: Request) -> Bool {
   every member: MemberId {
-    if later.cost() > earlier.cost() and earlier.stance_of(member) == :supports {
+    if is_due and earlier.stance_of(member) == :supports {
       not later.positions.has(member)
     } else {
       later.positions.get(member) == earlier.positions.get(member)

@@ -3,8 +3,8 @@ import json { Json }
 import time { Date }
 import unicode
 import ./changes {
-  adds_no_support, asks_again_only_if_dearer, changes_one_position, find, inserting_hides_nothing,
-  is_cheaper, keeps_terms, keeps_what_is_said, leaves_the_others, said, words_stand,
+  adds_no_support, asks_again_if, changes_one_position, find, inserting_hides_nothing, is_cheaper,
+  keeps_terms, keeps_what_is_said, leaves_the_others, said, supports_same_titles, words_stand,
 }
 import ./ledger { Ledger, backing, balance, draws_on_supporters, has_room, spent }
 import ./money { Cents }
@@ -113,6 +113,10 @@ pub type Meeting {
   claim every pub method except [mark, support_from_rest, resolve] {
     adds_no_support(old @requests, @requests)
   }
+  // Only taking up a cheaper version carries support over to another title. An edit never does.
+  claim every pub method except [mark, support_from_rest, resolve, choose] {
+    supports_same_titles(old @requests, @requests)
+  }
 
 pub Meeting is Json
 
@@ -191,7 +195,11 @@ pub fn Meeting.revise(edit self, id: RequestId, wish: Wish, cheaper: Version?) {
     find(@requests, id) is some(later)
       and later.wish == wish
       and later.cheaper == cheaper
-      and asks_again_only_if_dearer(earlier, later)
+      and asks_again_if(
+        later.cost() > earlier.cost() or later.title() != earlier.title(),
+        earlier,
+        later,
+      )
   }
 
   claim leaves_the_others(old @requests, @requests, id)
@@ -206,7 +214,7 @@ pub fn Meeting.choose(edit self, id: RequestId, cheaper: Version?) {
     find(@requests, id) is some(later)
       and later.wish == earlier.wish
       and later.cheaper == cheaper
-      and asks_again_only_if_dearer(earlier, later)
+      and asks_again_if(later.cost() > earlier.cost(), earlier, later)
   }
 
   // A version that's offered to supporters who fall short is always accepted, and they can cover

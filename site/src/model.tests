@@ -35,15 +35,17 @@ fn insist(is_allowed: Bool) {
 }
 
 fn Item.price(self) -> Int { (@cheaper else @wish.full).cost }
+fn Item.name(self) -> Text { (@cheaper else @wish.full).title }
 fn Item.is_blocked(self) -> Bool { @said.any((_, said) => said.stance == :objects) }
 fn Item.says(self, member: MemberId, stance: Stance) -> Bool { @said.get(member)?.stance == stance }
 fn Item.forget_taps(edit self) { @said.retain((_, said) => said.stance == :objects) }
+fn Item.forget_support(edit self) { @said.retain((_, said) => said.stance != :supports) }
 
 fn Item.reprice(edit self, wish: Wish, cheaper: Version?) {
   for lesser in [wish.fallback, cheaper] { insist((lesser?.cost else 0) < wish.full.cost) }
   agreed = @price()
   (@wish, @cheaper) = (wish, cheaper)
-  if @price() > agreed { @said.retain((_, said) => said.stance != :supports) }
+  if @price() > agreed { @forget_support() }
 }
 
 fn Model.share(self) -> Int { @surplus / @purses.size }
@@ -109,7 +111,9 @@ fn Model.play(edit self, move: Move, real: Meeting) {
     }
     :revise(at, terms, steps) => {
       edit item = @items[@place(id_at(real, at))]
+      named = item.name()
       item.reprice(terms.wish(), steps.map(version))
+      if item.name() != named { item.forget_support() }
     }
     :choose(at, steps) => {
       edit item = @items[@place(id_at(real, at))]

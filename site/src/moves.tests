@@ -34,8 +34,9 @@ pub type Move =
   | set_surplus(u8)
   | begin_next(u8)
 
+// Prices that are close share a title, so that an edit can change one and not the other.
 pub fn version(steps: u8) -> Version {
-  Version { title: "Wish {steps}", cost: Int(steps) * 67 + 1 }
+  Version { title: "Wish {steps / 8}", cost: Int(steps) * 67 + 1 }
 }
 
 pub fn surplus(steps: u8) -> Cents { Int(steps) * 201 }

@@ -94,3 +94,36 @@ test "a request's proposer and details are shown on the floor" {
   expect tab.texts(css(".floor .eyebrow, .floor .note"))
     == ["On the floor · from Bo", "For the river"]
 }
+
+test "of the edits that don't raise the price, only a new title asks the supporters again" {
+  tab = open_meeting(small_meeting())
+  click_each(tab, ["Ash supports", "Bo supports", "Cy stands aside"])
+  click_each(tab, ["Options for Canoe", "Edit the request"])
+  tab.type("Details (optional)", "For the river")
+  tab.click("Save")
+  expect seats(tab)
+    == ["Ash $100 left pays $75.01", "Bo $100 left pays $75", "Cy $100 left stands aside"]
+
+  as_they_were: List<Text> = [
+    "Ash $100 left pays $70",
+    "Bo $100 left pays $70",
+    "Cy $100 left stands aside",
+  ]
+  click_each(tab, ["Options for Canoe", "Edit the request"])
+  tab.type("Cost", "140")
+  tab.click("Save")
+  expect seats(tab) == as_they_were
+
+  click_each(tab, ["Options for Canoe", "Edit the request"])
+  tab.type("A cheaper version (optional)", "Raft")
+  tab.type("Its cost", "50")
+  tab.click("Save")
+  expect seats(tab) == as_they_were
+
+  click_each(tab, ["Options for Canoe", "Edit the request"])
+  expect tab.has_text(css("dialog"), "If the title changes, even to mend a typo,")
+  tab.type("What's wanted", "Television")
+  tab.click("Save")
+  expect on_the_floor(tab) == ["Television", "$140"]
+  expect seats(tab) == ["Ash $100 left", "Bo $100 left", "Cy $100 left stands aside"]
+}

@@ -134,26 +134,25 @@ pub fn Request.choose(edit self, cheaper: Version?) {
   require_cheaper(cheaper, @wish.full)
   agreed = @cost()
   @cheaper = cheaper
-  @ask_again_if_above(agreed)
+  if @cost() > agreed { @ask_again() }
 }
 
 // Changes what was asked for, and the cheaper version that's been taken up in its place.
 pub fn Request.revise(edit self, wish: Wish, cheaper: Version?) {
   claim keeps_consent(old self, self)
+  claim every member: MemberId { @stance_of(member) != :supports or @title() == old @title() }
 
   require_cheaper(wish.fallback, wish.full)
   require_cheaper(cheaper, wish.full)
-  agreed = @cost()
+  (named, agreed) = (@title(), @cost())
   (@wish, @cheaper) = (wish, cheaper)
-  @ask_again_if_above(agreed)
+  if @title() != named or @cost() > agreed { @ask_again() }
 }
 
 pub fn require_cheaper(version: Version?, full: Version) {
   if version is some(other) and other.cost >= full.cost { fail Refusal.not_cheaper }
 }
 
-fn Request.ask_again_if_above(edit self, agreed: Price) {
-  if @cost() > agreed {
-    @positions.retain((_, position) => position.stance != :supports)
-  }
+fn Request.ask_again(edit self) {
+  @positions.retain((_, position) => position.stance != :supports)
 }

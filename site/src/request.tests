@@ -66,3 +66,21 @@ test "a saved request isn't read if its cheaper version isn't cheaper" {
   expect json.try_decode<Request>(saved.replace("400", "899")) is not none
   expect json.try_decode<Request>(saved.replace("400", "900")) is none
 }
+
+test "an edit asks supporters again just if it retitles the version that's been taken up" {
+  var request = debated()
+  request.choose(used_canoe)
+  television = Wish { full: Version { title: "Television", cost: 900 } }
+  request.revise(television, used_canoe)
+  expect stances(request) == [:supports, :stands_aside, :objects, none]
+
+  request.revise(television, Version { title: "Used Canoe", cost: 300 })
+  expect stances(request) == [none, :stands_aside, :objects, none]
+}
+
+test "an edit can't move support to the full version by making that the cheaper one" {
+  var request = debated()
+  request.choose(used_canoe)
+  request.revise(Wish { full: Version { title: "Canoe", cost: 300 } }, none)
+  expect request.stance_of(0) is none
+}

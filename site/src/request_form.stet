@@ -58,7 +58,12 @@ view RequestForm(existing: Request?) {
       <MoneyField label="Cost" typed={edit @entry.full.cost}/>
     </div>
     if existing is not none {
-      <p class="muted">"If the price goes up, its supporters have to be asked again."</p>
+      <p class="muted">
+        "If the title changes, even to mend a typo, or the price goes up, its supporters have to be asked again."
+        if existing?.cheaper is not none {
+          " That goes by the cheaper version, since it's been taken up."
+        }
+      </p>
     }
     <div class="name-and-price">
       <label>

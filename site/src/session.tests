@@ -124,7 +124,7 @@ test "a yes to withdrawing one purchase doesn't withdraw another" {
   click_each(projector, ["Undo", "Options for Canoe", "Edit the request"])
   projector.type("What's wanted", "Raft")
   projector.type("Cost", "30")
-  click_each(projector, ["Save", "Fund for $30"])
+  click_each(projector, ["Save", "The rest support", "Fund for $30"])
   laptop.click("Withdraw it")
   expect seats(projector) == ["Ash $90 left", "Bo $90 left", "Cy $90 left"]
 }
