@@ -1,4 +1,4 @@
-import test_tabs { BrowserTab, css }
+import test_tabs { BrowserTab, css, wait }
 import ./fixtures { ash, bo, canoe, cy, kiln, small_meeting, support }
 import ./pages { click_each, go_to, listed_under, open_meeting, seats }
 
@@ -42,6 +42,26 @@ test "withdrawing asks first, and then returns exactly what each put in" {
   go_to(tab, "Meeting")
   expect seats(tab) == ["Ash $75.01 left", "Bo $75 left", "Cy $59.99 left"]
   expect listed_under(tab, "Set aside") == ["Canoe", "$150.01"]
+}
+
+test "a reason for standing aside outlasts a withdrawal" {
+  tab = open_meeting(small_meeting())
+  click_each(tab, ["Cy stands aside", "Edit Cy's concern about Canoe"])
+  tab.type("Their concern", "No rack")
+  click_each(tab, ["Record the reason", "The rest support", "Fund for $150.01"])
+  go_to(tab, "Funded")
+  click_each(tab, ["Withdraw Canoe", "Withdraw it"])
+
+  go_to(tab, "Concerns")
+  expect tab.texts(css("[aria-label=Reservations] :is(h4, .badge, p)"))
+    == ["Canoe", "Set aside", "Cy stands aside: No rack"]
+  go_to(tab, "Minutes")
+  expect tab.texts(css("article section:nth-of-type(2) :is(h3, p)"))
+    == ["Concerns to discuss", "Canoe, $150.01", "Cy stands aside: No rack."]
+  go_to(tab, "Meeting")
+  wait(10s)  // The notices cover the request's menu.
+  click_each(tab, ["Options for Canoe", "Take it up now"])
+  expect seats(tab) == ["Ash $100 left", "Bo $100 left", "Cy $100 left stands aside"]
 }
 
 test "with no purchases, the screen says so" {

@@ -344,13 +344,26 @@ pub fn Meeting.withdraw(edit self, id: RequestId) {
     }
   }
 
+  // Members who stood aside still do, in the same words, and nobody else has a position.
+  claim if found is some(purchase) {
+    @requests.last() is some(request)
+      and request.id == id
+      and request.stage == :set_aside
+      and every member: MemberId {
+        if @ledger.roster.members.has(member)
+            and purchase.request.stance_of(member) == :stands_aside {
+          request.positions.get(member) == purchase.request.positions.get(member)
+        } else {
+          not request.positions.has(member)
+        }
+      }
+  }
+
   purchase = @ledger.withdraw(id)
   proof withdrawing_adds_up(purchase, @events, old @ledger.purchases, @ledger.purchases)
   var request = copy purchase.request
   prove every member: MemberId { request.stance_of(member) != :objects }
-  request.clear_all_but_objections()
-  prove every member: MemberId { not request.positions.has(member) }
-  request.move_to(:set_aside)
+  request.reopen(@ledger.roster.members.keys())
   @requests.push(request)
   @events.push(:withdrawn(purchase))
 }

@@ -52,6 +52,20 @@ test "a withdrawn purchase is set aside, and needs new support" {
   expect meeting.fund(canoe) fails :falls_short
 }
 
+test "someone who stood aside and has since left has no say in a withdrawn purchase" {
+  var meeting = small_meeting()
+  support(edit meeting, kiln, [ash])
+  for member in [bo, cy] {
+    meeting.mark(kiln, member, Position { stance: :stands_aside })
+  }
+
+  meeting.fund(kiln)
+  meeting.remove_member(bo)
+  meeting.withdraw(kiln)
+  expect meeting.requests.last()?.positions.keys() == [cy]
+  expect json.try_decode<Meeting>(json.encode(meeting)) == meeting
+}
+
 test "the queue can be put in any order" {
   var meeting = small_meeting()
   meeting.queue_before(sauna, kiln)

@@ -81,7 +81,9 @@ fn Model.fund(edit self, id: RequestId) {
 fn Model.withdraw(edit self, id: RequestId) {
   receipt = @receipts.remove(@receipts.find_where(it => it.item.id == id) else fail Refused {})
   for member, edit purse in @purses { purse.left += receipt.paid.get(member) else 0 }
-  @items.push(Item { ..receipt.item, said: Map(), stage: :set_aside })
+  said =
+    receipt.item.said.filter((member, it) => it.stance == :stands_aside and @purses.has(member))
+  @items.push(Item { ..receipt.item, said, stage: :set_aside })
 }
 
 fn Model.has_other_named(self, name: Str, owner: MemberId) -> Bool {

@@ -127,6 +127,15 @@ pub fn Request.clear_all_but_objections(edit self) {
   @positions.retain((_, position) => position.stance == :objects)
 }
 
+// Sets a withdrawn purchase aside. Its supporters have to be asked again, and those who stood aside
+// still do, if they're among the `members`.
+pub fn Request.reopen(edit self, members: [MemberId]) {
+  @stage = :set_aside
+  @positions.retain((member, position) => {
+    position.stance == :objects or (position.stance == :stands_aside and members.has(member))
+  })
+}
+
 // Takes up a cheaper version, or with none, goes back to the full one.
 pub fn Request.choose(edit self, cheaper: Version?) {
   claim keeps_consent(old self, self)
