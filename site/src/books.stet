@@ -1,15 +1,14 @@
-// A proof that the books balance: every cent of the surplus is in somebody's share, was spent on a
-// purchase, or is one of the odd cents that wouldn't divide.
-import ./ledger { Ledger, balance }
+// A proof that the books balance: every cent that came into a meeting is left to a member, is
+// waiting for the next meeting, or was spent on a purchase.
+import ./ledger { Ledger, funds, remaining, spent }
 import ./purchase { Purchase }
 import ./split { MemberId, total_of }
 
 pub proof fn books_balance(ledger: Ledger) {
   spec members = ledger.roster.members.keys()
-  claim ledger.surplus
-    == members.sum(member => balance(ledger, member))
-      + ledger.purchases.sum(purchase => purchase.request.cost())
-      + ledger.surplus % members.size
+  spec cost = ledger.purchases.sum(purchase => purchase.request.cost())
+  claim members.sum(member => spent(ledger.purchases, member)) == cost
+  claim funds(ledger) == remaining(ledger) + cost
 
   prove every purchase in ledger.purchases {
     members.sum(member => purchase.paid_by(member)) == purchase.request.cost()
@@ -22,7 +21,7 @@ pub proof fn books_balance(ledger: Ledger) {
     members,
     ledger.purchases,
     (member, purchase) => purchase.paid_by(member),
-    member => ledger.surplus / members.size - balance(ledger, member),
+    member => spent(ledger.purchases, member),
     purchase => purchase.request.cost(),
   )
 }

@@ -30,6 +30,16 @@ pub fn small_meeting() -> Meeting {
   meeting
 }
 
+// Ash and Bo bought the canoe, and the next meeting has $300.01. With the two odd cents, each share
+// is $100.01, on top of savings of $24.99, $25 and $100.
+pub fn second_meeting() -> Meeting {
+  var meeting = small_meeting()
+  support(edit meeting, canoe, [ash, bo])
+  meeting.fund(canoe)
+  meeting.begin_next(january(29), 30_001)
+  meeting
+}
+
 pub fn support(edit meeting: Meeting, id: RequestId, members: [MemberId]) {
   for member in members { meeting.mark(id, member, Position { stance: :supports }) }
 }

@@ -1,30 +1,42 @@
-// The surplus, the members' equal shares of it, and what's been bought. No balance is stored. Each
-// is worked out from the purchases, so the two can't disagree.
+// The surplus, the members' equal shares of it, their savings, and what's been bought. No balance
+// is stored. Each is worked out from the purchases, so the two can't disagree.
 import json { Json }
 import ./books { books_balance }
-import ./money { Cents }
+import ./money { Cents, max_cents }
 import ./purchase { Purchase }
 import ./refusal { Refusal }
 import ./request { Request, RequestId }
 import ./roster { Roster }
 import ./split { MemberId }
 
+// `surplus` is new money alone. `leftover` is what waited for this meeting, and is shared out with
+// it. `savings` is what each member had left at the last one, and keeps those who've since left.
 pub type Ledger {
   pub readonly surplus: Cents,
   pub readonly roster: Roster,
   pub readonly purchases: List<Purchase> = [],
+  pub readonly leftover: Cents = 0,
+  pub readonly savings: Map<MemberId, Cents> = Map(),
 }
   claim @roster.members.size >= 1
-  // Nobody has paid more than their share.
+  claim @surplus + @leftover + @savings.values().sum() <= max_cents
+  // A newcomer can't inherit anyone's savings.
+  claim every member, _ in @savings { member < @roster.next_id }
+  // Nobody has paid more than their savings and share together.
   // allow(slow-guard): a meeting has at most a few hundred members and purchases.
   claim every member, _ in @roster.members {
-    spent(@purchases, member) <= @surplus / @roster.members.size
+    spent(@purchases, member)
+      <= saved(@savings, member) + (@surplus + @leftover) / @roster.members.size
   }
   // Everyone who has paid is still a member.
   claim every purchase in @purchases {
     every member, payment in purchase.payments {
       payment.amount == 0 or @roster.members.has(member)
     }
+  }
+  // What was carried into a meeting stays as it was until the meeting ends.
+  claim every pub method {
+    @leftover == old @leftover and identical(@savings, old @savings)
   }
 
 pub Ledger is Json
@@ -35,14 +47,38 @@ pub spec fn spent(purchases: [Purchase], member: MemberId) -> Int {
   purchases.sum(purchase => purchase.paid_by(member))
 }
 
-// What a member has left, in the words of the rule.
-pub spec fn balance(ledger: Ledger, member: MemberId) -> Int {
-  ledger.surplus / ledger.roster.members.size - spent(ledger.purchases, member)
+pub spec fn saved(savings: Map<MemberId, Cents>, member: MemberId) -> Int {
+  if savings.has(member) { savings[member] } else { 0 }
 }
 
-// A share of this size would cover what each member has already paid.
+// What a member has left, in the words of the rule.
+pub spec fn balance(ledger: Ledger, member: MemberId) -> Int {
+  saved(ledger.savings, member)
+    + (ledger.surplus + ledger.leftover) / ledger.roster.members.size
+    - spent(ledger.purchases, member)
+}
+
+// What waits for the next meeting: the savings of those who've left, and the odd cents.
+pub spec fn unowned(ledger: Ledger) -> Int {
+  ledger.savings.entry_list()
+      .sum(entry => if ledger.roster.members.has(entry.key) { 0 } else { entry.value })
+    + (ledger.surplus + ledger.leftover) % ledger.roster.members.size
+}
+
+// Every cent that came into the meeting.
+pub spec fn funds(ledger: Ledger) -> Int { ledger.surplus + carried_in(ledger) }
+pub spec fn carried_in(ledger: Ledger) -> Int { ledger.leftover + ledger.savings.values().sum() }
+
+// Every cent that's either left to a member or waiting.
+pub spec fn remaining(ledger: Ledger) -> Int {
+  ledger.roster.members.keys().sum(member => balance(ledger, member)) + unowned(ledger)
+}
+
+// With their savings, a share of this size would cover what each member has already paid.
 pub spec fn has_room(ledger: Ledger, share: Int) -> Bool {
-  every member, _ in ledger.roster.members { spent(ledger.purchases, member) <= share }
+  every member, _ in ledger.roster.members {
+    spent(ledger.purchases, member) <= saved(ledger.savings, member) + share
+  }
 }
 
 // What a request's supporters have left between them.
@@ -57,17 +93,72 @@ pub fn Ledger.new(surplus: Cents, take roster: Roster) -> Ledger {
   Ledger { surplus, roster }
 }
 
-// Shares are exactly equal, so the cents that won't divide belong to nobody, and aren't spent.
-pub fn Ledger.share(self) -> Cents {
-  claim 0 <= @surplus - result * @roster.members.size < @roster.members.size
+// The next meeting's ledger. Each member keeps what they have left, and what was waiting is shared
+// out with the new surplus.
+pub fn Ledger.next(self, surplus: Cents) -> Ledger {
+  claim succeeds == (surplus + remaining(self) <= max_cents)
+  claim if succeeds {
+    identical(result.roster, @roster)
+      and result.purchases.is_empty()
+      and result.surplus == surplus
+      and result.leftover == unowned(self)
+      and carried_in(result) == remaining(self)
+      and every member: MemberId {
+        result.savings.get(member)
+          == if @roster.members.has(member) { some(balance(self, member)) } else { none }
+      }
+  }
 
-  @surplus / @roster.members.size
+  if surplus + @unspent() > max_cents { fail Refusal.surplus_too_large }
+  savings = Map.of(@roster.members.keys(), member => (member, @left(member)))
+  Ledger { surplus, roster: @roster, purchases: [], leftover: @waiting(), savings }
+}
+
+// Shares are exactly equal, so the cents that won't divide wait for the next meeting.
+pub fn Ledger.share(self) -> Cents {
+  claim 0 <= @surplus + @leftover - result * @roster.members.size < @roster.members.size
+
+  @share_among(@roster.members.size)
+}
+
+// What a share would be with this many members.
+pub fn Ledger.share_among(self, members: Size) -> Cents {
+  require members >= 1
+
+  (@surplus + @leftover) / members
 }
 
 pub fn Ledger.odd_cents(self) -> Int {
-  claim @share() * @roster.members.size + result == @surplus
+  claim @share() * @roster.members.size + result == @surplus + @leftover
 
-  @surplus % @roster.members.size
+  (@surplus + @leftover) % @roster.members.size
+}
+
+pub fn Ledger.savings_of(self, member: MemberId) -> Cents {
+  claim result == saved(@savings, member)
+
+  @savings.get(member) else 0
+}
+
+// What nobody can spend until it's added to the next surplus.
+pub fn Ledger.waiting(self) -> Cents {
+  claim result == unowned(self)
+
+  @savings.entry_list().sum(entry => if @roster.members.has(entry.key) { 0 } else { entry.value })
+    + @odd_cents()
+}
+
+pub fn Ledger.carried_over(self) -> Cents {
+  claim result == carried_in(self)
+
+  @leftover + @savings.values().sum()
+}
+
+// The surplus, and everything that was carried over.
+pub fn Ledger.total(self) -> Cents {
+  claim result == funds(self)
+
+  @surplus + @carried_over()
 }
 
 pub fn Ledger.paid_by(self, member: MemberId) -> Int {
@@ -79,7 +170,7 @@ pub fn Ledger.paid_by(self, member: MemberId) -> Int {
 pub fn Ledger.left(self, member: MemberId) -> Cents {
   claim result == balance(self, member)
 
-  @share() - @paid_by(member)
+  @savings_of(member) + @share() - @paid_by(member)
 }
 
 // What the purchases cost, which is just what the members have paid between them.
@@ -90,12 +181,13 @@ pub fn Ledger.total_spent(self) -> Int {
   @purchases.sum(purchase => purchase.request.cost())
 }
 
-// What the members have left between them, and the odd cents.
+// What the members have left between them, and what's waiting.
 pub fn Ledger.unspent(self) -> Cents {
-  claim result == @surplus - @roster.members.keys().sum(member => spent(@purchases, member))
-  claim result == @roster.members.keys().sum(member => balance(self, member)) + @odd_cents()
+  claim result == funds(self) - @roster.members.keys().sum(member => spent(@purchases, member))
+  claim result == remaining(self)
 
-  @surplus - @total_spent()
+  proof books_balance(self)
+  @total() - @total_spent()
 }
 
 // What would happen to a request if the meeting decided it now.
@@ -202,14 +294,15 @@ pub fn Ledger.withdraw(edit self, id: RequestId) -> Purchase {
 pub fn Ledger.set_surplus(edit self, surplus: Cents) {
   claim identical(@purchases, old @purchases)
 
-  @require_room(surplus / @roster.members.size)
+  if surplus + @carried_over() > max_cents { fail Refusal.surplus_too_large }
+  @require_room((surplus + @leftover) / @roster.members.size)
   @surplus = surplus
 }
 
 pub fn Ledger.add_member(edit self, name: Str) {
   claim identical(@purchases, old @purchases)
 
-  @require_room(@surplus / (@roster.members.size + 1))
+  @require_room(@share_among(@roster.members.size + 1))
   @roster.add(name)
 }
 
@@ -229,5 +322,7 @@ pub fn Ledger.remove_member(edit self, member: MemberId) {
 fn Ledger.require_room(self, share: Int) {
   claim succeeds == has_room(self, share)
 
-  if @roster.members.any((member, _) => @paid_by(member) > share) { fail Refusal.share_too_small }
+  if @roster.members.any((member, _) => @paid_by(member) > @savings_of(member) + share) {
+    fail Refusal.share_too_small
+  }
 }

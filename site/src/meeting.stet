@@ -6,8 +6,11 @@ import ./changes {
   adds_no_support, asks_again_if, changes_one_position, find, inserting_hides_nothing, is_cheaper,
   keeps_terms, keeps_what_is_said, leaves_the_others, said, supports_same_titles, words_stand,
 }
-import ./ledger { Ledger, backing, balance, draws_on_supporters, has_room, spent }
-import ./money { Cents }
+import ./ledger {
+  Ledger, backing, balance, carried_in, draws_on_supporters, funds, has_room, remaining, saved,
+  spent, unowned,
+}
+import ./money { Cents, max_cents }
 import ./purchase { Purchase }
 import ./record { adds_up, any_purchase_adds_up, has_every_funding, withdrawing_adds_up }
 import ./refusal { Refusal }
@@ -77,11 +80,15 @@ pub type Meeting {
     if fails { identical(self, old self) }
   }
   // Only funding and withdrawing move any money, until the next meeting begins. A balance depends
-  // on the purchases, the surplus and the members, so each of those has a claim.
+  // on the purchases, the surplus, what was carried over and the members, so each of those has a
+  // claim.
   claim every pub method except [fund, withdraw, begin_next] {
     identical(@ledger.purchases, old @ledger.purchases)
   }
   claim every pub method except [set_details, begin_next] { @ledger.surplus == old @ledger.surplus }
+  claim every pub method except [begin_next] {
+    @ledger.leftover == old @ledger.leftover and identical(@ledger.savings, old @ledger.savings)
+  }
   claim every pub method except [add_member, rename_member, remove_member] {
     identical(@ledger.roster, old @ledger.roster)
   }
@@ -140,10 +147,12 @@ spec fn objections_stand(before: [Request], after: [Request]) -> Bool {
 }
 
 pub fn Meeting.new(commune: Str, date: Date, surplus: Cents, names: [Text]) -> Meeting {
-  // Everyone who's named is a member, and starts with an equal share of the whole surplus.
+  // Everyone who's named is a member, and starts with an equal share of the whole surplus. Nothing
+  // is carried over.
   claim if succeeds {
     result.ledger.roster.members.values() == names.map(name => Text(unicode.trim(name)))
       and result.ledger.surplus == surplus
+      and carried_in(result.ledger) == 0
       and every member: MemberId { balance(result.ledger, member) == surplus / names.size }
   }
 
@@ -421,7 +430,9 @@ pub fn Meeting.bring_to_floor(edit self, id: RequestId) {
 }
 
 pub fn Meeting.set_details(edit self, commune: Str, date: Date, surplus: Cents) {
-  claim succeeds == has_room(old @ledger, surplus / old @ledger.roster.members.size)
+  claim succeeds
+    == (surplus + carried_in(old @ledger) <= max_cents
+      and has_room(old @ledger, (surplus + @ledger.leftover) / @ledger.roster.members.size))
   claim if succeeds {
     @ledger.surplus == surplus and @commune == commune and @date == date
   }
@@ -438,7 +449,7 @@ pub fn Meeting.add_member(edit self, name: Str) {
   spec before = old @ledger.roster.members
   claim succeeds
     == (is_free(name, old @ledger.roster, none)
-      and has_room(old @ledger, @ledger.surplus / (before.size + 1)))
+      and has_room(old @ledger, (@ledger.surplus + @ledger.leftover) / (before.size + 1)))
   claim if succeeds {
     @ledger.roster.members.size == before.size + 1
       and every member, known_as in before { @ledger.roster.members.get(member) == known_as }
@@ -447,10 +458,11 @@ pub fn Meeting.add_member(edit self, name: Str) {
       )
   }
 
-  // The newcomer has paid for nothing, and supports nothing.
+  // The newcomer has no savings, has paid for nothing, and supports nothing.
   claim every member, _ in @ledger.roster.members {
     before.has(member)
-      or (spent(@ledger.purchases, member) == 0
+      or (saved(@ledger.savings, member) == 0
+        and spent(@ledger.purchases, member) == 0
         and @requests.all(request => request.stance_of(member) is none))
   }
 
@@ -500,12 +512,25 @@ fn Meeting.record_change_from(edit self, before: Cents) {
   if after != before and not @events.is_empty() { @events.push(:shares_changed(before, after)) }
 }
 
-// Everyone starts again with an equal share. Requests that weren't funded carry over at their full
-// price, with their objections and no other positions, and those set aside rejoin the queue.
+// Everyone keeps what they have left, and gets an equal share on top. Requests that weren't funded
+// carry over at their full price, with their objections and no other positions, and those set aside
+// rejoin the queue.
 pub fn Meeting.begin_next(edit self, date: Date, surplus: Cents) {
-  claim succeeds and @ledger.purchases.is_empty() and @ledger.surplus == surplus
+  spec members = old @ledger.roster.members
+  claim succeeds == (surplus + remaining(old @ledger) <= max_cents)
+  claim if succeeds { @ledger.purchases.is_empty() and @ledger.surplus == surplus }
+  claim if succeeds {
+    every member, _ in members {
+      saved(@ledger.savings, member) == balance(old @ledger, member)
+        and balance(@ledger, member)
+          == balance(old @ledger, member) + (surplus + unowned(old @ledger)) / members.size
+    }
+  }
 
-  @ledger = Ledger(surplus, copy @ledger.roster)
+  // No cent is lost or counted twice on the way from one meeting to the next.
+  claim if succeeds { funds(@ledger) == remaining(old @ledger) + surplus }
+
+  @ledger = @ledger.next(surplus)
   (@date, @events) = (date, [])
   @requests.sort_by(request => request.stage == :set_aside)
   for edit request in @requests {

@@ -93,7 +93,7 @@ test "a member can't be removed while they object, and takes their support with 
   expect meeting.mark(canoe, bo, none) fails :gone
 }
 
-test "the next meeting has fresh shares, and keeps what wasn't funded and every objection" {
+test "the next meeting adds fresh shares, and keeps what wasn't funded and every objection" {
   var meeting = small_meeting()
   meeting.propose(Wish { full: Version { title: "Banjo", cost: 500 } })
   support(edit meeting, 4, [ash])
@@ -105,7 +105,7 @@ test "the next meeting has fresh shares, and keeps what wasn't funded and every 
   meeting.choose(sauna, Version { title: "Steam tent", cost: 12_000 })
 
   meeting.begin_next(january(29), 60_000)
-  expect balances(meeting) == [20_000, 20_000, 20_000] and meeting.events.is_empty()
+  expect balances(meeting) == [29_500, 30_000, 30_000] and meeting.events.is_empty()
   expect titles(meeting, :queued) == ["Sauna", "Canoe"] and titles(meeting, :held) == ["Kiln"]
   expect meeting.requests.map(request => request.positions.keys()) == [[cy], [], []]
 }
@@ -137,6 +137,7 @@ fn objections(meeting: Meeting) -> List<(RequestId, MemberId, Text)> {
 
 fn expect_nothing_lost(moves: [Move]) {
   var meeting = small_meeting(), ids: List<RequestId> = [canoe, kiln, sauna], proposed = 3
+  var surpluses = 0, spent_earlier = 0  // These add up the meetings that have ended.
   meeting.support_from_rest(canoe)
   meeting.support_from_rest(kiln)
   for move in moves {
@@ -156,7 +157,11 @@ fn expect_nothing_lost(moves: [Move]) {
         ids.retain(id => id != id_at(before, at))
         standing.retain(((id, _, _)) => id != id_at(before, at))
       }
-      :begin_next(_) => ids.retain(id => not before.is_funded(id))
+      :begin_next(_) => {
+        ids.retain(id => not before.is_funded(id))
+        surpluses += before.ledger.surplus
+        spent_earlier += before.ledger.total_spent()
+      }
       :resolve(at, member, _) | :mark(at, member, _) => {
         standing.retain(((id, objector, _)) => (id, objector) != (id_at(before, at), member))
       }
@@ -164,10 +169,17 @@ fn expect_nothing_lost(moves: [Move]) {
     }
 
     ledger = meeting.ledger
-    expect balances(meeting).sum() + ledger.total_spent() + ledger.odd_cents() == ledger.surplus
-    expect ledger.unspent() == balances(meeting).sum() + ledger.odd_cents()
+    expect balances(meeting).sum() + ledger.waiting() + ledger.total_spent() + spent_earlier
+      == surpluses + ledger.surplus
+    expect ledger.unspent() == balances(meeting).sum() + ledger.waiting()
     for member, _ in ledger.roster.members {
-      expect ledger.left(member) == ledger.share() - paid_in_minutes(meeting, member)
+      savings = if move is :begin_next(_) {
+        before.ledger.left(member)
+      } else {
+        before.ledger.savings_of(member)
+      }
+
+      expect ledger.left(member) == savings + ledger.share() - paid_in_minutes(meeting, member)
     }
 
     requests = meeting.requests + ledger.purchases.map(purchase => purchase.request)

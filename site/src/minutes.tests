@@ -109,10 +109,10 @@ fn expect_minutes_add_up(meeting: Meeting) {
     }
   }
 
-  share = meeting.ledger.surplus / meeting.ledger.roster.members.size
+  share = (meeting.ledger.surplus + meeting.ledger.leftover) / meeting.ledger.roster.members.size
   expect lines_under(text, "What each member has left")
-    == meeting.ledger.roster.members.map((_, name) => {
-      "- {name}: {dollars(share - (paid.get(name) else 0))}"
+    == meeting.ledger.roster.members.map((member, name) => {
+      "- {name}: {dollars(meeting.ledger.savings_of(member) + share - (paid.get(name) else 0))}"
     })
 
   expect lines_under(text, "Funded requests").sum(amount_in) == paid.values().sum()

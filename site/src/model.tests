@@ -16,11 +16,14 @@ data Item {
 }
 
 data Receipt { item: Item, paid: Map<MemberId, Int> }
-data Purse { name: Text, left: Int }
+data Purse { name: Text, left: Int, savings: Int = 0 }
 
-// `items` is in the order of the queue.
+// `items` is in the order of the queue. `top_up` was added to this surplus, and `tin` holds what
+// leavers had saved.
 data Model {
   surplus: Int,
+  top_up: Int = 0,
+  tin: Int = 0,
   purses: Map<MemberId, Purse>,
   items: List<Item>,
   receipts: List<Receipt>,
@@ -48,7 +51,7 @@ fn Item.reprice(edit self, wish: Wish, cheaper: Version?) {
   if @price() > agreed { @forget_support() }
 }
 
-fn Model.share(self) -> Int { @surplus / @purses.size }
+fn Model.share(self) -> Int { (@surplus + @top_up) / @purses.size }
 
 fn Model.place(self, id: RequestId) -> Size {
   @items.find_where(item => item.id == id) else fail Refused {}
@@ -91,8 +94,14 @@ fn Model.has_other_named(self, name: Str, owner: MemberId) -> Bool {
 }
 
 fn Model.begin_next(edit self, fresh: Int) {
-  (@surplus, @receipts) = (fresh, [])
-  for _, edit purse in @purses { purse.left = fresh / @purses.size }
+  odd_cents = @surplus + @top_up - @share() * @purses.size
+  (@surplus, @top_up, @tin, @receipts) = (fresh, @tin + odd_cents, 0, [])
+  share = @share()
+  for _, edit purse in @purses {
+    purse.savings = purse.left
+    purse.left += share
+  }
+
   @items = @items.filter(item => item.stage != :set_aside)
     + @items.filter(item => item.stage == :set_aside).map(item => Item { ..item, stage: :queued })
   for edit item in @items {
@@ -167,7 +176,9 @@ fn Model.play(edit self, move: Move, real: Meeting) {
       @purses[member].name = name.name
     }
     :remove_member(member) => {
-      insist(@purses.get(member)?.left == share and @purses.size > 1)
+      leaver = copy (@purses.get(member) else fail Refused {})
+      insist(leaver.left == leaver.savings + share and @purses.size > 1)
+      @tin += leaver.savings
       insist(not @items.any(item => item.says(member, :objects)))
       @purses.retain((other, _) => other != member)
       for edit item in @items { _ = item.said.swap_remove(member) }
@@ -198,8 +209,17 @@ fn as_model(meeting: Meeting, model: Model) -> Model {
   Model {
     ..model,
     surplus: ledger.surplus,
+    top_up: ledger.leftover,
+    tin: ledger.waiting() - ledger.odd_cents(),
     purses: Map.of(ledger.roster.members.keys(), member => {
-      (member, Purse { name: meeting.name_of(member), left: ledger.left(member) })
+      (
+        member,
+        Purse {
+          name: meeting.name_of(member),
+          left: ledger.left(member),
+          savings: ledger.savings_of(member),
+        },
+      )
     }),
     items: meeting.requests.map(as_item),
     receipts: ledger.purchases.map(purchase => Receipt {

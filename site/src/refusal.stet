@@ -1,13 +1,14 @@
 // The reasons that the rules give for turning a change down.
-pub table Refusal  | message: Str {
-  gone             | "That has changed since it was shown, so nothing was done."
-  objection_stands | "An objection has to be resolved first."
-  not_cheaper      | "A cheaper version has to cost less than the full one."
-  name_is_blank    | "A member needs a name."
-  name_is_taken    | "Two members can't have the same name. Add an initial to tell them apart."
-  no_members       | "A meeting needs at least one member."
-  falls_short      | "The supporters don't have enough left to pay for that."
-  share_too_small  | "That would make each share smaller than someone has already paid. Withdraw a purchase first."
-  has_paid         | "They've helped pay for a purchase, so they keep their share until the next meeting."
-  has_objection    | "They have an objection that isn't resolved yet."
+pub table Refusal   | message: Str {
+  gone              | "That has changed since it was shown, so nothing was done."
+  objection_stands  | "An objection has to be resolved first."
+  not_cheaper       | "A cheaper version has to cost less than the full one."
+  name_is_blank     | "A member needs a name."
+  name_is_taken     | "Two members can't have the same name. Add an initial to tell them apart."
+  no_members        | "A meeting needs at least one member."
+  falls_short       | "The supporters don't have enough left to pay for that."
+  share_too_small   | "Someone would then have paid more than their savings and share together. Withdraw a purchase first."
+  surplus_too_large | "That surplus and everything that's carried over would come to more than a billion dollars."
+  has_paid          | "They've helped pay for a purchase, so they keep their share until the next meeting."
+  has_objection     | "They have an objection that isn't resolved yet."
 }

@@ -9,7 +9,7 @@ import ./split { MemberId }
 pub type Roster {
   pub readonly members: Map<MemberId, Text> = Map(),
   former: Map<MemberId, Text> = Map(),
-  next_id: MemberId = 0,
+  pub readonly next_id: MemberId = 0,
 }
   claim every member, _ in @members { member < @next_id }
 

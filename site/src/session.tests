@@ -112,7 +112,7 @@ test "a dialog that was left open doesn't give the next meeting the last one's s
   projector.type("Surplus", "30")
   projector.click("Begin")
   laptop.click("Save")
-  expect seats(projector) == ["Ash $10 left", "Bo $10 left", "Cy $10 left"]
+  expect seats(projector) == ["Ash $110 left", "Bo $110 left", "Cy $110 left"]
 }
 
 test "a yes to withdrawing one purchase doesn't withdraw another" {

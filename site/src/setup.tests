@@ -74,7 +74,7 @@ test "the next meeting shares out a new surplus, and an objection still holds" {
   expect tab.downloads().size == 1 and tab.has_text(css("dialog"), " $150.01 is unspent")
   tab.type("Surplus", "600")
   tab.click("Begin")
-  expect seats(tab) == ["Ash $200 left", "Bo $200 left", "Cy $200 left"]
+  expect seats(tab) == ["Ash $249.99 left", "Bo $250 left", "Cy $250 left"]
   expect listed_under(tab, "Held by an objection") == ["Kiln", "$90"]
 }
 
@@ -110,7 +110,17 @@ test "the next meeting can have another name, and a surplus of nothing" {
   tab.type("Commune", "Oak Farm")
   tab.type("Surplus", "0")
   click_each(tab, ["Begin", "The rest support"])
-  expect tab.texts(css("h1")) == ["Oak Farm"] and tab.is_disabled("Fund for $150.01")
+  expect tab.texts(css("h1")) == ["Oak Farm"]
+  expect seats(tab)
+    == ["Ash $100 left pays $50.01", "Bo $100 left pays $50", "Cy $100 left pays $50"]
+}
+
+test "a meeting with no money at all can't fund anything" {
+  tab = open_meeting(small_meeting())
+  click_each(tab, ["Menu", "Meeting details"])
+  tab.type("Surplus", "0")
+  click_each(tab, ["Save", "The rest support"])
+  expect tab.is_disabled("Fund for $150.01")
   expect seats(tab) == ["Ash $0 left supports", "Bo $0 left supports", "Cy $0 left supports"]
   expect tab.attribute(css(".meter div"), "style") == "width: 0%;"
 }

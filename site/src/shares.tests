@@ -46,7 +46,7 @@ test "a new member gets an equal share, unless someone has spent more than that"
   expect column(tab, "strong") == ["$44.99", "$5.00", "$75.00", "$75.00"]
   add_member(tab, "Ed")
   expect problem(tab) == [
-    "That would make each share smaller than someone has already paid. Withdraw a purchase first.",
+    "Someone would then have paid more than their savings and share together. Withdraw a purchase first.",
   ]
 }
 

@@ -155,7 +155,7 @@ fn expect_floor_shows(tab: BrowserTab, meeting: Meeting) {
   go_to(tab, "Meeting")
   (ledger, queue) = (meeting.ledger, meeting.at_stage(:queued))
   members = ledger.roster.members.keys()
-  unspent = members.sum(member => ledger.left(member)) + ledger.odd_cents()
+  unspent = members.sum(member => ledger.left(member)) + ledger.waiting()
   expect tab.texts(css(".surplus strong")) == [dollars(unspent)]
   expect on_the_floor(tab) + listed_under(tab, "Up next") == rows(queue)
   expect listed_under(tab, "Held by an objection") == rows(meeting.at_stage(:held))
