@@ -1,5 +1,5 @@
 import test_tabs { BrowserTab, TabStorageArea, css, open_tab }
-import ./fixtures { small_meeting }
+import ./fixtures { second_meeting, small_meeting }
 import ./pages { click_each, on_the_floor, open_meeting, problem, seats }
 
 with test_tabs
@@ -66,4 +66,13 @@ test "a file can be chosen as well as dropped" {
   tab.add_file("meeting.json", "application/json", saved.bytes)
   tab.type(css("input[type=file]"), "meeting.json")
   expect seats(tab) == ["Ash $24.99 left", "Bo $25 left", "Cy $100 left"]
+}
+
+test "a file keeps everyone's savings" {
+  laptop = open_meeting(second_meeting())
+  click_each(laptop, ["Menu", "Save or open a file", "Save this meeting"])
+  phone = open_tab("/", browser: "phone")
+  open_copy(phone, "meeting.json", laptop.downloads()[0].text())
+  expect seats(phone) == ["Ash $125 left", "Bo $125.01 left", "Cy $200.01 left"]
+  expect phone.texts(css(".surplus strong")) == ["$450.02"]
 }

@@ -23,7 +23,7 @@ view MemberForm(existing: MemberId?) {
   var name = existing.map(member => session.roster.name_of(member)) else ""
   var problem: Text? = none
   var shown = session.snapshot(if existing is some(member) { :name(member) } else { :nothing })
-  live smaller_share = session.ledger.surplus / (session.roster.members.size + 1)
+  live smaller_share = session.ledger.share_among(session.roster.members.size + 1)
 
   fn save() {
     (typed, renamed) = (@name, existing)
@@ -45,6 +45,7 @@ view MemberForm(existing: MemberId?) {
     if existing is none {
       <p class="muted">
         "Every share would go from {dollars(session.ledger.share())} to {dollars(@smaller_share)}."
+        if session.ledger.carried_over() > 0 { " The others keep their savings, and a new member has none." }
       </p>
     }
   </FormDialog>

@@ -57,6 +57,11 @@ view SetupForm(purpose: Purpose) {
   var shown = session.snapshot(if purpose == :details { :details } else { :everything })
   live names = read_names(@members)
   live member_count = if purpose == :first { @names.size } else { session.roster.members.size }
+  live leftover = match purpose {
+    :first => 0
+    :next => session.ledger.waiting()
+    :details => session.ledger.leftover
+  }
 
   fn save() {
     @problem = carry_out(purpose, @entry, @names, @shown)
@@ -88,20 +93,33 @@ view SetupForm(purpose: Purpose) {
     }
     <p class="division" role="status">
       if read_dollars(@entry.surplus) is some(surplus) and @member_count > 0 {
-        {describe_division(surplus, @member_count)}
+        {describe_division(surplus, @leftover, @member_count)}
+      } else if purpose == :next {
+        "Each member gets an equal share, on top of their savings."
       } else {
         "Each member starts with an equal share."
       }
     </p>
-    if purpose == :next { <CarryOver ledger={session.ledger}/> }
+    match purpose {
+      :next => <CarryOver ledger={session.ledger}/>
+      :details if session.ledger.carried_over() > 0 => <p class="muted">
+        "The surplus is new money alone. Changing it recuts the shares, and not anyone's savings."
+      </p>
+      :first if session.has_own_work => <p class="muted">"No savings carry over."</p>
+      else => {}
+    }
     if purpose != :details and session.has_own_work { <Farewell/> }
   </FormDialog>
 }
 
 view CarryOver(ledger: Ledger) {
   <p class="muted">
-    "The members, the unfunded requests and their objections carry over. "
-    "{dollars(ledger.unspent())} is unspent, so count that in if you want to share it out again."
+    "The surplus is new money alone, and may be $0. "
+    "Members keep what they have left as their savings, {dollars(ledger.unspent() - ledger.waiting())} in all. "
+    if ledger.waiting() > 0 {
+      "The {dollars(ledger.waiting())} that's waiting is added to the surplus for you. "
+    }
+    "The unfunded requests and their objections carry over too."
   </p>
 }
 

@@ -1,10 +1,11 @@
 import json
 import test_tabs { BrowserTab, css, open_tab }
 import ./example { example_meeting }
-import ./fixtures { january, small_meeting }
+import ./fixtures { cy, january, second_meeting, small_meeting }
 import ./moves { Name, likely_moves, play }
 import ./pages {
-  click_each, go_to, listed_under, on_the_floor, open_meeting, problem, raise_objection, seats,
+  click_each, go_to, kept, listed_under, on_the_floor, open_meeting, problem, raise_objection,
+  seats,
 }
 import ./session { Saved }
 
@@ -71,7 +72,8 @@ test "the next meeting shares out a new surplus, and an objection still holds" {
   tab.click("Hold for discussion")
   go_to(tab, "Funded")
   click_each(tab, ["Menu", "Begin the next meeting", "Download its minutes first"])
-  expect tab.downloads().size == 1 and tab.has_text(css("dialog"), " $150.01 is unspent")
+  expect tab.downloads().size == 1
+    and tab.has_text(css("dialog"), "as their savings, $149.99 in all.")
   tab.type("Surplus", "600")
   tab.click("Begin")
   expect seats(tab) == ["Ash $249.99 left", "Bo $250 left", "Cy $250 left"]
@@ -183,4 +185,64 @@ test "only the untouched example is replaced without a warning" {
   }
 
   expect tried.has("nothing") and tried.size >= 15
+}
+
+test "the next meeting takes new money alone, keeps savings over a reload, and can be undone" {
+  tab = open_meeting(small_meeting())
+  click_each(tab, ["Ash supports", "Bo supports", "Fund for $150.01"])
+  first = kept(tab)
+  click_each(tab, ["Menu", "Begin the next meeting"])
+  expect tab.texts(css("dialog .muted")) == [
+    "The surplus is new money alone, and may be $0. Members keep what they have left as their savings, $149.99 in all. The $0.02 that's waiting is added to the surplus for you. The unfunded requests and their objections carry over too.",
+  ]
+  tab.type("Surplus", "300.01")
+  expect tab.is_visible("$300.01 and $0.02 from the last meeting make 3 equal shares of $100.01.")
+  click_each(tab, ["Begin", "Undo"])
+  expect kept(tab) == first and seats(tab) == ["Ash $24.99 left", "Bo $25 left", "Cy $100 left"]
+
+  tab.click("Redo")
+  tab.reload()
+  expect seats(tab) == ["Ash $125 left", "Bo $125.01 left", "Cy $200.01 left"]
+  expect tab.texts(css(".surplus strong")) == ["$450.02"]
+}
+
+test "each dialog shares out just the money that its meeting would" {
+  var meeting = second_meeting()
+  meeting.remove_member(cy)
+  tab = open_meeting(meeting)
+  for (purpose, expected) in [
+    ("Meeting details", "$10 and $0.02 from the last meeting make 2 equal shares of $5.01."),
+    (
+      "Begin the next meeting",
+      "$10 and $100.01 from the last meeting make 2 equal shares of $55, with $0.01 that won't divide.",
+    ),
+  ] {
+    click_each(tab, ["Menu", purpose])
+    tab.type("Surplus", "10")
+    expect tab.texts(css(".division")) == [expected]
+    tab.click("Cancel")
+  }
+
+  click_each(tab, ["Menu", "Start from scratch"])
+  tab.type("Commune", "Acre")
+  tab.type("Surplus", "10")
+  enter_members(tab, "Ash, Bo")
+  expect tab.texts(css(".division, dialog .muted"))
+    == ["$10 makes 2 equal shares of $5.", "No savings carry over."]
+  tab.click("Begin")
+  expect tab.texts(css(".surplus strong")) == ["$10"]
+}
+
+test "a next meeting that would pass a billion dollars is refused, and changes nothing" {
+  tab = open_meeting(second_meeting())
+  click_each(tab, ["Menu", "Begin the next meeting"])
+  tab.type("Surplus", "$999,999,549.99")
+  tab.click("Begin")
+  expect kept(tab) == second_meeting()
+    and problem(tab) == [
+      "That surplus and everything that's carried over would come to more than a billion dollars.",
+    ]
+  tab.type("Surplus", "$999,999,549.98")
+  tab.click("Begin")
+  expect tab.texts(css(".surplus strong")) == ["$1,000,000,000"]
 }

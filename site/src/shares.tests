@@ -1,5 +1,5 @@
 import test_tabs { BrowserTab, css }
-import ./fixtures { ash, bo, canoe, kiln, small_meeting, support, wish }
+import ./fixtures { ash, bo, canoe, kiln, second_meeting, small_meeting, support, wish }
 import ./pages { click_each, go_to, open_meeting, problem }
 
 with test_tabs
@@ -73,4 +73,18 @@ test "a row's menu acts on its own member, after someone has left and the table 
   tab.type("Name", "Al")
   click_each(tab, ["Save", "Options for Cy", "Remove"])
   expect column(tab, ":is(.member, strong)") == ["Al", "$150.01", "Bo", "$150.01"]
+}
+
+test "a new member shares in the last meeting's odd cents, but not in anyone's savings" {
+  var meeting = second_meeting()
+  meeting.set_details("Elm Farm", meeting.date, 299_98)
+  tab = open_meeting(meeting)
+  go_to(tab, "Shares")
+  tab.click("Add a member")
+  expect tab.is_visible(
+    "Every share would go from $100 to $75. The others keep their savings, and a new member has none."
+  )
+  tab.type("Name", "Di")
+  tab.click("Save")
+  expect column(tab, "strong") == ["$99.99", "$100.00", "$175.00", "$75.00"]
 }

@@ -29,13 +29,15 @@ pub fn sentence(typed: Str) -> Text {
 }
 
 pub fn describe_shares(ledger: Ledger) -> Text {
-  describe_division(ledger.surplus, ledger.roster.members.size)
+  describe_division(ledger.surplus, ledger.leftover, ledger.roster.members.size)
 }
 
-pub fn describe_division(surplus: Int, members: Int) -> Text {
-  (share, odd_cents) = (surplus / members, surplus % members)
+// `leftover` waited from the last meeting, and is shared out with the surplus.
+pub fn describe_division(surplus: Int, leftover: Int, members: Int) -> Text {
+  (share, odd_cents) = ((surplus + leftover) / members, (surplus + leftover) % members)
+  source = if leftover == 0 { "{dollars(surplus)} makes" } else { "{dollars(surplus)} and {dollars(leftover)} from the last meeting make" }
   remainder = if odd_cents == 0 { "" } else { ", with {dollars(odd_cents)} that won't divide" }
-  "{dollars(surplus)} makes {members.with_noun("share", "equal shares")} of {dollars(share)}{remainder}."
+  "{source} {members.with_noun("share", "equal shares")} of {dollars(share)}{remainder}."
 }
 
 pub fn describe_resolution(resolution: Resolution, roster: Roster) -> Text {
