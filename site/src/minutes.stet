@@ -6,7 +6,8 @@ import ./money { dollars }
 import ./request { Request }
 import ./roster { Roster }
 import ./wording {
-  contributions, describe_resolution, describe_shares, listed, names_with, sentence, stance_phrase,
+  contributions, describe_resolution, describe_shares, describe_waiting, listed, names_with,
+  sentence, stance_phrase,
 }
 
 pub data Entry { headline: Text, details: List<Text> = [] }
@@ -34,9 +35,21 @@ pub fn write_minutes(meeting: Meeting, date: Str) -> Minutes {
   Minutes {
     title: "{meeting.commune}: minutes of the surplus meeting",
     date,
-    opening: "{describe_shares(ledger)} Of the surplus, {dollars(ledger.total_spent())} is spent and {dollars(ledger.unspent())} is left.",
+    opening: describe_money(ledger),
     sections: sections.filter(section => not section.entries.is_empty()),
   }
+}
+
+fn describe_money(ledger: Ledger) -> Text {
+  whole = if ledger.carried_over() == 0 {
+    "the surplus"
+  } else {
+    "{dollars(ledger.total())}, counting all that was carried over"
+  }
+
+  var text = "{describe_shares(ledger)} Of {whole}, {dollars(ledger.total_spent())} is spent and {dollars(ledger.unspent())} is left."
+  if describe_waiting(ledger) is some(waiting) { text.add(" {waiting}") }
+  text
 }
 
 pub fn Minutes.as_text(self) -> Text {
@@ -130,5 +143,8 @@ fn concern_entries(meeting: Meeting) -> List<Entry> {
 fn balance_entries(ledger: Ledger) -> List<Entry> {
   ledger.roster.members.map((member, name) => Entry {
     headline: "{name}: {dollars(ledger.left(member))}",
+    details: [
+      "Savings {dollars(ledger.savings_of(member))}, share {dollars(ledger.share())}, paid {dollars(ledger.paid_by(member))}.",
+    ],
   })
 }

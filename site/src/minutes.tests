@@ -1,4 +1,6 @@
-import ./fixtures { ash, bo, canoe, cy, kiln, object, sauna, small_meeting, support, wish }
+import ./fixtures {
+  ash, bo, canoe, cy, kiln, object, sauna, second_meeting, small_meeting, support, wish,
+}
 import ./money { read_dollars }
 import ./moves { likely_moves, play }
 import ./request { Position, Version, Wish }
@@ -28,7 +30,7 @@ test "the minutes give every kind of decision, and then how things stand" {
     Elm Farm: minutes of the surplus meeting
     January 8, 2027
 
-    $300.02 makes 3 equal shares of $100, with $0.02 that won't divide. Of the surplus, $120 is spent and $180.02 is left.
+    $300.02 makes 3 equal shares of $100, with $0.02 that won't divide. Of the surplus, $120 is spent and $180.02 is left. Waiting for the next meeting: the odd $0.02.
 
     What was decided
     1. Funded: Canoe, $150.01
@@ -64,10 +66,30 @@ test "the minutes give every kind of decision, and then how things stand" {
 
     What each member has left
     - Ash: $75.01
+      Savings $0, share $100, paid $24.99.
     - Bo: $100
+      Savings $0, share $100, paid $0.
     - Cy: $4.99
+      Savings $0, share $100, paid $95.01.
 
     """
+}
+
+test "the minutes count what was carried over" {
+  var meeting = second_meeting()
+  meeting.support_from_rest(sauna)
+  meeting.fund(sauna)
+  minutes = write_minutes(meeting, "")
+  expect minutes.opening
+    == "$300.01 and $0.02 from the last meeting make 3 equal shares of $100.01. Of $450.02, counting all that was carried over, $400 is spent and $50.02 is left."
+  expect lines_under(minutes.as_text(), "What each member has left") == [
+    "- Ash: $0",
+    "Savings $24.99, share $100.01, paid $125.",
+    "- Bo: $0",
+    "Savings $25, share $100.01, paid $125.01.",
+    "- Cy: $50.02",
+    "Savings $100, share $100.01, paid $149.99.",
+  ]
 }
 
 test "a change to the shares is in the minutes once anything has been decided" {
@@ -111,9 +133,20 @@ fn expect_minutes_add_up(meeting: Meeting) {
 
   share = (meeting.ledger.surplus + meeting.ledger.leftover) / meeting.ledger.roster.members.size
   expect lines_under(text, "What each member has left")
-    == meeting.ledger.roster.members.map((member, name) => {
-      "- {name}: {dollars(meeting.ledger.savings_of(member) + share - (paid.get(name) else 0))}"
+    == meeting.ledger.roster.members.keys().flat_map(member => {
+      name = meeting.name_of(member)
+      (savings, spent) = (meeting.ledger.savings_of(member), paid.get(name) else 0)
+      [
+        "- {name}: {dollars(savings + share - spent)}",
+        "Savings {dollars(savings)}, share {dollars(share)}, paid {dollars(spent)}.",
+      ]
     })
+
+  // Whatever is neither spent nor left to a member is said to be waiting.
+  left = lines_under(text, "What each member has left").filter(line => line.starts_with("- "))
+  waiting = text.lines()[3].cut_text("Waiting for the next meeting: ").1 else "$0."
+  expect amount_in(waiting[..waiting.size - 1].replace(" in all", ""))
+    == meeting.ledger.total() - left.sum(amount_in) - paid.values().sum()
 
   expect lines_under(text, "Funded requests").sum(amount_in) == paid.values().sum()
 }

@@ -14,7 +14,11 @@ test "the minutes follow the meeting, and can be copied and downloaded" {
     "Funded: Canoe, $150.01", "Supported by Ash and Cy.", "Paid: Ash $75.01 and Cy $75.",
     "Held: Kiln, $90", "Bo objects: Smoke.",
   ]
-  expect tab.texts(css("section:last-child li")) == ["Ash: $24.99", "Bo: $100", "Cy: $25"]
+  expect tab.texts(css("section:last-child p")) == [
+    "Ash: $24.99", "Savings $0, share $100, paid $75.01.",
+    "Bo: $100", "Savings $0, share $100, paid $0.",
+    "Cy: $25", "Savings $0, share $100, paid $75.",
+  ]
 
   click_each(tab, ["Copy", "Download"])
   expect (tab.copied() else "").starts_with(

@@ -1,5 +1,5 @@
 .shares {
-  max-width: 60rem;
+  max-width: 68rem;
   margin-inline: auto;
 }
 

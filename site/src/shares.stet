@@ -1,4 +1,4 @@
-// Each member's share: what they've paid for, and what they have left.
+// Each member's account: their savings and share, what they've paid for, and what they have left.
 import fields
 import icons { Icon }
 import extra/data_table
@@ -9,9 +9,18 @@ import ./member_form { ask_for_member, ask_to_rename }
 import ./money { dollars, exact_dollars }
 import ./session
 import ./split { MemberId }
-import ./wording { describe_shares, listed }
+import ./wording { describe_shares, describe_waiting, listed }
 
-data Account { member: MemberId, name: Text, bought: Text, paid: Int, left: Int }
+data Account {
+  member: MemberId,
+  name: Text,
+  bought: Text,
+  savings: Int,
+  share: Int,
+  paid: Int,
+  left: Int,
+}
+
 Account is fields.Fields
 
 fn accounts(ledger: Ledger) -> List<Account> {
@@ -23,6 +32,8 @@ fn accounts(ledger: Ledger) -> List<Account> {
         .filter(purchase => purchase.paid_by(member) > 0)
         .map(purchase => "{purchase.request.title()} ({dollars(purchase.paid_by(member))})")
     ),
+    savings: ledger.savings_of(member),
+    share: ledger.share(),
     paid: ledger.paid_by(member),
     left: ledger.left(member),
   })
@@ -32,6 +43,8 @@ pub view Shares() {
   live columns = [
     data_table.column("name", "Member", width: 180),
     data_table.column("bought", "Helped to buy", sortable: false),
+    data_table.column("savings", "Savings", width: 120, numeric: true),
+    data_table.column("share", "Share", sortable: false, width: 120, numeric: true),
     data_table.column("paid", "Paid", width: 120, numeric: true),
     data_table.column("left", "Left", width: 120, numeric: true),
     data_table.actions_column("Options"),
@@ -48,6 +61,7 @@ pub view Shares() {
       <div>
         <h2>"Members and their shares"</h2>
         <p>{describe_shares(session.ledger)}</p>
+        if describe_waiting(session.ledger) is some(waiting) { <p>{waiting}</p> }
       </div>
       <button on.click={ask_for_member()}><Icon name={icons.user_plus}/>"Add a member"</button>
     </header>
@@ -64,6 +78,8 @@ view Cell(account: Account, field: Str) {
     </span>
     "bought" if account.bought.is_empty() => <span class="muted">"Nothing yet"</span>
     "bought" => <span class="bought">{account.bought}</span>
+    "savings" => "{exact_dollars(account.savings)}"
+    "share" => "{exact_dollars(account.share)}"
     "paid" => "{exact_dollars(account.paid)}"
     "left" => <strong>{exact_dollars(account.left)}</strong>
     else => <MemberMenu member={account.member} name={account.name}/>

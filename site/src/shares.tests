@@ -1,5 +1,5 @@
 import test_tabs { BrowserTab, css }
-import ./fixtures { ash, bo, canoe, kiln, second_meeting, small_meeting, support, wish }
+import ./fixtures { ash, bo, canoe, cy, kiln, second_meeting, small_meeting, support, wish }
 import ./pages { click_each, go_to, open_meeting, problem }
 
 with test_tabs
@@ -30,7 +30,7 @@ test "the table shows what each member paid for and has left, and sorts by amoun
   expect tab.is_visible("$300.02 makes 3 equal shares of $100, with $0.02 that won't divide.")
   expect column(tab, ":is(.bought, .muted)")
     == ["Canoe ($30.01)", "Canoe ($30) and Kiln ($40)", "Nothing yet"]
-  expect column(tab, "td:nth-child(3)") == ["$30.01", "$70.00", "$0.00"]
+  expect column(tab, "td:nth-child(5)") == ["$30.01", "$70.00", "$0.00"]
   expect column(tab, "strong") == ["$69.99", "$30.00", "$100.00"]
   expect tab.attribute(css("[aria-rowindex='3'] .keeping"), "style") == "height: 30%;"
   tab.click(css("th button", text: "Left"))
@@ -87,4 +87,27 @@ test "a new member shares in the last meeting's odd cents, but not in anyone's s
   tab.type("Name", "Di")
   tab.click("Save")
   expect column(tab, "strong") == ["$99.99", "$100.00", "$175.00", "$75.00"]
+}
+
+test "the table gives each member's savings, share, payments and what's left, and what's waiting" {
+  var meeting = second_meeting()
+  meeting.remove_member(cy)
+  support(edit meeting, kiln, [bo])
+  meeting.fund(kiln)
+  tab = open_meeting(meeting)
+  go_to(tab, "Shares")
+  expect tab.texts(css("th:nth-child(n+3):nth-child(-n+6)")) == ["Savings", "Share", "Paid", "Left"]
+  for (place, amounts) in [
+    (3, ["$24.99", "$25.00"]),
+    (4, ["$150.01", "$150.01"]),
+    (5, ["$0.00", "$90.00"]),
+    (6, ["$175.00", "$85.01"]),
+  ] {
+    expect column(tab, "td:nth-child({place})").join(" ") == amounts.join(" ")
+  }
+
+  expect tab.texts(css(".screen-heading p")) == [
+    "$300.01 and $0.02 from the last meeting make 2 equal shares of $150.01, with $0.01 that won't divide.",
+    "Waiting for the next meeting: Cy's savings of $100 and the odd $0.01, or $100.01 in all.",
+  ]
 }

@@ -40,6 +40,18 @@ pub fn describe_division(surplus: Int, leftover: Int, members: Int) -> Text {
   "{source} {members.with_noun("share", "equal shares")} of {dollars(share)}{remainder}."
 }
 
+// Says what's waiting for the next meeting, and whose it was, unless nothing is.
+pub fn describe_waiting(ledger: Ledger) -> Text? {
+  var parts = ledger.savings
+    .filter((member, amount) => amount > 0 and not ledger.roster.members.has(member))
+    .map((member, amount) => "{ledger.roster.name_of(member)}'s savings of {dollars(amount)}")
+  if ledger.odd_cents() > 0 { parts.push("the odd {dollars(ledger.odd_cents())}") }
+  if parts.is_empty() { return none }
+
+  total = if parts.size == 1 { "" } else { ", or {dollars(ledger.waiting())} in all" }
+  "Waiting for the next meeting: {listed(parts)}{total}."
+}
+
 pub fn describe_resolution(resolution: Resolution, roster: Roster) -> Text {
   choice = if resolution.now_supports { "gave their support" } else { "stood aside" }
   var text = "{roster.name_of(resolution.member)} lifted their objection, and {choice}."
