@@ -22,16 +22,18 @@ pub view Agenda() {
 }
 
 view Surplus() {
-  live surplus = session.ledger.surplus
+  live total = session.ledger.total()
   live unspent = session.ledger.unspent()
+  live savings = session.roster.members.keys().sum(member => session.ledger.savings_of(member))
 
   <section class="surplus" aria-label="The surplus">
-    <p><strong>{dollars(@unspent)}</strong> " unspent of {dollars(@surplus)}"</p>
+    <p><strong>{dollars(@unspent)}</strong> " unspent of {dollars(@total)}"</p>
     <div class="meter" aria-hidden="true">
-      <div style.width="{percent(@unspent, @surplus)}%"></div>
+      <div style.width="{percent(@unspent, @total)}%"></div>
     </div>
     <p class="muted">
       "{session.roster.members.size.with_noun("share", "equal shares")} of {dollars(session.ledger.share())}"
+      if @savings > 0 { ", and {dollars(@savings)} of savings" }
     </p>
   </section>
 }

@@ -1,6 +1,6 @@
 import test_tabs { BrowserTab, css }
-import ./fixtures { small_meeting }
-import ./pages { click_each, on_the_floor, open_meeting, seats, verdict }
+import ./fixtures { cy, second_meeting, small_meeting }
+import ./pages { click_each, go_to, on_the_floor, open_meeting, seats, verdict }
 
 with test_tabs
 
@@ -54,4 +54,37 @@ test "a double click decides one request, and not two" {
   tab = open_meeting(small_meeting())
   tab.double_click("Set aside")
   expect on_the_floor(tab) == ["Kiln", "$90"]
+}
+
+fn heights(tab: BrowserTab, layer: Str) -> List<Text> {
+  List.filled_by(
+    tab.count(css(".seat")),
+    at => tab.attribute(css(".seat:nth-child({at + 1}) {layer}"), "style") else "",
+  )
+}
+
+test "jars are all to one scale, on which the member who started with most is full" {
+  tab = open_meeting(second_meeting())
+  expect heights(tab, ".keeping") == ["height: 62.4%;", "height: 62.5%;", "height: 100%;"]
+  expect tab.texts(css(".surplus p"))
+    == ["$450.02 unspent of $450.02", "3 equal shares of $100.01, and $149.99 of savings"]
+  expect tab.attribute(css(".meter div"), "style") == "width: 100%;"
+
+  tab.click("Cy supports")
+  expect heights(tab, ".paying") == ["height: 0%;", "height: 0%;", "height: 44.9%;"]
+  tab.click("Fund for $90")
+  expect heights(tab, ".keeping") == ["height: 62.4%;", "height: 62.5%;", "height: 55%;"]
+  expect tab.attribute(css(".meter div"), "style") == "width: 80%;"
+  go_to(tab, "Shares")
+  expect tab.attribute(css("[aria-rowindex='4'] .keeping"), "style") == "height: 55%;"
+}
+
+test "jars show savings when the shares are nothing, and a leaver doesn't set their scale" {
+  var meeting = second_meeting()
+  meeting.begin_next(meeting.date, 0)
+  meeting.remove_member(cy)
+  tab = open_meeting(meeting)
+  expect heights(tab, ".keeping") == ["height: 99.9%;", "height: 100%;"]
+  expect tab.texts(css(".surplus p"))
+    == ["$450.02 unspent of $450.02", "2 equal shares of $0, and $250.01 of savings"]
 }

@@ -9,12 +9,17 @@ import ./wording { contributions }
 
 pub view Funded() {
   live purchases = session.ledger.purchases
+  live scale = if session.full_jar == session.ledger.share() {
+    "a whole share"
+  } else {
+    "{dollars(session.full_jar)}, the most that anyone started with"
+  }
 
   <header class="screen-heading">
     <h2>"Funded requests"</h2>
     if not @purchases.is_empty() {
       <p>
-        "{@purchases.size.with_noun("purchase", "purchases")}, for {dollars(session.ledger.total_spent())} in all. A full bar is a whole share."
+        "{@purchases.size.with_noun("purchase", "purchases")}, for {dollars(session.ledger.total_spent())} in all. A full bar is {@scale}."
       </p>
     }
   </header>
@@ -44,7 +49,7 @@ view Receipt(purchase: Purchase) {
         <li>
           <span>{session.roster.name_of(member)}</span>
           <div class="bar" aria-hidden="true">
-            <div style.width="{percent(payment.amount, session.ledger.share())}%"></div>
+            <div style.width="{percent(payment.amount, session.full_jar)}%"></div>
           </div>
           <span>{exact_dollars(payment.amount)}</span>
         </li>

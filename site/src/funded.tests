@@ -1,5 +1,5 @@
 import test_tabs { BrowserTab, css, wait }
-import ./fixtures { ash, bo, canoe, cy, kiln, small_meeting, support }
+import ./fixtures { ash, bo, canoe, cy, kiln, sauna, second_meeting, small_meeting, support }
 import ./pages { click_each, go_to, listed_under, open_meeting, seats }
 
 with test_tabs
@@ -68,4 +68,17 @@ test "with no purchases, the screen says so" {
   tab = open_meeting(small_meeting())
   go_to(tab, "Funded")
   expect tab.is_visible("Nothing has been funded yet, so every share is whole.")
+}
+
+test "a payment of more than a share fits in its bar" {
+  var meeting = second_meeting()
+  meeting.support_from_rest(sauna)
+  meeting.fund(sauna)
+  tab = open_meeting(meeting)
+  go_to(tab, "Funded")
+  expect receipts(tab) == ["Sauna $400.00", "Ash $125.00", "Bo $125.01", "Cy $149.99"]
+  expect tab.is_visible(
+    "1 purchase, for $400 in all. A full bar is $200.01, the most that anyone started with."
+  )
+  expect tab.attribute(css(".receipt li:last-child .bar div"), "style") == "width: 74.9%;"
 }

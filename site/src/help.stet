@@ -37,6 +37,10 @@ pub view HelpDialog() {
           <li>
             <strong>"Withdrawing a purchase "</strong>"returns exactly what each member put in."
           </li>
+          <li>
+            <strong>"What you don't spend stays yours, "</strong>
+            "on top of your share at the next meeting. A full jar is the most that anyone started with."
+          </li>
         </ul>
         <h3>"Keys"</h3>
         <p>
@@ -55,5 +59,5 @@ pub view HelpDialog() {
 }
 
 view Sample(left: Int, paying: Int, caption: Str) {
-  <div class="sample"><Jar share={100} left={left} paying={paying}/>{caption}</div>
+  <div class="sample"><Jar holds={100} left={left} paying={paying}/>{caption}</div>
 }

@@ -173,6 +173,15 @@ pub fn Ledger.left(self, member: MemberId) -> Cents {
   @savings_of(member) + @share() - @paid_by(member)
 }
 
+// The most that any member has had to spend in this meeting. Jars and bars are drawn to this scale.
+pub fn Ledger.largest_start(self) -> Int {
+  claim every member, _ in @roster.members { balance(self, member) + spent(@purchases, member) <= result }
+  claim any member, _ in @roster.members { balance(self, member) + spent(@purchases, member) == result }
+
+  most_saved = @roster.members.keys().map(member => @savings_of(member)).max()
+  @share() + (most_saved else panic("a meeting has a member"))
+}
+
 // What the purchases cost, which is just what the members have paid between them.
 pub fn Ledger.total_spent(self) -> Int {
   claim result == @roster.members.keys().sum(member => spent(@purchases, member))

@@ -69,7 +69,7 @@ pub view Seat(request: Request, member: MemberId, paying: Int?) {
     data-stance={@current}
     on.keydown={press(event)}
   >
-    <Jar share={session.ledger.share()} left={@left} paying={paying else 0}/>
+    <Jar holds={session.full_jar} left={@left} paying={paying else 0}/>
     <div class="who">
       <h3>{@name}</h3>
       <p class="left">"{dollars(@left)} left"</p>

@@ -32,6 +32,7 @@ pub live is_unreadable = @store.is_unreadable or (@store.found is none and @earl
 pub live meeting = @store.value.meeting
 pub live ledger = @meeting.ledger
 pub live roster = @ledger.roster
+pub live full_jar = @ledger.largest_start()
 
 // Someone who renames the example has made it their own.
 pub live is_example = @store.value.is_example and @meeting.commune == example_commune

@@ -74,7 +74,7 @@ pub view Shares() {
 view Cell(account: Account, field: Str) {
   match field {
     "name" => <span class="member">
-      <Jar share={session.ledger.share()} left={account.left}/>{account.name}
+      <Jar holds={session.full_jar} left={account.left}/>{account.name}
     </span>
     "bought" if account.bought.is_empty() => <span class="muted">"Nothing yet"</span>
     "bought" => <span class="bought">{account.bought}</span>

@@ -14,7 +14,7 @@ import ./setup { Purpose, ask_to_set_up }
 pub view TopBar() {
   <header>
     <div class="name">
-      <Jar share={3} left={2}/>
+      <Jar holds={3} left={2}/>
       <hgroup>
         <h1>{session.meeting.commune}</h1>
         <p>"The common surplus · {locale.date(session.meeting.date)}"</p>
