@@ -39,7 +39,7 @@ view Surplus() {
 }
 
 view EmptyFloor() {
-  live has_begun = not session.meeting.events.is_empty()
+  live has_begun = session.meeting.has_decided_anything()
 
   <section class="empty-floor" aria-label="On the floor">
     <h2>

@@ -39,6 +39,7 @@ pub type Event =
   | dropped(Request)
   | resolved(Resolution)
   | shares_changed(before: Cents, after: Cents)
+  | removed(MemberId)
 
 // `requests` has those that aren't funded, in the order of the queue. The ledger has the others.
 pub type Meeting {
@@ -177,6 +178,9 @@ pub fn Meeting.is_held(self, id: RequestId) -> Bool {
 pub fn Meeting.is_funded(self, id: RequestId) -> Bool {
   @ledger.purchases.any(purchase => purchase.request.id == id)
 }
+
+// A removal is always in the record, even while the meeting is only being set up.
+pub fn Meeting.has_decided_anything(self) -> Bool { @events.any(event => event is not :removed(_)) }
 
 fn Meeting.place_of(self, id: RequestId) -> Size {
   @requests.find_where(request => request.id == id) else fail Refusal.gone
@@ -499,17 +503,25 @@ pub fn Meeting.remove_member(edit self, member: MemberId) {
     other == member or @ledger.roster.members.get(other) == before.get(other)
   }
 
+  // The record says who it was.
+  claim if succeeds {
+    @events.get(old @events.size) is some(:removed(leaver))
+      and leaver == member
+      and @name_of(member) == before[member]
+  }
+
   if @requests.any(request => request.stance_of(member) == :objects) { fail Refusal.has_objection }
   share = @ledger.share()
   @ledger.remove_member(member)
   for edit request in @requests { request.mark(member, none) }
+  @events.push(:removed(member))
   @record_change_from(share)
 }
 
 // Until something has been decided, a change to the shares is only part of setting up.
 fn Meeting.record_change_from(edit self, before: Cents) {
   after = @ledger.share()
-  if after != before and not @events.is_empty() { @events.push(:shares_changed(before, after)) }
+  if after != before and @has_decided_anything() { @events.push(:shares_changed(before, after)) }
 }
 
 // Everyone keeps what they have left, and gets an equal share on top. Requests that weren't funded

@@ -6,8 +6,8 @@ import ./money { dollars }
 import ./request { Request }
 import ./roster { Roster }
 import ./wording {
-  contributions, describe_resolution, describe_shares, describe_waiting, listed, names_with,
-  sentence, stance_phrase,
+  contributions, describe_leavers_savings, describe_resolution, describe_shares, describe_waiting,
+  listed, names_with, sentence, stance_phrase,
 }
 
 pub data Entry { headline: Text, details: List<Text> = [] }
@@ -20,7 +20,7 @@ pub fn write_minutes(meeting: Meeting, date: Str) -> Minutes {
   sections: List<Section> = [
     Section {
       heading: "What was decided",
-      entries: meeting.events.map(event => describe_event(event, ledger.roster)),
+      entries: meeting.events.map(event => describe_event(event, ledger)),
       is_numbered: true,
     },
     Section { heading: "Funded requests", entries: funded_entries(ledger) },
@@ -68,14 +68,17 @@ pub fn Minutes.as_text(self) -> Text {
 
 // Names the step from one meeting to the other, by the line that it added to the minutes.
 pub fn describe_change(before: Meeting, after: Meeting) -> Text {
-  if after.events.last() is some(event) and after.events == before.events + [event] {
-    "“{describe_event(event, after.ledger.roster).headline}”"
+  added = after.events[min(before.events.size, after.events.size)..]
+  is_one_step = added is [_] | [:removed(_), :shares_changed(..)]
+  if is_one_step and after.events == before.events + added {
+    "“{describe_event(added[0], after.ledger).headline}”"
   } else {
     "the last change"
   }
 }
 
-fn describe_event(event: Event, roster: Roster) -> Entry {
+fn describe_event(event: Event, ledger: Ledger) -> Entry {
+  roster = ledger.roster
   match event {
     :funded(purchase) => Entry {
       headline: "Funded: {priced(purchase.request)}",
@@ -94,6 +97,10 @@ fn describe_event(event: Event, roster: Roster) -> Entry {
     }
     :shares_changed(before, after) => Entry {
       headline: "Each share changed from {dollars(before)} to {dollars(after)}",
+    }
+    :removed(member) => Entry {
+      headline: "Removed: {roster.name_of(member)}",
+      details: [describe_leavers_savings(ledger, member)],
     }
   }
 }

@@ -101,6 +101,25 @@ test "a change to the shares is in the minutes once anything has been decided" {
     == ["Set aside: Canoe, $150.01", "Each share changed from $75 to $60"]
 }
 
+test "the minutes name whoever is removed, with their savings, even before the first decision" {
+  var meeting = second_meeting()
+  meeting.remove_member(cy)
+  meeting.add_member("Di")
+  meeting.put_off(kiln)
+  before = copy meeting
+  meeting.remove_member(3)
+  expect lines_under(write_minutes(meeting, "").as_text(), "What was decided") == [
+    "1. Removed: Cy",
+    "Their savings of $100 can't be spent in this meeting, and will be added to the next surplus.",
+    "2. Set aside: Kiln, $90",
+    "3. Removed: Di",
+    "They have no savings.",
+    "4. Each share changed from $100.01 to $150.01",
+  ]
+  expect describe_change(before, meeting) == "“Removed: Di”"
+  expect describe_change(meeting, before) == "the last change"
+}
+
 fn lines_under(text: Str, heading: Str) -> List<Text> {
   section = text.cut_text("\n{heading}\n").1 else return []
   section.cut_text("\n\n").0.lines().map(line => Text(line.trim()))
@@ -160,11 +179,17 @@ fn expect_minutes_list_objections(meeting: Meeting) {
   })
 }
 
-test "the minutes of any meeting add up, and list every objection" (seed: u32) {
-  var meeting = small_meeting()
+test "the minutes of any meeting add up, and list every objection and leaver" (seed: u32) {
+  var meeting = small_meeting(), leavers = List<Text>()
   for at, move in likely_moves(seed, 100) {
+    names = copy meeting.ledger.roster.members
     play(edit meeting, move) catch _ { continue }
+    if move is :remove_member(member) { leavers.push(names[member]) }
+    if move is :begin_next(_) { leavers.clear() }
     if at % 10 == 0 {
+      decided = lines_under(write_minutes(meeting, "").as_text(), "What was decided")
+      expect decided.filter_map(line => line.cut_text(". Removed: ").1.map(name => Text(name)))
+        == leavers
       expect_minutes_add_up(meeting)
       expect_minutes_list_objections(meeting)
     }

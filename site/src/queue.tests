@@ -1,5 +1,6 @@
 import test_tabs { css }
-import ./fixtures { small_meeting }
+import ./fixtures { bo, january, small_meeting }
+import ./meeting { Meeting }
 import ./pages {
   click_each, listed_under, on_the_floor, open_meeting, problem, raise_objection, seats,
 }
@@ -126,4 +127,10 @@ test "of the edits that don't raise the price, only a new title asks the support
   tab.click("Save")
   expect on_the_floor(tab) == ["Television", "$140"]
   expect seats(tab) == ["Ash $100 left", "Bo $100 left", "Cy $100 left stands aside"]
+}
+
+test "a meeting that has only removed a member still asks for its first request" {
+  var meeting = Meeting("Elm Farm", january(8), 30_000, ["Ash", "Bo"])
+  meeting.remove_member(bo)
+  expect open_meeting(meeting).is_visible("Add the first request")
 }

@@ -5,6 +5,7 @@ import ./money { dollars }
 import ./purchase { Purchase }
 import ./request { Request, Stance }
 import ./roster { Roster }
+import ./split { MemberId }
 
 pub table stance_phrase(stance: Stance) -> Str {
   :supports     => "supports"
@@ -50,6 +51,12 @@ pub fn describe_waiting(ledger: Ledger) -> Text? {
 
   total = if parts.size == 1 { "" } else { ", or {dollars(ledger.waiting())} in all" }
   "Waiting for the next meeting: {listed(parts)}{total}."
+}
+
+pub fn describe_leavers_savings(ledger: Ledger, member: MemberId) -> Text {
+  savings = ledger.savings_of(member)
+  if savings == 0 { return "They have no savings." }
+  "Their savings of {dollars(savings)} can't be spent in this meeting, and will be added to the next surplus."
 }
 
 pub fn describe_resolution(resolution: Resolution, roster: Roster) -> Text {
