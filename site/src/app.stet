@@ -39,6 +39,8 @@ claim never uses Meeting.resolve except [concern_forms.ResolutionForm]
 claim never uses Meeting.drop except [queue.remove]
 claim never uses Meeting.fund except [decision.Decision, example_meeting]
 claim before Meeting.withdraw(_, _) { dialog.confirm returned true }
+claim never uses Meeting.remove_member except [shares.remove]
+claim before shares.carry_out_removal(_, _) { dialog.confirm returned true }
 claim never uses Meeting.new except [setup.carry_out, example_meeting]
 claim never uses Meeting.begin_next except [setup.carry_out]
 claim never uses session.replace except [backup.open_file, setup.carry_out]
@@ -52,7 +54,6 @@ claim never uses session.change except [
   queue.reorder,
   queue.remove,
   queue.take_up,
-  shares.remove,
 ]
 
 view Page() {

@@ -1,6 +1,8 @@
 import test_tabs { css, open_tab }
 import ./fixtures { small_meeting }
-import ./pages { click_each, go_to, on_the_floor, open_meeting, problem, raise_objection, seats }
+import ./pages {
+  click_each, go_to, keep, kept, on_the_floor, open_meeting, problem, raise_objection, seats,
+}
 
 with test_tabs
 
@@ -144,4 +146,21 @@ test "a meeting that an earlier release kept is carried on" {
   click_each(tab, ["Ash supports", "Bo supports", "Undo"])
   tab.reload()
   expect seats(tab) == ["Ash $100 left supports", "Bo $100 left", "Cy $100 left"]
+}
+
+test "a yes to removing a member is refused if another tab has changed what becomes of their money" {
+  laptop = open_meeting(small_meeting())
+  go_to(laptop, "Shares")
+  click_each(laptop, ["Options for Cy", "Remove"])
+  var changed = small_meeting()
+  if each(true, false) {
+    changed.begin_next(changed.date, 30_000)  // The shares are the same, but Cy now has savings.
+  } else {
+    changed.add_member("Di")
+  }
+
+  keep(laptop, changed)
+  laptop.click("Remove them")
+  expect kept(laptop) == changed
+  expect laptop.is_visible("That has changed since it was shown, so nothing was done.")
 }

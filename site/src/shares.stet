@@ -2,14 +2,17 @@
 import fields
 import icons { Icon }
 import extra/data_table
+import widgets/dialog
 import widgets/menus
+import widgets/toasts
 import ./jar { Jar }
 import ./ledger { Ledger }
 import ./member_form { ask_for_member, ask_to_rename }
 import ./money { dollars, exact_dollars }
 import ./session
+import ./snapshot { Snapshot }
 import ./split { MemberId }
-import ./wording { describe_shares, describe_waiting, listed }
+import ./wording { describe_leavers_savings, describe_shares, describe_waiting, listed }
 
 data Account {
   member: MemberId,
@@ -86,7 +89,31 @@ view Cell(account: Account, field: Str) {
   }
 }
 
-fn remove(member: MemberId) { session.change(it => it.remove_member(member)) }
+action remove(member: MemberId) {
+  skip if running
+
+  // It's tried on a copy first, so that nobody is asked about a removal that the rules refuse.
+  shown = session.snapshot(:leaver(member))
+  var after = copy shown.meeting
+  after.remove_member(member) catch refusal {
+    toasts.show(refusal.message, kind: :error)
+    return
+  }
+
+  ledger = shown.meeting.ledger
+  is_sure = await dialog.confirm(
+    "Remove {after.name_of(member)}?",
+    detail: "Their share is divided among the others, so each share goes from {dollars(ledger.share())} to {dollars(after.ledger.share())}. {describe_leavers_savings(ledger, member)} The minutes will name them.",
+    accept: "Remove them",
+  )
+  if is_sure { carry_out_removal(member, shown) }
+}
+
+fn carry_out_removal(member: MemberId, shown: Snapshot) {
+  if session.attempt(shown, it => it.remove_member(member)) is some(problem) {
+    toasts.show(problem, kind: :error)
+  }
+}
 
 view MemberMenu(member: MemberId, name: Str) {
   <menus.Menu class="ghost icon small" aria-label="Options for {name}">

@@ -1,6 +1,6 @@
 import test_tabs { BrowserTab, css }
 import ./fixtures { ash, bo, canoe, cy, kiln, second_meeting, small_meeting, support, wish }
-import ./pages { click_each, go_to, open_meeting, problem }
+import ./pages { click_each, go_to, kept, open_meeting, problem }
 
 with test_tabs
 
@@ -58,7 +58,7 @@ test "a member can be renamed, and removed if they've paid nothing" {
   expect tab.is_visible(
     "They've helped pay for a purchase, so they keep their share until the next meeting."
   )
-  click_each(tab, ["Options for Cy", "Remove"])
+  click_each(tab, ["Options for Cy", "Remove", "Remove them"])
   expect column(tab, ":is(.member, strong)") == ["Ash", "$120.00", "Bodhi", "$80.01"]
 }
 
@@ -71,7 +71,7 @@ test "a row's menu acts on its own member, after someone has left and the table 
   tab.click(css("th button", text: "Member"))
   click_each(tab, ["Options for Abe", "Rename"])
   tab.type("Name", "Al")
-  click_each(tab, ["Save", "Options for Cy", "Remove"])
+  click_each(tab, ["Save", "Options for Cy", "Remove", "Remove them"])
   expect column(tab, ":is(.member, strong)") == ["Al", "$150.01", "Bo", "$150.01"]
 }
 
@@ -110,4 +110,30 @@ test "the table gives each member's savings, share, payments and what's left, an
     "$300.01 and $0.02 from the last meeting make 2 equal shares of $150.01, with $0.01 that won't divide.",
     "Waiting for the next meeting: Cy's savings of $100 and the odd $0.01, or $100.01 in all.",
   ]
+}
+
+test "removing a member asks first, and says what happens to their money" {
+  tab = open_meeting(second_meeting())
+  go_to(tab, "Shares")
+  click_each(tab, ["Options for Cy", "Remove"])
+  expect tab.is_visible("Remove Cy?")
+    and tab.is_visible(
+      "Their share is divided among the others, so each share goes from $100.01 to $150.01. Their savings of $100 can't be spent in this meeting, and will be added to the next surplus. The minutes will name them."
+    )
+  tab.click("Cancel")
+  expect kept(tab) == second_meeting() and tab.is_disabled("Undo")
+
+  click_each(tab, ["Options for Cy", "Remove", "Remove them"])
+  expect column(tab, ":is(.member, strong)") == ["Ash", "$175.00", "Bo", "$175.01"]
+  go_to(tab, "Minutes")
+  expect tab.texts(css(".numbered p")) == [
+    "Removed: Cy",
+    "Their savings of $100 can't be spent in this meeting, and will be added to the next surplus.",
+  ]
+  expect tab.has_text(
+    css("article"),
+    "Waiting for the next meeting: Cy's savings of $100 and the odd $0.01, or $100.01 in all.",
+  )
+  tab.click("Undo")
+  expect kept(tab) == second_meeting() and tab.is_visible("Undid “Removed: Cy”.")
 }

@@ -6,12 +6,14 @@ import ./request { Request, RequestId }
 import ./split { MemberId }
 
 // `terms` is a request's versions and prices. `position` is those, and what one member has said.
+// `leaver` is a member's name and savings, and what the shares are cut from.
 pub type Subject =
   | nothing
   | terms(RequestId)
   | position(RequestId, MemberId)
   | purchase(RequestId)
   | name(MemberId)
+  | leaver(MemberId)
   | details
   | everything
 
@@ -29,6 +31,7 @@ pub fn Snapshot.is_still_so(self, now: Meeting) -> Bool {
     }
     :purchase(id) => purchase_in(@meeting, id) == purchase_in(now, id)
     :name(member) => @meeting.name_of(member) == now.name_of(member)
+    :leaver(member) => leaving_terms(@meeting, member) == leaving_terms(now, member)
     :details => {
       (@meeting.commune, @meeting.date, @meeting.ledger.surplus)
         == (now.commune, now.date, now.ledger.surplus)
@@ -39,6 +42,16 @@ pub fn Snapshot.is_still_so(self, now: Meeting) -> Bool {
 
 fn has_same_terms(earlier: Request?, later: Request?) -> Bool {
   earlier?.wish == later?.wish and earlier?.cheaper == later?.cheaper
+}
+
+fn leaving_terms(meeting: Meeting, member: MemberId) -> (Text, Int, Int, Int) {
+  ledger = meeting.ledger
+  (
+    meeting.name_of(member),
+    ledger.savings_of(member),
+    ledger.surplus + ledger.leftover,
+    ledger.roster.members.size,
+  )
 }
 
 fn request_in(meeting: Meeting, id: RequestId) -> Request? {

@@ -32,6 +32,7 @@ table Dialog    | screen: Str | field: Str           | submit: Str {
   details       | "Meeting"   | "Commune"            | "Save"
   next_meeting  | "Meeting"   | "Surplus"            | "Begin"
   rename_bo     | "Shares"    | "Name"               | "Save"
+  remove_bo     | "Shares"    | ""                   | "Remove them"
 }
 
 fn fill_in(tab: BrowserTab, dialog: Dialog) {
@@ -50,6 +51,7 @@ fn fill_in(tab: BrowserTab, dialog: Dialog) {
     :details => click_each(tab, ["Menu", "Meeting details"])
     :next_meeting => click_each(tab, ["Menu", "Begin the next meeting"])
     :rename_bo => click_each(tab, ["Options for Bo", "Rename"])
+    :remove_bo => click_each(tab, ["Options for Bo", "Remove"])
   }
 
   if dialog.field != "" { tab.type(dialog.field, "7") }
@@ -107,6 +109,7 @@ table is_outdated_by(dialog: Dialog, change: Change) -> Bool {
   :withdraw                     | :banjo_bought_again                 => true
   :details                      | :surplus_corrected                  => true
   :rename_bo                    | :bo_renamed                         => true
+  :remove_bo                    | :bo_renamed or :surplus_corrected   => true
   _                             | _                                   => false
 }
 
