@@ -85,6 +85,8 @@ test "jars show savings when the shares are nothing, and a leaver doesn't set th
   meeting.remove_member(cy)
   tab = open_meeting(meeting)
   expect heights(tab, ".keeping") == ["height: 99.9%;", "height: 100%;"]
-  expect tab.texts(css(".surplus p"))
-    == ["$450.02 unspent of $450.02", "2 equal shares of $0, and $250.01 of savings"]
+  expect tab.texts(css(".surplus p")) == [
+    "$450.02 unspent of $450.02",
+    "2 equal shares of $0, and $250.01 of savings, with $200.01 for the next meeting",
+  ]
 }

@@ -43,13 +43,15 @@ fn accounts(ledger: Ledger) -> List<Account> {
 }
 
 pub view Shares() {
+  // Just wide enough for the largest amount, so that a tablet has room for each row's menu.
+  live amount_width = data_table.Width(max(92, 24 + 8 * exact_dollars(session.full_jar).size))
   live columns = [
-    data_table.column("name", "Member", width: 180),
+    data_table.column("name", "Member", width: 150),
     data_table.column("bought", "Helped to buy", sortable: false),
-    data_table.column("savings", "Savings", width: 120, numeric: true),
-    data_table.column("share", "Share", sortable: false, width: 120, numeric: true),
-    data_table.column("paid", "Paid", width: 120, numeric: true),
-    data_table.column("left", "Left", width: 120, numeric: true),
+    data_table.column("savings", "Savings", width: @amount_width, numeric: true),
+    data_table.column("share", "Share", sortable: false, width: @amount_width, numeric: true),
+    data_table.column("paid", "Paid", width: @amount_width, numeric: true),
+    data_table.column("left", "Left", width: @amount_width, numeric: true),
     data_table.actions_column("Options"),
   ]
   live table = data_table.table(

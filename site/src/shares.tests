@@ -1,6 +1,6 @@
 import test_tabs { BrowserTab, css }
 import ./fixtures { ash, bo, canoe, cy, kiln, second_meeting, small_meeting, support, wish }
-import ./pages { click_each, go_to, kept, open_meeting, problem }
+import ./pages { click_each, go_to, keep, kept, open_meeting, problem }
 
 with test_tabs
 
@@ -136,4 +136,22 @@ test "removing a member asks first, and says what happens to their money" {
   )
   tab.click("Undo")
   expect kept(tab) == second_meeting() and tab.is_visible("Undid “Removed: Cy”.")
+}
+
+test "a tablet shows each row's menu, and a laptop the whole of the largest amounts" {
+  set_time_limit(120s)
+  var meeting = second_meeting()
+  meeting.begin_next(meeting.date, 4800_00)
+  tab = open_meeting(meeting)
+  go_to(tab, "Shares")
+  tab.resize(800, 1024)
+  menu = tab.bounding_box("Options for Cy")
+  expect menu.x + menu.width <= 800.0
+
+  meeting.begin_next(meeting.date, 1_000_000_000_00 - meeting.ledger.unspent())
+  for member in [ash, bo] { meeting.remove_member(member) }
+  keep(tab, meeting)
+  tab.resize(1280, 800)
+  expect column(tab, "strong") == ["$999,996,549.99"]
+  expect not tab.overflows_horizontally(css("tbody td:nth-child(6)"))
 }
