@@ -34,7 +34,9 @@ view Surplus() {
     <p class="muted">
       "{session.roster.members.size.with_noun("share", "equal shares")} of {dollars(session.ledger.share())}"
       if @savings > 0 { ", and {dollars(@savings)} of savings" }
-      if session.ledger.waiting() > session.ledger.odd_cents() { ", with {dollars(session.ledger.waiting())} for the next meeting" }
+      if session.ledger.waiting() > session.ledger.odd_cents() {
+        ", with {dollars(session.ledger.waiting())} for the next meeting"
+      }
     </p>
   </section>
 }

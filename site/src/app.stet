@@ -39,7 +39,7 @@ claim never uses Meeting.resolve except [concern_forms.ResolutionForm]
 claim never uses Meeting.drop except [queue.remove]
 claim never uses Meeting.fund except [decision.Decision, example_meeting]
 claim before Meeting.withdraw(_, _) { dialog.confirm returned true }
-claim never uses Meeting.remove_member except [shares.remove]
+claim never uses Meeting.remove_member except [shares.rehearse_removal, shares.carry_out_removal]
 claim before shares.carry_out_removal(_, _) { dialog.confirm returned true }
 claim never uses Meeting.new except [setup.carry_out, example_meeting]
 claim never uses Meeting.begin_next except [setup.carry_out]

@@ -1,6 +1,6 @@
 // A proof that the books balance: every cent that came into a meeting is left to a member, is
 // waiting for the next meeting, or was spent on a purchase.
-import ./ledger { Ledger, funds, remaining, spent }
+import ./ledger { Ledger, balance, funds, remaining, saved, spent }
 import ./purchase { Purchase }
 import ./split { MemberId, total_of }
 
@@ -24,6 +24,30 @@ pub proof fn books_balance(ledger: Ledger) {
     member => spent(ledger.purchases, member),
     purchase => purchase.request.cost(),
   )
+
+  // All the savings are either a member's or a leaver's.
+  sum_by_rows_or_columns(
+    members,
+    ledger.savings.entry_list(),
+    (member, entry) => if entry.key == member { entry.value } else { 0 },
+    member => saved(ledger.savings, member),
+    entry => if ledger.roster.members.has(entry.key) { entry.value } else { 0 },
+  )
+
+  spec savings = members.sum(member => saved(ledger.savings, member))
+  spec share = (ledger.surplus + ledger.leftover) / members.size
+  prove ledger.savings.values().sum() == ledger.savings.entry_list().sum(entry => entry.value)
+  prove ledger.savings.values().sum()
+    == savings + ledger.savings.entry_list()
+      .sum(entry => if ledger.roster.members.has(entry.key) { 0 } else { entry.value })
+  prove members.sum(member => balance(ledger, member)) == savings + share * members.size - cost
+}
+
+// Whatever the others do, a member still has all their savings, but for what they paid toward
+// requests that they supported.
+pub proof fn savings_are_safe(ledger: Ledger, member: MemberId) {
+  spec supported = ledger.purchases.filter(it => it.request.stance_of(member) == :supports)
+  claim balance(ledger, member) >= saved(ledger.savings, member) - spent(supported, member)
 }
 
 proof fn members_pay_it_all(purchase: Purchase, members: Map<MemberId, Text>) {

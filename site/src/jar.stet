@@ -1,5 +1,5 @@
-// What a member has left, drawn as a jar of honey. Everyone's jar holds the same, so that they can be
-// compared. The striped layer on top is what they'd pay for the request on the floor.
+// What a member has left, drawn as a jar of honey. Everyone's jar holds the same, so that they can
+// be compared. The striped layer on top is what they'd pay for the request on the floor.
 pub view Jar(holds: Int, left: Int, paying: Int = 0) {
   <div class="jar" aria-hidden="true">
     <div class="glass">

@@ -110,8 +110,17 @@ pub fn Ledger.next(self, surplus: Cents) -> Ledger {
   }
 
   if surplus + @unspent() > max_cents { fail Refusal.surplus_too_large }
-  savings = Map.of(@roster.members.keys(), member => (member, @left(member)))
-  Ledger { surplus, roster: @roster, purchases: [], leftover: @waiting(), savings }
+  var savings = Map<MemberId, Cents>()
+  members = @roster.members.keys()
+  for at, member in members {
+    invariant savings.values().sum() == members[..at].sum(other => balance(self, other))
+    invariant every other: MemberId { savings.has(other) == members[..at].has(other) }
+    invariant every other, amount in savings { amount == balance(self, other) }
+
+    savings[member] = @left(member)
+  }
+
+  Ledger { surplus, roster: copy @roster, purchases: [], leftover: @waiting(), savings }
 }
 
 // Shares are exactly equal, so the cents that won't divide wait for the next meeting.
@@ -175,8 +184,13 @@ pub fn Ledger.left(self, member: MemberId) -> Cents {
 
 // The most that any member has had to spend in this meeting. Jars and bars are drawn to this scale.
 pub fn Ledger.largest_start(self) -> Int {
-  claim every member, _ in @roster.members { balance(self, member) + spent(@purchases, member) <= result }
-  claim any member, _ in @roster.members { balance(self, member) + spent(@purchases, member) == result }
+  claim every member, _ in @roster.members {
+    balance(self, member) + spent(@purchases, member) <= result
+  }
+
+  claim any member, _ in @roster.members {
+    balance(self, member) + spent(@purchases, member) == result
+  }
 
   most_saved = @roster.members.keys().map(member => @savings_of(member)).max()
   @share() + (most_saved else panic("a meeting has a member"))

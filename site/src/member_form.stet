@@ -45,7 +45,9 @@ view MemberForm(existing: MemberId?) {
     if existing is none {
       <p class="muted">
         "Every share would go from {dollars(session.ledger.share())} to {dollars(@smaller_share)}."
-        if session.ledger.carried_over() > 0 { " The others keep their savings, and a new member has none." }
+        if session.ledger.carried_over() > 0 {
+          " The others keep their savings, and a new member has none."
+        }
       </p>
     }
   </FormDialog>

@@ -7,6 +7,7 @@ import widgets/menus
 import widgets/toasts
 import ./jar { Jar }
 import ./ledger { Ledger }
+import ./meeting { Meeting }
 import ./member_form { ask_for_member, ask_to_rename }
 import ./money { dollars, exact_dollars }
 import ./session
@@ -94,10 +95,8 @@ view Cell(account: Account, field: Str) {
 action remove(member: MemberId) {
   skip if running
 
-  // It's tried on a copy first, so that nobody is asked about a removal that the rules refuse.
   shown = session.snapshot(:leaver(member))
-  var after = copy shown.meeting
-  after.remove_member(member) catch refusal {
+  after = rehearse_removal(shown.meeting, member) catch refusal {
     toasts.show(refusal.message, kind: :error)
     return
   }
@@ -109,6 +108,13 @@ action remove(member: MemberId) {
     accept: "Remove them",
   )
   if is_sure { carry_out_removal(member, shown) }
+}
+
+// It's tried on a copy first, so that nobody is asked about a removal that the rules refuse.
+fn rehearse_removal(meeting: Meeting, member: MemberId) -> Meeting {
+  var after = copy meeting
+  after.remove_member(member)
+  after
 }
 
 fn carry_out_removal(member: MemberId, shown: Snapshot) {

@@ -36,7 +36,12 @@ pub fn describe_shares(ledger: Ledger) -> Text {
 // `leftover` waited from the last meeting, and is shared out with the surplus.
 pub fn describe_division(surplus: Int, leftover: Int, members: Int) -> Text {
   (share, odd_cents) = ((surplus + leftover) / members, (surplus + leftover) % members)
-  source = if leftover == 0 { "{dollars(surplus)} makes" } else { "{dollars(surplus)} and {dollars(leftover)} from the last meeting make" }
+  source = if leftover == 0 {
+    "{dollars(surplus)} makes"
+  } else {
+    "{dollars(surplus)} and {dollars(leftover)} from the last meeting make"
+  }
+
   remainder = if odd_cents == 0 { "" } else { ", with {dollars(odd_cents)} that won't divide" }
   "{source} {members.with_noun("share", "equal shares")} of {dollars(share)}{remainder}."
 }
