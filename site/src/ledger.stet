@@ -209,7 +209,6 @@ pub fn Ledger.unspent(self) -> Cents {
   claim result == funds(self) - @roster.members.keys().sum(member => spent(@purchases, member))
   claim result == remaining(self)
 
-  proof books_balance(self)
   @total() - @total_spent()
 }
 
@@ -340,6 +339,9 @@ pub fn Ledger.remove_member(edit self, member: MemberId) {
 
   if @paid_by(member) > 0 { fail Refusal.has_paid }
   @roster.remove(member)
+
+  // With one member fewer, a share can only grow.
+  prove (@surplus + @leftover) / @roster.members.size >= (@surplus + @leftover) / old @roster.members.size
 }
 
 fn Ledger.require_room(self, share: Int) {
