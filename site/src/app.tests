@@ -1,7 +1,7 @@
 import test_tabs { css, open_tab }
 import ./fixtures { january, object, wish }
 import ./meeting { Meeting }
-import ./pages { go_to, open_meeting, verdict }
+import ./pages { click_each, go_to, open_meeting, verdict }
 import ./request { Version, Wish }
 import ./screens { Screen }
 
@@ -53,4 +53,23 @@ test "a large commune can get through a long meeting" {
 test "nothing panics, whatever is clicked or typed" {
   set_time_limit(120s)
   open_tab("/").run_random_steps(150)
+}
+
+test "a phone fits the savings of a leaver with a long name, up to a billion dollars" {
+  set_time_limit(120s)
+  long = "Supercalifragilistic".repeat(3)
+  var meeting = Meeting("Elm Farm", january(8), 600_000_000_01, [long, "Bo", "Cy"])
+  meeting.propose(wish("Canoe", 100))
+  meeting.begin_next(january(29), 399_999_999_99)
+
+  tab = open_meeting(meeting)
+  tab.resize(360, 740)
+  go_to(tab, "Shares")
+  click_each(tab, ["Options for {long}", "Remove"])
+  expect not tab.overflows_horizontally(css("dialog[open]"))
+  tab.click("Remove them")
+  for screen in Screen.all {
+    go_to(tab, screen.label)
+    expect not tab.overflows_horizontally(css("html"))
+  }
 }

@@ -9,6 +9,7 @@ header {
   gap: 0.5rem 2rem;
   align-items: end;
   justify-content: space-between;
+  overflow-wrap: anywhere;
 }
 
 .member {
