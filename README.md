@@ -60,19 +60,25 @@ If another tab changes what an open dialog is about, the dialog is refused, and 
 
 These hold for any members, amounts and order of events:
 
-- **Everyone who's named starts with an equal share** of the whole surplus.
-- **Only supporters pay.** Funding a request leaves everyone else's share as it was, and no supporter
-  is left out of the split.
+- **Everyone who's named starts with an equal share** of the whole surplus, and nothing carried over.
+- **Each member keeps exactly what they had left** at the next meeting, and gets an equal share of the
+  new surplus and what was waiting. Their savings then stay as they are, whatever happens to the surplus
+  or the members, and a new member has none.
+- **Only supporters pay.** Funding a request leaves everyone else with what they had, and no supporter
+  is left out of the split. A member always has at least their savings, less what they've paid toward
+  requests that they supported.
 - **Support comes only from a tap, "The rest support" or a resolved objection.** Each records just
   the support that it names. Putting a request off, moving it, withdrawing it, changing the members
   or beginning the next meeting adds none, and a new member starts with none.
-- **Nobody is left supporting a higher price.** If editing a request or changing its version raises
-  the price, its supporters are asked again, and otherwise all that was said carries over. The price
-  is that of the version that's been taken up.
+- **Nobody is left supporting a higher price, or by an edit, another title.** If an edit changes the
+  title or raises the price, or a change of version raises the price, the supporters are asked again.
+  Otherwise all that was said carries over. Both are those of the version that's been taken up.
 - **Nobody pays more than they have left,** even if the surplus or the members change later.
 - **Contributions equal the cost to the cent.** The total spent is what the members have paid. The
-  total unspent is what they have left, and the few cents that wouldn't divide. The two make up the
-  surplus.
+  total unspent is what they have left, and what's waiting: leavers' savings, and the cents that
+  wouldn't divide.
+- **No cent is lost or counted twice, over any number of meetings.** What's spent and unspent make up
+  the surplus and what was carried over, and the next meeting carries over just what was unspent.
 - **A cost is spread as evenly as it can be.** A supporter pays less than another only because they've
   run out, or by one odd cent, which falls on those with the most left.
 - **A request can be funded exactly when nobody objects and its supporters can cover it,** and can't
@@ -85,18 +91,20 @@ These hold for any members, amounts and order of events:
 - **Every unresolved objection is in the list of concerns,** in its own words, and the list has no
   other objection. Every reason for standing aside is listed too.
 - **Withdrawing a purchase returns exactly what each member put in,** and leaves the others alone.
+  The request is set aside with no supporters, and members who stood aside still do, in the same words.
+- **Whoever is removed goes into the record,** and only members can pay for anything.
 - **When supporters fall short but have something left, there's a cheaper version to offer.** The rules
   never refuse it, and they can then cover it. The page shows the offer only while nobody objects.
-- **A change to the surplus or the members is refused only for a reason given below,** under "Where
-  the brief is silent". Otherwise it's made as asked.
+- **The next meeting, or a change to the surplus or the members, is refused only for a reason given
+  here,** under "What the owner has decided" or "Where the brief is silent". Otherwise it's made as asked.
 - **A change that's refused changes nothing,** and until the next meeting, the record is only added
   to. The purchases are just those that it says were funded and not withdrawn, with the same payments.
 
-It's also proved that the page withdraws a purchase only after a yes to its question, which relies on
-Stet's experimental model of pages. And the compiler checks which parts of the page can record a
-stance, resolve an objection, drop or fund a request, or begin a meeting, and which can make a change
-without saying what they showed (app.stet). It doesn't stop a control from putting back an earlier copy
-of the meeting, as Undo does.
+It's also proved that the page withdraws a purchase, or carries out a removal, only after a yes to its
+question, which relies on Stet's experimental model of pages. And the compiler checks which parts of the
+page can record a stance, resolve an objection, drop or fund a request, remove a member or begin a
+meeting, and which can make a change without saying what they showed (app.stet). It doesn't stop a control
+from putting another copy of the meeting in its place, as Undo does.
 
 ### Where the proofs stop
 
@@ -105,11 +113,12 @@ undo that one action. These are only tested:
 
 - that each control acts on the right request and member, and records the stance that it names;
 - that the page draws the figures, jars and lists that it's given, and counts the concerns rightly;
-- the written minutes, reading the amounts and names that people type, and that a form changes only
-  what was edited;
-- the order of the queue, that "Clear" clears, that a withdrawn purchase is set aside, and that the
-  next meeting keeps the unfunded requests that nobody objects to;
-- saving, and two tabs that share a meeting, with a dialog left open in one;
+- the written minutes, with each leaver's name and savings, and the figures that the dialogs give;
+- reading the amounts and names that people type, and that a form changes only what was edited;
+- the order of the queue, that "Clear" clears, and that the next meeting keeps the unfunded requests
+  that nobody objects to;
+- saving, opening a meeting that was saved before there were savings, and two tabs that share a meeting,
+  with a dialog left open in one;
 - Undo, opening a file and starting from scratch, which replace the whole meeting, objections and all.
 
 Random meetings, with every kind of change, are compared with a plain model, and their written minutes
@@ -117,10 +126,14 @@ are added up. One is played through the page's controls. The printout was only l
 only tried by hand.
 
 A saved meeting is checked each time that it's read. It's refused if someone paid without supporting,
-or paid more than their share, or if a purchase doesn't add up, leaves a supporter out, was made over an
-objection or is there twice, or if the record disagrees with the purchases, or if someone who isn't a
-member has a say. That doesn't catch every edit by hand. A file can be rewritten so that it agrees with
-itself, and a split is only checked to be even by what it says its payers had.
+or paid more than their savings and share, or if a purchase doesn't add up, leaves a supporter out, was
+made over an objection or is there twice, or if the record disagrees with the purchases, or if someone who
+isn't a member has a say, or if a newcomer would inherit savings, or the money passes a billion dollars.
+That doesn't catch every edit by hand. A file can be rewritten so that it agrees with itself, its savings
+are taken on trust, and a split is only checked to be even by what it says its payers had.
+
+A release from before savings drops them, or can't read the meeting at all, so save a file before going
+back to one.
 
 If what the browser kept can't be read, the page says so until the next change. That text is then kept
 under the key "common-surplus.unread", which the page has no way to open.
@@ -131,7 +144,13 @@ under the key "common-surplus.unread", which the page has no way to open.
 - To resolve an objection, the objector supports the request or stands aside, and the minutes say so.
   A held request then rejoins the end of the queue.
 - A reason for standing aside is listed as a concern, but holds nothing.
-- A withdrawn purchase is set aside. Later purchases aren't split again.
+- A withdrawn purchase is set aside. Later purchases aren't split again. Someone who stood aside, and
+  has since been removed, has no say in it.
+- Jars, and the bars under Funded, are all to one scale: full is the most that any member started the
+  meeting with. So the same amount looks the same in everyone's jar.
+- Someone who's removed and then added again is a new member, with no savings. Undo brings them back
+  as they were.
+- A cheaper version can be retitled before it's taken up, and switching to it then keeps support.
 - A member can't be removed while they object, if they've paid for a purchase in this meeting, or if
   they're the last. A name can't be blank, or differ from another only by its case.
 - A member who's renamed has the new name throughout the minutes.
