@@ -341,7 +341,8 @@ pub fn Ledger.remove_member(edit self, member: MemberId) {
   @roster.remove(member)
 
   // With one member fewer, a share can only grow.
-  prove (@surplus + @leftover) / @roster.members.size >= (@surplus + @leftover) / old @roster.members.size
+  prove (@surplus + @leftover) / @roster.members.size
+    >= (@surplus + @leftover) / old @roster.members.size
 }
 
 fn Ledger.require_room(self, share: Int) {
