@@ -34,9 +34,28 @@ It's written in Stet, whose pages are experimental. This one has been tried only
 5. **Withdrawing a purchase doesn't forget who stood aside.** They still stand aside, their reasons stay
    in the list of concerns, and supporters are asked again. A reason ends on "Clear", on another tap for
    that member, when the member is removed or the request is dropped, and at the next meeting.
+6. **Beginning the next meeting closes this one into the book.** The book lists past meetings, last closed
+   first whatever their dates. A closed meeting's minutes never change, even after a renaming.
+7. **Every member, present or former, has a statement.** For each of their meetings it gives what they
+   brought, their share, each payment and refund, and what they had left. A leaver's shows what went back
+   to the commune, and ends at $0. Someone renamed keeps one, and someone removed and added again has two.
+8. **An earlier meeting's purchase can be withdrawn, once.**
+   - Each payer gets back exactly what they put in, and can spend it at once. Nothing is split again.
+   - A refund counts as savings do when the surplus or the members change, and toward the billion
+     dollars. A withdrawal that would pass that is refused.
+   - The part of a payer who has been removed waits for the next surplus.
+   - The request is set aside in today's meeting, as the version that was bought, with nobody's position.
+     Funding it again makes a new purchase.
+9. **The book is kept with the meeting,** in the browser and in the saved file.
+   - A file is refused if a meeting's savings or refunds don't follow from the meetings before it.
+   - What was saved before there was a book opens with an empty one, and statements begin from its savings.
+   - Starting from scratch, or opening a file, replaces the book too. The page first says how many past
+     meetings would go, and offers to save a file.
+   - If the browser has no room, the page says so, and never drops a meeting to make some.
+10. **A saver may be removed just before the next meeting,** since the book keeps that in view. **A cheaper
+    version that's retitled before it's taken up keeps support,** since the room sees the switch.
 
-Shares are exactly equal, and there's no quorum. The next meeting starts new minutes, and earlier
-purchases can no longer be withdrawn.
+Shares are exactly equal, and there's no quorum.
 
 ## Using it
 
@@ -150,7 +169,6 @@ under the key "common-surplus.unread", which the page has no way to open.
   meeting with. So the same amount looks the same in everyone's jar.
 - Someone who's removed and then added again is a new member, with no savings. Undo brings them back
   as they were.
-- A cheaper version can be retitled before it's taken up, and switching to it then keeps support.
 - A member can't be removed while they object, if they've paid for a purchase in this meeting, or if
   they're the last. A name can't be blank, or differ from another only by its case.
 - A member who's renamed has the new name throughout the minutes.
