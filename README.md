@@ -186,7 +186,7 @@ Everything is in site/src.
 
 | Files | What they hold |
 |-|-|
-| split, purchase, ledger, books | The money: one split, one purchase, all the shares, and the proof that they add up |
+| split, purchase, ledger, balancing | The money: one split, one purchase, all the shares, and the proof that they add up |
 | request, offers, roster, meeting, concerns, refusal | The meeting's other rules |
 | changes, record | The words in which the meeting's claims compare before and after, and the record with the purchases |
 | money, entries, wording, minutes | What's typed, and what's written out |

@@ -1,7 +1,7 @@
 // The surplus, the members' equal shares of it, their savings, and what's been bought. No balance
 // is stored. Each is worked out from the purchases, so the two can't disagree.
 import json { Json }
-import ./books { books_balance }
+import ./balancing { books_balance }
 import ./money { Cents, max_cents }
 import ./purchase { Purchase }
 import ./refusal { Refusal }
