@@ -1,7 +1,10 @@
 // What the tests of a meeting share.
 import time { Date }
+import ./book { Book }
 import ./meeting { Meeting }
-import ./money { Price }
+import ./minutes { write_minutes }
+import ./money { Cents, Price }
+import ./past { PastMeeting }
 import ./request { Position, RequestId, Version, Wish }
 import ./split { MemberId }
 
@@ -14,6 +17,7 @@ pub const kiln = 2
 pub const sauna = 3
 
 pub fn january(day: Int) -> Date { Date.of(2027, 1, day) else panic("that isn't a date") }
+pub fn february(day: Int) -> Date { Date.of(2027, 2, day) else panic("that isn't a date") }
 
 pub fn wish(title: Str, cost: Price) -> Wish { Wish { full: Version { title, cost } } }
 
@@ -38,6 +42,28 @@ pub fn second_meeting() -> Meeting {
   meeting.fund(canoe)
   meeting.begin_next(january(29), 30_001)
   meeting
+}
+
+// On January 8, Ash and Bo buy the canoe, while Cy stands aside.
+pub fn canoe_meeting() -> Meeting {
+  var meeting = small_meeting()
+  support(edit meeting, canoe, [ash, bo])
+  meeting.mark(canoe, cy, Position { stance: :stands_aside })
+  meeting.fund(canoe)
+  meeting
+}
+
+// That meeting is in the book, and the next has $300.01, so they have $125, $125.01 and $200.01.
+pub fn in_february() -> (Book, Meeting) {
+  var book = Book(), meeting = canoe_meeting()
+  close(edit book, edit meeting, february(5), 300_01)
+  (book, meeting)
+}
+
+pub fn close(edit book: Book, edit meeting: Meeting, next: Date, surplus: Cents) {
+  closed = PastMeeting(meeting, write_minutes(meeting, "{meeting.date}"))
+  meeting.begin_next(next, surplus)
+  book.add(Frozen.of(closed))
 }
 
 pub fn support(edit meeting: Meeting, id: RequestId, members: [MemberId]) {

@@ -1,4 +1,5 @@
 // Writes up a meeting. The screen, the printout and the text file all show this one document.
+import json { Json }
 import ./concerns { objections, reservations }
 import ./ledger { Ledger }
 import ./meeting { Event, Meeting }
@@ -13,6 +14,7 @@ import ./wording {
 pub data Entry { headline: Text, details: List<Text> = [] }
 pub data Section { heading: Text, entries: List<Entry>, is_numbered: Bool = false }
 pub data Minutes { title: Text, date: Text, opening: Text, sections: List<Section> }
+pub Minutes is Json
 
 // `date` is the meeting's date as the reader would write it.
 pub fn write_minutes(meeting: Meeting, date: Str) -> Minutes {

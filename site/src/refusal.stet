@@ -11,4 +11,5 @@ pub table Refusal   | message: Str {
   surplus_too_large | "That surplus and everything that's carried over would come to more than a billion dollars."
   has_paid          | "They've helped pay for a purchase, so they keep their share until the next meeting."
   has_objection     | "They have an objection that isn't resolved yet."
+  does_not_follow   | "A meeting's savings or refunds don't follow from the meetings before it."
 }
