@@ -44,6 +44,7 @@ claim before shares.carry_out_removal(_, _) { dialog.confirm returned true }
 claim never uses Meeting.new except [setup.carry_out, example_meeting]
 claim never uses Meeting.begin_next except [setup.carry_out]
 claim never uses session.replace except [backup.open_file, setup.carry_out]
+claim never uses session.close except [setup.carry_out]
 
 // Only these controls act at once. A dialog has to use `session.attempt`, and say what it showed.
 claim never uses session.change except [

@@ -4,6 +4,7 @@ import json
 import uploads
 import widgets/dialog
 import widgets/toasts
+import ./book { Book }
 import ./meeting { Meeting }
 import ./screens
 import ./session
@@ -23,7 +24,8 @@ action open_file(file: File) {
 
   text = await Files.read_text(file)
   if text is some(saved) and json.try_decode<Meeting>(saved) is some(meeting) {
-    session.replace(meeting)
+    @problem = await session.replace(session.snapshot(:book), Book(), meeting)
+    if @problem is not none { return }
     screens.show(:meeting)
     toasts.show("Opened the meeting of {meeting.commune}.", kind: :success)
     @is_open = false

@@ -6,7 +6,7 @@ import widgets/toasts
 import ./minutes { Minutes, Section, write_minutes }
 import ./session
 
-fn current_minutes() -> Minutes {
+pub fn current_minutes() -> Minutes {
   write_minutes(session.meeting, locale.date(session.meeting.date, :long))
 }
 

@@ -1,7 +1,9 @@
 // What the page tests share.
 import json
 import test_tabs { BrowserTab, css, open_tab }
+import ./book { Book }
 import ./meeting { Meeting }
+import ./past { PastMeeting }
 import ./session { Saved }
 
 pub fn open_meeting(meeting: Meeting) -> BrowserTab {
@@ -18,6 +20,37 @@ pub fn keep(tab: BrowserTab, meeting: Meeting) {
 
 pub fn kept(tab: BrowserTab) -> Meeting? {
   json.try_decode<Saved>(try tab.stored(:unsent, "common-surplus"))?.meeting
+}
+
+pub fn file_for(shelf_key: Str) -> Text { "common-surplus-book/{shelf_key}" }
+
+pub fn open_book(book: Book, meeting: Meeting) -> BrowserTab {
+  tab = open_tab("/")
+  shelved = List.filled_by(book.meetings.size, at => "past-{at}")
+  for at, past in book.meetings {
+    tab.store_file(file_for(shelved[at]), json.encode(past).bytes)
+  }
+
+  tab.store(:unsent, "common-surplus", json.encode(Saved { meeting, shelved }))
+  tab.reload()
+  tab
+}
+
+pub fn kept_book(tab: BrowserTab) -> Book? {
+  var book = Book()
+  for shelf_key in (try json.try_decode<Saved>(try tab.stored(:unsent, "common-surplus"))).shelved {
+    past = try json.try_decode<PastMeeting>((try tab.stored_file(file_for(shelf_key))).text())
+    book.add(Frozen.of(past)) catch _ { return none }
+  }
+
+  book
+}
+
+pub fn begin_next(tab: BrowserTab, date: Str, surplus: Str) {
+  click_each(tab, ["Menu", "Begin the next meeting"])
+  tab.type("Date", date)
+  tab.type("Surplus", surplus)
+  tab.click("Begin")
 }
 
 pub fn click_each(tab: BrowserTab, labels: [Str]) {

@@ -17,10 +17,16 @@ pub fn Accounts.of(meeting: Meeting) -> Accounts {
   Accounts {
     date: meeting.date,
     ledger: meeting.ledger,
-    withdrawn: meeting.events
-      .filter_map(event => if event is :withdrawn(purchase) { some(purchase) } else { none }),
-    removed: meeting.events
-      .filter_map(event => if event is :removed(member) { some(member) } else { none }),
+    withdrawn: meeting.events.filter_map(event => if event is :withdrawn(purchase) {
+      some(purchase)
+    } else {
+      none
+    }),
+    removed: meeting.events.filter_map(event => if event is :removed(member) {
+      some(member)
+    } else {
+      none
+    }),
   }
 }
 

@@ -1,21 +1,30 @@
-// The meeting that this browser keeps. Every change to it goes through here.
+// The meeting that this browser keeps, with its book. Every change to them goes through here.
 import json { Json }
 import locale
 import storage
 import time
 import extra/undo
 import widgets/toasts
+import ./book { Book }
 import ./example { example_commune, example_meeting }
 import ./meeting { Meeting }
-import ./minutes { describe_change }
+import ./minutes { Minutes, describe_change }
+import ./past { PastMeeting }
 import ./refusal { Refusal }
+import ./shelf { ShelfKey }
 import ./snapshot { Snapshot, Subject }
 
-pub data Saved { meeting: Meeting, is_example: Bool = false }
+// `shelved` lists the book's meetings, so one write changes both the meeting and the book.
+pub data Saved { meeting: Meeting, is_example: Bool = false, shelved: List<ShelfKey> = [] }
 pub Saved is Json
+
+const no_room = "This browser has no room to keep the book, so nothing has changed. Save a file, make some room on this device, and try again."
 
 var opened_on = today()
 var history = undo.History<Saved>.new(max_steps: 200)
+
+// The closed meetings that this tab's Undo or Redo might bring back.
+var within_reach = Set<ShelfKey>()
 
 // Earlier releases kept the meeting here. It's only read, and stands in until something is saved.
 live earlier =
@@ -33,6 +42,10 @@ pub live meeting = @store.value.meeting
 pub live ledger = @meeting.ledger
 pub live roster = @ledger.roster
 pub live full_jar = @ledger.largest_start()
+pub live shelved = @store.value.shelved
+
+// It's none while it's being read, and if it can't be.
+pub live book = shelf.book_under(@shelved)
 
 // Someone who renames the example has made it their own.
 pub live is_example = @store.value.is_example and @meeting.commune == example_commune
@@ -41,22 +54,38 @@ pub live has_own_work = @meeting != example_meeting(@meeting.date)
 pub fn today() -> time.Date { locale.local_date(Clock.now()) else time.date(Clock.now()) }
 
 // A dialog takes one of these as it opens.
-pub fn snapshot(subject: Subject) -> Snapshot { Snapshot { subject, meeting: @meeting } }
+pub fn snapshot(subject: Subject) -> Snapshot {
+  Snapshot { subject, meeting: @meeting, shelved: @shelved }
+}
 
 // Makes a change and saves it. If the rules refuse any part of it, or what was shown is no longer
 // so, nothing changes, and the result says why.
 pub fn attempt(shown: Snapshot, make: pure fn(edit Meeting) fails Refusal) -> Text? {
+  save(shown, saved => make(edit saved.meeting))
+}
+
+fn save(shown: Snapshot, make: pure fn(edit Saved) fails Refusal) -> Text? {
   before = @store.change(saved => {
-    if not shown.is_still_so(saved.meeting) { fail Refusal.gone }
+    if not shown.is_still_so(saved.meeting, saved.shelved) { fail Refusal.gone }
     unchanged = copy saved
-    make(edit saved.meeting)
+    make(edit saved)
     unchanged
   }) catch refusal {
     return refusal.message
   }
 
   if before != @store.value { @history.record(before) }
+  if before.shelved != @shelved { tidy_shelf(before.shelved + @shelved) }
   none
+}
+
+// This tab has just made a change, so no other can undo anything. A meeting that's neither in the
+// book nor within this tab's reach was taken back or replaced for good, unless a save has failed or
+// couldn't be read.
+fn tidy_shelf(wanted: [ShelfKey]) {
+  for shelf_key in wanted { @within_reach.add(shelf_key) }
+  if @store.has_failed or Storage.get(:unsent, "common-surplus.unread") is not none { return }
+  shelf.discard_all_but(@within_reach)
 }
 
 // The same, for a control that acts at once on what's drawn, and has nowhere to show a refusal.
@@ -66,9 +95,33 @@ pub fn change(make: pure fn(edit Meeting) fails Refusal) -> ignorable Bool {
   false
 }
 
-pub fn replace(other: Meeting) {
-  @history.record(@store.value)
-  @store.set(Saved { meeting: other })
+// Closes the meeting that was shown into the book, with these minutes, as `begin` makes it the
+// next.
+pub fn close(
+  shown: Snapshot,
+  minutes: Minutes,
+  begin: pure fn(edit Meeting) fails Refusal,
+) -> Text? {
+  await shelve(shown, [Frozen.of(PastMeeting(shown.meeting, minutes))], (saved, keys) => {
+    begin(edit saved.meeting)
+    saved.shelved.extend(keys)
+  })
+}
+
+pub fn replace(shown: Snapshot, book: Book, meeting: Meeting) -> Text? {
+  await shelve(shown, book.meetings, (saved, keys) => saved = Saved { meeting, shelved: keys })
+}
+
+// The closed meetings reach the disk first, so the book never lists one that wasn't kept.
+fn shelve(
+  shown: Snapshot,
+  closed: List<Frozen<PastMeeting>>,
+  make: pure fn(edit Saved, [ShelfKey]) fails Refusal,
+) -> Text? {
+  keys = await shelf.put(closed) else return no_room
+  problem = save(shown, saved => make(edit saved, keys))
+  if problem is not none { shelf.discard(keys) }
+  problem
 }
 
 pub fn step_back() {

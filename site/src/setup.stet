@@ -1,19 +1,20 @@
 // The dialogs that set a meeting up: a first one, the next one, or a change to this one.
+import ./book { Book }
 import ./entries { DetailsEntry, read_names }
 import ./form_dialog { FormDialog, MoneyField }
 import ./ledger { Ledger }
 import ./meeting { Meeting }
-import ./minutes_sheet { download_minutes }
+import ./minutes_sheet { current_minutes, download_minutes }
 import ./money { dollars, read_dollars }
 import ./screens
 import ./session
-import ./snapshot { Snapshot }
+import ./snapshot { Snapshot, Subject }
 import ./wording { describe_division }
 
-pub table Purpose | title: Str               | submit: Str {
-  first           | "Start from scratch"     | "Begin"
-  next            | "Begin the next meeting" | "Begin"
-  details         | "Meeting details"        | "Save"
+pub table Purpose | title: Str               | submit: Str | subject: Subject {
+  first           | "Start from scratch"     | "Begin"     | :book
+  next            | "Begin the next meeting" | "Begin"     | :everything
+  details         | "Meeting details"        | "Save"      | :details
 }
 
 var open: Purpose? = none
@@ -36,13 +37,10 @@ fn carry_out(purpose: Purpose, entry: DetailsEntry, names: [Text], shown: Snapsh
   (commune, date, surplus) = entry.read() catch mistake { return mistake.message }
   match purpose {
     :first => {
-      session.replace(Meeting(commune, date, surplus, names) catch refusal {
-        return refusal.message
-      })
-
-      none
+      meeting = Meeting(commune, date, surplus, names) catch refusal { return refusal.message }
+      await session.replace(shown, Book(), meeting)
     }
-    :next => session.attempt(shown, it => {
+    :next => await session.close(shown, current_minutes(), it => {
       it.begin_next(date, surplus)
       it.set_details(commune, date, surplus)
     })
@@ -54,7 +52,7 @@ view SetupForm(purpose: Purpose) {
   var entry = first_entry(purpose)
   var members = ""
   var problem: Text? = none
-  var shown = session.snapshot(if purpose == :details { :details } else { :everything })
+  var shown = session.snapshot(purpose.subject)
   live names = read_names(@members)
   live member_count = if purpose == :first { @names.size } else { session.roster.members.size }
   live leftover = match purpose {
@@ -64,7 +62,7 @@ view SetupForm(purpose: Purpose) {
   }
 
   fn save() {
-    @problem = carry_out(purpose, @entry, @names, @shown)
+    @problem = await carry_out(purpose, @entry, @names, @shown)
     if @problem is not none { return }
     if purpose != :details { screens.show(:meeting) }
     @open = none
@@ -74,7 +72,7 @@ view SetupForm(purpose: Purpose) {
     title={purpose.title}
     submit={purpose.submit}
     problem={@problem}
-    on.submit={save()}
+    on.submit={await save()}
     on.close={@open = none}
   >
     <label>"Commune" <input autofocus autocomplete="off" value={edit @entry.commune}/></label>
@@ -108,7 +106,7 @@ view SetupForm(purpose: Purpose) {
       :first if session.has_own_work => <p class="muted">"No savings carry over."</p>
       else => {}
     }
-    if purpose != :details and session.has_own_work { <Farewell/> }
+    if purpose != :details and session.has_own_work { <Farewell purpose={purpose}/> }
   </FormDialog>
 }
 
@@ -123,10 +121,14 @@ view CarryOver(ledger: Ledger) {
   </p>
 }
 
-view Farewell() {
-  <p class="alert warning">
+view Farewell(purpose: Purpose) {
+  <p class="alert" class.warning={purpose == :first}>
     <span>
-      "This replaces the current meeting, with its purchases and minutes. "
+      if purpose == :first {
+        "This replaces the current meeting, with its purchases and minutes. "
+      } else {
+        "The current meeting closes into the book, under Minutes, and can't be changed there. "
+      }
       <button type="button" class="link" on.click={download_minutes()}>
         "Download its minutes first"
       </button>

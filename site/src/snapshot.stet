@@ -3,6 +3,7 @@
 import ./meeting { Meeting }
 import ./purchase { Purchase }
 import ./request { Request, RequestId }
+import ./shelf { ShelfKey }
 import ./split { MemberId }
 
 // `terms` is a request's versions and prices. `position` is those, and what one member has said.
@@ -15,12 +16,13 @@ pub type Subject =
   | name(MemberId)
   | leaver(MemberId)
   | details
+  | book
   | everything
 
-pub data Snapshot { subject: Subject, meeting: Meeting }
+pub data Snapshot { subject: Subject, meeting: Meeting, shelved: List<ShelfKey> }
 
 // Other things may have changed, such as someone else's tap.
-pub fn Snapshot.is_still_so(self, now: Meeting) -> Bool {
+pub fn Snapshot.is_still_so(self, now: Meeting, shelved: [ShelfKey]) -> Bool {
   match @subject {
     :nothing => true
     :terms(id) => has_same_terms(request_in(@meeting, id), request_in(now, id))
@@ -36,7 +38,8 @@ pub fn Snapshot.is_still_so(self, now: Meeting) -> Bool {
       (@meeting.commune, @meeting.date, @meeting.ledger.surplus)
         == (now.commune, now.date, now.ledger.surplus)
     }
-    :everything => @meeting == now
+    :book => @shelved == shelved
+    :everything => @meeting == now and @shelved == shelved
   }
 }
 
