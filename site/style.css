@@ -80,6 +80,11 @@ main {
   color: var(--muted-foreground);
 }
 
+/* Chooses between today's meeting and the past, within a tab. */
+.switch {
+  margin-bottom: 0.75rem;
+}
+
 .name-and-price {
   display: grid;
   grid-template-columns: minmax(0, 1fr) 8rem;
@@ -112,5 +117,9 @@ main {
   :root {
     --background: white;
     color-scheme: light;
+  }
+
+  .switch {
+    display: none;
   }
 }

@@ -7,6 +7,7 @@ import widgets/toasts
 import widgets/tooltips
 import ./agenda { Agenda }
 import ./backup { BackupDialog }
+import ./book_screen { MinutesScreen }
 import ./cheaper { ScalingForms }
 import ./commands { commands, run }
 import ./concern_forms { ConcernForms }
@@ -18,7 +19,6 @@ import ./funded { Funded }
 import ./help { HelpDialog }
 import ./meeting { Meeting }
 import ./member_form { MemberForms }
-import ./minutes_sheet { MinutesSheet }
 import ./queue
 import ./request_form { RequestForms }
 import ./screens
@@ -75,7 +75,7 @@ view Page() {
           :funded => <Funded/>
           :concerns => <Discussion/>
           :shares => <Shares/>
-          :minutes => <MinutesSheet/>
+          :minutes => <MinutesScreen/>
         }
       </tabs.Panel>
     </main>

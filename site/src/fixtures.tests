@@ -60,6 +60,25 @@ pub fn in_february() -> (Book, Meeting) {
   (book, meeting)
 }
 
+// Each meeting has 70 members and 15 purchases that they all support. Another request is waiting.
+pub fn large_book(closed: Size) -> (Book, Meeting) {
+  names = List.filled_by(70, at => "Wilhelmina Featherstone {at}")
+  var book = Book(), meeting = Meeting("Big Oak", january(8), 90_000_01, names)
+  for number in 0..closed {
+    for at in 1..=15 {
+      id = number * 15 + at
+      meeting.propose(wish("Wish {id}", 5000_00 + id))
+      meeting.support_from_rest(id)
+      meeting.fund(id)
+    }
+
+    close(edit book, edit meeting, meeting.date.plus_days(28) else panic("it's too late"), 90_000_01)
+  }
+
+  meeting.propose(wish("Barn", 900_00))
+  (book, meeting)
+}
+
 pub fn close(edit book: Book, edit meeting: Meeting, next: Date, surplus: Cents) {
   closed = PastMeeting(meeting, write_minutes(meeting, "{meeting.date}"))
   meeting.begin_next(next, surplus)

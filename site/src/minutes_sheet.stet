@@ -1,47 +1,31 @@
-// The minutes as a sheet of paper, to print, copy or download.
-import browser
-import icons { Icon }
+// A meeting's minutes as a sheet of paper.
 import locale
-import widgets/toasts
+import time { Date }
 import ./minutes { Minutes, Section, write_minutes }
+import ./paper { Paper, download }
 import ./session
 
 pub fn current_minutes() -> Minutes {
   write_minutes(session.meeting, locale.date(session.meeting.date, :long))
 }
 
+fn file_name(date: Date) -> Text { "minutes-{date}.txt" }
+
 pub fn download_minutes() {
-  Files.download(File([current_minutes().as_text()], "minutes-{session.meeting.date}.txt"))
+  download(current_minutes().as_text(), file_name(session.meeting.date))
 }
 
-action copy_minutes() {
-  skip if running
-
-  if await Clipboard.write(current_minutes().as_text()) {
-    toasts.show("Copied the minutes.", kind: :success)
-  } else {
-    toasts.show("This browser wouldn't copy them. Download them instead.", kind: :error)
-  }
-}
-
-pub view MinutesSheet() {
-  live minutes = current_minutes()
-
-  <div class="minutes">
-    <div class="row tools">
-      <button on.click={copy_minutes()}><Icon name={icons.clipboard}/>"Copy"</button>
-      <button on.click={download_minutes()}><Icon name={icons.download}/>"Download"</button>
-      <button on.click={Window.print()}><Icon name={icons.printer}/>"Print"</button>
-    </div>
-    <article>
-      <header>
-        <p class="eyebrow">{@minutes.date}</p>
-        <h2>{@minutes.title}</h2>
-      </header>
-      <p>{@minutes.opening}</p>
-      for section in @minutes.sections key section.heading { <Part section={section}/> }
-    </article>
-  </div>
+// The children go beside its buttons.
+pub view MinutesSheet(minutes: Minutes, date: Date, children: view()) {
+  <Paper noun="minutes" text={minutes.as_text()} file_name={file_name(date)}>
+    view lead() { children() }
+    <header>
+      <p class="eyebrow">{minutes.date}</p>
+      <h2>{minutes.title}</h2>
+    </header>
+    <p>{minutes.opening}</p>
+    for at, section in minutes.sections key at { <Part section={section}/> }
+  </Paper>
 }
 
 view Part(section: Section) {

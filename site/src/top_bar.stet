@@ -12,7 +12,7 @@ import ./session
 import ./setup { Purpose, ask_to_set_up }
 
 pub view TopBar() {
-  <header>
+  <header id="top-bar">
     <div class="name">
       <Jar holds={3} left={2}/>
       <hgroup>
