@@ -1,6 +1,9 @@
 import test_tabs { BrowserTab, TabStorageArea, css, open_tab }
-import ./fixtures { second_meeting, small_meeting }
-import ./pages { click_each, on_the_floor, open_meeting, problem, seats }
+import ./fixtures { close, february, in_february, second_meeting, small_meeting }
+import ./pages {
+  begin_next, click_each, file_for, kept, kept_book, on_the_floor, open_book, open_meeting, problem,
+  seats,
+}
 
 with test_tabs
 
@@ -75,4 +78,87 @@ test "a file keeps everyone's savings" {
   open_copy(phone, "meeting.json", laptop.downloads()[0].text())
   expect seats(phone) == ["Ash $125 left", "Bo $125.01 left", "Cy $200.01 left"]
   expect phone.texts(css(".surplus strong")) == ["$450.02"]
+}
+
+fn saved_in_february() -> Text {
+  (book, meeting) = in_february()
+  tab = open_book(book, meeting)
+  click_each(tab, ["Menu", "Save or open a file", "Save this meeting"])
+  tab.downloads()[0].text()
+}
+
+test "a file has the whole book, which then outlasts a reload" {
+  phone = open_tab("/", browser: "phone")
+  open_copy(phone, "meeting.json", saved_in_february())
+  phone.reload()
+  expect (kept_book(phone), kept(phone)) == (some(in_february().0), some(in_february().1))
+}
+
+test "a file is refused if savings have been moved since the meeting before" {
+  edited = saved_in_february().replace("[0,2499],[1,2500],[2,10000]", "[0,3499],[1,2500],[2,9000]")
+  phone = open_tab("/", browser: "phone")
+  open_copy(phone, "meeting.json", edited)
+  expect problem(phone).size == 1 and kept(phone) is none
+}
+
+// The release before the book wrote this, at February's meeting.
+const saved_without_book: Str = embed "before_book.json"
+
+test "what was saved before there was a book opens with the same figures, and an empty one" {
+  (book, meeting) = in_february()
+  tab = open_book(book, meeting)
+  if each(true, false) {
+    open_copy(tab, "meeting.json", saved_without_book)
+  } else {
+    tab.store(
+      :unsent,
+      "common-surplus",
+      `{"meeting":` + saved_without_book + `,"is_example":false}`,
+    )
+    tab.reload()
+  }
+
+  expect seats(tab) == ["Ash $125 left", "Bo $125.01 left", "Cy $200.01 left"]
+  expect kept_book(tab) == Book()
+}
+
+test "before the book is replaced, the page says how many meetings would go, and offers a file" {
+  var (book, meeting) = in_february()
+  close(edit book, edit meeting, february(26), 0)
+  (choice, cause) =
+    each(("Start from scratch", "Starting from scratch"), ("Save or open a file", "Opening a file"))
+  tab = open_book(book, meeting)
+  click_each(tab, ["Menu", choice, "Save a file first"])
+  expect tab.has_text(css("dialog"), "{cause} replaces the book too, so 2 past meetings would go.")
+  expect json.decode<Backup>(tab.downloads()[0].text()).book == book
+
+  newcomer = open_tab("/", browser: "phone")
+  click_each(newcomer, ["Menu", choice])
+  expect not newcomer.is_visible("Save a file first")
+}
+
+test "a file isn't opened if there's no room for its book, or another tab has added to this one" {
+  saved = saved_in_february()
+  tab = open_tab("/", browser: "phone")
+  tab.click("Ash supports")
+  click_each(tab, ["Menu", "Save or open a file"])
+  if each(true, false) {
+    tab.set_storage_full(true)
+  } else {
+    begin_next(open_tab("/", browser: "phone"), "2027-03-05", "0")
+  }
+
+  before = (kept_book(tab), kept(tab))
+  tab.add_file("meeting.json", "application/json", saved.bytes)
+  tab.type(css("input[type=file]"), "meeting.json")
+  expect problem(tab).size == 1 and (kept_book(tab), kept(tab)) == before
+}
+
+test "if the book can't be read, a file has today's meeting alone, and the page says so" {
+  (book, meeting) = in_february()
+  tab = open_book(book, meeting)
+  tab.store_file(file_for("past-0"), none)
+  click_each(tab, ["Menu", "Save or open a file", "Save this meeting"])
+  expect tab.is_visible("The book can't be read, so the file has only today's meeting.")
+  expect json.decode<Backup>(tab.downloads()[0].text()).meeting.value == meeting
 }

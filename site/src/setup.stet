@@ -1,4 +1,5 @@
 // The dialogs that set a meeting up: a first one, the next one, or a change to this one.
+import ./backup { BookWarning }
 import ./book { Book }
 import ./entries { DetailsEntry, read_names }
 import ./form_dialog { FormDialog, MoneyField }
@@ -107,6 +108,7 @@ view SetupForm(purpose: Purpose) {
       else => {}
     }
     if purpose != :details and session.has_own_work { <Farewell purpose={purpose}/> }
+    if purpose == :first { <BookWarning cause="Starting from scratch"/> }
   </FormDialog>
 }
 
