@@ -1,7 +1,9 @@
 // The book of past meetings, and what it means for a meeting to follow from those before it.
 import json { Json }
 import ./ledger { Ledger }
+import ./meeting { Meeting }
 import ./past { PastMeeting }
+import ./refund { PurchaseId, Refund }
 import ./refusal { Refusal }
 
 // The meetings are in the order that they closed. Copies of the book share them.
@@ -32,10 +34,32 @@ pub fn Book.leads_to(self, ledger: Ledger) -> Bool {
   follows(ledger, @meetings)
 }
 
+// Withdraws one of the book's purchases, in today's meeting.
+pub fn Book.withdraw(self, edit meeting: Meeting, id: PurchaseId) {
+  if not @leads_to(meeting.ledger) { fail Refusal.does_not_follow }
+  refund = refund_for(id, @meetings) else fail Refusal.gone
+  if is_refunded(id, @meetings) { fail Refusal.already_withdrawn }
+  meeting.refund(refund)
+}
+
+// What withdrawing a purchase would return, or none if the book has no such purchase.
+fn refund_for(id: PurchaseId, meetings: [Frozen<PastMeeting>]) -> Refund? {
+  accounts = (try meetings.get(id.0)).accounts
+  purchase = try accounts.ledger.purchases.first_where(purchase => purchase.request.id == id.1)
+  Refund { meeting: id.0, funded_on: accounts.date, purchase }
+}
+
+fn is_refunded(id: PurchaseId, meetings: [Frozen<PastMeeting>]) -> Bool {
+  meetings.any(past => past.accounts.ledger.has_refunded(id))
+}
+
 // The first meeting's savings are taken on trust, since it may be older than the book.
 pub fn follows(ledger: Ledger, earlier: [Frozen<PastMeeting>]) -> Bool {
   (earlier.is_empty() or carries_on(ledger, earlier[earlier.size - 1].accounts.ledger))
     and earlier.all(past => past.accounts.ledger.roster.next_id <= ledger.roster.next_id)
+    and ledger.refunds.all(
+      refund => refund_for(refund.id(), earlier) == refund and not is_refunded(refund.id(), earlier)
+    )
 }
 
 // Each member brought just what they had left, nobody else brought anything, and no leaver is back

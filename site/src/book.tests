@@ -11,7 +11,7 @@ test "a closed meeting keeps its figures and its minutes, whatever is renamed la
   close(edit book, edit meeting, january(1), 0)
 
   first = book.meetings[0]
-  expect first.minutes == write_minutes(canoe_meeting(), "2027-01-08")
+  expect first.minutes == write_minutes(canoe_meeting(), date => "{date}")
   expect first.accounts.ledger.surplus == 300_02 and first.accounts.ledger.total_spent() == 150_01
   expect book.meetings.map(past => past.accounts.date) == [january(8), february(5)]
   expect json.try_decode<Book>(json.encode(book)) == book

@@ -5,6 +5,7 @@ import ./meeting { Meeting }
 import ./minutes { write_minutes }
 import ./money { Cents, Price }
 import ./past { PastMeeting }
+import ./refund { PurchaseId }
 import ./request { Position, RequestId, Version, Wish }
 import ./split { MemberId }
 
@@ -15,6 +16,9 @@ pub const cy = 2
 pub const canoe = 1
 pub const kiln = 2
 pub const sauna = 3
+
+// The canoe, as the first meeting in a book bought it.
+pub const first_canoe: PurchaseId = (0, canoe)
 
 pub fn january(day: Int) -> Date { Date.of(2027, 1, day) else panic("that isn't a date") }
 pub fn february(day: Int) -> Date { Date.of(2027, 2, day) else panic("that isn't a date") }
@@ -72,7 +76,12 @@ pub fn large_book(closed: Size) -> (Book, Meeting) {
       meeting.fund(id)
     }
 
-    close(edit book, edit meeting, meeting.date.plus_days(28) else panic("it's too late"), 90_000_01)
+    close(
+      edit book,
+      edit meeting,
+      meeting.date.plus_days(28) else panic("it's too late"),
+      90_000_01,
+    )
   }
 
   meeting.propose(wish("Barn", 900_00))
@@ -80,7 +89,7 @@ pub fn large_book(closed: Size) -> (Book, Meeting) {
 }
 
 pub fn close(edit book: Book, edit meeting: Meeting, next: Date, surplus: Cents) {
-  closed = PastMeeting(meeting, write_minutes(meeting, "{meeting.date}"))
+  closed = PastMeeting(meeting, write_minutes(meeting, date => "{date}"))
   meeting.begin_next(next, surplus)
   book.add(Frozen.of(closed))
 }

@@ -4,6 +4,7 @@ import json { Json }
 import ./balancing { books_balance }
 import ./money { Cents, max_cents }
 import ./purchase { Purchase }
+import ./refund { PurchaseId, Refund }
 import ./refusal { Refusal }
 import ./request { Request, RequestId }
 import ./roster { Roster }
@@ -11,22 +12,32 @@ import ./split { MemberId }
 
 // `surplus` is new money alone. `leftover` is what waited for this meeting, and is shared out with
 // it. `savings` is what each member had left at the last one, and keeps those who've since left.
+// `refunds` has the earlier meetings' purchases that this one has withdrawn.
 pub type Ledger {
   pub readonly surplus: Cents,
   pub readonly roster: Roster,
   pub readonly purchases: List<Purchase> = [],
   pub readonly leftover: Cents = 0,
   pub readonly savings: Map<MemberId, Cents> = Map(),
+  pub readonly refunds: List<Refund> = [],
 }
   claim @roster.members.size >= 1
-  claim @surplus + @leftover + @savings.values().sum() <= max_cents
-  // A newcomer can't inherit anyone's savings.
+  claim @surplus + @leftover + @savings.values().sum() + cost_of(@refunds) <= max_cents
+  // A newcomer can't inherit anyone's savings or refunds.
   claim every member, _ in @savings { member < @roster.next_id }
-  // Nobody has paid more than their savings and share together.
+  claim every refund in @refunds { was_paid_before(refund.purchase, @roster.next_id) }
+  // No purchase is refunded twice in one meeting. The book sees to the others.
+  // allow(slow-guard): a meeting has at most a few hundred refunds.
+  claim every later in 0..@refunds.size {
+    every earlier in 0..later { @refunds[earlier].id() != @refunds[later].id() }
+  }
+  // Nobody has paid more than their savings, refunds and share together.
   // allow(slow-guard): a meeting has at most a few hundred members and purchases.
   claim every member, _ in @roster.members {
     spent(@purchases, member)
-      <= saved(@savings, member) + (@surplus + @leftover) / @roster.members.size
+      <= saved(@savings, member)
+        + refunded(@refunds, member)
+        + (@surplus + @leftover) / @roster.members.size
   }
   // Everyone who has paid is still a member.
   claim every purchase in @purchases {
@@ -38,6 +49,7 @@ pub type Ledger {
   claim every pub method {
     @leftover == old @leftover and identical(@savings, old @savings)
   }
+  claim every pub method except [refund] { identical(@refunds, old @refunds) }
 
 pub Ledger is Json
 
@@ -51,22 +63,49 @@ pub spec fn saved(savings: Map<MemberId, Cents>, member: MemberId) -> Int {
   if savings.has(member) { savings[member] } else { 0 }
 }
 
+pub spec fn refunded(refunds: [Refund], member: MemberId) -> Int {
+  claim result >= 0
+
+  refunds.sum(refund => refund.purchase.paid_by(member))
+}
+
+pub spec fn cost_of(refunds: [Refund]) -> Int {
+  claim result >= 0
+
+  refunds.sum(refund => refund.purchase.request.cost())
+}
+
+// Everyone who paid for it had joined before that id was given out.
+pub spec fn was_paid_before(purchase: Purchase, next_id: MemberId) -> Bool {
+  every member, payment in purchase.payments { payment.amount == 0 or member < next_id }
+}
+
 // What a member has left, in the words of the rule.
 pub spec fn balance(ledger: Ledger, member: MemberId) -> Int {
   saved(ledger.savings, member)
+    + refunded(ledger.refunds, member)
     + (ledger.surplus + ledger.leftover) / ledger.roster.members.size
     - spent(ledger.purchases, member)
 }
 
-// What waits for the next meeting: the savings of those who've left, and the odd cents.
+// What waits for the next meeting: the savings and refunds of those who've left, and the odd cents.
 pub spec fn unowned(ledger: Ledger) -> Int {
   ledger.savings.entry_list()
       .sum(entry => if ledger.roster.members.has(entry.key) { 0 } else { entry.value })
+    + ledger.refunds.sum(refund => paid_by_leavers(refund.purchase, ledger.roster.members))
     + (ledger.surplus + ledger.leftover) % ledger.roster.members.size
 }
 
+pub fn paid_by_leavers(purchase: Purchase, members: Map<MemberId, Text>) -> Int {
+  purchase.payments.entry_list()
+    .sum(entry => if members.has(entry.key) { 0 } else { entry.value.amount })
+}
+
 // Every cent that came into the meeting.
-pub spec fn funds(ledger: Ledger) -> Int { ledger.surplus + carried_in(ledger) }
+pub spec fn funds(ledger: Ledger) -> Int {
+  ledger.surplus + carried_in(ledger) + cost_of(ledger.refunds)
+}
+
 pub spec fn carried_in(ledger: Ledger) -> Int { ledger.leftover + ledger.savings.values().sum() }
 
 // Every cent that's either left to a member or waiting.
@@ -74,10 +113,12 @@ pub spec fn remaining(ledger: Ledger) -> Int {
   ledger.roster.members.keys().sum(member => balance(ledger, member)) + unowned(ledger)
 }
 
-// With their savings, a share of this size would cover what each member has already paid.
+// With their savings and refunds, a share of this size would cover what each member has already
+// paid.
 pub spec fn has_room(ledger: Ledger, share: Int) -> Bool {
   every member, _ in ledger.roster.members {
-    spent(ledger.purchases, member) <= saved(ledger.savings, member) + share
+    spent(ledger.purchases, member)
+      <= saved(ledger.savings, member) + refunded(ledger.refunds, member) + share
   }
 }
 
@@ -100,6 +141,7 @@ pub fn Ledger.next(self, surplus: Cents) -> Ledger {
   claim if succeeds {
     identical(result.roster, @roster)
       and result.purchases.is_empty()
+      and result.refunds.is_empty()
       and result.surplus == surplus
       and result.leftover == unowned(self)
       and carried_in(result) == remaining(self)
@@ -120,7 +162,14 @@ pub fn Ledger.next(self, surplus: Cents) -> Ledger {
     savings[member] = @left(member)
   }
 
-  Ledger { surplus, roster: copy @roster, purchases: [], leftover: @waiting(), savings }
+  Ledger {
+    surplus,
+    roster: copy @roster,
+    purchases: [],
+    leftover: @waiting(),
+    savings,
+    refunds: [],
+  }
 }
 
 // Shares are exactly equal, so the cents that won't divide wait for the next meeting.
@@ -149,11 +198,31 @@ pub fn Ledger.savings_of(self, member: MemberId) -> Cents {
   @savings.get(member) else 0
 }
 
+pub fn Ledger.refunds_of(self, member: MemberId) -> Int {
+  claim result == refunded(@refunds, member)
+
+  @refunds.sum(refund => refund.purchase.paid_by(member))
+}
+
+pub fn Ledger.total_refunded(self) -> Cents {
+  claim result == cost_of(@refunds)
+
+  @refunds.sum(refund => refund.purchase.request.cost())
+}
+
+pub fn Ledger.has_refunded(self, id: PurchaseId) -> Bool {
+  @refunds.any(refund => refund.id() == id)
+}
+
+// What a member has whatever the shares come to.
+fn Ledger.own_money(self, member: MemberId) -> Int { @savings_of(member) + @refunds_of(member) }
+
 // What nobody can spend until it's added to the next surplus.
 pub fn Ledger.waiting(self) -> Cents {
   claim result == unowned(self)
 
   @savings.entry_list().sum(entry => if @roster.members.has(entry.key) { 0 } else { entry.value })
+    + @refunds.sum(refund => paid_by_leavers(refund.purchase, @roster.members))
     + @odd_cents()
 }
 
@@ -163,11 +232,11 @@ pub fn Ledger.carried_over(self) -> Cents {
   @leftover + @savings.values().sum()
 }
 
-// The surplus, and everything that was carried over.
+// The surplus, and everything that was carried over or refunded.
 pub fn Ledger.total(self) -> Cents {
   claim result == funds(self)
 
-  @surplus + @carried_over()
+  @surplus + @carried_over() + @total_refunded()
 }
 
 pub fn Ledger.paid_by(self, member: MemberId) -> Int {
@@ -179,7 +248,7 @@ pub fn Ledger.paid_by(self, member: MemberId) -> Int {
 pub fn Ledger.left(self, member: MemberId) -> Cents {
   claim result == balance(self, member)
 
-  @savings_of(member) + @share() - @paid_by(member)
+  @own_money(member) + @share() - @paid_by(member)
 }
 
 // The most that any member has had to spend in this meeting. Jars and bars are drawn to this scale.
@@ -192,7 +261,7 @@ pub fn Ledger.largest_start(self) -> Int {
     balance(self, member) + spent(@purchases, member) == result
   }
 
-  most_saved = @roster.members.keys().map(member => @savings_of(member)).max()
+  most_saved = @roster.members.keys().map(member => @own_money(member)).max()
   @share() + (most_saved else panic("a meeting has a member"))
 }
 
@@ -313,10 +382,26 @@ pub fn Ledger.withdraw(edit self, id: RequestId) -> Purchase {
   )
 }
 
+// Each payer gets back exactly what they put into an earlier meeting's purchase.
+pub fn Ledger.refund(edit self, refund: Refund) {
+  proved require was_paid_before(refund.purchase, @roster.next_id)
+  claim succeeds
+    == (not old @has_refunded(refund.id())
+      and funds(old self) + refund.purchase.request.cost() <= max_cents)
+  claim if fails { identical(self, old self) }
+  claim if succeeds {
+    identical(self, Ledger { ..old self, refunds: old @refunds + [refund] })
+  }
+
+  if @has_refunded(refund.id()) { fail Refusal.already_withdrawn }
+  if @total() + refund.purchase.request.cost() > max_cents { fail Refusal.refund_too_large }
+  @refunds.push(refund)
+}
+
 pub fn Ledger.set_surplus(edit self, surplus: Cents) {
   claim identical(@purchases, old @purchases)
 
-  if surplus + @carried_over() > max_cents { fail Refusal.surplus_too_large }
+  if surplus + @carried_over() + @total_refunded() > max_cents { fail Refusal.surplus_too_large }
   @require_room((surplus + @leftover) / @roster.members.size)
   @surplus = surplus
 }
@@ -348,7 +433,7 @@ pub fn Ledger.remove_member(edit self, member: MemberId) {
 fn Ledger.require_room(self, share: Int) {
   claim succeeds == has_room(self, share)
 
-  if @roster.members.any((member, _) => @paid_by(member) > @savings_of(member) + share) {
+  if @roster.members.any((member, _) => @paid_by(member) > @own_money(member) + share) {
     fail Refusal.share_too_small
   }
 }

@@ -7,12 +7,15 @@ import ./changes {
   keeps_terms, keeps_what_is_said, leaves_the_others, said, supports_same_titles, words_stand,
 }
 import ./ledger {
-  Ledger, backing, balance, carried_in, draws_on_supporters, funds, has_room, remaining, saved,
-  spent, unowned,
+  Ledger, backing, balance, carried_in, cost_of, draws_on_supporters, funds, has_room, refunded,
+  remaining, saved, spent, unowned, was_paid_before,
 }
 import ./money { Cents, max_cents }
 import ./purchase { Purchase }
-import ./record { adds_up, any_purchase_adds_up, has_every_funding, withdrawing_adds_up }
+import ./record {
+  adds_up, any_purchase_adds_up, has_every_funding, refunds_in, withdrawing_adds_up,
+}
+import ./refund { Refund }
 import ./refusal { Refusal }
 import ./request {
   Position, Request, RequestId, Stage, Version, Wish, keeps_objections, require_cheaper,
@@ -40,6 +43,7 @@ pub type Event =
   | resolved(Resolution)
   | shares_changed(before: Cents, after: Cents)
   | removed(MemberId)
+  | refunded(Refund)
 
 // `requests` has those that aren't funded, in the order of the queue. The ledger has the others.
 pub type Meeting {
@@ -76,15 +80,20 @@ pub type Meeting {
   claim has_every_funding(@events, @ledger.purchases)
   // allow(slow-guard): a meeting has at most a few hundred purchases and events.
   claim adds_up(@events, @ledger.purchases)
+  // So are the refunds.
+  claim refunds_in(@events) == @ledger.refunds
   // A change that's refused changes nothing.
   claim every pub method {
     if fails { identical(self, old self) }
   }
   // Only funding and withdrawing move any money, until the next meeting begins. A balance depends
-  // on the purchases, the surplus, what was carried over and the members, so each of those has a
-  // claim.
+  // on the purchases, the refunds, the surplus, what was carried over and the members, so each of
+  // those has a claim.
   claim every pub method except [fund, withdraw, begin_next] {
     identical(@ledger.purchases, old @ledger.purchases)
+  }
+  claim every pub method except [refund, begin_next] {
+    identical(@ledger.refunds, old @ledger.refunds)
   }
   claim every pub method except [set_details, begin_next] { @ledger.surplus == old @ledger.surplus }
   claim every pub method except [begin_next] {
@@ -97,6 +106,7 @@ pub type Meeting {
   claim every pub method except [
     fund,
     withdraw,
+    refund,
     begin_next,
     set_details,
     add_member,
@@ -381,6 +391,35 @@ pub fn Meeting.withdraw(edit self, id: RequestId) {
   @events.push(:withdrawn(purchase))
 }
 
+// Withdraws an earlier meeting's purchase. Only the book can say that there was one, so the page
+// goes through `Book.withdraw`.
+pub fn Meeting.refund(edit self, refund: Refund) {
+  proved require was_paid_before(refund.purchase, @ledger.roster.next_id)
+  spec bought = refund.purchase.request
+  claim succeeds
+    == (not old @ledger.has_refunded(refund.id())
+      and funds(old @ledger) + bought.cost() <= max_cents)
+  claim if succeeds {
+    identical(@ledger.refunds, old @ledger.refunds + [refund])
+      and identical(@events, old @events + [:refunded(refund)])
+  }
+
+  // The request is set aside as the version that was bought, with nobody's position.
+  claim if succeeds {
+    @requests.last() is some(request)
+      and identical(@requests, old @requests + [request])
+      and request.wish == bought.wish
+      and request.cheaper == bought.cheaper
+      and request.stage == :set_aside
+      and request.positions.is_empty()
+  }
+
+  @ledger.refund(refund)
+  @requests.push(refund.purchase.request.anew(@next_id))
+  @next_id += 1
+  @events.push(:refunded(refund))
+}
+
 // Takes a request out of the queue unfunded. It's held if anyone objects, and otherwise set aside.
 pub fn Meeting.put_off(edit self, id: RequestId) {
   spec found = find(old @requests, id)
@@ -435,7 +474,7 @@ pub fn Meeting.bring_to_floor(edit self, id: RequestId) {
 
 pub fn Meeting.set_details(edit self, commune: Str, date: Date, surplus: Cents) {
   claim succeeds
-    == (surplus + carried_in(old @ledger) <= max_cents
+    == (surplus + carried_in(old @ledger) + cost_of(old @ledger.refunds) <= max_cents
       and has_room(old @ledger, (surplus + @ledger.leftover) / @ledger.roster.members.size))
   claim if succeeds {
     @ledger.surplus == surplus and @commune == commune and @date == date
@@ -462,10 +501,11 @@ pub fn Meeting.add_member(edit self, name: Str) {
       )
   }
 
-  // The newcomer has no savings, has paid for nothing, and supports nothing.
+  // The newcomer has no savings or refunds, has paid for nothing, and supports nothing.
   claim every member, _ in @ledger.roster.members {
     before.has(member)
       or (saved(@ledger.savings, member) == 0
+        and refunded(@ledger.refunds, member) == 0
         and spent(@ledger.purchases, member) == 0
         and @requests.all(request => request.stance_of(member) is none))
   }

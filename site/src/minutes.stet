@@ -1,14 +1,16 @@
 // Writes up a meeting. The screen, the printout and the text file all show this one document.
 import json { Json }
+import time { Date }
 import ./concerns { objections, reservations }
 import ./ledger { Ledger }
 import ./meeting { Event, Meeting }
 import ./money { dollars }
+import ./record { refunds_in }
 import ./request { Request }
 import ./roster { Roster }
 import ./wording {
-  contributions, describe_leavers_savings, describe_resolution, describe_shares, describe_waiting,
-  listed, names_with, sentence, stance_phrase,
+  contributions, describe_leavers_money, describe_refund, describe_resolution, describe_shares,
+  describe_waiting, listed, names_with, sentence, stance_phrase,
 }
 
 pub data Entry { headline: Text, details: List<Text> = [] }
@@ -16,13 +18,13 @@ pub data Section { heading: Text, entries: List<Entry>, is_numbered: Bool = fals
 pub data Minutes { title: Text, date: Text, opening: Text, sections: List<Section> }
 pub Minutes is Json
 
-// `date` is the meeting's date as the reader would write it.
-pub fn write_minutes(meeting: Meeting, date: Str) -> Minutes {
+// `write_date` gives a date as the reader would write it.
+pub fn write_minutes(meeting: Meeting, write_date: fn(Date) -> Text) -> Minutes {
   ledger = meeting.ledger
   sections: List<Section> = [
     Section {
       heading: "What was decided",
-      entries: meeting.events.map(event => describe_event(event, ledger)),
+      entries: List.filled_by(meeting.events.size, at => describe_event(meeting, at, write_date)),
       is_numbered: true,
     },
     Section { heading: "Funded requests", entries: funded_entries(ledger) },
@@ -36,14 +38,16 @@ pub fn write_minutes(meeting: Meeting, date: Str) -> Minutes {
 
   Minutes {
     title: "{meeting.commune}: minutes of the surplus meeting",
-    date,
+    date: write_date(meeting.date),
     opening: describe_money(ledger),
     sections: sections.filter(section => not section.entries.is_empty()),
   }
 }
 
 fn describe_money(ledger: Ledger) -> Text {
-  whole = if ledger.carried_over() == 0 {
+  whole = if not ledger.refunds.is_empty() {
+    "{dollars(ledger.total())}, counting all that was carried over and {dollars(ledger.total_refunded())} of refunds"
+  } else if ledger.carried_over() == 0 {
     "the surplus"
   } else {
     "{dollars(ledger.total())}, counting all that was carried over"
@@ -73,15 +77,16 @@ pub fn describe_change(before: Meeting, after: Meeting) -> Text {
   added = after.events[min(before.events.size, after.events.size)..]
   is_one_step = added is [_] | [:removed(_), :shares_changed(..)]
   if is_one_step and after.events == before.events + added {
-    "“{describe_event(added[0], after.ledger).headline}”"
+    "“{describe_event(after, before.events.size, _ => "").headline}”"
   } else {
     "the last change"
   }
 }
 
-fn describe_event(event: Event, ledger: Ledger) -> Entry {
-  roster = ledger.roster
-  match event {
+// A refund and a removal are each told as they happened, whichever came first.
+fn describe_event(meeting: Meeting, at: Size, write_date: fn(Date) -> Text) -> Entry {
+  (ledger, roster) = (meeting.ledger, meeting.ledger.roster)
+  match meeting.events[at] {
     :funded(purchase) => Entry {
       headline: "Funded: {priced(purchase.request)}",
       details: debate(purchase.request, roster) + ["Paid: {contributions(purchase, roster)}."],
@@ -89,6 +94,13 @@ fn describe_event(event: Event, ledger: Ledger) -> Entry {
     :withdrawn(purchase) => Entry {
       headline: "Withdrawn: {priced(purchase.request)}",
       details: ["Returned: {contributions(purchase, roster)}."],
+    }
+    :refunded(refund) => Entry {
+      headline: "Withdrawn: {priced(refund.purchase.request)}",
+      details: ["It was funded at the meeting of {write_date(refund.funded_on)}."]
+        + describe_refund("Returned", refund.purchase, roster, member => {
+          roster.members.has(member) or meeting.events[at..].has(:removed(member))
+        }),
     }
     :held(request) => unfunded("Held", request, roster)
     :set_aside(request) => unfunded("Set aside", request, roster)
@@ -100,9 +112,12 @@ fn describe_event(event: Event, ledger: Ledger) -> Entry {
     :shares_changed(before, after) => Entry {
       headline: "Each share changed from {dollars(before)} to {dollars(after)}",
     }
-    :removed(member) => Entry {
-      headline: "Removed: {roster.name_of(member)}",
-      details: [describe_leavers_savings(ledger, member)],
+    :removed(member) => {
+      refunds = refunds_in(meeting.events[..at]).sum(refund => refund.purchase.paid_by(member))
+      Entry {
+        headline: "Removed: {roster.name_of(member)}",
+        details: [describe_leavers_money(ledger.savings_of(member), refunds)],
+      }
     }
   }
 }
@@ -150,10 +165,18 @@ fn concern_entries(meeting: Meeting) -> List<Entry> {
 }
 
 fn balance_entries(ledger: Ledger) -> List<Entry> {
-  ledger.roster.members.map((member, name) => Entry {
-    headline: "{name}: {dollars(ledger.left(member))}",
-    details: [
-      "Savings {dollars(ledger.savings_of(member))}, share {dollars(ledger.share())}, paid {dollars(ledger.paid_by(member))}.",
-    ],
+  ledger.roster.members.map((member, name) => {
+    refunds = if ledger.refunds.is_empty() {
+      ""
+    } else {
+      ", refunds {dollars(ledger.refunds_of(member))}"
+    }
+
+    Entry {
+      headline: "{name}: {dollars(ledger.left(member))}",
+      details: [
+        "Savings {dollars(ledger.savings_of(member))}{refunds}, share {dollars(ledger.share())}, paid {dollars(ledger.paid_by(member))}.",
+      ],
+    }
   })
 }

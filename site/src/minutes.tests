@@ -26,7 +26,7 @@ test "the minutes give every kind of decision, and then how things stand" {
   object(edit meeting, banjo, bo, "Noise")
   meeting.withdraw(canoe)
 
-  expect write_minutes(meeting, "January 8, 2027").as_text() == """
+  expect write_minutes(meeting, _ => "January 8, 2027").as_text() == """
     Elm Farm: minutes of the surplus meeting
     January 8, 2027
 
@@ -79,7 +79,7 @@ test "the minutes count what was carried over" {
   var meeting = second_meeting()
   meeting.support_from_rest(sauna)
   meeting.fund(sauna)
-  minutes = write_minutes(meeting, "")
+  minutes = write_minutes(meeting, _ => "")
   expect minutes.opening
     == "$300.01 and $0.02 from the last meeting make 3 equal shares of $100.01. Of $450.02, counting all that was carried over, $400 is spent and $50.02 is left."
   expect lines_under(minutes.as_text(), "What each member has left") == [
@@ -97,7 +97,7 @@ test "a change to the shares is in the minutes once anything has been decided" {
   meeting.add_member("Di")
   meeting.put_off(canoe)
   meeting.add_member("Ed")
-  expect write_minutes(meeting, "").sections[0].entries.map(entry => entry.headline)
+  expect write_minutes(meeting, _ => "").sections[0].entries.map(entry => entry.headline)
     == ["Set aside: Canoe, $150.01", "Each share changed from $75 to $60"]
 }
 
@@ -108,7 +108,7 @@ test "the minutes name whoever is removed, with their savings, even before the f
   meeting.put_off(kiln)
   before = copy meeting
   meeting.remove_member(3)
-  expect lines_under(write_minutes(meeting, "").as_text(), "What was decided") == [
+  expect lines_under(write_minutes(meeting, _ => "").as_text(), "What was decided") == [
     "1. Removed: Cy",
     "Their savings of $100 can't be spent in this meeting, and will be added to the next surplus.",
     "2. Set aside: Kiln, $90",
@@ -139,7 +139,7 @@ fn parts_in(line: Str) -> List<(Text, Int)> {
 
 // A treasurer who has only the written minutes can arrive at every balance.
 fn expect_minutes_add_up(meeting: Meeting) {
-  text = write_minutes(meeting, "").as_text()
+  text = write_minutes(meeting, _ => "").as_text()
   var paid = Map<Text, Int>(), cost = 0
   for line in lines_under(text, "What was decided") {
     if line.contains(". Funded: ") or line.contains(". Withdrawn: ") { cost = amount_in(line) }
@@ -171,7 +171,7 @@ fn expect_minutes_add_up(meeting: Meeting) {
 }
 
 fn expect_minutes_list_objections(meeting: Meeting) {
-  listed = lines_under(write_minutes(meeting, "").as_text(), "Concerns to discuss")
+  listed = lines_under(write_minutes(meeting, _ => "").as_text(), "Concerns to discuss")
   expect listed.filter(line => line.contains(" objects")) == meeting.requests.flat_map(request => {
     request.positions.filter((_, said) => said.stance == :objects).map((member, said) => {
       "{meeting.name_of(member)} objects{if said.reason == "" { "" } else { ": {said.reason}" }}."
@@ -187,7 +187,7 @@ test "the minutes of any meeting add up, and list every objection and leaver" (s
     if move is :remove_member(member) { leavers.push(names[member]) }
     if move is :begin_next(_) { leavers.clear() }
     if at % 10 == 0 {
-      decided = lines_under(write_minutes(meeting, "").as_text(), "What was decided")
+      decided = lines_under(write_minutes(meeting, _ => "").as_text(), "What was decided")
       expect decided.filter_map(line => line.cut_text(". Removed: ").1.map(name => Text(name)))
         == leavers
       expect_minutes_add_up(meeting)
@@ -205,7 +205,7 @@ test "the minutes give every objector to a held request, and a payment of one ce
   object(edit meeting, kiln, ash, "")
   meeting.put_off(kiln)
 
-  text = write_minutes(meeting, "").as_text()
+  text = write_minutes(meeting, _ => "").as_text()
   expect lines_under(text, "What was decided").has("Paid: Ash $0.01 and Bo $0.01.")
   expect lines_under(text, "Concerns to discuss")
     == ["- Kiln, $90", "Cy objects: Smoke.", "Ash objects."]

@@ -6,7 +6,7 @@ import ./paper { Paper, download }
 import ./session
 
 pub fn current_minutes() -> Minutes {
-  write_minutes(session.meeting, locale.date(session.meeting.date, :long))
+  write_minutes(session.meeting, date => locale.date(date, :long))
 }
 
 fn file_name(date: Date) -> Text { "minutes-{date}.txt" }

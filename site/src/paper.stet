@@ -22,7 +22,9 @@ pub view Paper(noun: Str, text: Str, file_name: Str, lead: view(), children: vie
       lead()
       <div class="row end">
         <button on.click={copy_text(text, noun)}><Icon name={icons.clipboard}/>"Copy"</button>
-        <button on.click={download(text, file_name)}><Icon name={icons.download}/>"Download"</button>
+        <button on.click={download(text, file_name)}>
+          <Icon name={icons.download}/>"Download"
+        </button>
         <button on.click={Window.print()}><Icon name={icons.printer}/>"Print"</button>
       </div>
     </div>

@@ -1,6 +1,7 @@
 // What it means for a meeting's record to agree with its purchases.
 import ./meeting { Event }
 import ./purchase { Purchase }
+import ./refund { Refund }
 
 // They're for the same thing, and the same members paid the same amounts.
 spec fn is_same(one: Purchase, other: Purchase) -> Bool {
@@ -35,6 +36,10 @@ pub spec fn adds_up(events: [Event], purchases: [Purchase]) -> Bool {
       is_accounted_for(purchase, events, purchases)
     }
   }
+}
+
+pub fn refunds_in(events: [Event]) -> List<Refund> {
+  events.filter_map(event => if event is :refunded(refund) { some(refund) } else { none })
 }
 
 // A purchase is either the same as one in the record, and counts as that does, or is nowhere.

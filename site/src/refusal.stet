@@ -8,7 +8,9 @@ pub table Refusal   | message: Str {
   no_members        | "A meeting needs at least one member."
   falls_short       | "The supporters don't have enough left to pay for that."
   share_too_small   | "Someone would then have paid more than their savings and share together. Withdraw a purchase first."
-  surplus_too_large | "That surplus and everything that's carried over would come to more than a billion dollars."
+  surplus_too_large | "That surplus and everything that's carried over or refunded would come to more than a billion dollars."
+  refund_too_large  | "That refund, with the surplus and everything that's carried over, would come to more than a billion dollars."
+  already_withdrawn | "That purchase has already been withdrawn."
   has_paid          | "They've helped pay for a purchase, so they keep their share until the next meeting."
   has_objection     | "They have an objection that isn't resolved yet."
   does_not_follow   | "A meeting's savings or refunds don't follow from the meetings before it."

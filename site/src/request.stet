@@ -136,6 +136,11 @@ pub fn Request.reopen(edit self, members: [MemberId]) {
   })
 }
 
+// The same version of the same wish, as a new request that's set aside. Nobody has spoken on it.
+pub fn Request.anew(self, id: RequestId) -> Request {
+  Request { id, wish: @wish, cheaper: @cheaper, positions: Map(), stage: :set_aside }
+}
+
 // Takes up a cheaper version, or with none, goes back to the full one.
 pub fn Request.choose(edit self, cheaper: Version?) {
   claim keeps_consent(old self, self)

@@ -8,7 +8,7 @@ import ./split { MemberId }
 // used twice, so a newcomer can't inherit someone else's support or payments.
 pub type Roster {
   pub readonly members: Map<MemberId, Text> = Map(),
-  former: Map<MemberId, Text> = Map(),
+  pub readonly former: Map<MemberId, Text> = Map(),
   pub readonly next_id: MemberId = 0,
 }
   claim every member, _ in @members { member < @next_id }

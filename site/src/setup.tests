@@ -240,7 +240,7 @@ test "a next meeting that would pass a billion dollars is refused, and changes n
   tab.click("Begin")
   expect kept(tab) == second_meeting()
     and problem(tab) == [
-      "That surplus and everything that's carried over would come to more than a billion dollars.",
+      "That surplus and everything that's carried over or refunded would come to more than a billion dollars.",
     ]
   tab.type("Surplus", "$999,999,549.98")
   tab.click("Begin")

@@ -13,7 +13,7 @@ import ./money { dollars, exact_dollars }
 import ./session
 import ./snapshot { Snapshot }
 import ./split { MemberId }
-import ./wording { describe_leavers_savings, describe_shares, describe_waiting, listed }
+import ./wording { describe_leavers_money, describe_shares, describe_waiting, listed }
 
 data Account {
   member: MemberId,
@@ -104,7 +104,7 @@ action remove(member: MemberId) {
   ledger = shown.meeting.ledger
   is_sure = await dialog.confirm(
     "Remove {after.name_of(member)}?",
-    detail: "Their share is divided among the others, so each share goes from {dollars(ledger.share())} to {dollars(after.ledger.share())}. {describe_leavers_savings(ledger, member)} The minutes will name them.",
+    detail: "Their share is divided among the others, so each share goes from {dollars(ledger.share())} to {dollars(after.ledger.share())}. {describe_leavers_money(ledger.savings_of(member), ledger.refunds_of(member))} The minutes will name them.",
     accept: "Remove them",
   )
   if is_sure { carry_out_removal(member, shown) }

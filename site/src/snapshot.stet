@@ -7,7 +7,7 @@ import ./shelf { ShelfKey }
 import ./split { MemberId }
 
 // `terms` is a request's versions and prices. `position` is those, and what one member has said.
-// `leaver` is a member's name and savings, and what the shares are cut from.
+// `leaver` is a member's name, savings and refunds, and what the shares are cut from.
 pub type Subject =
   | nothing
   | terms(RequestId)
@@ -47,11 +47,12 @@ fn has_same_terms(earlier: Request?, later: Request?) -> Bool {
   earlier?.wish == later?.wish and earlier?.cheaper == later?.cheaper
 }
 
-fn leaving_terms(meeting: Meeting, member: MemberId) -> (Text, Int, Int, Int) {
+fn leaving_terms(meeting: Meeting, member: MemberId) -> (Text, Int, Int, Int, Int) {
   ledger = meeting.ledger
   (
     meeting.name_of(member),
     ledger.savings_of(member),
+    ledger.refunds_of(member),
     ledger.surplus + ledger.leftover,
     ledger.roster.members.size,
   )

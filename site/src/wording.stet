@@ -5,7 +5,7 @@ import ./money { dollars }
 import ./purchase { Purchase }
 import ./request { Request, Stance }
 import ./roster { Roster }
-import ./split { MemberId }
+import ./split { MemberId, Payment }
 
 pub table stance_phrase(stance: Stance) -> Str {
   :supports     => "supports"
@@ -51,6 +51,11 @@ pub fn describe_waiting(ledger: Ledger) -> Text? {
   var parts = ledger.savings
     .filter((member, amount) => amount > 0 and not ledger.roster.members.has(member))
     .map((member, amount) => "{ledger.roster.name_of(member)}'s savings of {dollars(amount)}")
+  for member, name in ledger.roster.former {
+    refunds = ledger.refunds_of(member)
+    if refunds > 0 { parts.push("{name}'s refund of {dollars(refunds)}") }
+  }
+
   if ledger.odd_cents() > 0 { parts.push("the odd {dollars(ledger.odd_cents())}") }
   if parts.is_empty() { return none }
 
@@ -58,10 +63,33 @@ pub fn describe_waiting(ledger: Ledger) -> Text? {
   "Waiting for the next meeting: {listed(parts)}{total}."
 }
 
-pub fn describe_leavers_savings(ledger: Ledger, member: MemberId) -> Text {
-  savings = ledger.savings_of(member)
-  if savings == 0 { return "They have no savings." }
-  "Their savings of {dollars(savings)} can't be spent in this meeting, and will be added to the next surplus."
+pub fn describe_leavers_money(savings: Int, refunds: Int) -> Text {
+  var parts = List<Text>()
+  if savings > 0 { parts.push("savings of {dollars(savings)}") }
+  if refunds > 0 { parts.push("refund of {dollars(refunds)}") }
+  if parts.is_empty() { return "They have no savings." }
+  "Their {listed(parts)} can't be spent in this meeting, and will be added to the next surplus."
+}
+
+// Says what each payer of an earlier purchase gets back, after `lead`, and whose part has to wait.
+pub fn describe_refund(
+  lead: Str,
+  purchase: Purchase,
+  roster: Roster,
+  is_member: fn(MemberId) -> Bool,
+) -> List<Text> {
+  paid = purchase.payments.filter((_, payment) => payment.amount > 0)
+  returned = paid.filter((member, _) => is_member(member))
+  var lines = List<Text>()
+  if not returned.is_empty() { lines.push("{lead}: {amounts(returned, roster)}.") }
+  for member, payment in paid {
+    if is_member(member) { continue }
+    lines.push(
+      "{roster.name_of(member)} has since been removed, so their {dollars(payment.amount)} waits for the next surplus."
+    )
+  }
+
+  lines
 }
 
 pub fn describe_resolution(resolution: Resolution, roster: Roster) -> Text {
@@ -84,7 +112,10 @@ pub fn names_with(stance: Stance, request: Request, roster: Roster) -> List<Text
 
 // What each member put in, as in "Ash $75.01 and Bo $75".
 pub fn contributions(purchase: Purchase, roster: Roster) -> Text {
-  paid = purchase.payments.filter((_, payment) => payment.amount > 0)
+  amounts(purchase.payments.filter((_, payment) => payment.amount > 0), roster)
+}
+
+fn amounts(paid: Map<MemberId, Payment>, roster: Roster) -> Text {
   listed(paid.map((member, payment) => "{roster.name_of(member)} {dollars(payment.amount)}"))
 }
 
