@@ -3,6 +3,7 @@ import ./fixtures {
 }
 import ./meeting { Meeting }
 import ./minutes { write_minutes }
+import ./moves { likely_turns, take_turn }
 
 test "a closed meeting keeps its figures and its minutes, whatever is renamed later" {
   var (book, meeting) = in_february()
@@ -47,4 +48,61 @@ test "a meeting doesn't follow if a leaver is back as though they'd never left" 
   close(edit book, edit meeting, february(5), 0)
   edited = json.encode(meeting).replace(`[1,"Bo"]]`, `[1,"Bo"],[2,"Cy"]]`)
   expect not book.leads_to(json.decode<Meeting>(edited).ledger)
+}
+
+test "over any run of meetings, no cent is lost or counted twice, and the book is only added to" (
+  seed: u32,
+) {
+  var book = Book(), meeting = small_meeting()
+  for turn in likely_turns(seed, 150) {
+    (earlier, today) = (copy book, copy meeting)
+    take_turn(edit book, edit meeting, turn) catch _ {
+      expect book == earlier and meeting == today
+      continue
+    }
+
+    expect book.meetings.starts_with(earlier.meetings)
+    ledgers = book.meetings.map(past => past.accounts.ledger) + [meeting.ledger]
+    refunded = Set.of(ledgers.flat_map(ledger => ledger.refunds.map(refund => refund.id())))
+    var kept = 0
+    for place, ledger in ledgers {
+      for purchase in ledger.purchases {
+        if not refunded.has((place, purchase.request.id)) { kept += purchase.request.cost() }
+      }
+    }
+
+    expect balances(meeting).sum() + meeting.ledger.waiting() + kept
+      == ledgers.sum(ledger => ledger.surplus)
+  }
+
+  expect json.try_decode<Book>(json.encode(book)) == book
+}
+
+test "those runs withdraw earlier purchases, with leavers among the payers, and try it twice" {
+  var refunds = 0, with_leavers = 0, repeats = 0
+  for seed in 0..20 {
+    var book = Book(), meeting = small_meeting()
+    for turn in likely_turns(seed, 150) {
+      waiting = meeting.ledger.waiting()
+      take_turn(edit book, edit meeting, turn) catch refusal {
+        if refusal is :already_withdrawn { repeats += 1 }
+        continue
+      }
+
+      if turn is not :earlier(..) { continue }
+      refunds += 1
+      if meeting.ledger.waiting() > waiting { with_leavers += 1 }
+    }
+  }
+
+  expect refunds >= 20 and with_leavers >= 5 and repeats >= 5
+}
+
+test "a saved book isn't read if one of its meetings is missing, repeated or out of order" {
+  var (book, meeting) = in_february()
+  for day in 6..8 { close(edit book, edit meeting, february(day), 7_00) }
+  for order in [[0, 1, 2][..], [0, 2], [0, 1, 1], [1, 0, 2]] {
+    saved = `{"meetings":` + json.encode(order.map(at => book.meetings[at])) + "}"
+    expect (json.try_decode<Book>(saved) is not none) == (order == [0, 1, 2])
+  }
 }

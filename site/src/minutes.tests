@@ -1,8 +1,9 @@
+import ./book { Book }
 import ./fixtures {
   ash, bo, canoe, cy, kiln, object, sauna, second_meeting, small_meeting, support, wish,
 }
 import ./money { read_dollars }
-import ./moves { likely_moves, play }
+import ./moves { likely_turns, take_turn }
 import ./request { Position, Version, Wish }
 
 test "the minutes give every kind of decision, and then how things stand" {
@@ -141,8 +142,27 @@ fn parts_in(line: Str) -> List<(Text, Int)> {
 fn expect_minutes_add_up(meeting: Meeting) {
   text = write_minutes(meeting, _ => "").as_text()
   var paid = Map<Text, Int>(), cost = 0
+  var refunds = Map<Text, Int>(), unreturned = 0, has_refunds = false
   for line in lines_under(text, "What was decided") {
     if line.contains(". Funded: ") or line.contains(". Withdrawn: ") { cost = amount_in(line) }
+    if line.starts_with("It was funded at") {
+      (unreturned, has_refunds) = (unreturned + cost, true)
+    }
+
+    if line.contains(". Removed: ") { _ = refunds.swap_remove(line.cut_text(": ").1 else "") }
+    if line.cut_text(" been removed, so their ").1 is some(rest) {
+      unreturned -= amount_in(rest.cut(' ').0)
+    }
+
+    if unreturned > 0 and line.strip_prefix("Returned: ") is some(returned) {
+      for (name, amount) in parts_in(returned) {
+        refunds.get_or_insert(name, 0) += amount
+        unreturned -= amount
+      }
+
+      continue
+    }
+
     for (label, sign) in [("Paid: ", 1), ("Returned: ", -1)] {
       parts = parts_in(line.strip_prefix(label) else continue)
       expect parts.sum(part => part.1) == cost
@@ -150,14 +170,16 @@ fn expect_minutes_add_up(meeting: Meeting) {
     }
   }
 
+  expect unreturned == 0
   share = (meeting.ledger.surplus + meeting.ledger.leftover) / meeting.ledger.roster.members.size
   expect lines_under(text, "What each member has left")
     == meeting.ledger.roster.members.keys().flat_map(member => {
       name = meeting.name_of(member)
       (savings, spent) = (meeting.ledger.savings_of(member), paid.get(name) else 0)
+      back = refunds.get(name) else 0
       [
-        "- {name}: {dollars(savings + share - spent)}",
-        "Savings {dollars(savings)}, share {dollars(share)}, paid {dollars(spent)}.",
+        "- {name}: {dollars(savings + back + share - spent)}",
+        "Savings {dollars(savings)}{if has_refunds { ", refunds {dollars(back)}" } else { "" }}, share {dollars(share)}, paid {dollars(spent)}.",
       ]
     })
 
@@ -180,13 +202,13 @@ fn expect_minutes_list_objections(meeting: Meeting) {
 }
 
 test "the minutes of any meeting add up, and list every objection and leaver" (seed: u32) {
-  var meeting = small_meeting(), leavers = List<Text>()
-  for at, move in likely_moves(seed, 100) {
+  var book = Book(), meeting = small_meeting(), leavers = List<Text>()
+  for at, turn in likely_turns(seed, 100) {
     names = copy meeting.ledger.roster.members
-    play(edit meeting, move) catch _ { continue }
-    if move is :remove_member(member) { leavers.push(names[member]) }
-    if move is :begin_next(_) { leavers.clear() }
-    if at % 10 == 0 {
+    take_turn(edit book, edit meeting, turn) catch _ { continue }
+    if turn is :today(:remove_member(member)) { leavers.push(names[member]) }
+    if turn is :today(:begin_next(_)) { leavers.clear() }
+    if at % 10 == 0 or turn is :earlier(..) {
       decided = lines_under(write_minutes(meeting, _ => "").as_text(), "What was decided")
       expect decided.filter_map(line => line.cut_text(". Removed: ").1.map(name => Text(name)))
         == leavers

@@ -1,9 +1,13 @@
 // A slow, plain meeting, written from the brief and the README, which the real one has to agree
 // with. It keeps a purse for each member and passes a hat. It must not call the real rules, since a
 // slip there would then be in both.
+import ./book { Book }
 import ./fixtures { small_meeting }
 import ./meeting { Meeting }
-import ./moves { Move, id_at, likely_moves, play, position, purchase_at, surplus, version }
+import ./moves {
+  Move, Turn, earlier_purchase, id_at, likely_turns, position, purchase_at, surplus, take_turn,
+  version,
+}
 import ./request { Position, Request, RequestId, Stage, Stance, Version, Wish }
 import ./split { MemberId }
 
@@ -16,10 +20,11 @@ data Item {
 }
 
 data Receipt { item: Item, paid: Map<MemberId, Int> }
-data Purse { name: Text, left: Int, savings: Int = 0 }
+data Purse { name: Text, left: Int, savings: Int = 0, refunds: Int = 0 }
 
 // `items` is in the order of the queue. `top_up` was added to this surplus, and `tin` holds what
-// leavers had saved.
+// leavers had saved or got back. `drawers` has each past meeting's receipts, until they're
+// refunded.
 data Model {
   surplus: Int,
   top_up: Int = 0,
@@ -27,6 +32,7 @@ data Model {
   purses: Map<MemberId, Purse>,
   items: List<Item>,
   receipts: List<Receipt>,
+  drawers: List<List<Receipt>> = [],
   last_item: RequestId = 0,
   last_member: MemberId = 0,
 }
@@ -89,16 +95,34 @@ fn Model.withdraw(edit self, id: RequestId) {
   @items.push(Item { ..receipt.item, said, stage: :set_aside })
 }
 
+fn Model.withdraw_earlier(edit self, meeting: Size, id: RequestId) {
+  insist(meeting < @drawers.size)
+  edit drawer = @drawers[meeting]
+  receipt = drawer.remove(drawer.find_where(it => it.item.id == id) else fail Refused {})
+  for member, amount in receipt.paid {
+    if edit @purses.get(member) is some(purse) {
+      purse.left += amount
+      purse.refunds += amount
+    } else {
+      @tin += amount
+    }
+  }
+
+  @last_item += 1
+  @items.push(Item { ..receipt.item, id: @last_item, said: Map(), stage: :set_aside })
+}
+
 fn Model.has_other_named(self, name: Str, owner: MemberId) -> Bool {
   @purses.any((member, purse) => member != owner and purse.name.lower_ascii() == name)
 }
 
 fn Model.begin_next(edit self, fresh: Int) {
   odd_cents = @surplus + @top_up - @share() * @purses.size
+  @drawers.push(@receipts)
   (@surplus, @top_up, @tin, @receipts) = (fresh, @tin + odd_cents, 0, [])
   share = @share()
   for _, edit purse in @purses {
-    purse.savings = purse.left
+    (purse.savings, purse.refunds) = (purse.left, 0)
     purse.left += share
   }
 
@@ -177,8 +201,8 @@ fn Model.play(edit self, move: Move, real: Meeting) {
     }
     :remove_member(member) => {
       leaver = copy (@purses.get(member) else fail Refused {})
-      insist(leaver.left == leaver.savings + share and @purses.size > 1)
-      @tin += leaver.savings
+      insist(leaver.left == leaver.savings + leaver.refunds + share and @purses.size > 1)
+      @tin += leaver.savings + leaver.refunds
       insist(not @items.any(item => item.says(member, :objects)))
       @purses.retain((other, _) => other != member)
       for edit item in @items { _ = item.said.swap_remove(member) }
@@ -203,7 +227,7 @@ fn as_item(request: Request) -> Item {
   }
 }
 
-// The real meeting, in the model's terms. It takes the two counters from `model`.
+// The real meeting, in the model's terms. It takes the drawers and the two counters from `model`.
 fn as_model(meeting: Meeting, model: Model) -> Model {
   ledger = meeting.ledger
   Model {
@@ -218,6 +242,7 @@ fn as_model(meeting: Meeting, model: Model) -> Model {
           name: meeting.name_of(member),
           left: ledger.left(member),
           savings: ledger.savings_of(member),
+          refunds: ledger.refunds_of(member),
         },
       )
     }),
@@ -229,8 +254,8 @@ fn as_model(meeting: Meeting, model: Model) -> Model {
   }
 }
 
-fn expect_agreement(moves: [Move]) {
-  var meeting = small_meeting()
+fn expect_agreement(turns: [Turn]) {
+  var book = Book(), meeting = small_meeting()
   var model = as_model(meeting, Model {
     surplus: 0,
     purses: Map(),
@@ -240,22 +265,29 @@ fn expect_agreement(moves: [Move]) {
     last_member: 2,
   })
 
-  for move in moves {
+  for turn in turns {
     var changed = copy model, is_allowed = true, is_accepted = true
-    changed.play(move, meeting) catch _ { is_allowed = false }
-    if is_allowed { model = changed }
-    play(edit meeting, move) catch _ { is_accepted = false }
+    match turn {
+      :today(move) => changed.play(move, meeting)
+      :earlier(place, at) => changed.withdraw_earlier(place, earlier_purchase(book, place, at).1)
+    } catch _ {
+      is_allowed = false
+    }
 
-    expect (move, is_accepted) == (move, is_allowed)
+    if is_allowed { model = changed }
+    take_turn(edit book, edit meeting, turn) catch _ { is_accepted = false }
+
+    expect (turn, is_accepted) == (turn, is_allowed)
+    expect book.leads_to(meeting.ledger)
     expect as_model(meeting, model) == model
     expect meeting.on_the_floor()?.id == model.items.first_where(item => item.stage == :queued)?.id
   }
 }
 
 test "a meeting agrees with a plain model, in what it refuses too" (moves: List<Move>) {
-  expect_agreement(moves)
+  expect_agreement(moves.map(move => Turn.today(move)))
 }
 
 test "a long meeting agrees with the model" (seed: u32) {
-  expect_agreement(likely_moves(seed, 150))
+  expect_agreement(likely_turns(seed, 150))
 }

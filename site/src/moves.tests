@@ -1,8 +1,10 @@
 // Every change that can be made to a meeting, for the tests that play random ones.
 import random { Rng }
-import ./fixtures { january }
+import ./book { Book }
+import ./fixtures { close, january }
 import ./meeting { Meeting }
 import ./money { Cents, Price }
+import ./refund { PurchaseId }
 import ./request { Position, RequestId, Stance, Version, Wish }
 
 // There are few members, requests and names, so that moves often meet.
@@ -90,11 +92,42 @@ pub fn play(edit meeting: Meeting, move: Move) {
 // would be dropped or objected to before many could be funded.
 pub fn likely_moves(seed: Int, count: Size) -> List<Move> {
   var rng = random.new(seed), moves = List<Move>()
-  while moves.size < count { moves.append(likely_turn(edit rng)) }
+  while moves.size < count { moves.append(likely_run(edit rng)) }
   moves
 }
 
-fn likely_turn(edit rng: Rng) -> List<Move> {
+// With a book, an earlier purchase can be withdrawn too. It's named by its meeting and its place.
+pub type Turn = today(Move) | earlier(Place, Place)
+
+// A place past the last names a purchase that never was.
+pub fn earlier_purchase(book: Book, meeting: Place, at: Place) -> PurchaseId {
+  (meeting, book.meetings.get(meeting)?.accounts.ledger.purchases.get(at)?.request.id else 0)
+}
+
+pub fn take_turn(edit book: Book, edit meeting: Meeting, turn: Turn) {
+  match turn {
+    :today(:begin_next(steps)) => close(edit book, edit meeting, january(29), surplus(steps))
+    :today(move) => play(edit meeting, move)
+    :earlier(place, at) => book.withdraw(edit meeting, earlier_purchase(book, place, at))
+  }
+}
+
+// The likely moves, with more meetings and some earlier purchases withdrawn among them.
+pub fn likely_turns(seed: Int, count: Size) -> List<Turn> {
+  var rng = random.new(seed), turns = List<Turn>()
+  for move in likely_moves(seed, count) {
+    turns.push(:today(move))
+    match rng.below(50) {
+      0 => turns.push(:today(:begin_next(u8(rng.below(256)))))
+      1..=8 => turns.push(:earlier(Place(rng.below(5)), Place(rng.below(2))))
+      else => {}
+    }
+  }
+
+  turns
+}
+
+fn likely_run(edit rng: Rng) -> List<Move> {
   at = Place(min(rng.below(5), rng.below(5)))
   member = Seat(min(rng.below(5), rng.below(5)))
   steps = u8(rng.below(256))
