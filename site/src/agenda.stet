@@ -25,6 +25,7 @@ view Surplus() {
   live total = session.ledger.total()
   live unspent = session.ledger.unspent()
   live savings = session.roster.members.keys().sum(member => session.ledger.savings_of(member))
+  live refunds = session.roster.members.keys().sum(member => session.ledger.refunds_of(member))
 
   <section class="surplus" aria-label="The surplus">
     <p><strong>{dollars(@unspent)}</strong> " unspent of {dollars(@total)}"</p>
@@ -34,6 +35,7 @@ view Surplus() {
     <p class="muted">
       "{session.roster.members.size.with_noun("share", "equal shares")} of {dollars(session.ledger.share())}"
       if @savings > 0 { ", and {dollars(@savings)} of savings" }
+      if @refunds > 0 { ", and {dollars(@refunds)} of refunds" }
       if session.ledger.waiting() > session.ledger.odd_cents() {
         ", with {dollars(session.ledger.waiting())} for the next meeting"
       }

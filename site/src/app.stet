@@ -7,6 +7,7 @@ import widgets/toasts
 import widgets/tooltips
 import ./agenda { Agenda }
 import ./backup { BackupDialog }
+import ./book { Book }
 import ./book_screen { MinutesScreen }
 import ./cheaper { ScalingForms }
 import ./commands { commands, run }
@@ -39,6 +40,8 @@ claim never uses Meeting.resolve except [concern_forms.ResolutionForm]
 claim never uses Meeting.drop except [queue.remove]
 claim never uses Meeting.fund except [decision.Decision, example_meeting]
 claim before Meeting.withdraw(_, _) { dialog.confirm returned true }
+claim before Book.withdraw(_, _, _) { dialog.confirm returned true }
+claim never uses Meeting.refund except [Book.withdraw]
 claim never uses Meeting.remove_member except [shares.rehearse_removal, shares.carry_out_removal]
 claim before shares.carry_out_removal(_, _) { dialog.confirm returned true }
 claim never uses Meeting.new except [setup.carry_out, example_meeting]

@@ -1,5 +1,6 @@
 // The book of past meetings, and what it means for a meeting to follow from those before it.
 import json { Json }
+import time { Date }
 import ./ledger { Ledger }
 import ./meeting { Meeting }
 import ./past { PastMeeting }
@@ -40,6 +41,18 @@ pub fn Book.withdraw(self, edit meeting: Meeting, id: PurchaseId) {
   refund = refund_for(id, @meetings) else fail Refusal.gone
   if is_refunded(id, @meetings) { fail Refusal.already_withdrawn }
   meeting.refund(refund)
+}
+
+pub fn Book.refund_for(self, id: PurchaseId) -> Refund? { refund_for(id, @meetings) }
+
+// The date of the meeting that withdrew each of the book's purchases, if any has, up to today's.
+pub fn Book.withdrawals(self, today: Meeting) -> Map<PurchaseId, Date> {
+  var dates = Map.of(today.ledger.refunds, refund => (refund.id(), today.date))
+  for past in @meetings {
+    for refund in past.accounts.ledger.refunds { dates[refund.id()] = past.accounts.date }
+  }
+
+  dates
 }
 
 // What withdrawing a purchase would return, or none if the book has no such purchase.

@@ -1,6 +1,7 @@
 // The funded requests, with what each member put in.
 import widgets/dialog
 import widgets/toasts
+import ./earlier { EarlierPurchases }
 import ./jar { percent }
 import ./money { dollars, exact_dollars }
 import ./purchase { Purchase }
@@ -11,6 +12,8 @@ pub view Funded() {
   live purchases = session.ledger.purchases
   live scale = if session.full_jar == session.ledger.share() {
     "a whole share"
+  } else if not session.ledger.refunds.is_empty() {
+    "{dollars(session.full_jar)}, the most that anyone has had to spend"
   } else {
     "{dollars(session.full_jar)}, the most that anyone started with"
   }
@@ -24,11 +27,14 @@ pub view Funded() {
     }
   </header>
   if @purchases.is_empty() {
-    <p class="empty">"Nothing has been funded yet, so every share is whole."</p>
+    <p class="empty">
+      "Nothing has been funded {if session.shelved.is_empty() { "yet" } else { "in this meeting" }}, so every share is whole."
+    </p>
   }
   <ul class="receipts" tabindex="-1">
     for purchase in @purchases key purchase.request.id { <Receipt purchase={purchase}/> }
   </ul>
+  <EarlierPurchases/>
 }
 
 view Receipt(purchase: Purchase) {

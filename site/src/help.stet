@@ -35,7 +35,8 @@ pub view HelpDialog() {
             "and nothing is spent on it until that's resolved."
           </li>
           <li>
-            <strong>"Withdrawing a purchase "</strong>"returns exactly what each member put in."
+            <strong>"Withdrawing a purchase "</strong>
+            "returns exactly what each member put in, even at a later meeting."
           </li>
           <li>
             <strong>"What you don't spend stays yours, "</strong>

@@ -1,4 +1,5 @@
-// Each member's account: their savings and share, what they've paid for, and what they have left.
+// Each member's account: their savings, refunds and share, what they've paid for, and what they
+// have left.
 import fields
 import icons { Icon }
 import extra/data_table
@@ -20,6 +21,7 @@ data Account {
   name: Text,
   bought: Text,
   savings: Int,
+  refunds: Int,
   share: Int,
   paid: Int,
   left: Int,
@@ -37,6 +39,7 @@ fn accounts(ledger: Ledger) -> List<Account> {
         .map(purchase => "{purchase.request.title()} ({dollars(purchase.paid_by(member))})")
     ),
     savings: ledger.savings_of(member),
+    refunds: ledger.refunds_of(member),
     share: ledger.share(),
     paid: ledger.paid_by(member),
     left: ledger.left(member),
@@ -50,11 +53,12 @@ pub view Shares() {
     data_table.column("name", "Member", width: 150),
     data_table.column("bought", "Helped to buy", sortable: false),
     data_table.column("savings", "Savings", width: @amount_width, numeric: true),
+    data_table.column("refunds", "Refunds", width: @amount_width, numeric: true),
     data_table.column("share", "Share", sortable: false, width: @amount_width, numeric: true),
     data_table.column("paid", "Paid", width: @amount_width, numeric: true),
     data_table.column("left", "Left", width: @amount_width, numeric: true),
     data_table.actions_column("Options"),
-  ]
+  ].filter(column => column.field != "refunds" or not session.ledger.refunds.is_empty())
   live table = data_table.table(
     accounts(session.ledger),
     account => "{account.member}",
@@ -85,6 +89,7 @@ view Cell(account: Account, field: Str) {
     "bought" if account.bought.is_empty() => <span class="muted">"Nothing yet"</span>
     "bought" => <span class="bought">{account.bought}</span>
     "savings" => "{exact_dollars(account.savings)}"
+    "refunds" => "{exact_dollars(account.refunds)}"
     "share" => "{exact_dollars(account.share)}"
     "paid" => "{exact_dollars(account.paid)}"
     "left" => <strong>{exact_dollars(account.left)}</strong>

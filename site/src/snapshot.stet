@@ -8,11 +8,13 @@ import ./split { MemberId }
 
 // `terms` is a request's versions and prices. `position` is those, and what one member has said.
 // `leaver` is a member's name, savings and refunds, and what the shares are cut from.
+// `payers` is an earlier purchase's book, and which of those who paid are still members.
 pub type Subject =
   | nothing
   | terms(RequestId)
   | position(RequestId, MemberId)
   | purchase(RequestId)
+  | payers(Purchase)
   | name(MemberId)
   | leaver(MemberId)
   | details
@@ -32,6 +34,11 @@ pub fn Snapshot.is_still_so(self, now: Meeting, shelved: [ShelfKey]) -> Bool {
         and earlier?.positions.get(member) == later?.positions.get(member)
     }
     :purchase(id) => purchase_in(@meeting, id) == purchase_in(now, id)
+    :payers(purchase) => {
+      @shelved == shelved and purchase.payments.all((member, _) => {
+        @meeting.ledger.roster.members.has(member) == now.ledger.roster.members.has(member)
+      })
+    }
     :name(member) => @meeting.name_of(member) == now.name_of(member)
     :leaver(member) => leaving_terms(@meeting, member) == leaving_terms(now, member)
     :details => {

@@ -1,0 +1,163 @@
+// The purchases of earlier meetings, to find by title and to withdraw.
+import fields
+import locale
+import time { Date }
+import extra/data_table
+import widgets/dialog
+import widgets/toasts
+import ./book { Book }
+import ./book_screen { NoBook }
+import ./money { dollars, exact_dollars }
+import ./purchase { Purchase }
+import ./refund { PurchaseId }
+import ./request { RequestId }
+import ./session
+import ./split { MemberId }
+import ./wording { describe_refund, listed }
+
+// `meeting` is the place in the book of the one that funded it.
+data Row {
+  meeting: Size,
+  id: RequestId,
+  title: Text,
+  funded_on: Date,
+  cost: Int,
+  withdrawn_on: Date?,
+}
+
+Row is fields.Fields
+
+// The last meeting to close comes first.
+fn rows(book: Book, withdrawals: Map<PurchaseId, Date>) -> List<Row> {
+  var found = List<Row>()
+  for meeting, past in reverse book.meetings {
+    for purchase in past.accounts.ledger.purchases {
+      request = purchase.request
+      found.push(Row {
+        meeting,
+        id: request.id,
+        title: request.title(),
+        funded_on: past.accounts.date,
+        cost: request.cost(),
+        withdrawn_on: withdrawals.get((meeting, request.id)),
+      })
+    }
+  }
+
+  found
+}
+
+pub view EarlierPurchases() {
+  if not session.shelved.is_empty() {
+    <section class="earlier" aria-label="From earlier meetings">
+      <header class="screen-heading"><h2>"From earlier meetings"</h2></header>
+      if session.book is some(book) { <Listing book={book}/> } else { <NoBook/> }
+    </section>
+  }
+}
+
+view Listing(book: Book) {
+  live columns = [
+    data_table.column("title", "Purchase", cell_class: "wrap"),
+    data_table.column("funded_on", "Funded", width: 130, searchable: false),
+    data_table.column("cost", "Cost", numeric: true, searchable: false),
+    data_table.column("payers", "Who paid", cell_class: "wrap", has_data: false),
+    data_table.actions_column("Withdrawal", width: 130),
+  ]
+  live table = data_table.table(
+    rows(book, book.withdrawals(session.meeting)),
+    row => "{row.meeting} {row.id}",
+    @columns,
+  )
+
+  <div class="stack">
+    <data_table.Search table={@table} label="Find by title"/>
+    <data_table.Table
+      table={@table}
+      label="Earlier purchases"
+      empty="No earlier meeting funded anything."
+    >
+      view cell(row, field) { <Cell book={book} row={row} field={field}/> }
+    </data_table.Table>
+    <data_table.Footer table={@table}/>
+  </div>
+}
+
+view Cell(book: Book, row: Row, field: Str) {
+  match field {
+    "title" => <strong class="title">{row.title}</strong>
+    "funded_on" => "{locale.date(row.funded_on)}"
+    "cost" => "{exact_dollars(row.cost)}"
+    "payers" => if book.refund_for((row.meeting, row.id)) is some(refund) {
+      <Payers purchase={refund.purchase}/>
+    }
+    else => if row.withdrawn_on is some(date) {
+      <span class="withdrawn">"Withdrawn {locale.date(date)}"</span>
+    } else {
+      <button
+        class="small"
+        aria-label="Withdraw {row.title}, of {locale.date(row.funded_on)}"
+        on.click={withdraw(book, (row.meeting, row.id))}
+      >
+        "Withdraw"
+      </button>
+    }
+  }
+}
+
+// A long list is folded away, and is drawn only when it's opened.
+view Payers(purchase: Purchase) {
+  var is_open = false
+  live paid = purchase.payments.filter((_, payment) => payment.amount > 0)
+
+  if @paid.size <= 4 {
+    <span class="payers">
+      {listed(@paid.map((member, payment) => "{payer(member)} {dollars(payment.amount)}"))}
+    </span>
+  } else {
+    <div class="payers">
+      <button class="link" aria-expanded={@is_open} on.click={@is_open = not @is_open}>
+        "{@paid.size} members"
+      </button>
+      if @is_open {
+        <ul>
+          for member, payment in @paid {
+            <li><span>{payer(member)}</span> " " <span>{exact_dollars(payment.amount)}</span></li>
+          }
+        </ul>
+      }
+    </div>
+  }
+}
+
+// A newcomer may have taken a leaver's name.
+fn payer(member: MemberId) -> Text {
+  name = session.roster.name_of(member)
+  if session.roster.members.has(member) { name } else { "{name} (removed)" }
+}
+
+action withdraw(book: Book, id: PurchaseId) {
+  skip if running
+
+  refund = book.refund_for(id) else return
+  (title, cost) = (refund.purchase.request.title(), refund.purchase.request.cost())
+  shown = session.snapshot(:payers(refund.purchase))
+  roster = shown.meeting.ledger.roster
+  parts = describe_refund(
+    "Each gets back just what they put in",
+    refund.purchase,
+    roster,
+    member => roster.members.has(member),
+  )
+  is_sure = await dialog.confirm(
+    "Withdraw “{title}”?",
+    detail: "It was funded on {locale.date(refund.funded_on, :long)}. {parts.join(" ")}",
+    accept: "Withdraw it",
+  )
+  if not is_sure { return }
+  if session.attempt(shown, it => book.withdraw(edit it, id)) is some(problem) {
+    toasts.show(problem, kind: :error)
+  } else {
+    toasts.show("Returned {dollars(cost)}, and set “{title}” aside.")
+  }
+}
