@@ -26,7 +26,7 @@ import ./screens
 import ./seat
 import ./session
 import ./setup { SetupForms }
-import ./shares { Shares }
+import ./shares { SharesScreen }
 import ./top_bar { TopBar }
 import ./welcome { Welcome }
 
@@ -77,7 +77,7 @@ view Page() {
           :meeting => <Agenda/>
           :funded => <Funded/>
           :concerns => <Discussion/>
-          :shares => <Shares/>
+          :shares => <SharesScreen/>
           :minutes => <MinutesScreen/>
         }
       </tabs.Panel>

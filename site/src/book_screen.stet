@@ -8,6 +8,7 @@ import ./book { Book }
 import ./minutes_sheet { MinutesSheet, current_minutes }
 import ./money { exact_dollars }
 import ./past { PastMeeting }
+import ./screens
 import ./session
 import ./shelf { ShelfKey }
 
@@ -20,8 +21,7 @@ pub view MinutesScreen() {
 
   fn turn_to(shelf_key: ShelfKey?) {
     @reading = shelf_key
-    Window.scroll_into_view("top-bar")
-    Window.focus("book")
+    screens.reveal_top("book")
   }
 
   <div class="minutes" id="book" tabindex="-1">

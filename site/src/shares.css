@@ -1,6 +1,7 @@
 .shares {
   max-width: 68rem;
   margin-inline: auto;
+  outline: none;
 }
 
 header {

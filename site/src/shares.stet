@@ -11,9 +11,11 @@ import ./ledger { Ledger }
 import ./meeting { Meeting }
 import ./member_form { ask_for_member, ask_to_rename }
 import ./money { dollars, exact_dollars }
+import ./screens
 import ./session
 import ./snapshot { Snapshot }
 import ./split { MemberId }
+import ./statement_sheet { Statements }
 import ./wording { describe_leavers_money, describe_shares, describe_waiting, listed }
 
 data Account {
@@ -46,7 +48,34 @@ fn accounts(ledger: Ledger) -> List<Account> {
   })
 }
 
-pub view Shares() {
+// The Shares tab: today's accounts, or one member's statement.
+pub view SharesScreen() {
+  var is_on_statements = false
+  var member = session.roster.members.key_at(0)
+
+  fn show_statement(whose: MemberId) {
+    (@is_on_statements, @member) = (true, whose)
+    screens.reveal_top("shares")
+  }
+
+  <div class="shares" id="shares" tabindex="-1">
+    <div class="segmented switch" role="group" aria-label="Which accounts">
+      <button aria-pressed={not @is_on_statements} on.click={@is_on_statements = false}>
+        "This meeting"
+      </button>
+      <button aria-pressed={@is_on_statements} on.click={@is_on_statements = true}>
+        "Statements"
+      </button>
+    </div>
+    if @is_on_statements {
+      <Statements member={edit @member}/>
+    } else {
+      <Shares on.statement={show_statement(value)}/>
+    }
+  </div>
+}
+
+view Shares(on.statement: MemberId) {
   // Just wide enough for the largest amount, so that a tablet has room for each row's menu.
   live amount_width = data_table.Width(max(92, 24 + 8 * exact_dollars(session.full_jar).size))
   live columns = [
@@ -66,22 +95,22 @@ pub view Shares() {
     is_paged: false,
   )
 
-  <div class="shares">
-    <header class="screen-heading">
-      <div>
-        <h2>"Members and their shares"</h2>
-        <p>{describe_shares(session.ledger)}</p>
-        if describe_waiting(session.ledger) is some(waiting) { <p>{waiting}</p> }
-      </div>
-      <button on.click={ask_for_member()}><Icon name={icons.user_plus}/>"Add a member"</button>
-    </header>
-    <data_table.Table table={@table} label="Shares">
-      view cell(account, field) { <Cell account={account} field={field}/> }
-    </data_table.Table>
-  </div>
+  <header class="screen-heading">
+    <div>
+      <h2>"Members and their shares"</h2>
+      <p>{describe_shares(session.ledger)}</p>
+      if describe_waiting(session.ledger) is some(waiting) { <p>{waiting}</p> }
+    </div>
+    <button on.click={ask_for_member()}><Icon name={icons.user_plus}/>"Add a member"</button>
+  </header>
+  <data_table.Table table={@table} label="Shares">
+    view cell(account, field) {
+      <Cell account={account} field={field} on.statement={on.statement(account.member)}/>
+    }
+  </data_table.Table>
 }
 
-view Cell(account: Account, field: Str) {
+view Cell(account: Account, field: Str, on.statement) {
   match field {
     "name" => <span class="member">
       <Jar holds={session.full_jar} left={account.left}/>{account.name}
@@ -93,7 +122,7 @@ view Cell(account: Account, field: Str) {
     "share" => "{exact_dollars(account.share)}"
     "paid" => "{exact_dollars(account.paid)}"
     "left" => <strong>{exact_dollars(account.left)}</strong>
-    else => <MemberMenu member={account.member} name={account.name}/>
+    else => <MemberMenu member={account.member} name={account.name} on.statement={on.statement()}/>
   }
 }
 
@@ -128,9 +157,10 @@ fn carry_out_removal(member: MemberId, shown: Snapshot) {
   }
 }
 
-view MemberMenu(member: MemberId, name: Str) {
+view MemberMenu(member: MemberId, name: Str, on.statement) {
   <menus.Menu class="ghost icon small" aria-label="Options for {name}">
     view label() { <Icon name={icons.ellipsis}/> }
+    <menus.MenuItem on.click={on.statement()}>"Statement"</menus.MenuItem>
     <menus.MenuItem on.click={ask_to_rename(member)}>"Rename"</menus.MenuItem>
     <menus.MenuItem on.click={remove(member)}>"Remove"</menus.MenuItem>
   </menus.Menu>
