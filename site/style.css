@@ -108,8 +108,9 @@ main {
   }
 }
 
-/* When the shares table turns into cards, its longest cell gets a line to itself. */
-.shares td:has(.bought) {
+/* When a table turns into cards, its longest cell gets a line to itself. */
+.shares td:has(.bought),
+.earlier td:has(.payers) {
   flex-basis: 100%;
 }
 

@@ -1,7 +1,8 @@
 import test_tabs { css, open_tab }
-import ./fixtures { january, object, wish }
+import ./book { Book }
+import ./fixtures { close, first_canoe, in_february, january, object, wish }
 import ./meeting { Meeting }
-import ./pages { click_each, go_to, open_meeting, verdict }
+import ./pages { click_each, go_to, open_book, open_meeting, verdict }
 import ./request { Version, Wish }
 import ./screens { Screen }
 
@@ -72,4 +73,44 @@ test "a phone fits the savings of a leaver with a long name, up to a billion dol
     go_to(tab, screen.label)
     expect not tab.overflows_horizontally(css("html"))
   }
+}
+
+test "the book, statements and earlier purchases fit a phone, and refunds fit a tablet" {
+  set_time_limit(120s)
+  long = "Supercalifragilistic".repeat(3)
+  var book = Book(), meeting = Meeting(long, january(8), 400_000_000_00, [long, "Bo", "Cy"])
+  for id in 1..=2 {
+    meeting.propose(wish(long, 199_999_999_99))
+    meeting.support_from_rest(id)
+    meeting.fund(id)
+  }
+
+  close(edit book, edit meeting, january(29), 400_000_000_00)
+  book.withdraw(edit meeting, (0, 1))
+  meeting.remove_member(0)
+
+  tab = open_book(book, meeting)
+  tab.resize(360, 740)
+  for screen in Screen.all {
+    go_to(tab, screen.label)
+    expect not tab.overflows_horizontally(css("html"))
+  }
+
+  for step in ["The book", "January 8, 2027"] {
+    tab.click(step)
+    expect not tab.overflows_horizontally(css("html"))
+  }
+
+  go_to(tab, "Shares")
+  tab.click("Statements")
+  tab.type("Statement for", "{long} (removed Jan 29, 2027)")
+  expect not tab.overflows_horizontally(css("html"))
+
+  var (earlier, today) = in_february()
+  earlier.withdraw(edit today, first_canoe)
+  tablet = open_book(earlier, today)
+  go_to(tablet, "Shares")
+  tablet.resize(800, 1024)
+  menu = tablet.bounding_box("Options for Cy")
+  expect menu.x + menu.width <= 800.0 and tablet.has_text(css("thead"), "Refunds")
 }

@@ -22,3 +22,9 @@
 .closed {
   margin-bottom: 0.75rem;
 }
+
+.date {
+  color: var(--primary-text);
+  font-weight: 600;
+  text-decoration: underline;
+}

@@ -88,7 +88,7 @@ view Contents(book: Book, on.read: Size) {
     <data_table.Table table={@table} label="Past meetings">
       view cell(row, field) {
         match field {
-          "date" => <button class="link row-link" on.click={on.read(row.place)}>
+          "date" => <button class="link row-link date" on.click={on.read(row.place)}>
             {locale.date(row.date, :long)}
           </button>
           "surplus" => "{exact_dollars(row.surplus)}"

@@ -1,5 +1,6 @@
 .earlier {
   margin-top: 2.5rem;
+  outline: none;
 }
 
 .title {
@@ -11,22 +12,28 @@
   overflow-wrap: anywhere;
 }
 
-.payers ul {
-  columns: 15rem;
-  column-gap: 2rem;
-  margin-top: 0.4rem;
-  font-variant-numeric: tabular-nums;
+h2 {
+  outline: none;
 }
 
-.payers li {
+dialog ul {
+  font-variant-numeric: tabular-nums;
+  white-space: normal;
+}
+
+li {
   display: flex;
   gap: 0.75rem;
   justify-content: space-between;
-  break-inside: avoid;
+  overflow-wrap: anywhere;
 }
 
-.payers li > :last-child {
+li > :last-child {
   flex: none;
+}
+
+time {
+  white-space: nowrap;
 }
 
 .withdrawn {

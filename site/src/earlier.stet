@@ -15,6 +15,9 @@ import ./session
 import ./split { MemberId }
 import ./wording { describe_refund, listed }
 
+// More payers than this would swamp a row or a question.
+const most_named = 6
+
 // `meeting` is the place in the book of the one that funded it.
 data Row {
   meeting: Size,
@@ -47,9 +50,15 @@ fn rows(book: Book, withdrawals: Map<PurchaseId, Date>) -> List<Row> {
   found
 }
 
+// In a large commune, today's receipts run on for many screens.
+pub fn reveal_earlier() {
+  Window.focus("earlier")
+  Window.scroll_to("earlier")
+}
+
 pub view EarlierPurchases() {
   if not session.shelved.is_empty() {
-    <section class="earlier" aria-label="From earlier meetings">
+    <section class="earlier" id="earlier" tabindex="-1" aria-label="From earlier meetings">
       <header class="screen-heading"><h2>"From earlier meetings"</h2></header>
       if session.book is some(book) { <Listing book={book}/> } else { <NoBook/> }
     </section>
@@ -92,7 +101,7 @@ view Cell(book: Book, row: Row, field: Str) {
       <Payers purchase={refund.purchase}/>
     }
     else => if row.withdrawn_on is some(date) {
-      <span class="withdrawn">"Withdrawn {locale.date(date)}"</span>
+      <span class="withdrawn">"Withdrawn " <time>{locale.date(date)}</time></span>
     } else {
       <button
         class="small"
@@ -105,28 +114,33 @@ view Cell(book: Book, row: Row, field: Str) {
   }
 }
 
-// A long list is folded away, and is drawn only when it's opened.
+// A long list opens in a dialog.
 view Payers(purchase: Purchase) {
   var is_open = false
   live paid = purchase.payments.filter((_, payment) => payment.amount > 0)
+  live heading = "Who paid for “{purchase.request.title()}”"
 
-  if @paid.size <= 4 {
-    <span class="payers">
+  <div class="payers">
+    if @paid.size <= most_named {
       {listed(@paid.map((member, payment) => "{payer(member)} {dollars(payment.amount)}"))}
-    </span>
-  } else {
-    <div class="payers">
-      <button class="link" aria-expanded={@is_open} on.click={@is_open = not @is_open}>
+    } else {
+      <button class="link" aria-haspopup="dialog" on.click={@is_open = true}>
         "{@paid.size} members"
       </button>
-      if @is_open {
+    }
+  </div>
+  if @is_open {
+    <dialog.Dialog aria-label={@heading} on.close={@is_open = false}>
+      <div class="stack">
+        <h2 tabindex="-1" autofocus>{@heading}</h2>
         <ul>
           for member, payment in @paid {
             <li><span>{payer(member)}</span> " " <span>{exact_dollars(payment.amount)}</span></li>
           }
         </ul>
-      }
-    </div>
+        <button on.click={@is_open = false}>"Close"</button>
+      </div>
+    </dialog.Dialog>
   }
 }
 
@@ -148,6 +162,7 @@ action withdraw(book: Book, id: PurchaseId) {
     refund.purchase,
     roster,
     member => roster.members.has(member),
+    most_named: most_named,
   )
   is_sure = await dialog.confirm(
     "Withdraw “{title}”?",

@@ -130,8 +130,26 @@ test "an earlier purchase is found by its title alone, and its button acts on th
   wait(1s)
   expect purchases(tab) == ["Wish 17 Feb 5, 2027 $5,000.17 70 members Withdraw"]
   tab.click("70 members")
-  expect tab.count(css(".payers li")) == 70
-    and tab.texts(css(".payers li"))[0].starts_with("Wilhelmina Featherstone 0 $71.4")
-  click_each(tab, ["Withdraw Wish 17, of Feb 5, 2027", "Withdraw it"])
+  expect tab.count(css("dialog li")) == 70
+    and tab.texts(css("dialog li"))[0].starts_with("Wilhelmina Featherstone 0 $71.4")
+  click_each(tab, ["Close", "Withdraw Wish 17, of Feb 5, 2027"])
+  expect tab.has_text(css("dialog[open]"), "put in: 70 members, from $71.43 to $71.44 each.")
+  tab.click("Withdraw it")
   expect kept(tab)?.ledger.refunds.map(refund => refund.id()) == some([(1, 17)])
+}
+
+test "the question names a few leavers, and counts many" {
+  set_time_limit(120s)
+  (leavers, expected) = each(
+    (
+      2,
+      "Wilhelmina Featherstone 68 ($71.42) and Wilhelmina Featherstone 69 ($71.42) have since been removed, so their $142.84 waits",
+    ),
+    (7, "7 payers have since been removed, so their $499.94 waits"),
+  )
+  var (book, meeting) = large_book(1)
+  for member in 70 - leavers..70 { meeting.remove_member(member) }
+  tab = open_funded(book, meeting)
+  tab.click("Withdraw Wish 1, of Jan 8, 2027")
+  expect tab.has_text(css("dialog[open]"), expected)
 }

@@ -1,7 +1,7 @@
 // The funded requests, with what each member put in.
 import widgets/dialog
 import widgets/toasts
-import ./earlier { EarlierPurchases }
+import ./earlier { EarlierPurchases, reveal_earlier }
 import ./jar { percent }
 import ./money { dollars, exact_dollars }
 import ./purchase { Purchase }
@@ -24,6 +24,11 @@ pub view Funded() {
       <p>
         "{@purchases.size.with_noun("purchase", "purchases")}, for {dollars(session.ledger.total_spent())} in all. A full bar is {@scale}."
       </p>
+      if not session.shelved.is_empty() {
+        <button class="link" on.click={reveal_earlier()}>
+          "Go to earlier meetings' purchases"
+        </button>
+      }
     }
   </header>
   if @purchases.is_empty() {

@@ -75,7 +75,29 @@ pub view SharesScreen() {
   </div>
 }
 
+// It's too wide for the table to turn into cards, and too narrow for all its columns.
+fn is_tablet() -> Bool {
+  Window.matches_media("(min-width: 769px) and (max-width: 60rem)")
+}
+
 view Shares(on.statement: MemberId) {
+  var is_cramped = is_tablet()
+  task follow_width {
+    loop {
+      await Window.wait_for(["resize"])
+      @is_cramped = is_tablet()
+    }
+  }
+
+  // The refunds have a column only when there are some. On a tablet, it takes another's room.
+  live left_out: Text = if session.ledger.refunds.is_empty() {
+    "refunds"
+  } else if @is_cramped {
+    "bought"
+  } else {
+    ""
+  }
+
   // Just wide enough for the largest amount, so that a tablet has room for each row's menu.
   live amount_width = data_table.Width(max(92, 24 + 8 * exact_dollars(session.full_jar).size))
   live columns = [
@@ -87,7 +109,7 @@ view Shares(on.statement: MemberId) {
     data_table.column("paid", "Paid", width: @amount_width, numeric: true),
     data_table.column("left", "Left", width: @amount_width, numeric: true),
     data_table.actions_column("Options"),
-  ].filter(column => column.field != "refunds" or not session.ledger.refunds.is_empty())
+  ].filter(column => column.field != @left_out)
   live table = data_table.table(
     accounts(session.ledger),
     account => "{account.member}",

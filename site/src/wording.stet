@@ -72,24 +72,46 @@ pub fn describe_leavers_money(savings: Int, refunds: Int) -> Text {
 }
 
 // Says what each payer of an earlier purchase gets back, after `lead`, and whose part has to wait.
+// More than `most_named` payers are counted, and not named.
 pub fn describe_refund(
   lead: Str,
   purchase: Purchase,
   roster: Roster,
   is_member: fn(MemberId) -> Bool,
+  most_named: Size? = none,
 ) -> List<Text> {
   paid = purchase.payments.filter((_, payment) => payment.amount > 0)
   returned = paid.filter((member, _) => is_member(member))
+  waiting = paid.filter((member, _) => not is_member(member))
   var lines = List<Text>()
-  if not returned.is_empty() { lines.push("{lead}: {amounts(returned, roster)}.") }
-  for member, payment in paid {
-    if is_member(member) { continue }
-    lines.push(
-      "{roster.name_of(member)} has since been removed, so their {dollars(payment.amount)} waits for the next surplus."
-    )
+  if most_named is some(most) and returned.size > most {
+    lines.push("{lead}: {returned.size} members, {each_amount(returned)}.")
+  } else if not returned.is_empty() {
+    lines.push("{lead}: {amounts(returned, roster)}.")
   }
 
+  if waiting.is_empty() { return lines }
+  leavers = if waiting.keys() is [only] {
+    "{roster.name_of(only)} has"
+  } else if most_named is some(most) and waiting.size > most {
+    "{waiting.size} payers have"
+  } else {
+    "{listed(waiting.map((member, it) => "{roster.name_of(member)} ({dollars(it.amount)})"))} have"
+  }
+
+  total = waiting.values().sum(payment => payment.amount)
+  lines.push("{leavers} since been removed, so their {dollars(total)} waits for the next surplus.")
   lines
+}
+
+fn each_amount(paid: Map<MemberId, Payment>) -> Text {
+  sizes = paid.values().map(payment => payment.amount).sorted()
+  (least, most) = (sizes[0], sizes[sizes.size - 1])
+  if least == most {
+    "{dollars(least)} each"
+  } else {
+    "from {dollars(least)} to {dollars(most)} each"
+  }
 }
 
 pub fn describe_resolution(resolution: Resolution, roster: Roster) -> Text {
