@@ -1,15 +1,15 @@
 // The book of past meetings, and what it means for a meeting to follow from those before it.
-import json { Json }
 import time { Date }
-import ./ledger { Ledger }
+import ./ledger { Ledger, balance, carries_on, funds, paid_by_leavers, unowned }
 import ./meeting { Meeting }
+import ./money { max_cents }
 import ./past { PastMeeting }
 import ./refund { PurchaseId, Refund }
 import ./refusal { Refusal }
+import ./split { MemberId }
 
 // The meetings are in the order that they closed. Copies of the book share them.
 pub type Book { pub readonly meetings: List<Frozen<PastMeeting>> = [] }
-  // allow(slow-guard): a book has at most a few hundred meetings.
   claim every at in 0..@meetings.size { follows(@meetings[at].accounts.ledger, @meetings[..at]) }
   // A closed meeting, with its minutes, never changes and is never dropped.
   claim every pub method {
@@ -17,7 +17,19 @@ pub type Book { pub readonly meetings: List<Frozen<PastMeeting>> = [] }
       and identical(@meetings[..old @meetings.size], old @meetings)
   }
 
-pub Book is Json
+// It's saved as a list of its meetings, and read by adding them in turn.
+pub Book is StandIn {
+  fn stand_in(self) -> List<Frozen<PastMeeting>> { @meetings }
+
+  fn from_stand_in(take meetings: List<Frozen<PastMeeting>>) -> Book? {
+    var book = Book()
+    for closed in meetings {
+      book.add(closed) catch _ { return none }
+    }
+
+    book
+  }
+}
 
 pub fn Book.new() -> Book { Book {} }
 
@@ -32,11 +44,42 @@ pub fn Book.add(edit self, closed: Frozen<PastMeeting>) {
 pub fn Book.leads_to(self, ledger: Ledger) -> Bool {
   claim result == follows(ledger, @meetings)
 
-  follows(ledger, @meetings)
+  (@meetings.is_empty() or ledger.comes_after(@meetings[@meetings.size - 1].accounts.ledger))
+    and @meetings.all(past => past.accounts.ledger.roster.next_id <= ledger.roster.next_id)
+    and ledger.refunds.all(refund => is_owed(refund, @meetings))
 }
 
 // Withdraws one of the book's purchases, in today's meeting.
 pub fn Book.withdraw(self, edit meeting: Meeting, id: PurchaseId) {
+  spec found = refund_for(id, @meetings)
+  claim succeeds
+    == (follows(old meeting.ledger, @meetings)
+      and found is some(refund)
+      and not is_refunded(id, @meetings)
+      and not old meeting.ledger.has_refunded(id)
+      and funds(old meeting.ledger) + refund.purchase.request.cost() <= max_cents)
+  claim if fails { identical(meeting, old meeting) } else { follows(meeting.ledger, @meetings) }
+  claim if succeeds and found is some(refund) {
+    meeting.ledger.has_refunded(id)
+      and identical(meeting.events, old meeting.events + [:refunded(refund)])
+      and identical(meeting.ledger.purchases, old meeting.ledger.purchases)
+  }
+
+  // Each payer gets back exactly what they put in, a leaver's part waits, and that's all of it.
+  claim if succeeds and found is some(refund) {
+    every member: MemberId {
+      balance(meeting.ledger, member)
+        == balance(old meeting.ledger, member) + refund.purchase.paid_by(member)
+    }
+  }
+
+  claim if succeeds and found is some(refund) {
+    unowned(meeting.ledger)
+        == unowned(old meeting.ledger)
+          + paid_by_leavers(refund.purchase, meeting.ledger.roster.members)
+      and funds(meeting.ledger) == funds(old meeting.ledger) + refund.purchase.request.cost()
+  }
+
   if not @leads_to(meeting.ledger) { fail Refusal.does_not_follow }
   refund = refund_for(id, @meetings) else fail Refusal.gone
   if is_refunded(id, @meetings) { fail Refusal.already_withdrawn }
@@ -57,6 +100,15 @@ pub fn Book.withdrawals(self, today: Meeting) -> Map<PurchaseId, Date> {
 
 // What withdrawing a purchase would return, or none if the book has no such purchase.
 fn refund_for(id: PurchaseId, meetings: [Frozen<PastMeeting>]) -> Refund? {
+  claim (result is not none)
+    == (id.0 < meetings.size
+      and meetings[id.0].accounts.ledger.purchases.any(it => it.request.id == id.1))
+  claim if result is some(refund) {
+    refund.id() == id
+      and refund.funded_on == meetings[id.0].accounts.date
+      and meetings[id.0].accounts.ledger.purchases.any(it => identical(it, refund.purchase))
+  }
+
   accounts = (try meetings.get(id.0)).accounts
   purchase = try accounts.ledger.purchases.first_where(purchase => purchase.request.id == id.1)
   Refund { meeting: id.0, funded_on: accounts.date, purchase }
@@ -66,23 +118,14 @@ fn is_refunded(id: PurchaseId, meetings: [Frozen<PastMeeting>]) -> Bool {
   meetings.any(past => past.accounts.ledger.has_refunded(id))
 }
 
-// The first meeting's savings are taken on trust, since it may be older than the book.
-pub fn follows(ledger: Ledger, earlier: [Frozen<PastMeeting>]) -> Bool {
-  (earlier.is_empty() or carries_on(ledger, earlier[earlier.size - 1].accounts.ledger))
-    and earlier.all(past => past.accounts.ledger.roster.next_id <= ledger.roster.next_id)
-    and ledger.refunds.all(
-      refund => refund_for(refund.id(), earlier) == refund and not is_refunded(refund.id(), earlier)
-    )
+// It's just what one of these meetings paid for a purchase, and none of them has refunded that.
+fn is_owed(refund: Refund, meetings: [Frozen<PastMeeting>]) -> Bool {
+  refund_for(refund.id(), meetings) == refund and not is_refunded(refund.id(), meetings)
 }
 
-// Each member brought just what they had left, nobody else brought anything, and no leaver is back
-// under their old id.
-pub fn carries_on(ledger: Ledger, last: Ledger) -> Bool {
-  ledger.leftover == last.waiting()
-    and ledger.carried_over() == last.unspent()
-    and last.roster.members.all((member, _) => ledger.savings.get(member) == last.left(member))
-    and ledger.savings.all((member, _) => last.roster.members.has(member))
-    and ledger.roster.members.all(
-      (member, _) => last.roster.members.has(member) or member >= last.roster.next_id
-    )
+// The first meeting's savings are taken on trust, since it may be older than the book.
+pub spec fn follows(ledger: Ledger, earlier: [Frozen<PastMeeting>]) -> Bool {
+  (earlier.is_empty() or carries_on(ledger, earlier[earlier.size - 1].accounts.ledger))
+    and every past in earlier { past.accounts.ledger.roster.next_id <= ledger.roster.next_id }
+    and every refund in ledger.refunds { is_owed(refund, earlier) }
 }

@@ -1,3 +1,4 @@
+import json
 import ./fixtures {
   ash, balances, bo, canoe_meeting, close, cy, february, in_february, january, small_meeting,
 }
@@ -102,7 +103,7 @@ test "a saved book isn't read if one of its meetings is missing, repeated or out
   var (book, meeting) = in_february()
   for day in 6..8 { close(edit book, edit meeting, february(day), 7_00) }
   for order in [[0, 1, 2][..], [0, 2], [0, 1, 1], [1, 0, 2]] {
-    saved = `{"meetings":` + json.encode(order.map(at => book.meetings[at])) + "}"
+    saved = json.encode(order.map(at => book.meetings[at]))
     expect (json.try_decode<Book>(saved) is not none) == (order == [0, 1, 2])
   }
 }

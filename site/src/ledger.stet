@@ -7,7 +7,7 @@ import ./purchase { Purchase }
 import ./refund { PurchaseId, Refund }
 import ./refusal { Refusal }
 import ./request { Request, RequestId }
-import ./roster { Roster }
+import ./roster { Roster, reuses_no_id }
 import ./split { MemberId }
 
 // `surplus` is new money alone. `leftover` is what waited for this meeting, and is shared out with
@@ -96,7 +96,7 @@ pub spec fn unowned(ledger: Ledger) -> Int {
     + (ledger.surplus + ledger.leftover) % ledger.roster.members.size
 }
 
-pub fn paid_by_leavers(purchase: Purchase, members: Map<MemberId, Text>) -> Int {
+pub spec fn paid_by_leavers(purchase: Purchase, members: Map<MemberId, Text>) -> Int {
   purchase.payments.entry_list()
     .sum(entry => if members.has(entry.key) { 0 } else { entry.value.amount })
 }
@@ -127,6 +127,18 @@ pub spec fn backing(ledger: Ledger, request: Request) -> Int {
   ledger.roster.members.keys().sum(member => {
     if request.stance_of(member) == :supports { balance(ledger, member) } else { 0 }
   })
+}
+
+// Each member brought just what they had left, nobody else brought anything, and no leaver is back
+// under their old id.
+pub spec fn carries_on(ledger: Ledger, last: Ledger) -> Bool {
+  ledger.leftover == unowned(last)
+    and carried_in(ledger) == remaining(last)
+    and reuses_no_id(ledger.roster, last.roster)
+    and every member, _ in last.roster.members {
+      ledger.savings.has(member) and ledger.savings[member] == balance(last, member)
+    }
+    and every member, _ in ledger.savings { last.roster.members.has(member) }
 }
 
 pub fn Ledger.new(surplus: Cents, take roster: Roster) -> Ledger {
@@ -170,6 +182,16 @@ pub fn Ledger.next(self, surplus: Cents) -> Ledger {
     savings,
     refunds: [],
   }
+}
+
+pub fn Ledger.comes_after(self, last: Ledger) -> Bool {
+  claim result == carries_on(self, last)
+
+  @leftover == last.waiting()
+    and @carried_over() == last.unspent()
+    and reuses_no_id(@roster, last.roster)
+    and last.roster.members.all((member, _) => @savings.get(member) == last.left(member))
+    and @savings.all((member, _) => last.roster.members.has(member))
 }
 
 // Shares are exactly equal, so the cents that won't divide wait for the next meeting.
@@ -222,8 +244,15 @@ pub fn Ledger.waiting(self) -> Cents {
   claim result == unowned(self)
 
   @savings.entry_list().sum(entry => if @roster.members.has(entry.key) { 0 } else { entry.value })
-    + @refunds.sum(refund => paid_by_leavers(refund.purchase, @roster.members))
+    + @refunds.sum(refund => @leavers_part(refund.purchase))
     + @odd_cents()
+}
+
+fn Ledger.leavers_part(self, purchase: Purchase) -> Int {
+  claim result == paid_by_leavers(purchase, @roster.members)
+
+  purchase.payments.entry_list()
+    .sum(entry => if @roster.members.has(entry.key) { 0 } else { entry.value.amount })
 }
 
 pub fn Ledger.carried_over(self) -> Cents {

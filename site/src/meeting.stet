@@ -7,8 +7,8 @@ import ./changes {
   keeps_terms, keeps_what_is_said, leaves_the_others, said, supports_same_titles, words_stand,
 }
 import ./ledger {
-  Ledger, backing, balance, carried_in, cost_of, draws_on_supporters, funds, has_room, refunded,
-  remaining, saved, spent, unowned, was_paid_before,
+  Ledger, backing, balance, carried_in, carries_on, cost_of, draws_on_supporters, funds, has_room,
+  refunded, remaining, saved, spent, unowned, was_paid_before,
 }
 import ./money { Cents, max_cents }
 import ./purchase { Purchase }
@@ -20,7 +20,7 @@ import ./refusal { Refusal }
 import ./request {
   Position, Request, RequestId, Stage, Version, Wish, keeps_objections, require_cheaper,
 }
-import ./roster { Roster, is_free }
+import ./roster { Roster, is_free, reuses_no_id }
 import ./split { MemberId }
 
 // `concern` is what the member objected to, and `outcome` is how the meeting answered it.
@@ -102,6 +102,8 @@ pub type Meeting {
   claim every pub method except [add_member, rename_member, remove_member] {
     identical(@ledger.roster, old @ledger.roster)
   }
+  // Nobody joins under an id that has been used, so a leaver's refund can't go to a newcomer.
+  claim every pub method { reuses_no_id(@ledger.roster, old @ledger.roster) }
   // So talking about a request, holding it or moving it never costs anyone a cent.
   claim every pub method except [
     fund,
@@ -581,6 +583,9 @@ pub fn Meeting.begin_next(edit self, date: Date, surplus: Cents) {
 
   // No cent is lost or counted twice on the way from one meeting to the next.
   claim if succeeds { funds(@ledger) == remaining(old @ledger) + surplus }
+  claim if succeeds {
+    carries_on(@ledger, old @ledger) and @ledger.refunds.is_empty()
+  }
 
   @ledger = @ledger.next(surplus)
   (@date, @events) = (date, [])

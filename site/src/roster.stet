@@ -34,6 +34,12 @@ pub fn Roster.name_of(self, member: MemberId) -> Text {
   @members.get(member) else @former.get(member) else "A former member"
 }
 
+// Whoever is a member now either was before, or has an id that hadn't been given out.
+pub fn reuses_no_id(now: Roster, before: Roster) -> Bool {
+  now.next_id >= before.next_id
+    and now.members.all((member, _) => before.members.has(member) or member >= before.next_id)
+}
+
 // A name has to be more than spaces, and differ from the other members' by more than its case.
 pub spec fn is_free(name: Str, roster: Roster, owner: MemberId?) -> Bool {
   not unicode.trim(name).is_empty() and every member, other in roster.members {

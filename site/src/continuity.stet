@@ -1,0 +1,65 @@
+// Proofs about the book and today's meeting together. None of this is ever run.
+import ./balancing { books_balance }
+import ./book { Book, follows }
+import ./ledger { Ledger, carried_in, carries_on, cost_of, remaining }
+import ./past { PastMeeting }
+import ./refund { PurchaseId }
+import ./roster { reuses_no_id }
+
+// A meeting claims all that's required here of every change but a refund and beginning the next. So
+// it goes on following from the book.
+pub proof fn still_follows(book: Book, before: Ledger, after: Ledger) {
+  require follows(before, book.meetings)
+  require after.leftover == before.leftover and identical(after.savings, before.savings)
+  require identical(after.refunds, before.refunds) and reuses_no_id(after.roster, before.roster)
+  claim follows(after, book.meetings)
+}
+
+// It claims these of beginning the next, which then follows from the book with this one in it.
+pub proof fn next_follows(book: Book, closed: Frozen<PastMeeting>, next: Ledger) {
+  require follows(closed.accounts.ledger, book.meetings)
+  require carries_on(next, closed.accounts.ledger) and next.refunds.is_empty()
+  claim follows(next, book.meetings + [closed])
+}
+
+// No two meetings refund the same purchase, however far apart. A ledger sees that one doesn't.
+pub proof fn refunded_once(book: Book, today: Ledger, id: PurchaseId) {
+  require follows(today, book.meetings)
+  claim every first, past in book.meetings {
+    if past.accounts.ledger.has_refunded(id) {
+      not today.has_refunded(id) and every later in first + 1..book.meetings.size {
+        not book.meetings[later].accounts.ledger.has_refunded(id)
+      }
+    }
+  }
+}
+
+// What a meeting added to the commune's money: its surplus and refunds, less its purchases.
+spec fn gain(ledger: Ledger) -> Int {
+  ledger.surplus
+    + cost_of(ledger.refunds)
+    - ledger.purchases.sum(purchase => purchase.request.cost())
+}
+
+// What's left to the members or waiting is just what the book began with, and what each meeting
+// added.
+pub proof fn no_cent_is_lost(book: Book, today: Ledger) {
+  require follows(today, book.meetings)
+
+  spec first = book.meetings.first()?.accounts.ledger else today
+  claim remaining(today)
+    == carried_in(first) + book.meetings.sum(past => gain(past.accounts.ledger)) + gain(today)
+
+  books_balance(today)
+  if not book.meetings.is_empty() { nothing_lost_up_to(book, book.meetings.size - 1) }
+}
+
+proof fn nothing_lost_up_to(book: Book, last: Size) {
+  require last < book.meetings.size
+  claim remaining(book.meetings[last].accounts.ledger)
+    == carried_in(book.meetings[0].accounts.ledger)
+      + book.meetings[..last + 1].sum(past => gain(past.accounts.ledger))
+
+  books_balance(book.meetings[last].accounts.ledger)
+  if last > 0 { nothing_lost_up_to(book, last - 1) }
+}
