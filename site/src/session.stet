@@ -80,11 +80,12 @@ fn save(shown: Snapshot, make: pure fn(edit Saved) fails Refusal) -> Text? {
 }
 
 // This tab has just made a change, so no other can undo anything. A meeting that's neither in the
-// book nor within this tab's reach was taken back or replaced for good, unless a save has failed or
-// couldn't be read.
+// book nor within this tab's reach was taken back or replaced for good, unless a save has failed, or
+// the slot has put aside a text that may still list it.
 fn tidy_shelf(wanted: [ShelfKey]) {
   for shelf_key in wanted { @within_reach.add(shelf_key) }
-  if @store.has_failed or Storage.get(:unsent, "common-surplus.unread") is not none { return }
+  put_aside = ["common-surplus.unread", "common-surplus.replaced"]
+  if @store.has_failed or put_aside.any(name => Storage.get(:unsent, name) is not none) { return }
   shelf.discard_all_but(@within_reach)
 }
 

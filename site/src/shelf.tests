@@ -3,7 +3,7 @@ import test_tabs { BrowserTab, css, open_tab }
 import time { Date }
 import ./fixtures { canoe_meeting, february, in_february, january }
 import ./pages {
-  begin_next, click_each, file_for, kept, kept_book, open_book, open_meeting, problem, seats,
+  begin_next, click_each, file_for, keep, kept, kept_book, open_book, open_meeting, problem, seats,
 }
 
 with test_tabs
@@ -72,10 +72,16 @@ test "a book that's replaced stays on the shelf for as long as Undo could bring 
   expect tab.stored_file(file_for("past-0")) is none and dates_in_book(tab)?.size == 1
 }
 
-test "closed meetings are left alone if the list of them couldn't be read" {
+test "closed meetings are left alone if the list of them couldn't be read, or an old release lost it" {
   (book, meeting) = in_february()
   tab = open_book(book, meeting)
-  tab.store(:unsent, "common-surplus", "nonsense")
+  if each(true, false) {
+    tab.store(:unsent, "common-surplus", "nonsense")
+  } else {
+    tab.store(:unsent, "common-surplus.replaced", tab.stored(:unsent, "common-surplus") else "")
+    keep(tab, meeting)
+  }
+
   tab.reload()
   begin_next(tab, "2027-03-05", "0")
   expect dates_in_book(tab)?.size == 1 and tab.stored_file(file_for("past-0")) is not none
