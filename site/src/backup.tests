@@ -1,5 +1,5 @@
 import test_tabs { BrowserTab, TabStorageArea, css, open_tab }
-import ./fixtures { close, february, in_february, second_meeting, small_meeting }
+import ./fixtures { close, february, in_february, large_book, second_meeting, small_meeting }
 import ./pages {
   begin_next, click_each, file_for, kept, kept_book, on_the_floor, open_book, open_meeting, problem,
   seats,
@@ -161,4 +161,21 @@ test "if the book can't be read, a file has today's meeting alone, and the page 
   click_each(tab, ["Menu", "Save or open a file", "Save this meeting"])
   expect tab.is_visible("The book can't be read, so the file has only today's meeting.")
   expect json.decode<Backup>(tab.downloads()[0].text()).meeting.value == meeting
+}
+
+test "sixty large meetings fit, and a tap saves none of them again" {
+  set_time_limit(300s)
+  (book, meeting) = large_book(60)
+  tab = open_tab("/")
+  click_each(tab, ["Menu", "Save or open a file"])
+  tab.add_file(
+    "big.json",
+    "application/json",
+    json.encode(Backup { meeting: Flat(meeting), book }).bytes,
+  )
+  tab.type(css("input[type=file]"), "big.json")
+  tab.reload()
+  click_each(tab, ["The rest support", "Fund for $900"])
+  expect (tab.stored(:unsent, "common-surplus") else panic("it's saved")).size < 25_000
+  expect kept_book(tab) == book
 }

@@ -42,6 +42,10 @@ pub view HelpDialog() {
             <strong>"What you don't spend stays yours, "</strong>
             "on top of your share at the next meeting. A full jar is the most that anyone started with."
           </li>
+          <li>
+            <strong>"Past meetings are kept "</strong>
+            "in the book, under Minutes, and each member's statement is under Shares."
+          </li>
         </ul>
         <h3>"Keys"</h3>
         <p>
