@@ -27,6 +27,7 @@ import ./seat
 import ./session
 import ./setup { SetupForms }
 import ./shares { SharesScreen }
+import ./shelf
 import ./top_bar { TopBar }
 import ./welcome { Welcome }
 
@@ -48,6 +49,10 @@ claim never uses Meeting.new except [setup.carry_out, example_meeting]
 claim never uses Meeting.begin_next except [setup.carry_out]
 claim never uses session.replace except [backup.open_file, setup.carry_out]
 claim never uses session.close except [setup.carry_out]
+
+// Nothing else can store a closed meeting, or throw one away.
+claim never uses shelf.put except [session.shelve]
+claim never uses shelf.discard except [session.shelve, session.tidy_shelf]
 
 // Only these controls act at once. A dialog has to use `session.attempt`, and say what it showed.
 claim never uses session.change except [

@@ -80,8 +80,8 @@ fn save(shown: Snapshot, make: pure fn(edit Saved) fails Refusal) -> Text? {
 }
 
 // This tab has just made a change, so no other can undo anything. A meeting that's neither in the
-// book nor within this tab's reach was taken back or replaced for good, unless a save has failed, or
-// the slot has put aside a text that may still list it.
+// book nor within this tab's reach was taken back or replaced for good, unless a save has failed,
+// or the slot has put aside a text that may still list it.
 fn tidy_shelf(wanted: [ShelfKey]) {
   for shelf_key in wanted { @within_reach.add(shelf_key) }
   put_aside = ["common-surplus.unread", "common-surplus.replaced"]
