@@ -15,11 +15,11 @@ It's written in Stet, whose pages are experimental. This one has been tried only
    - The cents that wouldn't divide are added to the next surplus before it's shared out.
    - Savings are spent like the rest of what a member has left.
    - Changing the surplus or the members recuts only this meeting's shares, and never the savings of
-     anyone who stays. It's refused if someone would then have paid more than their savings and share
-     together. A new member has no savings.
+     anyone who stays. It's refused if someone would then have paid more than their savings, refunds and
+     share together. A new member has no savings.
    - Shares and the minutes give each member's savings, share, payments and what's left. The total
      unspent includes everything carried over.
-   - A surplus is refused if it and everything carried over would pass a billion dollars.
+   - A surplus is refused if it and everything carried over or refunded would pass a billion dollars.
    - Starting from scratch carries nothing. A meeting that was saved before there were savings opens
      with the same figures, and none.
 2. **Removing a member is done in the open.** The page asks first, and says what happens to their money.
@@ -68,9 +68,12 @@ The page opens on an example. **Start your own** asks for the surplus and the me
    the cheaper version, or one scaled down to what they have.
 4. **Funded** shows who paid, and can withdraw a purchase. **Concerns** lists what's left to discuss.
    **Shares** has each member's account, and **Minutes** can be copied, downloaded or printed.
+5. The past is inside the same tabs. **Minutes** has **The book**, **Shares** has **Statements**, and
+   **Funded** goes on to earlier meetings' purchases, which can be found by title and withdrawn.
 
-The last 200 changes can be undone, until the page is reloaded or another tab makes one. The meeting is
-kept in the browser, where it outlasts a crash, and the menu saves it as a file or begins the next one.
+The last 200 changes can be undone, until the page is reloaded or another tab makes one. The meeting and
+its book are kept in the browser, where they outlast a crash. The menu saves them as a file, or begins the
+next meeting.
 If another tab changes what an open dialog is about, the dialog is refused, and has to be opened again.
 
 ## The rules
@@ -84,8 +87,8 @@ These hold for any members, amounts and order of events:
   new surplus and what was waiting. Their savings then stay as they are, whatever happens to the surplus
   or the members, and a new member has none.
 - **Only supporters pay.** Funding a request leaves everyone else with what they had, and no supporter
-  is left out of the split. A member always has at least their savings, less what they've paid toward
-  requests that they supported.
+  is left out of the split. A member always has at least their savings and refunds, less what they've paid
+  toward requests that they supported.
 - **Support comes only from a tap, "The rest support" or a resolved objection.** Each records just
   the support that it names. Putting a request off, moving it, withdrawing it, changing the members
   or beginning the next meeting adds none, and a new member starts with none.
@@ -94,10 +97,22 @@ These hold for any members, amounts and order of events:
   Otherwise all that was said carries over. Both are those of the version that's been taken up.
 - **Nobody pays more than they have left,** even if the surplus or the members change later.
 - **Contributions equal the cost to the cent.** The total spent is what the members have paid. The
-  total unspent is what they have left, and what's waiting: leavers' savings, and the cents that
-  wouldn't divide.
+  total unspent is what they have left, and what's waiting: leavers' savings and refunds, and the cents
+  that wouldn't divide.
 - **No cent is lost or counted twice, over any number of meetings.** What's spent and unspent make up
-  the surplus and what was carried over, and the next meeting carries over just what was unspent.
+  the surplus, the refunds and what was carried over, and the next meeting carries over just what was
+  unspent. So what's unspent today is what the book began with, and every surplus and refund since, less
+  every purchase.
+- **A purchase is refunded once at most, however late.** An earlier one can be withdrawn just when it's
+  in the book, hasn't been refunded, and wouldn't pass the billion. Each payer then gets back exactly what
+  they put in, a leaver's part waits, and no other purchase changes. The request is set aside as the version
+  that was bought, with nobody's position. No newcomer gets a leaver's refund.
+- **Every statement adds up.** In each meeting, what was brought and the lines make what was left, which
+  is what's brought to the next. It ends at exactly what the member has left, or $0 for a leaver.
+- **The book is only added to,** and nothing in it changes. A closed meeting has the very minutes and money
+  that it was closed with. Writing those minutes, and storing them, is only tested.
+- **Each meeting in the book follows from those before it.** That's checked whenever the book is read,
+  and the rules never make a meeting that fails the check.
 - **A cost is spread as evenly as it can be.** A supporter pays less than another only because they've
   run out, or by one odd cent, which falls on those with the most left.
 - **A request can be funded exactly when nobody objects and its supporters can cover it,** and can't
@@ -109,8 +124,9 @@ These hold for any members, amounts and order of events:
   objection is itself reworded. When it ends, they go into the record that the minutes are made from.
 - **Every unresolved objection is in the list of concerns,** in its own words, and the list has no
   other objection. Every reason for standing aside is listed too.
-- **Withdrawing a purchase returns exactly what each member put in,** and leaves the others alone.
-  The request is set aside with no supporters, and members who stood aside still do, in the same words.
+- **Withdrawing this meeting's purchase returns exactly what each member put in,** and leaves the others
+  alone. The request is set aside with no supporters, and members who stood aside still do, in the same
+  words.
 - **Whoever is removed goes into the record,** and only members can pay for anything.
 - **When supporters fall short but have something left, there's a cheaper version to offer.** The rules
   never refuse it, and they can then cover it. The page shows the offer only while nobody objects.
@@ -121,9 +137,9 @@ These hold for any members, amounts and order of events:
 
 It's also proved that the page withdraws a purchase, or carries out a removal, only after a yes to its
 question, which relies on Stet's experimental model of pages. And the compiler checks which parts of the
-page can record a stance, resolve an objection, drop or fund a request, remove a member or begin a
-meeting, and which can make a change without saying what they showed (app.stet). It doesn't stop a control
-from putting another copy of the meeting in its place, as Undo does.
+page can record a stance, resolve an objection, drop or fund a request, remove a member, begin a
+meeting, or store or discard a closed one, and which can make a change without saying what they showed
+(app.stet). It doesn't stop a control from putting another copy of the meeting in its place, as Undo does.
 
 ### Where the proofs stop
 
@@ -132,30 +148,41 @@ undo that one action. These are only tested:
 
 - that each control acts on the right request and member, and records the stance that it names;
 - that the page draws the figures, jars and lists that it's given, and counts the concerns rightly;
-- the written minutes, with each leaver's name and savings, and the figures that the dialogs give;
+- the written minutes, with each leaver's name, savings and refunds, and the figures that the dialogs give;
+- the titles and labels of a statement's lines, that it has each payment, and the dates under Funded;
 - reading the amounts and names that people type, and that a form changes only what was edited;
 - the order of the queue, that "Clear" clears, and that the next meeting keeps the unfunded requests
   that nobody objects to;
-- saving, opening a meeting that was saved before there were savings, and two tabs that share a meeting,
-  with a dialog left open in one;
-- Undo, opening a file and starting from scratch, which replace the whole meeting, objections and all.
+- saving, with a book of sixty large meetings or with no room, and opening what was saved before there
+  were savings or a book;
+- two tabs that share a meeting and its book, with a dialog left open in one;
+- Undo, opening a file and starting from scratch, which replace the whole meeting, objections and all,
+  and the book.
 
 Random meetings, with every kind of change, are compared with a plain model, and their written minutes
-are added up. One is played through the page's controls. The printout was only looked at, and a crash was
-only tried by hand.
+and statements are added up. One, with no book, is played through the page's controls. The printouts were
+only looked at, and the time that a tap takes was measured by hand. A crash was tried by hand, before there
+was a book.
 
 A saved meeting is checked each time that it's read. It's refused if someone paid without supporting,
-or paid more than their savings and share, or if a purchase doesn't add up, leaves a supporter out, was
+or paid more than they had, or if a purchase doesn't add up, leaves a supporter out, was
 made over an objection or is there twice, or if the record disagrees with the purchases, or if someone who
 isn't a member has a say, or if a newcomer would inherit savings, or the money passes a billion dollars.
-That doesn't catch every edit by hand. A file can be rewritten so that it agrees with itself, its savings
-are taken on trust, and a split is only checked to be even by what it says its payers had.
+A file is refused, too, if a meeting's savings aren't what the last one left, or if a refund isn't just what
+an earlier meeting paid, or was made before.
 
-A release from before savings drops them, or can't read the meeting at all, so save a file before going
-back to one.
+That doesn't catch every edit by hand. A file can be rewritten so that it agrees with itself, and a split is
+only checked to be even by what it says its payers had. The first meeting's savings are taken on trust, so
+the oldest meetings can be cut from a file, if it has no refunds. A closed meeting's minutes, and its
+list of what it funded and then withdrew, aren't compared with its money.
+
+An earlier release drops the book, and can't read a meeting that has a refund. So save a file before going
+back to one, and reload any tab that's still open on one.
 
 If what the browser kept can't be read, the page says so until the next change. That text is then kept
-under the key "common-surplus.unread", which the page has no way to open.
+under the key "common-surplus.unread", which the page has no way to open. If it's the book that can't be
+read, the page says so wherever the book would show, and today's meeting goes on. A file then has today's
+meeting alone, and none can be saved while that meeting has a refund.
 
 ## Where the brief is silent
 
@@ -166,13 +193,22 @@ under the key "common-surplus.unread", which the page has no way to open.
 - A withdrawn purchase is set aside. Later purchases aren't split again. Someone who stood aside, and
   has since been removed, has no say in it.
 - Jars, and the bars under Funded, are all to one scale: full is the most that any member started the
-  meeting with. So the same amount looks the same in everyone's jar.
+  meeting with, counting their refunds. So the same amount looks the same in everyone's jar.
 - Someone who's removed and then added again is a new member, with no savings. Undo brings them back
   as they were.
 - A member can't be removed while they object, if they've paid for a purchase in this meeting, or if
   they're the last. A name can't be blank, or differ from another only by its case.
-- A member who's renamed has the new name throughout the minutes.
+- A member who's renamed has the new name throughout today's minutes, their statement and Funded.
 - Unfunded requests carry over to the next meeting at their full price, with their objections.
+- The book's "spent" is what a meeting had spent when it closed, even if a purchase is withdrawn later.
+  Funded dates a withdrawal by the meeting that made it.
+- A purchase that one meeting funds and withdraws is in a statement as both a payment and a refund. A
+  refund that comes after someone has left is in their statement too, going back to the commune.
+- Shares and the minutes give refunds only in a meeting that has some. On a tablet, that column takes the
+  place of "Helped to buy".
+- If an earlier purchase has more than six payers, its question counts them, and its row opens the list.
+- With no room for a meeting in the book, the next one can't begin. A book that's been replaced stays on
+  the device, for Undo, until the book next changes after a reload.
 - Amounts are in dollars, up to a billion.
 
 ## The code
@@ -186,11 +222,12 @@ Everything is in site/src.
 
 | Files | What they hold |
 |-|-|
-| split, purchase, ledger, balancing | The money: one split, one purchase, all the shares, and the proof that they add up |
+| split, purchase, refund, ledger, balancing | The money: one split, one purchase, one refund, all the shares, and the proof that they add up |
 | request, offers, roster, meeting, concerns, refusal | The meeting's other rules |
+| past, book, statement, continuity | A closed meeting, the book, a member's statement, and the proofs that span meetings |
 | changes, record | The words in which the meeting's claims compare before and after, and the record with the purchases |
 | money, entries, wording, minutes | What's typed, and what's written out |
-| session, snapshot, screens, example | The page's state, with saving and Undo, what a dialog was opened on, and what a first visit shows |
+| session, shelf, snapshot, screens, example | The page's state, with saving and Undo, where closed meetings are stored, what a dialog was opened on, and what a first visit shows |
 | app and the rest | The views, with their style sheets and tests beside them |
 | moves, model, walk | Tests alone: random meetings, the plain model, and playing one through the page |
 
@@ -198,4 +235,6 @@ The page uses Stet's look, dialogs, menus, tabs, toasts, tooltips, shortcuts, co
 button and drop zone, data table, sortable list and undo. It leaves out `avatar`, since a member's jar
 stands in that place. A purchase's payers are a small bar chart and not a data table, since there's
 nothing in it to sort or filter. The members are typed in a plain text box and not a `MultiSelect`, which
-drops a repeated name without a word, and would leave one of two Sams with no share.
+drops a repeated name without a word, and would leave one of two Sams with no share. A statement's member is
+chosen in a plain `<select>`, which a phone draws well, and its lines are part of a document and not a data
+table. Two buttons switch between today and the past, since tabs inside tabs would be confusing.
