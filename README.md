@@ -7,6 +7,12 @@ browser, and nothing leaves the device.
 
 It's written in Stet, whose pages are experimental. This one has been tried only in Chromium.
 
+## A question for the owner
+
+**May a correction go above the price that was funded?** For now it's refused. The ticket sets no ceiling,
+but it doesn't lift the rule that nobody is left supporting a higher price, and a correction asks nobody.
+So a dearer receipt still means withdrawing the purchase, editing it and funding it again, as the dialog says.
+
 ## What the owner has decided
 
 1. **An unspent share stays with its member.**
@@ -54,6 +60,15 @@ It's written in Stet, whose pages are experimental. This one has been tried only
    - If the browser has no room, the page says so, and never drops a meeting to make some.
 10. **A saver may be removed just before the next meeting,** since the book keeps that in view. **A cheaper
     version that's retitled before it's taken up keeps support,** since the room sees the switch.
+11. **This meeting's purchases can be corrected to the price on the receipt,** and earlier ones can't.
+    - The dialog shows who would pay what. If the correction can't be made, it says why.
+    - The purchase is split as it would have been at that price: among the same supporters, by what they had
+      when it was funded. Each one's balance changes by the difference, and no other purchase changes.
+    - It can be corrected again, or undone. Saving the price that it already has changes nothing.
+    - The minutes keep the funding as it was decided, and add the correction, with both prices and the new
+      payments. Everything else uses the corrected figures.
+    - Withdrawing it, now or later, returns what each member has in it. The request is set aside at the
+      corrected price, without any cheaper version that's no longer cheaper.
 
 Shares are exactly equal, and there's no quorum.
 
@@ -206,7 +221,13 @@ meeting alone, and none can be saved while that meeting has a refund.
   refund that comes after someone has left is in their statement too, going back to the commune.
 - Shares and the minutes give refunds only in a meeting that has some. On a tablet, that column takes the
   place of "Helped to buy".
-- If an earlier purchase has more than six payers, its question counts them, and its row opens the list.
+- More than six payers are counted, and not named, in the question for withdrawing a purchase and in the
+  dialog for correcting it. An earlier purchase's row opens the list.
+- A price that's been corrected can go back up, as far as the one that was funded. That's refused if a
+  supporter no longer has the difference, or if someone who has been removed would have to pay.
+- If it's a cheaper version that was bought, a correction changes that one's price, and the full one keeps
+  its own. A cheaper version counts as cheaper while it costs less than the full one. One that a correction
+  has dropped comes back if the next correction makes it cheaper again.
 - With no room for a meeting in the book, the next one can't begin. A book that's been replaced stays on
   the device, for Undo, until the book next changes after a reload.
 - Amounts are in dollars, up to a billion.
