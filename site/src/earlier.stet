@@ -13,10 +13,7 @@ import ./refund { PurchaseId }
 import ./request { RequestId }
 import ./session
 import ./split { MemberId }
-import ./wording { describe_refund, listed }
-
-// More payers than this would swamp a row or a question.
-const most_named = 6
+import ./wording { describe_refund, listed, most_named }
 
 // `meeting` is the place in the book of the one that funded it.
 data Row {
@@ -162,7 +159,7 @@ action withdraw(book: Book, id: PurchaseId) {
     refund.purchase,
     roster,
     member => roster.members.has(member),
-    most_named: most_named,
+    is_brief: true,
   )
   is_sure = await dialog.confirm(
     "Withdraw “{title}”?",

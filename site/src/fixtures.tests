@@ -64,6 +64,18 @@ pub fn in_february() -> (Book, Meeting) {
   (book, meeting)
 }
 
+pub const barn = 1
+
+// The members have $100 each, and all fund a barn, at $10 each.
+pub fn barn_meeting(members: Size) -> Meeting {
+  names = List.filled_by(members, at => "Member {at}")
+  var meeting = Meeting("Big Oak", january(8), members * 100_00, names)
+  meeting.propose(wish("Barn", members * 10_00))
+  meeting.support_from_rest(barn)
+  meeting.fund(barn)
+  meeting
+}
+
 // Each meeting has 70 members and 15 purchases that they all support. Another request is waiting.
 pub fn large_book(closed: Size) -> (Book, Meeting) {
   names = List.filled_by(70, at => "Wilhelmina Featherstone {at}")

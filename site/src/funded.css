@@ -17,17 +17,16 @@
   font-variant-numeric: tabular-nums;
 }
 
-.receipt header,
-.receipt footer {
+.receipt header {
   display: flex;
   gap: 1rem;
   align-items: baseline;
   justify-content: space-between;
 }
 
-.receipt footer {
-  padding-top: 0.7rem;
-  border-top: 1px dashed var(--glass-edge);
+.buttons {
+  padding-bottom: 0.7rem;
+  border-bottom: 1px dashed var(--glass-edge);
 }
 
 h3,

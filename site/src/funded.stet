@@ -55,6 +55,15 @@ view Receipt(purchase: Purchase) {
         "In place of “{@request.wish.full.title}” at {dollars(@request.wish.full.cost)}."
       </p>
     }
+    if not @request.wish.proposer.is_empty() {
+      <small class="muted">"Asked for by {@request.wish.proposer}"</small>
+    }
+    // These come before the payers, who can run on for many screens.
+    <div class="row buttons">
+      <button class="small" aria-label="Withdraw {@request.title()}" on.click={withdraw(purchase)}>
+        "Withdraw"
+      </button>
+    </div>
     <ul aria-label="Who paid">
       for member, payment in purchase.payments {
         <li>
@@ -66,14 +75,6 @@ view Receipt(purchase: Purchase) {
         </li>
       }
     </ul>
-    <footer>
-      <small class="muted">
-        if not @request.wish.proposer.is_empty() { "Asked for by {@request.wish.proposer}" }
-      </small>
-      <button class="small" aria-label="Withdraw {@request.title()}" on.click={withdraw(purchase)}>
-        "Withdraw"
-      </button>
-    </footer>
   </li>
 }
 
@@ -84,7 +85,7 @@ action withdraw(purchase: Purchase) {
   shown = session.snapshot(:purchase(id))
   is_sure = await dialog.confirm(
     "Withdraw “{title}”?",
-    detail: "Each gets back just what they put in: {contributions(purchase, session.roster)}.",
+    detail: "Each gets back just what they put in: {contributions(purchase, session.roster, is_brief: true)}.",
     accept: "Withdraw it",
   )
   if not is_sure { return }

@@ -1,6 +1,8 @@
 import test_tabs { BrowserTab, css, wait }
-import ./fixtures { ash, bo, canoe, cy, kiln, sauna, second_meeting, small_meeting, support }
-import ./pages { click_each, go_to, listed_under, open_meeting, seats }
+import ./fixtures {
+  ash, barn_meeting, bo, canoe, cy, kiln, sauna, second_meeting, small_meeting, support,
+}
+import ./pages { click_each, go_to, is_in_view, listed_under, open_meeting, seats }
 
 with test_tabs
 
@@ -81,4 +83,29 @@ test "a payment of more than a share fits in its bar" {
     "1 purchase, for $400 in all. A full bar is $200.01, the most that anyone started with."
   )
   expect tab.attribute(css(".receipt li:last-child .bar div"), "style") == "width: 74.9%;"
+}
+
+test "the question names six payers, and counts seven" {
+  (members, expected) = each(
+    (6, "Member 0 $10, Member 1 $10, Member 2 $10, Member 3 $10, Member 4 $10 and Member 5 $10"),
+    (7, "7 members, $10 each"),
+  )
+  tab = open_meeting(barn_meeting(members))
+  go_to(tab, "Funded")
+  tab.click("Withdraw Barn")
+  expect tab.is_visible("Each gets back just what they put in: {expected}.")
+}
+
+test "with 70 payers, the buttons are in view with the title, and the question fits the screen" {
+  set_time_limit(120s)
+  (width, height) = each((1280, 720), (360, 640))
+  tab = open_meeting(barn_meeting(70))
+  tab.resize(width, height)
+  go_to(tab, "Funded")
+  for part in [".receipt h3", ".receipt .buttons"] { expect is_in_view(tab, part, width, height) }
+
+  tab.click("Withdraw Barn")
+  for part in ["dialog[open]", "dialog[open] button:last-child"] {
+    expect is_in_view(tab, part, width, height)
+  }
 }

@@ -78,3 +78,9 @@ pub fn go_to(tab: BrowserTab, screen: Str) {
     else panic("there's no such tab")
   tab.click(css("[role=tab]:nth-of-type({place + 1})"))
 }
+
+// All of it is within a window of this size.
+pub fn is_in_view(tab: BrowserTab, selector: Str, width: Int, height: Int) -> Bool {
+  box = tab.bounding_box(css(selector))
+  0.0 <= box.x and box.x + box.width <= F64(width) and 0.0 <= box.y and box.y + box.height <= F64(height)
+}

@@ -7,6 +7,9 @@ import ./request { Request, Stance }
 import ./roster { Roster }
 import ./split { MemberId, Payment }
 
+// More payers than this would swamp a row or a question.
+pub const most_named = 6
+
 pub table stance_phrase(stance: Stance) -> Str {
   :supports     => "supports"
   :stands_aside => "stands aside"
@@ -72,28 +75,23 @@ pub fn describe_leavers_money(savings: Int, refunds: Int) -> Text {
 }
 
 // Says what each payer of an earlier purchase gets back, after `lead`, and whose part has to wait.
-// More than `most_named` payers are counted, and not named.
+// If it `is_brief`, many payers are counted, and not named.
 pub fn describe_refund(
   lead: Str,
   purchase: Purchase,
   roster: Roster,
   is_member: fn(MemberId) -> Bool,
-  most_named: Size? = none,
+  is_brief: Bool = false,
 ) -> List<Text> {
   paid = purchase.payments.filter((_, payment) => payment.amount > 0)
   returned = paid.filter((member, _) => is_member(member))
   waiting = paid.filter((member, _) => not is_member(member))
   var lines = List<Text>()
-  if most_named is some(most) and returned.size > most {
-    lines.push("{lead}: {returned.size} members, {each_amount(returned)}.")
-  } else if not returned.is_empty() {
-    lines.push("{lead}: {amounts(returned, roster)}.")
-  }
-
+  if not returned.is_empty() { lines.push("{lead}: {amounts(returned, roster, is_brief)}.") }
   if waiting.is_empty() { return lines }
   leavers = if waiting.keys() is [only] {
     "{roster.name_of(only)} has"
-  } else if most_named is some(most) and waiting.size > most {
+  } else if is_brief and waiting.size > most_named {
     "{waiting.size} payers have"
   } else {
     "{listed(waiting.map((member, it) => "{roster.name_of(member)} ({dollars(it.amount)})"))} have"
@@ -132,12 +130,13 @@ pub fn names_with(stance: Stance, request: Request, roster: Roster) -> List<Text
   members.map(member => roster.name_of(member))
 }
 
-// What each member put in, as in "Ash $75.01 and Bo $75".
-pub fn contributions(purchase: Purchase, roster: Roster) -> Text {
-  amounts(purchase.payments.filter((_, payment) => payment.amount > 0), roster)
+// What each member put in, as in "Ash $75.01 and Bo $75", or briefly, "70 members, $9 each".
+pub fn contributions(purchase: Purchase, roster: Roster, is_brief: Bool = false) -> Text {
+  amounts(purchase.payments.filter((_, payment) => payment.amount > 0), roster, is_brief)
 }
 
-fn amounts(paid: Map<MemberId, Payment>, roster: Roster) -> Text {
+fn amounts(paid: Map<MemberId, Payment>, roster: Roster, is_brief: Bool) -> Text {
+  if is_brief and paid.size > most_named { return "{paid.size} members, {each_amount(paid)}" }
   listed(paid.map((member, payment) => "{roster.name_of(member)} {dollars(payment.amount)}"))
 }
 
