@@ -122,6 +122,18 @@ test "what was saved before there was a book opens with the same figures, and an
   expect kept_book(tab) == Book()
 }
 
+// The release before corrections wrote this. It has a book, a purchase and a refund.
+const saved_without_corrections: Str = embed "before_corrections.json"
+
+test "a file from before corrections opens, and is saved again just as it was" {
+  tab = open_tab("/")
+  open_copy(tab, "meeting.json", saved_without_corrections)
+  expect seats(tab) == ["Ash $170.01 left", "Bo $170.01 left", "Cy $170.01 left"]
+  tab.reload()
+  click_each(tab, ["Menu", "Save or open a file", "Save this meeting"])
+  expect tab.downloads()[0].text() == saved_without_corrections.trim()
+}
+
 test "before the book is replaced, the page says how many meetings would go, and offers a file" {
   var (book, meeting) = in_february()
   close(edit book, edit meeting, february(26), 0)

@@ -141,6 +141,20 @@ pub fn Request.anew(self, id: RequestId) -> Request {
   Request { id, wish: @wish, cheaper: @cheaper, positions: Map(), stage: :set_aside }
 }
 
+// The same request, with the version that's been taken up at a price that's no higher.
+pub fn Request.at_price(self, price: Price) -> Request {
+  proved require price <= @cost()
+
+  bought = Version { title: @title(), cost: price }
+  if @cheaper is not none {
+    fallback = if @wish.fallback == @cheaper { some(bought) } else { @wish.fallback }
+    return Request { ..self, wish: Wish { ..@wish, fallback }, cheaper: bought }
+  }
+
+  fallback = if @wish.fallback is some(version) and version.cost < price { some(version) } else { none }
+  Request { ..self, wish: Wish { ..@wish, full: bought, fallback } }
+}
+
 // Takes up a cheaper version, or with none, goes back to the full one.
 pub fn Request.choose(edit self, cheaper: Version?) {
   claim keeps_consent(old self, self)
