@@ -2,7 +2,8 @@
 // is stored. Each is worked out from the purchases, so the two can't disagree.
 import json { Json }
 import ./balancing { books_balance }
-import ./money { Cents, max_cents }
+import ./correction { Correction }
+import ./money { Cents, Price, max_cents }
 import ./purchase { Purchase }
 import ./refund { PurchaseId, Refund }
 import ./refusal { Refusal }
@@ -389,6 +390,32 @@ pub fn Ledger.fund(edit self, request: Request) -> Purchase {
   }
 }
 
+// What would happen to a purchase if its price were corrected now.
+pub fn Ledger.correction(self, id: RequestId, price: Price) -> Correction {
+  purchase = @purchases[@place_of(id)]
+  correction = Correction(purchase, price)
+  payments = correction.after.payments
+  if payments.any((member, payment) => payment.amount > 0 and not @roster.members.has(member)) {
+    fail Refusal.payer_has_left
+  }
+
+  if payments.any((member, payment) => payment.amount > @left(member) + purchase.paid_by(member)) {
+    fail Refusal.payer_falls_short
+  }
+
+  correction
+}
+
+pub fn Ledger.correct(edit self, id: RequestId, price: Price) -> Correction {
+  correction = @correction(id, price)
+  @purchases[@place_of(id)] = correction.after
+  correction
+}
+
+fn Ledger.place_of(self, id: RequestId) -> Size {
+  @purchases.find_where(purchase => purchase.request.id == id) else fail Refusal.gone
+}
+
 // Each member gets back exactly what they put in, and the other purchases stay as they were.
 pub fn Ledger.withdraw(edit self, id: RequestId) -> Purchase {
   claim succeeds == old @purchases.any(purchase => purchase.request.id == id)
@@ -406,9 +433,7 @@ pub fn Ledger.withdraw(edit self, id: RequestId) -> Purchase {
     }
   }
 
-  @purchases.remove(
-    @purchases.find_where(purchase => purchase.request.id == id) else fail Refusal.gone
-  )
+  @purchases.remove(@place_of(id))
 }
 
 // Each payer gets back exactly what they put into an earlier meeting's purchase.

@@ -6,11 +6,12 @@ import ./changes {
   adds_no_support, asks_again_if, changes_one_position, find, inserting_hides_nothing, is_cheaper,
   keeps_terms, keeps_what_is_said, leaves_the_others, said, supports_same_titles, words_stand,
 }
+import ./correction { Correction }
 import ./ledger {
   Ledger, backing, balance, carried_in, carries_on, cost_of, draws_on_supporters, funds, has_room,
   refunded, remaining, saved, spent, unowned, was_paid_before,
 }
-import ./money { Cents, max_cents }
+import ./money { Cents, Price, max_cents }
 import ./purchase { Purchase }
 import ./record {
   adds_up, any_purchase_adds_up, has_every_funding, refunds_in, withdrawing_adds_up,
@@ -44,6 +45,7 @@ pub type Event =
   | shares_changed(before: Cents, after: Cents)
   | removed(MemberId)
   | refunded(Refund)
+  | corrected(Correction)
 
 // `requests` has those that aren't funded, in the order of the queue. The ledger has the others.
 pub type Meeting {
@@ -75,7 +77,8 @@ pub type Meeting {
       position.stance != :supports or purchase.payments.has(member)
     }
   }
-  // The purchases are just those that the record says were funded and not withdrawn.
+  // The purchases are just those that the record says were funded and not withdrawn, as it last
+  // corrected them.
   // allow(slow-guard): a meeting has at most a few hundred purchases and events.
   claim has_every_funding(@events, @ledger.purchases)
   // allow(slow-guard): a meeting has at most a few hundred purchases and events.
@@ -86,10 +89,10 @@ pub type Meeting {
   claim every pub method {
     if fails { identical(self, old self) }
   }
-  // Only funding and withdrawing move any money, until the next meeting begins. A balance depends
-  // on the purchases, the refunds, the surplus, what was carried over and the members, so each of
-  // those has a claim.
-  claim every pub method except [fund, withdraw, begin_next] {
+  // Only funding, correcting and withdrawing move any money, until the next meeting begins. A
+  // balance depends on the purchases, the refunds, the surplus, what was carried over and the
+  // members, so each of those has a claim.
+  claim every pub method except [fund, correct, withdraw, begin_next] {
     identical(@ledger.purchases, old @ledger.purchases)
   }
   claim every pub method except [refund, begin_next] {
@@ -107,6 +110,7 @@ pub type Meeting {
   // So talking about a request, holding it or moving it never costs anyone a cent.
   claim every pub method except [
     fund,
+    correct,
     withdraw,
     refund,
     begin_next,
@@ -356,6 +360,12 @@ pub fn Meeting.fund(edit self, id: RequestId) {
   proof any_purchase_adds_up(purchase, @events, old @ledger.purchases)
   @events.push(:funded(purchase))
   _ = @requests.remove(place)
+}
+
+// Corrects one of this meeting's purchases to the price on its receipt.
+pub fn Meeting.correct(edit self, id: RequestId, price: Price) {
+  correction = @ledger.correct(id, price)
+  if correction.changes_price() { @events.push(:corrected(correction)) }
 }
 
 // The request is set aside, and its supporters have to be asked again if it comes back.

@@ -95,6 +95,13 @@ fn describe_event(meeting: Meeting, at: Size, write_date: fn(Date) -> Text) -> E
       headline: "Withdrawn: {priced(purchase.request)}",
       details: ["Returned: {contributions(purchase, roster)}."],
     }
+    :corrected(correction) => {
+      (before, after) = (correction.before.request, correction.after.request)
+      Entry {
+        headline: "Corrected: {after.title()}, from {dollars(before.cost())} to {dollars(after.cost())}",
+        details: ["Now paid: {contributions(correction.after, roster)}."],
+      }
+    }
     :refunded(refund) => Entry {
       headline: "Withdrawn: {priced(refund.purchase.request)}",
       details: ["It was funded at the meeting of {write_date(refund.funded_on)}."]

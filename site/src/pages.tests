@@ -82,5 +82,8 @@ pub fn go_to(tab: BrowserTab, screen: Str) {
 // All of it is within a window of this size.
 pub fn is_in_view(tab: BrowserTab, selector: Str, width: Int, height: Int) -> Bool {
   box = tab.bounding_box(css(selector))
-  0.0 <= box.x and box.x + box.width <= F64(width) and 0.0 <= box.y and box.y + box.height <= F64(height)
+  0.0 <= box.x
+    and box.x + box.width <= F64(width)
+    and 0.0 <= box.y
+    and box.y + box.height <= F64(height)
 }

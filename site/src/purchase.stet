@@ -52,6 +52,7 @@ pub fn Purchase.agreed(self) -> Request { @funded_as else @request }
 // The purchase as it would have been at another price. It's worked out from what was agreed, so a
 // slip that's put right leaves no trace, such as a cheaper version that was lost.
 pub fn Purchase.at_price(self, price: Price) -> Purchase {
+  if price == @request.cost() { return self }
   agreed = @agreed()
   if price > agreed.cost() { fail Refusal.above_funded }
   balances = Map.of(@payments.keys(), member => (member, @payments[member].had))

@@ -3,20 +3,38 @@ import ./meeting { Event }
 import ./purchase { Purchase }
 import ./refund { Refund }
 
-// They're for the same thing, and the same members paid the same amounts.
+// They're for the same thing, agreed at the same price, and the same members paid the same amounts.
 spec fn is_same(one: Purchase, other: Purchase) -> Bool {
   one.request.id == other.request.id
     and one.request.title() == other.request.title()
+    and one.agreed().cost() == other.agreed().cost()
     and one.payments.keys() == other.payments.keys()
     and one.payments.values() == other.payments.values()
 }
 
+// A correction counts as withdrawing the purchase as it was, and funding it as it now is.
+spec fn funded_by(event: Event) -> Purchase? {
+  match event {
+    :funded(purchase) => purchase
+    :corrected(correction) => correction.after
+    else => none
+  }
+}
+
+spec fn withdrawn_by(event: Event) -> Purchase? {
+  match event {
+    :withdrawn(purchase) => purchase
+    :corrected(correction) => correction.before
+    else => none
+  }
+}
+
 spec fn funds(event: Event, purchase: Purchase) -> Bool {
-  event is :funded(other) and is_same(other, purchase)
+  funded_by(event) is some(other) and is_same(other, purchase)
 }
 
 spec fn withdraws(event: Event, purchase: Purchase) -> Bool {
-  event is :withdrawn(other) and is_same(other, purchase)
+  withdrawn_by(event) is some(other) and is_same(other, purchase)
 }
 
 // Each time that it was funded, it has either been withdrawn or still stands.
@@ -32,9 +50,10 @@ pub spec fn has_every_funding(events: [Event], purchases: [Purchase]) -> Bool {
 
 pub spec fn adds_up(events: [Event], purchases: [Purchase]) -> Bool {
   every event in events {
-    if event is :funded(purchase) | :withdrawn(purchase) {
-      is_accounted_for(purchase, events, purchases)
-    }
+    (if funded_by(event) is some(purchase) { is_accounted_for(purchase, events, purchases) })
+      and (if withdrawn_by(event) is some(purchase) {
+        is_accounted_for(purchase, events, purchases)
+      })
   }
 }
 

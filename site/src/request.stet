@@ -151,7 +151,12 @@ pub fn Request.at_price(self, price: Price) -> Request {
     return Request { ..self, wish: Wish { ..@wish, fallback }, cheaper: bought }
   }
 
-  fallback = if @wish.fallback is some(version) and version.cost < price { some(version) } else { none }
+  fallback = if @wish.fallback is some(version) and version.cost < price {
+    some(version)
+  } else {
+    none
+  }
+
   Request { ..self, wish: Wish { ..@wish, full: bought, fallback } }
 }
 

@@ -1,0 +1,20 @@
+// A change to a purchase's price, to match its receipt.
+import json { Json }
+import ./money { Price }
+import ./purchase { Purchase }
+
+pub type Correction { pub readonly before: Purchase, pub readonly after: Purchase }
+  // It's the same request, split among the same supporters by what they had when it was funded.
+  claim @after.agreed() == @before.agreed()
+  claim every member, payment in @before.payments {
+    @after.payments.get(member)?.had == payment.had
+  }
+  claim every member, _ in @after.payments { @before.payments.has(member) }
+
+pub Correction is Json
+
+pub fn Correction.new(purchase: Purchase, price: Price) -> Correction {
+  Correction { before: purchase, after: purchase.at_price(price) }
+}
+
+pub fn Correction.changes_price(self) -> Bool { @after.request.cost() != @before.request.cost() }
