@@ -122,6 +122,7 @@ test "a saved meeting isn't read if a newcomer would inherit support from it" {
 fn paid_in_minutes(meeting: Meeting, member: MemberId) -> Int {
   meeting.events.sum(event => match event {
     :funded(purchase) => purchase.paid_by(member)
+    :corrected(it) => Int(it.after.paid_by(member)) - it.before.paid_by(member)
     :withdrawn(purchase) => -purchase.paid_by(member)
     else => 0
   })
@@ -215,7 +216,21 @@ test "long meetings carry out every kind of move" {
     }
   }
 
-  expect carried_out.size == 18 and carried_out.all((_, times) => times >= 5)
+  expect carried_out.size == 19 and carried_out.all((_, times) => times >= 5)
+}
+
+test "long meetings have corrections that are refused for each reason" {
+  var refusals = Set<Refusal>()
+  for seed in 0..40 {
+    var meeting = small_meeting()
+    for move in likely_moves(seed, 150) {
+      play(edit meeting, move) catch refusal {
+        if move is :correct(..) { _ = refusals.add(refusal) }
+      }
+    }
+  }
+
+  expect refusals == Set.of([Refusal.gone, :above_funded, :payer_falls_short, :payer_has_left])
 }
 
 test "a saved meeting isn't read if its minutes name other payers than its purchase does" {
@@ -258,7 +273,7 @@ test "no saved meeting is read once its record or a split's supporters disagree 
 
   record = as_saved(meeting.events)
   for at, event in meeting.events {
-    moves_money = event is :funded(_) | :withdrawn(_)
+    moves_money = event is :funded(_) | :corrected(_) | :withdrawn(_)
     for events in [meeting.events[..at] + meeting.events[at + 1..], meeting.events + [event]] {
       expect is_read_after(meeting, record, as_saved(events)) == not moves_money
     }

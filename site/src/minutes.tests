@@ -138,13 +138,31 @@ fn parts_in(line: Str) -> List<(Text, Int)> {
     .map(part => { (Text(part.cut(' ').0), amount_in(part)) })
 }
 
+// The payments that a correction replaces, which an earlier line has to give. Two purchases can
+// have the same title and price, so the record says which it is.
+fn superseded(meeting: Meeting, earlier: [Text], headline: Str) -> List<(Text, Int)> {
+  number = headline.cut('.').0.to_int() else panic("decisions are numbered")
+  :corrected(correction) = meeting.events[number - 1] else panic("that's a correction")
+  payers = "{contributions(correction.before, meeting.ledger.roster)}."
+  expect earlier.has("Paid: {payers}") or earlier.has("Now paid: {payers}")
+  parts = parts_in(payers)
+  expect parts.sum(part => part.1) == amount_in(headline.cut_text(" to ").0)
+  parts
+}
+
 // A treasurer who has only the written minutes can arrive at every balance.
 fn expect_minutes_add_up(meeting: Meeting) {
   text = write_minutes(meeting, _ => "").as_text()
   var paid = Map<Text, Int>(), cost = 0
   var refunds = Map<Text, Int>(), unreturned = 0, has_refunds = false
-  for line in lines_under(text, "What was decided") {
+  lines = lines_under(text, "What was decided")
+  for at, line in lines {
     if line.contains(". Funded: ") or line.contains(". Withdrawn: ") { cost = amount_in(line) }
+    if line.contains(". Corrected: ") {
+      cost = amount_in(line)
+      for (name, amount) in superseded(meeting, lines[..at], line) { paid[name] -= amount }
+    }
+
     if line.starts_with("It was funded at") {
       (unreturned, has_refunds) = (unreturned + cost, true)
     }
@@ -163,7 +181,7 @@ fn expect_minutes_add_up(meeting: Meeting) {
       continue
     }
 
-    for (label, sign) in [("Paid: ", 1), ("Returned: ", -1)] {
+    for (label, sign) in [("Paid: ", 1), ("Now paid: ", 1), ("Returned: ", -1)] {
       parts = parts_in(line.strip_prefix(label) else continue)
       expect parts.sum(part => part.1) == cost
       for (name, amount) in parts { paid.get_or_insert(name, 0) += sign * amount }

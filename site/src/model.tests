@@ -4,6 +4,7 @@
 import ./book { Book }
 import ./fixtures { small_meeting }
 import ./meeting { Meeting }
+import ./money { Price }
 import ./moves {
   Move, Turn, earlier_purchase, id_at, likely_turns, position, purchase_at, surplus, take_turn,
   version,
@@ -19,7 +20,8 @@ data Item {
   stage: Stage = :queued,
 }
 
-data Receipt { item: Item, paid: Map<MemberId, Int> }
+// `agreed` is the item as it was funded, and `had` is what each supporter had then.
+data Receipt { item: Item, paid: Map<MemberId, Int>, agreed: Item, had: Map<MemberId, Int> }
 data Purse { name: Text, left: Int, savings: Int = 0, refunds: Int = 0 }
 
 // `items` is in the order of the queue. `top_up` was added to this surplus, and `tin` holds what
@@ -69,22 +71,49 @@ fn Model.requeue(edit self, id: RequestId, next: RequestId?) {
 }
 
 // The hat goes round the supporters, richest first, and each who can puts in a cent.
-fn Model.fund(edit self, id: RequestId) {
-  item = @items.remove(@place(id))
-  var circle = @purses.keys().filter(member => item.says(member, :supports))
-  insist(not item.is_blocked() and circle.sum(member => @purses[member].left) >= item.price())
-  circle.sort_by(member => -@purses[member].left)
+fn pass_hat(price: Int, had: Map<MemberId, Int>) -> Map<MemberId, Int> {
+  insist(had.values().sum() >= price)
+  circle = had.keys().sorted_by(member => -had[member])
   var paid = Map.of(circle, member => (member, 0)), in_hat = 0
-  while in_hat < item.price() {
+  while in_hat < price {
     for member in circle {
-      if in_hat == item.price() or @purses[member].left == 0 { continue }
-      @purses[member].left -= 1
+      if in_hat == price or paid[member] == had[member] { continue }
       paid[member] += 1
       in_hat += 1
     }
   }
 
-  @receipts.push(Receipt { item, paid })
+  paid
+}
+
+fn Model.fund(edit self, id: RequestId) {
+  item = @items.remove(@place(id))
+  insist(not item.is_blocked())
+  supporters = @purses.keys().filter(member => item.says(member, :supports))
+  had = Map.of(supporters, member => (member, @purses[member].left))
+  paid = pass_hat(item.price(), had)
+  for member, amount in paid { @purses[member].left -= amount }
+  @receipts.push(Receipt { item, paid, agreed: item, had })
+}
+
+// Everyone takes their money back, and the hat goes round as it would have at that price.
+fn Model.correct(edit self, id: RequestId, price: Price) {
+  edit receipt = @receipts[@receipts.find_where(it => it.item.id == id) else fail Refused {}]
+  insist(price <= receipt.agreed.price())
+  paid = pass_hat(price, receipt.had)
+  for member, amount in paid {
+    if edit @purses.get(member) is some(purse) {
+      purse.left += receipt.paid[member] - amount
+    } else {
+      insist(amount == 0)
+    }
+  }
+
+  var item = copy receipt.agreed
+  if edit item.cheaper is some(bought) { bought.cost = price } else { item.wish.full.cost = price }
+  if receipt.agreed.wish.fallback == receipt.agreed.cheaper { item.wish.fallback = item.cheaper }
+  if (item.wish.fallback?.cost else 0) >= item.wish.full.cost { item.wish.fallback = none }
+  (receipt.item, receipt.paid) = (item, paid)
 }
 
 fn Model.withdraw(edit self, id: RequestId) {
@@ -178,6 +207,7 @@ fn Model.play(edit self, move: Move, real: Meeting) {
       if item.stage == :held and not item.is_blocked() { @requeue(id_at(real, at), none) }
     }
     :fund(at) => @fund(id_at(real, at))
+    :correct(at, steps) => @correct(purchase_at(real, at), version(steps).cost)
     :withdraw(at) => @withdraw(purchase_at(real, at))
     :put_off(at) => {
       edit item = @items[@place(id_at(real, at))]
@@ -250,6 +280,8 @@ fn as_model(meeting: Meeting, model: Model) -> Model {
     receipts: ledger.purchases.map(purchase => Receipt {
       item: as_item(purchase.request),
       paid: Map.of(purchase.payments.keys(), member => (member, Int(purchase.paid_by(member)))),
+      agreed: as_item(purchase.agreed()),
+      had: Map.of(purchase.payments.keys(), member => (member, Int(purchase.payments[member].had))),
     }),
   }
 }

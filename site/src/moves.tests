@@ -25,6 +25,7 @@ pub type Move =
   | clear(Place)
   | resolve(Place, Seat, Bool)
   | fund(Place)
+  | correct(Place, u8)
   | withdraw(Place)
   | put_off(Place)
   | drop(Place)
@@ -73,6 +74,7 @@ pub fn play(edit meeting: Meeting, move: Move) {
     :clear(at) => meeting.clear_all_but_objections(id_at(meeting, at))
     :resolve(at, member, supports) => meeting.resolve(id_at(meeting, at), member, "", supports)
     :fund(at) => meeting.fund(id_at(meeting, at))
+    :correct(at, steps) => meeting.correct(purchase_at(meeting, at), version(steps).cost)
     :withdraw(at) => meeting.withdraw(purchase_at(meeting, at))
     :put_off(at) => meeting.put_off(id_at(meeting, at))
     :drop(at) => meeting.drop(id_at(meeting, at))
@@ -135,7 +137,7 @@ fn likely_run(edit rng: Rng) -> List<Move> {
   (name, reason) = (Name.all[rng.below(4)], Reason.all[rng.below(3)])
   objection = Move.mark(at, member, (:objects, reason))
   resolution = Move.resolve(at, member, rng.chance(0.5))
-  match rng.below(50) {
+  match rng.below(55) {
     0..=7 => [:propose(Terms { full: steps, fallback: lower })]
     8 => [:revise(at, Terms { full: steps, fallback: lower }, lower)]
     9 => [:revise(at, Terms { full: steps, fallback: lower }, lower.map(it => it / 2))]
@@ -159,6 +161,10 @@ fn likely_run(edit rng: Rng) -> List<Move> {
     45 => [:rename_member(member, name)]
     46..=47 => [:remove_member(Seat(rng.below(5)))]
     48 => [:set_surplus(steps)]
+    49..=51 => [:correct(at, lower else steps)]
+    // What a slip gave back may be spent, or a payer removed, before it's put right.
+    52 => [:correct(at, 0), :everyone(0), :fund(0), :correct(at, steps)]
+    53 => [:correct(at, 0), :remove_member(member), :correct(at, steps / 2)]
     else => [:begin_next(steps)]
   }
 }
