@@ -12,6 +12,7 @@ import ./book_screen { MinutesScreen }
 import ./cheaper { ScalingForms }
 import ./commands { commands, run }
 import ./concern_forms { ConcernForms }
+import ./correction_form { CorrectionForms }
 import ./decision
 import ./discussion { Discussion }
 import ./example { example_meeting }
@@ -40,6 +41,7 @@ claim never uses Meeting.support_from_rest except [floor.Tally]
 claim never uses Meeting.resolve except [concern_forms.ResolutionForm]
 claim never uses Meeting.drop except [queue.remove]
 claim never uses Meeting.fund except [decision.Decision, example_meeting]
+claim never uses Meeting.correct except [correction_form.CorrectionForm]
 claim before Meeting.withdraw(_, _) { dialog.confirm returned true }
 claim before Book.withdraw(_, _, _) { dialog.confirm returned true }
 claim never uses Meeting.refund except [Book.withdraw]
@@ -90,6 +92,7 @@ view Page() {
     <RequestForms/>
     <ScalingForms/>
     <ConcernForms/>
+    <CorrectionForms/>
     <MemberForms/>
     <SetupForms/>
     <BackupDialog/>

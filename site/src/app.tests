@@ -33,6 +33,10 @@ test "every screen fits a phone, even with long names and large amounts" {
     go_to(tab, screen.label)
     expect not tab.overflows_horizontally(css("html"))
   }
+
+  go_to(tab, "Funded")
+  tab.click("Correct the price of {long}")
+  expect not tab.overflows_horizontally(css("dialog[open]"))
 }
 
 test "a large commune can get through a long meeting" {

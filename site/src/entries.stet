@@ -14,7 +14,12 @@ fn read_amount(typed: Str, what: Str) -> Cents {
   }
 }
 
-fn as_typed(amount: Cents) -> Text { dollars(amount).replace("$", "") }
+pub fn read_cost(typed: Str, what: Str) -> Price {
+  Price.of(read_amount(typed, "the cost of {what}"))
+    else fail Mistake { message: "The cost of {what} has to be more than nothing." }
+}
+
+pub fn as_typed(amount: Cents) -> Text { dollars(amount).replace("$", "") }
 
 pub data VersionEntry { title: Text = "", cost: Text = "" }
 
@@ -24,9 +29,7 @@ pub fn VersionEntry.showing(version: Version) -> VersionEntry {
 
 pub fn VersionEntry.read(self, what: Str) -> Version {
   if @title.is_blank() { fail Mistake { message: "Say what {what} is." } }
-  cost = Price.of(read_amount(@cost, "the cost of {what}"))
-    else fail Mistake { message: "The cost of {what} has to be more than nothing." }
-  Version { title: @title.trim(), cost }
+  Version { title: @title.trim(), cost: read_cost(@cost, what) }
 }
 
 fn VersionEntry.read_if_given(self, what: Str) -> Version? {

@@ -1,6 +1,7 @@
 // The funded requests, with what each member put in.
 import widgets/dialog
 import widgets/toasts
+import ./correction_form { ask_to_correct }
 import ./earlier { EarlierPurchases, reveal_earlier }
 import ./jar { percent }
 import ./money { dollars, exact_dollars }
@@ -60,6 +61,13 @@ view Receipt(purchase: Purchase) {
     }
     // These come before the payers, who can run on for many screens.
     <div class="row buttons">
+      <button
+        class="small"
+        aria-label="Correct the price of {@request.title()}"
+        on.click={ask_to_correct(purchase)}
+      >
+        "Correct the price"
+      </button>
       <button class="small" aria-label="Withdraw {@request.title()}" on.click={withdraw(purchase)}>
         "Withdraw"
       </button>

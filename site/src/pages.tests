@@ -67,6 +67,12 @@ pub fn raise_objection(tab: BrowserTab, name: Str, reason: Str) {
   tab.click("Record the objection")
 }
 
+pub fn correct(tab: BrowserTab, title: Str, price: Str) {
+  tab.click("Correct the price of {title}")
+  tab.type("Price on the receipt", price)
+  tab.click("Save")
+}
+
 pub fn listed_under(tab: BrowserTab, heading: Str) -> List<Text> {
   tab.texts(css(`[aria-label="` + heading + `"] .request > span`))
 }

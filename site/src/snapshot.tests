@@ -21,18 +21,19 @@ fn midway() -> Meeting {
   meeting
 }
 
-table Dialog    | screen: Str | field: Str           | submit: Str {
-  add_request   | "Meeting"   | "What's wanted"      | "Add to the queue"
-  edit_canoe    | "Meeting"   | "Details (optional)" | "Save"
-  scale_canoe   | "Meeting"   | "What it would buy"  | "Put it on the floor"
-  bos_reason    | "Meeting"   | "Their concern"      | "Record the reason"
-  bos_objection | "Meeting"   | "Their concern"      | "Record the objection"
-  resolve_kiln  | "Concerns"  | "What settled it"    | "Lift the objection"
-  withdraw      | "Funded"    | ""                   | "Withdraw it"
-  details       | "Meeting"   | "Commune"            | "Save"
-  next_meeting  | "Meeting"   | "Surplus"            | "Begin"
-  rename_bo     | "Shares"    | "Name"               | "Save"
-  remove_bo     | "Shares"    | ""                   | "Remove them"
+table Dialog    | screen: Str | field: Str             | submit: Str {
+  add_request   | "Meeting"   | "What's wanted"        | "Add to the queue"
+  edit_canoe    | "Meeting"   | "Details (optional)"   | "Save"
+  scale_canoe   | "Meeting"   | "What it would buy"    | "Put it on the floor"
+  bos_reason    | "Meeting"   | "Their concern"        | "Record the reason"
+  bos_objection | "Meeting"   | "Their concern"        | "Record the objection"
+  resolve_kiln  | "Concerns"  | "What settled it"      | "Lift the objection"
+  correct_banjo | "Funded"    | "Price on the receipt" | "Save"
+  withdraw      | "Funded"    | ""                     | "Withdraw it"
+  details       | "Meeting"   | "Commune"              | "Save"
+  next_meeting  | "Meeting"   | "Surplus"              | "Begin"
+  rename_bo     | "Shares"    | "Name"                 | "Save"
+  remove_bo     | "Shares"    | ""                     | "Remove them"
 }
 
 fn fill_in(tab: BrowserTab, dialog: Dialog) {
@@ -47,6 +48,7 @@ fn fill_in(tab: BrowserTab, dialog: Dialog) {
     :bos_reason => tab.click("Edit Bo's concern about Canoe")
     :bos_objection => tab.click("Bo objects")
     :resolve_kiln => tab.click("Resolve Cy's concern about Kiln")
+    :correct_banjo => tab.click("Correct the price of Banjo")
     :withdraw => tab.click("Withdraw Banjo")
     :details => click_each(tab, ["Menu", "Meeting details"])
     :next_meeting => click_each(tab, ["Menu", "Begin the next meeting"])
@@ -54,7 +56,7 @@ fn fill_in(tab: BrowserTab, dialog: Dialog) {
     :remove_bo => click_each(tab, ["Options for Bo", "Remove"])
   }
 
-  if dialog.field != "" { tab.type(dialog.field, "7") }
+  if dialog.field != "" { tab.type(dialog.field, "3") }
 }
 
 type Change =
@@ -65,6 +67,7 @@ type Change =
   | kiln_dearer
   | objection_reworded
   | banjo_bought_again
+  | banjo_corrected
   | bo_renamed
   | surplus_corrected
   | another_meeting
@@ -83,6 +86,7 @@ fn changed(change: Change) -> Meeting {
       support(edit meeting, banjo, [cy])
       meeting.fund(banjo)
     }
+    :banjo_corrected => meeting.correct(banjo, 400)
     :bo_renamed => meeting.rename_member(bo, "Bodhi")
     :surplus_corrected => meeting.set_details("Elm Farm", january(8), 60_000)
     // Its members and requests have the same ids.
@@ -99,18 +103,18 @@ fn changed(change: Change) -> Meeting {
 }
 
 table is_outdated_by(dialog: Dialog, change: Change) -> Bool {
-  :add_request                  | _                                   => false
-  :next_meeting                 | _                                   => true
-  _                             | :another_meeting                    => true
-  :edit_canoe or :scale_canoe   | :canoe_edited or :canoe_scaled      => true
-  :bos_reason or :bos_objection | :canoe_edited or :canoe_scaled      => true
-  :bos_reason or :bos_objection | :bo_taps_canoe                      => true
-  :resolve_kiln                 | :kiln_dearer or :objection_reworded => true
-  :withdraw                     | :banjo_bought_again                 => true
-  :details                      | :surplus_corrected                  => true
-  :rename_bo                    | :bo_renamed                         => true
-  :remove_bo                    | :bo_renamed or :surplus_corrected   => true
-  _                             | _                                   => false
+  :add_request                  | _                                       => false
+  :next_meeting                 | _                                       => true
+  _                             | :another_meeting                        => true
+  :edit_canoe or :scale_canoe   | :canoe_edited or :canoe_scaled          => true
+  :bos_reason or :bos_objection | :canoe_edited or :canoe_scaled          => true
+  :bos_reason or :bos_objection | :bo_taps_canoe                          => true
+  :resolve_kiln                 | :kiln_dearer or :objection_reworded     => true
+  :withdraw or :correct_banjo   | :banjo_bought_again or :banjo_corrected => true
+  :details                      | :surplus_corrected                      => true
+  :rename_bo                    | :bo_renamed                             => true
+  :remove_bo                    | :bo_renamed or :surplus_corrected       => true
+  _                             | _                                       => false
 }
 
 test "a dialog is refused just when another tab has changed what it's about" {

@@ -5,7 +5,9 @@ import ./fixtures { small_meeting }
 import ./meeting { Meeting }
 import ./money { dollars, exact_dollars }
 import ./moves { Move, Place, likely_moves, play, position, version }
-import ./pages { click_each, go_to, keep, kept, listed_under, on_the_floor, open_meeting, seats }
+import ./pages {
+  click_each, correct, go_to, keep, kept, listed_under, on_the_floor, open_meeting, seats,
+}
 import ./request { Request, Stance, Wish }
 import ./split { MemberId }
 
@@ -101,6 +103,10 @@ fn click_through(tab: BrowserTab, meeting: Meeting, move: Move) -> Bool {
       tab.click("Resolve {meeting.name_of(member)}'s concern about {requests[at].title()}")
       if supports { tab.click("Supports it, and helps pay") }
       tab.click("Lift the objection")
+    }
+    :correct(at, steps) => {
+      go_to(tab, "Funded")
+      correct(tab, meeting.ledger.purchases[at].request.title(), dollars(version(steps).cost))
     }
     :withdraw(at) => {
       purchase = meeting.ledger.purchases[at]
@@ -217,5 +223,5 @@ test "each control makes just its own change, and the page shows the result" {
     meeting = after
   }
 
-  expect clicked.size == 12
+  expect clicked.size == 13
 }

@@ -135,6 +135,18 @@ pub fn contributions(purchase: Purchase, roster: Roster, is_brief: Bool = false)
   amounts(purchase.payments.filter((_, payment) => payment.amount > 0), roster, is_brief)
 }
 
+// As in "Ash would pay $70 and Bo $70.", or "70 members would pay $9 each."
+pub fn describe_correction(corrected: Purchase, roster: Roster) -> Text {
+  paid = corrected.payments.filter((_, payment) => payment.amount > 0)
+  if paid.size > most_named { return "{paid.size} members would pay {each_amount(paid)}." }
+  parts = paid.map((member, payment) => {
+    verb = if member == paid.key_at(0) { " would pay" } else { "" }
+    "{roster.name_of(member)}{verb} {dollars(payment.amount)}"
+  })
+
+  "{listed(parts)}."
+}
+
 fn amounts(paid: Map<MemberId, Payment>, roster: Roster, is_brief: Bool) -> Text {
   if is_brief and paid.size > most_named { return "{paid.size} members, {each_amount(paid)}" }
   listed(paid.map((member, payment) => "{roster.name_of(member)} {dollars(payment.amount)}"))
