@@ -1,7 +1,7 @@
 // A change to a purchase's price, to match its receipt.
 import json { Json }
 import ./money { Price }
-import ./purchase { Purchase }
+import ./purchase { Purchase, draws_on_the_same }
 
 pub type Correction { pub readonly before: Purchase, pub readonly after: Purchase }
   // It's the same request, split among the same supporters by what they had when it was funded.
@@ -14,6 +14,13 @@ pub type Correction { pub readonly before: Purchase, pub readonly after: Purchas
 pub Correction is Json
 
 pub fn Correction.new(purchase: Purchase, price: Price) -> Correction {
+  claim succeeds == (price <= purchase.agreed().cost())
+  claim if succeeds {
+    identical(result.before, purchase)
+      and result.after.request.cost() == price
+      and draws_on_the_same(result.after, purchase)
+  }
+
   Correction { before: purchase, after: purchase.at_price(price) }
 }
 

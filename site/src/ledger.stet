@@ -390,8 +390,24 @@ pub fn Ledger.fund(edit self, request: Request) -> Purchase {
   }
 }
 
+// Its supporters agreed to that much, and whoever would pay is still a member and can afford to.
+pub spec fn can_correct(ledger: Ledger, purchase: Purchase, price: Price) -> Bool {
+  corrected = purchase.at_price(price) catch _ { return false }
+  every member, payment in corrected.payments {
+    payment.amount == 0
+      or (ledger.roster.members.has(member)
+        and payment.amount - purchase.paid_by(member) <= balance(ledger, member))
+  }
+}
+
 // What would happen to a purchase if its price were corrected now.
 pub fn Ledger.correction(self, id: RequestId, price: Price) -> Correction {
+  spec found = @purchases.first_where(purchase => purchase.request.id == id)
+  claim succeeds == (found is some(purchase) and can_correct(self, purchase, price))
+  claim if succeeds and found is some(purchase) {
+    identical(result.before, purchase) and result.after.request.cost() == price
+  }
+
   purchase = @purchases[@place_of(id)]
   correction = Correction(purchase, price)
   payments = correction.after.payments
@@ -407,8 +423,39 @@ pub fn Ledger.correction(self, id: RequestId, price: Price) -> Correction {
 }
 
 pub fn Ledger.correct(edit self, id: RequestId, price: Price) -> Correction {
+  spec place = old @purchases.find_where(purchase => purchase.request.id == id)
+  claim succeeds == (place is some(at) and can_correct(old self, (old @purchases)[at], price))
+  claim if fails { identical(self, old self) }
+  claim if succeeds and place is some(at) {
+    identical(self, Ledger { ..old self, purchases: @purchases })
+      and identical(result.before, (old @purchases)[at])
+      and identical(
+        @purchases,
+        (old @purchases)[..at] + [result.after] + (old @purchases)[at + 1..],
+      )
+      and result.after.request.cost() == price
+  }
+
+  claim if succeeds {
+    every member: MemberId {
+      balance(self, member)
+        == balance(old self, member) + result.before.paid_by(member) - result.after.paid_by(member)
+    }
+  }
+
   correction = @correction(id, price)
+  prove every member, _ in @roster.members {
+    correction.after.paid_by(member) - correction.before.paid_by(member) <= balance(self, member)
+  }
+
   @purchases[@place_of(id)] = correction.after
+  prove every member: MemberId {
+    spent(@purchases, member)
+      == spent(old @purchases, member)
+        - correction.before.paid_by(member)
+        + correction.after.paid_by(member)
+  }
+
   correction
 }
 

@@ -8,13 +8,14 @@ import ./changes {
 }
 import ./correction { Correction }
 import ./ledger {
-  Ledger, backing, balance, carried_in, carries_on, cost_of, draws_on_supporters, funds, has_room,
-  refunded, remaining, saved, spent, unowned, was_paid_before,
+  Ledger, backing, balance, can_correct, carried_in, carries_on, cost_of, draws_on_supporters,
+  funds, has_room, refunded, remaining, saved, spent, unowned, was_paid_before,
 }
 import ./money { Cents, Price, max_cents }
-import ./purchase { Purchase }
+import ./purchase { Purchase, draws_on_the_same }
 import ./record {
-  adds_up, any_purchase_adds_up, has_every_funding, refunds_in, withdrawing_adds_up,
+  adds_up, any_purchase_adds_up, correcting_adds_up, has_every_funding, refunds_in,
+  withdrawing_adds_up,
 }
 import ./refund { Refund }
 import ./refusal { Refusal }
@@ -22,7 +23,7 @@ import ./request {
   Position, Request, RequestId, Stage, Version, Wish, keeps_objections, require_cheaper,
 }
 import ./roster { Roster, is_free, reuses_no_id }
-import ./split { MemberId }
+import ./split { MemberId, total_of }
 
 // `concern` is what the member objected to, and `outcome` is how the meeting answered it.
 pub data Resolution {
@@ -339,6 +340,7 @@ pub fn Meeting.fund(edit self, id: RequestId) {
     @ledger.purchases.last() is some(purchase)
       and identical(@ledger.purchases, old @ledger.purchases + [purchase])
       and identical(purchase.request, request)
+      and identical(purchase.agreed(), request)
       and identical(@events, old @events + [:funded(purchase)])
       and draws_on_supporters(purchase, old @ledger)
       and every member: MemberId {
@@ -364,7 +366,71 @@ pub fn Meeting.fund(edit self, id: RequestId) {
 
 // Corrects one of this meeting's purchases to the price on its receipt.
 pub fn Meeting.correct(edit self, id: RequestId, price: Price) {
+  spec before = old @ledger.purchases
+  spec place = before.find_where(purchase => purchase.request.id == id)
+  claim succeeds == (place is some(at) and can_correct(old @ledger, before[at], price))
+  claim if place is some(at) and price == before[at].request.cost() {
+    succeeds and identical(self, old self)
+  }
+
+  // No other purchase changes, and nor does any request.
+  claim @ledger.purchases.size == before.size and every at, purchase in before {
+    purchase.request.id == id or identical(@ledger.purchases[at], purchase)
+  }
+
+  claim identical(@requests, old @requests)
+
+  // The same supporters pay just that price, and each balance changes by the difference.
+  claim if succeeds and place is some(at) {
+    total_of(@ledger.purchases[at].payments) == price
+      and @ledger.purchases[at].agreed() == before[at].agreed()
+      and draws_on_the_same(@ledger.purchases[at], before[at])
+      and every member: MemberId {
+        balance(@ledger, member)
+          == balance(old @ledger, member)
+            + before[at].paid_by(member)
+            - @ledger.purchases[at].paid_by(member)
+      }
+  }
+
+  claim if succeeds and place is some(at) and price != before[at].request.cost() {
+    @events.last() is some(:corrected(correction))
+      and identical(@events, old @events + [:corrected(correction)])
+      and identical(correction.before, before[at])
+      and identical(correction.after, @ledger.purchases[at])
+      and correction.after.request == before[at].agreed().at_price(price)
+  }
+
+  // It can't charge the supporters more than they agreed to, or touch anyone else's money.
+  claim if place is some(at) {
+    total_of(@ledger.purchases[at].payments) <= before[at].agreed().cost()
+      and every member: MemberId {
+        before[at].agreed().stance_of(member) == :supports
+          or balance(@ledger, member) == balance(old @ledger, member)
+      }
+  }
+
   correction = @ledger.correct(id, price)
+  prove correction.after.request.id == id
+  prove place is some(at)
+    and identical(@ledger.purchases[at], correction.after)
+    and identical(before[at], correction.before)
+  prove total_of(correction.after.payments) == price
+  prove every member: MemberId {
+    correction.after.request.stance_of(member) == correction.before.request.stance_of(member)
+  }
+
+  prove draws_on_the_same(correction.after, correction.before)
+  prove every member, position in correction.after.request.positions {
+    position.stance != :supports or correction.after.payments.has(member)
+  }
+
+  prove every member: MemberId {
+    correction.before.agreed().stance_of(member) == :supports
+      or correction.before.paid_by(member) == 0 == correction.after.paid_by(member)
+  }
+
+  proof correcting_adds_up(correction, @events, before, @ledger.purchases)
   if correction.changes_price() { @events.push(:corrected(correction)) }
 }
 
@@ -377,6 +443,13 @@ pub fn Meeting.withdraw(edit self, id: RequestId) {
     every member: MemberId {
       balance(@ledger, member) == balance(old @ledger, member) + purchase.paid_by(member)
     }
+  }
+
+  // It has the versions and prices that were bought, after any correction.
+  claim if found is some(purchase) {
+    @requests.last() is some(request)
+      and request.wish == purchase.request.wish
+      and request.cheaper == purchase.request.cheaper
   }
 
   // Members who stood aside still do, in the same words, and nobody else has a position.

@@ -20,10 +20,12 @@ pub type Purchase {
   claim is_even(@payments)
   // Nothing is bought over an objection.
   claim not @request.has_objection()
-  // It costs no more than its supporters agreed to, and only the price has been corrected.
+  // It's the thing that its supporters agreed to, at no more than that price.
   claim if @funded_as is some(agreed) {
     @request.cost() <= agreed.cost() <= @payments.values().sum(payment => payment.had)
-      and @request == agreed.at_price(@request.cost())
+      and @request.id == agreed.id
+      and @request.title() == agreed.title()
+      and @request.positions == agreed.positions
   }
 
 pub Purchase is Json
@@ -33,7 +35,7 @@ pub fn Purchase.new(request: Request, balances: Map<MemberId, Cents>) -> Purchas
   proved require every member, _ in balances { request.stance_of(member) == :supports }
   proved require request.cost() <= balances.values().sum()
   proved require not request.has_objection()
-  claim identical(result.request, request)
+  claim identical(result.request, request) and result.funded_as is none
   claim every member: MemberId { result.payments.get(member)?.had == balances.get(member) }
 
   Purchase { request, payments: split(request.cost(), balances) }
@@ -49,12 +51,45 @@ pub fn Purchase.paid_by(self, member: MemberId) -> Cents {
 // The request as its supporters agreed to it.
 pub fn Purchase.agreed(self) -> Request { @funded_as else @request }
 
+// They're split among the same members, by the same balances.
+pub spec fn draws_on_the_same(one: Purchase, other: Purchase) -> Bool {
+  every member: MemberId {
+    one.payments.get(member)?.had == other.payments.get(member)?.had
+  }
+}
+
 // The purchase as it would have been at another price. It's worked out from what was agreed, so a
 // slip that's put right leaves no trace, such as a cheaper version that was lost.
 pub fn Purchase.at_price(self, price: Price) -> Purchase {
+  claim succeeds == (price <= @agreed().cost())
+  claim if succeeds {
+    result.request.cost() == price
+      and result.agreed() == @agreed()
+      and draws_on_the_same(result, self)
+  }
+
+  claim if succeeds {
+    result.request.positions == @request.positions and result.request.id == @request.id
+  }
+
+  claim if succeeds and price != @request.cost() { result.request == @agreed().at_price(price) }
+  claim if price == @request.cost() { succeeds and identical(result, self) }
+
   if price == @request.cost() { return self }
+  prove total_of(@payments) <= @payments.values().sum(payment => payment.had)
   agreed = @agreed()
   if price > agreed.cost() { fail Refusal.above_funded }
-  balances = Map.of(@payments.keys(), member => (member, @payments[member].had))
-  Purchase { request: agreed.at_price(price), payments: split(price, balances), funded_as: agreed }
+  Purchase {
+    request: agreed.at_price(price),
+    payments: split(price, @balances()),
+    funded_as: agreed,
+  }
+}
+
+// What each supporter had when it was funded.
+fn Purchase.balances(self) -> Map<MemberId, Cents> {
+  claim every member: MemberId { result.get(member) == @payments.get(member)?.had }
+  claim result.values().sum() == @payments.values().sum(payment => payment.had)
+
+  Map.of(@payments.keys(), member => (member, @payments[member].had))
 }

@@ -1,10 +1,11 @@
 // What it means for a meeting's record to agree with its purchases.
+import ./correction { Correction }
 import ./meeting { Event }
 import ./purchase { Purchase }
 import ./refund { Refund }
 
 // They're for the same thing, agreed at the same price, and the same members paid the same amounts.
-spec fn is_same(one: Purchase, other: Purchase) -> Bool {
+fn is_same(one: Purchase, other: Purchase) -> Bool {
   one.request.id == other.request.id
     and one.request.title() == other.request.title()
     and one.agreed().cost() == other.agreed().cost()
@@ -13,28 +14,14 @@ spec fn is_same(one: Purchase, other: Purchase) -> Bool {
 }
 
 // A correction counts as withdrawing the purchase as it was, and funding it as it now is.
-spec fn funded_by(event: Event) -> Purchase? {
-  match event {
-    :funded(purchase) => purchase
-    :corrected(correction) => correction.after
-    else => none
-  }
+fn funds(event: Event, purchase: Purchase) -> Bool {
+  (event is :funded(other) and is_same(other, purchase))
+    or (event is :corrected(correction) and is_same(correction.after, purchase))
 }
 
-spec fn withdrawn_by(event: Event) -> Purchase? {
-  match event {
-    :withdrawn(purchase) => purchase
-    :corrected(correction) => correction.before
-    else => none
-  }
-}
-
-spec fn funds(event: Event, purchase: Purchase) -> Bool {
-  funded_by(event) is some(other) and is_same(other, purchase)
-}
-
-spec fn withdraws(event: Event, purchase: Purchase) -> Bool {
-  withdrawn_by(event) is some(other) and is_same(other, purchase)
+fn withdraws(event: Event, purchase: Purchase) -> Bool {
+  (event is :withdrawn(other) and is_same(other, purchase))
+    or (event is :corrected(correction) and is_same(correction.before, purchase))
 }
 
 // Each time that it was funded, it has either been withdrawn or still stands.
@@ -50,10 +37,14 @@ pub spec fn has_every_funding(events: [Event], purchases: [Purchase]) -> Bool {
 
 pub spec fn adds_up(events: [Event], purchases: [Purchase]) -> Bool {
   every event in events {
-    (if funded_by(event) is some(purchase) { is_accounted_for(purchase, events, purchases) })
-      and (if withdrawn_by(event) is some(purchase) {
-        is_accounted_for(purchase, events, purchases)
-      })
+    match event {
+      :funded(purchase) | :withdrawn(purchase) => is_accounted_for(purchase, events, purchases)
+      :corrected(correction) => {
+        is_accounted_for(correction.before, events, purchases)
+          and is_accounted_for(correction.after, events, purchases)
+      }
+      else => true
+    }
   }
 }
 
@@ -68,6 +59,20 @@ pub proof fn any_purchase_adds_up(purchase: Purchase, events: [Event], purchases
 
   spec found = events.first_where(event => funds(event, purchase) or withdraws(event, purchase))
   if found is some(:funded(twin) | :withdrawn(twin)) {
+    counts_as(twin, purchase, events, purchases)
+  }
+
+  if found is some(:corrected(correction)) {
+    counts_as(correction.before, purchase, events, purchases)
+    counts_as(correction.after, purchase, events, purchases)
+  }
+}
+
+proof fn counts_as(twin: Purchase, purchase: Purchase, events: [Event], purchases: [Purchase]) {
+  require is_accounted_for(twin, events, purchases)
+  claim if is_same(twin, purchase) { is_accounted_for(purchase, events, purchases) }
+
+  if is_same(twin, purchase) {
     count_same(events, event => funds(event, purchase), event => funds(event, twin))
     count_same(events, event => withdraws(event, purchase), event => withdraws(event, twin))
     count_same(purchases, other => is_same(other, purchase), other => is_same(other, twin))
@@ -88,4 +93,25 @@ pub proof fn withdrawing_adds_up(
   claim adds_up(events + [:withdrawn(purchase)], after)
 
   any_purchase_adds_up(purchase, events, before)
+}
+
+pub proof fn correcting_adds_up(
+  correction: Correction,
+  events: [Event],
+  before: [Purchase],
+  after: [Purchase],
+) {
+  require has_every_funding(events, before) and adds_up(events, before)
+  require any at in 0..before.size {
+    identical(correction.before, before[at])
+      and identical(after, before[..at] + [correction.after] + before[at + 1..])
+  }
+
+  claim adds_up(events + [:corrected(correction)], after)
+
+  prove every purchase: Purchase {
+    is_accounted_for(purchase, events + [:corrected(correction)], after)
+  } by {
+    any_purchase_adds_up(purchase, events, before)
+  }
 }

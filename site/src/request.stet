@@ -144,6 +144,17 @@ pub fn Request.anew(self, id: RequestId) -> Request {
 // The same request, with the version that's been taken up at a price that's no higher.
 pub fn Request.at_price(self, price: Price) -> Request {
   proved require price <= @cost()
+  claim result.cost() == price and result.title() == @title()
+  claim identical(result, Request { ..self, wish: result.wish, cheaper: result.cheaper })
+  claim if @cheaper is not none { result.wish.full == @wish.full }
+
+  // Unless it's the version that was bought, the fallback stays just if it's still cheaper.
+  claim result.wish.fallback == match @wish.fallback {
+    none => none
+    some(version) if @cheaper == version => result.cheaper
+    some(version) if @cheaper is none and version.cost >= price => none
+    some(version) => some(version)
+  }
 
   bought = Version { title: @title(), cost: price }
   if @cheaper is not none {

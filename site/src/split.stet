@@ -37,6 +37,7 @@ pub fn split(cost: Price, balances: Map<MemberId, Cents>) -> Map<MemberId, Payme
   claim total_of(result) == cost
   claim every id: MemberId { result.get(id)?.had == balances.get(id) }
   claim is_even(result)
+  claim result.values().sum(payment => payment.had) == balances.values().sum()
 
   var payments = pay_up_to(highest_level(cost, balances), balances)
   for paid in payments.values().sum(payment => payment.amount)..cost {
