@@ -21,6 +21,10 @@ pub fn Correction.new(purchase: Purchase, price: Price) -> Correction {
       and draws_on_the_same(result.after, purchase)
   }
 
+  claim if succeeds and price != purchase.request.cost() {
+    result.after.request == purchase.agreed().at_price(price)
+  }
+
   Correction { before: purchase, after: purchase.at_price(price) }
 }
 

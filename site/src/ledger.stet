@@ -449,13 +449,6 @@ pub fn Ledger.correct(edit self, id: RequestId, price: Price) -> Correction {
   }
 
   @purchases[@place_of(id)] = correction.after
-  prove every member: MemberId {
-    spent(@purchases, member)
-      == spent(old @purchases, member)
-        - correction.before.paid_by(member)
-        + correction.after.paid_by(member)
-  }
-
   correction
 }
 

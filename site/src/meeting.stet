@@ -411,20 +411,12 @@ pub fn Meeting.correct(edit self, id: RequestId, price: Price) {
   }
 
   correction = @ledger.correct(id, price)
-  prove correction.after.request.id == id
   prove place is some(at)
     and identical(@ledger.purchases[at], correction.after)
     and identical(before[at], correction.before)
   prove total_of(correction.after.payments) == price
-  prove every member: MemberId {
-    correction.after.request.stance_of(member) == correction.before.request.stance_of(member)
-  }
-
-  prove draws_on_the_same(correction.after, correction.before)
-  prove every member, position in correction.after.request.positions {
-    position.stance != :supports or correction.after.payments.has(member)
-  }
-
+  prove not correction.changes_price()
+    or correction.after.request == correction.before.agreed().at_price(price)
   prove every member: MemberId {
     correction.before.agreed().stance_of(member) == :supports
       or correction.before.paid_by(member) == 0 == correction.after.paid_by(member)

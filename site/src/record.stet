@@ -68,6 +68,7 @@ pub proof fn any_purchase_adds_up(purchase: Purchase, events: [Event], purchases
   }
 }
 
+// Two purchases that are the same have the same three counts.
 proof fn counts_as(twin: Purchase, purchase: Purchase, events: [Event], purchases: [Purchase]) {
   require is_accounted_for(twin, events, purchases)
   claim if is_same(twin, purchase) { is_accounted_for(purchase, events, purchases) }
