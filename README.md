@@ -81,8 +81,8 @@ The page opens on an example. **Start your own** asks for the surplus and the me
    With a keyboard, press G and then S, A or O for each member.
 3. Fund it, set it aside, or hold it for discussion. If its supporters fall short, the page offers
    the cheaper version, or one scaled down to what they have.
-4. **Funded** shows who paid, and can withdraw a purchase. **Concerns** lists what's left to discuss.
-   **Shares** has each member's account, and **Minutes** can be copied, downloaded or printed.
+4. **Funded** shows who paid, and can correct a purchase's price or withdraw it. **Concerns** lists what's
+   left to discuss. **Shares** has each member's account, and **Minutes** can be copied, downloaded or printed.
 5. The past is inside the same tabs. **Minutes** has **The book**, **Shares** has **Statements**, and
    **Funded** goes on to earlier meetings' purchases, which can be found by title and withdrawn.
 
@@ -109,7 +109,8 @@ These hold for any members, amounts and order of events:
   or beginning the next meeting adds none, and a new member starts with none.
 - **Nobody is left supporting a higher price, or by an edit, another title.** If an edit changes the
   title or raises the price, or a change of version raises the price, the supporters are asked again.
-  Otherwise all that was said carries over. Both are those of the version that's been taken up.
+  Otherwise all that was said carries over. Both are those of the version that's been taken up. A correction
+  never takes a purchase above the price that was funded.
 - **Nobody pays more than they have left,** even if the surplus or the members change later.
 - **Contributions equal the cost to the cent.** The total spent is what the members have paid. The
   total unspent is what they have left, and what's waiting: leavers' savings and refunds, and the cents
@@ -132,8 +133,12 @@ These hold for any members, amounts and order of events:
   run out, or by one odd cent, which falls on those with the most left.
 - **A request can be funded exactly when nobody objects and its supporters can cover it,** and can't
   be paid for twice.
-- **Only funding spends anything.** A balance changes only by funding, withdrawing, changing the
-  surplus, adding or removing a member, or beginning the next meeting.
+- **Only a purchase spends anything.** A balance changes only by funding, correcting, withdrawing, changing
+  the surplus, adding or removing a member, or beginning the next meeting.
+- **A correction's contributions equal the corrected price to the cent, and it changes no other purchase.**
+  The same supporters split it evenly, by what they had when it was funded. Their balances change by the
+  difference, and nobody else's does. It's refused just for a reason given here, and the price that the
+  purchase already has changes nothing. That each odd cent falls just where it would have is only tested.
 - **An unresolved objection holds a request.** It outlasts every change to the meeting, and carries
   into the next one, until it's resolved or the request is dropped. So do its words, unless that
   objection is itself reworded. When it ends, they go into the record that the minutes are made from.
@@ -141,19 +146,21 @@ These hold for any members, amounts and order of events:
   other objection. Every reason for standing aside is listed too.
 - **Withdrawing this meeting's purchase returns exactly what each member put in,** and leaves the others
   alone. The request is set aside with no supporters, and members who stood aside still do, in the same
-  words.
+  words. After a correction, it's the corrected payments that are returned, now or later, and the request has
+  the corrected price, without a cheaper version that's no longer cheaper.
 - **Whoever is removed goes into the record,** and only members can pay for anything.
 - **When supporters fall short but have something left, there's a cheaper version to offer.** The rules
   never refuse it, and they can then cover it. The page shows the offer only while nobody objects.
 - **The next meeting, or a change to the surplus or the members, is refused only for a reason given
   here,** under "What the owner has decided" or "Where the brief is silent". Otherwise it's made as asked.
 - **A change that's refused changes nothing,** and until the next meeting, the record is only added
-  to. The purchases are just those that it says were funded and not withdrawn, with the same payments.
+  to. The purchases are just those that it says were funded and not withdrawn, with the payments that it
+  last gave.
 
 It's also proved that the page withdraws a purchase, or carries out a removal, only after a yes to its
 question, which relies on Stet's experimental model of pages. And the compiler checks which parts of the
-page can record a stance, resolve an objection, drop or fund a request, remove a member, begin a
-meeting, or store or discard a closed one, and which can make a change without saying what they showed
+page can record a stance, resolve an objection, drop or fund a request, correct a price, remove a member,
+begin a meeting, or store or discard a closed one, and which can make a change without saying what they showed
 (app.stet). It doesn't stop a control from putting another copy of the meeting in its place, as Undo does.
 
 ### Where the proofs stop
@@ -169,7 +176,7 @@ undo that one action. These are only tested:
 - the order of the queue, that "Clear" clears, and that the next meeting keeps the unfunded requests
   that nobody objects to;
 - saving, with a book of sixty large meetings or with no room, and opening what was saved before there
-  were savings or a book;
+  were savings, a book or corrections;
 - two tabs that share a meeting and its book, with a dialog left open in one;
 - Undo, opening a file and starting from scratch, which replace the whole meeting, objections and all,
   and the book.
@@ -181,8 +188,9 @@ was a book.
 
 A saved meeting is checked each time that it's read. It's refused if someone paid without supporting,
 or paid more than they had, or if a purchase doesn't add up, leaves a supporter out, was
-made over an objection or is there twice, or if the record disagrees with the purchases, or if someone who
-isn't a member has a say, or if a newcomer would inherit savings, or the money passes a billion dollars.
+made over an objection, costs more than was agreed or is there twice, or if the record disagrees with the
+purchases, or if someone who isn't a member has a say, or if a newcomer would inherit savings, or the money
+passes a billion dollars.
 A file is refused, too, if a meeting's savings aren't what the last one left, or if a refund isn't just what
 an earlier meeting paid, or was made before.
 
@@ -191,8 +199,9 @@ only checked to be even by what it says its payers had. The first meeting's savi
 the oldest meetings can be cut from a file, if it has no refunds. A closed meeting's minutes, and its
 list of what it funded and then withdrew, aren't compared with its money.
 
-An earlier release drops the book, and can't read a meeting that has a refund. So save a file before going
-back to one, and reload any tab that's still open on one.
+An earlier release can't read a meeting that has a correction. One from before the book drops the book too,
+and can't read a meeting that has a refund. So save a file before going back to one, and reload any tab that's
+still open on one.
 
 If what the browser kept can't be read, the page says so until the next change. That text is then kept
 under the key "common-surplus.unread", which the page has no way to open. If it's the book that can't be
@@ -211,7 +220,7 @@ meeting alone, and none can be saved while that meeting has a refund.
   meeting with, counting their refunds. So the same amount looks the same in everyone's jar.
 - Someone who's removed and then added again is a new member, with no savings. Undo brings them back
   as they were.
-- A member can't be removed while they object, if they've paid for a purchase in this meeting, or if
+- A member can't be removed while they object, while they have money in one of this meeting's purchases, or if
   they're the last. A name can't be blank, or differ from another only by its case.
 - A member who's renamed has the new name throughout today's minutes, their statement and Funded.
 - Unfunded requests carry over to the next meeting at their full price, with their objections.
@@ -243,7 +252,7 @@ Everything is in site/src.
 
 | Files | What they hold |
 |-|-|
-| split, purchase, refund, ledger, balancing | The money: one split, one purchase, one refund, all the shares, and the proof that they add up |
+| split, purchase, correction, refund, ledger, balancing | The money: one split, purchase, correction or refund, all the shares, and the proof that they add up |
 | request, offers, roster, meeting, concerns, refusal | The meeting's other rules |
 | past, book, statement, continuity | A closed meeting, the book, a member's statement, and the proofs that span meetings |
 | changes, record | The words in which the meeting's claims compare before and after, and the record with the purchases |
