@@ -1,6 +1,7 @@
 import ./book { Book }
 import ./fixtures {
-  ash, bo, canoe, cy, kiln, object, sauna, second_meeting, small_meeting, support, wish,
+  ash, bo, canoe, cy, first_canoe, in_february, kiln, object, sauna, second_meeting, small_meeting,
+  support, wish,
 }
 import ./money { read_dollars }
 import ./moves { likely_turns, take_turn }
@@ -167,7 +168,12 @@ fn expect_minutes_add_up(meeting: Meeting) {
       (unreturned, has_refunds) = (unreturned + cost, true)
     }
 
-    if line.contains(". Removed: ") { _ = refunds.swap_remove(line.cut_text(": ").1 else "") }
+    // Someone who stays may have taken the leaver's name, so only the refund that's given goes.
+    if line.cut_text(". Removed: ").1 is some(name)
+        and lines[at + 1].cut_text("refund of ").1 is some(rest) {
+      refunds[name] -= amount_in(rest.cut(' ').0)
+    }
+
     if line.cut_text(" been removed, so their ").1 is some(rest) {
       unreturned -= amount_in(rest.cut(' ').0)
     }
@@ -189,6 +195,7 @@ fn expect_minutes_add_up(meeting: Meeting) {
   }
 
   expect unreturned == 0
+  expect refunds.all((name, back) => back == 0 or meeting.ledger.roster.members.values().has(name))
   share = (meeting.ledger.surplus + meeting.ledger.leftover) / meeting.ledger.roster.members.size
   expect lines_under(text, "What each member has left")
     == meeting.ledger.roster.members.keys().flat_map(member => {
@@ -208,6 +215,14 @@ fn expect_minutes_add_up(meeting: Meeting) {
     == meeting.ledger.total() - left.sum(amount_in) - paid.values().sum()
 
   expect lines_under(text, "Funded requests").sum(amount_in) == paid.values().sum()
+}
+
+test "the minutes add up when a member has taken the name of a leaver, and both had a refund" {
+  var (book, meeting) = in_february()
+  book.withdraw(edit meeting, first_canoe)
+  meeting.remove_member(bo)
+  meeting.rename_member(ash, "Bo")
+  expect_minutes_add_up(meeting)
 }
 
 fn expect_minutes_list_objections(meeting: Meeting) {
