@@ -423,7 +423,12 @@ pub fn Meeting.correct(edit self, id: RequestId, price: Price) {
   }
 
   proof correcting_adds_up(correction, @events, before, @ledger.purchases)
-  if correction.changes_price() { @events.push(:corrected(correction)) }
+  if not correction.changes_price() {
+    prove identical(@ledger.purchases, before)
+    return
+  }
+
+  @events.push(:corrected(correction))
 }
 
 // The request is set aside, and its supporters have to be asked again if it comes back.
