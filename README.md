@@ -95,83 +95,107 @@ If another tab changes what an open dialog is about, the dialog is refused, and 
 
 ### What's proved
 
-These hold for any members, amounts and order of events:
+These hold for any members, amounts and order of events. They're about the changes that the rules make to a
+meeting and its book. The screen, the browser's storage and Undo are only tested, as the next part says.
 
-- **Everyone who's named starts with an equal share** of the whole surplus, and nothing carried over.
+A meeting's *record* is the list of decisions that its minutes are written from. Money that's *waiting* is
+leavers' savings and refunds, and the cents that wouldn't divide.
+
+#### Shares and savings
+
+- **Starting from scratch gives every member an equal share** of the whole surplus, and nothing else.
 - **Each member keeps exactly what they had left** at the next meeting, and gets an equal share of the
-  new surplus and what was waiting. Their savings then stay as they are, whatever happens to the surplus
-  or the members, and a new member has none.
-- **Only supporters pay.** Funding a request leaves everyone else with what they had, and no supporter
-  is left out of the split. A member always has at least their savings and refunds, less what they've paid
-  toward requests that they supported.
-- **Support comes only from a tap, "The rest support" or a resolved objection.** Each records just
-  the support that it names. Putting a request off, moving it, withdrawing it, changing the members
-  or beginning the next meeting adds none, and a new member starts with none.
-- **Nobody is left supporting a higher price, or by an edit, another title.** If an edit changes the
-  title or raises the price, or a change of version raises the price, the supporters are asked again.
-  Otherwise all that was said carries over. Both are those of the version that's been taken up. A correction
-  never takes a purchase above the price that was funded.
-- **Nobody pays more than they have left,** even if the surplus or the members change later.
-- **Contributions equal the cost to the cent.** The total spent is what the members have paid. The
-  total unspent is what they have left, and what's waiting: leavers' savings and refunds, and the cents
-  that wouldn't divide.
-- **No cent is lost or counted twice, over any number of meetings.** What's spent and unspent make up
-  the surplus, the refunds and what was carried over, and the next meeting carries over just what was
-  unspent. So what's unspent today is what the book began with, and every surplus and refund since, less
-  every purchase.
-- **A purchase is refunded once at most, however late.** An earlier one can be withdrawn just when it's
-  in the book, hasn't been refunded, and wouldn't pass the billion. Each payer then gets back exactly what
-  they put in, a leaver's part waits, and no other purchase changes. The request is set aside as the version
-  that was bought, with nobody's position. No newcomer gets a leaver's refund.
-- **Every statement adds up.** In each meeting, what was brought and the lines make what was left, which
-  is what's brought to the next. It ends at exactly what the member has left, or $0 for a leaver.
-- **The book is only added to,** and nothing in it changes. A closed meeting has the very minutes and money
-  that it was closed with. Writing those minutes, and storing them, is only tested.
-- **Each meeting in the book follows from those before it.** That's checked whenever the book is read,
-  and the rules never make a meeting that fails the check.
-- **A cost is spread as evenly as it can be.** A supporter pays less than another only because they've
-  run out, or by one odd cent, which falls on those with the most left.
-- **A request can be funded exactly when nobody objects and its supporters can cover it,** and can't
-  be paid for twice.
+  new surplus and what was waiting. Changing the surplus or the members never changes the savings of anyone
+  who stays, and a new member has none.
 - **Only a purchase spends anything.** A balance changes only by funding, correcting, withdrawing, changing
   the surplus, adding or removing a member, or beginning the next meeting.
+- **No cent is lost or counted twice, over any number of meetings.** What's spent is what the members have
+  paid, and what's unspent is what they have left or is waiting. Together they make up the surplus, the
+  refunds and what was carried over. The next meeting carries over just what was unspent.
+
+#### Who pays
+
+- **A request can be funded exactly when nobody objects and its supporters can cover it,** and can't
+  be paid for twice.
+- **Only supporters pay,** and only while they're members. No supporter is left out of the split, and
+  everyone else keeps what they had. So a member's savings and refunds are spent only on what they supported.
+- **Nobody pays more than they have left,** even if the surplus or the members change later.
+- **Contributions equal the cost to the cent.**
+- **A cost is spread as evenly as it can be.** A supporter pays less than another only because they've
+  run out, or by one odd cent, which falls on those with the most left.
+- **When supporters fall short but have something left, there's a cheaper version to offer.** The rules
+  never refuse it, and they can then cover it.
+
+#### Support and objections
+
+- **Support comes only from a tap, "The rest support" or a resolved objection,** and each records just
+  the support that it names. A new member supports nothing.
+- **Supporters are asked again if the price rises, or if an edit changes the title.** That goes by the
+  version that's been taken up. After any other edit or change of version, all that was said carries over.
+- **An unresolved objection holds a request,** even into the next meeting, until it's resolved or the request
+  is dropped. Its words change only if that objection is reworded, and go into the record when it ends.
+- **Every unresolved objection is in the list of concerns,** in its own words, and the list has no
+  other objection. Every reason for standing aside is listed too. That a reason leaves the list when it
+  should isn't proved.
+
+#### Correcting and withdrawing
+
 - **A correction's contributions equal the corrected price to the cent, and it changes no other purchase.**
   The same supporters split it evenly, by what they had when it was funded. Their balances change by the
-  difference, and nobody else's does. It's refused just for a reason given here, and the price that the
-  purchase already has changes nothing. That each odd cent falls just where it would have is only tested.
-- **An unresolved objection holds a request.** It outlasts every change to the meeting, and carries
-  into the next one, until it's resolved or the request is dropped. So do its words, unless that
-  objection is itself reworded. When it ends, they go into the record that the minutes are made from.
-- **Every unresolved objection is in the list of concerns,** in its own words, and the list has no
-  other objection. Every reason for standing aside is listed too.
-- **Withdrawing this meeting's purchase returns exactly what each member put in,** and leaves the others
-  alone. The request is set aside with no supporters, and members who stood aside still do, in the same
-  words. After a correction, it's the corrected payments that are returned, now or later, and the request has
-  the corrected price, without a cheaper version that's no longer cheaper.
-- **Whoever is removed goes into the record,** and only members can pay for anything.
-- **When supporters fall short but have something left, there's a cheaper version to offer.** The rules
-  never refuse it, and they can then cover it. The page shows the offer only while nobody objects.
-- **The next meeting, or a change to the surplus or the members, is refused only for a reason given
-  here,** under "What the owner has decided" or "Where the brief is silent". Otherwise it's made as asked.
-- **A change that's refused changes nothing,** and until the next meeting, the record is only added
-  to. The purchases are just those that it says were funded and not withdrawn, with the payments that it
-  last gave.
+  difference, and nobody else's does.
+- **A correction never goes above the price that was funded.** Saving the price that a purchase already has
+  changes nothing.
+- **Withdrawing a purchase returns exactly what each member has in it,** after any correction, and changes
+  no other purchase. A leaver's part waits, and never goes to a newcomer.
+- **A purchase is refunded once at most, however late.** Any in the book can be withdrawn, unless it has been
+  already, or the refund would take the meeting's money past a billion dollars.
+- **A withdrawn request is set aside with no supporters,** as the version that was bought, at any corrected
+  price. If the full version was bought, it loses a cheaper one that's no longer cheaper. If this meeting
+  funded it, members who stood aside still do, in the same words. Otherwise nobody has a position.
 
-It's also proved that the page withdraws a purchase, or carries out a removal, only after a yes to its
-question, which relies on Stet's experimental model of pages. And the compiler checks which parts of the
-page can record a stance, resolve an objection, drop or fund a request, correct a price, remove a member,
-begin a meeting, or store or discard a closed one, and which can make a change without saying what they showed
-(app.stet). It doesn't stop a control from putting another copy of the meeting in its place, as Undo does.
+#### The record and the book
+
+- **The record is only added to,** until the next meeting. It names whoever is removed. The purchases are just
+  those that it says were funded and not withdrawn, with the payments that it last gave.
+- **Adding a meeting to the book changes none that's there,** and keeps the very minutes and money that it
+  was closed with.
+- **Each meeting in the book follows from those before it:** its savings are what the last one left, and its
+  refunds are what earlier ones paid. That's checked whenever the book is read, and the rules never make a
+  meeting that fails the check.
+- **Every statement adds up.** What a member brought to a meeting, with the lines under it, makes what they
+  had left, and they bring that to the next. It ends at exactly what they have now, or $0 for a leaver.
+
+#### Refusals
+
+- **A change that the rules refuse changes nothing.**
+- **They refuse a correction, the next meeting, or a change to the surplus or the members, only for a reason
+  given here,** under "What the owner has decided" or "Where the brief is silent". Otherwise it's made as asked.
+
+#### The page
+
+It's proved that the page withdraws a purchase, or removes a member, only after a yes in a dialog. That relies on
+Stet's experimental model of pages.
+
+The compiler also checks which parts of the page can record a stance, resolve an objection, drop or fund a
+request, correct a price, remove a member, begin a meeting, or store or discard a closed one. The lists are in
+app.stet. Neither check stops a control from putting another copy of the meeting in its place, as Undo does.
 
 ### Where the proofs stop
 
-The proofs are about a meeting's values, and not the screen. They don't rule out a panic, which would
-undo that one action. These are only tested:
+**No proof says that the browser keeps the book.** Storing each closed meeting, listing it with the others, and
+discarding only those that are no longer wanted are only tested. REVIEWS.md has a way to lose the book with two
+tabs, so save a file after each meeting.
 
-- that each control acts on the right request and member, and records the stance that it names;
-- that the page draws the figures, jars and lists that it's given, and counts the concerns rightly;
+The proofs don't rule out a panic, which would undo that one action. These are only tested too:
+
+- that each control, and each question, is about the right request and member, and that a tap records the stance
+  that it names;
+- that the page draws the figures, jars and lists that it's given, counts the concerns rightly, and offers a
+  cheaper version only while nobody objects;
 - the written minutes, with each leaver's name, savings and refunds, and the figures that the dialogs give;
-- the titles and labels of a statement's lines, that it has each payment, and the dates under Funded;
+- that a statement has every meeting, payment and refund, each with the right amount and label;
+- the dates under Funded;
+- who pays an odd cent when two supporters had the same amount left;
 - reading the amounts and names that people type, and that a form changes only what was edited;
 - the order of the queue, that "Clear" clears, and that the next meeting keeps the unfunded requests
   that nobody objects to;
@@ -183,8 +207,7 @@ undo that one action. These are only tested:
 
 Random meetings, with every kind of change, are compared with a plain model, and their written minutes
 and statements are added up. One, with no book, is played through the page's controls. The printouts were
-only looked at, and the time that a tap takes was measured by hand. A crash was tried by hand, before there
-was a book.
+only looked at. A crash was tried by hand, and the time that a tap takes was measured by hand.
 
 A saved meeting is checked each time that it's read. It's refused if someone paid without supporting,
 or paid more than they had, or if a purchase doesn't add up, leaves a supporter out, was
