@@ -38,6 +38,13 @@ pub fn small_meeting() -> Meeting {
   meeting
 }
 
+// Ash, Bo and Cy have just $100 each, and a $60 canoe is on the floor.
+pub fn round_meeting(proposer: Str = "") -> Meeting {
+  var meeting = Meeting("Elm Farm", january(8), 300_00, ["Ash", "Bo", "Cy"])
+  meeting.propose(Wish { ..wish("Canoe", 60_00), proposer })
+  meeting
+}
+
 // Ash and Bo bought the canoe, and the next meeting has $300.01. With the two odd cents, each share
 // is $100.01, on top of savings of $24.99, $25 and $100.
 pub fn second_meeting() -> Meeting {

@@ -1,10 +1,13 @@
 // Keeping the book in the browser.
+import json
 import test_tabs { BrowserTab, css, open_tab }
 import time { Date }
-import ./fixtures { canoe_meeting, february, in_february, january }
+import ./fixtures { canoe_meeting, february, in_february, january, round_meeting }
 import ./pages {
-  begin_next, click_each, file_for, keep, kept, kept_book, open_book, open_meeting, problem, seats,
+  begin_next, click_each, file_for, go_to, keep, kept, kept_book, open_book, open_meeting, problem,
+  seats,
 }
+import ./session { Saved }
 
 with test_tabs
 
@@ -85,4 +88,81 @@ test "closed meetings are left alone if the list of them couldn't be read, or an
   tab.reload()
   begin_next(tab, "2027-03-05", "0")
   expect dates_in_book(tab)?.size == 1 and tab.stored_file(file_for("past-0")) is not none
+}
+
+// The keys that the browser's book lists.
+fn listed(tab: BrowserTab) -> List<ShelfKey> {
+  json.try_decode<Saved>(tab.stored(:unsent, "common-surplus") else "")?.shelved else []
+}
+
+fn copy_storage(from: BrowserTab, to: BrowserTab, keys: [ShelfKey]) {
+  to.store(:unsent, "common-surplus", from.stored(:unsent, "common-surplus"), is_heard: false)
+  for name in keys.map(file_for) {
+    if from.stored_file(name) is some(file) {
+      to.store_file(name, file.text().bytes)
+    } else {
+      to.store_file(name, none)
+    }
+  }
+}
+
+// A tab that's frozen, or waiting behind the Back button, hears nothing of another's steps, and
+// only finds what they left. So the other tab works on a copy of the storage, which is then copied
+// back. `keys` has every closed meeting that may be on the shelf.
+fn while_asleep(tab: BrowserTab, keys: [ShelfKey], steps: fn(BrowserTab)) {
+  other = open_tab("/", browser: "copy")
+  copy_storage(tab, other, keys)
+  other.reload()
+  steps(other)
+  copy_storage(other, tab, keys + listed(other))
+  other.close()
+}
+
+fn wake(tab: BrowserTab) {
+  tab.hide()
+  tab.show()
+}
+
+fn begin_next_and_undo(tab: BrowserTab) {
+  begin_next(tab, "2027-04-02", "90")
+  tab.click("Undo")
+}
+
+// All three funded the canoe, and the next meeting has $30, so they have $90 each.
+fn open_second_meeting() -> BrowserTab {
+  tab = open_meeting(round_meeting())
+  click_each(tab, ["The rest support", "Fund for $60"])
+  begin_next(tab, "2027-02-05", "30")
+  tab
+}
+
+fn amounts_left(tab: BrowserTab) -> List<Text> {
+  go_to(tab, "Shares")
+  tab.texts(css("tbody strong"))
+}
+
+test "a tab that slept through a change that was taken back can't undo its start from scratch" {
+  tab = open_second_meeting()
+  keys = listed(tab)
+  start_from_scratch(tab)
+  while_asleep(tab, keys, begin_next_and_undo)
+  wake(tab)
+  expect tab.is_disabled("Undo")
+  tab.reload()
+  expect amounts_left(tab) == ["$10.00"] and kept_book(tab) == Book()
+}
+
+test "a tab that slept through a change that was taken back can't redo, and keeps its book" {
+  tab = open_second_meeting()
+  begin_next(tab, "2027-03-05", "60")
+  keys = listed(tab)
+  tab.click("Undo")
+  while_asleep(tab, keys, begin_next_and_undo)
+  wake(tab)
+  expect tab.is_disabled("Redo")
+  tab.reload()
+  expect amounts_left(tab) == ["$90.00", "$90.00", "$90.00"] and dates_in_book(tab) == [january(8)]
+  go_to(tab, "Funded")
+  click_each(tab, ["Withdraw Canoe, of Jan 8, 2027", "Withdraw it"])
+  expect amounts_left(tab) == ["$110.00", "$110.00", "$110.00"]
 }
