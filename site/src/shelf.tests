@@ -1,8 +1,10 @@
 // Keeping the book in the browser.
 import json
+import random
 import test_tabs { BrowserTab, css, open_tab }
 import time { Date }
 import ./fixtures { canoe_meeting, february, in_february, january, round_meeting }
+import ./meeting { Meeting }
 import ./pages {
   begin_next, click_each, file_for, go_to, keep, kept, kept_book, open_book, open_meeting, problem,
   seats,
@@ -165,4 +167,58 @@ test "a tab that slept through a change that was taken back can't redo, and keep
   go_to(tab, "Funded")
   click_each(tab, ["Withdraw Canoe, of Jan 8, 2027", "Withdraw it"])
   expect amounts_left(tab) == ["$110.00", "$110.00", "$110.00"]
+}
+
+type Step = tap | next | scratch | undo | redo
+
+fn take_step(tab: BrowserTab, step: Step) {
+  match step {
+    :tap => if tab.is_visible("Ash supports") { tab.click("Ash supports") }
+    :next => begin_next(tab, "2027-03-05", "30")
+    :scratch => start_from_scratch(tab)
+    :undo => if tab.is_enabled("Undo") { tab.click("Undo") }
+    :redo => if tab.is_enabled("Redo") { tab.click("Redo") }
+  }
+
+  if not problem(tab).is_empty() { tab.click("Cancel") }
+}
+
+fn all_kept(tab: BrowserTab) -> (Meeting, Book) {
+  (kept(tab) else panic("the meeting is lost"), kept_book(tab) else panic("the book is lost"))
+}
+
+// Whatever this tab does next, it may do before the browser has told it that it's awake.
+test "Undo and Redo bring back just what was there, book and all, until another tab makes a change" {
+  set_time_limit(120s)
+  var rng = random.new(each(0..4)), keys = Set<ShelfKey>()
+  var behind = List<(Meeting, Book)>(), ahead = List<(Meeting, Book)>()
+  tab = open_second_meeting()
+  tab.reload()
+  for _ in 0..30 {
+    for shelf_key in listed(tab) { keys.add(shelf_key) }
+    if rng.chance(0.25) {
+      (change, is_taken_back) = ([Step.next, :scratch][rng.below(2)], rng.chance(0.7))
+      while_asleep(tab, keys.keys(), other => {
+        take_step(other, change)
+        if is_taken_back { other.click("Undo") }
+      })
+
+      if rng.chance(0.5) { wake(tab) }
+      (behind, ahead) = ([], [])
+    }
+
+    (step, before) = (Step.all[rng.below(5)], all_kept(tab))
+    take_step(tab, step)
+    after = all_kept(tab)
+    match step {
+      :undo | :redo => {
+        edit from = if step == :undo { behind } else { ahead }
+        wanted = from.pop()
+        expect after == (wanted else before)
+        if wanted is none { continue }
+        if step == :undo { ahead.push(before) } else { behind.push(before) }
+      }
+      else => if after != before { (behind, ahead) = (behind + [before], []) }
+    }
+  }
 }
