@@ -86,9 +86,9 @@ The page opens on an example. **Start your own** asks for the surplus and the me
 5. The past is inside the same tabs. **Minutes** has **The book**, **Shares** has **Statements**, and
    **Funded** goes on to earlier meetings' purchases, which can be found by title and withdrawn.
 
-The last 200 changes can be undone, until the page is reloaded or another tab makes one. The meeting and
-its book are kept in the browser, where they outlast a crash. The menu saves them as a file, or begins the
-next meeting.
+The last 200 changes can be undone, until the page is reloaded or another tab makes one, even one that it
+takes back. The meeting and its book are kept in the browser, where they outlast a crash. The menu saves them
+as a file, or begins the next meeting.
 If another tab changes what an open dialog is about, the dialog is refused, and has to be opened again.
 
 ## The rules
@@ -183,8 +183,7 @@ app.stet. Neither check stops a control from putting another copy of the meeting
 ### Where the proofs stop
 
 **No proof says that the browser keeps the book.** Storing each closed meeting, listing it with the others, and
-discarding only those that are no longer wanted are only tested. REVIEWS.md has a way to lose the book with two
-tabs, so save a file after each meeting.
+discarding only those that are no longer wanted are only tested. So save a file after each meeting.
 
 The proofs don't rule out a panic, which would undo that one action. These are only tested too:
 
@@ -201,13 +200,14 @@ The proofs don't rule out a panic, which would undo that one action. These are o
   that nobody objects to;
 - saving, with a book of sixty large meetings or with no room, and opening what was saved before there
   were savings, a book or corrections;
-- two tabs that share a meeting and its book, with a dialog left open in one;
+- two tabs that share a meeting and its book, with a dialog left open in one, or with one asleep;
 - Undo, opening a file and starting from scratch, which replace the whole meeting, objections and all,
   and the book.
 
 Random meetings, with every kind of change, are compared with a plain model, and their written minutes
 and statements are added up. One, with no book, is played through the page's controls. The printouts were
-only looked at. A crash was tried by hand, and the time that a tap takes was measured by hand.
+only looked at. The tests imitate a sleeping tab. A real one and a crash were tried by hand, and the time
+that a tap takes was measured by hand.
 
 A saved meeting is checked each time that it's read. It's refused if someone paid without supporting,
 or paid more than they had, or if a purchase doesn't add up, leaves a supporter out, was

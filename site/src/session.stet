@@ -15,7 +15,15 @@ import ./shelf { ShelfKey }
 import ./snapshot { Snapshot, Subject }
 
 // `shelved` lists the book's meetings, so one write changes both the meeting and the book.
-pub data Saved { meeting: Meeting, is_example: Bool = false, shelved: List<ShelfKey> = [] }
+// `revision` counts the changes, and Undo and Redo too. A tab that has been asleep only sees how
+// things ended up, so that's its one sign of a change that another tab has taken back.
+pub data Saved {
+  meeting: Meeting,
+  is_example: Bool = false,
+  shelved: List<ShelfKey> = [],
+  revision: Int = 0,
+}
+
 pub Saved is Json
 
 const no_room = "This browser has no room to keep the book, so nothing has changed. Save a file, make some room on this device, and try again."
@@ -31,7 +39,7 @@ live earlier =
   storage.slot("common-surplus", Saved { meeting: example_meeting(@opened_on), is_example: true })
 
 // `:unsent` is the area that outlasts a crash. The history is cleared when another tab makes a
-// change, since Undo would erase that too.
+// change, since Undo would erase that too, and that tab may have discarded what Undo would need.
 live store =
   storage.slot("common-surplus", @earlier.value, area: :unsent, on.outside_change: @history.clear())
 
@@ -69,6 +77,7 @@ fn save(shown: Snapshot, make: pure fn(edit Saved) fails Refusal) -> Text? {
     if not shown.is_still_so(saved.meeting, saved.shelved) { fail Refusal.gone }
     unchanged = copy saved
     make(edit saved)
+    if saved != unchanged { saved.revision += 1 }
     unchanged
   }) catch refusal {
     return refusal.message
@@ -110,31 +119,50 @@ pub fn close(
 }
 
 pub fn replace(shown: Snapshot, book: Book, meeting: Meeting) -> Text? {
-  await shelve(shown, book.meetings, (saved, keys) => saved = Saved { meeting, shelved: keys })
+  await shelve(shown, book.meetings, (saved, keys) => {
+    saved = Saved { ..saved, meeting, is_example: false, shelved: keys }
+  })
 }
 
-// The closed meetings reach the disk first, so the book never lists one that wasn't kept.
+// The closed meetings reach the disk first, so the book never lists one that wasn't kept. If
+// another tab makes a change meanwhile, it may discard them, since nothing lists them yet.
 fn shelve(
   shown: Snapshot,
   closed: List<Frozen<PastMeeting>>,
   make: pure fn(edit Saved, [ShelfKey]) fails Refusal,
 ) -> Text? {
+  revision = @store.value.revision
   keys = await shelf.put(closed) else return no_room
-  problem = save(shown, saved => make(edit saved, keys))
+  problem = save(shown, saved => {
+    if saved.revision != revision { fail Refusal.gone }
+    make(edit saved, keys)
+  })
+
   if problem is not none { shelf.discard(keys) }
   problem
 }
 
 pub fn step_back() {
-  var saved = copy @store.value
+  var saved = newest()
   if not @history.undo(edit saved) { return }
   toasts.show("Undid {describe_change(saved.meeting, @meeting)}.", duration: 3s)
-  @store.set(saved)
+  restore(saved)
 }
 
 pub fn step_forward() {
-  var saved = copy @store.value
+  var saved = newest()
   if not @history.redo(edit saved) { return }
   toasts.show("Redid {describe_change(@meeting, saved.meeting)}.", duration: 3s)
-  @store.set(saved)
+  restore(saved)
+}
+
+// A tab that has just woken may not have heard of another's change yet. Reading it clears the
+// history.
+fn newest() -> Saved {
+  @store.read_again()
+  @store.value
+}
+
+fn restore(saved: Saved) {
+  @store.set(Saved { ..saved, revision: @store.value.revision + 1 })
 }

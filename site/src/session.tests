@@ -95,6 +95,13 @@ test "if the browser has no room to save a change, the page says so" {
   expect tab.screen().contains("Your changes couldn't be saved")
 }
 
+test "changes that there's no room to save can still be undone and redone" {
+  tab = open_meeting(small_meeting())
+  tab.set_storage_full(true)
+  click_each(tab, ["Ash supports", "Bo stands aside", "Undo", "Undo", "Redo"])
+  expect seats(tab) == ["Ash $100 left supports", "Bo $100 left", "Cy $100 left"]
+}
+
 test "a dialog that was left open doesn't lift an objection that was raised since" {
   laptop = open_meeting(small_meeting())
   projector = open_tab("/")

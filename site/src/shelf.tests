@@ -17,10 +17,10 @@ fn dates_in_book(tab: BrowserTab) -> List<Date>? {
   (try kept_book(tab)).meetings.map(past => past.accounts.date)
 }
 
-fn start_from_scratch(tab: BrowserTab) {
+fn start_from_scratch(tab: BrowserTab, surplus: Str = "10") {
   click_each(tab, ["Menu", "Start from scratch"])
   tab.type("Commune", "Acre")
-  tab.type("Surplus", "10")
+  tab.type("Surplus", surplus)
   tab.type("Members", "Mo")
   tab.click("Begin")
 }
@@ -120,9 +120,11 @@ fn while_asleep(tab: BrowserTab, keys: [ShelfKey], steps: fn(BrowserTab)) {
   other.close()
 }
 
+// It hears of the last write alone.
 fn wake(tab: BrowserTab) {
-  tab.hide()
-  tab.show()
+  last = tab.stored(:unsent, "common-surplus")
+  tab.store(:unsent, "common-surplus", none, is_heard: false)
+  tab.store(:unsent, "common-surplus", last)
 }
 
 fn begin_next_and_undo(tab: BrowserTab) {
@@ -169,13 +171,24 @@ test "a tab that slept through a change that was taken back can't redo, and keep
   expect amounts_left(tab) == ["$110.00", "$110.00", "$110.00"]
 }
 
+// A test can't stop a tab between storing a closed meeting and listing it, so this one only finds
+// out about the other's change at the second of those.
+test "a meeting isn't closed across another tab's change, which could have discarded it" {
+  tab = open_second_meeting()
+  while_asleep(tab, listed(tab), begin_next_and_undo)
+  begin_next(tab, "2027-03-05", "60")
+  expect problem(tab) == ["That has changed since it was shown, so nothing was done."]
+  tab.click("Begin")
+  expect dates_in_book(tab) == [january(8), february(5)]
+}
+
 type Step = tap | next | scratch | undo | redo
 
-fn take_step(tab: BrowserTab, step: Step) {
+fn take_step(tab: BrowserTab, step: Step, surplus: Str) {
   match step {
     :tap => if tab.is_visible("Ash supports") { tab.click("Ash supports") }
-    :next => begin_next(tab, "2027-03-05", "30")
-    :scratch => start_from_scratch(tab)
+    :next => begin_next(tab, "2027-03-05", surplus)
+    :scratch => start_from_scratch(tab, surplus: surplus)
     :undo => if tab.is_enabled("Undo") { tab.click("Undo") }
     :redo => if tab.is_enabled("Redo") { tab.click("Redo") }
   }
@@ -194,12 +207,12 @@ test "Undo and Redo bring back just what was there, book and all, until another 
   var behind = List<(Meeting, Book)>(), ahead = List<(Meeting, Book)>()
   tab = open_second_meeting()
   tab.reload()
-  for _ in 0..30 {
+  for turn in 0..30 {
     for shelf_key in listed(tab) { keys.add(shelf_key) }
     if rng.chance(0.25) {
       (change, is_taken_back) = ([Step.next, :scratch][rng.below(2)], rng.chance(0.7))
       while_asleep(tab, keys.keys(), other => {
-        take_step(other, change)
+        take_step(other, change, "{100 + turn}")
         if is_taken_back { other.click("Undo") }
       })
 
@@ -208,7 +221,7 @@ test "Undo and Redo bring back just what was there, book and all, until another 
     }
 
     (step, before) = (Step.all[rng.below(5)], all_kept(tab))
-    take_step(tab, step)
+    take_step(tab, step, "10")
     after = all_kept(tab)
     match step {
       :undo | :redo => {
