@@ -1,6 +1,6 @@
-import test_tabs { css }
-import ./fixtures { small_meeting }
-import ./pages { go_to, open_meeting, seats }
+import test_tabs { BrowserTab, css }
+import ./fixtures { round_meeting, small_meeting }
+import ./pages { go_to, open_meeting, raise_objection, seats }
 
 with test_tabs
 
@@ -32,4 +32,60 @@ test "a key that opens a dialog isn't typed into it, and keys there aren't short
   tab.press("escape")
   tab.press("?")
   expect tab.count(css("dl.shortcuts dt")) == 5
+}
+
+fn press_each(tab: BrowserTab, keys: [Str]) {
+  for key in keys { tab.press(key) }
+}
+
+// Types wherever the focus is, as a facilitator who isn't looking would.
+fn type_blind(tab: BrowserTab, words: Str) {
+  for letter in words.chars {
+    tab.press(if letter == ' ' { "space" } else { "{letter}" })
+  }
+
+  tab.press("enter")
+}
+
+fn open_dialog(tab: BrowserTab) -> List<Text> { tab.texts(css("dialog[open] h2")) }
+
+test "recording or lifting an objection by key moves on to the next member" {
+  tab = open_meeting(round_meeting())
+  press_each(tab, ["g", "o"])
+  type_blind(tab, "No rack")
+  tab.press("o")
+  type_blind(tab, "It leaks")
+  tab.press("s")
+  expect tab.texts(css(".concern p")) == ["Ash objects: No rack", "Bo objects: It leaks"]
+  expect seats(tab)[2] == "Cy $100 left supports"
+
+  press_each(tab, ["g", "s"])
+  expect open_dialog(tab) == ["Resolve Ash's objection"]
+  tab.press("enter")
+  expect seats(tab)[0] == "Ash $100 left supports" and tab.is_disabled("Fund for $60")
+  tab.press("s")
+  expect open_dialog(tab) == ["Resolve Bo's objection"]
+}
+
+test "support after an objection is the next member's" {
+  tab = open_meeting(round_meeting())
+  press_each(tab, ["g", "o"])
+  type_blind(tab, "No rack")
+  press_each(tab, ["s", "a"])
+  expect seats(tab)
+    == ["Ash $100 left objects", "Bo $100 left supports", "Cy $100 left stands aside"]
+  expect open_dialog(tab).is_empty()
+}
+
+test "cancelling an objection stays with its member" {
+  tab = open_meeting(round_meeting())
+  press_each(tab, ["g", "o", "escape", "s"])
+  expect seats(tab) == ["Ash $100 left pays $60", "Bo $100 left", "Cy $100 left"]
+}
+
+test "an objection that's made by a click doesn't move the focus on" {
+  tab = open_meeting(round_meeting())
+  press_each(tab, ["g", "o", "escape"])
+  raise_objection(tab, "Ash", "No rack")
+  expect tab.is_focused("Ash objects")
 }
