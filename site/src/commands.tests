@@ -1,6 +1,9 @@
+import random
 import test_tabs { BrowserTab, css }
-import ./fixtures { round_meeting, small_meeting }
-import ./pages { go_to, open_meeting, raise_objection, seats }
+import ./fixtures { bo, round_meeting, small_meeting }
+import ./pages { go_to, keep, kept, open_meeting, raise_objection, seats }
+import ./request { Position, Stance }
+import ./split { MemberId }
 
 with test_tabs
 
@@ -88,4 +91,42 @@ test "an objection that's made by a click doesn't move the focus on" {
   press_each(tab, ["g", "o", "escape"])
   raise_objection(tab, "Ash", "No rack")
   expect tab.is_focused("Ash objects")
+}
+
+table key_for(stance: Stance) -> Str {
+  :supports     => "s"
+  :stands_aside => "a"
+  :objects      => "o"
+}
+
+test "round after round, each key records the stance of the member whose turn it is" {
+  set_time_limit(120s)
+
+  // Bo has left, so a member's id isn't their place in the circle.
+  var meeting = round_meeting()
+  for name in ["Di", "Ed"] { meeting.add_member(name) }
+  meeting.remove_member(bo)
+  tab = open_meeting(meeting)
+  var rng = random.new(1), said = Map<MemberId, Position>(), tried = Set<(Stance?, Stance)>()
+  for _ in 0..3 {
+    keep(tab, meeting)
+    said.clear()
+    for _ in 0..4 {
+      tab.press("g")
+      for member in meeting.ledger.roster.members.keys() {
+        (was, stance) = (said.get(member)?.stance, Stance.all[rng.below(3)])
+        has_dialog = (was == :objects) != (stance == :objects)
+        if has_dialog and rng.chance(0.3) { press_each(tab, [key_for(stance), "escape"]) }
+        tab.press(key_for(stance))
+
+        // These letters would be stances, if they missed the dialog.
+        if has_dialog { type_blind(tab, "so") }
+        said[member] = Position { stance, reason: if stance == :objects { "so" } else { "" } }
+        tried.add((was, stance))
+        expect kept(tab)?.requests[0].positions == said and open_dialog(tab).is_empty()
+      }
+    }
+  }
+
+  expect tried.size == 12
 }
