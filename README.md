@@ -78,7 +78,8 @@ The page opens on an example. **Start your own** asks for the surplus and the me
 
 1. Add the requests, each with a cheaper version if it has one. Drag them into order.
 2. As each comes up, tap who supports it, stands aside or objects. The jars show who would pay what.
-   With a keyboard, press G and then S, A or O for each member.
+   With a keyboard, press G and then S, A or O for each member. Each key moves on to the next, until the last.
+   Recording or lifting an objection takes a dialog, which moves on when it's saved, and stays put if it's cancelled.
 3. Fund it, set it aside, or hold it for discussion. If its supporters fall short, the page offers
    the cheaper version, or one scaled down to what they have.
 4. **Funded** shows who paid, and can correct a purchase's price or withdraw it. **Concerns** lists what's
@@ -187,8 +188,8 @@ discarding only those that are no longer wanted are only tested. So save a file 
 
 The proofs don't rule out a panic, which would undo that one action. These are only tested too:
 
-- that each control, and each question, is about the right request and member, and that a tap records the stance
-  that it names;
+- that each control, and each question, is about the right request and member, and that a tap or a key records
+  the stance that it names, for the member whose turn it is;
 - that the page draws the figures, jars and lists that it's given, counts the concerns rightly, and offers a
   cheaper version only while nobody objects;
 - the written minutes, with each leaver's name, savings and refunds, and the figures that the dialogs give;

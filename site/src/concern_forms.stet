@@ -3,16 +3,28 @@ import widgets/toasts
 import ./concerns { Concern }
 import ./form_dialog { FormDialog }
 import ./request { Position }
+import ./seat { focus_seat_after }
 import ./session
+import ./split { MemberId }
 
 type Form = reason(Concern) | resolution(Concern, now_supports: Bool)
 
 var open: Form? = none
 
-pub fn ask_for_reason(concern: Concern) { @open = :reason(concern) }
+// Saving the open form moves on to the next member, if a key opened it.
+var is_going_round = false
 
-pub fn ask_to_resolve(concern: Concern, now_supports: Bool = false) {
-  @open = :resolution(concern, now_supports)
+pub fn ask_for_reason(concern: Concern, by_key: Bool = false) {
+  (@open, @is_going_round) = (:reason(concern), by_key)
+}
+
+pub fn ask_to_resolve(concern: Concern, now_supports: Bool = false, by_key: Bool = false) {
+  (@open, @is_going_round) = (:resolution(concern, now_supports), by_key)
+}
+
+fn finish_with(member: MemberId) {
+  @open = none
+  if @is_going_round { focus_seat_after(member) }
 }
 
 pub view ConcernForms() {
@@ -37,7 +49,7 @@ view ReasonForm(concern: Concern) {
     (id, member) = (concern.request, concern.member)
     position = Position { stance: concern.stance, reason: @reason.trim() }
     @problem = session.attempt(@shown, it => it.mark(id, member, position))
-    if @problem is none { @open = none }
+    if @problem is none { finish_with(member) }
   }
 
   <FormDialog
@@ -74,7 +86,7 @@ view ResolutionForm(concern: Concern, starts_supporting: Bool) {
       toasts.show("“{concern.title}” is back in the queue.")
     }
 
-    @open = none
+    finish_with(member)
   }
 
   <FormDialog

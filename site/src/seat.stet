@@ -24,6 +24,13 @@ table stance_for_key(pressed: Str) -> Stance? {
 
 pub fn focus_seat(member: MemberId) { Window.focus("seat-{member}") }
 
+// The last member keeps the focus.
+pub fn focus_seat_after(member: MemberId) {
+  if session.roster.members.keys().first_where(other => other > member) is some(next) {
+    focus_seat(next)
+  }
+}
+
 // `paying` is none unless they're a supporter and the request could be funded now.
 pub view Seat(request: Request, member: MemberId, paying: Int?) {
   live name = session.roster.name_of(member)
@@ -32,34 +39,36 @@ pub view Seat(request: Request, member: MemberId, paying: Int?) {
 
   // Raising or lifting an objection takes a dialog, so that a stray tap can't do either. Otherwise,
   // tapping the button that's already down lets it up.
-  fn tap(stance: Stance) {
+  fn tap(stance: Stance, by_key: Bool = false) {
     if @current == :objects {
       return ask_to_resolve(
         concern_of(request, member, :objects),
         now_supports: stance == :supports,
+        by_key: by_key,
       )
     }
 
-    if stance == :objects { return ask_for_reason(concern_of(request, member, :objects)) }
+    if stance == :objects {
+      return ask_for_reason(concern_of(request, member, :objects), by_key: by_key)
+    }
+
     (id, who) = (request.id, member)
     position = if @current == stance { none } else { some(Position { stance }) }
     session.change(it => it.mark(id, who, position))
   }
 
-  // A key never lets a button up, and moves on to the next member unless it opened a dialog.
+  // A key never lets a button up, and moves on to the next member, once any dialog is saved.
   fn press(pressed: KeyEvent) {
     if pressed.ctrl or pressed.meta or pressed.alt or pressed.repeat { return }
     stance = stance_for_key(pressed.key) else return
     pressed.prevent_default()
     if @current != stance {
       opens_dialog = @current == :objects or stance == :objects
-      tap(stance)
+      tap(stance, by_key: true)
       if opens_dialog { return }
     }
 
-    if session.roster.members.keys().first_where(other => other > member) is some(next) {
-      focus_seat(next)
-    }
+    focus_seat_after(member)
   }
 
   <li
