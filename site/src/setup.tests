@@ -246,3 +246,29 @@ test "a next meeting that would pass a billion dollars is refused, and changes n
   tab.click("Begin")
   expect tab.texts(css(".surplus strong")) == ["$1,000,000,000"]
 }
+
+fn start_with(tab: BrowserTab, members: Str, surplus: Str = "300") {
+  click_each(tab, ["Menu", "Start from scratch"])
+  tab.type("Commune", "Acre")
+  tab.type("Surplus", surplus)
+  enter_members(tab, members)
+  tab.click("Begin")
+}
+
+test "members who are listed with “and” each get a share" {
+  tab = open_tab("/")
+  for (typed, shares) in [
+    ("Ash, Bo and Cy", "Ash $100.00 Bo $100.00 Cy $100.00"),
+    ("Ash, Bo, and Cy", "Ash $100.00 Bo $100.00 Cy $100.00"),
+    ("Sandy and Andy", "Sandy $150.00 Andy $150.00"),
+  ] {
+    start_with(tab, typed)
+    go_to(tab, "Shares")
+    expect tab.texts(css("tbody :is(.member, strong)")).join(" ") == shares
+  }
+
+  click_each(tab, ["Options for Andy", "Rename"])
+  tab.type("Name", "Salt and Pepper")
+  tab.click("Save")
+  expect tab.texts(css("tbody .member")) == ["Sandy", "Salt and Pepper"]
+}
