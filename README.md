@@ -92,6 +92,12 @@ takes back. The meeting and its book are kept in the browser, where they outlast
 as a file, or begins the next meeting.
 If another tab changes what an open dialog is about, the dialog is refused, and has to be opened again.
 
+### What's typed
+
+- **In the Members box, the word "and" parts names,** as a comma, a semicolon, a tab or a new line does. That's
+  only in small letters and standing alone, so "Sandy", "Salt And Pepper", "Rock-and-Roll" and "Bo & Cy" are each
+  one name. A name that has the word can be given under Shares, by adding or renaming a member.
+
 ## The rules
 
 ### What's proved

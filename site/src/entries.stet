@@ -105,5 +105,21 @@ pub fn DetailsEntry.read(self) -> (Text, Date, Cents) {
 // it may be two people, and the roster then asks for them to be told apart.
 pub fn read_names(typed: Str) -> List<Text> {
   lines = typed.replace(",", "\n").replace(";", "\n").replace("\t", "\n")
-  lines.lines().map(line => Text(unicode.trim(line))).filter(name => not name.is_empty())
+  break_at_and(lines)
+    .lines()
+    .map(line => Text(unicode.trim(line)))
+    .filter(name => not name.is_empty())
+}
+
+// Puts a line break in place of each "and" that stands alone, and leaves all else as it's typed.
+fn break_at_and(typed: Str) -> Text {
+  var broken = "", rest = typed
+  while not rest.is_empty() {
+    (gap, from_word) = unicode.split_prefix_where(rest, letter => letter.is_space())
+    (word, after) = unicode.split_prefix_where(from_word, letter => not letter.is_space())
+    broken.add("{gap}{if word == "and" { "\n" } else { word }}")
+    rest = after
+  }
+
+  broken
 }
