@@ -4,8 +4,8 @@ import ./example { example_meeting }
 import ./fixtures { cy, january, second_meeting, small_meeting }
 import ./moves { Name, likely_moves, play }
 import ./pages {
-  click_each, go_to, kept, listed_under, on_the_floor, open_meeting, problem, raise_objection,
-  seats,
+  begin_next, click_each, go_to, kept, kept_book, listed_under, on_the_floor, open_meeting, problem,
+  raise_objection, seats,
 }
 import ./session { Saved }
 
@@ -271,4 +271,38 @@ test "members who are listed with “and” each get a share" {
   tab.type("Name", "Salt and Pepper")
   tab.click("Save")
   expect tab.texts(css("tbody .member")) == ["Sandy", "Salt and Pepper"]
+}
+
+test "a name that only differs by its spaces, or by what can't be seen, doesn't get a second share" {
+  taken = "Two members can't have the same name. Add an initial to tell them apart."
+  twin = each("Mary  Ann", "Mary\u{a0}Ann", "Mary \u{200b}Ann")
+  tab = open_tab("/")
+  start_with(tab, "Mary Ann, {twin}")
+  expect problem(tab) == [taken]
+  enter_members(tab, "Mary Ann, Bo")
+  tab.click("Begin")
+
+  go_to(tab, "Shares")
+  for is_new in [true, false] {
+    if is_new { tab.click("Add a member") } else { click_each(tab, ["Options for Bo", "Rename"]) }
+    tab.type("Name", twin)
+    tab.click("Save")
+    expect problem(tab) == [taken]
+    tab.click("Cancel")
+  }
+
+  tab.click("Add a member")
+  tab.type("Name", "Maryann")
+  tab.click("Save")
+  expect tab.texts(css("tbody .member")) == ["Mary Ann", "Bo", "Maryann"]
+}
+
+test "a meeting that was saved with two such names still opens, and goes on to the next" {
+  saved = json.encode(Saved { meeting: small_meeting() })
+  tab = open_tab("/")
+  tab.store(:unsent, "common-surplus", saved.replace("Ash", "Mary Ann").replace("Bo", "Mary  Ann"))
+  tab.reload()
+  begin_next(tab, "2027-02-05", "30")
+  expect kept(tab)?.ledger.roster.members.values() == ["Mary Ann", "Mary  Ann", "Cy"]
+  expect kept_book(tab)?.meetings.size == 1
 }
