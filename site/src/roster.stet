@@ -106,3 +106,34 @@ test "someone who leaves can still be named, and their id isn't used again" {
   expect roster.members.keys() == [0, 2]
   expect roster.name_of(1) == "Bo"
 }
+
+test "two names clash just if they read the same, whatever spaces and unseen marks they have" (
+  marks: List<(u8, u8)>,
+) {
+  // A mark goes before a piece, or at the end. Only a place that has a space can take another.
+  pieces = ["Zo", "e", "\u{308}", " ", "A", "nn"]
+  unseen = [
+    "\u{200b}",
+    "\u{200d}",
+    "\u{200e}",
+    "\u{2060}",
+    "\u{ad}",
+    "\u{feff}",
+    "\u{fe0f}",
+    "\u{7f}",
+  ]
+  spaces = [" ", "\t", "\u{a0}", "\u{2009}", "\u{3000}"]
+  var before = List.filled(pieces.size + 1, Text(""))
+  for (place, kind) in marks {
+    at = place % before.size
+    is_space = at is 0 | 3 | 4 | 6 and kind >= 128
+    before[at].add(if is_space { spaces[kind % spaces.size] } else { unseen[kind % unseen.size] })
+  }
+
+  typed = List.filled_by(before.size, at => "{before[at]}{pieces.get(at) else ""}").join("")
+  expect Roster(["Zoë Ann", typed]) fails :name_is_taken
+  var roster = Roster([typed, "Zoëann", "Zoe Ann", "Zoë An n"])
+  expect roster.add("Zoë Ann") fails :name_is_taken
+  expect roster.rename(1, "Zoë Ann") fails :name_is_taken
+  expect roster.add(before.join("")) fails :name_is_blank
+}
