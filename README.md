@@ -97,6 +97,11 @@ If another tab changes what an open dialog is about, the dialog is refused, and 
 - **In the Members box, the word "and" parts names,** as a comma, a semicolon, a tab or a new line does. That's
   only in small letters and standing alone, so "Sandy", "Salt And Pepper", "Rock-and-Roll" and "Bo & Cy" are each
   one name. A name that has the word can be given under Shares, by adding or renaming a member.
+- **Two members can't have names that differ only in case, runs of spaces or invisible characters,** such as a
+  zero-width space. Any run of spaces, of any kind, counts as one, and a name with nothing visible is blank.
+  A name is still kept as it was typed. "Maryann" and "Mary Ann" are different, and so are names that differ
+  by an accent, or by look-alike letters from another alphabet. A meeting that was saved with two such names
+  still opens, and both keep their shares until one is removed.
 
 ## The rules
 
@@ -176,7 +181,8 @@ leavers' savings and refunds, and the cents that wouldn't divide.
 
 - **A change that the rules refuse changes nothing.**
 - **They refuse a correction, the next meeting, or a change to the surplus or the members, only for a reason
-  given here,** under "What the owner has decided" or "Where the brief is silent". Otherwise it's made as asked.
+  given here,** under "What the owner has decided", "What's typed" or "Where the brief is silent". Otherwise it's
+  made as asked.
 
 #### The page
 
@@ -202,7 +208,8 @@ The proofs don't rule out a panic, which would undo that one action. These are o
 - that a statement has every meeting, payment and refund, each with the right amount and label;
 - the dates under Funded;
 - who pays an odd cent when two supporters had the same amount left;
-- reading the amounts and names that people type, and that a form changes only what was edited;
+- reading the amounts and names that people type, which names count as the same or as blank, and that a form
+  changes only what was edited;
 - the order of the queue, that "Clear" clears, and that the next meeting keeps the unfunded requests
   that nobody objects to;
 - saving, with a book of sixty large meetings or with no room, and opening what was saved before there
@@ -251,7 +258,7 @@ meeting alone, and none can be saved while that meeting has a refund.
 - Someone who's removed and then added again is a new member, with no savings. Undo brings them back
   as they were.
 - A member can't be removed while they object, while they have money in one of this meeting's purchases, or if
-  they're the last. A name can't be blank, or differ from another only by its case.
+  they're the last.
 - A member who's renamed has the new name throughout today's minutes, their statement and Funded.
 - Unfunded requests carry over to the next meeting at their full price, with their objections.
 - The book's "spent" is what a meeting had spent when it closed, even if a purchase is withdrawn later.

@@ -4,6 +4,7 @@ import unicode
 import ./meeting { Meeting }
 import ./money { Cents, Price, dollars, max_cents, read_dollars }
 import ./request { Request, Version, Wish }
+import ./roster { looks_blank, without_invisibles }
 
 pub data Mistake { message: Text }
 
@@ -108,7 +109,7 @@ pub fn read_names(typed: Str) -> List<Text> {
   break_at_and(lines)
     .lines()
     .map(line => Text(unicode.trim(line)))
-    .filter(name => not name.is_empty())
+    .filter(name => not looks_blank(name))
 }
 
 // Puts a line break in place of each "and" that stands alone, and leaves all else as it's typed.
@@ -117,7 +118,7 @@ fn break_at_and(typed: Str) -> Text {
   while not rest.is_empty() {
     (gap, from_word) = unicode.split_prefix_where(rest, letter => letter.is_space())
     (word, after) = unicode.split_prefix_where(from_word, letter => not letter.is_space())
-    broken.add("{gap}{if word == "and" { "\n" } else { word }}")
+    broken.add("{gap}{if without_invisibles(word) == "and" { "\n" } else { word }}")
     rest = after
   }
 

@@ -4,6 +4,7 @@ import ./wording { listed }
 
 expect read_names(" Mo, Mary Ann;Oz\r\n\nMo\tNell, ") == ["Mo", "Mary Ann", "Oz", "Mo", "Nell"]
 expect read_names(" ,\n") == []
+expect read_names("Mo, \u{200b}, Nell \u{200e}and Oz") == ["Mo", "Nell", "Oz"]
 
 // Each of these is one name, though most have those three letters.
 const awkward_names: List<Text> = [

@@ -40,11 +40,26 @@ pub fn reuses_no_id(now: Roster, before: Roster) -> Bool {
     and now.members.all((member, _) => before.members.has(member) or member >= before.next_id)
 }
 
-// A name has to be more than spaces, and differ from the other members' by more than its case.
+pub fn without_invisibles(typed: Str) -> Text {
+  unicode
+    .split_where(typed, letter => {
+      unicode.is_default_ignorable(letter)
+        or (unicode.category(letter) == :control and not letter.is_space())
+    })
+    .join("")
+}
+
+// Two names have the same key if they differ only in case, runs of spaces and invisible characters.
+fn key_of(name: Str) -> Text {
+  unicode.name_key(unicode.words(without_invisibles(name)).join(" "))
+}
+
+pub fn looks_blank(name: Str) -> Bool { key_of(name).is_empty() }
+
+// A name has to show, and look different from the other members'.
 pub spec fn is_free(name: Str, roster: Roster, owner: MemberId?) -> Bool {
-  not unicode.trim(name).is_empty() and every member, other in roster.members {
-    member == owner or unicode.name_key(other) != unicode.name_key(unicode.trim(name))
-  }
+  not looks_blank(name)
+    and every member, other in roster.members { member == owner or key_of(other) != key_of(name) }
 }
 
 pub fn Roster.add(edit self, name: Str) {
@@ -79,14 +94,13 @@ pub fn Roster.remove(edit self, member: MemberId) {
 
 // Tidies a name, and refuses one that the facilitator couldn't tell from another member's.
 fn Roster.free_name(self, typed: Str, owner: MemberId) -> Text {
-  name = unicode.trim(typed)
-  if name.is_empty() { fail Refusal.name_is_blank }
-  wanted = unicode.name_key(name)
-  if @members.any((member, other) => member != owner and unicode.name_key(other) == wanted) {
+  if looks_blank(typed) { fail Refusal.name_is_blank }
+  wanted = key_of(typed)
+  if @members.any((member, other) => member != owner and key_of(other) == wanted) {
     fail Refusal.name_is_taken
   }
 
-  name
+  unicode.trim(typed)
 }
 
 test "names are tidied, and have to differ by more than their case" {

@@ -279,7 +279,7 @@ test "a name that only differs by its spaces, or by what can't be seen, doesn't 
   tab = open_tab("/")
   start_with(tab, "Mary Ann, {twin}")
   expect problem(tab) == [taken]
-  enter_members(tab, "Mary Ann, Bo")
+  tab.type("Members", "Mary Ann, Bo")
   tab.click("Begin")
 
   go_to(tab, "Shares")
