@@ -9,6 +9,9 @@ test "amounts are read as people type them" {
   expect read_dollars(".75") == 75
   expect read_dollars("19.") == 1900
   expect read_dollars("0") == 0
+  expect read_dollars("1,000") == 100_000
+  expect read_dollars("0.10") == 10
+  expect read_dollars("0100") == 10_000
 }
 
 test "an amount that would need a guess is refused" {

@@ -1,11 +1,11 @@
 import json
 import test_tabs { BrowserTab, css, open_tab }
 import ./example { example_meeting }
-import ./fixtures { cy, january, second_meeting, small_meeting }
+import ./fixtures { canoe_meeting, cy, january, second_meeting, small_meeting }
 import ./moves { Name, likely_moves, play }
 import ./pages {
-  begin_next, click_each, go_to, kept, kept_book, listed_under, on_the_floor, open_meeting, problem,
-  raise_objection, seats,
+  begin_next, click_each, correct, go_to, kept, kept_book, listed_under, on_the_floor, open_meeting,
+  problem, raise_objection, seats,
 }
 import ./session { Saved }
 
@@ -305,4 +305,23 @@ test "a meeting that was saved with two such names still opens, and goes on to t
   begin_next(tab, "2027-02-05", "30")
   expect kept(tab)?.ledger.roster.members.values() == ["Mary Ann", "Mary  Ann", "Cy"]
   expect kept_book(tab)?.meetings.size == 1
+}
+
+test "an amount that has a comma and begins with 0 isn't taken as a surplus, a cost or a receipt's price" {
+  typed = each("0,100", "$00,100")
+  tab = open_meeting(canoe_meeting())
+  start_with(tab, "Mo", surplus: typed)
+  expect problem(tab) is [message] and message.starts_with("Write the surplus in dollars")
+
+  click_each(tab, ["Cancel", "Add a request"])
+  tab.type("What's wanted", "Hammock")
+  tab.type("Cost", typed)
+  tab.click("Add to the queue")
+  expect problem(tab) is [message] and message.starts_with("Write the cost of the request in")
+
+  tab.click("Cancel")
+  go_to(tab, "Funded")
+  correct(tab, "Canoe", typed)
+  expect problem(tab) is [message] and message.starts_with("Write the cost of the purchase in")
+  expect kept(tab) == canoe_meeting()
 }
