@@ -27,3 +27,14 @@ test "every amount reads back as it's written" (cents: Cents) {
   expect read_dollars(dollars(cents)) == cents
   expect read_dollars(exact_dollars(cents)) == cents
 }
+
+test "a comma is accepted just where the page itself would write one" (groups: List<u8>) {
+  digits = ["", "0", "00", "000", "1", "01", "12", "012", "100", "1000"]
+  whole = groups[..min(groups.size, 3)].map(at => Text(digits[at % digits.size])).join(",")
+  if not whole.has(',') { return }
+  number = whole.replace(",", "").to_int() else 0
+  for (typed, cents) in [(whole, 0), ("${whole}", 0), (" $ {whole}.5", 50)] {
+    wanted = if number.with_commas() == whole { some(number * 100 + cents) } else { none }
+    expect (typed, read_dollars(typed)) == (typed, wanted)
+  }
+}
