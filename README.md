@@ -102,6 +102,8 @@ If another tab changes what an open dialog is about, the dialog is refused, and 
   A name is still kept as it was typed. "Maryann" and "Mary Ann" are different, and so are names that differ
   by an accent, or by look-alike letters from another alphabet. A meeting that was saved with two such names
   still opens, and both keep their shares until one is removed.
+- **An amount that has a comma and begins with 0 is refused,** as "0,100" and "$00,100" are. A comma only ever
+  marks thousands, so "12,50" is refused too, but "1,100" is $1,100 even if $1.10 was meant.
 
 ## The rules
 

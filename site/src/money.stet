@@ -20,8 +20,8 @@ pub fn dollars(cents: Int) -> Text {
   if cents % 100 == 0 { "${(cents / 100).with_commas()}" } else { exact_dollars(cents) }
 }
 
-// Reads an amount as people type it, such as "1200", "$1,200.5" or ".75". It refuses "12,50" and
-// "1.005", since a guess at either could spend the wrong amount.
+// Reads an amount as people type it, such as "1200", "$1,200.5" or ".75". It refuses "12,50",
+// "0,100" and "1.005", since a guess at any of those could spend the wrong amount.
 pub fn read_dollars(typed: Str) -> Cents? {
   (whole, point) = (typed.trim().strip_prefix("$") else typed).trim().cut('.')
   fraction = point else ""
@@ -33,5 +33,7 @@ pub fn read_dollars(typed: Str) -> Cents? {
 
 fn has_commas_in_place(whole: Str) -> Bool {
   (first, some(rest)) = whole.cut(',') else return true
-  1 <= first.size <= 3 and rest.split(',').all(group => group.size == 3)
+  1 <= first.size <= 3
+    and not first.starts_with("0")
+    and rest.split(',').all(group => group.size == 3)
 }
