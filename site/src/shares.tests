@@ -1,6 +1,9 @@
 import test_tabs { BrowserTab, css }
-import ./fixtures { ash, bo, canoe, cy, kiln, second_meeting, small_meeting, support, wish }
-import ./pages { click_each, go_to, keep, kept, open_meeting, problem }
+import ./fixtures {
+  ash, bo, canoe, cy, kiln, round_meeting, second_meeting, small_meeting, support, wish,
+}
+import ./pages { begin_next, click_each, go_to, keep, kept, open_meeting, problem }
+import ./request { Wish }
 
 with test_tabs
 
@@ -154,4 +157,67 @@ test "a tablet shows each row's menu, and a laptop the whole of the largest amou
   tab.resize(1280, 800)
   expect column(tab, "strong") == ["$999,996,549.99"]
   expect not tab.overflows_horizontally(css("tbody td:nth-child(6)"))
+}
+
+fn rename(tab: BrowserTab, member: Str, name: Str) {
+  go_to(tab, "Shares")
+  click_each(tab, ["Options for {member}", "Rename"])
+  tab.type("Name", name)
+  tab.click("Save")
+}
+
+fn asked_for(tab: BrowserTab) -> List<Text> {
+  tab.texts(css(".numbered p, .receipt small")).filter(line => line.starts_with("Asked for by"))
+}
+
+fn floor_is_from(tab: BrowserTab, name: Str) -> Bool {
+  tab.texts(css(".floor .eyebrow")) == ["On the floor · from {name}"]
+}
+
+// Ash asked for the canoe, which is funded, and a kiln. Ash's crew asked for a sauna.
+fn open_ashs_requests() -> BrowserTab {
+  var meeting = round_meeting(proposer: "Ash")
+  meeting.propose(Wish { ..wish("Kiln", 90_00), proposer: "Ash" })
+  meeting.propose(Wish { ..wish("Sauna", 90_00), proposer: "Ash's crew" })
+  support(edit meeting, canoe, [ash, bo])
+  meeting.fund(canoe)
+  open_meeting(meeting)
+}
+
+test "a renamed member's requests have their new name, but other text and closed minutes don't" {
+  tab = open_ashs_requests()
+  rename(tab, "Ash", "Rowan")
+  for has_newcomer in [false, true] {
+    go_to(tab, "Shares")
+    if has_newcomer { add_member(tab, "Ash") }
+    for screen in ["Minutes", "Funded"] {
+      go_to(tab, screen)
+      expect asked_for(tab) is [line] and line.starts_with("Asked for by Rowan")
+    }
+
+    go_to(tab, "Meeting")
+    expect floor_is_from(tab, "Rowan")
+    click_each(tab, ["Options for Sauna", "Take it up now"])
+    expect floor_is_from(tab, "Ash's crew")
+    tab.click("Undo")
+  }
+
+  begin_next(tab, "2027-02-05", "30")
+  rename(tab, "Rowan", "Wren")
+  go_to(tab, "Meeting")
+  expect floor_is_from(tab, "Wren")
+  go_to(tab, "Minutes")
+  click_each(tab, ["The book", "January 8, 2027"])
+  expect asked_for(tab) == ["Asked for by Rowan."]
+}
+
+test "an earlier purchase comes back under the name that its member has now" {
+  tab = open_ashs_requests()
+  begin_next(tab, "2027-02-05", "30")
+  rename(tab, "Ash", "Rowan")
+  add_member(tab, "Ash")
+  go_to(tab, "Funded")
+  click_each(tab, ["Withdraw Canoe, of Jan 8, 2027", "Withdraw it"])
+  expect kept(tab)?.requests.map(request => request.wish.proposer)
+    == ["Rowan", "Ash's crew", "Rowan"]
 }
