@@ -1,6 +1,8 @@
 // The words in which a meeting's claims compare its requests before and after a change. None of
 // this is ever run.
-import ./request { Position, Request, RequestId, Version }
+import ./meeting { Event }
+import ./purchase { Purchase }
+import ./request { Position, Request, RequestId, Version, Wish }
 import ./split { MemberId }
 
 pub spec fn find(requests: [Request], id: RequestId) -> Request? {
@@ -104,6 +106,40 @@ pub spec fn changes_one_position(
       (other_id == id and other == member)
         or said(after, other_id, other) == said(before, other_id, other)
     }
+  }
+}
+
+// If it was asked for by the name that `was` a member's, it has the one that they have `now`. Any
+// other proposer stays, and so does all else about it.
+pub spec fn follows_name(earlier: Request, later: Request, was: Str, now: Str) -> Bool {
+  later.wish.proposer == (if earlier.wish.proposer == was { now } else { earlier.wish.proposer })
+    and Wish { ..later.wish, proposer: earlier.wish.proposer } == earlier.wish
+    and later.id == earlier.id
+    and later.cheaper == earlier.cheaper
+    and later.stage == earlier.stage
+    and identical(later.positions, earlier.positions)
+}
+
+pub spec fn purchase_follows_name(earlier: Purchase, later: Purchase, was: Str, now: Str) -> Bool {
+  follows_name(earlier.request, later.request, was, now)
+    and follows_name(earlier.agreed(), later.agreed(), was, now)
+    and identical(later.payments, earlier.payments)
+}
+
+// A refund is a closed meeting's purchase, so that stays as it is.
+pub spec fn event_follows_name(earlier: Event, later: Event, was: Str, now: Str) -> Bool {
+  match earlier {
+    :funded(it) => later is :funded(other) and purchase_follows_name(it, other, was, now)
+    :withdrawn(it) => later is :withdrawn(other) and purchase_follows_name(it, other, was, now)
+    :held(it) => later is :held(other) and follows_name(it, other, was, now)
+    :set_aside(it) => later is :set_aside(other) and follows_name(it, other, was, now)
+    :dropped(it) => later is :dropped(other) and follows_name(it, other, was, now)
+    :corrected(it) => {
+      later is :corrected(other)
+        and purchase_follows_name(it.before, other.before, was, now)
+        and purchase_follows_name(it.after, other.after, was, now)
+    }
+    :resolved(_) | :shares_changed(..) | :removed(_) | :refunded(_) => identical(later, earlier)
   }
 }
 

@@ -3,8 +3,8 @@ import json { Json }
 import time { Date }
 import unicode
 import ./changes {
-  adds_no_support, asks_again_if, changes_one_position, find, inserting_hides_nothing, is_cheaper,
-  keeps_terms, keeps_what_is_said, leaves_the_others, said, supports_same_titles, words_stand,
+  adds_no_support, asks_again_if, changes_one_position, event_follows_name, find, follows_name, inserting_hides_nothing, is_cheaper,
+  keeps_terms, keeps_what_is_said, leaves_the_others, purchase_follows_name, said, supports_same_titles, words_stand,
 }
 import ./correction { Correction }
 import ./ledger {
@@ -607,7 +607,21 @@ pub fn Meeting.rename_member(edit self, member: MemberId, name: Str) {
     other == member or @ledger.roster.members.get(other) == before.get(other)
   }
 
-  claim identical(@requests, old @requests)
+  // What they asked for has their new name, in the queue, the purchases and the record. Nothing else
+  // in those changes.
+  spec was = (old self).name_of(member)
+  spec purchases = old @ledger.purchases
+  claim @requests.size == old @requests.size and every at, earlier in old @requests {
+    follows_name(earlier, @requests[at], was, @name_of(member))
+  }
+
+  claim @ledger.purchases.size == purchases.size and every at, earlier in purchases {
+    purchase_follows_name(earlier, @ledger.purchases[at], was, @name_of(member))
+  }
+
+  claim @events.size == old @events.size and every at, earlier in old @events {
+    event_follows_name(earlier, @events[at], was, @name_of(member))
+  }
 
   @ledger.rename_member(member, name)
 }

@@ -26,7 +26,7 @@ data Purse { name: Text, left: Int, savings: Int = 0, refunds: Int = 0 }
 
 // `items` is in the order of the queue. `top_up` was added to this surplus, and `tin` holds what
 // leavers had saved or got back. `drawers` has each past meeting's receipts, until they're
-// refunded.
+// refunded, and `askers` has the member who had asked for each when its meeting closed.
 data Model {
   surplus: Int,
   top_up: Int = 0,
@@ -35,6 +35,7 @@ data Model {
   items: List<Item>,
   receipts: List<Receipt>,
   drawers: List<List<Receipt>> = [],
+  askers: Map<(Size, RequestId), MemberId> = Map(),
   last_item: RequestId = 0,
   last_member: MemberId = 0,
 }
@@ -145,8 +146,34 @@ fn Model.has_other_named(self, name: Str, owner: MemberId) -> Bool {
   @purses.any((member, purse) => member != owner and purse.name.lower_ascii() == name)
 }
 
+fn Model.rename(edit self, member: MemberId, name: Str) {
+  was = replace(edit @purses[member].name, name)
+  for edit item in @items {
+    if item.wish.proposer == was { item.wish.proposer = name }
+  }
+
+  for edit receipt in @receipts {
+    if receipt.item.wish.proposer != was { continue }
+    (receipt.item.wish.proposer, receipt.agreed.wish.proposer) = (name, name)
+  }
+
+  for meeting, edit drawer in @drawers {
+    for edit receipt in drawer {
+      if @askers.get((meeting, receipt.item.id)) == member { receipt.item.wish.proposer = name }
+    }
+  }
+}
+
 fn Model.begin_next(edit self, fresh: Int) {
   odd_cents = @surplus + @top_up - @share() * @purses.size
+  for receipt in @receipts {
+    for member, purse in @purses {
+      if purse.name == receipt.item.wish.proposer {
+        @askers[(@drawers.size, receipt.item.id)] = member
+      }
+    }
+  }
+
   @drawers.push(@receipts)
   (@surplus, @top_up, @tin, @receipts) = (fresh, @tin + odd_cents, 0, [])
   share = @share()
@@ -227,7 +254,7 @@ fn Model.play(edit self, move: Move, real: Meeting) {
     }
     :rename_member(member, name) => {
       insist(@purses.has(member) and not @has_other_named(name.name, member))
-      @purses[member].name = name.name
+      @rename(member, name.name)
     }
     :remove_member(member) => {
       leaver = copy (@purses.get(member) else fail Refused {})
@@ -257,7 +284,8 @@ fn as_item(request: Request) -> Item {
   }
 }
 
-// The real meeting, in the model's terms. It takes the drawers and the two counters from `model`.
+// The real meeting, in the model's terms. It takes the drawers, the askers and the counters from
+// `model`.
 fn as_model(meeting: Meeting, model: Model) -> Model {
   ledger = meeting.ledger
   Model {

@@ -44,8 +44,11 @@ pub fn version(steps: u8) -> Version {
 
 pub fn surplus(steps: u8) -> Cents { Int(steps) * 201 }
 
+// Some are members from the start, some may join, and one differs from a member only by its case.
+const proposers: List<Text> = ["", "Ash", "Bo", "ash", "di"]
+
 pub fn Terms.wish(self) -> Wish {
-  Wish { full: version(@full), fallback: @fallback.map(version) }
+  Wish { full: version(@full), fallback: @fallback.map(version), proposer: proposers[@full % proposers.size] }
 }
 
 pub fn position(said: (Stance, Reason)) -> Position {

@@ -24,6 +24,7 @@ fn is_scaled_down(request: Request) -> Bool {
 }
 
 fn fill_in(tab: BrowserTab, wish: Wish) {
+  tab.type("Who's asking (optional)", wish.proposer)
   tab.type("What's wanted", wish.full.title)
   tab.type("Cost", dollars(wish.full.cost))
   tab.type("A cheaper version (optional)", wish.fallback?.title else "")
