@@ -169,8 +169,11 @@ leavers' savings and refunds, and the cents that wouldn't divide.
 
 #### The record and the book
 
-- **The record is only added to,** until the next meeting. It names whoever is removed. The purchases are just
-  those that it says were funded and not withdrawn, with the payments that it last gave.
+- **The record is only added to,** until the next meeting, apart from a proposer's new name. It names whoever is
+  removed. The purchases are just those that it says were funded and not withdrawn, with the payments that it
+  last gave.
+- **Renaming a member puts their new name on just the requests that had the old one,** in today's queue,
+  purchases and record, and changes nothing else about those. A refund's purchase stays as the book has it.
 - **Adding a meeting to the book changes none that's there,** and keeps the very minutes and money that it
   was closed with.
 - **Each meeting in the book follows from those before it:** its savings are what the last one left, and its
@@ -208,7 +211,7 @@ The proofs don't rule out a panic, which would undo that one action. These are o
   cheaper version only while nobody objects;
 - the written minutes, with each leaver's name, savings and refunds, and the figures that the dialogs give;
 - that a statement has every meeting, payment and refund, each with the right amount and label;
-- the dates under Funded;
+- the dates under Funded, and whose name is on an earlier purchase that comes back;
 - who pays an odd cent when two supporters had the same amount left;
 - reading the amounts and names that people type, which names count as the same or as blank, and that a form
   changes only what was edited;
@@ -261,7 +264,13 @@ meeting alone, and none can be saved while that meeting has a refund.
   as they were.
 - A member can't be removed while they object, while they have money in one of this meeting's purchases, or if
   they're the last.
-- A member who's renamed has the new name throughout today's minutes, their statement and Funded.
+- A member who's renamed has the new name in today's minutes, their statement and Funded, and on each request of
+  theirs in today's meeting, funded or not. A request is theirs if "Who's asking" has exactly their name at that
+  moment, picked or typed. So renaming Ash leaves "ash", "Ash's crew", titles and reasons as they were typed.
+  A request that has a leaver's name, or one from before an earlier release renamed someone, goes with whoever
+  has that name now.
+- An earlier purchase that's withdrawn comes back under the present name of whoever had asked for it when its
+  meeting closed.
 - Unfunded requests carry over to the next meeting at their full price, with their objections.
 - The book's "spent" is what a meeting had spent when it closed, even if a purchase is withdrawn later.
   Funded dates a withdrawal by the meeting that made it.

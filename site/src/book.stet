@@ -83,7 +83,17 @@ pub fn Book.withdraw(self, edit meeting: Meeting, id: PurchaseId) {
   if not @leads_to(meeting.ledger) { fail Refusal.does_not_follow }
   refund = refund_for(id, @meetings) else fail Refusal.gone
   if is_refunded(id, @meetings) { fail Refusal.already_withdrawn }
-  meeting.refund(refund)
+  meeting.refund(refund, @proposer_today(refund, meeting))
+}
+
+// If a member had asked for it when its meeting closed, it's whatever they're called now.
+fn Book.proposer_today(self, refund: Refund, today: Meeting) -> Text {
+  proposer = refund.purchase.request.wish.proposer
+  for member, name in @meetings[refund.meeting].accounts.ledger.roster.members {
+    if name == proposer { return today.name_of(member) }
+  }
+
+  proposer
 }
 
 pub fn Book.refund_for(self, id: PurchaseId) -> Refund? { refund_for(id, @meetings) }

@@ -508,9 +508,10 @@ pub fn Ledger.add_member(edit self, name: Str) {
 }
 
 pub fn Ledger.rename_member(edit self, member: MemberId, name: Str) {
-  claim identical(@purchases, old @purchases)
-
+  was = @roster.name_of(member)
   @roster.rename(member, name)
+  now = @roster.name_of(member)
+  @purchases = @purchases.map(purchase => purchase.with_new_name(was, now))
 }
 
 pub fn Ledger.remove_member(edit self, member: MemberId) {

@@ -3,8 +3,9 @@ import json { Json }
 import time { Date }
 import unicode
 import ./changes {
-  adds_no_support, asks_again_if, changes_one_position, event_follows_name, find, follows_name, inserting_hides_nothing, is_cheaper,
-  keeps_terms, keeps_what_is_said, leaves_the_others, purchase_follows_name, said, supports_same_titles, words_stand,
+  adds_no_support, asks_again_if, changes_one_position, event_follows_name, find, follows_name,
+  inserting_hides_nothing, is_cheaper, keeps_terms, keeps_what_is_said, leaves_the_others,
+  purchase_follows_name, said, supports_same_titles, words_stand,
 }
 import ./correction { Correction }
 import ./ledger {
@@ -35,7 +36,8 @@ pub data Resolution {
 }
 
 // Each event keeps the request as it was then, so editing that later can't rewrite the minutes.
-// Members are kept by id, so the minutes use the names that they have now.
+// Members are kept by id, so the minutes use the names that they have now. A proposer is text, so
+// renaming a member changes that here too.
 pub type Event =
   | funded(Purchase)
   | withdrawn(Purchase)
@@ -47,6 +49,19 @@ pub type Event =
   | removed(MemberId)
   | refunded(Refund)
   | corrected(Correction)
+
+// A refund has to stay just as the book has it.
+fn Event.with_new_name(self, was: Str, now: Str) -> Event {
+  match self {
+    :funded(purchase) => :funded(purchase.with_new_name(was, now))
+    :withdrawn(purchase) => :withdrawn(purchase.with_new_name(was, now))
+    :held(request) => :held(request.with_new_name(was, now))
+    :set_aside(request) => :set_aside(request.with_new_name(was, now))
+    :dropped(request) => :dropped(request.with_new_name(was, now))
+    :corrected(correction) => :corrected(correction.with_new_name(was, now))
+    :resolved(_) | :shares_changed(..) | :removed(_) | :refunded(_) => self
+  }
+}
 
 // `requests` has those that aren't funded, in the order of the queue. The ledger has the others.
 pub type Meeting {
@@ -92,8 +107,9 @@ pub type Meeting {
   }
   // Only funding, correcting and withdrawing move any money, until the next meeting begins. A
   // balance depends on the purchases, the refunds, the surplus, what was carried over and the
-  // members, so each of those has a claim.
-  claim every pub method except [fund, correct, withdraw, begin_next] {
+  // members, so each of those has a claim. Here and below, `rename_member` claims that it changes
+  // only a proposer.
+  claim every pub method except [fund, correct, withdraw, rename_member, begin_next] {
     identical(@ledger.purchases, old @ledger.purchases)
   }
   claim every pub method except [refund, begin_next] {
@@ -126,11 +142,11 @@ pub type Meeting {
   // Its words stand too. A tap may reword the one objection that it's about.
   claim every pub method except [mark, resolve, drop] { words_stand(old @requests, @requests) }
   // The record is only ever added to, until the next meeting begins.
-  claim every pub method except [begin_next] {
+  claim every pub method except [rename_member, begin_next] {
     @events.size >= old @events.size and identical(@events[..old @events.size], old @events)
   }
   // No other change loses a request or touches its price, so a tap is for the price that stood.
-  claim every pub method except [revise, choose, fund, drop, begin_next] {
+  claim every pub method except [revise, choose, fund, drop, rename_member, begin_next] {
     keeps_terms(old @requests, @requests)
   }
   // Support comes only from a tap, "The rest support" or a resolved objection, and no other change
@@ -474,8 +490,8 @@ pub fn Meeting.withdraw(edit self, id: RequestId) {
 }
 
 // Withdraws an earlier meeting's purchase. Only the book can say that there was one, so the page
-// goes through `Book.withdraw`.
-pub fn Meeting.refund(edit self, refund: Refund) {
+// goes through `Book.withdraw`, which also finds what its `proposer` is called now.
+pub fn Meeting.refund(edit self, refund: Refund, proposer: Str) {
   proved require was_paid_before(refund.purchase, @ledger.roster.next_id)
   spec bought = refund.purchase.request
   claim succeeds
@@ -490,14 +506,14 @@ pub fn Meeting.refund(edit self, refund: Refund) {
   claim if succeeds {
     @requests.last() is some(request)
       and identical(@requests, old @requests + [request])
-      and request.wish == bought.wish
+      and request.wish == Wish { ..bought.wish, proposer }
       and request.cheaper == bought.cheaper
       and request.stage == :set_aside
       and request.positions.is_empty()
   }
 
   @ledger.refund(refund)
-  @requests.push(refund.purchase.request.anew(@next_id))
+  @requests.push(refund.purchase.request.anew(@next_id, proposer))
   @next_id += 1
   @events.push(:refunded(refund))
 }
@@ -607,8 +623,8 @@ pub fn Meeting.rename_member(edit self, member: MemberId, name: Str) {
     other == member or @ledger.roster.members.get(other) == before.get(other)
   }
 
-  // What they asked for has their new name, in the queue, the purchases and the record. Nothing else
-  // in those changes.
+  // What they asked for has their new name, in the queue, the purchases and the record. Nothing
+  // else in those changes.
   spec was = (old self).name_of(member)
   spec purchases = old @ledger.purchases
   claim @requests.size == old @requests.size and every at, earlier in old @requests {
@@ -623,7 +639,11 @@ pub fn Meeting.rename_member(edit self, member: MemberId, name: Str) {
     event_follows_name(earlier, @events[at], was, @name_of(member))
   }
 
+  old_name = @name_of(member)
   @ledger.rename_member(member, name)
+  new_name = @ledger.roster.name_of(member)
+  @requests = @requests.map(request => request.with_new_name(old_name, new_name))
+  @events = @events.map(event => event.with_new_name(old_name, new_name))
 }
 
 // Removing a member is no way round their objection.

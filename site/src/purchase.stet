@@ -51,6 +51,14 @@ pub fn Purchase.paid_by(self, member: MemberId) -> Cents {
 // The request as its supporters agreed to it.
 pub fn Purchase.agreed(self) -> Request { @funded_as else @request }
 
+pub fn Purchase.with_new_name(self, was: Str, now: Str) -> Purchase {
+  Purchase {
+    ..self,
+    request: @request.with_new_name(was, now),
+    funded_as: @funded_as.map(agreed => agreed.with_new_name(was, now)),
+  }
+}
+
 // They're split among the same members, by the same balances.
 pub spec fn draws_on_the_same(one: Purchase, other: Purchase) -> Bool {
   every member: MemberId {

@@ -159,6 +159,6 @@ test "a refund doesn't follow unless it's just what was paid, and hasn't been ma
   expect json.try_decode<Meeting>(json.encode(meeting).replace(entry, "")) is none
 
   close(edit book, edit meeting, february(26), 0)
-  meeting.refund(refund)
+  meeting.refund(refund, "")
   expect not book.leads_to(meeting.ledger)
 }

@@ -12,6 +12,7 @@ pub data Position { stance: Stance, reason: Text = "" }
 pub data Version { title: Text, cost: Price }
 
 // What was asked for. `fallback` is a cheaper version that the proposer would settle for.
+// `proposer` is any text, and stands for a member if it's exactly their name.
 pub data Wish { full: Version, fallback: Version? = none, proposer: Text = "", note: Text = "" }
 
 pub type Stage = queued | held | set_aside
@@ -137,8 +138,13 @@ pub fn Request.reopen(edit self, members: [MemberId]) {
 }
 
 // The same version of the same wish, as a new request that's set aside. Nobody has spoken on it.
-pub fn Request.anew(self, id: RequestId) -> Request {
-  Request { id, wish: @wish, cheaper: @cheaper, positions: Map(), stage: :set_aside }
+pub fn Request.anew(self, id: RequestId, proposer: Str) -> Request {
+  Request { id, wish: Wish { ..@wish, proposer }, cheaper: @cheaper, positions: Map(), stage: :set_aside }
+}
+
+// The same request, once the member who `was` called one thing is `now` called another.
+pub fn Request.with_new_name(self, was: Str, now: Str) -> Request {
+  if @wish.proposer == was { Request { ..self, wish: Wish { ..@wish, proposer: now } } } else { self }
 }
 
 // The same request, with the version that's been taken up at a price that's no higher.
