@@ -1,5 +1,5 @@
 import test_tabs { BrowserTab, css }
-import ./fixtures { ash, bo, canoe, cy, kiln, object, sauna, small_meeting, support }
+import ./fixtures { ash, bo, canoe, cy, kiln, object, round_meeting, sauna, small_meeting, support }
 import ./pages { click_each, go_to, listed_under, open_meeting }
 import ./request { Position }
 
@@ -68,6 +68,36 @@ test "each concern says where its request stands" {
   tab = open_meeting(meeting)
   go_to(tab, "Concerns")
   expect tab.texts(css("article header")) == ["Sauna $400 In the queue", "Canoe $150.01 Set aside"]
+}
+
+fn expect_concerns(tab: BrowserTab, reasons: List<Text>) {
+  go_to(tab, "Concerns")
+  expect tab.texts(css(".concern p")) == reasons
+  expect tab.texts(css("[role=tab]"))
+    .has(if reasons.is_empty() { "Concerns" } else { "Concerns {reasons.size}" })
+  go_to(tab, "Minutes")
+  expect tab.is_visible("Concerns to discuss") == not reasons.is_empty()
+  expect tab.texts(css(".numbered p")).has("Cy stands aside: The river is low.")
+}
+
+test "a removed member's reason is no longer a concern, though the funding's entry keeps it" {
+  var meeting = round_meeting()
+  support(edit meeting, canoe, [ash, bo])
+  meeting.mark(canoe, cy, Position { stance: :stands_aside, reason: "The river is low" })
+  meeting.fund(canoe)
+  tab = open_meeting(meeting)
+  go_to(tab, "Shares")
+  click_each(tab, ["Options for Cy", "Remove", "Remove them"])
+  expect_concerns(tab, [])
+  tab.click("Undo")
+  expect_concerns(tab, ["Cy stands aside: The river is low"])
+
+  tab.click("Redo")
+  go_to(tab, "Shares")
+  tab.click("Add a member")
+  tab.type("Name", "Cy")
+  tab.click("Save")
+  expect_concerns(tab, [])
 }
 
 test "with no concerns, the screen says so" {
