@@ -47,6 +47,12 @@ spec fn lists(topics: [Topic], request: Request, member: MemberId) -> Bool {
   })
 }
 
+spec fn is_from_members(topics: [Topic], meeting: Meeting) -> Bool {
+  every topic in topics {
+    every concern in topic.concerns { meeting.ledger.roster.members.has(concern.member) }
+  }
+}
+
 pub fn objections(meeting: Meeting) -> List<Topic> {
   // Every unresolved objection is listed in its own words, wherever its request stands.
   claim every request in meeting.requests {
@@ -63,6 +69,8 @@ pub fn objections(meeting: Meeting) -> List<Topic> {
       }
   }
 
+  claim is_from_members(result, meeting)
+
   topics(meeting.requests, request => concerns_about(request, :objects))
 }
 
@@ -70,6 +78,18 @@ pub fn objections(meeting: Meeting) -> List<Topic> {
 pub fn reservations(meeting: Meeting) -> List<Topic> {
   claim every request in meeting.requests { lists_reservations(result, request) }
   claim every purchase in meeting.ledger.purchases { lists_reservations(result, purchase.request) }
+
+  // Nothing else is listed, and so nothing of a leaver's.
+  claim is_from_members(result, meeting)
+  claim every topic in result {
+    (meeting.requests.any(request => identical(request, topic.request))
+        or meeting.ledger.purchases.any(purchase => identical(purchase.request, topic.request)))
+      and every concern in topic.concerns {
+        concern.stance == :stands_aside
+          and concern.reason != ""
+          and is_voiced(concern, topic.request)
+      }
+  }
 
   requests = meeting.ledger.purchases.map(purchase => purchase.request) + meeting.requests
   topics(requests, request => {
