@@ -48,7 +48,11 @@ pub fn surplus(steps: u8) -> Cents { Int(steps) * 201 }
 const proposers: List<Text> = ["", "Ash", "Bo", "ash", "di"]
 
 pub fn Terms.wish(self) -> Wish {
-  Wish { full: version(@full), fallback: @fallback.map(version), proposer: proposers[@full % proposers.size] }
+  Wish {
+    full: version(@full),
+    fallback: @fallback.map(version),
+    proposer: proposers[@full % proposers.size],
+  }
 }
 
 pub fn position(said: (Stance, Reason)) -> Position {

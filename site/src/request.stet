@@ -139,12 +139,22 @@ pub fn Request.reopen(edit self, members: [MemberId]) {
 
 // The same version of the same wish, as a new request that's set aside. Nobody has spoken on it.
 pub fn Request.anew(self, id: RequestId, proposer: Str) -> Request {
-  Request { id, wish: Wish { ..@wish, proposer }, cheaper: @cheaper, positions: Map(), stage: :set_aside }
+  Request {
+    id,
+    wish: Wish { ..@wish, proposer },
+    cheaper: @cheaper,
+    positions: Map(),
+    stage: :set_aside,
+  }
 }
 
 // The same request, once the member who `was` called one thing is `now` called another.
 pub fn Request.with_new_name(self, was: Str, now: Str) -> Request {
-  if @wish.proposer == was { Request { ..self, wish: Wish { ..@wish, proposer: now } } } else { self }
+  if @wish.proposer == was {
+    Request { ..self, wish: Wish { ..@wish, proposer: now } }
+  } else {
+    self
+  }
 }
 
 // The same request, with the version that's been taken up at a price that's no higher.
