@@ -149,8 +149,9 @@ leavers' savings and refunds, and the cents that wouldn't divide.
 - **An unresolved objection holds a request,** even into the next meeting, until it's resolved or the request
   is dropped. Its words change only if that objection is reworded, and go into the record when it ends.
 - **Every unresolved objection is in the list of concerns,** in its own words, and the list has no
-  other objection. Every reason for standing aside is listed too. That a reason leaves the list when it
-  should isn't proved.
+  other objection.
+- **The list of concerns has only what present members have said.** It has each reason for standing aside that
+  they have on today's requests and purchases, in their words, and no other.
 
 #### Correcting and withdrawing
 
@@ -256,6 +257,8 @@ meeting alone, and none can be saved while that meeting has a refund.
 - To resolve an objection, the objector supports the request or stands aside, and the minutes say so.
   A held request then rejoins the end of the queue.
 - A reason for standing aside is listed as a concern, but holds nothing.
+- A leaver's words stay in the minutes' entries for what was decided, and so under "Resolved", which repeats
+  those entries below the list of concerns.
 - A withdrawn purchase is set aside. Later purchases aren't split again. Someone who stood aside, and
   has since been removed, has no say in it.
 - Jars, and the bars under Funded, are all to one scale: full is the most that any member started the

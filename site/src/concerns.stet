@@ -74,10 +74,11 @@ pub fn objections(meeting: Meeting) -> List<Topic> {
   topics(meeting.requests, request => concerns_about(request, :objects))
 }
 
-// Standing aside is only a concern if the member gave a reason. It's still one after a purchase.
+// Standing aside is only a concern if the member gave a reason. It's still one after a purchase,
+// for as long as they're a member.
 pub fn reservations(meeting: Meeting) -> List<Topic> {
-  claim every request in meeting.requests { lists_reservations(result, request) }
-  claim every purchase in meeting.ledger.purchases { lists_reservations(result, purchase.request) }
+  claim every request in meeting.requests { lists_reservations(result, request, meeting) }
+  claim every purchase in meeting.ledger.purchases { lists_reservations(result, purchase.request, meeting) }
 
   // Nothing else is listed, and so nothing of a leaver's.
   claim is_from_members(result, meeting)
@@ -93,13 +94,17 @@ pub fn reservations(meeting: Meeting) -> List<Topic> {
 
   requests = meeting.ledger.purchases.map(purchase => purchase.request) + meeting.requests
   topics(requests, request => {
-    concerns_about(request, :stands_aside).filter(concern => not concern.reason.is_empty())
+    concerns_about(request, :stands_aside).filter(concern => {
+      not concern.reason.is_empty() and meeting.ledger.roster.members.has(concern.member)
+    })
   })
 }
 
-spec fn lists_reservations(topics: [Topic], request: Request) -> Bool {
+spec fn lists_reservations(topics: [Topic], request: Request, meeting: Meeting) -> Bool {
   every member, position in request.positions {
-    if position.stance == :stands_aside and position.reason != "" { lists(topics, request, member) }
+    if position.stance == :stands_aside and position.reason != "" and meeting.ledger.roster.members.has(member) {
+      lists(topics, request, member)
+    }
   }
 }
 
