@@ -78,7 +78,9 @@ pub fn objections(meeting: Meeting) -> List<Topic> {
 // for as long as they're a member.
 pub fn reservations(meeting: Meeting) -> List<Topic> {
   claim every request in meeting.requests { lists_reservations(result, request, meeting) }
-  claim every purchase in meeting.ledger.purchases { lists_reservations(result, purchase.request, meeting) }
+  claim every purchase in meeting.ledger.purchases {
+    lists_reservations(result, purchase.request, meeting)
+  }
 
   // Nothing else is listed, and so nothing of a leaver's.
   claim is_from_members(result, meeting)
@@ -102,7 +104,9 @@ pub fn reservations(meeting: Meeting) -> List<Topic> {
 
 spec fn lists_reservations(topics: [Topic], request: Request, meeting: Meeting) -> Bool {
   every member, position in request.positions {
-    if position.stance == :stands_aside and position.reason != "" and meeting.ledger.roster.members.has(member) {
+    if position.stance == :stands_aside
+        and position.reason != ""
+        and meeting.ledger.roster.members.has(member) {
       lists(topics, request, member)
     }
   }

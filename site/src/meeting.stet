@@ -16,7 +16,7 @@ import ./money { Cents, Price, max_cents }
 import ./purchase { Purchase, draws_on_the_same }
 import ./record {
   adds_up, any_purchase_adds_up, correcting_adds_up, has_every_funding, refunds_in,
-  withdrawing_adds_up,
+  renaming_adds_up, renaming_keeps_refunds, withdrawing_adds_up,
 }
 import ./refund { Refund }
 import ./refusal { Refusal }
@@ -51,7 +51,9 @@ pub type Event =
   | corrected(Correction)
 
 // A refund has to stay just as the book has it.
-fn Event.with_new_name(self, was: Str, now: Str) -> Event {
+pub fn Event.with_new_name(self, was: Str, now: Str) -> Event {
+  claim event_follows_name(self, result, was, now)
+
   match self {
     :funded(purchase) => :funded(purchase.with_new_name(was, now))
     :withdrawn(purchase) => :withdrawn(purchase.with_new_name(was, now))
@@ -642,6 +644,8 @@ pub fn Meeting.rename_member(edit self, member: MemberId, name: Str) {
   old_name = @name_of(member)
   @ledger.rename_member(member, name)
   new_name = @ledger.roster.name_of(member)
+  proof renaming_adds_up(@events, purchases, old_name, new_name)
+  proof renaming_keeps_refunds(@events, old_name, new_name)
   @requests = @requests.map(request => request.with_new_name(old_name, new_name))
   @events = @events.map(event => event.with_new_name(old_name, new_name))
 }

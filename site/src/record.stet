@@ -116,3 +116,38 @@ pub proof fn correcting_adds_up(
     any_purchase_adds_up(purchase, events, before)
   }
 }
+
+// A new name changes nothing that tells one purchase from another.
+pub proof fn renaming_adds_up(events: [Event], purchases: [Purchase], was: Str, now: Str) {
+  require has_every_funding(events, purchases) and adds_up(events, purchases)
+
+  spec later_events = events.map(event => event.with_new_name(was, now))
+  spec later_purchases = purchases.map(purchase => purchase.with_new_name(was, now))
+  claim adds_up(later_events, later_purchases)
+
+  prove every purchase: Purchase { is_accounted_for(purchase, later_events, later_purchases) } by {
+    any_purchase_adds_up(purchase, events, purchases)
+    count_same(
+      events,
+      event => funds(event.with_new_name(was, now), purchase),
+      event => funds(event, purchase),
+    )
+    count_same(
+      events,
+      event => withdraws(event.with_new_name(was, now), purchase),
+      event => withdraws(event, purchase),
+    )
+    count_same(
+      purchases,
+      other => is_same(other.with_new_name(was, now), purchase),
+      other => is_same(other, purchase),
+    )
+  }
+}
+
+pub proof fn renaming_keeps_refunds(events: [Event], was: Str, now: Str) {
+  claim identical(
+    refunds_in(events.map(event => event.with_new_name(was, now))),
+    refunds_in(events),
+  )
+}
