@@ -76,6 +76,8 @@ proof fn counts_as(twin: Purchase, purchase: Purchase, events: [Event], purchase
   if is_same(twin, purchase) {
     count_same(events, event => funds(event, purchase), event => funds(event, twin))
     count_same(events, event => withdraws(event, purchase), event => withdraws(event, twin))
+
+    // The third count is of the purchases that still stand.
     count_same(purchases, other => is_same(other, purchase), other => is_same(other, twin))
   }
 }
