@@ -1,4 +1,4 @@
-import test_tabs { BrowserTab, css }
+import test_tabs { BrowserTab, css, open_tab }
 import ./fixtures {
   ash, bo, canoe, cy, kiln, round_meeting, second_meeting, small_meeting, support, wish,
 }
@@ -209,6 +209,16 @@ test "a renamed member's requests have their new name, but other text and closed
   go_to(tab, "Minutes")
   click_each(tab, ["The book", "January 8, 2027"])
   expect asked_for(tab) == ["Asked for by Rowan."]
+}
+
+test "an edit that was left open doesn't put a member's old name back" {
+  laptop = open_ashs_requests()
+  click_each(laptop, ["Options for Kiln", "Edit the request"])
+  rename(open_tab("/"), "Ash", "Rowan")
+  laptop.click("Save")
+  expect problem(laptop) == ["That has changed since it was shown, so nothing was done."]
+  laptop.click("Cancel")
+  expect floor_is_from(laptop, "Rowan")
 }
 
 test "an earlier purchase comes back under the name that its member has now" {
