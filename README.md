@@ -7,12 +7,6 @@ browser, and nothing leaves the device.
 
 It's written in Stet, whose pages are experimental. This one has been tried only in Chromium.
 
-## A question for the owner
-
-**May a correction go above the price that was funded?** For now it's refused. The ticket sets no ceiling,
-but it doesn't lift the rule that nobody is left supporting a higher price, and a correction asks nobody.
-So a dearer receipt still means withdrawing the purchase, editing it and funding it again, as the dialog says.
-
 ## What the owner has decided
 
 1. **An unspent share stays with its member.**
@@ -69,6 +63,8 @@ So a dearer receipt still means withdrawing the purchase, editing it and funding
       payments. Everything else uses the corrected figures.
     - Withdrawing it, now or later, returns what each member has in it. The request is set aside at the
       corrected price, without any cheaper version that's no longer cheaper.
+12. **A correction may not go above the price that was funded,** since nobody agreed to more. A dearer receipt
+    means withdrawing the purchase, editing it and funding it again, as the dialog says.
 
 Shares are exactly equal, and there's no quorum.
 
