@@ -40,13 +40,11 @@ pub fn reuses_no_id(now: Roster, before: Roster) -> Bool {
     and now.members.all((member, _) => before.members.has(member) or member >= before.next_id)
 }
 
-pub fn without_invisibles(typed: Str) -> Text {
-  unicode
-    .split_where(typed, letter => {
-      unicode.is_default_ignorable(letter)
-        or (unicode.category(letter) == :control and not letter.is_space())
-    })
-    .join("")
+pub fn without_invisibles(typed: Str) -> Text { unicode.split_where(typed, is_invisible).join("") }
+
+fn is_invisible(letter: Char) -> Bool {
+  is_control = letter is '\u{0}'..='\u{1f}' | '\u{7f}'..='\u{9f}'
+  unicode.is_default_ignorable(letter) or (is_control and not letter.is_space())
 }
 
 // Two names have the same key if they differ only in case, runs of spaces and invisible characters.
