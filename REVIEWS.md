@@ -1,5 +1,7 @@
 # Reviews
 
+The four bugs below have since been mended, and README.md has what the owner has decided.
+
 ## January 9, 2027, at e60187d
 
 Two bugs, and neither is in the arithmetic. All of this was seen in Chromium or in a page test.
