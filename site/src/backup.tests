@@ -1,29 +1,22 @@
 import test_tabs { BrowserTab, TabStorageArea, css, open_tab }
 import ./fixtures { close, february, in_february, large_book, second_meeting, small_meeting }
 import ./pages {
-  begin_next, click_each, file_for, kept, kept_book, on_the_floor, open_book, open_meeting, problem,
-  seats,
+  begin_next, click_each, file_for, kept, kept_book, on_the_floor, open_book, open_copy,
+  open_meeting, problem, save_copy, seats,
 }
 
 with test_tabs
 
 fn saved_after_canoe() -> Text {
   tab = open_meeting(small_meeting())
-  click_each(tab, [
-    "Ash supports",
-    "Bo supports",
-    "Fund for $150.01",
-    "Menu",
-    "Save or open a file",
-    "Save this meeting",
-  ])
-  tab.downloads()[0].text()
+  click_each(tab, ["Ash supports", "Bo supports", "Fund for $150.01"])
+  save_copy(tab)
 }
 
-fn open_copy(tab: BrowserTab, name: Str, contents: Str) {
-  click_each(tab, ["Menu", "Save or open a file"])
-  tab.add_file(name, "application/json", contents.bytes)
-  tab.drop_files(css(".drop-zone"), [name])
+// Picks a file with the open dialog's button, where `open_copy` drops one.
+fn choose_file(tab: BrowserTab, contents: Str) {
+  tab.add_file("meeting.json", "application/json", contents.bytes)
+  tab.type(css("input[type=file]"), "meeting.json")
 }
 
 test "a saved meeting opens on another device, and Undo brings the old one back" {
@@ -66,25 +59,21 @@ test "a file can be chosen as well as dropped" {
   saved = saved_after_canoe()
   tab = open_tab("/", browser: "phone")
   click_each(tab, ["Menu", "Save or open a file"])
-  tab.add_file("meeting.json", "application/json", saved.bytes)
-  tab.type(css("input[type=file]"), "meeting.json")
+  choose_file(tab, saved)
   expect seats(tab) == ["Ash $24.99 left", "Bo $25 left", "Cy $100 left"]
 }
 
 test "a file keeps everyone's savings" {
-  laptop = open_meeting(second_meeting())
-  click_each(laptop, ["Menu", "Save or open a file", "Save this meeting"])
+  saved = save_copy(open_meeting(second_meeting()))
   phone = open_tab("/", browser: "phone")
-  open_copy(phone, "meeting.json", laptop.downloads()[0].text())
+  open_copy(phone, "meeting.json", saved)
   expect seats(phone) == ["Ash $125 left", "Bo $125.01 left", "Cy $200.01 left"]
   expect phone.texts(css(".surplus strong")) == ["$450.02"]
 }
 
 fn saved_in_february() -> Text {
   (book, meeting) = in_february()
-  tab = open_book(book, meeting)
-  click_each(tab, ["Menu", "Save or open a file", "Save this meeting"])
-  tab.downloads()[0].text()
+  save_copy(open_book(book, meeting))
 }
 
 test "a file has the whole book, which then outlasts a reload" {
@@ -130,8 +119,7 @@ test "a file from before corrections opens, and is saved again just as it was" {
   open_copy(tab, "meeting.json", saved_without_corrections)
   expect seats(tab) == ["Ash $170.01 left", "Bo $170.01 left", "Cy $170.01 left"]
   tab.reload()
-  click_each(tab, ["Menu", "Save or open a file", "Save this meeting"])
-  expect tab.downloads()[0].text() == saved_without_corrections.trim()
+  expect save_copy(tab) == saved_without_corrections.trim()
 }
 
 test "before the book is replaced, the page says how many meetings would go, and offers a file" {
@@ -161,8 +149,7 @@ test "a file isn't opened if there's no room for its book, or another tab has ad
   }
 
   before = (kept_book(tab), kept(tab))
-  tab.add_file("meeting.json", "application/json", saved.bytes)
-  tab.type(css("input[type=file]"), "meeting.json")
+  choose_file(tab, saved)
   expect problem(tab).size == 1 and (kept_book(tab), kept(tab)) == before
 }
 
@@ -170,9 +157,9 @@ test "if the book can't be read, a file has today's meeting alone, and the page 
   (book, meeting) = in_february()
   tab = open_book(book, meeting)
   tab.store_file(file_for("past-0"), none)
-  click_each(tab, ["Menu", "Save or open a file", "Save this meeting"])
+  saved = save_copy(tab)
   expect tab.is_visible("The book can't be read, so the file has only today's meeting.")
-  expect json.decode<Backup>(tab.downloads()[0].text()).meeting.value == meeting
+  expect json.decode<Backup>(saved).meeting.value == meeting
 }
 
 test "sixty large meetings fit, and a tap saves none of them again" {
@@ -180,12 +167,7 @@ test "sixty large meetings fit, and a tap saves none of them again" {
   (book, meeting) = large_book(60)
   tab = open_tab("/")
   click_each(tab, ["Menu", "Save or open a file"])
-  tab.add_file(
-    "big.json",
-    "application/json",
-    json.encode(Backup { meeting: Flat(meeting), book }).bytes,
-  )
-  tab.type(css("input[type=file]"), "big.json")
+  choose_file(tab, json.encode(Backup { meeting: Flat(meeting), book }))
   tab.reload()
   click_each(tab, ["The rest support", "Fund for $900"])
   expect (tab.stored(:unsent, "common-surplus") else panic("it's saved")).size < 25_000

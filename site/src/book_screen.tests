@@ -1,6 +1,6 @@
 import test_tabs { BrowserTab, css, open_blank_tab, open_tab }
 import ./fixtures { canoe_meeting, in_february }
-import ./pages { begin_next, click_each, file_for, go_to, open_book, open_meeting }
+import ./pages { begin_next, click_each, file_for, go_to, open_book, open_meeting, rename_member }
 
 with test_tabs
 
@@ -20,10 +20,8 @@ test "the book lists a closed meeting, whose minutes stay word for word as they 
   go_to(tab, "Minutes")
   (at_closing, on_screen) = (downloaded(tab), tab.texts(css("article")))
   begin_next(tab, "2027-02-05", "300.01")
-  go_to(tab, "Shares")
-  click_each(tab, ["Options for Ash", "Rename"])
-  tab.type("Name", "Ashley")
-  click_each(tab, ["Save", "Menu", "Meeting details"])
+  rename_member(tab, "Ash", "Ashley")
+  click_each(tab, ["Menu", "Meeting details"])
   tab.type("Commune", "Oak Farm")
   tab.click("Save")
   expect contents(tab) == ["January 8, 2027 $300.02 $150.01"]

@@ -1,8 +1,8 @@
 import json
 import ./book { Book }
 import ./fixtures {
-  ash, balances, bo, canoe, canoe_meeting, close, cy, february, first_canoe, january, kiln, sauna,
-  small_meeting, support, wish,
+  ash, balances, canoe, canoe_meeting, close, cy, february, first_canoe, january, kiln, sauna,
+  small_meeting, wish,
 }
 import ./meeting { Meeting }
 import ./minutes { write_minutes }

@@ -1,20 +1,13 @@
 import test_tabs { BrowserTab, css, open_tab, wait }
 import ./fixtures { barn_meeting, canoe, canoe_meeting, kiln, wish }
-import ./meeting { Meeting }
 import ./pages {
-  begin_next, click_each, correct, go_to, is_in_view, keep, kept, listed_under, open_meeting,
-  problem, seats,
+  begin_next, click_each, correct, go_to, is_in_view, keep, kept, listed_under, open_copy,
+  open_funded, problem, save_copy, seats,
 }
 
 with test_tabs
 
 const price_field = "Price on the receipt"
-
-fn open_funded(meeting: Meeting) -> BrowserTab {
-  tab = open_meeting(meeting)
-  go_to(tab, "Funded")
-  tab
-}
 
 fn previewed(tab: BrowserTab) -> List<Text> { tab.texts(css(".preview")) }
 
@@ -54,11 +47,8 @@ test "a correction outlasts a reload, and is in a file that's saved and opened" 
   tab.reload()
   expect_canoe_at_140(tab)
 
-  click_each(tab, ["Menu", "Save or open a file", "Save this meeting"])
   phone = open_tab("/", browser: "phone")
-  click_each(phone, ["Menu", "Save or open a file"])
-  phone.add_file("meeting.json", "application/json", tab.downloads()[0].text().bytes)
-  phone.type(css("input[type=file]"), "meeting.json")
+  open_copy(phone, "meeting.json", save_copy(tab))
   expect_canoe_at_140(phone)
 }
 

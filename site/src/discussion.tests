@@ -1,6 +1,6 @@
 import test_tabs { BrowserTab, css }
 import ./fixtures { ash, bo, canoe, cy, kiln, object, round_meeting, sauna, small_meeting, support }
-import ./pages { click_each, go_to, listed_under, open_meeting }
+import ./pages { add_member, click_each, go_to, listed_under, open_meeting, remove_member }
 import ./request { Position }
 
 with test_tabs
@@ -86,17 +86,13 @@ test "a removed member's reason is no longer a concern, though the funding's ent
   meeting.mark(canoe, cy, Position { stance: :stands_aside, reason: "The river is low" })
   meeting.fund(canoe)
   tab = open_meeting(meeting)
-  go_to(tab, "Shares")
-  click_each(tab, ["Options for Cy", "Remove", "Remove them"])
+  remove_member(tab, "Cy")
   expect_concerns(tab, [])
   tab.click("Undo")
   expect_concerns(tab, ["Cy stands aside: The river is low"])
 
   tab.click("Redo")
-  go_to(tab, "Shares")
-  tab.click("Add a member")
-  tab.type("Name", "Cy")
-  tab.click("Save")
+  add_member(tab, "Cy")
   expect_concerns(tab, [])
 }
 

@@ -1,27 +1,17 @@
 import json
 import test_tabs { BrowserTab, css, open_tab, wait }
-import ./book { Book }
-import ./fixtures { bo, close, february, first_canoe, in_february, kiln, large_book }
-import ./meeting { Meeting }
-import ./pages {
-  begin_next, click_each, go_to, keep, kept, kept_book, listed_under, open_book, seats,
-}
+import ./fixtures { bo, february, first_canoe, in_february, kiln, large_book }
+import ./pages { begin_next, click_each, go_to, kept, kept_book, listed_under, open_funded, seats }
 
 with test_tabs
 
 const withdraw_canoe = "Withdraw Canoe, of Jan 8, 2027"
 
-fn open_funded(book: Book, meeting: Meeting) -> BrowserTab {
-  tab = open_book(book, meeting)
-  go_to(tab, "Funded")
-  tab
-}
-
 fn purchases(tab: BrowserTab) -> List<Text> { tab.texts(css(".earlier tbody tr")) }
 
 test "withdrawing an earlier purchase asks first, returns what each put in, and can be undone" {
   (book, meeting) = in_february()
-  tab = open_funded(book, meeting)
+  tab = open_funded(meeting, book: book)
   expect purchases(tab) == ["Canoe Jan 8, 2027 $150.01 Ash $75.01 and Bo $75 Withdraw"]
   tab.click(withdraw_canoe)
   expect tab.is_visible(
@@ -62,7 +52,7 @@ test "the question says that a leaver's part waits, and so does Shares" {
   var (book, meeting) = in_february()
   meeting.remove_member(bo)
   meeting.add_member("Bo")
-  tab = open_funded(book, meeting)
+  tab = open_funded(meeting, book: book)
   expect tab.texts(css(".payers")) == ["Ash $75.01 and Bo (removed) $75"]
   tab.click(withdraw_canoe)
   expect tab.has_text(
@@ -78,7 +68,7 @@ test "the question says that a leaver's part waits, and so does Shares" {
 
 test "a question that's left open in another tab doesn't withdraw it again" {
   (book, meeting) = in_february()
-  (laptop, projector) = (open_funded(book, meeting), open_tab("/"))
+  (laptop, projector) = (open_funded(meeting, book: book), open_tab("/"))
   laptop.click(withdraw_canoe)
   go_to(projector, "Funded")
   click_each(projector, [withdraw_canoe, "Withdraw it"])
@@ -95,7 +85,7 @@ test "a question that's left open in another tab doesn't withdraw it again" {
 
 test "a yes is refused if another tab has removed a payer, but not if it has only tapped" {
   (book, meeting) = in_february()
-  tab = open_funded(book, meeting)
+  tab = open_funded(meeting, book: book)
   tab.click(withdraw_canoe)
   var changed = copy meeting
   is_removed = each(true, false)
@@ -113,7 +103,7 @@ test "a yes is refused if another tab has removed a payer, but not if it has onl
 test "a withdrawal that would pass a billion dollars is refused, and changes nothing" {
   var (book, meeting) = in_february()
   meeting.set_details("Elm Farm", february(5), 999_999_699_99)
-  tab = open_funded(book, meeting)
+  tab = open_funded(meeting, book: book)
   click_each(tab, [withdraw_canoe, "Withdraw it"])
   expect tab.has_text(css(".toast"), "more than a billion dollars") and kept(tab) == meeting
 }
@@ -121,7 +111,7 @@ test "a withdrawal that would pass a billion dollars is refused, and changes not
 test "an earlier purchase is found by its title alone, and its button acts on that one" {
   set_time_limit(120s)
   (book, meeting) = large_book(3)
-  tab = open_funded(book, meeting)
+  tab = open_funded(meeting, book: book)
   expect tab.texts(css(".earlier .title"))[..2] == ["Wish 31", "Wish 32"]
   tab.type("Find by title", "2027")
   wait(1s)
@@ -149,7 +139,7 @@ test "the question names a few leavers, and counts many" {
   )
   var (book, meeting) = large_book(1)
   for member in 70 - leavers..70 { meeting.remove_member(member) }
-  tab = open_funded(book, meeting)
+  tab = open_funded(meeting, book: book)
   tab.click("Withdraw Wish 1, of Jan 8, 2027")
   expect tab.has_text(css("dialog[open]"), expected)
 }

@@ -2,7 +2,7 @@ import test_tabs { BrowserTab, css, wait }
 import ./fixtures {
   ash, barn_meeting, bo, canoe, cy, kiln, sauna, second_meeting, small_meeting, support,
 }
-import ./pages { click_each, go_to, is_in_view, listed_under, open_meeting, seats }
+import ./pages { click_each, go_to, is_in_view, listed_under, open_funded, open_meeting, seats }
 
 with test_tabs
 
@@ -13,9 +13,7 @@ fn open_two_purchases() -> BrowserTab {
   meeting.fund(canoe)
   support(edit meeting, kiln, [ash, bo, cy])
   meeting.fund(kiln)
-  tab = open_meeting(meeting)
-  go_to(tab, "Funded")
-  tab
+  open_funded(meeting)
 }
 
 fn receipts(tab: BrowserTab) -> List<Text> { tab.texts(css(".receipt header, .receipt li")) }
@@ -67,8 +65,7 @@ test "a reason for standing aside outlasts a withdrawal" {
 }
 
 test "with no purchases, the screen says so" {
-  tab = open_meeting(small_meeting())
-  go_to(tab, "Funded")
+  tab = open_funded(small_meeting())
   expect tab.is_visible("Nothing has been funded yet, so every share is whole.")
 }
 
@@ -76,8 +73,7 @@ test "a payment of more than a share fits in its bar" {
   var meeting = second_meeting()
   meeting.support_from_rest(sauna)
   meeting.fund(sauna)
-  tab = open_meeting(meeting)
-  go_to(tab, "Funded")
+  tab = open_funded(meeting)
   expect receipts(tab) == ["Sauna $400.00", "Ash $125.00", "Bo $125.01", "Cy $149.99"]
   expect tab.is_visible(
     "1 purchase, for $400 in all. A full bar is $200.01, the most that anyone started with."
@@ -90,8 +86,7 @@ test "the question names six payers, and counts seven" {
     (6, "Member 0 $10, Member 1 $10, Member 2 $10, Member 3 $10, Member 4 $10 and Member 5 $10"),
     (7, "7 members, $10 each"),
   )
-  tab = open_meeting(barn_meeting(members))
-  go_to(tab, "Funded")
+  tab = open_funded(barn_meeting(members))
   tab.click("Withdraw Barn")
   expect tab.is_visible("Each gets back just what they put in: {expected}.")
 }

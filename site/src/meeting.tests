@@ -1,5 +1,5 @@
 import ./fixtures {
-  ash, balances, bo, canoe, cy, january, kiln, object, sauna, small_meeting, support, wish,
+  ash, balances, bo, canoe, cy, january, kiln, object, sauna, small_meeting, support,
 }
 import ./moves { Move, id_at, likely_moves, play }
 

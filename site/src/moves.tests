@@ -3,7 +3,7 @@ import random { Rng }
 import ./book { Book }
 import ./fixtures { close, january }
 import ./meeting { Meeting }
-import ./money { Cents, Price }
+import ./money { Cents }
 import ./refund { PurchaseId }
 import ./request { Position, RequestId, Stance, Version, Wish }
 

@@ -36,6 +36,12 @@ pub fn open_book(book: Book, meeting: Meeting) -> BrowserTab {
   tab
 }
 
+pub fn open_funded(meeting: Meeting, book: Book = Book()) -> BrowserTab {
+  tab = open_book(book, meeting)
+  go_to(tab, "Funded")
+  tab
+}
+
 pub fn kept_book(tab: BrowserTab) -> Book? {
   var book = Book()
   for shelf_key in (try json.try_decode<Saved>(try tab.stored(:unsent, "common-surplus"))).shelved {
@@ -51,6 +57,50 @@ pub fn begin_next(tab: BrowserTab, date: Str, surplus: Str) {
   tab.type("Date", date)
   tab.type("Surplus", surplus)
   tab.click("Begin")
+}
+
+pub fn enter_members(tab: BrowserTab, names: Str) {
+  tab.paste("Members", names)
+  tab.focus("Commune")
+}
+
+pub fn start_from_scratch(tab: BrowserTab, members: Str, surplus: Str) {
+  click_each(tab, ["Menu", "Start from scratch"])
+  tab.type("Commune", "Acre")
+  tab.type("Surplus", surplus)
+  enter_members(tab, members)
+  tab.click("Begin")
+}
+
+pub fn add_member(tab: BrowserTab, name: Str) {
+  go_to(tab, "Shares")
+  tab.click("Add a member")
+  tab.type("Name", name)
+  tab.click("Save")
+}
+
+pub fn rename_member(tab: BrowserTab, member: Str, name: Str) {
+  go_to(tab, "Shares")
+  click_each(tab, ["Options for {member}", "Rename"])
+  tab.type("Name", name)
+  tab.click("Save")
+}
+
+pub fn remove_member(tab: BrowserTab, member: Str) {
+  go_to(tab, "Shares")
+  click_each(tab, ["Options for {member}", "Remove", "Remove them"])
+}
+
+// Gives the text of the file that's downloaded.
+pub fn save_copy(tab: BrowserTab) -> Text {
+  click_each(tab, ["Menu", "Save or open a file", "Save this meeting"])
+  (tab.downloads().last() else panic("nothing was downloaded")).text()
+}
+
+pub fn open_copy(tab: BrowserTab, name: Str, contents: Str) {
+  click_each(tab, ["Menu", "Save or open a file"])
+  tab.add_file(name, "application/json", contents.bytes)
+  tab.drop_files(css(".drop-zone"), [name])
 }
 
 pub fn click_each(tab: BrowserTab, labels: [Str]) {

@@ -1,8 +1,8 @@
 // Withdrawing an earlier meeting's purchase.
 import ./book { Book }
 import ./fixtures {
-  ash, balances, bo, canoe, close, cy, february, first_canoe, in_february, kiln, sauna,
-  small_meeting, support, wish,
+  ash, balances, bo, close, cy, february, first_canoe, in_february, kiln, sauna, small_meeting,
+  support, wish,
 }
 import ./meeting { Meeting }
 import ./minutes { write_minutes }

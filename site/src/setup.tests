@@ -1,20 +1,15 @@
 import json
-import test_tabs { BrowserTab, css, open_tab }
+import test_tabs { css, open_tab }
 import ./example { example_meeting }
 import ./fixtures { canoe_meeting, cy, january, second_meeting, small_meeting }
 import ./moves { Name, likely_moves, play }
 import ./pages {
-  begin_next, click_each, correct, go_to, kept, kept_book, listed_under, on_the_floor, open_meeting,
-  problem, raise_objection, seats,
+  add_member, begin_next, click_each, correct, enter_members, go_to, kept, kept_book, listed_under,
+  on_the_floor, open_meeting, problem, raise_objection, rename_member, seats, start_from_scratch,
 }
 import ./session { Saved }
 
 with test_tabs
-
-fn enter_members(tab: BrowserTab, names: Str) {
-  tab.paste("Members", names)
-  tab.focus("Commune")
-}
 
 test "a first visit shows the example, and leads to a meeting of one's own" {
   tab = open_tab("/")
@@ -247,14 +242,6 @@ test "a next meeting that would pass a billion dollars is refused, and changes n
   expect tab.texts(css(".surplus strong")) == ["$1,000,000,000"]
 }
 
-fn start_with(tab: BrowserTab, members: Str, surplus: Str = "300") {
-  click_each(tab, ["Menu", "Start from scratch"])
-  tab.type("Commune", "Acre")
-  tab.type("Surplus", surplus)
-  enter_members(tab, members)
-  tab.click("Begin")
-}
-
 test "members who are listed with “and” each get a share" {
   tab = open_tab("/")
   for (typed, shares) in [
@@ -262,14 +249,12 @@ test "members who are listed with “and” each get a share" {
     ("Ash, Bo, and Cy", "Ash $100.00 Bo $100.00 Cy $100.00"),
     ("Sandy and Andy", "Sandy $150.00 Andy $150.00"),
   ] {
-    start_with(tab, typed)
+    start_from_scratch(tab, typed, "300")
     go_to(tab, "Shares")
     expect tab.texts(css("tbody :is(.member, strong)")).join(" ") == shares
   }
 
-  click_each(tab, ["Options for Andy", "Rename"])
-  tab.type("Name", "Salt and Pepper")
-  tab.click("Save")
+  rename_member(tab, "Andy", "Salt and Pepper")
   expect tab.texts(css("tbody .member")) == ["Sandy", "Salt and Pepper"]
 }
 
@@ -277,23 +262,18 @@ test "a name that only differs by its spaces, or by what can't be seen, doesn't 
   taken = "Two members can't have the same name. Add an initial to tell them apart."
   twin = each("Mary  Ann", "Mary\u{a0}Ann", "Mary \u{200b}Ann")
   tab = open_tab("/")
-  start_with(tab, "Mary Ann, {twin}")
+  start_from_scratch(tab, "Mary Ann, {twin}", "300")
   expect problem(tab) == [taken]
   tab.type("Members", "Mary Ann, Bo")
   tab.click("Begin")
 
-  go_to(tab, "Shares")
   for is_new in [true, false] {
-    if is_new { tab.click("Add a member") } else { click_each(tab, ["Options for Bo", "Rename"]) }
-    tab.type("Name", twin)
-    tab.click("Save")
+    if is_new { add_member(tab, twin) } else { rename_member(tab, "Bo", twin) }
     expect problem(tab) == [taken]
     tab.click("Cancel")
   }
 
-  tab.click("Add a member")
-  tab.type("Name", "Maryann")
-  tab.click("Save")
+  add_member(tab, "Maryann")
   expect tab.texts(css("tbody .member")) == ["Mary Ann", "Bo", "Maryann"]
 }
 
@@ -310,7 +290,7 @@ test "a meeting that was saved with two such names still opens, and goes on to t
 test "an amount that has a comma and begins with 0 isn't taken as a surplus, a cost or a receipt's price" {
   typed = each("0,100", "$00,100")
   tab = open_meeting(canoe_meeting())
-  start_with(tab, "Mo", surplus: typed)
+  start_from_scratch(tab, "Mo", typed)
   expect problem(tab) is [message] and message.starts_with("Write the surplus in dollars")
 
   click_each(tab, ["Cancel", "Add a request"])

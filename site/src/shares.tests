@@ -2,7 +2,10 @@ import test_tabs { BrowserTab, css, open_tab }
 import ./fixtures {
   ash, bo, canoe, cy, kiln, round_meeting, second_meeting, small_meeting, support, wish,
 }
-import ./pages { begin_next, click_each, go_to, keep, kept, open_meeting, problem }
+import ./pages {
+  add_member, begin_next, click_each, go_to, keep, kept, open_meeting, problem, remove_member,
+  rename_member,
+}
 import ./request { Wish }
 
 with test_tabs
@@ -21,12 +24,6 @@ fn open_shares() -> BrowserTab {
 }
 
 fn column(tab: BrowserTab, selector: Str) -> List<Text> { tab.texts(css("tbody {selector}")) }
-
-fn add_member(tab: BrowserTab, name: Str) {
-  tab.click("Add a member")
-  tab.type("Name", name)
-  tab.click("Save")
-}
 
 test "the table shows what each member paid for and has left, and sorts by amount" {
   tab = open_shares()
@@ -55,13 +52,12 @@ test "a new member gets an equal share, unless someone has spent more than that"
 
 test "a member can be renamed, and removed if they've paid nothing" {
   tab = open_shares()
-  click_each(tab, ["Options for Bo", "Rename"])
-  tab.type("Name", "Bodhi")
-  click_each(tab, ["Save", "Options for Bodhi", "Remove"])
+  rename_member(tab, "Bo", "Bodhi")
+  click_each(tab, ["Options for Bodhi", "Remove"])
   expect tab.is_visible(
     "They've helped pay for a purchase, so they keep their share until the next meeting."
   )
-  click_each(tab, ["Options for Cy", "Remove", "Remove them"])
+  remove_member(tab, "Cy")
   expect column(tab, ":is(.member, strong)") == ["Ash", "$120.00", "Bodhi", "$80.01"]
 }
 
@@ -72,9 +68,8 @@ test "a row's menu acts on its own member, after someone has left and the table 
   tab = open_meeting(meeting)
   go_to(tab, "Shares")
   tab.click(css("th button", text: "Member"))
-  click_each(tab, ["Options for Abe", "Rename"])
-  tab.type("Name", "Al")
-  click_each(tab, ["Save", "Options for Cy", "Remove", "Remove them"])
+  rename_member(tab, "Abe", "Al")
+  remove_member(tab, "Cy")
   expect column(tab, ":is(.member, strong)") == ["Al", "$150.01", "Bo", "$150.01"]
 }
 
@@ -126,7 +121,7 @@ test "removing a member asks first, and says what happens to their money" {
   tab.click("Cancel")
   expect kept(tab) == second_meeting() and tab.is_disabled("Undo")
 
-  click_each(tab, ["Options for Cy", "Remove", "Remove them"])
+  remove_member(tab, "Cy")
   expect column(tab, ":is(.member, strong)") == ["Ash", "$175.00", "Bo", "$175.01"]
   go_to(tab, "Minutes")
   expect tab.texts(css(".numbered p")) == [
@@ -159,13 +154,6 @@ test "a tablet shows each row's menu, and a laptop the whole of the largest amou
   expect not tab.overflows_horizontally(css("tbody td:nth-child(6)"))
 }
 
-fn rename(tab: BrowserTab, member: Str, name: Str) {
-  go_to(tab, "Shares")
-  click_each(tab, ["Options for {member}", "Rename"])
-  tab.type("Name", name)
-  tab.click("Save")
-}
-
 fn asked_for(tab: BrowserTab) -> List<Text> {
   tab.texts(css(".numbered p, .receipt small")).filter(line => line.starts_with("Asked for by"))
 }
@@ -186,9 +174,8 @@ fn open_ashs_requests() -> BrowserTab {
 
 test "a renamed member's requests have their new name, but other text and closed minutes don't" {
   tab = open_ashs_requests()
-  rename(tab, "Ash", "Rowan")
+  rename_member(tab, "Ash", "Rowan")
   for has_newcomer in [false, true] {
-    go_to(tab, "Shares")
     if has_newcomer { add_member(tab, "Ash") }
     for screen in ["Minutes", "Funded"] {
       go_to(tab, screen)
@@ -203,7 +190,7 @@ test "a renamed member's requests have their new name, but other text and closed
   }
 
   begin_next(tab, "2027-02-05", "30")
-  rename(tab, "Rowan", "Wren")
+  rename_member(tab, "Rowan", "Wren")
   go_to(tab, "Meeting")
   expect floor_is_from(tab, "Wren")
   go_to(tab, "Minutes")
@@ -214,7 +201,7 @@ test "a renamed member's requests have their new name, but other text and closed
 test "an edit that was left open doesn't put a member's old name back" {
   laptop = open_ashs_requests()
   click_each(laptop, ["Options for Kiln", "Edit the request"])
-  rename(open_tab("/"), "Ash", "Rowan")
+  rename_member(open_tab("/"), "Ash", "Rowan")
   laptop.click("Save")
   expect problem(laptop) == ["That has changed since it was shown, so nothing was done."]
   laptop.click("Cancel")
@@ -224,7 +211,7 @@ test "an edit that was left open doesn't put a member's old name back" {
 test "an earlier purchase comes back under the name that its member has now" {
   tab = open_ashs_requests()
   begin_next(tab, "2027-02-05", "30")
-  rename(tab, "Ash", "Rowan")
+  rename_member(tab, "Ash", "Rowan")
   add_member(tab, "Ash")
   go_to(tab, "Funded")
   click_each(tab, ["Withdraw Canoe, of Jan 8, 2027", "Withdraw it"])

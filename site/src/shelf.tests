@@ -7,7 +7,7 @@ import ./fixtures { canoe_meeting, february, in_february, january, round_meeting
 import ./meeting { Meeting }
 import ./pages {
   begin_next, click_each, file_for, go_to, keep, kept, kept_book, open_book, open_meeting, problem,
-  seats,
+  start_from_scratch,
 }
 import ./session { Saved }
 
@@ -15,14 +15,6 @@ with test_tabs
 
 fn dates_in_book(tab: BrowserTab) -> List<Date>? {
   (try kept_book(tab)).meetings.map(past => past.accounts.date)
-}
-
-fn start_from_scratch(tab: BrowserTab, surplus: Str = "10") {
-  click_each(tab, ["Menu", "Start from scratch"])
-  tab.type("Commune", "Acre")
-  tab.type("Surplus", surplus)
-  tab.type("Members", "Mo")
-  tab.click("Begin")
 }
 
 test "beginning the next meeting closes this one into the book, and Undo takes that back" {
@@ -65,7 +57,7 @@ test "with no room for a closed meeting, the page says so, and nothing is droppe
 test "a book that's replaced stays on the shelf for as long as Undo could bring it back" {
   (book, meeting) = in_february()
   tab = open_book(book, meeting)
-  start_from_scratch(tab)
+  start_from_scratch(tab, "Mo", "10")
   expect kept_book(tab) == Book()
   begin_next(tab, "2027-03-05", "0")
   click_each(tab, ["Undo", "Undo"])
@@ -148,7 +140,7 @@ fn amounts_left(tab: BrowserTab) -> List<Text> {
 test "a tab that slept through a change that was taken back can't undo its start from scratch" {
   tab = open_second_meeting()
   keys = listed(tab)
-  start_from_scratch(tab)
+  start_from_scratch(tab, "Mo", "10")
   while_asleep(tab, keys, begin_next_and_undo)
   wake(tab)
   expect tab.is_disabled("Undo")
@@ -188,7 +180,7 @@ fn take_step(tab: BrowserTab, step: Step, surplus: Str) {
   match step {
     :tap => if tab.is_visible("Ash supports") { tab.click("Ash supports") }
     :next => begin_next(tab, "2027-03-05", surplus)
-    :scratch => start_from_scratch(tab, surplus: surplus)
+    :scratch => start_from_scratch(tab, "Mo", surplus)
     :undo => if tab.is_enabled("Undo") { tab.click("Undo") }
     :redo => if tab.is_enabled("Redo") { tab.click("Redo") }
   }

@@ -1,6 +1,5 @@
 import ./fixtures {
-  ash, bo, canoe, close, cy, february, first_canoe, in_february, january, kiln, small_meeting,
-  support,
+  ash, bo, close, cy, february, first_canoe, in_february, january, kiln, small_meeting, support,
 }
 import ./moves { likely_turns, take_turn }
 

@@ -1,6 +1,6 @@
 import test_tabs { BrowserTab, css }
 import ./fixtures { bo, close, february, first_canoe, in_february }
-import ./pages { click_each, go_to, open_book, open_meeting }
+import ./pages { add_member, click_each, go_to, open_book, open_meeting }
 
 with test_tabs
 
@@ -73,10 +73,8 @@ test "a former member's statement is told from their namesake's, and ends at not
 
 test "with an empty book, a statement begins from savings, and Undo can take its member away" {
   tab = open_meeting(in_february().1)
-  go_to(tab, "Shares")
-  tab.click("Add a member")
-  tab.type("Name", "Di")
-  click_each(tab, ["Save", "Options for Di", "Statement"])
+  add_member(tab, "Di")
+  click_each(tab, ["Options for Di", "Statement"])
   expect tab.is_visible("Di has $75 left.")
   tab.click("Undo")
   expect tab.is_visible("Ash has $125 left.") and sheet(tab)[1] == "Brought $24.99"
