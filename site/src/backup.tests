@@ -1,5 +1,5 @@
 import test_tabs { BrowserTab, TabStorageArea, css, open_tab }
-import ./fixtures { close, february, in_february, large_book, second_meeting, small_meeting }
+import ./fixtures { close, february, february_meeting, in_february, large_book, small_meeting }
 import ./pages {
   begin_next, click_each, file_for, kept, kept_book, on_the_floor, open_book, open_copy,
   open_meeting, problem, save_copy, seats,
@@ -64,7 +64,7 @@ test "a file can be chosen as well as dropped" {
 }
 
 test "a file keeps everyone's savings" {
-  saved = save_copy(open_meeting(second_meeting()))
+  saved = save_copy(open_meeting(february_meeting()))
   phone = open_tab("/", browser: "phone")
   open_copy(phone, "meeting.json", saved)
   expect seats(phone) == ["Ash $125 left", "Bo $125.01 left", "Cy $200.01 left"]
@@ -80,7 +80,7 @@ test "a file has the whole book, which then outlasts a reload" {
   phone = open_tab("/", browser: "phone")
   open_copy(phone, "meeting.json", saved_in_february())
   phone.reload()
-  expect (kept_book(phone), kept(phone)) == (some(in_february().0), some(in_february().1))
+  expect (kept_book(phone), kept(phone)) == (some(in_february().0), some(february_meeting()))
 }
 
 test "a file is refused if savings have been moved since the meeting before" {

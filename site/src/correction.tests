@@ -1,20 +1,14 @@
 import json
 import ./book { Book }
 import ./fixtures {
-  ash, balances, canoe, canoe_meeting, close, cy, february, first_canoe, january, kiln, sauna,
-  small_meeting, wish,
+  ash, balances, canoe, canoe_meeting, close, cy, february, first_canoe, january, kiln, minuted,
+  sauna, small_meeting, wish,
 }
 import ./meeting { Meeting }
-import ./minutes { write_minutes }
 import ./statement { statement_of }
 
 fn payments(meeting: Meeting) -> List<List<Int>> {
   meeting.ledger.purchases.map(purchase => purchase.payments.map((_, payment) => payment.amount))
-}
-
-fn minuted(meeting: Meeting, section: Size) -> List<Text> {
-  write_minutes(meeting, _ => "").sections[section].entries
-    .flat_map(entry => [entry.headline] + entry.details)
 }
 
 fn corrected_meeting() -> Meeting {
@@ -33,7 +27,7 @@ test "a correction moves each balance by the difference, and the minutes keep th
   meeting = corrected_meeting()
   expect payments(meeting) == [[70_00, 70_00]] and balances(meeting) == [30_00, 30_00, 100_00]
   expect meeting.ledger.unspent() == 160_02
-  expect minuted(meeting, 0) == [
+  expect minuted(meeting) == [
     "Funded: Canoe, $150.01",
     "Supported by Ash and Bo.",
     "Cy stands aside.",
@@ -41,7 +35,7 @@ test "a correction moves each balance by the difference, and the minutes keep th
     "Corrected: Canoe, from $150.01 to $140",
     "Now paid: Ash $70 and Bo $70.",
   ]
-  expect minuted(meeting, 1) == ["Canoe, $140"]
+  expect minuted(meeting, heading: "Funded requests") == ["Canoe, $140"]
 }
 
 test "a correction changes no other purchase, and goes by what the supporters had then" {
@@ -61,7 +55,7 @@ test "a slip can be put right, and the minutes give both corrections" {
   meeting.correct(canoe, 14_00)
   meeting.correct(canoe, 140_00)
   expect meeting.ledger == corrected_meeting().ledger
-  expect minuted(meeting, 0)[4..] == [
+  expect minuted(meeting)[4..] == [
     "Corrected: Canoe, from $150.01 to $14",
     "Now paid: Ash $7 and Bo $7.",
     "Corrected: Canoe, from $14 to $140",
@@ -107,7 +101,7 @@ test "withdrawing a corrected purchase returns what each has in it" {
   var meeting = corrected_meeting()
   meeting.withdraw(canoe)
   expect balances(meeting) == [100_00, 100_00, 100_00]
-  expect minuted(meeting, 0)[6..] == ["Withdrawn: Canoe, $140", "Returned: Ash $70 and Bo $70."]
+  expect minuted(meeting)[6..] == ["Withdrawn: Canoe, $140", "Returned: Ash $70 and Bo $70."]
   expect meeting.at_stage(:set_aside).map(request => request.wish) == [wish("Canoe", 140_00)]
 }
 

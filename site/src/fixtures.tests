@@ -45,16 +45,6 @@ pub fn round_meeting(proposer: Str = "") -> Meeting {
   meeting
 }
 
-// Ash and Bo bought the canoe, and the next meeting has $300.01. With the two odd cents, each share
-// is $100.01, on top of savings of $24.99, $25 and $100.
-pub fn second_meeting() -> Meeting {
-  var meeting = small_meeting()
-  support(edit meeting, canoe, [ash, bo])
-  meeting.fund(canoe)
-  meeting.begin_next(january(29), 30_001)
-  meeting
-}
-
 // On January 8, Ash and Bo buy the canoe, while Cy stands aside.
 pub fn canoe_meeting() -> Meeting {
   var meeting = small_meeting()
@@ -64,12 +54,16 @@ pub fn canoe_meeting() -> Meeting {
   meeting
 }
 
-// That meeting is in the book, and the next has $300.01, so they have $125, $125.01 and $200.01.
+// That meeting is in the book, and the next has $300.01. With the two odd cents, each share is
+// $100.01, on top of savings of $24.99, $25 and $100. So they have $125, $125.01 and $200.01.
 pub fn in_february() -> (Book, Meeting) {
   var book = Book(), meeting = canoe_meeting()
   close(edit book, edit meeting, february(5), 300_01)
   (book, meeting)
 }
+
+// The same meeting, for a test that has no use for its book.
+pub fn february_meeting() -> Meeting { in_february().1 }
 
 pub const barn = 1
 
@@ -123,4 +117,11 @@ pub fn object(edit meeting: Meeting, id: RequestId, member: MemberId, reason: St
 
 pub fn balances(meeting: Meeting) -> List<Int> {
   meeting.ledger.roster.members.map((member, _) => meeting.ledger.left(member))
+}
+
+// The lines under one of the minutes' headings.
+pub fn minuted(meeting: Meeting, heading: Str = "What was decided") -> List<Text> {
+  write_minutes(meeting, date => "{date}").sections
+    .filter(section => section.heading == heading)
+    .flat_map(section => section.entries.flat_map(entry => [entry.headline] + entry.details))
 }

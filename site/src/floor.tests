@@ -1,5 +1,5 @@
 import test_tabs { BrowserTab, css }
-import ./fixtures { cy, second_meeting, small_meeting }
+import ./fixtures { cy, february_meeting, small_meeting }
 import ./pages { click_each, go_to, on_the_floor, open_meeting, seats, verdict }
 
 with test_tabs
@@ -64,7 +64,7 @@ fn heights(tab: BrowserTab, layer: Str) -> List<Text> {
 }
 
 test "jars are all to one scale, on which the member who started with most is full" {
-  tab = open_meeting(second_meeting())
+  tab = open_meeting(february_meeting())
   expect heights(tab, ".keeping") == ["height: 62.4%;", "height: 62.5%;", "height: 100%;"]
   expect tab.texts(css(".surplus p"))
     == ["$450.02 unspent of $450.02", "3 equal shares of $100.01, and $149.99 of savings"]
@@ -80,7 +80,7 @@ test "jars are all to one scale, on which the member who started with most is fu
 }
 
 test "jars show savings when the shares are nothing, and a leaver doesn't set their scale" {
-  var meeting = second_meeting()
+  var meeting = february_meeting()
   meeting.begin_next(meeting.date, 0)
   meeting.remove_member(cy)
   tab = open_meeting(meeting)

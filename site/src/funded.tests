@@ -1,6 +1,6 @@
 import test_tabs { BrowserTab, css, wait }
 import ./fixtures {
-  ash, barn_meeting, bo, canoe, cy, kiln, sauna, second_meeting, small_meeting, support,
+  ash, barn_meeting, bo, canoe, cy, february_meeting, kiln, sauna, small_meeting, support,
 }
 import ./pages { click_each, go_to, is_in_view, listed_under, open_funded, open_meeting, seats }
 
@@ -70,7 +70,7 @@ test "with no purchases, the screen says so" {
 }
 
 test "a payment of more than a share fits in its bar" {
-  var meeting = second_meeting()
+  var meeting = february_meeting()
   meeting.support_from_rest(sauna)
   meeting.fund(sauna)
   tab = open_funded(meeting)

@@ -1,7 +1,7 @@
 import ./book { Book }
 import ./fixtures {
-  ash, bo, canoe, cy, first_canoe, in_february, kiln, object, sauna, second_meeting, small_meeting,
-  support, wish,
+  ash, bo, canoe, cy, february_meeting, first_canoe, in_february, kiln, object, sauna,
+  small_meeting, support, wish,
 }
 import ./money { read_dollars }
 import ./moves { likely_turns, take_turn }
@@ -78,7 +78,7 @@ test "the minutes give every kind of decision, and then how things stand" {
 }
 
 test "the minutes count what was carried over" {
-  var meeting = second_meeting()
+  var meeting = february_meeting()
   meeting.support_from_rest(sauna)
   meeting.fund(sauna)
   minutes = write_minutes(meeting, _ => "")
@@ -104,7 +104,7 @@ test "a change to the shares is in the minutes once anything has been decided" {
 }
 
 test "the minutes name whoever is removed, with their savings, even before the first decision" {
-  var meeting = second_meeting()
+  var meeting = february_meeting()
   meeting.remove_member(cy)
   meeting.add_member("Di")
   meeting.put_off(kiln)

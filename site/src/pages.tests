@@ -2,6 +2,7 @@
 import json
 import test_tabs { BrowserTab, css, open_tab }
 import ./book { Book }
+import ./fixtures { round_meeting }
 import ./meeting { Meeting }
 import ./past { PastMeeting }
 import ./session { Saved }
@@ -57,6 +58,15 @@ pub fn begin_next(tab: BrowserTab, date: Str, surplus: Str) {
   tab.type("Date", date)
   tab.type("Surplus", surplus)
   tab.click("Begin")
+}
+
+// These members fund the round meeting's canoe, and the next begins on February 5, with $30.
+pub fn open_after_round_meeting(payers: [Text]) -> BrowserTab {
+  tab = open_meeting(round_meeting())
+  for name in payers { tab.click("{name} supports") }
+  tab.click("Fund for $60")
+  begin_next(tab, "2027-02-05", "30")
+  tab
 }
 
 pub fn enter_members(tab: BrowserTab, names: Str) {

@@ -1,8 +1,8 @@
 // Withdrawing an earlier meeting's purchase.
 import ./book { Book }
 import ./fixtures {
-  ash, balances, bo, close, cy, february, first_canoe, in_february, kiln, sauna, small_meeting,
-  support, wish,
+  ash, balances, bo, close, cy, february, first_canoe, in_february, kiln, minuted, sauna,
+  small_meeting, support, wish,
 }
 import ./meeting { Meeting }
 import ./minutes { write_minutes }
@@ -12,11 +12,6 @@ fn after_refund() -> (Book, Meeting) {
   var (book, meeting) = in_february()
   book.withdraw(edit meeting, first_canoe)
   (book, meeting)
-}
-
-fn decided(meeting: Meeting) -> List<Text> {
-  write_minutes(meeting, date => "{date}").sections[0].entries
-    .flat_map(it => [it.headline] + it.details)
 }
 
 test "each payer gets back what they put in, once, and the request is set aside" {
@@ -39,7 +34,7 @@ test "each payer gets back what they put in, once, and the request is set aside"
 test "the minutes give a refund apart from savings, with the meeting that funded it" {
   meeting = after_refund().1
   minutes = write_minutes(meeting, date => "{date}")
-  expect decided(meeting) == [
+  expect minuted(meeting) == [
     "Withdrawn: Canoe, $150.01",
     "It was funded at the meeting of 2027-01-08.",
     "Returned: Ash $75.01 and Bo $75.",
@@ -68,7 +63,7 @@ test "a leaver's part waits for the next surplus, and doesn't go to a newcomer o
   meeting.add_member("Bo")
   book.withdraw(edit meeting, first_canoe)
   expect balances(meeting) == [200_01, 200_01, 100_01] and meeting.ledger.waiting() == 100_00
-  expect decided(meeting) == [
+  expect minuted(meeting) == [
     "Removed: Bo",
     "Their savings of $25 can't be spent in this meeting, and will be added to the next surplus.",
     "Withdrawn: Canoe, $150.01",
@@ -97,7 +92,7 @@ test "a member who's removed after a refund leaves it waiting, with their saving
   var meeting = after_refund().1
   meeting.remove_member(bo)
   expect balances(meeting) == [250_01, 250_01] and meeting.ledger.waiting() == 100_01
-  expect decided(meeting)[2..5] == [
+  expect minuted(meeting)[2..5] == [
     "Returned: Ash $75.01 and Bo $75.",
     "Removed: Bo",
     "Their savings of $25 and refund of $75 can't be spent in this meeting, and will be added to the next surplus.",

@@ -1,7 +1,7 @@
 import json
 import test_tabs { css, open_tab }
 import ./example { example_meeting }
-import ./fixtures { canoe_meeting, cy, january, second_meeting, small_meeting }
+import ./fixtures { canoe_meeting, cy, february_meeting, january, small_meeting }
 import ./moves { Name, likely_moves, play }
 import ./pages {
   add_member, begin_next, click_each, correct, enter_members, go_to, kept, kept_book, listed_under,
@@ -202,7 +202,7 @@ test "the next meeting takes new money alone, keeps savings over a reload, and c
 }
 
 test "each dialog shares out just the money that its meeting would" {
-  var meeting = second_meeting()
+  var meeting = february_meeting()
   meeting.remove_member(cy)
   tab = open_meeting(meeting)
   for (purpose, expected) in [
@@ -229,11 +229,11 @@ test "each dialog shares out just the money that its meeting would" {
 }
 
 test "a next meeting that would pass a billion dollars is refused, and changes nothing" {
-  tab = open_meeting(second_meeting())
+  tab = open_meeting(february_meeting())
   click_each(tab, ["Menu", "Begin the next meeting"])
   tab.type("Surplus", "$999,999,549.99")
   tab.click("Begin")
-  expect kept(tab) == second_meeting()
+  expect kept(tab) == february_meeting()
     and problem(tab) == [
       "That surplus and everything that's carried over or refunded would come to more than a billion dollars.",
     ]

@@ -1,6 +1,6 @@
 import test_tabs { BrowserTab, css, open_tab }
 import ./fixtures {
-  ash, bo, canoe, cy, kiln, round_meeting, second_meeting, small_meeting, support, wish,
+  ash, bo, canoe, cy, february_meeting, kiln, round_meeting, small_meeting, support, wish,
 }
 import ./pages {
   add_member, begin_next, click_each, go_to, keep, kept, open_meeting, problem, remove_member,
@@ -74,7 +74,7 @@ test "a row's menu acts on its own member, after someone has left and the table 
 }
 
 test "a new member shares in the last meeting's odd cents, but not in anyone's savings" {
-  var meeting = second_meeting()
+  var meeting = february_meeting()
   meeting.set_details("Elm Farm", meeting.date, 299_98)
   tab = open_meeting(meeting)
   go_to(tab, "Shares")
@@ -88,7 +88,7 @@ test "a new member shares in the last meeting's odd cents, but not in anyone's s
 }
 
 test "the table gives each member's savings, share, payments and what's left, and what's waiting" {
-  var meeting = second_meeting()
+  var meeting = february_meeting()
   meeting.remove_member(cy)
   support(edit meeting, kiln, [bo])
   meeting.fund(kiln)
@@ -111,7 +111,7 @@ test "the table gives each member's savings, share, payments and what's left, an
 }
 
 test "removing a member asks first, and says what happens to their money" {
-  tab = open_meeting(second_meeting())
+  tab = open_meeting(february_meeting())
   go_to(tab, "Shares")
   click_each(tab, ["Options for Cy", "Remove"])
   expect tab.is_visible("Remove Cy?")
@@ -119,7 +119,7 @@ test "removing a member asks first, and says what happens to their money" {
       "Their share is divided among the others, so each share goes from $100.01 to $150.01. Their savings of $100 can't be spent in this meeting, and will be added to the next surplus. The minutes will name them."
     )
   tab.click("Cancel")
-  expect kept(tab) == second_meeting() and tab.is_disabled("Undo")
+  expect kept(tab) == february_meeting() and tab.is_disabled("Undo")
 
   remove_member(tab, "Cy")
   expect column(tab, ":is(.member, strong)") == ["Ash", "$175.00", "Bo", "$175.01"]
@@ -133,12 +133,12 @@ test "removing a member asks first, and says what happens to their money" {
     "Waiting for the next meeting: Cy's savings of $100 and the odd $0.01, or $100.01 in all.",
   )
   tab.click("Undo")
-  expect kept(tab) == second_meeting() and tab.is_visible("Undid “Removed: Cy”.")
+  expect kept(tab) == february_meeting() and tab.is_visible("Undid “Removed: Cy”.")
 }
 
 test "a tablet shows each row's menu, and a laptop the whole of the largest amounts" {
   set_time_limit(120s)
-  var meeting = second_meeting()
+  var meeting = february_meeting()
   meeting.begin_next(meeting.date, 4800_00)
   tab = open_meeting(meeting)
   go_to(tab, "Shares")

@@ -3,15 +3,17 @@ import json
 import random
 import test_tabs { BrowserTab, css, open_tab }
 import time { Date }
-import ./fixtures { canoe_meeting, february, in_february, january, round_meeting }
+import ./fixtures { canoe_meeting, february, february_meeting, in_february, january }
 import ./meeting { Meeting }
 import ./pages {
-  begin_next, click_each, file_for, go_to, keep, kept, kept_book, open_book, open_meeting, problem,
-  start_from_scratch,
+  begin_next, click_each, file_for, go_to, keep, kept, kept_book, open_after_round_meeting,
+  open_book, open_meeting, problem, start_from_scratch,
 }
 import ./session { Saved }
 
 with test_tabs
+
+const everyone: List<Text> = ["Ash", "Bo", "Cy"]
 
 fn dates_in_book(tab: BrowserTab) -> List<Date>? {
   (try kept_book(tab)).meetings.map(past => past.accounts.date)
@@ -20,7 +22,7 @@ fn dates_in_book(tab: BrowserTab) -> List<Date>? {
 test "beginning the next meeting closes this one into the book, and Undo takes that back" {
   tab = open_meeting(canoe_meeting())
   begin_next(tab, "2027-02-05", "300.01")
-  expect dates_in_book(tab) == [january(8)] and kept(tab) == in_february().1
+  expect dates_in_book(tab) == [january(8)] and kept(tab) == february_meeting()
   tab.click("Undo")
   expect kept_book(tab) == Book() and kept(tab) == canoe_meeting()
   tab.click("Redo")
@@ -37,7 +39,7 @@ test "a meeting that two tabs close at once is in the book once" {
   begin_next(projector, "2027-02-05", "300.01")
   laptop.click("Begin")
   expect problem(laptop) == ["That has changed since it was shown, so nothing was done."]
-  expect dates_in_book(laptop) == [january(8)] and kept(laptop) == in_february().1
+  expect dates_in_book(laptop) == [january(8)] and kept(laptop) == february_meeting()
 }
 
 test "with no room for a closed meeting, the page says so, and nothing is dropped" {
@@ -124,21 +126,13 @@ fn begin_next_and_undo(tab: BrowserTab) {
   tab.click("Undo")
 }
 
-// All three funded the canoe, and the next meeting has $30, so they have $90 each.
-fn open_second_meeting() -> BrowserTab {
-  tab = open_meeting(round_meeting())
-  click_each(tab, ["The rest support", "Fund for $60"])
-  begin_next(tab, "2027-02-05", "30")
-  tab
-}
-
 fn amounts_left(tab: BrowserTab) -> List<Text> {
   go_to(tab, "Shares")
   tab.texts(css("tbody strong"))
 }
 
 test "a tab that slept through a change that was taken back can't undo its start from scratch" {
-  tab = open_second_meeting()
+  tab = open_after_round_meeting(everyone)
   keys = listed(tab)
   start_from_scratch(tab, "Mo", "10")
   while_asleep(tab, keys, begin_next_and_undo)
@@ -149,7 +143,7 @@ test "a tab that slept through a change that was taken back can't undo its start
 }
 
 test "a tab that slept through a change that was taken back can't redo, and keeps its book" {
-  tab = open_second_meeting()
+  tab = open_after_round_meeting(everyone)
   begin_next(tab, "2027-03-05", "60")
   keys = listed(tab)
   tab.click("Undo")
@@ -166,7 +160,7 @@ test "a tab that slept through a change that was taken back can't redo, and keep
 // A test can't stop a tab between storing a closed meeting and listing it, so this one only finds
 // out about the other's change at the second of those.
 test "a meeting isn't closed across another tab's change, which could have discarded it" {
-  tab = open_second_meeting()
+  tab = open_after_round_meeting(everyone)
   while_asleep(tab, listed(tab), begin_next_and_undo)
   begin_next(tab, "2027-03-05", "60")
   expect problem(tab) == ["That has changed since it was shown, so nothing was done."]
@@ -197,7 +191,7 @@ test "Undo and Redo bring back just what was there, book and all, until another 
   set_time_limit(120s)
   var rng = random.new(each(0..4)), keys = Set<ShelfKey>()
   var behind = List<(Meeting, Book)>(), ahead = List<(Meeting, Book)>()
-  tab = open_second_meeting()
+  tab = open_after_round_meeting(everyone)
   tab.reload()
   for turn in 0..30 {
     for shelf_key in listed(tab) { keys.add(shelf_key) }

@@ -1,5 +1,6 @@
 import ./fixtures {
-  ash, bo, close, cy, february, first_canoe, in_february, january, kiln, small_meeting, support,
+  ash, bo, close, cy, february, february_meeting, first_canoe, in_february, january, kiln,
+  small_meeting, support,
 }
 import ./moves { likely_turns, take_turn }
 
@@ -51,7 +52,7 @@ test "a purchase that one meeting funds and withdraws is both a payment and a re
 }
 
 test "with no book, a statement begins from the member's savings" {
-  expect figures(ash, Book(), in_february().1) == [[24_99, 100_01, 125_00]]
+  expect figures(ash, Book(), february_meeting()) == [[24_99, 100_01, 125_00]]
 }
 
 test "everyone's statement has each of their meetings, and adds up to what they have" (seed: u32) {

@@ -1,5 +1,5 @@
 import test_tabs { BrowserTab, css }
-import ./fixtures { bo, close, february, first_canoe, in_february }
+import ./fixtures { bo, close, february, february_meeting, first_canoe, in_february }
 import ./pages { add_member, click_each, go_to, open_book, open_meeting }
 
 with test_tabs
@@ -72,7 +72,7 @@ test "a former member's statement is told from their namesake's, and ends at not
 }
 
 test "with an empty book, a statement begins from savings, and Undo can take its member away" {
-  tab = open_meeting(in_february().1)
+  tab = open_meeting(february_meeting())
   add_member(tab, "Di")
   click_each(tab, ["Options for Di", "Statement"])
   expect tab.is_visible("Di has $75 left.")
