@@ -4,7 +4,7 @@ import ./fixtures {
 }
 import ./meeting { Meeting }
 import ./minutes { write_minutes }
-import ./moves { likely_turns, take_turn }
+import ./moves { likely_moves, play }
 
 test "a closed meeting keeps its figures and its minutes, whatever is renamed later" {
   var (book, meeting) = in_february()
@@ -55,9 +55,9 @@ test "over any run of meetings, no cent is lost or counted twice, and the book i
   seed: u32,
 ) {
   var book = Book(), meeting = small_meeting()
-  for turn in likely_turns(seed, 150) {
+  for move in likely_moves(seed, 180, :with_refunds) {
     (earlier, today) = (copy book, copy meeting)
-    take_turn(edit book, edit meeting, turn) catch _ {
+    play(edit book, edit meeting, move) catch _ {
       expect book == earlier and meeting == today
       continue
     }
@@ -83,14 +83,14 @@ test "those runs withdraw earlier purchases, with leavers among the payers, and 
   var refunds = 0, with_leavers = 0, repeats = 0
   for seed in 0..20 {
     var book = Book(), meeting = small_meeting()
-    for turn in likely_turns(seed, 150) {
+    for move in likely_moves(seed, 180, :with_refunds) {
       waiting = meeting.ledger.waiting()
-      take_turn(edit book, edit meeting, turn) catch refusal {
+      play(edit book, edit meeting, move) catch refusal {
         if refusal is :already_withdrawn { repeats += 1 }
         continue
       }
 
-      if turn is not :earlier(..) { continue }
+      if move is not :withdraw_earlier(..) { continue }
       refunds += 1
       if meeting.ledger.waiting() > waiting { with_leavers += 1 }
     }

@@ -1,3 +1,4 @@
+import ./book { Book }
 import ./fixtures { small_meeting }
 import ./moves { likely_moves, play }
 import ./wording { listed }
@@ -45,9 +46,9 @@ test "a list of names reads back as it was typed, however they're parted" (picks
 }
 
 test "saving any form as it's shown changes nothing" (seed: u32) {
-  var meeting = small_meeting()
-  for move in likely_moves(seed, 60) {
-    play(edit meeting, move) catch _ { continue }
+  var book = Book(), meeting = small_meeting()
+  for move in likely_moves(seed, 60, :no_refunds) {
+    play(edit book, edit meeting, move) catch _ { continue }
     var saved = copy meeting
     (commune, date, surplus) = DetailsEntry.showing(meeting).read()
     saved.set_details(commune, date, surplus)

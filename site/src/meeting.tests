@@ -1,7 +1,8 @@
+import ./book { Book }
 import ./fixtures {
   ash, balances, bo, canoe, cy, january, kiln, object, sauna, small_meeting, support,
 }
-import ./moves { Move, id_at, likely_moves, play }
+import ./moves { Mix, Move, id_at, likely_moves, play }
 
 fn titles(meeting: Meeting, stage: Stage) -> List<Text> {
   meeting.at_stage(stage).map(request => request.title())
@@ -124,6 +125,7 @@ fn paid_in_minutes(meeting: Meeting, member: MemberId) -> Int {
     :funded(purchase) => purchase.paid_by(member)
     :corrected(it) => Int(it.after.paid_by(member)) - it.before.paid_by(member)
     :withdrawn(purchase) => -purchase.paid_by(member)
+    :refunded(refund) => -refund.purchase.paid_by(member)
     else => 0
   })
 }
@@ -137,20 +139,21 @@ fn objections(meeting: Meeting) -> List<(RequestId, MemberId, Text)> {
 }
 
 fn expect_nothing_lost(moves: [Move]) {
-  var meeting = small_meeting(), ids: List<RequestId> = [canoe, kiln, sauna], proposed = 3
+  var book = Book(), meeting = small_meeting()
+  var ids: List<RequestId> = [canoe, kiln, sauna], proposed = 3
   var surpluses = 0, spent_earlier = 0  // These add up the meetings that have ended.
   meeting.support_from_rest(canoe)
   meeting.support_from_rest(kiln)
   for move in moves {
     before = copy meeting
-    play(edit meeting, move) catch _ {
+    play(edit book, edit meeting, move) catch _ {
       expect meeting == before
       continue
     }
 
     var standing = objections(before)
     match move {
-      :propose(_) => {
+      :propose(_) | :withdraw_earlier(..) => {
         proposed += 1
         ids.push(proposed)
       }
@@ -161,7 +164,7 @@ fn expect_nothing_lost(moves: [Move]) {
       :begin_next(_) => {
         ids.retain(id => not before.is_funded(id))
         surpluses += before.ledger.surplus
-        spent_earlier += before.ledger.total_spent()
+        spent_earlier += before.ledger.total_spent() - before.ledger.total_refunded()
       }
       :resolve(at, member, _) | :mark(at, member, _) => {
         standing.retain(((id, objector, _)) => (id, objector) != (id_at(before, at), member))
@@ -171,7 +174,7 @@ fn expect_nothing_lost(moves: [Move]) {
 
     ledger = meeting.ledger
     expect balances(meeting).sum() + ledger.waiting() + ledger.total_spent() + spent_earlier
-      == surpluses + ledger.surplus
+      == surpluses + ledger.surplus + ledger.total_refunded()
     expect ledger.unspent() == balances(meeting).sum() + ledger.waiting()
     for member, _ in ledger.roster.members {
       savings = if move is :begin_next(_) {
@@ -203,28 +206,31 @@ test "however a meeting goes, the books balance and no request or objection is l
   expect_nothing_lost(moves)
 }
 
-test "the same holds of a long meeting" (seed: u32) { expect_nothing_lost(likely_moves(seed, 150)) }
+test "the same holds of a long meeting" (seed: u32) {
+  for mix in Mix.all { expect_nothing_lost(likely_moves(seed, 150, mix)) }
+}
 
 test "long meetings carry out every kind of move" {
   var carried_out = Map<Text, Int>()
   for seed in 0..10 {
-    var meeting = small_meeting()
-    for move in likely_moves(seed, 150) {
+    var book = Book(), meeting = small_meeting()
+    for move in likely_moves(seed, 150, :no_refunds) {
       before = copy meeting
-      play(edit meeting, move) catch _ { continue }
+      play(edit book, edit meeting, move) catch _ { continue }
       if meeting != before { carried_out.get_or_insert(move.name, 0) += 1 }
     }
   }
 
+  // The twentieth kind is a refund, which book.tests counts.
   expect carried_out.size == 19 and carried_out.all((_, times) => times >= 5)
 }
 
 test "long meetings have corrections that are refused for each reason" {
   var refusals = Set<Refusal>()
   for seed in 0..40 {
-    var meeting = small_meeting()
-    for move in likely_moves(seed, 150) {
-      play(edit meeting, move) catch refusal {
+    var book = Book(), meeting = small_meeting()
+    for move in likely_moves(seed, 150, :no_refunds) {
+      play(edit book, edit meeting, move) catch refusal {
         if move is :correct(..) { _ = refusals.add(refusal) }
       }
     }
@@ -266,9 +272,9 @@ fn is_read_after(meeting: Meeting, honest: Str, forged: Str) -> Bool {
 test "no saved meeting is read once its record or a split's supporters disagree with its money" (
   seed: u32,
 ) {
-  var meeting = small_meeting()
-  for move in likely_moves(seed, 50) {
-    play(edit meeting, move) catch _ { continue }
+  var book = Book(), meeting = small_meeting()
+  for move in likely_moves(seed, 50, :no_refunds) {
+    play(edit book, edit meeting, move) catch _ { continue }
   }
 
   record = as_saved(meeting.events)

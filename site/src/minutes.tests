@@ -4,7 +4,7 @@ import ./fixtures {
   small_meeting, support, wish,
 }
 import ./money { read_dollars }
-import ./moves { likely_turns, take_turn }
+import ./moves { likely_moves, play }
 import ./request { Position, Version, Wish }
 
 test "the minutes give every kind of decision, and then how things stand" {
@@ -236,12 +236,12 @@ fn expect_minutes_list_objections(meeting: Meeting) {
 
 test "the minutes of any meeting add up, and list every objection and leaver" (seed: u32) {
   var book = Book(), meeting = small_meeting(), leavers = List<Text>()
-  for at, turn in likely_turns(seed, 100) {
+  for at, move in likely_moves(seed, 120, :with_refunds) {
     names = copy meeting.ledger.roster.members
-    take_turn(edit book, edit meeting, turn) catch _ { continue }
-    if turn is :today(:remove_member(member)) { leavers.push(names[member]) }
-    if turn is :today(:begin_next(_)) { leavers.clear() }
-    if at % 10 == 0 or turn is :earlier(..) {
+    play(edit book, edit meeting, move) catch _ { continue }
+    if move is :remove_member(member) { leavers.push(names[member]) }
+    if move is :begin_next(_) { leavers.clear() }
+    if at % 10 == 0 or move is :withdraw_earlier(..) {
       decided = lines_under(write_minutes(meeting, _ => "").as_text(), "What was decided")
       expect decided.filter_map(line => line.cut_text(". Removed: ").1.map(name => Text(name)))
         == leavers

@@ -6,8 +6,7 @@ import ./fixtures { small_meeting }
 import ./meeting { Meeting }
 import ./money { Price }
 import ./moves {
-  Move, Turn, earlier_purchase, id_at, likely_turns, position, purchase_at, surplus, take_turn,
-  version,
+  Move, earlier_purchase, id_at, likely_moves, play, position, purchase_at, surplus, version,
 }
 import ./request { Position, Request, RequestId, Stage, Stance, Version, Wish }
 import ./split { MemberId }
@@ -190,8 +189,8 @@ fn Model.begin_next(edit self, fresh: Int) {
   }
 }
 
-// `real` only says which request a move names.
-fn Model.play(edit self, move: Move, real: Meeting) {
+// `book` and `real` only say which request or purchase a move names.
+fn Model.play(edit self, move: Move, book: Book, real: Meeting) {
   share = @share()
   match move {
     :propose(terms) => {
@@ -236,6 +235,7 @@ fn Model.play(edit self, move: Move, real: Meeting) {
     :fund(at) => @fund(id_at(real, at))
     :correct(at, steps) => @correct(purchase_at(real, at), version(steps).cost)
     :withdraw(at) => @withdraw(purchase_at(real, at))
+    :withdraw_earlier(place, at) => @withdraw_earlier(place, earlier_purchase(book, place, at).1)
     :put_off(at) => {
       edit item = @items[@place(id_at(real, at))]
       insist(item.stage == :queued)
@@ -314,7 +314,7 @@ fn as_model(meeting: Meeting, model: Model) -> Model {
   }
 }
 
-fn expect_agreement(turns: [Turn]) {
+fn expect_agreement(moves: [Move]) {
   var book = Book(), meeting = small_meeting()
   var model = as_model(meeting, Model {
     surplus: 0,
@@ -325,19 +325,13 @@ fn expect_agreement(turns: [Turn]) {
     last_member: 2,
   })
 
-  for turn in turns {
+  for move in moves {
     var changed = copy model, is_allowed = true, is_accepted = true
-    match turn {
-      :today(move) => changed.play(move, meeting)
-      :earlier(place, at) => changed.withdraw_earlier(place, earlier_purchase(book, place, at).1)
-    } catch _ {
-      is_allowed = false
-    }
-
+    changed.play(move, book, meeting) catch _ { is_allowed = false }
     if is_allowed { model = changed }
-    take_turn(edit book, edit meeting, turn) catch _ { is_accepted = false }
+    play(edit book, edit meeting, move) catch _ { is_accepted = false }
 
-    expect (turn, is_accepted) == (turn, is_allowed)
+    expect (move, is_accepted) == (move, is_allowed)
     expect book.leads_to(meeting.ledger)
     expect as_model(meeting, model) == model
     expect meeting.on_the_floor()?.id == model.items.first_where(item => item.stage == :queued)?.id
@@ -345,9 +339,9 @@ fn expect_agreement(turns: [Turn]) {
 }
 
 test "a meeting agrees with a plain model, in what it refuses too" (moves: List<Move>) {
-  expect_agreement(moves.map(move => Turn.today(move)))
+  expect_agreement(moves)
 }
 
 test "a long meeting agrees with the model" (seed: u32) {
-  expect_agreement(likely_turns(seed, 150))
+  expect_agreement(likely_moves(seed, 180, :with_refunds))
 }

@@ -16,6 +16,7 @@ pub type Reason = unsaid | smoke | noise
 // An amount in steps of 67 cents, which seldom divides evenly.
 pub data Terms { full: u8, fallback: u8? }
 
+// `withdraw_earlier` names a purchase by its meeting's place in the book, and its own place there.
 pub type Move =
   | propose(Terms)
   | revise(Place, Terms, u8?)
@@ -27,6 +28,7 @@ pub type Move =
   | fund(Place)
   | correct(Place, u8)
   | withdraw(Place)
+  | withdraw_earlier(Place, Place)
   | put_off(Place)
   | drop(Place)
   | take_up(Place)
@@ -70,7 +72,12 @@ pub fn purchase_at(meeting: Meeting, at: Place) -> RequestId {
   meeting.ledger.purchases.get(at)?.request.id else id_at(meeting, 0)
 }
 
-pub fn play(edit meeting: Meeting, move: Move) {
+// A place past the last names a purchase that never was.
+pub fn earlier_purchase(book: Book, meeting: Place, at: Place) -> PurchaseId {
+  (meeting, book.meetings.get(meeting)?.accounts.ledger.purchases.get(at)?.request.id else 0)
+}
+
+pub fn play(edit book: Book, edit meeting: Meeting, move: Move) {
   match move {
     :propose(terms) => meeting.propose(terms.wish())
     :revise(at, terms, steps) =>
@@ -83,6 +90,7 @@ pub fn play(edit meeting: Meeting, move: Move) {
     :fund(at) => meeting.fund(id_at(meeting, at))
     :correct(at, steps) => meeting.correct(purchase_at(meeting, at), version(steps).cost)
     :withdraw(at) => meeting.withdraw(purchase_at(meeting, at))
+    :withdraw_earlier(place, at) => book.withdraw(edit meeting, earlier_purchase(book, place, at))
     :put_off(at) => meeting.put_off(id_at(meeting, at))
     :drop(at) => meeting.drop(id_at(meeting, at))
     :take_up(at) => meeting.bring_to_floor(id_at(meeting, at))
@@ -93,50 +101,23 @@ pub fn play(edit meeting: Meeting, move: Move) {
     :rename_member(member, name) => meeting.rename_member(member, name.name)
     :remove_member(member) => meeting.remove_member(member)
     :set_surplus(steps) => meeting.set_details("Elm Farm", january(8), surplus(steps))
-    :begin_next(steps) => meeting.begin_next(january(29), surplus(steps))
+    :begin_next(steps) => close(edit book, edit meeting, january(29), surplus(steps))
   }
 }
+
+// Whether likely moves withdraw earlier meetings' purchases. If they do, they also begin more
+// meetings, so that there are some to withdraw.
+pub type Mix = no_refunds | with_refunds
 
 // Moves in about the mix of a real meeting. If every kind were as likely as the others, requests
 // would be dropped or objected to before many could be funded.
-pub fn likely_moves(seed: Int, count: Size) -> List<Move> {
+pub fn likely_moves(seed: Int, count: Size, mix: Mix) -> List<Move> {
   var rng = random.new(seed), moves = List<Move>()
-  while moves.size < count { moves.append(likely_run(edit rng)) }
+  while moves.size < count { moves.append(likely_run(edit rng, mix)) }
   moves
 }
 
-// With a book, an earlier purchase can be withdrawn too. It's named by its meeting and its place.
-pub type Turn = today(Move) | earlier(Place, Place)
-
-// A place past the last names a purchase that never was.
-pub fn earlier_purchase(book: Book, meeting: Place, at: Place) -> PurchaseId {
-  (meeting, book.meetings.get(meeting)?.accounts.ledger.purchases.get(at)?.request.id else 0)
-}
-
-pub fn take_turn(edit book: Book, edit meeting: Meeting, turn: Turn) {
-  match turn {
-    :today(:begin_next(steps)) => close(edit book, edit meeting, january(29), surplus(steps))
-    :today(move) => play(edit meeting, move)
-    :earlier(place, at) => book.withdraw(edit meeting, earlier_purchase(book, place, at))
-  }
-}
-
-// The likely moves, with more meetings and some earlier purchases withdrawn among them.
-pub fn likely_turns(seed: Int, count: Size) -> List<Turn> {
-  var rng = random.new(seed), turns = List<Turn>()
-  for move in likely_moves(seed, count) {
-    turns.push(:today(move))
-    match rng.below(50) {
-      0 => turns.push(:today(:begin_next(u8(rng.below(256)))))
-      1..=8 => turns.push(:earlier(Place(rng.below(5)), Place(rng.below(2))))
-      else => {}
-    }
-  }
-
-  turns
-}
-
-fn likely_run(edit rng: Rng) -> List<Move> {
+fn likely_run(edit rng: Rng, mix: Mix) -> List<Move> {
   at = Place(min(rng.below(5), rng.below(5)))
   member = Seat(min(rng.below(5), rng.below(5)))
   steps = u8(rng.below(256))
@@ -144,7 +125,7 @@ fn likely_run(edit rng: Rng) -> List<Move> {
   (name, reason) = (Name.all[rng.below(4)], Reason.all[rng.below(3)])
   objection = Move.mark(at, member, (:objects, reason))
   resolution = Move.resolve(at, member, rng.chance(0.5))
-  match rng.below(55) {
+  match rng.below(if mix == :with_refunds { 68 } else { 55 }) {
     0..=7 => [:propose(Terms { full: steps, fallback: lower })]
     8 => [:revise(at, Terms { full: steps, fallback: lower }, lower)]
     9 => [:revise(at, Terms { full: steps, fallback: lower }, lower.map(it => it / 2))]
@@ -172,6 +153,9 @@ fn likely_run(edit rng: Rng) -> List<Move> {
     // What a slip gave back may be spent, or a payer removed, before it's put right.
     52 => [:correct(at, 0), :everyone(0), :fund(0), :correct(at, steps)]
     53 => [:correct(at, 0), :remove_member(member), :correct(at, steps / 2)]
-    else => [:begin_next(steps)]
+    54 => [:begin_next(steps)]
+    // The rest are only drawn with refunds.
+    55 => [:begin_next(steps)]
+    else => [:withdraw_earlier(Place(rng.below(5)), Place(rng.below(2)))]
   }
 }

@@ -166,9 +166,9 @@ test "only the untouched example is replaced without a warning" {
   set_time_limit(120s)
   (tab, untouched) = (open_tab("/"), example_meeting(january(8)))
   var tried = Set<Text>()
-  for move in likely_moves(1, 400) {
-    var meeting = copy untouched
-    play(edit meeting, move) catch _ { continue }
+  for move in likely_moves(1, 400, :no_refunds) {
+    var book = Book(), meeting = copy untouched
+    play(edit book, edit meeting, move) catch _ { continue }
     if not tried.add(if meeting == untouched { "nothing" } else { move.name }) { continue }
 
     tab.store(:unsent, "common-surplus", json.encode(Saved { meeting, is_example: true }))

@@ -2,7 +2,7 @@ import ./fixtures {
   ash, bo, close, cy, february, february_meeting, first_canoe, in_february, january, kiln,
   small_meeting, support,
 }
-import ./moves { likely_turns, take_turn }
+import ./moves { likely_moves, play }
 
 // Each meeting's figures: what was brought, each line's amount, and what was left.
 fn figures(member: MemberId, book: Book, meeting: Meeting) -> List<List<Int>> {
@@ -58,10 +58,10 @@ test "with no book, a statement begins from the member's savings" {
 test "everyone's statement has each of their meetings, and adds up to what they have" (seed: u32) {
   var book = Book(), meeting = small_meeting()
   var meetings_of = Map.of([ash, bo, cy], member => (member, 1))
-  for turn in likely_turns(seed, 150) {
-    take_turn(edit book, edit meeting, turn) catch _ { continue }
+  for move in likely_moves(seed, 180, :with_refunds) {
+    play(edit book, edit meeting, move) catch _ { continue }
     for member, _ in meeting.ledger.roster.members {
-      meetings_of.get_or_insert(member, 1) += if turn is :today(:begin_next(_)) { 1 } else { 0 }
+      meetings_of.get_or_insert(member, 1) += if move is :begin_next(_) { 1 } else { 0 }
     }
   }
 

@@ -1,6 +1,7 @@
 // Plays random meetings through the page's controls, beside the rules, and reads the page back. The
 // proofs can't see whether a button acts on the right request and member, or what a figure shows.
 import test_tabs { BrowserTab, css, wait }
+import ./book { Book }
 import ./fixtures { small_meeting }
 import ./meeting { Meeting }
 import ./money { dollars, exact_dollars }
@@ -199,10 +200,10 @@ test "each control makes just its own change, and the page shows the result" {
   var meeting = start
 
   rare_moves: List<Move> = [:reorder(1, 4), :everyone(0), :clear(0)]
-  for drawn in rare_moves + likely_moves(1, 130) {
+  for drawn in rare_moves + likely_moves(1, 130, :no_refunds) {
     move = aim(drawn, meeting) else continue
-    var after = copy meeting
-    play(edit after, move) catch _ { continue }
+    var book = Book(), after = copy meeting  // The page isn't given the book.
+    play(edit book, edit after, move) catch _ { continue }
     if after == meeting or not has_distinct_titles(after) { continue }
 
     if click_through(tab, meeting, move) {
