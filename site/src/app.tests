@@ -2,11 +2,37 @@ import test_tabs { css, open_tab }
 import ./book { Book }
 import ./fixtures { close, first_canoe, in_february, january, object, wish }
 import ./meeting { Meeting }
-import ./pages { click_each, go_to, open_book, open_meeting, verdict }
+import ./pages { click_each, go_to, on_the_floor, open_book, open_meeting, seats, verdict }
 import ./request { Version, Wish }
 import ./screens { Screen }
 
 with test_tabs
+
+test "on a first visit, the canoes can be funded, and then the sauna's cheaper version" {
+  tab = open_tab("/")
+  click_each(tab, ["Fund for $1,100", "The rest support"])
+  expect on_the_floor(tab) == ["Wood-fired sauna", "$3,200"] and verdict(tab)[0] == "$1,270 short"
+
+  tab.click("Switch to “Sauna stove, and we build the rest” for $780")
+  expect seats(tab) == [
+    "Ash $140 left pays $96.25",
+    "Birdie $10 left pays $10",
+    "Cal $140 left pays $96.25",
+    "Delia $390 left pays $96.25",
+    "Ezra $390 left pays $96.25",
+    "Fern $0 left pays $0",
+    "Gus $390 left pays $96.25",
+    "Hana $100 left pays $96.25",
+    "Imani $140 left pays $96.25",
+    "Juniper $230 left pays $96.25",
+  ]
+
+  tab.click("Fund for $780")
+  expect tab.texts(css(".surplus p"))[0] == "$1,150 unspent of $4,800"
+  go_to(tab, "Minutes")
+  expect tab.texts(css(".numbered li:last-child .headline"))
+    == ["Funded: Sauna stove, and we build the rest, $780"]
+}
 
 test "every screen fits a phone, even with long names and large amounts" {
   set_time_limit(120s)

@@ -1,8 +1,9 @@
 import test_tabs { BrowserTab, TabStorageArea, css, open_tab }
 import ./fixtures { close, february, february_meeting, in_february, large_book, small_meeting }
 import ./pages {
-  begin_next, click_each, file_for, kept, kept_book, on_the_floor, open_book, open_copy,
-  open_meeting, problem, save_copy, seats,
+  amounts_left, begin_next, click_each, file_for, kept, kept_book, on_the_floor,
+  open_after_round_meeting, open_book, open_copy, open_meeting, problem, save_copy, seats,
+  shelved_keys, withdraw_january_canoe,
 }
 
 with test_tabs
@@ -160,6 +161,18 @@ test "if the book can't be read, a file has today's meeting alone, and the page 
   saved = save_copy(tab)
   expect tab.is_visible("The book can't be read, so the file has only today's meeting.")
   expect json.decode<Backup>(saved).meeting.value == meeting
+}
+
+test "a meeting that has a refund isn't saved without its book" {
+  tab = open_after_round_meeting(["Ash", "Bo"])
+  withdraw_january_canoe(tab)
+  tab.store_file(file_for(shelved_keys(tab)[0]), none)
+  tab.reload()
+  click_each(tab, ["Menu", "Save or open a file", "Save this meeting"])
+  expect tab.is_visible("This meeting can't be saved without its book.")
+  expect tab.downloads().is_empty()
+  tab.click("Close")
+  expect amounts_left(tab) == ["$110.00", "$110.00", "$110.00"]
 }
 
 test "sixty large meetings fit, and a tap saves none of them again" {

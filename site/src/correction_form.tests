@@ -1,8 +1,8 @@
 import test_tabs { BrowserTab, css, open_tab, wait }
 import ./fixtures { barn_meeting, canoe, canoe_meeting, kiln, wish }
 import ./pages {
-  begin_next, click_each, correct, go_to, is_in_view, keep, kept, listed_under, open_copy,
-  open_funded, problem, save_copy, seats,
+  begin_next, correct, go_to, is_in_view, keep, kept, listed_under, open_copy, open_funded, problem,
+  save_copy, seats, withdraw_january_canoe,
 }
 
 with test_tabs
@@ -111,7 +111,7 @@ test "at the next meeting, it has the corrected figures, and can't be corrected"
   expect tab.texts(css(".earlier tbody tr"))
     == ["Canoe Jan 8, 2027 $140.00 Ash $70 and Bo $70 Withdraw"]
   expect not tab.screen().contains("Correct the price")
-  click_each(tab, ["Withdraw Canoe, of Jan 8, 2027", "Withdraw it"])
+  withdraw_january_canoe(tab)
   go_to(tab, "Meeting")
   expect seats(tab) == ["Ash $200.01 left", "Bo $200.01 left", "Cy $200.01 left"]
 }

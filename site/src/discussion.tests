@@ -1,6 +1,8 @@
 import test_tabs { BrowserTab, css }
 import ./fixtures { ash, bo, canoe, cy, kiln, object, round_meeting, sauna, small_meeting, support }
-import ./pages { add_member, click_each, go_to, listed_under, open_meeting, remove_member }
+import ./pages {
+  add_member, click_each, go_to, listed_under, open_meeting, raise_objection, remove_member,
+}
 import ./request { Position }
 
 with test_tabs
@@ -94,6 +96,17 @@ test "a removed member's reason is no longer a concern, though the funding's ent
   tab.click("Redo")
   add_member(tab, "Cy")
   expect_concerns(tab, [])
+}
+
+test "a leaver's lifted objection is still under Resolved, and isn't counted" {
+  tab = open_meeting(round_meeting())
+  raise_objection(tab, "Cy", "No rack")
+  click_each(tab, ["Cy stands aside", "Lift the objection"])
+  remove_member(tab, "Cy")
+  go_to(tab, "Concerns")
+  expect tab.texts(css("[role=tab]")).has("Concerns")
+  expect under(tab, "Resolved")
+    == ["Canoe", "Cy lifted their objection, and stood aside. The concern: No rack."]
 }
 
 test "with no concerns, the screen says so" {

@@ -2,7 +2,10 @@ import test_tabs { BrowserTab, css, wait }
 import ./fixtures {
   ash, barn_meeting, bo, canoe, cy, february_meeting, kiln, sauna, small_meeting, support,
 }
-import ./pages { click_each, go_to, is_in_view, listed_under, open_funded, open_meeting, seats }
+import ./pages {
+  click_each, go_to, is_in_view, listed_under, open_after_round_meeting, open_funded, open_meeting,
+  seats, withdraw_january_canoe,
+}
 
 with test_tabs
 
@@ -79,6 +82,25 @@ test "a payment of more than a share fits in its bar" {
     "1 purchase, for $400 in all. A full bar is $200.01, the most that anyone started with."
   )
   expect tab.attribute(css(".receipt li:last-child .bar div"), "style") == "width: 74.9%;"
+}
+
+test "with a book, the screen is about this meeting, counts refunds in its scale, and leads on" {
+  tab = open_after_round_meeting(["Ash", "Bo"])
+  go_to(tab, "Funded")
+  expect tab.is_visible("Nothing has been funded in this meeting, so every share is whole.")
+
+  withdraw_january_canoe(tab)
+  go_to(tab, "Meeting")
+  tab.click("Add a request")
+  tab.type("What's wanted", "Kiln")
+  tab.type("Cost", "90")
+  click_each(tab, ["Add to the queue", "The rest support", "Fund for $90"])
+  go_to(tab, "Funded")
+  expect tab.is_visible(
+    "1 purchase, for $90 in all. A full bar is $110, the most that anyone has had to spend."
+  )
+  tab.click("Go to earlier meetings' purchases")
+  expect tab.is_focused(css(`[aria-label="From earlier meetings"]`))
 }
 
 test "the question names six payers, and counts seven" {

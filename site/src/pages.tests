@@ -6,6 +6,7 @@ import ./fixtures { round_meeting }
 import ./meeting { Meeting }
 import ./past { PastMeeting }
 import ./session { Saved }
+import ./shelf { ShelfKey }
 
 pub fn open_meeting(meeting: Meeting) -> BrowserTab {
   tab = open_tab("/")
@@ -41,6 +42,11 @@ pub fn open_funded(meeting: Meeting, book: Book = Book()) -> BrowserTab {
   tab = open_book(book, meeting)
   go_to(tab, "Funded")
   tab
+}
+
+// The keys that the browser's book lists.
+pub fn shelved_keys(tab: BrowserTab) -> List<ShelfKey> {
+  json.try_decode<Saved>(tab.stored(:unsent, "common-surplus") else "")?.shelved else []
 }
 
 pub fn kept_book(tab: BrowserTab) -> Book? {
@@ -131,6 +137,16 @@ pub fn correct(tab: BrowserTab, title: Str, price: Str) {
   tab.click("Correct the price of {title}")
   tab.type("Price on the receipt", price)
   tab.click("Save")
+}
+
+pub fn withdraw_january_canoe(tab: BrowserTab) {
+  go_to(tab, "Funded")
+  click_each(tab, ["Withdraw Canoe, of Jan 8, 2027", "Withdraw it"])
+}
+
+pub fn amounts_left(tab: BrowserTab) -> List<Text> {
+  go_to(tab, "Shares")
+  tab.texts(css("tbody strong"))
 }
 
 pub fn listed_under(tab: BrowserTab, heading: Str) -> List<Text> {

@@ -1,5 +1,5 @@
 import test_tabs { css, open_tab }
-import ./fixtures { small_meeting }
+import ./fixtures { round_meeting, small_meeting }
 import ./pages {
   click_each, go_to, keep, kept, on_the_floor, open_meeting, problem, raise_objection, seats,
 }
@@ -20,6 +20,15 @@ test "a decision can be undone and redone, and leaves no trace in the minutes" {
   click_each(tab, ["Undo", "Undo"])
   tab.reload()
   expect seats(tab) == ["Ash $100 left supports", "Bo $100 left", "Cy $100 left"]
+}
+
+test "only the last 200 changes can be undone" {
+  set_time_limit(120s)
+  tab = open_meeting(round_meeting())
+  for _ in 0..201 { tab.click("Ash supports") }
+  for _ in 0..200 { tab.click("Undo") }
+  expect tab.is_disabled("Undo")
+  expect seats(tab) == ["Ash $100 left pays $60", "Bo $100 left", "Cy $100 left"]
 }
 
 test "a change that's refused, or that changes nothing, isn't a step to undo" {

@@ -3,8 +3,8 @@ import ./fixtures {
   ash, bo, canoe, cy, february_meeting, kiln, round_meeting, small_meeting, support, wish,
 }
 import ./pages {
-  add_member, begin_next, click_each, go_to, keep, kept, open_meeting, problem, remove_member,
-  rename_member,
+  add_member, begin_next, click_each, go_to, keep, kept, open_after_round_meeting, open_meeting,
+  problem, remove_member, rename_member, withdraw_january_canoe,
 }
 import ./request { Wish }
 
@@ -154,6 +154,25 @@ test "a tablet shows each row's menu, and a laptop the whole of the largest amou
   expect not tab.overflows_horizontally(css("tbody td:nth-child(6)"))
 }
 
+fn optional_columns(tab: BrowserTab) -> List<Text> {
+  tab.texts(css("th")).filter(heading => heading is "Helped to buy" | "Refunds")
+}
+
+test "on a tablet, the refunds take the place of what was bought, for as long as there are any" {
+  set_time_limit(120s)
+  tab = open_after_round_meeting(["Ash", "Bo"])
+  withdraw_january_canoe(tab)
+  go_to(tab, "Shares")
+  both: List<Text> = ["Helped to buy", "Refunds"]
+  for (width, expected) in [(1280, both), (800, ["Refunds"]), (1280, both), (800, ["Refunds"])] {
+    tab.resize(width, 1024)
+    expect optional_columns(tab) == expected
+  }
+
+  tab.click("Undo")
+  expect optional_columns(tab) == ["Helped to buy"]
+}
+
 fn asked_for(tab: BrowserTab) -> List<Text> {
   tab.texts(css(".numbered p, .receipt small")).filter(line => line.starts_with("Asked for by"))
 }
@@ -213,8 +232,19 @@ test "an earlier purchase comes back under the name that its member has now" {
   begin_next(tab, "2027-02-05", "30")
   rename_member(tab, "Ash", "Rowan")
   add_member(tab, "Ash")
-  go_to(tab, "Funded")
-  click_each(tab, ["Withdraw Canoe, of Jan 8, 2027", "Withdraw it"])
+  withdraw_january_canoe(tab)
   expect kept(tab)?.requests.map(request => request.wish.proposer)
     == ["Rowan", "Ash's crew", "Rowan"]
+}
+
+test "a request that has a leaver's name follows whoever has that name now" {
+  tab = open_meeting(round_meeting(proposer: "Cy"))
+  remove_member(tab, "Cy")
+  go_to(tab, "Meeting")
+  expect floor_is_from(tab, "Cy")
+
+  add_member(tab, "Cy")
+  rename_member(tab, "Cy", "Wren")
+  go_to(tab, "Meeting")
+  expect floor_is_from(tab, "Wren")
 }

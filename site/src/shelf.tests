@@ -1,15 +1,13 @@
 // Keeping the book in the browser.
-import json
 import random
-import test_tabs { BrowserTab, css, open_tab }
+import test_tabs { BrowserTab, open_tab }
 import time { Date }
 import ./fixtures { canoe_meeting, february, february_meeting, in_february, january }
 import ./meeting { Meeting }
 import ./pages {
-  begin_next, click_each, file_for, go_to, keep, kept, kept_book, open_after_round_meeting,
-  open_book, open_meeting, problem, start_from_scratch,
+  amounts_left, begin_next, click_each, file_for, keep, kept, kept_book, open_after_round_meeting,
+  open_book, open_meeting, problem, shelved_keys, start_from_scratch, withdraw_january_canoe,
 }
-import ./session { Saved }
 
 with test_tabs
 
@@ -86,11 +84,6 @@ test "closed meetings are left alone if the list of them couldn't be read, or an
   expect dates_in_book(tab)?.size == 1 and tab.stored_file(file_for("past-0")) is not none
 }
 
-// The keys that the browser's book lists.
-fn listed(tab: BrowserTab) -> List<ShelfKey> {
-  json.try_decode<Saved>(tab.stored(:unsent, "common-surplus") else "")?.shelved else []
-}
-
 fn copy_storage(from: BrowserTab, to: BrowserTab, keys: [ShelfKey]) {
   to.store(:unsent, "common-surplus", from.stored(:unsent, "common-surplus"), is_heard: false)
   for name in keys.map(file_for) {
@@ -110,7 +103,7 @@ fn while_asleep(tab: BrowserTab, keys: [ShelfKey], steps: fn(BrowserTab)) {
   copy_storage(tab, other, keys)
   other.reload()
   steps(other)
-  copy_storage(other, tab, keys + listed(other))
+  copy_storage(other, tab, keys + shelved_keys(other))
   other.close()
 }
 
@@ -126,14 +119,9 @@ fn begin_next_and_undo(tab: BrowserTab) {
   tab.click("Undo")
 }
 
-fn amounts_left(tab: BrowserTab) -> List<Text> {
-  go_to(tab, "Shares")
-  tab.texts(css("tbody strong"))
-}
-
 test "a tab that slept through a change that was taken back can't undo its start from scratch" {
   tab = open_after_round_meeting(everyone)
-  keys = listed(tab)
+  keys = shelved_keys(tab)
   start_from_scratch(tab, "Mo", "10")
   while_asleep(tab, keys, begin_next_and_undo)
   wake(tab)
@@ -145,15 +133,14 @@ test "a tab that slept through a change that was taken back can't undo its start
 test "a tab that slept through a change that was taken back can't redo, and keeps its book" {
   tab = open_after_round_meeting(everyone)
   begin_next(tab, "2027-03-05", "60")
-  keys = listed(tab)
+  keys = shelved_keys(tab)
   tab.click("Undo")
   while_asleep(tab, keys, begin_next_and_undo)
   wake(tab)
   expect tab.is_disabled("Redo")
   tab.reload()
   expect amounts_left(tab) == ["$90.00", "$90.00", "$90.00"] and dates_in_book(tab) == [january(8)]
-  go_to(tab, "Funded")
-  click_each(tab, ["Withdraw Canoe, of Jan 8, 2027", "Withdraw it"])
+  withdraw_january_canoe(tab)
   expect amounts_left(tab) == ["$110.00", "$110.00", "$110.00"]
 }
 
@@ -161,7 +148,7 @@ test "a tab that slept through a change that was taken back can't redo, and keep
 // out about the other's change at the second of those.
 test "a meeting isn't closed across another tab's change, which could have discarded it" {
   tab = open_after_round_meeting(everyone)
-  while_asleep(tab, listed(tab), begin_next_and_undo)
+  while_asleep(tab, shelved_keys(tab), begin_next_and_undo)
   begin_next(tab, "2027-03-05", "60")
   expect problem(tab) == ["That has changed since it was shown, so nothing was done."]
   tab.click("Begin")
@@ -194,7 +181,7 @@ test "Undo and Redo bring back just what was there, book and all, until another 
   tab = open_after_round_meeting(everyone)
   tab.reload()
   for turn in 0..30 {
-    for shelf_key in listed(tab) { keys.add(shelf_key) }
+    for shelf_key in shelved_keys(tab) { keys.add(shelf_key) }
     if rng.chance(0.25) {
       (change, is_taken_back) = ([Step.next, :scratch][rng.below(2)], rng.chance(0.7))
       while_asleep(tab, keys.keys(), other => {

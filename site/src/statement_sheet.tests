@@ -1,6 +1,9 @@
 import test_tabs { BrowserTab, css }
 import ./fixtures { bo, close, february, february_meeting, first_canoe, in_february }
-import ./pages { add_member, click_each, go_to, open_book, open_meeting }
+import ./pages {
+  add_member, amounts_left, begin_next, click_each, go_to, open_after_round_meeting, open_book,
+  open_meeting, remove_member, withdraw_january_canoe,
+}
 
 with test_tabs
 
@@ -69,6 +72,28 @@ test "a former member's statement is told from their namesake's, and ends at not
   ]
   tab.type("Statement for", "Bo")
   expect tab.is_visible("Bo has $133.34 left.") and sheet(tab)[1] == "Brought $0.00"
+}
+
+test "a refund at a meeting after someone left is in the statement that they download" {
+  tab = open_after_round_meeting(["Ash", "Bo"])
+  remove_member(tab, "Bo")
+  begin_next(tab, "2027-03-05", "0")
+  withdraw_january_canoe(tab)
+  expect amounts_left(tab) == ["$150.00", "$150.00"]
+
+  tab.click("Statements")
+  tab.type("Statement for", "Bo (removed Feb 5, 2027)")
+  tab.click("Download")
+  [file] = tab.downloads() else panic("one file is downloaded")
+  expect file.name == "statement-Bo-2027-03-05.txt"
+  expect file.text().split_text("\n\n").list().last() == """
+    March 5, 2027 (this meeting): no longer a member
+    - Brought: $0.00
+    - Refund for Canoe: +$30.00
+    - Refund for Canoe, back to the commune: −$30.00
+    - Left: $0.00
+
+    """
 }
 
 test "with an empty book, a statement begins from savings, and Undo can take its member away" {
