@@ -30,7 +30,7 @@ pub action save_file() {
 
   await until not shelf.is_loading
   (book, meeting) = (session.book else Book(), session.meeting)
-  if not book.leads_to(meeting.ledger) {
+  if not book.is_followed_by(meeting.ledger) {
     return toasts.show("This meeting can't be saved without its book.", kind: :error)
   }
 
@@ -47,7 +47,7 @@ fn open_file(file: File, shown: Snapshot) -> Text? {
   text = await Files.read_text(file) else return damaged
   backup = json.try_decode<Backup>(text) else return damaged
   meeting = backup.meeting.value
-  if not backup.book.leads_to(meeting.ledger) { return damaged }
+  if not backup.book.is_followed_by(meeting.ledger) { return damaged }
   await session.replace(shown, backup.book, meeting)
 }
 

@@ -1,7 +1,8 @@
 // A proof that the books balance: every cent that came into a meeting is left to a member, is
 // waiting for the next meeting, or was spent on a purchase.
 import ./ledger {
-  Ledger, balance, cost_of, funds, paid_by_leavers, refunded, remaining, saved, spent,
+  Ledger, spec_left, spec_paid_by, spec_paid_by_leavers, spec_refunds_of, spec_savings_of,
+  spec_total, spec_total_refunded, spec_unspent,
 }
 import ./purchase { Purchase }
 import ./split { MemberId, total_of }
@@ -9,8 +10,8 @@ import ./split { MemberId, total_of }
 pub proof fn books_balance(ledger: Ledger) {
   spec members = ledger.roster.members.keys()
   spec cost = ledger.purchases.sum(purchase => purchase.request.cost())
-  claim members.sum(member => spent(ledger.purchases, member)) == cost
-  claim funds(ledger) == remaining(ledger) + cost
+  claim members.sum(member => spec_paid_by(ledger.purchases, member)) == cost
+  claim spec_total(ledger) == spec_unspent(ledger) + cost
 
   prove every purchase in ledger.purchases {
     members.sum(member => purchase.paid_by(member)) == purchase.request.cost()
@@ -23,7 +24,7 @@ pub proof fn books_balance(ledger: Ledger) {
     members,
     ledger.purchases,
     (member, purchase) => purchase.paid_by(member),
-    member => spent(ledger.purchases, member),
+    member => spec_paid_by(ledger.purchases, member),
     purchase => purchase.request.cost(),
   )
 
@@ -32,14 +33,15 @@ pub proof fn books_balance(ledger: Ledger) {
     members,
     ledger.savings.entry_list(),
     (member, entry) => if entry.key == member { entry.value } else { 0 },
-    member => saved(ledger.savings, member),
+    member => spec_savings_of(ledger.savings, member),
     entry => if ledger.roster.members.has(entry.key) { entry.value } else { 0 },
   )
 
   // So is each refund.
   prove every refund in ledger.refunds {
     members.sum(member => refund.purchase.paid_by(member))
-      == refund.purchase.request.cost() - paid_by_leavers(refund.purchase, ledger.roster.members)
+      == refund.purchase.request.cost()
+        - spec_paid_by_leavers(refund.purchase, ledger.roster.members)
   } by {
     members_and_leavers_paid_it(refund.purchase, ledger.roster.members)
   }
@@ -48,22 +50,22 @@ pub proof fn books_balance(ledger: Ledger) {
     members,
     ledger.refunds,
     (member, refund) => refund.purchase.paid_by(member),
-    member => refunded(ledger.refunds, member),
+    member => spec_refunds_of(ledger.refunds, member),
     refund => refund.purchase.request.cost()
-      - paid_by_leavers(refund.purchase, ledger.roster.members),
+      - spec_paid_by_leavers(refund.purchase, ledger.roster.members),
   )
 
-  spec refunds = members.sum(member => refunded(ledger.refunds, member))
-  prove cost_of(ledger.refunds)
+  spec refunds = members.sum(member => spec_refunds_of(ledger.refunds, member))
+  prove spec_total_refunded(ledger.refunds)
     == refunds
-      + ledger.refunds.sum(refund => paid_by_leavers(refund.purchase, ledger.roster.members))
-  spec savings = members.sum(member => saved(ledger.savings, member))
+      + ledger.refunds.sum(refund => spec_paid_by_leavers(refund.purchase, ledger.roster.members))
+  spec savings = members.sum(member => spec_savings_of(ledger.savings, member))
   spec share = (ledger.surplus + ledger.leftover) / members.size
   prove ledger.savings.values().sum() == ledger.savings.entry_list().sum(entry => entry.value)
   prove ledger.savings.values().sum()
     == savings + ledger.savings.entry_list()
       .sum(entry => if ledger.roster.members.has(entry.key) { 0 } else { entry.value })
-  prove members.sum(member => balance(ledger, member))
+  prove members.sum(member => spec_left(ledger, member))
     == savings + refunds + share * members.size - cost
 }
 
@@ -71,8 +73,10 @@ pub proof fn books_balance(ledger: Ledger) {
 // toward requests that they supported.
 pub proof fn savings_are_safe(ledger: Ledger, member: MemberId) {
   spec supported = ledger.purchases.filter(it => it.request.stance_of(member) == :supports)
-  claim balance(ledger, member)
-    >= saved(ledger.savings, member) + refunded(ledger.refunds, member) - spent(supported, member)
+  claim spec_left(ledger, member)
+    >= spec_savings_of(ledger.savings, member)
+      + spec_refunds_of(ledger.refunds, member)
+      - spec_paid_by(supported, member)
 }
 
 proof fn members_pay_it_all(purchase: Purchase, members: Map<MemberId, Text>) {
@@ -89,7 +93,8 @@ proof fn members_pay_it_all(purchase: Purchase, members: Map<MemberId, Text>) {
 }
 
 proof fn members_and_leavers_paid_it(purchase: Purchase, members: Map<MemberId, Text>) {
-  claim members.keys().sum(member => purchase.paid_by(member)) + paid_by_leavers(purchase, members)
+  claim members.keys().sum(member => purchase.paid_by(member))
+      + spec_paid_by_leavers(purchase, members)
     == total_of(purchase.payments)
 
   sum_by_rows_or_columns(

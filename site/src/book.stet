@@ -1,6 +1,8 @@
 // The book of past meetings, and what it means for a meeting to follow from those before it.
 import time { Date }
-import ./ledger { Ledger, balance, carries_on, funds, paid_by_leavers, unowned }
+import ./ledger {
+  Ledger, spec_carries_over_from, spec_left, spec_paid_by_leavers, spec_total, spec_waiting,
+}
 import ./meeting { Meeting }
 import ./money { max_cents }
 import ./past { PastMeeting }
@@ -10,7 +12,9 @@ import ./split { MemberId }
 
 // The meetings are in the order that they closed. Copies of the book share them.
 pub type Book { pub readonly meetings: List<Frozen<PastMeeting>> = [] }
-  claim every at in 0..@meetings.size { follows(@meetings[at].accounts.ledger, @meetings[..at]) }
+  claim every at in 0..@meetings.size {
+    spec_follows_from(@meetings[at].accounts.ledger, @meetings[..at])
+  }
   // A closed meeting, with its minutes, never changes and is never dropped.
   claim every pub method {
     @meetings.size >= old @meetings.size
@@ -34,17 +38,17 @@ pub Book is StandIn {
 pub fn Book.new() -> Book { Book {} }
 
 pub fn Book.add(edit self, closed: Frozen<PastMeeting>) {
-  claim succeeds == follows(closed.accounts.ledger, old @meetings)
+  claim succeeds == spec_follows_from(closed.accounts.ledger, old @meetings)
   claim if succeeds { identical(@meetings, old @meetings + [closed]) }
 
-  if not @leads_to(closed.accounts.ledger) { fail Refusal.does_not_follow }
+  if not @is_followed_by(closed.accounts.ledger) { fail Refusal.does_not_follow }
   @meetings.push(closed)
 }
 
-pub fn Book.leads_to(self, ledger: Ledger) -> Bool {
-  claim result == follows(ledger, @meetings)
+pub fn Book.is_followed_by(self, ledger: Ledger) -> Bool {
+  claim result == spec_follows_from(ledger, @meetings)
 
-  (@meetings.is_empty() or ledger.comes_after(@meetings[@meetings.size - 1].accounts.ledger))
+  (@meetings.is_empty() or ledger.carries_over_from(@meetings[@meetings.size - 1].accounts.ledger))
     and @meetings.all(past => past.accounts.ledger.roster.next_id <= ledger.roster.next_id)
     and ledger.refunds.all(refund => is_owed(refund, @meetings))
 }
@@ -53,12 +57,17 @@ pub fn Book.leads_to(self, ledger: Ledger) -> Bool {
 pub fn Book.withdraw(self, edit meeting: Meeting, id: PurchaseId) {
   spec found = refund_for(id, @meetings)
   claim succeeds
-    == (follows(old meeting.ledger, @meetings)
+    == (spec_follows_from(old meeting.ledger, @meetings)
       and found is some(refund)
       and not is_refunded(id, @meetings)
       and not old meeting.ledger.has_refunded(id)
-      and funds(old meeting.ledger) + refund.purchase.request.cost() <= max_cents)
-  claim if fails { identical(meeting, old meeting) } else { follows(meeting.ledger, @meetings) }
+      and spec_total(old meeting.ledger) + refund.purchase.request.cost() <= max_cents)
+  claim if fails {
+    identical(meeting, old meeting)
+  } else {
+    spec_follows_from(meeting.ledger, @meetings)
+  }
+
   claim if succeeds and found is some(refund) {
     meeting.ledger.has_refunded(id)
       and identical(meeting.events, old meeting.events + [:refunded(refund)])
@@ -68,19 +77,20 @@ pub fn Book.withdraw(self, edit meeting: Meeting, id: PurchaseId) {
   // Each payer gets back exactly what they put in, a leaver's part waits, and that's all of it.
   claim if succeeds and found is some(refund) {
     every member: MemberId {
-      balance(meeting.ledger, member)
-        == balance(old meeting.ledger, member) + refund.purchase.paid_by(member)
+      spec_left(meeting.ledger, member)
+        == spec_left(old meeting.ledger, member) + refund.purchase.paid_by(member)
     }
   }
 
   claim if succeeds and found is some(refund) {
-    unowned(meeting.ledger)
-        == unowned(old meeting.ledger)
-          + paid_by_leavers(refund.purchase, meeting.ledger.roster.members)
-      and funds(meeting.ledger) == funds(old meeting.ledger) + refund.purchase.request.cost()
+    spec_waiting(meeting.ledger)
+        == spec_waiting(old meeting.ledger)
+          + spec_paid_by_leavers(refund.purchase, meeting.ledger.roster.members)
+      and spec_total(meeting.ledger)
+        == spec_total(old meeting.ledger) + refund.purchase.request.cost()
   }
 
-  if not @leads_to(meeting.ledger) { fail Refusal.does_not_follow }
+  if not @is_followed_by(meeting.ledger) { fail Refusal.does_not_follow }
   refund = refund_for(id, @meetings) else fail Refusal.gone
   if is_refunded(id, @meetings) { fail Refusal.already_withdrawn }
   meeting.refund(refund, @proposer_today(refund, meeting))
@@ -133,9 +143,10 @@ fn is_owed(refund: Refund, meetings: [Frozen<PastMeeting>]) -> Bool {
   refund_for(refund.id(), meetings) == refund and not is_refunded(refund.id(), meetings)
 }
 
-// The first meeting's savings are taken on trust, since it may be older than the book.
-pub spec fn follows(ledger: Ledger, earlier: [Frozen<PastMeeting>]) -> Bool {
-  (earlier.is_empty() or carries_on(ledger, earlier[earlier.size - 1].accounts.ledger))
+// The rule that `Book.is_followed_by` is proved to keep. The first meeting's savings are taken on
+// trust, since it may be older than the book.
+pub spec fn spec_follows_from(ledger: Ledger, earlier: [Frozen<PastMeeting>]) -> Bool {
+  (earlier.is_empty() or spec_carries_over_from(ledger, earlier[earlier.size - 1].accounts.ledger))
     and every past in earlier { past.accounts.ledger.roster.next_id <= ledger.roster.next_id }
     and every refund in ledger.refunds { is_owed(refund, earlier) }
 }

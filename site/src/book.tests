@@ -24,7 +24,7 @@ test "a meeting follows from the book however its surplus and members change" {
   meeting.remove_member(bo)
   meeting.add_member("Bo")
   meeting.set_details("Elm Farm", february(5), 5_00)
-  expect book.leads_to(meeting.ledger) and Book().leads_to(meeting.ledger)
+  expect book.is_followed_by(meeting.ledger) and Book().is_followed_by(meeting.ledger)
 }
 
 test "a meeting doesn't follow if what it carried over isn't what the last one left" {
@@ -36,7 +36,7 @@ test "a meeting doesn't follow if what it carried over isn't what the last one l
     (`"leftover":2`, `"leftover":5`),
   ] {
     edited = json.decode<Meeting>(json.encode(meeting).replace(honest, forged))
-    expect not book.leads_to(edited.ledger)
+    expect not book.is_followed_by(edited.ledger)
   }
 
   var longer = copy book
@@ -48,7 +48,7 @@ test "a meeting doesn't follow if a leaver is back as though they'd never left" 
   meeting.remove_member(cy)
   close(edit book, edit meeting, february(5), 0)
   edited = json.encode(meeting).replace(`[1,"Bo"]]`, `[1,"Bo"],[2,"Cy"]]`)
-  expect not book.leads_to(json.decode<Meeting>(edited).ledger)
+  expect not book.is_followed_by(json.decode<Meeting>(edited).ledger)
 }
 
 test "over any run of meetings, no cent is lost or counted twice, and the book is only added to" (

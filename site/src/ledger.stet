@@ -1,5 +1,9 @@
 // The surplus, the members' equal shares of it, their savings, and what's been bought. No balance
 // is stored. Each is worked out from the purchases, so the two can't disagree.
+//
+// A figure that the claims speak of is defined twice. `Ledger.left` is the code that runs, and
+// `spec_left` is the rule that it's proved to keep. Never merge a pair, since one slip would then
+// change both.
 import json { Json }
 import ./balancing { books_balance }
 import ./correction { Correction }
@@ -23,7 +27,7 @@ pub type Ledger {
   pub readonly refunds: List<Refund> = [],
 }
   claim @roster.members.size >= 1
-  claim @surplus + @leftover + @savings.values().sum() + cost_of(@refunds) <= max_cents
+  claim @surplus + @leftover + @savings.values().sum() + spec_total_refunded(@refunds) <= max_cents
   // A newcomer can't inherit anyone's savings or refunds.
   claim every member, _ in @savings { member < @roster.next_id }
   claim every refund in @refunds { was_paid_before(refund.purchase, @roster.next_id) }
@@ -35,9 +39,9 @@ pub type Ledger {
   // Nobody has paid more than their savings, refunds and share together.
   // allow(slow-guard): a meeting has at most a few hundred members and purchases.
   claim every member, _ in @roster.members {
-    spent(@purchases, member)
-      <= saved(@savings, member)
-        + refunded(@refunds, member)
+    spec_paid_by(@purchases, member)
+      <= spec_savings_of(@savings, member)
+        + spec_refunds_of(@refunds, member)
         + (@surplus + @leftover) / @roster.members.size
   }
   // Everyone who has paid is still a member.
@@ -54,23 +58,23 @@ pub type Ledger {
 
 pub Ledger is Json
 
-pub spec fn spent(purchases: [Purchase], member: MemberId) -> Int {
+pub spec fn spec_paid_by(purchases: [Purchase], member: MemberId) -> Int {
   claim result >= 0
 
   purchases.sum(purchase => purchase.paid_by(member))
 }
 
-pub spec fn saved(savings: Map<MemberId, Cents>, member: MemberId) -> Int {
+pub spec fn spec_savings_of(savings: Map<MemberId, Cents>, member: MemberId) -> Int {
   if savings.has(member) { savings[member] } else { 0 }
 }
 
-pub spec fn refunded(refunds: [Refund], member: MemberId) -> Int {
+pub spec fn spec_refunds_of(refunds: [Refund], member: MemberId) -> Int {
   claim result >= 0
 
   refunds.sum(refund => refund.purchase.paid_by(member))
 }
 
-pub spec fn cost_of(refunds: [Refund]) -> Int {
+pub spec fn spec_total_refunded(refunds: [Refund]) -> Int {
   claim result >= 0
 
   refunds.sum(refund => refund.purchase.request.cost())
@@ -82,62 +86,64 @@ pub spec fn was_paid_before(purchase: Purchase, next_id: MemberId) -> Bool {
 }
 
 // What a member has left, in the words of the rule.
-pub spec fn balance(ledger: Ledger, member: MemberId) -> Int {
-  saved(ledger.savings, member)
-    + refunded(ledger.refunds, member)
+pub spec fn spec_left(ledger: Ledger, member: MemberId) -> Int {
+  spec_savings_of(ledger.savings, member)
+    + spec_refunds_of(ledger.refunds, member)
     + (ledger.surplus + ledger.leftover) / ledger.roster.members.size
-    - spent(ledger.purchases, member)
+    - spec_paid_by(ledger.purchases, member)
 }
 
 // What waits for the next meeting: the savings and refunds of those who've left, and the odd cents.
-pub spec fn unowned(ledger: Ledger) -> Int {
+pub spec fn spec_waiting(ledger: Ledger) -> Int {
   ledger.savings.entry_list()
       .sum(entry => if ledger.roster.members.has(entry.key) { 0 } else { entry.value })
-    + ledger.refunds.sum(refund => paid_by_leavers(refund.purchase, ledger.roster.members))
+    + ledger.refunds.sum(refund => spec_paid_by_leavers(refund.purchase, ledger.roster.members))
     + (ledger.surplus + ledger.leftover) % ledger.roster.members.size
 }
 
-pub spec fn paid_by_leavers(purchase: Purchase, members: Map<MemberId, Text>) -> Int {
+pub spec fn spec_paid_by_leavers(purchase: Purchase, members: Map<MemberId, Text>) -> Int {
   purchase.payments.entry_list()
     .sum(entry => if members.has(entry.key) { 0 } else { entry.value.amount })
 }
 
 // Every cent that came into the meeting.
-pub spec fn funds(ledger: Ledger) -> Int {
-  ledger.surplus + carried_in(ledger) + cost_of(ledger.refunds)
+pub spec fn spec_total(ledger: Ledger) -> Int {
+  ledger.surplus + spec_carried_over(ledger) + spec_total_refunded(ledger.refunds)
 }
 
-pub spec fn carried_in(ledger: Ledger) -> Int { ledger.leftover + ledger.savings.values().sum() }
+pub spec fn spec_carried_over(ledger: Ledger) -> Int {
+  ledger.leftover + ledger.savings.values().sum()
+}
 
 // Every cent that's either left to a member or waiting.
-pub spec fn remaining(ledger: Ledger) -> Int {
-  ledger.roster.members.keys().sum(member => balance(ledger, member)) + unowned(ledger)
+pub spec fn spec_unspent(ledger: Ledger) -> Int {
+  ledger.roster.members.keys().sum(member => spec_left(ledger, member)) + spec_waiting(ledger)
 }
 
 // With their savings and refunds, a share of this size would cover what each member has already
 // paid.
 pub spec fn has_room(ledger: Ledger, share: Int) -> Bool {
   every member, _ in ledger.roster.members {
-    spent(ledger.purchases, member)
-      <= saved(ledger.savings, member) + refunded(ledger.refunds, member) + share
+    spec_paid_by(ledger.purchases, member)
+      <= spec_savings_of(ledger.savings, member) + spec_refunds_of(ledger.refunds, member) + share
   }
 }
 
 // What a request's supporters have left between them.
 pub spec fn backing(ledger: Ledger, request: Request) -> Int {
   ledger.roster.members.keys().sum(member => {
-    if request.stance_of(member) == :supports { balance(ledger, member) } else { 0 }
+    if request.stance_of(member) == :supports { spec_left(ledger, member) } else { 0 }
   })
 }
 
 // Each member brought just what they had left, nobody else brought anything, and no leaver is back
 // under their old id.
-pub spec fn carries_on(ledger: Ledger, last: Ledger) -> Bool {
-  ledger.leftover == unowned(last)
-    and carried_in(ledger) == remaining(last)
+pub spec fn spec_carries_over_from(ledger: Ledger, last: Ledger) -> Bool {
+  ledger.leftover == spec_waiting(last)
+    and spec_carried_over(ledger) == spec_unspent(last)
     and reuses_no_id(ledger.roster, last.roster)
     and every member, _ in last.roster.members {
-      ledger.savings.has(member) and ledger.savings[member] == balance(last, member)
+      ledger.savings.has(member) and ledger.savings[member] == spec_left(last, member)
     }
     and every member, _ in ledger.savings { last.roster.members.has(member) }
 }
@@ -150,17 +156,17 @@ pub fn Ledger.new(surplus: Cents, take roster: Roster) -> Ledger {
 // The next meeting's ledger. Each member keeps what they have left, and what was waiting is shared
 // out with the new surplus.
 pub fn Ledger.next(self, surplus: Cents) -> Ledger {
-  claim succeeds == (surplus + remaining(self) <= max_cents)
+  claim succeeds == (surplus + spec_unspent(self) <= max_cents)
   claim if succeeds {
     identical(result.roster, @roster)
       and result.purchases.is_empty()
       and result.refunds.is_empty()
       and result.surplus == surplus
-      and result.leftover == unowned(self)
-      and carried_in(result) == remaining(self)
+      and result.leftover == spec_waiting(self)
+      and spec_carried_over(result) == spec_unspent(self)
       and every member: MemberId {
         result.savings.get(member)
-          == if @roster.members.has(member) { some(balance(self, member)) } else { none }
+          == if @roster.members.has(member) { some(spec_left(self, member)) } else { none }
       }
   }
 
@@ -168,9 +174,9 @@ pub fn Ledger.next(self, surplus: Cents) -> Ledger {
   var savings = Map<MemberId, Cents>()
   members = @roster.members.keys()
   for at, member in members {
-    invariant savings.values().sum() == members[..at].sum(other => balance(self, other))
+    invariant savings.values().sum() == members[..at].sum(other => spec_left(self, other))
     invariant every other: MemberId { savings.has(other) == members[..at].has(other) }
-    invariant every other, amount in savings { amount == balance(self, other) }
+    invariant every other, amount in savings { amount == spec_left(self, other) }
 
     savings[member] = @left(member)
   }
@@ -185,8 +191,8 @@ pub fn Ledger.next(self, surplus: Cents) -> Ledger {
   }
 }
 
-pub fn Ledger.comes_after(self, last: Ledger) -> Bool {
-  claim result == carries_on(self, last)
+pub fn Ledger.carries_over_from(self, last: Ledger) -> Bool {
+  claim result == spec_carries_over_from(self, last)
 
   @leftover == last.waiting()
     and @carried_over() == last.unspent()
@@ -216,19 +222,19 @@ pub fn Ledger.odd_cents(self) -> Int {
 }
 
 pub fn Ledger.savings_of(self, member: MemberId) -> Cents {
-  claim result == saved(@savings, member)
+  claim result == spec_savings_of(@savings, member)
 
   @savings.get(member) else 0
 }
 
 pub fn Ledger.refunds_of(self, member: MemberId) -> Int {
-  claim result == refunded(@refunds, member)
+  claim result == spec_refunds_of(@refunds, member)
 
   @refunds.sum(refund => refund.purchase.paid_by(member))
 }
 
 pub fn Ledger.total_refunded(self) -> Cents {
-  claim result == cost_of(@refunds)
+  claim result == spec_total_refunded(@refunds)
 
   @refunds.sum(refund => refund.purchase.request.cost())
 }
@@ -242,41 +248,41 @@ fn Ledger.own_money(self, member: MemberId) -> Int { @savings_of(member) + @refu
 
 // What nobody can spend until it's added to the next surplus.
 pub fn Ledger.waiting(self) -> Cents {
-  claim result == unowned(self)
+  claim result == spec_waiting(self)
 
   @savings.entry_list().sum(entry => if @roster.members.has(entry.key) { 0 } else { entry.value })
-    + @refunds.sum(refund => @leavers_part(refund.purchase))
+    + @refunds.sum(refund => @paid_by_leavers(refund.purchase))
     + @odd_cents()
 }
 
-fn Ledger.leavers_part(self, purchase: Purchase) -> Int {
-  claim result == paid_by_leavers(purchase, @roster.members)
+fn Ledger.paid_by_leavers(self, purchase: Purchase) -> Int {
+  claim result == spec_paid_by_leavers(purchase, @roster.members)
 
   purchase.payments.entry_list()
     .sum(entry => if @roster.members.has(entry.key) { 0 } else { entry.value.amount })
 }
 
 pub fn Ledger.carried_over(self) -> Cents {
-  claim result == carried_in(self)
+  claim result == spec_carried_over(self)
 
   @leftover + @savings.values().sum()
 }
 
 // The surplus, and everything that was carried over or refunded.
 pub fn Ledger.total(self) -> Cents {
-  claim result == funds(self)
+  claim result == spec_total(self)
 
   @surplus + @carried_over() + @total_refunded()
 }
 
 pub fn Ledger.paid_by(self, member: MemberId) -> Int {
-  claim result == spent(@purchases, member)
+  claim result == spec_paid_by(@purchases, member)
 
   @purchases.sum(purchase => purchase.paid_by(member))
 }
 
 pub fn Ledger.left(self, member: MemberId) -> Cents {
-  claim result == balance(self, member)
+  claim result == spec_left(self, member)
 
   @own_money(member) + @share() - @paid_by(member)
 }
@@ -284,11 +290,11 @@ pub fn Ledger.left(self, member: MemberId) -> Cents {
 // The most that any member has had to spend in this meeting. Jars and bars are drawn to this scale.
 pub fn Ledger.largest_start(self) -> Int {
   claim every member, _ in @roster.members {
-    balance(self, member) + spent(@purchases, member) <= result
+    spec_left(self, member) + spec_paid_by(@purchases, member) <= result
   }
 
   claim any member, _ in @roster.members {
-    balance(self, member) + spent(@purchases, member) == result
+    spec_left(self, member) + spec_paid_by(@purchases, member) == result
   }
 
   most_saved = @roster.members.keys().map(member => @own_money(member)).max()
@@ -297,7 +303,7 @@ pub fn Ledger.largest_start(self) -> Int {
 
 // What the purchases cost, which is just what the members have paid between them.
 pub fn Ledger.total_spent(self) -> Int {
-  claim result == @roster.members.keys().sum(member => spent(@purchases, member))
+  claim result == @roster.members.keys().sum(member => spec_paid_by(@purchases, member))
 
   proof books_balance(self)
   @purchases.sum(purchase => purchase.request.cost())
@@ -305,8 +311,9 @@ pub fn Ledger.total_spent(self) -> Int {
 
 // What the members have left between them, and what's waiting.
 pub fn Ledger.unspent(self) -> Cents {
-  claim result == funds(self) - @roster.members.keys().sum(member => spent(@purchases, member))
-  claim result == remaining(self)
+  claim result
+    == spec_total(self) - @roster.members.keys().sum(member => spec_paid_by(@purchases, member))
+  claim result == spec_unspent(self)
 
   @total() - @total_spent()
 }
@@ -333,7 +340,7 @@ pub fn Ledger.verdict(self, request: Request) -> Verdict {
 pub spec fn draws_on_supporters(purchase: Purchase, ledger: Ledger) -> Bool {
   every member: MemberId {
     if ledger.roster.members.has(member) and purchase.request.stance_of(member) == :supports {
-      purchase.payments.has(member) and purchase.payments[member].had == balance(ledger, member)
+      purchase.payments.has(member) and purchase.payments[member].had == spec_left(ledger, member)
     } else {
       not purchase.payments.has(member)
     }
@@ -346,13 +353,13 @@ fn Ledger.supporters_balances(self, request: Request) -> Map<MemberId, Cents> {
     result.has(member) == (@roster.members.has(member) and request.stance_of(member) == :supports)
   }
 
-  claim every member, left in result { left == balance(self, member) }
+  claim every member, left in result { left == spec_left(self, member) }
 
   var balances = Map<MemberId, Cents>()
   members = @roster.members.keys()
   for at, member in members {
     invariant balances.values().sum() == members[..at].sum(other => {
-      if request.stance_of(other) == :supports { balance(self, other) } else { 0 }
+      if request.stance_of(other) == :supports { spec_left(self, other) } else { 0 }
     })
 
     invariant every other: MemberId {
@@ -377,7 +384,7 @@ pub fn Ledger.fund(edit self, request: Request) -> Purchase {
 
   // However many others want it, it costs nothing to a member who didn't support it.
   claim every member: MemberId {
-    request.stance_of(member) == :supports or balance(self, member) == balance(old self, member)
+    request.stance_of(member) == :supports or spec_left(self, member) == spec_left(old self, member)
   }
 
   match @verdict(request) {
@@ -396,7 +403,7 @@ pub spec fn can_correct(ledger: Ledger, purchase: Purchase, price: Price) -> Boo
   every member, payment in corrected.payments {
     payment.amount == 0
       or (ledger.roster.members.has(member)
-        and payment.amount - purchase.paid_by(member) <= balance(ledger, member))
+        and payment.amount - purchase.paid_by(member) <= spec_left(ledger, member))
   }
 }
 
@@ -438,14 +445,16 @@ pub fn Ledger.correct(edit self, id: RequestId, price: Price) -> Correction {
 
   claim if succeeds {
     every member: MemberId {
-      balance(self, member)
-        == balance(old self, member) + result.before.paid_by(member) - result.after.paid_by(member)
+      spec_left(self, member)
+        == spec_left(old self, member)
+          + result.before.paid_by(member)
+          - result.after.paid_by(member)
     }
   }
 
   correction = @correction(id, price)
   prove every member, _ in @roster.members {
-    correction.after.paid_by(member) - correction.before.paid_by(member) <= balance(self, member)
+    correction.after.paid_by(member) - correction.before.paid_by(member) <= spec_left(self, member)
   }
 
   @purchases[@place_of(id)] = correction.after
@@ -469,7 +478,7 @@ pub fn Ledger.withdraw(edit self, id: RequestId) -> Purchase {
 
   claim if succeeds {
     every member: MemberId {
-      balance(self, member) == balance(old self, member) + result.paid_by(member)
+      spec_left(self, member) == spec_left(old self, member) + result.paid_by(member)
     }
   }
 
@@ -481,7 +490,7 @@ pub fn Ledger.refund(edit self, refund: Refund) {
   proved require was_paid_before(refund.purchase, @roster.next_id)
   claim succeeds
     == (not old @has_refunded(refund.id())
-      and funds(old self) + refund.purchase.request.cost() <= max_cents)
+      and spec_total(old self) + refund.purchase.request.cost() <= max_cents)
   claim if fails { identical(self, old self) }
   claim if succeeds {
     identical(self, Ledger { ..old self, refunds: old @refunds + [refund] })

@@ -9,8 +9,9 @@ import ./changes {
 }
 import ./correction { Correction }
 import ./ledger {
-  Ledger, backing, balance, can_correct, carried_in, carries_on, cost_of, draws_on_supporters,
-  funds, has_room, refunded, remaining, saved, spent, unowned, was_paid_before,
+  Ledger, backing, can_correct, draws_on_supporters, has_room, spec_carried_over,
+  spec_carries_over_from, spec_left, spec_paid_by, spec_refunds_of, spec_savings_of, spec_total,
+  spec_total_refunded, spec_unspent, spec_waiting, was_paid_before,
 }
 import ./money { Cents, Price, max_cents }
 import ./purchase { Purchase, draws_on_the_same }
@@ -137,7 +138,7 @@ pub type Meeting {
     add_member,
     remove_member,
   ] {
-    every member: MemberId { balance(@ledger, member) == balance(old @ledger, member) }
+    every member: MemberId { spec_left(@ledger, member) == spec_left(old @ledger, member) }
   }
   // An objection stands until it's resolved, unless its request is dropped altogether.
   claim every pub method except [resolve, drop] { objections_stand(old @requests, @requests) }
@@ -188,8 +189,8 @@ pub fn Meeting.new(commune: Str, date: Date, surplus: Cents, names: [Text]) -> M
   claim if succeeds {
     result.ledger.roster.members.values() == names.map(name => Text(unicode.trim(name)))
       and result.ledger.surplus == surplus
-      and carried_in(result.ledger) == 0
-      and every member: MemberId { balance(result.ledger, member) == surplus / names.size }
+      and spec_carried_over(result.ledger) == 0
+      and every member: MemberId { spec_left(result.ledger, member) == surplus / names.size }
   }
 
   Meeting { commune, date, ledger: Ledger(surplus, Roster(names)) }
@@ -362,7 +363,7 @@ pub fn Meeting.fund(edit self, id: RequestId) {
       and identical(@events, old @events + [:funded(purchase)])
       and draws_on_supporters(purchase, old @ledger)
       and every member: MemberId {
-        balance(@ledger, member) == balance(old @ledger, member) - purchase.paid_by(member)
+        spec_left(@ledger, member) == spec_left(old @ledger, member) - purchase.paid_by(member)
       }
   }
 
@@ -371,7 +372,7 @@ pub fn Meeting.fund(edit self, id: RequestId) {
   claim if succeeds and found is some(request) {
     every member: MemberId {
       request.stance_of(member) == :supports
-        or balance(@ledger, member) == balance(old @ledger, member)
+        or spec_left(@ledger, member) == spec_left(old @ledger, member)
     }
   }
 
@@ -404,8 +405,8 @@ pub fn Meeting.correct(edit self, id: RequestId, price: Price) {
       and @ledger.purchases[at].agreed() == before[at].agreed()
       and draws_on_the_same(@ledger.purchases[at], before[at])
       and every member: MemberId {
-        balance(@ledger, member)
-          == balance(old @ledger, member)
+        spec_left(@ledger, member)
+          == spec_left(old @ledger, member)
             + before[at].paid_by(member)
             - @ledger.purchases[at].paid_by(member)
       }
@@ -424,7 +425,7 @@ pub fn Meeting.correct(edit self, id: RequestId, price: Price) {
     total_of(@ledger.purchases[at].payments) <= before[at].agreed().cost()
       and every member: MemberId {
         before[at].agreed().stance_of(member) == :supports
-          or balance(@ledger, member) == balance(old @ledger, member)
+          or spec_left(@ledger, member) == spec_left(old @ledger, member)
       }
   }
 
@@ -456,7 +457,7 @@ pub fn Meeting.withdraw(edit self, id: RequestId) {
   claim if found is some(purchase) { identical(@events, old @events + [:withdrawn(purchase)]) }
   claim if found is some(purchase) {
     every member: MemberId {
-      balance(@ledger, member) == balance(old @ledger, member) + purchase.paid_by(member)
+      spec_left(@ledger, member) == spec_left(old @ledger, member) + purchase.paid_by(member)
     }
   }
 
@@ -498,7 +499,7 @@ pub fn Meeting.refund(edit self, refund: Refund, proposer: Str) {
   spec bought = refund.purchase.request
   claim succeeds
     == (not old @ledger.has_refunded(refund.id())
-      and funds(old @ledger) + bought.cost() <= max_cents)
+      and spec_total(old @ledger) + bought.cost() <= max_cents)
   claim if succeeds {
     identical(@ledger.refunds, old @ledger.refunds + [refund])
       and identical(@events, old @events + [:refunded(refund)])
@@ -574,7 +575,8 @@ pub fn Meeting.bring_to_floor(edit self, id: RequestId) {
 
 pub fn Meeting.set_details(edit self, commune: Str, date: Date, surplus: Cents) {
   claim succeeds
-    == (surplus + carried_in(old @ledger) + cost_of(old @ledger.refunds) <= max_cents
+    == (surplus + spec_carried_over(old @ledger) + spec_total_refunded(old @ledger.refunds)
+        <= max_cents
       and has_room(old @ledger, (surplus + @ledger.leftover) / @ledger.roster.members.size))
   claim if succeeds {
     @ledger.surplus == surplus and @commune == commune and @date == date
@@ -604,9 +606,9 @@ pub fn Meeting.add_member(edit self, name: Str) {
   // The newcomer has no savings or refunds, has paid for nothing, and supports nothing.
   claim every member, _ in @ledger.roster.members {
     before.has(member)
-      or (saved(@ledger.savings, member) == 0
-        and refunded(@ledger.refunds, member) == 0
-        and spent(@ledger.purchases, member) == 0
+      or (spec_savings_of(@ledger.savings, member) == 0
+        and spec_refunds_of(@ledger.refunds, member) == 0
+        and spec_paid_by(@ledger.purchases, member) == 0
         and @requests.all(request => request.stance_of(member) is none))
   }
 
@@ -656,7 +658,7 @@ pub fn Meeting.remove_member(edit self, member: MemberId) {
   claim succeeds
     == (before.has(member)
       and before.size > 1
-      and spent(old @ledger.purchases, member) == 0
+      and spec_paid_by(old @ledger.purchases, member) == 0
       and not old @requests.any(request => request.stance_of(member) == :objects))
   claim if succeeds { not @ledger.roster.members.has(member) }
   claim every other: MemberId {
@@ -689,20 +691,20 @@ fn Meeting.record_change_from(edit self, before: Cents) {
 // rejoin the queue.
 pub fn Meeting.begin_next(edit self, date: Date, surplus: Cents) {
   spec members = old @ledger.roster.members
-  claim succeeds == (surplus + remaining(old @ledger) <= max_cents)
+  claim succeeds == (surplus + spec_unspent(old @ledger) <= max_cents)
   claim if succeeds { @ledger.purchases.is_empty() and @ledger.surplus == surplus }
   claim if succeeds {
     every member, _ in members {
-      saved(@ledger.savings, member) == balance(old @ledger, member)
-        and balance(@ledger, member)
-          == balance(old @ledger, member) + (surplus + unowned(old @ledger)) / members.size
+      spec_savings_of(@ledger.savings, member) == spec_left(old @ledger, member)
+        and spec_left(@ledger, member)
+          == spec_left(old @ledger, member) + (surplus + spec_waiting(old @ledger)) / members.size
     }
   }
 
   // No cent is lost or counted twice on the way from one meeting to the next.
-  claim if succeeds { funds(@ledger) == remaining(old @ledger) + surplus }
+  claim if succeeds { spec_total(@ledger) == spec_unspent(old @ledger) + surplus }
   claim if succeeds {
-    carries_on(@ledger, old @ledger) and @ledger.refunds.is_empty()
+    spec_carries_over_from(@ledger, old @ledger) and @ledger.refunds.is_empty()
   }
 
   @ledger = @ledger.next(surplus)

@@ -332,7 +332,7 @@ fn expect_agreement(moves: [Move]) {
     play(edit book, edit meeting, move) catch _ { is_accepted = false }
 
     expect (move, is_accepted) == (move, is_allowed)
-    expect book.leads_to(meeting.ledger)
+    expect book.is_followed_by(meeting.ledger)
     expect as_model(meeting, model) == model
     expect meeting.on_the_floor()?.id == model.items.first_where(item => item.stage == :queued)?.id
   }

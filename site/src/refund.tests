@@ -136,7 +136,7 @@ test "refunds count toward the billion dollars" {
 test "a refund doesn't follow unless it's just what was paid, and hasn't been made before" {
   var (book, meeting) = after_refund()
   refund = copy meeting.ledger.refunds[0]
-  expect book.leads_to(meeting.ledger) and not Book().leads_to(meeting.ledger)
+  expect book.is_followed_by(meeting.ledger) and not Book().is_followed_by(meeting.ledger)
   for (honest, forged) in [
     (`7501}],[1,{"had":10000,"amount":7500`, `7500}],[1,{"had":10000,"amount":7501`),
 
@@ -144,7 +144,7 @@ test "a refund doesn't follow unless it's just what was paid, and hasn't been ma
     (`"id":1`, `"id":9`),
     ("2027-01-08", "2027-01-09"),
   ] {
-    expect not book.leads_to(
+    expect not book.is_followed_by(
       json.decode<Meeting>(json.encode(meeting).replace(honest, forged)).ledger
     )
   }
@@ -155,5 +155,5 @@ test "a refund doesn't follow unless it's just what was paid, and hasn't been ma
 
   close(edit book, edit meeting, february(26), 0)
   meeting.refund(refund, "")
-  expect not book.leads_to(meeting.ledger)
+  expect not book.is_followed_by(meeting.ledger)
 }

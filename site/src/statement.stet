@@ -1,7 +1,7 @@
 // One member's money, from meeting to meeting.
 import time { Date }
-import ./book { Book, follows }
-import ./ledger { Ledger, balance, saved }
+import ./book { Book, spec_follows_from }
+import ./ledger { Ledger, spec_left, spec_savings_of }
 import ./meeting { Meeting }
 import ./past { Accounts }
 import ./purchase { Purchase }
@@ -29,7 +29,7 @@ pub type Period {
 
 // What the member has left, in the words of the rule.
 spec fn holding(ledger: Ledger, member: MemberId) -> Int {
-  if ledger.roster.members.has(member) { balance(ledger, member) } else { 0 }
+  if ledger.roster.members.has(member) { spec_left(ledger, member) } else { 0 }
 }
 
 spec fn is_unbroken(periods: [Period]) -> Bool {
@@ -39,7 +39,7 @@ spec fn is_unbroken(periods: [Period]) -> Bool {
 // Has a period for each of the member's meetings, in the order that they were held.
 pub fn statement_of(member: MemberId, book: Book, today: Meeting) -> List<Period> {
   // It adds up from meeting to meeting, and ends at exactly what they have left.
-  claim if follows(today.ledger, book.meetings) {
+  claim if spec_follows_from(today.ledger, book.meetings) {
     is_unbroken(result) and (result.last()?.left else 0) == holding(today.ledger, member)
   }
 
@@ -59,7 +59,7 @@ pub fn statement_of(member: MemberId, book: Book, today: Meeting) -> List<Period
 
 // It's none if they had no part in that meeting.
 fn period_of(member: MemberId, accounts: Accounts, is_today: Bool) -> Period? {
-  claim (result?.brought else 0) == saved(accounts.ledger.savings, member)
+  claim (result?.brought else 0) == spec_savings_of(accounts.ledger.savings, member)
   claim (result?.left else 0) == holding(accounts.ledger, member)
   claim if accounts.ledger.roster.members.has(member) { result is not none }
 
