@@ -28,8 +28,11 @@ pub fn Correction.new(purchase: Purchase, price: Price) -> Correction {
   Correction { before: purchase, after: purchase.at_price(price) }
 }
 
-pub fn Correction.with_new_name(self, was: Str, now: Str) -> Correction {
-  Correction { before: @before.with_new_name(was, now), after: @after.with_new_name(was, now) }
+pub fn Correction.with_proposer_renamed(self, was: Str, now: Str) -> Correction {
+  Correction {
+    before: @before.with_proposer_renamed(was, now),
+    after: @after.with_proposer_renamed(was, now),
+  }
 }
 
 pub fn Correction.changes_price(self) -> Bool { @after.request.cost() != @before.request.cost() }

@@ -520,7 +520,7 @@ pub fn Ledger.rename_member(edit self, member: MemberId, name: Str) {
   was = @roster.name_of(member)
   @roster.rename(member, name)
   now = @roster.name_of(member)
-  @purchases = @purchases.map(purchase => purchase.with_new_name(was, now))
+  @purchases = @purchases.map(purchase => purchase.with_proposer_renamed(was, now))
 }
 
 pub fn Ledger.remove_member(edit self, member: MemberId) {

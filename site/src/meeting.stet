@@ -52,16 +52,16 @@ pub type Event =
   | corrected(Correction)
 
 // A refund has to stay just as the book has it.
-pub fn Event.with_new_name(self, was: Str, now: Str) -> Event {
+pub fn Event.with_proposer_renamed(self, was: Str, now: Str) -> Event {
   claim event_follows_name(self, result, was, now)
 
   match self {
-    :funded(purchase) => :funded(purchase.with_new_name(was, now))
-    :withdrawn(purchase) => :withdrawn(purchase.with_new_name(was, now))
-    :held(request) => :held(request.with_new_name(was, now))
-    :set_aside(request) => :set_aside(request.with_new_name(was, now))
-    :dropped(request) => :dropped(request.with_new_name(was, now))
-    :corrected(correction) => :corrected(correction.with_new_name(was, now))
+    :funded(purchase) => :funded(purchase.with_proposer_renamed(was, now))
+    :withdrawn(purchase) => :withdrawn(purchase.with_proposer_renamed(was, now))
+    :held(request) => :held(request.with_proposer_renamed(was, now))
+    :set_aside(request) => :set_aside(request.with_proposer_renamed(was, now))
+    :dropped(request) => :dropped(request.with_proposer_renamed(was, now))
+    :corrected(correction) => :corrected(correction.with_proposer_renamed(was, now))
     :resolved(_) | :shares_changed(..) | :removed(_) | :refunded(_) => self
   }
 }
@@ -648,8 +648,8 @@ pub fn Meeting.rename_member(edit self, member: MemberId, name: Str) {
   new_name = @ledger.roster.name_of(member)
   proof renaming_adds_up(@events, purchases, old_name, new_name)
   proof renaming_keeps_refunds(@events, old_name, new_name)
-  @requests = @requests.map(request => request.with_new_name(old_name, new_name))
-  @events = @events.map(event => event.with_new_name(old_name, new_name))
+  @requests = @requests.map(request => request.with_proposer_renamed(old_name, new_name))
+  @events = @events.map(event => event.with_proposer_renamed(old_name, new_name))
 }
 
 // Removing a member is no way round their objection.

@@ -51,11 +51,11 @@ pub fn Purchase.paid_by(self, member: MemberId) -> Cents {
 // The request as its supporters agreed to it.
 pub fn Purchase.agreed(self) -> Request { @funded_as else @request }
 
-pub fn Purchase.with_new_name(self, was: Str, now: Str) -> Purchase {
+pub fn Purchase.with_proposer_renamed(self, was: Str, now: Str) -> Purchase {
   Purchase {
     ..self,
-    request: @request.with_new_name(was, now),
-    funded_as: @funded_as.map(agreed => agreed.with_new_name(was, now)),
+    request: @request.with_proposer_renamed(was, now),
+    funded_as: @funded_as.map(agreed => agreed.with_proposer_renamed(was, now)),
   }
 }
 

@@ -34,8 +34,8 @@ pub view Queue() {
       </Sortable>
     }
   </section>
-  <Shelf title="Held by an objection" requests={session.meeting.at_stage(:held)}/>
-  <Shelf title="Set aside" requests={session.meeting.at_stage(:set_aside)}/>
+  <StageList title="Held by an objection" requests={session.meeting.at_stage(:held)}/>
+  <StageList title="Set aside" requests={session.meeting.at_stage(:set_aside)}/>
 }
 
 fn reorder(id: RequestId, next: RequestId?) { session.change(it => it.queue_before(id, next)) }
@@ -46,7 +46,7 @@ fn take_up(id: RequestId) {
   screens.reveal_floor()
 }
 
-view Shelf(title: Str, requests: List<Request>) {
+view StageList(title: Str, requests: List<Request>) {
   if not requests.is_empty() {
     <section aria-label={title}>
       <h2 class="eyebrow">{title}</h2>

@@ -14,25 +14,25 @@ fn is_same(one: Purchase, other: Purchase) -> Bool {
 }
 
 // A correction counts as withdrawing the purchase as it was, and funding it as it now is.
-fn funds(event: Event, purchase: Purchase) -> Bool {
+fn is_funding_of(event: Event, purchase: Purchase) -> Bool {
   (event is :funded(other) and is_same(other, purchase))
     or (event is :corrected(correction) and is_same(correction.after, purchase))
 }
 
-fn withdraws(event: Event, purchase: Purchase) -> Bool {
+fn is_withdrawal_of(event: Event, purchase: Purchase) -> Bool {
   (event is :withdrawn(other) and is_same(other, purchase))
     or (event is :corrected(correction) and is_same(correction.before, purchase))
 }
 
 // Each time that it was funded, it has either been withdrawn or still stands.
 pub spec fn is_accounted_for(purchase: Purchase, events: [Event], purchases: [Purchase]) -> Bool {
-  events.count(event => funds(event, purchase))
-    == events.count(event => withdraws(event, purchase))
+  events.count(event => is_funding_of(event, purchase))
+    == events.count(event => is_withdrawal_of(event, purchase))
       + purchases.count(other => is_same(other, purchase))
 }
 
 pub spec fn has_every_funding(events: [Event], purchases: [Purchase]) -> Bool {
-  every purchase in purchases { events.any(event => funds(event, purchase)) }
+  every purchase in purchases { events.any(event => is_funding_of(event, purchase)) }
 }
 
 pub spec fn adds_up(events: [Event], purchases: [Purchase]) -> Bool {
@@ -57,7 +57,8 @@ pub proof fn any_purchase_adds_up(purchase: Purchase, events: [Event], purchases
   require has_every_funding(events, purchases) and adds_up(events, purchases)
   claim is_accounted_for(purchase, events, purchases)
 
-  spec found = events.first_where(event => funds(event, purchase) or withdraws(event, purchase))
+  spec found =
+    events.first_where(event => is_funding_of(event, purchase) or is_withdrawal_of(event, purchase))
   if found is some(:funded(twin) | :withdrawn(twin)) {
     counts_as(twin, purchase, events, purchases)
   }
@@ -74,8 +75,12 @@ proof fn counts_as(twin: Purchase, purchase: Purchase, events: [Event], purchase
   claim if is_same(twin, purchase) { is_accounted_for(purchase, events, purchases) }
 
   if is_same(twin, purchase) {
-    count_same(events, event => funds(event, purchase), event => funds(event, twin))
-    count_same(events, event => withdraws(event, purchase), event => withdraws(event, twin))
+    count_same(events, event => is_funding_of(event, purchase), event => is_funding_of(event, twin))
+    count_same(
+      events,
+      event => is_withdrawal_of(event, purchase),
+      event => is_withdrawal_of(event, twin),
+    )
 
     // The third count is of the purchases that still stand.
     count_same(purchases, other => is_same(other, purchase), other => is_same(other, twin))
@@ -123,25 +128,25 @@ pub proof fn correcting_adds_up(
 pub proof fn renaming_adds_up(events: [Event], purchases: [Purchase], was: Str, now: Str) {
   require has_every_funding(events, purchases) and adds_up(events, purchases)
 
-  spec later_events = events.map(event => event.with_new_name(was, now))
-  spec later_purchases = purchases.map(purchase => purchase.with_new_name(was, now))
+  spec later_events = events.map(event => event.with_proposer_renamed(was, now))
+  spec later_purchases = purchases.map(purchase => purchase.with_proposer_renamed(was, now))
   claim adds_up(later_events, later_purchases)
 
   prove every purchase: Purchase { is_accounted_for(purchase, later_events, later_purchases) } by {
     any_purchase_adds_up(purchase, events, purchases)
     count_same(
       events,
-      event => funds(event.with_new_name(was, now), purchase),
-      event => funds(event, purchase),
+      event => is_funding_of(event.with_proposer_renamed(was, now), purchase),
+      event => is_funding_of(event, purchase),
     )
     count_same(
       events,
-      event => withdraws(event.with_new_name(was, now), purchase),
-      event => withdraws(event, purchase),
+      event => is_withdrawal_of(event.with_proposer_renamed(was, now), purchase),
+      event => is_withdrawal_of(event, purchase),
     )
     count_same(
       purchases,
-      other => is_same(other.with_new_name(was, now), purchase),
+      other => is_same(other.with_proposer_renamed(was, now), purchase),
       other => is_same(other, purchase),
     )
   }
@@ -149,7 +154,7 @@ pub proof fn renaming_adds_up(events: [Event], purchases: [Purchase], was: Str, 
 
 pub proof fn renaming_keeps_refunds(events: [Event], was: Str, now: Str) {
   claim identical(
-    refunds_in(events.map(event => event.with_new_name(was, now))),
+    refunds_in(events.map(event => event.with_proposer_renamed(was, now))),
     refunds_in(events),
   )
 }

@@ -148,8 +148,9 @@ pub fn Request.anew(self, id: RequestId, proposer: Str) -> Request {
   }
 }
 
-// The same request, once the member who `was` called one thing is `now` called another.
-pub fn Request.with_new_name(self, was: Str, now: Str) -> Request {
+// The same request, once the member who `was` called one thing is `now` called another. Only its
+// proposer can differ.
+pub fn Request.with_proposer_renamed(self, was: Str, now: Str) -> Request {
   if @wish.proposer == was {
     Request { ..self, wish: Wish { ..@wish, proposer: now } }
   } else {
