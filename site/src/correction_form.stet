@@ -4,11 +4,11 @@ import ./entries { Mistake, as_typed, read_cost }
 import ./form_dialog { FormDialog, MoneyField }
 import ./ledger { Ledger }
 import ./money { dollars }
+import ./payers { Payers }
 import ./purchase { Purchase }
 import ./refusal { Refusal }
 import ./request { RequestId }
 import ./session
-import ./wording { describe_correction }
 
 var open: Purchase? = none
 
@@ -29,7 +29,7 @@ fn preview(ledger: Ledger, id: RequestId, typed: Str) -> Text {
     }
   }
 
-  describe_correction(correction.after, ledger.roster)
+  Payers.of(correction.after, ledger.roster).briefly().would_pay()
 }
 
 view CorrectionForm(purchase: Purchase) {

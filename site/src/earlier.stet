@@ -8,12 +8,11 @@ import widgets/toasts
 import ./book { Book }
 import ./book_screen { NoBook }
 import ./money { dollars, exact_dollars }
+import ./payers { Payers, describe_refund }
 import ./purchase { Purchase }
 import ./refund { PurchaseId }
 import ./request { RequestId }
 import ./session
-import ./split { MemberId }
-import ./wording { describe_refund, listed, most_named }
 
 // `meeting` is the place in the book of the one that funded it.
 data Row {
@@ -95,7 +94,7 @@ view Cell(book: Book, row: Row, field: Str) {
     "funded_on" => "{locale.date(row.funded_on)}"
     "cost" => "{exact_dollars(row.cost)}"
     "payers" => if book.refund_for((row.meeting, row.id)) is some(refund) {
-      <Payers purchase={refund.purchase}/>
+      <WhoPaid purchase={refund.purchase}/>
     }
     else => if row.withdrawn_on is some(date) {
       <span class="withdrawn">"Withdrawn " <time>{locale.date(date)}</time></span>
@@ -112,18 +111,18 @@ view Cell(book: Book, row: Row, field: Str) {
 }
 
 // A long list opens in a dialog.
-view Payers(purchase: Purchase) {
+view WhoPaid(purchase: Purchase) {
   var is_open = false
-  live paid = purchase.payments.filter((_, payment) => payment.amount > 0)
+  live payers = Payers.of(purchase, session.roster).with_leavers_marked(session.roster).briefly()
   live heading = "Who paid for “{purchase.request.title()}”"
 
   <div class="payers">
-    if @paid.size <= most_named {
-      {listed(@paid.map((member, payment) => "{payer(member)} {dollars(payment.amount)}"))}
-    } else {
+    if @payers.is_counted {
       <button class="link" aria-haspopup="dialog" on.click={@is_open = true}>
-        "{@paid.size} members"
+        "{@payers.all.size} members"
       </button>
+    } else {
+      {@payers.amounts()}
     }
   </div>
   if @is_open {
@@ -131,20 +130,14 @@ view Payers(purchase: Purchase) {
       <div class="stack">
         <h2 tabindex="-1" autofocus>{@heading}</h2>
         <ul>
-          for member, payment in @paid {
-            <li><span>{payer(member)}</span> " " <span>{exact_dollars(payment.amount)}</span></li>
+          for payer in @payers.all {
+            <li><span>{payer.name}</span> " " <span>{exact_dollars(payer.amount)}</span></li>
           }
         </ul>
         <button on.click={@is_open = false}>"Close"</button>
       </div>
     </dialog.Dialog>
   }
-}
-
-// A newcomer may have taken a leaver's name.
-fn payer(member: MemberId) -> Text {
-  name = session.roster.name_of(member)
-  if session.roster.members.has(member) { name } else { "{name} (removed)" }
 }
 
 action withdraw(book: Book, id: PurchaseId) {
@@ -154,13 +147,9 @@ action withdraw(book: Book, id: PurchaseId) {
   (title, cost) = (refund.purchase.request.title(), refund.purchase.request.cost())
   shown = session.snapshot(:payers(refund.purchase))
   roster = shown.meeting.ledger.roster
-  parts = describe_refund(
-    "Each gets back just what they put in",
-    refund.purchase,
-    roster,
-    member => roster.members.has(member),
-    is_brief: true,
-  )
+  (members, leavers) = Payers.of(refund.purchase, roster).parted_by(it => roster.members.has(it))
+  parts =
+    describe_refund("Each gets back just what they put in", members.briefly(), leavers.briefly())
   is_sure = await dialog.confirm(
     "Withdraw “{title}”?",
     detail: "It was funded on {locale.date(refund.funded_on, :long)}. {parts.join(" ")}",

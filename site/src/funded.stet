@@ -5,9 +5,9 @@ import ./correction_form { ask_to_correct }
 import ./earlier { EarlierPurchases, reveal_earlier }
 import ./jar { percent }
 import ./money { dollars, exact_dollars }
+import ./payers { Payers }
 import ./purchase { Purchase }
 import ./session
-import ./wording { contributions }
 
 pub view Funded() {
   live purchases = session.ledger.purchases
@@ -93,7 +93,7 @@ action withdraw(purchase: Purchase) {
   shown = session.snapshot(:purchase(id))
   is_sure = await dialog.confirm(
     "Withdraw “{title}”?",
-    detail: "Each gets back just what they put in: {contributions(purchase, session.roster, is_brief: true)}.",
+    detail: "Each gets back just what they put in: {Payers.of(purchase, session.roster).briefly().amounts()}.",
     accept: "Withdraw it",
   )
   if not is_sure { return }

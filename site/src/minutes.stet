@@ -5,12 +5,13 @@ import ./concerns { objections, reservations }
 import ./ledger { Ledger }
 import ./meeting { Event, Meeting }
 import ./money { dollars }
+import ./payers { Payers, describe_refund }
 import ./record { refunds_in }
 import ./request { Request }
 import ./roster { Roster }
 import ./wording {
-  contributions, describe_leavers_money, describe_refund, describe_resolution, describe_shares,
-  describe_waiting, listed, names_with, sentence, stance_phrase,
+  describe_leavers_money, describe_resolution, describe_shares, describe_waiting, listed,
+  names_with, sentence, stance_phrase,
 }
 
 pub data Entry { headline: Text, details: List<Text> = [] }
@@ -89,25 +90,30 @@ fn describe_event(meeting: Meeting, at: Size, write_date: fn(Date) -> Text) -> E
   match meeting.events[at] {
     :funded(purchase) => Entry {
       headline: "Funded: {priced(purchase.request)}",
-      details: debate(purchase.request, roster) + ["Paid: {contributions(purchase, roster)}."],
+      details: debate(purchase.request, roster)
+        + ["Paid: {Payers.of(purchase, roster).amounts()}."],
     }
     :withdrawn(purchase) => Entry {
       headline: "Withdrawn: {priced(purchase.request)}",
-      details: ["Returned: {contributions(purchase, roster)}."],
+      details: ["Returned: {Payers.of(purchase, roster).amounts()}."],
     }
     :corrected(correction) => {
       (before, after) = (correction.before.request, correction.after.request)
       Entry {
         headline: "Corrected: {after.title()}, from {dollars(before.cost())} to {dollars(after.cost())}",
-        details: ["Now paid: {contributions(correction.after, roster)}."],
+        details: ["Now paid: {Payers.of(correction.after, roster).amounts()}."],
       }
     }
-    :refunded(refund) => Entry {
-      headline: "Withdrawn: {priced(refund.purchase.request)}",
-      details: ["It was funded at the meeting of {write_date(refund.funded_on)}."]
-        + describe_refund("Returned", refund.purchase, roster, member => {
-          roster.members.has(member) or meeting.events[at..].has(:removed(member))
-        }),
+    :refunded(refund) => {
+      (members, leavers) = Payers.of(refund.purchase, roster).parted_by(member => {
+        roster.members.has(member) or meeting.events[at..].has(:removed(member))
+      })
+
+      Entry {
+        headline: "Withdrawn: {priced(refund.purchase.request)}",
+        details: ["It was funded at the meeting of {write_date(refund.funded_on)}."]
+          + describe_refund("Returned", members, leavers),
+      }
     }
     :held(request) => unfunded("Held", request, roster)
     :set_aside(request) => unfunded("Set aside", request, roster)

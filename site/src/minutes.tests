@@ -144,7 +144,7 @@ fn parts_in(line: Str) -> List<(Text, Int)> {
 fn superseded(meeting: Meeting, earlier: [Text], headline: Str) -> List<(Text, Int)> {
   number = headline.cut('.').0.to_int() else panic("decisions are numbered")
   :corrected(correction) = meeting.events[number - 1] else panic("that's a correction")
-  payers = "{contributions(correction.before, meeting.ledger.roster)}."
+  payers = "{Payers.of(correction.before, meeting.ledger.roster).amounts()}."
   expect earlier.has("Paid: {payers}") or earlier.has("Now paid: {payers}")
   parts = parts_in(payers)
   expect parts.sum(part => part.1) == amount_in(headline.cut_text(" to ").0)

@@ -5,10 +5,6 @@ import ./money { dollars }
 import ./purchase { Purchase }
 import ./request { Request, Stance }
 import ./roster { Roster }
-import ./split { MemberId, Payment }
-
-// More payers than this would swamp a row or a question.
-pub const most_named = 6
 
 pub table stance_phrase(stance: Stance) -> Str {
   :supports     => "supports"
@@ -74,44 +70,6 @@ pub fn describe_leavers_money(savings: Int, refunds: Int) -> Text {
   "Their {listed(parts)} can't be spent in this meeting, and will be added to the next surplus."
 }
 
-// Says what each payer of an earlier purchase gets back, after `lead`, and whose part has to wait.
-// If it `is_brief`, many payers are counted, and not named.
-pub fn describe_refund(
-  lead: Str,
-  purchase: Purchase,
-  roster: Roster,
-  is_member: fn(MemberId) -> Bool,
-  is_brief: Bool = false,
-) -> List<Text> {
-  paid = purchase.payments.filter((_, payment) => payment.amount > 0)
-  returned = paid.filter((member, _) => is_member(member))
-  waiting = paid.filter((member, _) => not is_member(member))
-  var lines = List<Text>()
-  if not returned.is_empty() { lines.push("{lead}: {amounts(returned, roster, is_brief)}.") }
-  if waiting.is_empty() { return lines }
-  leavers = if waiting.keys() is [only] {
-    "{roster.name_of(only)} has"
-  } else if is_brief and waiting.size > most_named {
-    "{waiting.size} payers have"
-  } else {
-    "{listed(waiting.map((member, it) => "{roster.name_of(member)} ({dollars(it.amount)})"))} have"
-  }
-
-  total = waiting.values().sum(payment => payment.amount)
-  lines.push("{leavers} since been removed, so their {dollars(total)} waits for the next surplus.")
-  lines
-}
-
-fn each_amount(paid: Map<MemberId, Payment>) -> Text {
-  sizes = paid.values().map(payment => payment.amount).sorted()
-  (least, most) = (sizes[0], sizes[sizes.size - 1])
-  if least == most {
-    "{dollars(least)} each"
-  } else {
-    "from {dollars(least)} to {dollars(most)} each"
-  }
-}
-
 pub fn describe_resolution(resolution: Resolution, roster: Roster) -> Text {
   choice = if resolution.now_supports { "gave their support" } else { "stood aside" }
   var text = "{roster.name_of(resolution.member)} lifted their objection, and {choice}."
@@ -128,28 +86,6 @@ pub fn names_with(stance: Stance, request: Request, roster: Roster) -> List<Text
   var members = request.positions.keys().filter(member => request.stance_of(member) == stance)
   members.sort()
   members.map(member => roster.name_of(member))
-}
-
-// What each member put in, as in "Ash $75.01 and Bo $75", or briefly, "70 members, $9 each".
-pub fn contributions(purchase: Purchase, roster: Roster, is_brief: Bool = false) -> Text {
-  amounts(purchase.payments.filter((_, payment) => payment.amount > 0), roster, is_brief)
-}
-
-// As in "Ash would pay $70 and Bo $70.", or "70 members would pay $9 each."
-pub fn describe_correction(corrected: Purchase, roster: Roster) -> Text {
-  paid = corrected.payments.filter((_, payment) => payment.amount > 0)
-  if paid.size > most_named { return "{paid.size} members would pay {each_amount(paid)}." }
-  parts = paid.map((member, payment) => {
-    verb = if member == paid.key_at(0) { " would pay" } else { "" }
-    "{roster.name_of(member)}{verb} {dollars(payment.amount)}"
-  })
-
-  "{listed(parts)}."
-}
-
-fn amounts(paid: Map<MemberId, Payment>, roster: Roster, is_brief: Bool) -> Text {
-  if is_brief and paid.size > most_named { return "{paid.size} members, {each_amount(paid)}" }
-  listed(paid.map((member, payment) => "{roster.name_of(member)} {dollars(payment.amount)}"))
 }
 
 // Says who would pay what, in a few sentences that the facilitator can read out.
