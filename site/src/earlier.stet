@@ -4,15 +4,15 @@ import locale
 import time { Date }
 import extra/data_table
 import widgets/dialog
-import widgets/toasts
 import ./book { Book }
 import ./book_screen { NoBook }
-import ./money { dollars, exact_dollars }
-import ./payers { Payers, describe_refund }
+import ./money { exact_dollars }
+import ./payers { Payers }
 import ./purchase { Purchase }
 import ./refund { PurchaseId }
 import ./request { RequestId }
 import ./session
+import ./withdrawal
 
 // `meeting` is the place in the book of the one that funded it.
 data Row {
@@ -102,7 +102,7 @@ view Cell(book: Book, row: Row, field: Str) {
       <button
         class="small"
         aria-label="Withdraw {row.title}, of {locale.date(row.funded_on)}"
-        on.click={withdraw(book, (row.meeting, row.id))}
+        on.click={withdrawal.ask_about_earlier(book, (row.meeting, row.id))}
       >
         "Withdraw"
       </button>
@@ -137,28 +137,5 @@ view WhoPaid(purchase: Purchase) {
         <button on.click={@is_open = false}>"Close"</button>
       </div>
     </dialog.Dialog>
-  }
-}
-
-action withdraw(book: Book, id: PurchaseId) {
-  skip if running
-
-  refund = book.refund_for(id) else return
-  (title, cost) = (refund.purchase.request.title(), refund.purchase.request.cost())
-  shown = session.snapshot(:payers(refund.purchase))
-  roster = shown.meeting.ledger.roster
-  (members, leavers) = Payers.of(refund.purchase, roster).parted_by(it => roster.members.has(it))
-  parts =
-    describe_refund("Each gets back just what they put in", members.briefly(), leavers.briefly())
-  is_sure = await dialog.confirm(
-    "Withdraw “{title}”?",
-    detail: "It was funded on {locale.date(refund.funded_on, :long)}. {parts.join(" ")}",
-    accept: "Withdraw it",
-  )
-  if not is_sure { return }
-  if session.attempt(shown, it => book.withdraw(edit it, id)) is some(problem) {
-    toasts.show(problem, kind: :error)
-  } else {
-    toasts.show("Returned {dollars(cost)}, and set “{title}” aside.")
   }
 }

@@ -1,13 +1,11 @@
 // The funded requests, with what each member put in.
-import widgets/dialog
-import widgets/toasts
 import ./correction_form { ask_to_correct }
 import ./earlier { EarlierPurchases, reveal_earlier }
 import ./jar { percent }
 import ./money { dollars, exact_dollars }
-import ./payers { Payers }
 import ./purchase { Purchase }
 import ./session
+import ./withdrawal
 
 pub view Funded() {
   live purchases = session.ledger.purchases
@@ -68,7 +66,11 @@ view Receipt(purchase: Purchase) {
       >
         "Correct the price"
       </button>
-      <button class="small" aria-label="Withdraw {@request.title()}" on.click={withdraw(purchase)}>
+      <button
+        class="small"
+        aria-label="Withdraw {@request.title()}"
+        on.click={withdrawal.ask_about_todays(purchase)}
+      >
         "Withdraw"
       </button>
     </div>
@@ -84,22 +86,4 @@ view Receipt(purchase: Purchase) {
       }
     </ul>
   </li>
-}
-
-action withdraw(purchase: Purchase) {
-  skip if running
-
-  (id, title, cost) = (purchase.request.id, purchase.request.title(), purchase.request.cost())
-  shown = session.snapshot(:purchase(id))
-  is_sure = await dialog.confirm(
-    "Withdraw “{title}”?",
-    detail: "Each gets back just what they put in: {Payers.of(purchase, session.roster).briefly().amounts()}.",
-    accept: "Withdraw it",
-  )
-  if not is_sure { return }
-  if session.attempt(shown, it => it.withdraw(id)) is some(problem) {
-    toasts.show(problem, kind: :error)
-  } else {
-    toasts.show("Returned {dollars(cost)}, and set “{title}” aside.")
-  }
 }
