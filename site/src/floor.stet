@@ -9,6 +9,7 @@ import ./request { Request }
 import ./seat { Seat }
 import ./session
 import ./split { MemberId }
+import ./wording { describe_replaced }
 
 pub view Floor(request: Request) {
   live verdict = session.ledger.verdict(request)
@@ -43,11 +44,9 @@ view Heading(request: Request) {
         if not request.wish.proposer.is_empty() { " · from {request.wish.proposer}" }
       </p>
       <h2>{request.title()}</h2>
-      if request.cheaper is not none {
+      if describe_replaced(request) is some(replaced) {
         <p class="note instead">
-          <span>
-            "In place of “{request.wish.full.title}” at {dollars(request.wish.full.cost)}. "
-          </span>
+          <span>"{replaced} "</span>
           <button class="link" on.click={choose(request.id, none)}>
             "Go back to that, and ask again"
           </button>

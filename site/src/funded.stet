@@ -6,6 +6,7 @@ import ./money { dollars, exact_dollars }
 import ./purchase { Purchase }
 import ./session
 import ./withdrawal
+import ./wording { describe_replaced }
 
 pub view Funded() {
   live purchases = session.ledger.purchases
@@ -49,11 +50,7 @@ view Receipt(purchase: Purchase) {
       <h3>{@request.title()}</h3>
       <strong>{exact_dollars(@request.cost())}</strong>
     </header>
-    if @request.cheaper is not none {
-      <p class="muted">
-        "In place of “{@request.wish.full.title}” at {dollars(@request.wish.full.cost)}."
-      </p>
-    }
+    if describe_replaced(@request) is some(replaced) { <p class="muted">{replaced}</p> }
     if not @request.wish.proposer.is_empty() {
       <small class="muted">"Asked for by {@request.wish.proposer}"</small>
     }

@@ -10,8 +10,8 @@ import ./record { refunds_in }
 import ./request { Request }
 import ./roster { Roster }
 import ./wording {
-  describe_leavers_money, describe_resolution, describe_shares, describe_waiting, listed,
-  names_with, sentence, stance_phrase,
+  describe_leavers_money, describe_replaced, describe_resolution, describe_shares, describe_waiting,
+  listed, names_with, sentence, stance_phrase,
 }
 
 pub data Entry { headline: Text, details: List<Text> = [] }
@@ -146,9 +146,7 @@ fn debate(request: Request, roster: Roster) -> List<Text> {
   var lines = List<Text>()
   wish = request.wish
   if not wish.proposer.is_empty() { lines.push(sentence("Asked for by {wish.proposer}")) }
-  if request.cheaper is not none {
-    lines.push("In place of “{wish.full.title}” at {dollars(wish.full.cost)}.")
-  }
+  if describe_replaced(request) is some(replaced) { lines.push(replaced) }
 
   supporters = names_with(:supports, request, roster)
   if not supporters.is_empty() { lines.push(sentence("Supported by {listed(supporters)}")) }

@@ -70,6 +70,12 @@ pub fn describe_leavers_money(savings: Int, refunds: Int) -> Text {
   "Their {listed(parts)} can't be spent in this meeting, and will be added to the next surplus."
 }
 
+// Says what a cheaper version stands in for, if one has been taken up.
+pub fn describe_replaced(request: Request) -> Text? {
+  if request.cheaper is none { return none }
+  "In place of “{request.wish.full.title}” at {dollars(request.wish.full.cost)}."
+}
+
 pub fn describe_resolution(resolution: Resolution, roster: Roster) -> Text {
   choice = if resolution.now_supports { "gave their support" } else { "stood aside" }
   var text = "{roster.name_of(resolution.member)} lifted their objection, and {choice}."
