@@ -1,8 +1,7 @@
-// The words in which a meeting's claims compare its requests before and after a change. None of
-// this is ever run.
-import ./meeting { Event }
+// The words in which a meeting's claims compare its requests and purchases, and what's been said
+// about them, before and after a change. None of this is ever run.
 import ./purchase { Purchase }
-import ./request { Position, Request, RequestId, Version, Wish }
+import ./request { Position, Request, RequestId, Version, Wish, keeps_objections }
 import ./split { MemberId }
 
 pub spec fn find(requests: [Request], id: RequestId) -> Request? {
@@ -33,6 +32,14 @@ pub spec fn keeps_terms(before: [Request], after: [Request]) -> Bool {
         and later.wish == earlier.wish
         and later.cheaper == earlier.cheaper
     }
+  }
+}
+
+// Whoever objected to a request still does.
+pub spec fn objections_stand(before: [Request], after: [Request]) -> Bool {
+  every request in before {
+    not request.has_objection()
+      or after.any(later => later.id == request.id and keeps_objections(request, later))
   }
 }
 
@@ -124,23 +131,6 @@ pub spec fn purchase_follows_name(earlier: Purchase, later: Purchase, was: Str, 
   follows_name(earlier.request, later.request, was, now)
     and follows_name(earlier.agreed(), later.agreed(), was, now)
     and identical(later.payments, earlier.payments)
-}
-
-// A refund is a closed meeting's purchase, so that stays as it is.
-pub spec fn event_follows_name(earlier: Event, later: Event, was: Str, now: Str) -> Bool {
-  match earlier {
-    :funded(it) => later is :funded(other) and purchase_follows_name(it, other, was, now)
-    :withdrawn(it) => later is :withdrawn(other) and purchase_follows_name(it, other, was, now)
-    :held(it) => later is :held(other) and follows_name(it, other, was, now)
-    :set_aside(it) => later is :set_aside(other) and follows_name(it, other, was, now)
-    :dropped(it) => later is :dropped(other) and follows_name(it, other, was, now)
-    :corrected(it) => {
-      later is :corrected(other)
-        and purchase_follows_name(it.before, other.before, was, now)
-        and purchase_follows_name(it.after, other.after, was, now)
-    }
-    :resolved(_) | :shares_changed(..) | :removed(_) | :refunded(_) => identical(later, earlier)
-  }
 }
 
 // A request whose id is new to a list can go anywhere in it, and the others are found as before.

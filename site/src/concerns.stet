@@ -1,5 +1,6 @@
 // What members have said against requests.
-import ./meeting { Meeting, Resolution }
+import ./event { Resolution }
+import ./meeting { Meeting }
 import ./request { Position, Request, RequestId, Stance }
 import ./split { MemberId }
 

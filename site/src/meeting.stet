@@ -3,11 +3,11 @@ import json { Json }
 import time { Date }
 import unicode
 import ./changes {
-  adds_no_support, asks_again_if, changes_one_position, event_follows_name, find, follows_name,
-  inserting_hides_nothing, is_cheaper, keeps_terms, keeps_what_is_said, leaves_the_others,
+  adds_no_support, asks_again_if, changes_one_position, find, follows_name, inserting_hides_nothing,
+  is_cheaper, keeps_terms, keeps_what_is_said, leaves_the_others, objections_stand,
   purchase_follows_name, said, supports_same_titles, words_stand,
 }
-import ./correction { Correction }
+import ./event { Event, Resolution, event_follows_name }
 import ./ledger {
   Ledger, backing, can_correct, draws_on_supporters, has_room, spec_carried_over,
   spec_carries_over_from, spec_left, spec_paid_by, spec_refunds_of, spec_savings_of, spec_total,
@@ -21,50 +21,9 @@ import ./record {
 }
 import ./refund { Refund }
 import ./refusal { Refusal }
-import ./request {
-  Position, Request, RequestId, Stage, Version, Wish, keeps_objections, require_cheaper,
-}
+import ./request { Position, Request, RequestId, Stage, Version, Wish, require_cheaper }
 import ./roster { Roster, is_free, reuses_no_id }
 import ./split { MemberId, total_of }
-
-// `concern` is what the member objected to, and `outcome` is how the meeting answered it.
-pub data Resolution {
-  title: Text,
-  member: MemberId,
-  concern: Text,
-  outcome: Text,
-  now_supports: Bool,
-}
-
-// Each event keeps the request as it was then, so editing that later can't rewrite the minutes.
-// Members are kept by id, so the minutes use the names that they have now. A proposer is text, so
-// renaming a member changes that here too.
-pub type Event =
-  | funded(Purchase)
-  | withdrawn(Purchase)
-  | held(Request)
-  | set_aside(Request)
-  | dropped(Request)
-  | resolved(Resolution)
-  | shares_changed(before: Cents, after: Cents)
-  | removed(MemberId)
-  | refunded(Refund)
-  | corrected(Correction)
-
-// A refund has to stay just as the book has it.
-pub fn Event.with_proposer_renamed(self, was: Str, now: Str) -> Event {
-  claim event_follows_name(self, result, was, now)
-
-  match self {
-    :funded(purchase) => :funded(purchase.with_proposer_renamed(was, now))
-    :withdrawn(purchase) => :withdrawn(purchase.with_proposer_renamed(was, now))
-    :held(request) => :held(request.with_proposer_renamed(was, now))
-    :set_aside(request) => :set_aside(request.with_proposer_renamed(was, now))
-    :dropped(request) => :dropped(request.with_proposer_renamed(was, now))
-    :corrected(correction) => :corrected(correction.with_proposer_renamed(was, now))
-    :resolved(_) | :shares_changed(..) | :removed(_) | :refunded(_) => self
-  }
-}
 
 // `requests` has those that aren't funded, in the order of the queue. The ledger has the others.
 pub type Meeting {
@@ -174,13 +133,6 @@ spec fn is_listed_once(
     and requests.count(request => request.id == id)
         + purchases.count(purchase => purchase.request.id == id)
       == 1
-}
-
-spec fn objections_stand(before: [Request], after: [Request]) -> Bool {
-  every request in before {
-    not request.has_objection()
-      or after.any(later => later.id == request.id and keeps_objections(request, later))
-  }
 }
 
 pub fn Meeting.new(commune: Str, date: Date, surplus: Cents, names: [Text]) -> Meeting {

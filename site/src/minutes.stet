@@ -3,7 +3,7 @@ import json { Json }
 import time { Date }
 import ./concerns { objections, reservations }
 import ./ledger { Ledger }
-import ./meeting { Event, Meeting }
+import ./meeting { Meeting }
 import ./money { dollars }
 import ./payers { Payers, describe_refund }
 import ./record { refunds_in }

@@ -1,6 +1,6 @@
 // What it means for a meeting's record to agree with its purchases.
 import ./correction { Correction }
-import ./meeting { Event }
+import ./event { Event }
 import ./purchase { Purchase }
 import ./refund { Refund }
 

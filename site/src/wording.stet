@@ -1,6 +1,6 @@
 // Phrases that both the screen and the minutes use.
+import ./event { Resolution }
 import ./ledger { Ledger }
-import ./meeting { Resolution }
 import ./money { dollars }
 import ./purchase { Purchase }
 import ./request { Request, Stance }
