@@ -2,6 +2,7 @@
 import json { Json }
 import ./money { Price }
 import ./purchase { Purchase, draws_on_the_same }
+import ./split { MemberId }
 
 pub type Correction { pub readonly before: Purchase, pub readonly after: Purchase }
   // It's the same request, split among the same supporters by what they had when it was funded.
@@ -36,3 +37,11 @@ pub fn Correction.with_proposer_renamed(self, was: Str, now: Str) -> Correction 
 }
 
 pub fn Correction.changes_price(self) -> Bool { @after.request.cost() != @before.request.cost() }
+
+// Whoever didn't support the request has nothing in it, at either price.
+pub proof fn only_supporters_pay(correction: Correction) {
+  claim every member: MemberId {
+    correction.before.agreed().stance_of(member) == :supports
+      or correction.before.paid_by(member) == 0 == correction.after.paid_by(member)
+  }
+}

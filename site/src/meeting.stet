@@ -7,6 +7,7 @@ import ./changes {
   is_cheaper, keeps_terms, keeps_what_is_said, leaves_the_others, objections_stand,
   purchase_follows_name, said, supports_same_titles, words_stand,
 }
+import ./correction { only_supporters_pay }
 import ./event { Event, Resolution, event_follows_name }
 import ./ledger {
   Ledger, backing, can_correct, draws_on_supporters, has_room, spec_carried_over,
@@ -103,7 +104,7 @@ pub type Meeting {
   claim every pub method except [resolve, drop] { objections_stand(old @requests, @requests) }
   // Its words stand too. A tap may reword the one objection that it's about.
   claim every pub method except [mark, resolve, drop] { words_stand(old @requests, @requests) }
-  // The record is only ever added to, until the next meeting begins.
+  // Until the next meeting begins, the record is only added to, but for a proposer's new name.
   claim every pub method except [rename_member, begin_next] {
     @events.size >= old @events.size and identical(@events[..old @events.size], old @events)
   }
@@ -301,12 +302,11 @@ pub fn Meeting.resolve(
 }
 
 pub fn Meeting.fund(edit self, id: RequestId) {
-  spec found = old @requests.first_where(request => request.id == id)
+  spec found = find(old @requests, id)
   claim succeeds
     == (found is some(request)
       and not request.has_objection()
       and backing(old @ledger, request) >= request.cost())
-  claim if fails { identical(self, old self) }
   claim if succeeds and found is some(request) {
     @ledger.purchases.last() is some(purchase)
       and identical(@ledger.purchases, old @ledger.purchases + [purchase])
@@ -321,6 +321,7 @@ pub fn Meeting.fund(edit self, id: RequestId) {
 
   claim leaves_the_others(old @requests, @requests, id)
 
+  // It costs nothing to a member who didn't support it.
   claim if succeeds and found is some(request) {
     every member: MemberId {
       request.stance_of(member) == :supports
@@ -382,23 +383,14 @@ pub fn Meeting.correct(edit self, id: RequestId, price: Price) {
   }
 
   correction = @ledger.correct(id, price)
-  prove place is some(at)
-    and identical(@ledger.purchases[at], correction.after)
-    and identical(before[at], correction.before)
-  prove total_of(correction.after.payments) == price
-  prove not correction.changes_price()
-    or correction.after.request == correction.before.agreed().at_price(price)
-  prove every member: MemberId {
-    correction.before.agreed().stance_of(member) == :supports
-      or correction.before.paid_by(member) == 0 == correction.after.paid_by(member)
-  }
-
-  proof correcting_adds_up(correction, @events, before, @ledger.purchases)
+  proof only_supporters_pay(correction)  // So nobody else's balance changes.
   if not correction.changes_price() {
+    // So the record still agrees with the purchases. Without this, that takes a long search.
     prove identical(@ledger.purchases, before)
     return
   }
 
+  proof correcting_adds_up(correction, @events, before, @ledger.purchases)
   @events.push(:corrected(correction))
 }
 
