@@ -56,8 +56,8 @@ claim never uses session.close except [setup.carry_out]
 claim never uses shelf.put except [session.shelve]
 claim never uses shelf.discard except [session.shelve, session.tidy_shelf]
 
-// Only these controls act at once. A dialog has to use `session.attempt`, and say what it showed.
-claim never uses session.change except [
+// Only these controls act at once. A dialog has to say what it showed, to `change_if_still_so`.
+claim never uses session.change_at_once except [
   seat.Seat,
   floor.Tally,
   decision.Decision,

@@ -10,7 +10,9 @@ import ./session
 // The request that's being scaled down, and the most that its supporters can pay.
 var scaling: (Request, Price)? = none
 
-pub fn choose(id: RequestId, cheaper: Version?) { session.change(it => it.choose(id, cheaper)) }
+pub fn choose(id: RequestId, cheaper: Version?) {
+  session.change_at_once(it => it.choose(id, cheaper))
+}
 
 pub view CheaperOffers(request: Request, offers: Offers) {
   <div class="offers row" role="group" aria-label="Cheaper versions">
@@ -51,7 +53,7 @@ view ScalingForm(request: Request, ceiling: Price) {
     }
 
     id = request.id
-    @problem = session.attempt(@shown, it => it.choose(id, version))
+    @problem = session.change_if_still_so(@shown, it => it.choose(id, version))
     if @problem is none { @scaling = none }
   }
 

@@ -48,7 +48,7 @@ view ReasonForm(concern: Concern) {
   fn save() {
     (id, member) = (concern.request, concern.member)
     position = Position { stance: concern.stance, reason: @reason.trim() }
-    @problem = session.attempt(@shown, it => it.mark(id, member, position))
+    @problem = session.change_if_still_so(@shown, it => it.mark(id, member, position))
     if @problem is none { finish_with(member) }
   }
 
@@ -80,7 +80,7 @@ view ResolutionForm(concern: Concern, starts_supporting: Bool) {
   fn save() {
     (id, member, how, supports) = (concern.request, concern.member, @outcome.trim(), @now_supports)
     was_held = session.meeting.is_held(id)
-    @problem = session.attempt(@shown, it => it.resolve(id, member, how, supports))
+    @problem = session.change_if_still_so(@shown, it => it.resolve(id, member, how, supports))
     if @problem is not none { return }
     if was_held and not session.meeting.is_held(id) {
       toasts.show("“{concern.title}” is back in the queue.")

@@ -44,7 +44,7 @@ view CorrectionForm(purchase: Purchase) {
     }
 
     id = purchase.request.id
-    @problem = session.attempt(@shown, it => it.correct(id, price))
+    @problem = session.change_if_still_so(@shown, it => it.correct(id, price))
     if @problem is not none { return }
     if price != purchase.request.cost() {
       toasts.show("Corrected “{purchase.request.title()}” to {dollars(price)}.")

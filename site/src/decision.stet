@@ -15,13 +15,13 @@ pub view Decision(request: Request, verdict: Verdict) {
 
   fn fund() {
     (id, news) = (request.id, "Funded “{request.title()}” for {dollars(request.cost())}.")
-    if session.change(it => it.fund(id)) { toasts.show(news, kind: :success) }
+    if session.change_at_once(it => it.fund(id)) { toasts.show(news, kind: :success) }
     screens.reveal_floor()
   }
 
   fn put_off() {
     id = request.id
-    session.change(it => it.put_off(id))
+    session.change_at_once(it => it.put_off(id))
     screens.reveal_floor()
   }
 

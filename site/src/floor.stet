@@ -71,12 +71,12 @@ view Tally(request: Request) {
 
   fn mark_the_rest() {
     id = request.id
-    session.change(it => it.support_from_rest(id))
+    session.change_at_once(it => it.support_from_rest(id))
   }
 
   fn clear() {
     id = request.id
-    session.change(it => it.clear_all_but_objections(id))
+    session.change_at_once(it => it.clear_all_but_objections(id))
   }
 
   <div class="tally">

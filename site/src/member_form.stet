@@ -27,7 +27,7 @@ view MemberForm(existing: MemberId?) {
 
   fn save() {
     (typed, renamed) = (@name, existing)
-    @problem = session.attempt(@shown, it => {
+    @problem = session.change_if_still_so(@shown, it => {
       if renamed is some(member) { it.rename_member(member, typed) } else { it.add_member(typed) }
     })
 

@@ -38,11 +38,14 @@ pub view Queue() {
   <StageList title="Set aside" requests={session.meeting.at_stage(:set_aside)}/>
 }
 
-fn reorder(id: RequestId, next: RequestId?) { session.change(it => it.queue_before(id, next)) }
-fn remove(id: RequestId) { session.change(it => it.drop(id)) }
+fn reorder(id: RequestId, next: RequestId?) {
+  session.change_at_once(it => it.queue_before(id, next))
+}
+
+fn remove(id: RequestId) { session.change_at_once(it => it.drop(id)) }
 
 fn take_up(id: RequestId) {
-  session.change(it => it.bring_to_floor(id))
+  session.change_at_once(it => it.bring_to_floor(id))
   screens.reveal_floor()
 }
 

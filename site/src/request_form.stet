@@ -35,9 +35,9 @@ view RequestForm(existing: Request?) {
     }
 
     if existing?.id is some(id) {
-      @problem = session.attempt(@shown, it => it.revise(id, wish, cheaper))
+      @problem = session.change_if_still_so(@shown, it => it.revise(id, wish, cheaper))
     } else {
-      @problem = session.attempt(@shown, it => it.propose(wish))
+      @problem = session.change_if_still_so(@shown, it => it.propose(wish))
       if @problem is none { toasts.show("“{wish.full.title}” has joined the queue.") }
     }
 

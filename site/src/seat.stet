@@ -54,7 +54,7 @@ pub view Seat(request: Request, member: MemberId, paying: Int?) {
 
     (id, who) = (request.id, member)
     position = if @current == stance { none } else { some(Position { stance }) }
-    session.change(it => it.mark(id, who, position))
+    session.change_at_once(it => it.mark(id, who, position))
   }
 
   // A key never lets a button up, and moves on to the next member, once any dialog is saved.

@@ -66,10 +66,17 @@ pub fn snapshot(subject: Subject) -> Snapshot {
   Snapshot { subject, meeting: @meeting, shelved: @shelved }
 }
 
-// Makes a change and saves it. If the rules refuse any part of it, or what was shown is no longer
-// so, nothing changes, and the result says why.
-pub fn attempt(shown: Snapshot, make: pure fn(edit Meeting) fails Refusal) -> Text? {
+// Makes a dialog's change. If what it showed is no longer so, or the rules refuse any part of the
+// change, nothing changes, and the result says why.
+pub fn change_if_still_so(shown: Snapshot, make: pure fn(edit Meeting) fails Refusal) -> Text? {
   save(shown, saved => make(edit saved.meeting))
+}
+
+// Makes a control's change, which acts at once on what's drawn. A refusal is shown as a notice.
+pub fn change_at_once(make: pure fn(edit Meeting) fails Refusal) -> ignorable Bool {
+  problem = change_if_still_so(snapshot(:nothing), make) else return true
+  toasts.show(problem, kind: :error)
+  false
 }
 
 fn save(shown: Snapshot, make: pure fn(edit Saved) fails Refusal) -> Text? {
@@ -96,13 +103,6 @@ fn tidy_shelf(wanted: [ShelfKey]) {
   put_aside = ["common-surplus.unread", "common-surplus.replaced"]
   if @store.has_failed or put_aside.any(name => Storage.get(:unsent, name) is not none) { return }
   shelf.discard_all_but(@within_reach)
-}
-
-// The same, for a control that acts at once on what's drawn, and has nowhere to show a refusal.
-pub fn change(make: pure fn(edit Meeting) fails Refusal) -> ignorable Bool {
-  problem = attempt(snapshot(:nothing), make) else return true
-  toasts.show(problem, kind: :error)
-  false
 }
 
 // Closes the meeting that was shown into the book, with these minutes, as `begin` makes it the

@@ -45,7 +45,7 @@ fn carry_out(purpose: Purpose, entry: DetailsEntry, names: [Text], shown: Snapsh
       it.begin_next(date, surplus)
       it.set_details(commune, date, surplus)
     })
-    :details => session.attempt(shown, it => it.set_details(commune, date, surplus))
+    :details => session.change_if_still_so(shown, it => it.set_details(commune, date, surplus))
   }
 }
 

@@ -174,7 +174,7 @@ fn rehearse_removal(meeting: Meeting, member: MemberId) -> Meeting {
 }
 
 fn carry_out_removal(member: MemberId, shown: Snapshot) {
-  if session.attempt(shown, it => it.remove_member(member)) is some(problem) {
+  if session.change_if_still_so(shown, it => it.remove_member(member)) is some(problem) {
     toasts.show(problem, kind: :error)
   }
 }

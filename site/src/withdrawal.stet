@@ -48,7 +48,7 @@ fn withdraw_if_sure(
     accept: "Withdraw it",
   )
   if not is_sure { return }
-  if session.attempt(shown, withdraw) is some(problem) {
+  if session.change_if_still_so(shown, withdraw) is some(problem) {
     toasts.show(problem, kind: :error)
   } else {
     toasts.show("Returned {dollars(purchase.request.cost())}, and set “{title}” aside.")
