@@ -29,6 +29,7 @@ import ./session
 import ./setup { SetupForms }
 import ./shares { SharesScreen }
 import ./shelf
+import ./store
 import ./top_bar { TopBar }
 import ./welcome { Welcome }
 
@@ -52,9 +53,11 @@ claim never uses Meeting.begin_next except [setup.carry_out]
 claim never uses session.replace except [backup.open_file, setup.carry_out]
 claim never uses session.close except [setup.carry_out]
 
-// Nothing else can store a closed meeting, or throw one away.
-claim never uses shelf.put except [session.shelve]
-claim never uses shelf.discard except [session.shelve, session.tidy_shelf]
+// Nothing else can write to the store, store a closed meeting, or throw one away.
+claim never uses store.write except [session.change_if_still_so, store.shelve_and_write]
+claim never uses store.shelve_and_write except [session.close, session.replace]
+claim never uses shelf.put except [store.shelve_and_write]
+claim never uses shelf.discard except [store.shelve_and_write, store.clear_shelf]
 
 // Only these controls act at once. A dialog has to say what it showed, to `change_if_still_so`.
 claim never uses session.change_at_once except [

@@ -2,6 +2,7 @@ import json
 import test_tabs { BrowserTab, css, open_tab, wait }
 import ./fixtures { bo, february, first_canoe, in_february, kiln, large_book }
 import ./pages { begin_next, click_each, go_to, kept, kept_book, listed_under, open_funded, seats }
+import ./store { Saved }
 
 with test_tabs
 
@@ -90,10 +91,7 @@ test "a yes is refused if another tab has removed a payer, but not if it has onl
   var changed = copy meeting
   is_removed = each(true, false)
   if is_removed { changed.remove_member(bo) } else { changed.support_from_rest(kiln) }
-  tab.store(:unsent, "common-surplus", json.encode(session.Saved {
-    meeting: changed,
-    shelved: ["past-0"],
-  }))
+  tab.store(:unsent, "common-surplus", json.encode(Saved { meeting: changed, shelved: ["past-0"] }))
 
   tab.click("Withdraw it")
   if not is_removed { book.withdraw(edit changed, first_canoe) }

@@ -5,8 +5,8 @@ import ./book { Book }
 import ./fixtures { round_meeting }
 import ./meeting { Meeting }
 import ./past { PastMeeting }
-import ./session { Saved }
 import ./shelf { ShelfKey }
+import ./store { Saved }
 
 pub fn open_meeting(meeting: Meeting) -> BrowserTab {
   tab = open_tab("/")

@@ -1,3 +1,4 @@
+import json
 import test_tabs { css, open_tab }
 import ./fixtures { round_meeting, small_meeting }
 import ./pages {

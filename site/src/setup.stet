@@ -1,6 +1,7 @@
 // The dialogs that set a meeting up: a first one, the next one, or a change to this one.
 import ./backup { BookWarning }
 import ./book { Book }
+import ./calendar { today }
 import ./entries { DetailsEntry, read_names }
 import ./form_dialog { FormDialog, MoneyField }
 import ./ledger { Ledger }
@@ -28,8 +29,8 @@ pub view SetupForms() {
 
 fn first_entry(purpose: Purpose) -> DetailsEntry {
   match purpose {
-    :first => DetailsEntry { date: session.today() }
-    :next => DetailsEntry { commune: session.meeting.commune, date: session.today() }
+    :first => DetailsEntry { date: today() }
+    :next => DetailsEntry { commune: session.meeting.commune, date: today() }
     :details => DetailsEntry.showing(session.meeting)
   }
 }

@@ -7,7 +7,7 @@ import ./pages {
   add_member, begin_next, click_each, correct, enter_members, go_to, kept, kept_book, listed_under,
   on_the_floor, open_meeting, problem, raise_objection, rename_member, seats, start_from_scratch,
 }
-import ./session { Saved }
+import ./store { Saved }
 
 with test_tabs
 
