@@ -48,10 +48,10 @@ claim before Book.withdraw(_, _, _) { dialog.confirm returned true }
 claim never uses Meeting.refund except [Book.withdraw]
 claim never uses Meeting.remove_member except [shares.rehearse_removal, shares.carry_out_removal]
 claim before shares.carry_out_removal(_, _) { dialog.confirm returned true }
-claim never uses Meeting.new except [setup.carry_out, example_meeting]
-claim never uses Meeting.begin_next except [setup.carry_out]
-claim never uses session.replace except [backup.open_file, setup.carry_out]
-claim never uses session.close except [setup.carry_out]
+claim never uses Meeting.new except [setup.begin_first_meeting, example_meeting]
+claim never uses Meeting.begin_next except [setup.begin_next_meeting]
+claim never uses session.replace except [backup.open_file, setup.begin_first_meeting]
+claim never uses session.close except [setup.begin_next_meeting]
 
 // Nothing else can write to the store, store a closed meeting, or throw one away.
 claim never uses store.write except [session.change_if_still_so, store.shelve_and_write]
