@@ -5,36 +5,30 @@ import ./form_dialog { FormDialog }
 import ./request { Position }
 import ./seat { focus_seat_after }
 import ./session
-import ./split { MemberId }
 
-type Form = reason(Concern) | resolution(Concern, now_supports: Bool)
+pub type Question = reason | resolution(now_supports: Bool)
+
+// If the facilitator `is_going_round` by keyboard, saving it moves on to the next member.
+pub data Form { concern: Concern, question: Question, is_going_round: Bool = false }
 
 var open: Form? = none
 
-// Saving the open form moves on to the next member, if a key opened it.
-var is_going_round = false
+pub fn open_form(form: Form) { @open = form }
 
-pub fn ask_for_reason(concern: Concern, by_key: Bool = false) {
-  (@open, @is_going_round) = (:reason(concern), by_key)
-}
-
-pub fn ask_to_resolve(concern: Concern, now_supports: Bool = false, by_key: Bool = false) {
-  (@open, @is_going_round) = (:resolution(concern, now_supports), by_key)
-}
-
-fn finish_with(member: MemberId) {
-  @open = none
-  if @is_going_round { focus_seat_after(member) }
+fn finish() {
+  form = @open.take() else return
+  if form.is_going_round { focus_seat_after(form.concern.member) }
 }
 
 pub view ConcernForms() {
-  match @open {
-    some(:reason(concern)) => <ReasonForm concern={concern}/>
-    some(:resolution(concern, now_supports)) => <ResolutionForm
-      concern={concern}
-      starts_supporting={now_supports}
-    />
-    none => {}
+  if @open is some(form) {
+    match form.question {
+      :reason => <ReasonForm concern={form.concern}/>
+      :resolution(now_supports) => <ResolutionForm
+        concern={form.concern}
+        starts_supporting={now_supports}
+      />
+    }
   }
 }
 
@@ -49,7 +43,7 @@ view ReasonForm(concern: Concern) {
     (id, member) = (concern.request, concern.member)
     position = Position { stance: concern.stance, reason: @reason.trim() }
     @problem = session.change_if_still_so(@shown, it => it.mark(id, member, position))
-    if @problem is none { finish_with(member) }
+    if @problem is none { finish() }
   }
 
   <FormDialog
@@ -86,7 +80,7 @@ view ResolutionForm(concern: Concern, starts_supporting: Bool) {
       toasts.show("“{concern.title}” is back in the queue.")
     }
 
-    finish_with(member)
+    finish()
   }
 
   <FormDialog

@@ -1,6 +1,6 @@
 // One member's card on the floor: their jar, and the buttons that record where they stand.
 import icons { Icon }
-import ./concern_forms { ask_for_reason, ask_to_resolve }
+import ./concern_forms { Form, open_form }
 import ./concerns { concern_of }
 import ./jar { Jar }
 import ./money { dollars }
@@ -37,24 +37,23 @@ pub view Seat(request: Request, member: MemberId, paying: Int?) {
   live left = session.ledger.left(member)
   live current = request.stance_of(member)
 
-  // Raising or lifting an objection takes a dialog, so that a stray tap can't do either. Otherwise,
-  // tapping the button that's already down lets it up.
-  fn tap(stance: Stance, by_key: Bool = false) {
-    if @current == :objects {
-      return ask_to_resolve(
-        concern_of(request, member, :objects),
-        now_supports: stance == :supports,
-        by_key: by_key,
-      )
-    }
+  // Raising or lifting an objection takes a dialog, so that a stray tap can't do either.
+  fn form_for(stance: Stance) -> Form? {
+    concern = concern_of(request, member, :objects)
+    if @current == :objects { return Form { concern, question: :resolution(stance == :supports) } }
+    if stance == :objects { return Form { concern, question: :reason } }
+    none
+  }
 
-    if stance == :objects {
-      return ask_for_reason(concern_of(request, member, :objects), by_key: by_key)
-    }
-
+  fn mark(position: Position?) {
     (id, who) = (request.id, member)
-    position = if @current == stance { none } else { some(Position { stance }) }
     session.change_at_once(it => it.mark(id, who, position))
+  }
+
+  // Tapping the button that's already down lets it up.
+  fn tap(stance: Stance) {
+    if form_for(stance) is some(form) { return open_form(form) }
+    mark(if @current == stance { none } else { some(Position { stance }) })
   }
 
   // A key never lets a button up, and moves on to the next member, once any dialog is saved.
@@ -63,9 +62,8 @@ pub view Seat(request: Request, member: MemberId, paying: Int?) {
     stance = stance_for_key(pressed.key) else return
     pressed.prevent_default()
     if @current != stance {
-      opens_dialog = @current == :objects or stance == :objects
-      tap(stance, by_key: true)
-      if opens_dialog { return }
+      if form_for(stance) is some(form) { return open_form(Form { ..form, is_going_round: true }) }
+      mark(Position { stance })
     }
 
     focus_seat_after(member)
