@@ -8,6 +8,7 @@ import ./screens { Screen }
 
 with test_tabs
 
+// README.md gives this as its example.
 test "on a first visit, the canoes can be funded, and then the sauna's cheaper version" {
   tab = open_tab("/")
   click_each(tab, ["Fund for $1,100", "The rest support"])
