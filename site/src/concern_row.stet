@@ -24,7 +24,11 @@ pub view ConcernRow(concern: Concern, is_funded: Bool = false) {
       </button>
     }
     if concern.stance == :objects {
-      <button class="small" aria-label="Resolve {@about}" on.click={ask(:resolution(now_supports: false))}>
+      <button
+        class="small"
+        aria-label="Resolve {@about}"
+        on.click={ask(:resolution(now_supports: false))}
+      >
         "Resolve"
       </button>
     }

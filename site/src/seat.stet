@@ -40,7 +40,10 @@ pub view Seat(request: Request, member: MemberId, paying: Int?) {
   // Raising or lifting an objection takes a dialog, so that a stray tap can't do either.
   fn form_for(stance: Stance) -> Form? {
     concern = concern_of(request, member, :objects)
-    if @current == :objects { return Form { concern, question: :resolution(stance == :supports) } }
+    if @current == :objects {
+      return Form { concern, question: :resolution(stance == :supports) }
+    }
+
     if stance == :objects { return Form { concern, question: :reason } }
     none
   }
